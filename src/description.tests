@@ -1,0 +1,50 @@
+import ./samples { generic, list, option, pair, samples, t }
+
+fn define(body: Type) { _ = Definitions.new(samples() + [generic("New", body)]) }
+
+fn itself(argument: Type) -> Type { :named("New", [argument]) }
+
+test "names have to be defined, and given the right number of arguments" {
+  define(pair(t(), list(:number)))
+  expect define(:array(:named("Vec4", []))) fails :undefined_type("Vec4")
+  expect define(list(:parameter("U"))) fails :undefined_parameter("U")
+  expect define(:named("Pair", [:number])) fails :wrong_argument_count("Pair")
+  expect define(:named("Vec3", [:number])) fails :wrong_argument_count("Vec3")
+}
+
+test "a name can't be used twice" {
+  twice = Definition { name: "Twice", parameters: ["T", "T"], body: :number }
+  expect Definitions.new([twice]) fails :duplicate_name("T")
+  expect Definitions.new(samples() + samples()) fails :duplicate_name("Vec3")
+  expect define(:record([("x", :number), ("x", t())])) fails :duplicate_name("x")
+  expect define(:variant([("x", :number), ("x", t())])) fails :duplicate_name("x")
+}
+
+test "a definition can't hide an unknown type" {
+  hidden = each(Type.unknown, list(:unknown), :array(:unknown), :record([("x", :unknown)]))
+  expect define(hidden) fails :unknown_in_definition("New")
+}
+
+test "a type can't hold itself in place, even through another's parameter" {
+  body = each(
+    itself(t()),
+    itself(pair(t(), t())),
+    :repeat(2, itself(:number)),
+    option(itself(t())),
+    pair(:number, option(itself(t()))),
+  )
+
+  expect define(body) fails :contains_itself("New")
+}
+
+test "two types can't hold each other in place" {
+  cycle = [generic("A", :named("B", [t()])), generic("B", :named("A", [t()]))]
+  expect Definitions.new(cycle) fails :contains_itself("A")
+}
+
+test "a type can refer to itself, and a generic type can be its own argument" {
+  define(each(Type.reference(itself(t())), :array(itself(t())), option(option(t()))))
+
+  pointer = generic("Pointer", :reference(t()))
+  _ = Definitions.new([generic("New", :named("Pointer", [itself(t())])), pointer])
+}
