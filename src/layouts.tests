@@ -1,0 +1,63 @@
+import ./description { Definitions, Type }
+import ./samples { cell, list, nest, option, pair, samples, t, vec3 }
+
+fn sample_layouts() -> Layouts { Layouts.new(TypeTable.new(Definitions.new(samples()))) }
+
+fn Layouts.id(edit self, written: Type) -> TypeId { @types.substitute(written, [], []) }
+
+fn size(written: Type) -> Int {
+  var layouts = sample_layouts()
+  id = layouts.id(written)
+  layouts.of(id).size
+}
+
+fn offset(written: Type, path: [Str]) -> Int {
+  var layouts = sample_layouts()
+  id = layouts.id(written)
+  layouts.offset_of(id, path)
+}
+
+test "a type takes the words of its parts, and no more" {
+  expect size(vec3()) == 3
+  expect size(:record([])) == 0
+  expect size(list(vec3())) == 1 and size(:array(vec3())) == 2
+  expect size(:repeat(4, vec3())) == 12 and size(:repeat(0, vec3())) == 0
+  expect size(cell(:number)) == 2 and size(cell(pair(vec3(), vec3()))) == 7
+  expect size(:named("Nest", [vec3()])) == 4
+}
+
+test "a variant takes its case number and its largest case" {
+  expect size(option(vec3())) == 4
+  expect size(:variant([("a", vec3()), ("b", :repeat(5, :number)), ("c", :number)])) == 6
+}
+
+test "a path of names leads to a member" {
+  expect offset(vec3(), []) == 0 and offset(vec3(), ["z"]) == 2
+  expect offset(pair(vec3(), option(cell(vec3()))), ["second", "some", "tail"]) == 7
+  expect offset(vec3(), ["w"]) fails :no_member("w")
+  expect offset(list(vec3()), ["head"]) fails :no_member("head")
+}
+
+test "a type with an unknown part has no layout" {
+  expect size(each(Type.unknown, list(:unknown), option(:unknown))) fails :unresolved
+}
+
+test "a size can't overflow" {
+  huge: Type = :repeat(1 << 56, :number)
+  expect size(huge) == 1 << 56 and size(nest(huge)) == 1
+  expect size(each(Type.repeat(1 << 56, huge), pair(huge, :number), option(huge))) fails :too_large
+}
+
+test "a layout is only worked out once" {
+  var layouts = sample_layouts()
+  id = layouts.id(cell(vec3()))
+  first = layouts.of(id)
+  count = layouts.count
+  expect layouts.of(id) == first and layouts.count == count
+}
+
+test "a very deep type is laid out without running out of stack" {
+  var layouts = sample_layouts(), id = layouts.id(:number)
+  for _ in 0..30_000 { id = layouts.types.substitute(option(t()), ["T"], [id]) }
+  expect layouts.of(id).size == 30_001
+}
