@@ -102,6 +102,7 @@ fn has_unknown(written: Type) -> Bool {
 // does depends on whether B holds its parameter in place, so that's what the search works out.
 type Containment { started: Set<Text> = Set(), finished: Map<Text, Set<Text>> = Map() }
 
+// allow(may-not-terminate): it starts each definition once, and otherwise only goes into a type.
 fn Containment.held_parameters(edit self, definitions: Definitions, name: Str) -> Set<Text> {
   if @finished.get(name) is some(known) { return known }
   if @started.has(name) { fail BadDescription.contains_itself(name) }
