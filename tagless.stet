@@ -4,7 +4,9 @@ pub module
 
 import ./src/description { Definitions }
 import ./src/layouts { Layouts }
+import ./src/program { CallSite, Program, Signature }
 import ./src/space { Space }
+import ./src/stack { Stack }
 import ./src/type_table { TypeId, TypeTable }
 
 pub type Type = description.Type
@@ -12,13 +14,21 @@ pub type Member = description.Member
 pub type Definition = description.Definition
 pub type BadDescription = description.BadDescription
 pub type NoLayout = layouts.NoLayout
+pub type Function = program.Function
+pub type Call = program.Call
 pub type Address = space.Address
 
 // The address of nothing. A reference may hold it, and so may an array of no items.
 pub const null: Address = space.null
 
 // Sizes, offsets and addresses all count words of 64 bits.
-pub type Memory { pub readonly capacity: Size, heap: Space, layouts: Layouts }
+pub type Memory {
+  pub readonly capacity: Size,
+  heap: Space,
+  stack: Stack,
+  program: Program,
+  layouts: Layouts,
+}
   // The heap never outgrows its capacity.
   claim @heap.words.size <= @capacity
 
@@ -31,7 +41,20 @@ Full is Shown {
 // The definitions may refer to each other, in any order.
 pub fn Memory.new(definitions: [Definition], capacity: Size) -> Memory fails BadDescription {
   layouts = Layouts.new(TypeTable.new(Definitions.new(definitions)))
-  Memory { capacity, heap: Space {}, layouts }
+  Memory { capacity, heap: Space {}, stack: Stack {}, program: Program.new(), layouts }
+}
+
+// The locals are the function's roots. A frame lays them out as a record does its fields.
+pub fn Memory.add_function(edit self, name: Str, parameters: [Text], locals: [Member]) -> Function
+    fails BadDescription {
+  @program.add_function(@layouts.types.definitions, Signature { name, parameters, locals })
+}
+
+// Describes a call site. The callee's type arguments may mention the caller's type parameters. With
+// no caller, the call comes from outside the program, and may be made on top of any frame.
+pub fn Memory.add_call(edit self, caller: Function?, callee: Function, arguments: [Type]) -> Call
+    fails BadDescription {
+  @program.add_call(@layouts.types.definitions, CallSite { caller, callee, arguments })
 }
 
 pub fn Memory.size_of(edit self, described: Type) -> Size fails BadDescription | NoLayout {
@@ -104,4 +127,34 @@ pub fn Memory.store(edit self, object: Address, offset: Size, word: u64) {
   }
 
   @words_at(object, offset + 1)[offset] = word
+}
+
+pub fn Memory.frame_count(self) -> Size { @stack.frames.size }
+
+// Whether the newest frame is that of the call's caller, if it has one.
+pub fn Memory.can_enter(self, call: Call) -> Bool {
+  caller = @program.site(call).caller else return true
+  @stack.frames.last() is some(frame) and @program.site(frame.call).callee == caller
+}
+
+// Pushes a frame with these words as its locals, and returns its depth, which is 0 for the oldest.
+// Zeros are a safe start for a local of any type.
+pub fn Memory.enter(edit self, call: Call, locals: [u64]) -> ignorable Size {
+  require @can_enter(call)
+
+  @stack.push(call, locals)
+  @frame_count() - 1
+}
+
+pub fn Memory.leave(edit self) {
+  require @frame_count() > 0
+
+  @stack.pop()
+}
+
+// Lends a frame's words, to be read or changed.
+pub fn Memory.locals(self, depth: Size) -> edit [u64] {
+  require depth < @frame_count()
+
+  @stack.locals(depth)
 }

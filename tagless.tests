@@ -36,3 +36,40 @@ test "a type is checked before it's measured" {
   expect memory.size_of(cell(t())) fails BadDescription.undefined_parameter("T")
   expect memory.offset_of(:named("Ray", []), []) fails BadDescription.undefined_type("Ray")
 }
+
+test "each frame has its own locals" {
+  var memory = Memory.new(samples(), 0)
+  hold = memory.add_function("hold", ["T"], [("item", t())])
+  outer = memory.enter(memory.add_call(none, hold, [vec3()]), [1, 2, 3])
+  inner = memory.enter(memory.add_call(hold, hold, [:number]), [4])
+  memory.locals(outer)[2] = 9
+  expect memory.locals(outer) == [1, 2, 9] and memory.locals(inner) == [4]
+
+  memory.leave()
+  expect memory.frame_count() == 1 and memory.locals(outer) == [1, 2, 9]
+}
+
+test "a call can only be made from its caller's frame" {
+  var memory = Memory.new([], 0)
+  outer = memory.add_function("outer", [], [])
+  inner = memory.add_function("inner", [], [])
+  start = memory.add_call(none, outer, [])
+  descend = memory.add_call(outer, inner, [])
+  expect not memory.can_enter(descend)
+
+  memory.enter(start, [])
+  memory.enter(descend, [])
+  expect not memory.can_enter(descend) and memory.can_enter(start)
+}
+
+test "functions and calls are checked as they're described" {
+  var memory = Memory.new(samples(), 0)
+  expect memory.add_function("f", [], [("x", t())]) fails :undefined_parameter("T")
+  expect memory.add_function("f", ["T", "T"], []) fails :duplicate_name("T")
+  expect memory.add_function("f", ["T"], [("x", t()), ("x", t())]) fails :duplicate_name("x")
+
+  plain = memory.add_function("plain", [], [])
+  hold = memory.add_function("hold", ["T"], [("item", t())])
+  expect memory.add_call(plain, hold, []) fails :wrong_argument_count("hold")
+  expect memory.add_call(each(none, some(plain)), hold, [t()]) fails :undefined_parameter("T")
+}
