@@ -59,7 +59,7 @@ pub fn Memory.add_call(edit self, caller: Function?, callee: Function, arguments
 
 pub fn Memory.size_of(edit self, described: Type) -> Size fails BadDescription | NoLayout {
   id = @id_of(described)
-  @layouts.of(id).size
+  @layouts.size_of(id)
 }
 
 // Follows the names of fields and cases, as in ["sphere", "center", "x"], but never a reference.

@@ -24,13 +24,17 @@ pub type Layouts {
 
 pub fn Layouts.new(take types: TypeTable) -> Layouts { Layouts { types, remembered: [], count: 0 } }
 
-pub inline fn Layouts.of(edit self, id: TypeId) -> Layout fails NoLayout {
-  @recall(id) else @work_out(id)
+// Returns the layout of a resolved type, or none if it's larger than any memory.
+pub inline fn Layouts.of(edit self, id: TypeId) -> Layout? { @recall(id) else @work_out(id) }
+
+pub fn Layouts.size_of(edit self, id: TypeId) -> Size fails NoLayout {
+  if not @types.is_resolved(id) { fail :unresolved }
+  @of(id)?.size else fail :too_large
 }
 
 // Returns where a field, or a case's contents, begins. Each name in the path goes one level in.
 pub fn Layouts.offset_of(edit self, id: TypeId, path: [Str]) -> Size fails NoLayout {
-  _ = @of(id)
+  _ = @size_of(id)
   var current = id, offset: Size = 0
   for name in path {
     body = @types.unfold(current)
@@ -63,10 +67,10 @@ fn Layouts.known(self, id: TypeId) -> Layout {
 
 // This doesn't recurse, since a generic function that calls itself can nest a type as deeply as its
 // stack goes.
-fn Layouts.work_out(edit self, id: TypeId) -> Layout fails NoLayout {
-  hint.no_inline()
-  if not @types.is_resolved(id) { fail :unresolved }
+fn Layouts.work_out(edit self, id: TypeId) -> Layout? {
+  require @types.is_resolved(id)
 
+  hint.no_inline()
   var waiting: List<TypeId> = [id]
   while waiting.last() is some(next) {
     if @recall(next) is not none {
@@ -76,7 +80,11 @@ fn Layouts.work_out(edit self, id: TypeId) -> Layout fails NoLayout {
 
     parts = @parts_in_place(next)
     missing = parts.filter(part => @recall(part) is none)
-    if missing.is_empty() { @remember(next, parts) } else { waiting.extend(missing) }
+    if missing.is_empty() {
+      @remember(next, try @combine(next, parts))
+    } else {
+      waiting.extend(missing)
+    }
   }
 
   @known(id)
@@ -91,7 +99,7 @@ fn Layouts.parts_in_place(edit self, id: TypeId) -> List<TypeId> {
   }
 }
 
-fn Layouts.remember(edit self, id: TypeId, parts: [TypeId]) fails NoLayout {
+fn Layouts.combine(self, id: TypeId, parts: [TypeId]) -> Layout? {
   sizes = parts.map(part => i128(@known(part).size))
   size: i128 = match @types.node(id) {
     :number | :reference(_) => 1
@@ -102,7 +110,10 @@ fn Layouts.remember(edit self, id: TypeId, parts: [TypeId]) fails NoLayout {
     :unknown => panic("a resolved type has no unknown parts")
   }
 
-  layout = Layout { size: Size.of(size) else fail :too_large }
+  Layout { size: try Size.of(size) }
+}
+
+fn Layouts.remember(edit self, id: TypeId, layout: Layout) {
   @remembered.grow_to(id + 1, none)
   @remembered[id] = layout
   @count += 1

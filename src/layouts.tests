@@ -8,7 +8,7 @@ fn Layouts.id(edit self, written: Type) -> TypeId { @types.substitute(written, [
 fn size(written: Type) -> Int {
   var layouts = sample_layouts()
   id = layouts.id(written)
-  layouts.of(id).size
+  layouts.size_of(id)
 }
 
 fn offset(written: Type, path: [Str]) -> Int {
@@ -59,5 +59,5 @@ test "a layout is only worked out once" {
 test "a very deep type is laid out without running out of stack" {
   var layouts = sample_layouts(), id = layouts.id(:number)
   for _ in 0..30_000 { id = layouts.types.substitute(option(t()), ["T"], [id]) }
-  expect layouts.of(id).size == 30_001
+  expect layouts.size_of(id) == 30_001
 }

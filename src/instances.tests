@@ -1,0 +1,82 @@
+import ./description { Definitions, Member, Type }
+import ./program { CallSite, Signature }
+import ./samples { list, pair, samples, t, vec3 }
+
+type Machine { layouts: Layouts, program: Program, stack: Stack, instances: Instances }
+
+fn Machine.new() -> Machine {
+  layouts = Layouts.new(TypeTable.new(Definitions.new(samples())))
+  Machine { layouts, program: Program.new(), stack: Stack {}, instances: Instances.new() }
+}
+
+// Every function here has one type parameter, T.
+fn Machine.function(edit self, name: Str, locals: [Member]) -> Function {
+  @program.add_function(@layouts.types.definitions, Signature { name, parameters: ["T"], locals })
+}
+
+fn Machine.call(edit self, caller: Function?, callee: Function, argument: Type) -> Call {
+  @program.add_call(@layouts.types.definitions, CallSite { caller, callee, arguments: [argument] })
+}
+
+fn Machine.resolve(edit self) -> List<TypeId> {
+  @instances.resolve(@stack, @program, edit @layouts)
+}
+
+fn Machine.holding(edit self, items: [Type]) -> List<TypeId> {
+  items.map(item => @layouts.types.substitute(:record([("item", item)]), [], []))
+}
+
+test "one call site gives a new type at each depth" {
+  var machine = Machine.new()
+  wrap = machine.function("wrap", [("item", t())])
+  again = machine.call(wrap, wrap, pair(t(), :number))
+  machine.stack.push(machine.call(none, wrap, vec3()), [0; 3])
+  machine.stack.push(again, [0; 4])
+  machine.stack.push(again, [0; 5])
+  once = pair(vec3(), :number)
+  expect machine.resolve() == machine.holding([vec3(), once, pair(once, :number)])
+}
+
+test "a remembered call isn't mistaken for the same call under other arguments" {
+  var machine = Machine.new()
+  hold = machine.function("hold", [("item", t())])
+  again = machine.call(hold, hold, t())
+  for argument in [Type.number, list(:number)] {
+    machine.stack.push(machine.call(none, hold, argument), [0])
+    machine.stack.push(again, [0])
+  }
+
+  expect machine.resolve() == machine.holding([:number, :number, list(:number), list(:number)])
+}
+
+test "plain recursion makes one instance, however deep it goes" {
+  var machine = Machine.new()
+  walk = machine.function("walk", [("item", list(t()))])
+  again = machine.call(walk, walk, t())
+  machine.stack.push(machine.call(none, walk, vec3()), [0])
+  for _ in 0..1000 { machine.stack.push(again, [0]) }
+  expect machine.resolve().size == 1001 and machine.instances.frame_types.size == 1
+}
+
+test "an unknown argument is only refused where a local mentions it" {
+  var machine = Machine.new()
+  forward = machine.function("forward", [("count", :number)])
+  walk = machine.function("walk", [("count", :number), ("items", list(t()))])
+  machine.stack.push(machine.call(none, forward, :unknown), [0])
+  expect machine.resolve().size == 1
+
+  machine.stack.push(machine.call(forward, walk, pair(t(), :number)), [0, 0])
+  expect machine.resolve() fails UnresolvedRoot { depth: 1, function: "walk", local: "items" }
+}
+
+test "a frame has to be the size of its locals" {
+  var machine = Machine.new()
+  hold = machine.function("hold", [("item", t())])
+  size = each(0, 2, 4)
+  machine.stack.push(machine.call(none, hold, vec3()), List.filled(size, u64(0)))
+  expect machine.resolve() fails WrongFrameSize { depth: 0, size, expected: 3, .. }
+
+  machine.stack.pop()
+  machine.stack.push(machine.call(none, hold, :repeat(1 << 56, vec3())), [])
+  expect machine.resolve() fails WrongFrameSize { expected: none, .. }
+}
