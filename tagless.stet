@@ -3,10 +3,12 @@
 pub module
 
 import ./src/description { Definitions }
+import ./src/instances { Instances }
 import ./src/layouts { Layouts }
 import ./src/program { CallSite, Program, Signature }
 import ./src/space { Space }
 import ./src/stack { Stack }
+import ./src/tracer
 import ./src/type_table { TypeId, TypeTable }
 
 pub type Type = description.Type
@@ -17,6 +19,11 @@ pub type NoLayout = layouts.NoLayout
 pub type Function = program.Function
 pub type Call = program.Call
 pub type Address = space.Address
+pub type UnresolvedRoot = instances.UnresolvedRoot
+pub type WrongFrameSize = instances.WrongFrameSize
+pub type BadWord = tracer.BadWord
+pub type Place = tracer.Place
+pub type Fault = tracer.Fault
 
 // The address of nothing. A reference may hold it, and so may an array of no items.
 pub const null: Address = space.null
@@ -25,9 +32,12 @@ pub const null: Address = space.null
 pub type Memory {
   pub readonly capacity: Size,
   heap: Space,
+  // The memory of the space before this one, for the next collection to copy into.
+  spare: List<u64>,
   stack: Stack,
   program: Program,
   layouts: Layouts,
+  instances: Instances,
 }
   // The heap never outgrows its capacity.
   claim @heap.words.size <= @capacity
@@ -41,7 +51,15 @@ Full is Shown {
 // The definitions may refer to each other, in any order.
 pub fn Memory.new(definitions: [Definition], capacity: Size) -> Memory fails BadDescription {
   layouts = Layouts.new(TypeTable.new(Definitions.new(definitions)))
-  Memory { capacity, heap: Space {}, stack: Stack {}, program: Program.new(), layouts }
+  Memory {
+    capacity,
+    heap: Space {},
+    spare: [],
+    stack: Stack {},
+    program: Program.new(),
+    layouts,
+    instances: Instances.new(),
+  }
 }
 
 // The locals are the function's roots. A frame lays them out as a record does its fields.
@@ -157,4 +175,18 @@ pub fn Memory.locals(self, depth: Size) -> edit [u64] {
   require depth < @frame_count()
 
   @stack.locals(depth)
+}
+
+// Copies whatever the stack leads to into a new space, and drops the rest. Every address changes,
+// so read the ones that you need from the locals again.
+pub fn Memory.collect(edit self) fails UnresolvedRoot | WrongFrameSize | BadWord {
+  // A collection that stops has moved nothing.
+  claim if fails {
+    identical(@heap, old @heap) and identical(@stack, old @stack)
+  }
+
+  frame_types = @instances.resolve(@stack, @program, edit @layouts)
+  marks = tracer.trace_live(@heap, @stack, frame_types, edit @layouts)
+  survivors = marks.evacuate(@heap, edit @stack.words, @spare.take())
+  @spare = replace(edit @heap, survivors).words
 }

@@ -2,7 +2,20 @@
 import hint
 import ./type_table { TypeId, TypeTable }
 
-pub data Layout { size: Size }
+// A part's steps are copied into the record that holds it only if there are this few. Otherwise a
+// pair of pairs of pairs would double its steps at each level.
+const max_copied_steps = 8
+
+// The steps lead to every reference in a value. A type that has only numbers has no steps.
+pub data Layout { size: Size, first_step: Size, step_count: Size }
+
+pub data Step { offset: Size, action: Action }
+
+pub type Action =
+  | reference(TypeId)
+  | array(TypeId)
+  | in_place(TypeId, Size)  // This many values are stored here, and have steps of their own.
+  | variant(Size, Size)     // Where its cases begin in `Layouts.cases`, and how many there are.
 
 pub type NoLayout = unresolved | too_large | no_member(Text)
 
@@ -20,9 +33,13 @@ pub type Layouts {
   pub types: TypeTable,
   remembered: List<Layout?>,  // This is indexed by TypeId.
   pub readonly count: Size,
+  pub readonly steps: List<Step>,
+  pub readonly cases: List<TypeId>,
 }
 
-pub fn Layouts.new(take types: TypeTable) -> Layouts { Layouts { types, remembered: [], count: 0 } }
+pub fn Layouts.new(take types: TypeTable) -> Layouts {
+  Layouts { types, remembered: [], count: 0, steps: [], cases: [] }
+}
 
 // Returns the layout of a resolved type, or none if it's larger than any memory.
 pub inline fn Layouts.of(edit self, id: TypeId) -> Layout? { @recall(id) else @work_out(id) }
@@ -61,7 +78,8 @@ fn position_of(members: [(Text, TypeId)], name: Str) -> Size fails NoLayout {
 
 inline fn Layouts.recall(self, id: TypeId) -> Layout? { try @remembered.get(id) }
 
-fn Layouts.known(self, id: TypeId) -> Layout {
+// Returns a layout that has been worked out already.
+pub inline fn Layouts.known(self, id: TypeId) -> Layout {
   @recall(id) else panic("a type's parts are laid out before it is")
 }
 
@@ -99,7 +117,7 @@ fn Layouts.parts_in_place(edit self, id: TypeId) -> List<TypeId> {
   }
 }
 
-fn Layouts.combine(self, id: TypeId, parts: [TypeId]) -> Layout? {
+fn Layouts.combine(edit self, id: TypeId, parts: [TypeId]) -> Layout? {
   sizes = parts.map(part => i128(@known(part).size))
   size: i128 = match @types.node(id) {
     :number | :reference(_) => 1
@@ -110,7 +128,52 @@ fn Layouts.combine(self, id: TypeId, parts: [TypeId]) -> Layout? {
     :unknown => panic("a resolved type has no unknown parts")
   }
 
-  Layout { size: try Size.of(size) }
+  checked_size = try Size.of(size)
+  first_step = @steps.size
+  @steps.append(@steps_for(id, parts))
+  Layout { size: checked_size, first_step, step_count: @steps.size - first_step }
+}
+
+fn Layouts.steps_for(edit self, id: TypeId, parts: [TypeId]) -> List<Step> {
+  has_references = parts.any(part => @known(part).step_count > 0)
+  action: Action = match @types.node(id) {
+    :number | :unknown => return []
+    :reference(target) => :reference(target)
+    :array(item) => :array(item)
+    :record(_) | :named(..) => return @steps_for_fields(parts)
+    :repeat(count, item) => if has_references and count > 0 {
+      :in_place(item, count)
+    } else {
+      return []
+    }
+    :variant(_) => {
+      if not has_references { return [] }
+      @cases.extend(parts)
+      :variant(@cases.size - parts.size, parts.size)
+    }
+  }
+
+  [Step { offset: 0, action }]
+}
+
+fn Layouts.steps_for_fields(self, fields: [TypeId]) -> List<Step> {
+  var steps = List<Step>(), offset: Size = 0
+  for field in fields {
+    layout = @known(field)
+    if layout.step_count > max_copied_steps {
+      steps.push(Step { offset, action: :in_place(field, 1) })
+    } else {
+      for step in @steps_of(layout) { steps.push(Step { ..step, offset: offset + step.offset }) }
+    }
+
+    offset += layout.size
+  }
+
+  steps
+}
+
+fn Layouts.steps_of(self, layout: Layout) -> [Step] {
+  @steps[layout.first_step..layout.first_step + layout.step_count]
 }
 
 fn Layouts.remember(edit self, id: TypeId, layout: Layout) {

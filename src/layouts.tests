@@ -61,3 +61,37 @@ test "a very deep type is laid out without running out of stack" {
   for _ in 0..30_000 { id = layouts.types.substitute(option(t()), ["T"], [id]) }
   expect layouts.size_of(id) == 30_001
 }
+
+fn Layouts.steps_in(edit self, written: Type) -> List<Step> {
+  id = @id(written)
+  layout = @of(id) else panic("the type is small")
+  @steps_of(layout)
+}
+
+test "a type that has only numbers has no steps" {
+  var layouts = sample_layouts()
+  numbers = each(vec3(), option(vec3()), :repeat(9, vec3()), :repeat(0, list(:number)))
+  expect layouts.steps_in(numbers).is_empty()
+}
+
+test "a record's steps lead to its references" {
+  var layouts = sample_layouts()
+  expect layouts.steps_in(pair(cell(vec3()), :array(:number))) == [
+    Step { offset: 3, action: :reference(layouts.id(cell(vec3()))) },
+    Step { offset: 4, action: :array(layouts.id(:number)) },
+  ]
+}
+
+test "a variant's step names the type of each case" {
+  var layouts = sample_layouts()
+  steps = layouts.steps_in(pair(vec3(), option(list(:number))))
+  expect steps == [Step { offset: 3, action: :variant(0, 2) }]
+  cases = [layouts.id(:record([])), layouts.id(list(:number))]
+  expect layouts.cases == cases
+}
+
+test "a type's steps don't double as its size does" {
+  var layouts = sample_layouts(), id = layouts.id(list(:number))
+  for _ in 0..50 { id = layouts.types.substitute(pair(t(), t()), ["T"], [id]) }
+  expect layouts.size_of(id) == 1 << 50 and layouts.steps.size < 1000
+}

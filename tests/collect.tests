@@ -1,0 +1,138 @@
+import tagless { BadWord, Memory, Type, UnresolvedRoot, null }
+import ../src/samples { cell, list, nest, option, pair, samples, t, vec3 }
+
+// A memory that starts with some garbage, so that survivors have somewhere to move to.
+fn littered() -> Memory {
+  var memory = Memory.new(samples(), 1 << 20)
+  _ = memory.allocate([0; 5])
+  memory
+}
+
+// Enters a generic function whose only local has the given type.
+fn hold(edit memory: Memory, item: Type, value: [u64]) -> ignorable Size {
+  function = memory.add_function("hold", ["T"], [("item", t())])
+  memory.enter(memory.add_call(none, function, [item]), value)
+}
+
+test "what's reachable is kept, and nothing else" {
+  var memory = littered()
+  last = memory.allocate([4, 5, 6, null])
+  _ = memory.allocate([7, 8, 9, last])
+  hold(edit memory, list(vec3()), [memory.allocate([1, 2, 3, last])])
+  memory.collect()
+
+  first = memory.locals(0)[0]
+  expect memory.used() == 8 and memory.words_at(first, 3) == [1, 2, 3]
+  expect memory.words_at(memory.load(first, 3), 4) == [4, 5, 6, null]
+  expect not memory.has(last, 1)
+
+  memory.leave()
+  memory.collect()
+  expect memory.used() == 0
+}
+
+test "a number that looks like an address is neither followed nor changed" {
+  var memory = littered()
+  decoy = memory.allocate([7, 7, 7])
+  live = memory.allocate([decoy, decoy + 3, decoy])
+  hold(edit memory, pair(:number, :reference(vec3())), [live, live])
+  hold(edit memory, :number, [decoy])
+  memory.collect()
+
+  expect memory.used() == 3 and memory.locals(0)[0] == live and memory.locals(1) == [decoy]
+  expect memory.words_at(memory.locals(0)[1], 3) == [decoy, decoy + 3, decoy]
+}
+
+test "a variant's case decides which of its words are references" {
+  var memory = littered()
+  dead = memory.allocate([1, 2, 3])
+  live = memory.allocate([4, 5, 6])
+  either: Type = :variant([("none", :record([])), ("bits", :number), ("boxed", :reference(vec3()))])
+  hold(edit memory, :repeat(3, either), [0, dead, 1, dead, 2, live])
+  memory.collect()
+
+  expect memory.used() == 3 and memory.locals(0)[..5] == [0, dead, 1, dead, 2]
+  expect memory.words_at(memory.locals(0)[5], 3) == [4, 5, 6]
+}
+
+test "a shared object is copied once, even in a cycle" {
+  var memory = littered()
+  ring = memory.allocate([9, null])
+  memory.store(ring, 1, ring)
+  hold(edit memory, :array(list(:number)), [memory.allocate([ring; 100]), 100])
+  hold(edit memory, list(:number), [ring])
+  memory.collect()
+
+  moved = memory.locals(1)[0]
+  expect memory.used() == 102 and memory.words_at(moved, 2) == [9, moved]
+  expect memory.words_at(memory.locals(0)[0], 100) == [moved; 100]
+}
+
+test "type arguments are carried along references, even where they grow" {
+  var memory = littered()
+  boxed = memory.allocate([42])
+  third = memory.allocate([boxed, null, null, boxed, null])
+  second = memory.allocate([null, boxed, third])
+  hold(edit memory, nest(:reference(:number)), [memory.allocate([null, second])])
+  memory.collect()
+
+  moved = memory.load(memory.load(memory.locals(0)[0], 1), 2)
+  expect memory.used() == 11 and memory.load(memory.load(moved, 3), 0) == 42
+}
+
+test "an object of no words stays apart from null" {
+  var memory = littered()
+  empty = memory.allocate([])
+  unit: Type = :record([])
+  hold(edit memory, pair(:reference(unit), :array(vec3())), [empty, empty, 0])
+  hold(edit memory, :array(unit), [empty, u64.max_value()])
+  for _ in 0..2 { memory.collect() }
+
+  moved = memory.allocate([])
+  expect memory.locals(0) == [moved, moved, 0] and memory.locals(1) == [moved, u64.max_value()]
+}
+
+test "an unresolved root stops the collection before anything moves" {
+  var memory = littered()
+  vector = memory.allocate([1, 2, 3])
+  hold(edit memory, :reference(vec3()), [vector])
+  hold(edit memory, each(Type.unknown, list(:unknown)), [each(null, vector)])
+  expect memory.collect() fails UnresolvedRoot { depth: 1, function: "hold", local: "item" }
+  expect memory.used() == 8 and memory.locals(0) == [vector]
+  expect memory.words_at(vector, 3) == [1, 2, 3]
+
+  memory.leave()
+  memory.collect()
+  expect memory.used() == 3
+}
+
+test "a reference that leads outside the heap is reported" {
+  var memory = littered()
+  word = each(u64(5), 8, u64.max_value())
+  link = memory.allocate([word])
+  hold(edit memory, :reference(:reference(vec3())), [link])
+  expect memory.collect() fails BadWord { place: :heap(link), word, fault: :dangling }
+}
+
+test "an array or a type that's too large for the heap is reported" {
+  var memory = littered()
+  items = memory.allocate([1, 2, 3, 4])
+  hold(edit memory, :number, [0])
+  hold(edit memory, :array(cell(:number)), [items, each(u64(3), 1 << 63, u64.max_value())])
+  expect memory.collect() fails BadWord { place: :stack(1, 0), word: items, fault: :dangling }
+
+  memory.leave()
+  hold(edit memory, :reference(:repeat(1 << 56, vec3())), [items])
+  expect memory.collect() fails BadWord { fault: :dangling, .. }
+}
+
+test "objects that overlap, and a case that doesn't exist, are reported" {
+  var memory = littered()
+  vector = memory.allocate([1, 2, 3])
+  hold(edit memory, pair(:reference(vec3()), :reference(:number)), [vector, vector + 1])
+  expect memory.collect() fails BadWord { place: :stack(0, 1), fault: :overlapping, .. }
+
+  memory.leave()
+  hold(edit memory, option(list(:number)), [2, null])
+  expect memory.collect() fails BadWord { place: :stack(0, 0), word: 2, fault: :no_such_case }
+}
