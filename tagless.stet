@@ -6,6 +6,7 @@ import ./src/description { Definitions }
 import ./src/instances { Instances }
 import ./src/layouts { Layouts }
 import ./src/program { CallSite, Program, Signature }
+import ./src/report
 import ./src/space { Space }
 import ./src/stack { Stack }
 import ./src/tracer
@@ -19,6 +20,7 @@ pub type NoLayout = layouts.NoLayout
 pub type Function = program.Function
 pub type Call = program.Call
 pub type Address = space.Address
+pub type Report = report.Report
 pub type UnresolvedRoot = instances.UnresolvedRoot
 pub type WrongFrameSize = instances.WrongFrameSize
 pub type BadWord = tracer.BadWord
@@ -38,6 +40,8 @@ pub type Memory {
   program: Program,
   layouts: Layouts,
   instances: Instances,
+  collections: Int = 0,
+  objects_allocated: Int = 0,
 }
   // The heap never outgrows its capacity.
   claim @heap.words.size <= @capacity
@@ -97,7 +101,7 @@ pub fn Memory.used(self) -> Size { @heap.words.size }
 pub fn Memory.free(self) -> Size { @capacity - @used() }
 
 // Stores a value, and returns its address. This never collects, since that would move what the
-// value refers to.
+// value refers to, so call `make_room` first.
 pub fn Memory.allocate(edit self, value: [u64]) -> Address fails Full {
   claim fails == (value.size > (old self).free())
   claim if fails { identical(@heap, old @heap) }
@@ -114,6 +118,7 @@ pub fn Memory.allocate(edit self, value: [u64]) -> Address fails Full {
   if value.size > @free() { fail Full { needed: value.size, free: @free() } }
   address = @heap.end()
   @heap.words.extend(value)
+  if value.size > 0 { @objects_allocated += 1 }
   address
 }
 
@@ -179,14 +184,43 @@ pub fn Memory.locals(self, depth: Size) -> edit [u64] {
 
 // Copies whatever the stack leads to into a new space, and drops the rest. Every address changes,
 // so read the ones that you need from the locals again.
-pub fn Memory.collect(edit self) fails UnresolvedRoot | WrongFrameSize | BadWord {
+pub fn Memory.collect(edit self) -> ignorable Report
+    fails UnresolvedRoot | WrongFrameSize | BadWord {
   // A collection that stops has moved nothing.
   claim if fails {
     identical(@heap, old @heap) and identical(@stack, old @stack)
   }
 
+  claim if succeeds {
+    result.words_copied == @used() and result.words_copied + result.words_freed == (old self).used()
+  }
+
   frame_types = @instances.resolve(@stack, @program, edit @layouts)
   marks = tracer.trace_live(@heap, @stack, frame_types, edit @layouts)
+  objects_copied = marks.objects
   survivors = marks.evacuate(@heap, edit @stack.words, @spare.take())
   @spare = replace(edit @heap, survivors).words
+  @collections += 1
+  Report {
+    frames: @frame_count(),
+    objects_copied,
+    words_copied: @used(),
+    words_freed: @spare.size - @used(),
+    collections: @collections,
+    objects_allocated: @objects_allocated,
+    layouts_remembered: @layouts.count,
+  }
+}
+
+// Collects if fewer than `size` words are free, and then returns the report. Call this before you
+// read the addresses that are to go in new objects, since it may change them.
+pub fn Memory.make_room(edit self, size: Size) -> ignorable Report?
+    fails Full | UnresolvedRoot | WrongFrameSize | BadWord {
+  claim if succeeds { @free() >= size }
+  claim if (old self).free() >= size { succeeds and result is none and identical(self, old self) }
+
+  if @free() >= size { return none }
+  collected = @collect()
+  if @free() < size { fail Full { needed: size, free: @free() } }
+  collected
 }

@@ -1,4 +1,4 @@
-import tagless { BadWord, Memory, Type, UnresolvedRoot, null }
+import tagless { BadWord, Full, Memory, Type, UnresolvedRoot, null }
 import ../src/samples { cell, list, nest, option, pair, samples, t, vec3 }
 
 // A memory that starts with some garbage, so that survivors have somewhere to move to.
@@ -135,4 +135,40 @@ test "objects that overlap, and a case that doesn't exist, are reported" {
   memory.leave()
   hold(edit memory, option(list(:number)), [2, null])
   expect memory.collect() fails BadWord { place: :stack(0, 0), word: 2, fault: :no_such_case }
+}
+
+test "the report counts a header for each object, shared or not" {
+  var memory = littered()
+  vector = memory.allocate([1, 2, 3])
+  hold(edit memory, :array(:reference(vec3())), [memory.allocate([vector; 200]), 200])
+  hold(edit memory, :array(:number), [memory.allocate([]), 0])
+  report = memory.collect()
+  expect report.header_bytes_saved() == 16 and report.header_bytes_saved_in_all() == 24
+  expect "{report}" == """
+    Collection 1, from 2 frames
+      Objects copied      2
+      Bytes copied        1,624
+      Bytes freed         40
+      Header bytes saved  16 now, 24 in all
+      Layouts remembered  8
+    """
+}
+
+test "a second collection works out no more layouts" {
+  var memory = littered()
+  hold(edit memory, list(vec3()), [memory.allocate([1, 2, 3, null])])
+  first = memory.collect()
+  second = memory.collect()
+  expect second.layouts_remembered == first.layouts_remembered
+  expect second.collections == 2 and second.words_freed == 0
+}
+
+test "making room only collects when it has to" {
+  var memory = Memory.new(samples(), 7)
+  _ = memory.allocate([0; 3])
+  hold(edit memory, :reference(vec3()), [memory.allocate([1, 2, 3])])
+  expect memory.make_room(1) is none
+  expect memory.make_room(4)?.words_freed == 3
+  expect memory.make_room(5) fails Full { needed: 5, free: 4 }
+  expect memory.words_at(memory.locals(0)[0], 3) == [1, 2, 3]
 }
