@@ -1,0 +1,69 @@
+import tagless { BadWord, UnresolvedRoot }
+import ./plain
+import ./world { World }
+
+type Step = enter | leave | overwrite | collect
+
+fn take_step(edit world: World, step: Step) {
+  match step {
+    :enter => if world.memory.frame_count() < 6 { world.enter() }
+    :leave => world.leave()
+    :overwrite => world.overwrite()
+    :collect => collect_both_ways(edit world)
+  }
+}
+
+fn collect_both_ways(edit world: World) {
+  before = world.snapshot()
+  frame_types = world.frame_types()
+  if frame_types.find_where(plain.has_unknown) is some(depth) {
+    expect world.memory.collect() fails UnresolvedRoot { depth, .. }
+    expect world.snapshot() == before
+    return
+  }
+
+  expected = plain.collect(world.definitions, before, frame_types)
+  report = world.memory.collect()
+  expect world.snapshot() == expected.after
+  expect report.frames == frame_types.size
+  expect report.header_bytes_saved() == 8 * expected.moves.size
+  expect report.words_freed == before.heap.size - expected.after.heap.size
+  world.follow_moves(expected.moves)
+}
+
+test "every word agrees with the plain collector's" (seed: u32, steps: List<Step>) {
+  var world = World(seed)
+  for step in steps { take_step(edit world, step) }
+  collect_both_ways(edit world)
+}
+
+// Generated lists of steps are often short, so these runs make sure of large heaps and deep stacks.
+test "long runs agree with the plain collector" {
+  var world = World(u32(each(0..60)))
+  for _ in 0..3 {
+    for step in [Step.enter, :enter, :overwrite, :collect, :enter, :overwrite, :leave, :collect] {
+      take_step(edit world, step)
+    }
+  }
+}
+
+test "a damaged heap is collected, or else left as it was" (seed: u32) {
+  var world = World(seed)
+  for _ in 0..3 { world.enter() }
+
+  size = world.memory.used()
+  if size == 0 or world.frame_types().any(plain.has_unknown) { return }
+  base = world.snapshot().base
+  for _ in 0..1 + size / 20 {
+    word = world.any_number()
+    world.memory.store(base, world.rng.below(size), word)
+  }
+
+  before = world.snapshot()
+  _ = world.memory.collect() catch BadWord(_) {
+    expect world.snapshot() == before
+    return
+  }
+
+  expect world.memory.used() <= size
+}
