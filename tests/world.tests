@@ -68,7 +68,7 @@ fn any_type(edit rng: random.Rng, depth: Int, in_scope: [Text], in_place: Int) -
     return leaves[rng.below(leaves.size)]
   }
 
-  match rng.below(9) {
+  match rng.below(10) {
     0 => :reference(any_type(edit rng, depth - 1, in_scope, definition_count))
     1 => :array(any_type(edit rng, depth - 1, in_scope, definition_count))
     2 => :repeat(rng.below(4), any_type(edit rng, depth - 1, in_scope, in_place))
@@ -76,6 +76,8 @@ fn any_type(edit rng: random.Rng, depth: Int, in_scope: [Text], in_place: Int) -
     4 => :variant(any_members(edit rng, depth - 1, in_scope, in_place))
     5 | 6 => :reference(any_named(edit rng, in_scope, definition_count))
     7 if in_place > 0 => any_named(edit rng, in_scope, in_place)
+    // A record with many references is traced in another way than one with a few.
+    8 => :record(List.filled_by(20, index => ("m{index}", any_type(edit rng, 0, in_scope, 0))))
     else => any_type(edit rng, 0, in_scope, in_place)
   }
 }
