@@ -1,0 +1,105 @@
+// Collects large heaps of awkward shapes, checks what survives, and prints how long each took.
+import random
+import tagless { Definition, Memory, Type, null }
+
+const size = 2_000_000
+const vec3: Type = :repeat(3, :number)
+
+fn t() -> Type { :parameter("T") }
+fn list(item: Type) -> Type { :reference(:named("Cell", [item])) }
+fn tree() -> Type { :reference(:named("Tree", [])) }
+
+fn new_memory() -> Memory {
+  cell: Type = :record([("head", t()), ("tail", list(t()))])
+  branch: Type = :repeat(2, tree())
+  definitions = [
+    Definition { name: "Cell", parameters: ["T"], body: cell },
+    Definition { name: "Tree", body: :variant([("leaf", vec3), ("branch", branch)]) },
+  ]
+
+  Memory.new(definitions, 1 << 30)
+}
+
+fn hold(edit memory: Memory, item: Type, value: [u64]) {
+  function = memory.add_function("hold", ["T"], [("item", t())])
+  memory.enter(memory.add_call(none, function, [item]), value)
+}
+
+// The first collection meets the garbage and new memory, and the third is the steady state.
+fn measure(name: Str, edit memory: Memory, objects: Int, words: Int) {
+  var times = List<Duration>()
+  for _ in 0..3 {
+    start = Clock.monotonic()
+    report = memory.collect()
+    times.push(Clock.monotonic() - start)
+    if report.objects_copied != objects or report.words_copied != words {
+      panic("{name}: the wrong objects were copied\n{report}")
+    }
+  }
+
+  Console.print("{name.pad_end(40)} first {times[0].ms()} ms, third {times[2].ms()} ms")
+}
+
+fn long_list() {
+  var memory = new_memory(), head = null
+  for index in 0..size {
+    _ = memory.allocate([head, head, head])
+    head = memory.allocate([u64(index), head, head, head])
+  }
+
+  hold(edit memory, list(vec3), [head])
+  measure("a list of 2 million vectors", edit memory, size, 4 * size)
+
+  head = memory.locals(0)[0]
+  for index in reverse 0..size {
+    if memory.load(head, 0) != u64(index) { panic("the list has changed") }
+    head = memory.load(head, 3)
+  }
+}
+
+fn shuffled_vectors() {
+  var memory = new_memory(), rng = random.new(1)
+  var vectors = List.filled_by(size, index => memory.allocate([u64(index); 3]))
+  rng.shuffle(edit vectors)
+  hold(edit memory, :array(:reference(vec3)), [memory.allocate(vectors), size])
+  measure("2 million boxed vectors, shuffled", edit memory, size + 1, 4 * size)
+}
+
+fn shuffled_tree() {
+  var memory = new_memory(), rng = random.new(2)
+  var nodes = List.filled_by(size - 1, _ => memory.allocate([0; 4]))
+  rng.shuffle(edit nodes)
+  for index in 0..nodes.size / 2 {
+    memory.words_at(nodes[index], 3).copy_from([1, nodes[2 * index + 1], nodes[2 * index + 2]])
+  }
+
+  hold(edit memory, tree(), [nodes[0]])
+  measure("a tree of 2 million variants, shuffled", edit memory, nodes.size, 4 * nodes.size)
+}
+
+fn shared_mesh() {
+  var memory = new_memory()
+  mesh = memory.allocate(List.filled(3 * size, u64(1)))
+  users = memory.allocate([mesh, size].repeat(size))
+  hold(edit memory, :array(:array(vec3)), [users, size])
+  measure("2 million references to one large array", edit memory, 2, 5 * size)
+}
+
+// With `argument` as T, this is plain recursion. With more, each frame has a type of its own.
+fn deep_stack(name: Str, depth: Int, argument: Type) {
+  var memory = new_memory()
+  walk = memory.add_function("walk", ["T"], [("items", list(t()))])
+  again = memory.add_call(walk, walk, [argument])
+  memory.enter(memory.add_call(none, walk, [:number]), [null])
+  for _ in 1..depth { memory.enter(again, [memory.allocate([0, null])]) }
+  measure(name, edit memory, depth - 1, 2 * (depth - 1))
+}
+
+fn main() {
+  long_list()
+  shuffled_vectors()
+  shuffled_tree()
+  shared_mesh()
+  deep_stack("2 million generic frames", size, t())
+  deep_stack("100,000 frames, each of a new type", 100_000, list(t()))
+}
