@@ -10,6 +10,9 @@ import ./type_table { TypeId }
 // once.
 const items_per_turn = 64
 
+// This many runs are fetched from memory together, so that their cache misses overlap.
+const runs_per_batch = 32
+
 // A word can't be what its type says, so the program that wrote it has a bug.
 pub data BadWord { place: Place, word: u64, fault: Fault }
 
@@ -47,8 +50,8 @@ pub fn trace_live(heap: Space, stack: Stack, frame_types: [TypeId], edit layouts
     fails BadWord {
   var tracer = Tracer { marks: Marks.new(heap.words.size) }
   for depth, frame in stack.frames {
-    tracer.stack_runs.push(Run { at: frame.start, item: frame_types[depth], count: 1 })
-    tracer.scan(:stack, stack.words, heap, edit layouts) catch e {
+    run = Run { at: frame.start, item: frame_types[depth], count: 1 }
+    tracer.scan_frame(run, stack.words, heap, edit layouts) catch e {
       fail BadWord {
         place: :stack(depth, e.at - frame.start),
         word: stack.words[e.at],
@@ -57,37 +60,61 @@ pub fn trace_live(heap: Space, stack: Stack, frame_types: [TypeId], edit layouts
     }
   }
 
-  tracer.scan(:heap, heap.words, heap, edit layouts) catch e {
+  tracer.scan_heap(heap, edit layouts) catch e {
     fail BadWord { place: :heap(heap.base + u64(e.at)), word: heap.words[e.at], fault: e.fault }
   }
 
   tracer.marks
 }
 
-// Scans an area's runs until it has none left. `words` are that area's.
-inline fn Tracer.scan(edit self, area: Area, words: [u64], heap: Space, edit layouts: Layouts)
+inline fn Tracer.scan_frame(edit self, frame: Run, stack: [u64], heap: Space, edit layouts: Layouts)
     fails FaultAt {
-  while @runs(area).pop() is some(run) {
-    layout = layouts.known(run.item)
-    count = min(run.count, items_per_turn)
-    if count < run.count {
-      @runs(area).push(Run { ..run, at: run.at + count * layout.size, count: run.count - count })
-    }
+  @stack_runs.push(frame)
+  while @stack_runs.pop() is some(run) { @scan_run(run, :stack, stack, heap, edit layouts) }
+}
 
-    for index in 0..count {
-      for step_index in layout.first_step..layout.first_step + layout.step_count {
-        step = layouts.steps[step_index]
-        at = run.at + index * layout.size + step.offset
-        match step.action {
-          :reference(target) => @follow(area, at, words[at], target, 1, heap, edit layouts)
-          :array(item) => @follow(area, at, words[at], item, words[at + 1], heap, edit layouts)
-          :in_place(item, items) => @runs(area).push(Run { at, item, count: items })
-          :variant(first_case, case_count) => {
-            if words[at] >= case_count { fail FaultAt { at, fault: :no_such_case } }
-            held = layouts.cases[first_case + Int(words[at])]
-            if layouts.known(held).step_count > 0 {
-              @runs(area).push(Run { at: at + 1, item: held, count: 1 })
-            }
+fn Tracer.scan_heap(edit self, heap: Space, edit layouts: Layouts) fails FaultAt {
+  var batch = List<Run>()
+  while @heap_runs.pop() is some(run) {
+    @scan_run(run, :heap, heap.words, heap, edit layouts)
+    if @heap_runs.size < 2 { continue }
+
+    batch.clear()
+    batch.extend(@heap_runs.last_items(runs_per_batch))
+    @heap_runs.truncate(@heap_runs.size - batch.size)
+    for waiting in batch { heap.words.prefetch(waiting.at) }
+    for waiting in batch { @scan_run(waiting, :heap, heap.words, heap, edit layouts) }
+  }
+}
+
+// Follows the references in a run. `words` are those of the area that it's in.
+inline fn Tracer.scan_run(
+  edit self,
+  run: Run,
+  area: Area,
+  words: [u64],
+  heap: Space,
+  edit layouts: Layouts,
+) fails FaultAt {
+  layout = layouts.known(run.item)
+  count = min(run.count, items_per_turn)
+  if count < run.count {
+    @runs(area).push(Run { ..run, at: run.at + count * layout.size, count: run.count - count })
+  }
+
+  for index in 0..count {
+    for step_index in layout.first_step..layout.first_step + layout.step_count {
+      step = layouts.steps[step_index]
+      at = run.at + index * layout.size + step.offset
+      match step.action {
+        :reference(target) => @follow(area, at, words[at], target, 1, heap, edit layouts)
+        :array(item) => @follow(area, at, words[at], item, words[at + 1], heap, edit layouts)
+        :in_place(item, items) => @runs(area).push(Run { at, item, count: items })
+        :variant(first_case, case_count) => {
+          if words[at] >= case_count { fail FaultAt { at, fault: :no_such_case } }
+          held = layouts.cases[first_case + Int(words[at])]
+          if layouts.known(held).step_count > 0 {
+            @runs(area).push(Run { at: at + 1, item: held, count: 1 })
           }
         }
       }
