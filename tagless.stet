@@ -195,6 +195,11 @@ pub fn Memory.collect(edit self) -> ignorable Report
     result.words_copied == @used() and result.words_copied + result.words_freed == (old self).used()
   }
 
+  // No word's address from before is still in the heap.
+  claim if succeeds {
+    every address: Address { not ((old self).has(address, 1) and @has(address, 1)) }
+  }
+
   frame_types = @instances.resolve(@stack, @program, edit @layouts)
   marks = tracer.trace_live(@heap, @stack, frame_types, edit @layouts)
   objects_copied = marks.objects

@@ -69,6 +69,7 @@ fn Tracer.add_shape(edit self, case: u64, numbers: [F64; 4]) {
 }
 
 // Returns the address of the nearest hit, or null. `call` is where it's being called from.
+// allow(may-not-terminate): each call goes one shape down the scene's list.
 fn Tracer.nearest(edit self, call: Call, shapes: Address, ray: Address) -> Address {
   if shapes == null { return null }
 

@@ -83,6 +83,9 @@ pub simd fn Marks.evacuate(
   edit stack: [u64],
   take spare: List<u64>,
 ) -> Space {
+  claim result.words.size <= from.words.size
+  claim result.base == from.base + from.words.size
+
   var live: Size = 0
   for edit block in @blocks {
     block.live_before = live
@@ -93,14 +96,10 @@ pub simd fn Marks.evacuate(
   to.clear()
   to.reserve(live)
   for index, block in @blocks {
+    invariant to.size <= min(index * block_size, from.words.size)
+
     words = from.words[index * block_size..]
-    var uncopied = block.live
-    while uncopied != 0 {
-      first = uncopied.trailing_zeros()
-      run = (~(uncopied >> first)).trailing_zeros()
-      to.extend(words[first..first + run])
-      uncopied &= ~low_bits(first + run)
-    }
+    block.copy_live(words, edit to)
 
     var stale = block.references
     while stale != 0 {
@@ -113,6 +112,29 @@ pub simd fn Marks.evacuate(
   for at in @stack_references { stack[at] = @new_address(from, stack[at]) }
 
   Space { base: from.end(), words: to }
+}
+
+// Neighbors are copied together, since words are often live for a long stretch.
+inline fn Block.copy_live(self, words: [u64], edit to: List<u64>) {
+  claim to.size <= old to.size + min(block_size, words.size)
+
+  var done: Size = 0
+  while done < block_size and (@live >> done) != 0 {
+    invariant done <= min(block_size, words.size) and to.size <= old to.size + done
+
+    (first, end) = next_stretch(@live, done)
+    to.extend(words[first..end])
+    done = end
+  }
+}
+
+// Returns where the first stretch of ones at or after the bit `from` begins and ends.
+inline fn next_stretch(bits: u64, from: Int) -> (Int, Int) {
+  require 0 <= from < block_size, (bits >> from) != 0
+  claim from <= result.0 < result.1 <= block_size by bits
+
+  first = from + (bits >> from).trailing_zeros()
+  (first, first + (~(bits >> first)).trailing_zeros())
 }
 
 inline fn Marks.new_address(self, from: Space, address: Address) -> Address {
