@@ -113,7 +113,7 @@ fn Layouts.parts_in_place(edit self, id: TypeId) -> List<TypeId> {
   match @types.node(id) {
     :number | :unknown | :reference(_) | :array(_) => []
     :repeat(..) | :record(_) | :variant(_) => @types.node(id).parts()
-    :named(..) => [@types.unfold(id)]
+    :named(..) => [@types.unfold_once(id)]
   }
 }
 

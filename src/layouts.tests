@@ -1,5 +1,5 @@
 import ./description { Definitions, Type }
-import ./samples { cell, list, nest, option, pair, samples, t, vec3 }
+import ./samples { cell, generic, list, nest, option, pair, samples, t, vec3 }
 
 fn sample_layouts() -> Layouts { Layouts.new(TypeTable.new(Definitions.new(samples()))) }
 
@@ -94,4 +94,13 @@ test "a type's steps don't double as its size does" {
   var layouts = sample_layouts(), id = layouts.id(list(:number))
   for _ in 0..50 { id = layouts.types.substitute(pair(t(), t()), ["T"], [id]) }
   expect layouts.size_of(id) == 1 << 50 and layouts.steps.size < 1000
+}
+
+test "an alias of an alias uses the layout that's remembered for it" {
+  var layouts = Layouts.new(TypeTable.new(Definitions.new([generic("Same", t())])))
+  var id = layouts.id(:number)
+  for _ in 0..30_000 {
+    id = layouts.types.substitute(:named("Same", [t()]), ["T"], [id])
+    expect layouts.size_of(id) == 1
+  }
 }

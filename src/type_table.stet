@@ -61,12 +61,16 @@ pub fn TypeTable.substitute(
 // body stay folded, since a recursive type could unfold forever.
 pub fn TypeTable.unfold(edit self, id: TypeId) -> TypeId {
   var current = id
-  while @node(current) is :named(name, arguments) {
-    definition = @definitions.get(name)
-    current = @substitute(definition.body, definition.parameters, arguments)
-  }
+  while @node(current) is :named(..) { current = @unfold_once(current) }
 
   current
+}
+
+// The result is a name too, if the definition is only an alias.
+pub fn TypeTable.unfold_once(edit self, id: TypeId) -> TypeId {
+  :named(name, arguments) = @node(id) else return id
+  definition = @definitions.get(name)
+  @substitute(definition.body, definition.parameters, arguments)
 }
 
 pub fn Node.parts(self) -> List<TypeId> {
