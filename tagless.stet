@@ -1,4 +1,6 @@
-// A simulated heap whose objects have no headers and whose words have no tag bits.
+// A copying collector for a simulated heap whose objects have no headers and whose words have no
+// tag bits. It works out every layout from static types, including those of generic functions'
+// frames.
 
 pub module
 
@@ -218,10 +220,15 @@ pub fn Memory.collect(edit self) -> ignorable Report
 }
 
 // Collects if fewer than `size` words are free, and then returns the report. Call this before you
-// read the addresses that are to go in new objects, since it may change them.
+// read the addresses that are to go in new objects, since it may change them. If it fails
+// with Full, it has collected.
 pub fn Memory.make_room(edit self, size: Size) -> ignorable Report?
     fails Full | UnresolvedRoot | WrongFrameSize | BadWord {
   claim if succeeds { @free() >= size }
+  claim if fails and not fails Full(_) {
+    identical(@heap, old @heap) and identical(@stack, old @stack)
+  }
+
   claim if (old self).free() >= size { succeeds and result is none and identical(self, old self) }
 
   if @free() >= size { return none }

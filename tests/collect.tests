@@ -172,3 +172,24 @@ test "making room only collects when it has to" {
   expect memory.make_room(5) fails Full { needed: 5, free: 4 }
   expect memory.words_at(memory.locals(0)[0], 3) == [1, 2, 3]
 }
+
+test "a stopped collection says where the trouble is" {
+  var memory = littered()
+  (item, value, message) = each(
+    (Type.unknown, u64(0), "the type of item can't be resolved, in hold at depth 0"),
+    (vec3(), u64(0), "hold at depth 0 has 1 word, but its locals take 3"),
+    (
+      list(:number),
+      u64(99),
+      "the word 99 at offset 0 of the frame at depth 0 isn't the address of an object of its type",
+    ),
+  )
+
+  hold(edit memory, item, [value])
+  _ = memory.make_room(memory.capacity) catch e {
+    expect "{e}" == message
+    return
+  }
+
+  panic("the collection should have stopped")
+}
