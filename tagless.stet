@@ -146,7 +146,7 @@ pub fn Memory.load(self, object: Address, offset: Size) -> u64 {
 pub fn Memory.store(edit self, object: Address, offset: Size, word: u64) {
   require @has(object, offset + 1)
   claim @load(object, offset) == word
-  claim @used() == (old self).used()
+  claim @used() == (old self).used() and @heap.base == old @heap.base
   claim every at, before in old @heap.words {
     @heap.base + at == object + offset or @heap.words[at] == before
   }
