@@ -4,6 +4,7 @@
 - **Is a variant's case number a tag?** It's taken to be the program's own data, since a `match` needs it too. It's the first word of the variant's layout.
 - **Where does an array's length go, with no header?** Beside its address, in the reference. So a reference to an array takes two words, and the array is only its items.
 - **How large is the header that's saved?** One word of 8 bytes for each object.
+- **When can't a root's type be resolved?** When `:unknown` reaches it, written there or passed down as a type argument. A name or a parameter that doesn't exist is refused earlier, as it's described.
 
 ## Rules that must always hold
 1. A number is never followed or changed, even when its bits look like an address.
@@ -13,3 +14,13 @@
 5. A root whose type can't be fully resolved stops the collection before anything moves.
 6. A remembered layout never changes an answer.
 7. The report's numbers are true.
+
+## Other rules
+- A local with an unknown part stops a collection even if it's null. An unknown argument that no local mentions doesn't.
+- A definition can't have an unknown part, or contain itself without a reference or an array between.
+- Every local is a root until its frame is left. Set one to null to let go of its object sooner.
+- An array whose address is null is skipped, whatever its count.
+- The case number of a variant that can hold no reference isn't read, so a bad one isn't reported.
+- An object of no words has an address that isn't null, may share it with another object, and isn't counted in the report.
+- The heap doesn't grow past its capacity. If `make_room` fails with `Full`, it has collected, so addresses have changed.
+- A `Function` or a `Call` only means something to the `Memory` that made it.
