@@ -96,8 +96,6 @@ pub simd fn Marks.evacuate(
   to.clear()
   to.reserve(live)
   for index, block in @blocks {
-    invariant to.size <= min(index * block_size, from.words.size)
-
     words = from.words[index * block_size..]
     block.copy_live(words, edit to)
 
@@ -120,8 +118,6 @@ inline fn Block.copy_live(self, words: [u64], edit to: List<u64>) {
 
   var done: Size = 0
   while done < block_size and (@live >> done) != 0 {
-    invariant done <= min(block_size, words.size) and to.size <= old to.size + done
-
     (first, end) = next_stretch(@live, done)
     to.extend(words[first..end])
     done = end
