@@ -1,5 +1,4 @@
 // Works out how each type is laid out, and remembers the answer.
-import hint
 import ./type_table { TypeId, TypeTable }
 
 // A part's steps are copied into the record that holds it only if there are this few. Otherwise a
@@ -88,7 +87,6 @@ pub inline fn Layouts.known(self, id: TypeId) -> Layout {
 fn Layouts.work_out(edit self, id: TypeId) -> Layout? {
   require @types.is_resolved(id)
 
-  hint.no_inline()
   var waiting: List<TypeId> = [id]
   while waiting.last() is some(next) {
     if @recall(next) is not none {
