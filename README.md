@@ -70,7 +70,7 @@ demo/main.stet is a ray tracer that runs in a heap of 64 words. Build it with `s
 ## How it works
 A first pass only reads. It marks the live words and the references in a bitmap, and a second pass copies them in order to the other space. An object's new address comes from counting the live words before it, so no object needs room for a forwarding address. The bitmap takes 8% of the heap's size while a collection lasts, which the report doesn't subtract from the saving.
 
-Layouts are worked out when they're first met, and then remembered. In test/large.stet, collecting 2 million live objects takes about 35 ms if they're in order, and 120 ms if they're scattered.
+Layouts are worked out when they're first met, and then remembered. In test/large.stet, collecting 2 million live objects takes about 35 ms if they're in order, and 130 ms if they're scattered.
 
 ## What's proved
 - A collection that fails leaves the heap and the stack exactly as they were.
