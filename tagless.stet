@@ -48,6 +48,14 @@ pub type Memory {
   // The heap never outgrows its capacity.
   claim @heap.words.size <= @capacity
 
+  // The report's running totals only change where their events happen.
+  claim every method except [allocate, words_at, locals] {
+    @objects_allocated == old @objects_allocated
+  }
+  claim every method except [collect, make_room, words_at, locals] {
+    @collections == old @collections
+  }
+
 pub data Full { needed: Size, free: Size }
 
 Full is Shown {
@@ -56,6 +64,8 @@ Full is Shown {
 
 // The definitions may refer to each other, in any order.
 pub fn Memory.new(definitions: [Definition], capacity: Size) -> Memory fails BadDescription {
+  claim if succeeds { result.collections == 0 and result.objects_allocated == 0 }
+
   layouts = Layouts.new(TypeTable.new(Definitions.new(definitions)))
   Memory {
     capacity,
@@ -106,7 +116,10 @@ pub fn Memory.free(self) -> Size { @capacity - @used() }
 // value refers to, so call `make_room` first.
 pub fn Memory.allocate(edit self, value: [u64]) -> Address fails Full {
   claim fails == (value.size > (old self).free())
-  claim if fails { identical(@heap, old @heap) }
+  claim if fails { identical(self, old self) }
+  claim if succeeds {
+    @objects_allocated == old @objects_allocated + Int(value.size > 0)
+  }
 
   // The heap gains the value's words and no others, and its other objects stay as they were.
   claim if succeeds {
@@ -197,6 +210,14 @@ pub fn Memory.collect(edit self) -> ignorable Report
     result.words_copied == @used() and result.words_copied + result.words_freed == (old self).used()
   }
 
+  // A collection that stops isn't counted.
+  claim @collections == old @collections + Int(succeeds)
+  claim if succeeds {
+    result.collections == @collections
+      and result.objects_allocated == @objects_allocated
+      and result.frames == @frame_count()
+  }
+
   // No word's address from before is still in the heap.
   claim if succeeds {
     every address: Address { not ((old self).has(address, 1) and @has(address, 1)) }
@@ -229,6 +250,7 @@ pub fn Memory.make_room(edit self, size: Size) -> ignorable Report?
     identical(@heap, old @heap) and identical(@stack, old @stack)
   }
 
+  claim @collections == old @collections + Int(fails Full(_) or (succeeds and result is not none))
   claim if (old self).free() >= size { succeeds and result is none and identical(self, old self) }
 
   if @free() >= size { return none }

@@ -1,4 +1,4 @@
-import tagless { BadWord, Full, Memory, Type, UnresolvedRoot, null }
+import tagless { BadWord, Full, Memory, Report, Type, UnresolvedRoot, null }
 import ../src/samples { cell, list, nest, option, pair, samples, t, vec3 }
 
 // A memory that starts with some garbage, so that survivors have somewhere to move to.
@@ -152,6 +152,25 @@ test "the report counts a header for each object, shared or not" {
       Header bytes saved  16 now, 24 in all
       Layouts remembered  8
     """
+}
+
+test "the report's totals go back to the start, and leave out what failed" {
+  var memory = Memory.new(samples(), 6)
+  _ = memory.allocate([0; 3])
+  hold(edit memory, :reference(vec3()), [memory.allocate([1, 2, 3])])
+  expect memory.allocate([4]) fails Full { .. }
+  expect memory.collect() is Report { collections: 1, objects_allocated: 2, .. }
+
+  // These stop for an unresolved root, a wrong frame size and a bad word.
+  hold(edit memory, each(Type.unknown, vec3(), list(:number)), [99])
+  expect memory.collect() fails _
+  memory.leave()
+  _ = memory.allocate([4])
+  expect memory.make_room(4) fails Full { .. }
+
+  report = memory.collect()
+  expect report.collections == 3 and report.objects_allocated == 3
+  expect report.header_bytes_saved() == 8 and report.header_bytes_saved_in_all() == 24
 }
 
 test "a second collection works out no more layouts" {

@@ -25,7 +25,9 @@ fn collect_both_ways(edit world: World) {
   expected = plain.collect(world.definitions, before, frame_types)
   report = world.memory.collect()
   expect world.snapshot() == expected.after
-  expect report.frames == frame_types.size
+  world.collections += 1
+  expect report.collections == world.collections and report.frames == frame_types.size
+  expect report.header_bytes_saved_in_all() == 8 * world.objects_allocated
   expect report.header_bytes_saved() == 8 * expected.moves.size
   expect report.words_freed == before.heap.size - expected.after.heap.size
   world.follow_moves(expected.moves)

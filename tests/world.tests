@@ -19,6 +19,8 @@ pub type World {
   pub memory: Memory,
   pub rng: random.Rng,
   pub definitions: List<Definition>,
+  pub collections: Int = 0,
+  pub readonly objects_allocated: Int = 0,
   locals: List<Type> = [],
   sites: List<Site> = [],
   frames: List<Frame> = [],
@@ -162,7 +164,11 @@ fn World.any_object(edit self, held: Type, depth: Int) -> u64 {
 
   // The object is listed before it's filled in, so that what it leads to can lead back to it.
   address = @memory.allocate(List.filled(size, u64(0)))
-  if size > 0 { @objects.push(Object { address, held }) }
+  if size > 0 {
+    @objects.push(Object { address, held })
+    @objects_allocated += 1
+  }
+
   value = @any_value(held, depth + 1)
   @memory.words_at(address, size).copy_from(value)
   address
