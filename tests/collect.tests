@@ -1,4 +1,4 @@
-import tagless { BadWord, Full, Memory, Report, Type, UnresolvedRoot, null }
+import tagless { BadWord, Fault, Full, Memory, Report, Type, UnresolvedRoot, null }
 import ../src/samples { cell, list, nest, option, pair, samples, t, vec3 }
 
 // A memory that starts with some garbage, so that survivors have somewhere to move to.
@@ -112,6 +112,20 @@ test "a reference that leads outside the heap is reported" {
   link = memory.allocate([word])
   hold(edit memory, :reference(:reference(vec3())), [link])
   expect memory.collect() fails BadWord { place: :heap(link), word, fault: :dangling }
+}
+
+test "a bad word is reported at its address after the heap has moved" {
+  var memory = littered()
+  memory.collect()
+  (item, word, fault) = each(
+    (list(:number), u64(1), Fault.dangling),
+    (option(list(:number)), u64(2), Fault.no_such_case),
+  )
+
+  object = memory.allocate([7, word, null])
+  hold(edit memory, :reference(pair(:number, item)), [object])
+  expect object == 6
+  expect memory.collect() fails BadWord { place: :heap(7), word, fault }
 }
 
 test "an array or a type that's too large for the heap is reported" {

@@ -49,9 +49,10 @@ test "long runs agree with the plain collector" {
   }
 }
 
-test "a damaged heap is collected, or else left as it was" (seed: u32) {
+test "a damaged heap is collected, or else left as it was" (seed: u32, has_moved: Bool) {
   var world = World(seed)
   for _ in 0..3 { world.enter() }
+  if has_moved { collect_both_ways(edit world) }
 
   size = world.memory.used()
   if size == 0 or world.frame_types().any(plain.has_unknown) { return }
@@ -62,8 +63,13 @@ test "a damaged heap is collected, or else left as it was" (seed: u32) {
   }
 
   before = world.snapshot()
-  _ = world.memory.collect() catch BadWord(_) {
+  _ = world.memory.collect() catch BadWord(bad) {
     expect world.snapshot() == before
+    expect bad.word == match bad.place {
+      :stack(depth, offset) => world.memory.locals(depth)[offset]
+      :heap(address) => world.memory.load(address, 0)
+    }
+
     return
   }
 
