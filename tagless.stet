@@ -10,7 +10,7 @@ import ./src/layouts { Layouts }
 import ./src/program { CallSite, Program, Signature }
 import ./src/report
 import ./src/space { Space }
-import ./src/stack { Stack }
+import ./src/stack { Stack, frame_term }
 import ./src/tracer
 import ./src/type_table { TypeId, TypeTable }
 
@@ -47,6 +47,9 @@ pub type Memory {
 }
   // The heap never outgrows its capacity.
   claim @heap.words.size <= @capacity
+
+  // A frame's remembered type is the one that would be worked out afresh.
+  claim @instances.agree_with(@program, @layouts.types.terms)
 
   // The report's running totals only change where their events happen.
   claim every method except [allocate, words_at, locals] {
@@ -208,6 +211,17 @@ pub fn Memory.collect(edit self) -> ignorable Report
 
   claim if succeeds {
     result.words_copied == @used() and result.words_copied + result.words_freed == (old self).used()
+  }
+
+  // An unresolved root stops it, and a root is only reported if it's unresolved.
+  claim if succeeds {
+    every depth in 0..@frame_count() {
+      frame_term(@program, @stack.frames, depth) is some(term) and term.is_resolved()
+    }
+  }
+
+  claim if fails UnresolvedRoot(root) {
+    frame_term(@program, @stack.frames, root.depth) is some(term) and not term.is_resolved()
   }
 
   // A collection that stops isn't counted.

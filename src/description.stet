@@ -62,6 +62,8 @@ pub fn Definitions.get(self, name: Str) -> read Definition {
   @by_name.get(name) else panic("a type's names are checked when it's described")
 }
 
+pub spec fn Definitions.find(self, name: Text) -> Definition? { @by_name.get(name) }
+
 // Checks a type that's written where the given type parameters are in scope.
 pub fn Definitions.check(self, written: Type, parameters: [Text]) fails BadDescription {
   match written {

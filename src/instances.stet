@@ -2,8 +2,9 @@
 // what its callee's type arguments are, given its caller's.
 import ./layouts { Layouts }
 import ./program { Call, Function, Program }
-import ./stack { Stack }
-import ./type_table { TypeId, TypeTable }
+import ./stack { Stack, frame_arguments, frame_term }
+import ./term { Term }
+import ./type_table { TypeId, TypeTable, terms_of }
 
 // A live frame has a local whose type has an unknown part.
 pub data UnresolvedRoot { depth: Size, function: Text, local: Text }
@@ -37,6 +38,58 @@ pub type Instances {
   callees: Map<(Call, InstanceId?), InstanceId>,
 }
 
+// Everything that's remembered is what would be worked out afresh.
+pub spec fn Instances.agree_with(self, program: Program, terms: [Term]) -> Bool {
+  opaque
+  (every id, entry in @frame_types.entry_list() {
+    (every argument in entry.key.arguments { argument < terms.size })
+      and entry.value < terms.size
+      and program.locals_of(entry.key.function, @arguments(id, terms)) == terms[entry.value]
+  }) and every key, id in @callees { @is_callee(key.0, key.1, id, program, terms) }
+}
+
+spec fn Instances.is_callee(
+  self,
+  call: Call,
+  below: InstanceId?,
+  id: InstanceId,
+  program: Program,
+  terms: [Term],
+) -> Bool {
+  id < @frame_types.size
+    and (below is none or (below else 0) < @frame_types.size)
+    and program.callee_of(call) == @frame_types.entry_list()[id].key.function
+    and program.arguments_of(call, @inherited(below, terms)) == @arguments(id, terms)
+}
+
+spec fn Instances.arguments(self, id: Int, terms: [Term]) -> [Term] {
+  entry = @frame_types.entry_list().get(id) else return []
+  terms_of(entry.key.arguments, terms)
+}
+
+spec fn Instances.inherited(self, below: InstanceId?, terms: [Term]) -> [Term] {
+  if below is some(id) { @arguments(id, terms) } else { [] }
+}
+
+pub proof fn still_agree(
+  instances: Instances,
+  program: Program,
+  terms: [Term],
+  later_program: Program,
+  later_terms: [Term],
+) {
+  about instances.agree_with(program, terms), instances.agree_with(later_program, later_terms)
+
+  require instances.agree_with(program, terms),
+    later_program.extends(program),
+    terms.is_prefix_of(later_terms)
+
+  claim instances.agree_with(later_program, later_terms)
+  claim every id: Int {
+    instances.arguments(id, later_terms) == instances.arguments(id, terms)
+  }
+}
+
 pub fn Instances.new() -> Instances { Instances { frame_types: Map(), callees: Map() } }
 
 // Returns each frame's type, oldest first.
@@ -46,18 +99,40 @@ pub fn Instances.resolve(
   program: Program,
   edit layouts: Layouts,
 ) -> List<TypeId> fails UnresolvedRoot | WrongFrameSize {
+  proved require @agree_with(program, layouts.types.terms)
+  claim @agree_with(program, layouts.types.terms) and layouts.types.extends(old layouts.types)
+  claim if fails UnresolvedRoot(root) {
+    frame_term(program, stack.frames, root.depth) is some(term) and not term.is_resolved()
+  }
+
+  claim if succeeds {
+    result.size == stack.frames.size
+      and every depth, id in result { is_frame_type(id, depth, stack, program, layouts) }
+  }
+
   var frame_types = List<TypeId>(), below: InstanceId? = none
   for depth, frame in stack.frames {
+    invariant @agree_with(program, layouts.types.terms) and layouts.types.extends(old layouts.types)
+    invariant (below is none or (below else 0) < @frame_types.size)
+      and @inherited(below, layouts.types.terms)
+        == frame_arguments(program, stack.frames, depth - 1)
+    invariant frame_types.size == depth
+    invariant every done, id in frame_types { is_frame_type(id, done, stack, program, layouts) }
+
     instance = @callees.get((frame.call, below))
       else @instantiate(frame.call, below, program, edit layouts.types)
     frame_type = @frame_types.value_at(instance)
+    prove @arguments(instance, layouts.types.terms) == frame_arguments(program, stack.frames, depth)
+    prove frame_term(program, stack.frames, depth) == layouts.types.terms.get(frame_type)
     function = program.signature(program.site(frame.call).callee).name
     if not layouts.types.is_resolved(frame_type) {
       fail UnresolvedRoot { depth, function, local: unresolved_local(layouts.types, frame_type) }
     }
 
     size = stack.locals(depth).size
+    spec terms = layouts.types.terms
     expected = layouts.of(frame_type)?.size
+    proof still_agree(self, program, terms, program, layouts.types.terms)
     if expected != size { fail WrongFrameSize { depth, function, size, expected } }
 
     frame_types.push(frame_type)
@@ -67,6 +142,18 @@ pub fn Instances.resolve(
   frame_types
 }
 
+pub spec fn is_frame_type(
+  id: TypeId,
+  depth: Int,
+  stack: Stack,
+  program: Program,
+  layouts: Layouts,
+) -> Bool {
+  layouts.types.terms.get(id) is some(term)
+    and frame_term(program, stack.frames, depth) == term
+    and term.is_resolved()
+}
+
 fn Instances.instantiate(
   edit self,
   call: Call,
@@ -74,15 +161,31 @@ fn Instances.instantiate(
   program: Program,
   edit types: TypeTable,
 ) -> InstanceId {
+  proved require @agree_with(program, types.terms),
+    below is none or (below else 0) < @frame_types.size
+  claim @agree_with(program, types.terms) and types.extends(old types)
+  claim @is_callee(call, below, result, program, types.terms)
+  claim @inherited(below, types.terms) == (old self).inherited(below, old types.terms)
+
   // A call that has no caller has no parameters in scope, so it ignores the frame below.
   site = program.site(call)
   in_scope = program.parameters_in_scope(site)
   inherited: List<TypeId> = if below is some(id) { @frame_types.key_at(id).arguments } else { [] }
-  arguments = site.arguments.map(argument => types.substitute(argument, in_scope, inherited))
+  arguments = types.substitute_each(site.arguments, in_scope, inherited)
+  spec passed = terms_of(arguments, types.terms)
+  prove program.arguments_of(call, @inherited(below, old types.terms)) == passed
 
   callee = program.signature(site.callee)
   frame_type = types.substitute(:record(callee.locals), callee.parameters, arguments)
+  proof still_agree(self, program, old types.terms, program, types.terms)
+  prove terms_of(arguments, types.terms) == passed
   id = @frame_types.position_or_insert(Instance { function: site.callee, arguments }, frame_type)
+  prove @arguments(id, types.terms) == passed
+  prove every earlier in 0..old @frame_types.size {
+    @arguments(earlier, types.terms) == (old self).arguments(earlier, types.terms)
+  }
+
+  prove @agree_with(program, types.terms)
   @callees[(call, below)] = id
   id
 }

@@ -41,7 +41,11 @@ pub fn Layouts.new(take types: TypeTable) -> Layouts {
 }
 
 // Returns the layout of a resolved type, or none if it's larger than any memory.
-pub inline fn Layouts.of(edit self, id: TypeId) -> Layout? { @recall(id) else @work_out(id) }
+pub inline fn Layouts.of(edit self, id: TypeId) -> Layout? {
+  claim @types.extends(old @types)
+
+  @recall(id) else @work_out(id)
+}
 
 pub fn Layouts.size_of(edit self, id: TypeId) -> Size fails NoLayout {
   if not @types.is_resolved(id) { fail :unresolved }
@@ -50,9 +54,13 @@ pub fn Layouts.size_of(edit self, id: TypeId) -> Size fails NoLayout {
 
 // Returns where a field, or a case's contents, begins. Each name in the path goes one level in.
 pub fn Layouts.offset_of(edit self, id: TypeId, path: [Str]) -> Size fails NoLayout {
+  claim @types.extends(old @types)
+
   _ = @size_of(id)
   var current = id, offset: Size = 0
   for name in path {
+    invariant @types.extends(old @types)
+
     body = @types.unfold(current)
     match @types.node(body) {
       :record(fields) => {
@@ -86,9 +94,12 @@ pub inline fn Layouts.known(self, id: TypeId) -> Layout {
 // stack goes.
 fn Layouts.work_out(edit self, id: TypeId) -> Layout? {
   require @types.is_resolved(id)
+  claim @types.extends(old @types)
 
   var waiting: List<TypeId> = [id]
   while waiting.last() is some(next) {
+    invariant @types.extends(old @types)
+
     if @recall(next) is not none {
       waiting.pop()
       continue

@@ -1,5 +1,6 @@
 // What a compiler says about its functions, and about the calls between them.
 import ./description { Definitions, Member, Type, check_distinct }
+import ./term { Term, term_of }
 
 pub type Function { index: Size }
 
@@ -14,7 +15,7 @@ pub data Signature { name: Text, parameters: List<Text>, locals: List<Member> }
 // The callee's type arguments are written in terms of the caller's type parameters.
 pub data CallSite { caller: Function?, callee: Function, arguments: List<Type> }
 
-pub type Program { signatures: List<Signature>, sites: List<CallSite> }
+pub type Program { pub readonly signatures: List<Signature>, pub readonly sites: List<CallSite> }
 
 pub fn Program.new() -> Program { Program { signatures: [], sites: [] } }
 
@@ -23,6 +24,8 @@ pub fn Program.add_function(
   definitions: Definitions,
   take signature: Signature,
 ) -> Function fails description.BadDescription {
+  claim @extends(old self)
+
   check_distinct(signature.parameters)
   definitions.check(:record(signature.locals), signature.parameters)
   @signatures.push(signature)
@@ -31,6 +34,8 @@ pub fn Program.add_function(
 
 pub fn Program.add_call(edit self, definitions: Definitions, take site: CallSite) -> Call
     fails description.BadDescription {
+  claim @extends(old self)
+
   callee = @signature(site.callee)
   if site.arguments.size != callee.parameters.size { fail :wrong_argument_count(callee.name) }
   for argument in site.arguments { definitions.check(argument, @parameters_in_scope(site)) }
@@ -45,4 +50,30 @@ pub fn Program.site(self, call: Call) -> read CallSite { @sites[call.index] }
 
 pub fn Program.parameters_in_scope(self, site: CallSite) -> [Text] {
   if site.caller is some(caller) { @signature(caller).parameters } else { [] }
+}
+
+// Functions and calls are only ever added.
+pub spec fn Program.extends(self, earlier: Program) -> Bool {
+  earlier.signatures.is_prefix_of(@signatures) and earlier.sites.is_prefix_of(@sites)
+}
+
+// The function that a call calls.
+pub spec fn Program.callee_of(self, call: Call) -> Function? { @sites.get(call.index)?.callee }
+
+// The type arguments that a call passes, given those of its caller.
+pub spec fn Program.arguments_of(self, call: Call, inherited: [Term]) -> List<Term>? {
+  site = try @sites.get(call.index)
+  in_scope: [Text] = if site.caller is some(caller) {
+    (try @signatures.get(caller.index)).parameters
+  } else {
+    []
+  }
+
+  site.arguments.map(argument => term_of(argument, in_scope, inherited))
+}
+
+// A function's locals, as a record.
+pub spec fn Program.locals_of(self, function: Function, arguments: [Term]) -> Term? {
+  signature = try @signatures.get(function.index)
+  term_of(:record(signature.locals), signature.parameters, arguments)
 }

@@ -1,6 +1,7 @@
 // The simulated stack. A frame has its locals' bare words and the call that made it, which stands
 // for a return address. It doesn't have its type arguments.
-import ./program { Call }
+import ./program { Call, Program }
+import ./term { Term }
 
 pub data Frame { call: Call, start: Size }
 
@@ -21,4 +22,17 @@ pub fn Stack.pop(edit self) {
 pub fn Stack.locals(self, depth: Size) -> edit [u64] {
   end = @frames.get(depth + 1)?.start else @words.size
   @words[@frames[depth].start..end]
+}
+
+// The type of a frame's locals, worked out afresh from the calls at and below it.
+pub spec fn frame_term(program: Program, frames: [Frame], depth: Int) -> Term? {
+  callee = try program.callee_of((try frames.get(depth)).call)
+  program.locals_of(callee, frame_arguments(program, frames, depth))
+}
+
+pub spec fn frame_arguments(program: Program, frames: [Frame], depth: Int) -> [Term] {
+  decreases max(depth + 1, 0)
+
+  frame = frames.get(depth) else return []
+  program.arguments_of(frame.call, frame_arguments(program, frames, depth - 1)) else []
 }

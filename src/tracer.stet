@@ -48,8 +48,12 @@ type Tracer { marks: Marks, stack_runs: List<Run> = [], heap_runs: List<Run> = [
 
 pub fn trace_live(heap: Space, stack: Stack, frame_types: [TypeId], edit layouts: Layouts) -> Marks
     fails BadWord {
+  claim layouts.types.extends(old layouts.types)
+
   var tracer = Tracer { marks: Marks.new(heap.words.size) }
   for depth, frame in stack.frames {
+    invariant layouts.types.extends(old layouts.types)
+
     run = Run { at: frame.start, item: frame_types[depth], count: 1 }
     tracer.scan_frame(run, stack.words, heap, edit layouts) catch e {
       fail BadWord {
@@ -69,11 +73,15 @@ pub fn trace_live(heap: Space, stack: Stack, frame_types: [TypeId], edit layouts
 
 inline fn Tracer.scan_frame(edit self, frame: Run, stack: [u64], heap: Space, edit layouts: Layouts)
     fails FaultAt {
+  claim layouts.types.extends(old layouts.types)
+
   @stack_runs.push(frame)
   while @stack_runs.pop() is some(run) { @scan_run(run, :stack, stack, heap, edit layouts) }
 }
 
 fn Tracer.scan_heap(edit self, heap: Space, edit layouts: Layouts) fails FaultAt {
+  claim layouts.types.extends(old layouts.types)
+
   var batch = List<Run>()
   while @heap_runs.pop() is some(run) {
     @scan_run(run, :heap, heap.words, heap, edit layouts)
@@ -96,6 +104,8 @@ inline fn Tracer.scan_run(
   heap: Space,
   edit layouts: Layouts,
 ) fails FaultAt {
+  claim layouts.types.extends(old layouts.types)
+
   layout = layouts.known(run.item)
   count = min(run.count, items_per_turn)
   if count < run.count {

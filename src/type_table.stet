@@ -1,6 +1,7 @@
 // Gives each type an id once its parameters have been replaced by their arguments. Equal types get
 // the same id, so a type costs one entry however large it would be to write out.
-import ./description { Definitions, Type }
+import ./description { Definitions, Member, Type }
+import ./term { Form, Term, body_of, term_of }
 
 pub type TypeId = Size
 
@@ -20,15 +21,71 @@ pub type TypeTable {
 
   // A node's position is its id, and its value says whether it's free of unknown types.
   nodes: Map<Node, Bool>,
+
+  // What each id stands for.
+  pub readonly terms: ProofOnly<List<Term>>,
+}
+  claim @terms.size == @nodes.size
+  claim every id, entry in @nodes.entry_list() {
+    entry.key.stands_for(@terms[id], @terms) and entry.value == @terms[id].is_resolved()
+  }
+
+pub spec fn terms_of(ids: [TypeId], terms: [Term]) -> [Term] {
+  ids.map(id => terms.get(id) else Term { form: :unknown })
+}
+
+// Whether these ids stand for these terms.
+pub spec fn stand_for(ids: [TypeId], wanted: [Term], terms: [Term]) -> Bool {
+  ids.size == wanted.size
+    and every at in 0..ids.size { ids[at] < terms.size and terms[ids[at]] == wanted[at] }
+}
+
+pub spec fn Node.stands_for(self, term: Term, terms: [Term]) -> Bool {
+  term.form == @form() and stand_for(@part_ids(), term.parts, terms)
+}
+
+pub spec fn Node.form(self) -> Form {
+  match self {
+    :number => :number
+    :reference(_) => :reference
+    :array(_) => :array
+    :repeat(count, _) => :repeat(count)
+    :record(_) => :record
+    :variant(_) => :variant
+    :named(name, _) => :named(name)
+    :unknown => :unknown
+  }
+}
+
+pub spec fn Node.part_ids(self) -> [TypeId] {
+  match self {
+    :number | :unknown => []
+    :reference(part) | :array(part) | :repeat(_, part) => [part]
+    :record(members) | :variant(members) => members.map(member => member.1)
+    :named(_, arguments) => arguments
+  }
+}
+
+// An id never changes its meaning.
+pub spec fn TypeTable.extends(self, earlier: TypeTable) -> Bool {
+  identical(@definitions, earlier.definitions) and earlier.terms.is_prefix_of(@terms)
 }
 
 pub fn TypeTable.new(take definitions: Definitions) -> TypeTable {
-  TypeTable { definitions, nodes: Map() }
+  TypeTable { definitions, nodes: Map(), terms: proof_only([]) }
 }
 
-pub fn TypeTable.node(self, id: TypeId) -> read Node { @nodes.key_at(id) }
+pub fn TypeTable.node(self, id: TypeId) -> read Node {
+  claim id < @terms.size and result.stands_for(@terms[id], @terms)
 
-pub fn TypeTable.is_resolved(self, id: TypeId) -> Bool { @nodes.value_at(id) }
+  @nodes.key_at(id)
+}
+
+pub fn TypeTable.is_resolved(self, id: TypeId) -> Bool {
+  claim id < @terms.size and result == @terms[id].is_resolved()
+
+  @nodes.value_at(id)
+}
 
 // Replaces each parameter in a checked type with the argument at the same position.
 pub fn TypeTable.substitute(
@@ -37,6 +94,12 @@ pub fn TypeTable.substitute(
   parameters: [Text],
   arguments: [TypeId],
 ) -> TypeId {
+  spec given = terms_of(arguments, old @terms)
+
+  proved require every argument in arguments { argument < @terms.size }
+  claim @extends(old self)
+  claim result < @terms.size and @terms[result] == term_of(written, parameters, given)
+
   node: Node = match written {
     :number => :number
     :unknown => :unknown
@@ -44,36 +107,115 @@ pub fn TypeTable.substitute(
     :reference(target) => :reference(@substitute(target, parameters, arguments))
     :array(item) => :array(@substitute(item, parameters, arguments))
     :repeat(count, item) => :repeat(count, @substitute(item, parameters, arguments))
-    :record(fields) => {
-      :record(fields.map(((name, field)) => (name, @substitute(field, parameters, arguments))))
-    }
-    :variant(cases) => {
-      :variant(cases.map(((name, held)) => (name, @substitute(held, parameters, arguments))))
-    }
-    :named(name, given) => :named(name, given.map(each => @substitute(each, parameters, arguments)))
+    :record(fields) => :record(@substitute_members(fields, parameters, arguments))
+    :variant(cases) => :variant(@substitute_members(cases, parameters, arguments))
+    :named(name, list) => :named(name, @substitute_each(list, parameters, arguments))
   }
 
+  @intern(node, proof_only(term_of(written, parameters, given)))
+}
+
+pub fn TypeTable.substitute_each(
+  edit self,
+  written: [Type],
+  parameters: [Text],
+  arguments: [TypeId],
+) -> List<TypeId> {
+  spec given = terms_of(arguments, old @terms)
+
+  proved require every argument in arguments { argument < @terms.size }
+  claim @extends(old self)
+  claim stand_for(result, written.map(each => term_of(each, parameters, given)), @terms)
+
+  var ids = List<TypeId>()
+  for done, each in written {
+    invariant @extends(old self) and ids.size == done
+    invariant terms_of(arguments, @terms) == given
+    invariant every at in 0..done {
+      ids[at] < @terms.size and @terms[ids[at]] == term_of(written[at], parameters, given)
+    }
+
+    ids.push(@substitute(each, parameters, arguments))
+  }
+
+  ids
+}
+
+fn TypeTable.substitute_members(
+  edit self,
+  written: [Member],
+  parameters: [Text],
+  arguments: [TypeId],
+) -> List<(Text, TypeId)> {
+  spec given = terms_of(arguments, old @terms)
+
+  proved require every argument in arguments { argument < @terms.size }
+  claim @extends(old self)
+  claim stand_for(
+    result.map(member => member.1),
+    written.map(member => term_of(member.1, parameters, given)),
+    @terms,
+  )
+
+  var members = List<(Text, TypeId)>()
+  for done, (name, member) in written {
+    invariant @extends(old self) and members.size == done
+    invariant terms_of(arguments, @terms) == given
+    invariant every at in 0..done {
+      members[at].1 < @terms.size
+        and @terms[members[at].1] == term_of(written[at].1, parameters, given)
+    }
+
+    members.push((name, @substitute(member, parameters, arguments)))
+  }
+
+  members
+}
+
+// Returns a node's id, which is new unless an equal node has one.
+fn TypeTable.intern(edit self, node: Node, term: ProofOnly<Term>) -> TypeId {
+  proved require node.stands_for(term, @terms)
+  claim @extends(old self)
+  claim result < @terms.size and @terms[result] == term
+
   is_resolved = node is not :unknown and node.parts().all(part => @is_resolved(part))
-  @nodes.position_or_insert(node, is_resolved)
+  prove is_resolved == term.is_resolved()
+  id = @nodes.position_or_insert(node, is_resolved)
+  @terms = proof_only(if id < @terms.size { @terms } else { @terms + [term] })
+  id
 }
 
 // Follows a named type to the body of its definition, taking its arguments along. Names inside the
 // body stay folded, since a recursive type could unfold forever.
 pub fn TypeTable.unfold(edit self, id: TypeId) -> TypeId {
+  claim @extends(old self)
+
   var current = id
-  while @node(current) is :named(..) { current = @unfold_once(current) }
+  while @node(current) is :named(..) {
+    invariant @extends(old self)
+
+    current = @unfold_once(current)
+  }
 
   current
 }
 
 // The result is a name too, if the definition is only an alias.
 pub fn TypeTable.unfold_once(edit self, id: TypeId) -> TypeId {
+  claim @extends(old self)
+  claim id < old @terms.size and result < @terms.size
+  claim if @terms[id].form is :named(name) {
+    @terms[result] == body_of(@definitions, name, @terms[id].parts)
+  }
+
   :named(name, arguments) = @node(id) else return id
   definition = @definitions.get(name)
   @substitute(definition.body, definition.parameters, arguments)
 }
 
 pub fn Node.parts(self) -> List<TypeId> {
+  claim result == @part_ids()
+
   match self {
     :number | :unknown => []
     :reference(part) | :array(part) | :repeat(_, part) => [part]
