@@ -3,7 +3,7 @@ import ./type_table { TypeId, TypeTable }
 
 // A part's steps are copied into the record that holds it only if there are this few. Otherwise a
 // pair of pairs of pairs would double its steps at each level.
-const max_copied_steps = 8
+pub const max_copied_steps = 8
 
 // The steps lead to every reference in a value. A type that has only numbers has no steps.
 pub data Layout { size: Size, first_step: Size, step_count: Size }
