@@ -9,8 +9,10 @@ import ./src/instances { Instances }
 import ./src/layouts { Layouts }
 import ./src/program { CallSite, Program, Signature }
 import ./src/report
+import ./src/shape { Shape }
 import ./src/space { Space }
 import ./src/stack { Stack, frame_term }
+import ./src/term { term_of }
 import ./src/tracer
 import ./src/type_table { TypeId, TypeTable }
 
@@ -95,6 +97,15 @@ pub fn Memory.add_call(edit self, caller: Function?, callee: Function, arguments
 }
 
 pub fn Memory.size_of(edit self, described: Type) -> Size fails BadDescription | NoLayout {
+  // It's the size that the definitions give, whatever has been remembered.
+  claim if succeeds {
+    any shape: Shape {
+      shape.term == term_of(described, [], [])
+        and shape.follows(@layouts.types.definitions)
+        and result == shape.size()
+    }
+  }
+
   id = @id_of(described)
   @layouts.size_of(id)
 }
@@ -108,7 +119,7 @@ pub fn Memory.offset_of(edit self, described: Type, path: [Str]) -> Size
 
 fn Memory.id_of(edit self, described: Type) -> TypeId fails BadDescription {
   @layouts.types.definitions.check(described, [])
-  @layouts.types.substitute(described, [], [])
+  @layouts.substitute(described, [], [])
 }
 
 pub fn Memory.used(self) -> Size { @heap.words.size }

@@ -100,7 +100,7 @@ pub fn Instances.resolve(
   edit layouts: Layouts,
 ) -> List<TypeId> fails UnresolvedRoot | WrongFrameSize {
   proved require @agree_with(program, layouts.types.terms)
-  claim @agree_with(program, layouts.types.terms) and layouts.types.extends(old layouts.types)
+  claim @agree_with(program, layouts.types.terms) and layouts.extends(old layouts)
   claim if fails UnresolvedRoot(root) {
     frame_term(program, stack.frames, root.depth) is some(term) and not term.is_resolved()
   }
@@ -112,15 +112,15 @@ pub fn Instances.resolve(
 
   var frame_types = List<TypeId>(), below: InstanceId? = none
   for depth, frame in stack.frames {
-    invariant @agree_with(program, layouts.types.terms) and layouts.types.extends(old layouts.types)
+    invariant @agree_with(program, layouts.types.terms) and layouts.extends(old layouts)
     invariant (below is none or (below else 0) < @frame_types.size)
       and @inherited(below, layouts.types.terms)
         == frame_arguments(program, stack.frames, depth - 1)
     invariant frame_types.size == depth
     invariant every done, id in frame_types { is_frame_type(id, done, stack, program, layouts) }
 
-    instance = @callees.get((frame.call, below))
-      else @instantiate(frame.call, below, program, edit layouts.types)
+    instance =
+      @callees.get((frame.call, below)) else @instantiate(frame.call, below, program, edit layouts)
     frame_type = @frame_types.value_at(instance)
     prove @arguments(instance, layouts.types.terms) == frame_arguments(program, stack.frames, depth)
     prove frame_term(program, stack.frames, depth) == layouts.types.terms.get(frame_type)
@@ -159,33 +159,34 @@ fn Instances.instantiate(
   call: Call,
   below: InstanceId?,
   program: Program,
-  edit types: TypeTable,
+  edit layouts: Layouts,
 ) -> InstanceId {
-  proved require @agree_with(program, types.terms),
+  proved require @agree_with(program, layouts.types.terms),
     below is none or (below else 0) < @frame_types.size
-  claim @agree_with(program, types.terms) and types.extends(old types)
-  claim @is_callee(call, below, result, program, types.terms)
-  claim @inherited(below, types.terms) == (old self).inherited(below, old types.terms)
+  claim @agree_with(program, layouts.types.terms) and layouts.extends(old layouts)
+  claim @is_callee(call, below, result, program, layouts.types.terms)
+  claim @inherited(below, layouts.types.terms)
+    == (old self).inherited(below, old layouts.types.terms)
 
   // A call that has no caller has no parameters in scope, so it ignores the frame below.
   site = program.site(call)
   in_scope = program.parameters_in_scope(site)
   inherited: List<TypeId> = if below is some(id) { @frame_types.key_at(id).arguments } else { [] }
-  arguments = types.substitute_each(site.arguments, in_scope, inherited)
-  spec passed = terms_of(arguments, types.terms)
-  prove program.arguments_of(call, @inherited(below, old types.terms)) == passed
+  arguments = layouts.substitute_each(site.arguments, in_scope, inherited)
+  spec passed = terms_of(arguments, layouts.types.terms)
+  prove program.arguments_of(call, @inherited(below, old layouts.types.terms)) == passed
 
   callee = program.signature(site.callee)
-  frame_type = types.substitute(:record(callee.locals), callee.parameters, arguments)
-  proof still_agree(self, program, old types.terms, program, types.terms)
-  prove terms_of(arguments, types.terms) == passed
+  frame_type = layouts.substitute(:record(callee.locals), callee.parameters, arguments)
+  proof still_agree(self, program, old layouts.types.terms, program, layouts.types.terms)
+  prove terms_of(arguments, layouts.types.terms) == passed
   id = @frame_types.position_or_insert(Instance { function: site.callee, arguments }, frame_type)
-  prove @arguments(id, types.terms) == passed
+  prove @arguments(id, layouts.types.terms) == passed
   prove every earlier in 0..old @frame_types.size {
-    @arguments(earlier, types.terms) == (old self).arguments(earlier, types.terms)
+    @arguments(earlier, layouts.types.terms) == (old self).arguments(earlier, layouts.types.terms)
   }
 
-  prove @agree_with(program, types.terms)
+  prove @agree_with(program, layouts.types.terms)
   @callees[(call, below)] = id
   id
 }

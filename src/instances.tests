@@ -23,7 +23,7 @@ fn Machine.resolve(edit self) -> List<TypeId> {
 }
 
 fn Machine.holding(edit self, items: [Type]) -> List<TypeId> {
-  items.map(item => @layouts.types.substitute(:record([("item", item)]), [], []))
+  items.map(item => @layouts.substitute(:record([("item", item)]), [], []))
 }
 
 test "one call site gives a new type at each depth" {

@@ -1,5 +1,10 @@
 // Works out how each type is laid out, and remembers the answer.
-import ./type_table { TypeId, TypeTable }
+import ./description { Type }
+import ./known { Known }
+import ./pieces { pieces_of, pieces_of_fields, shifted }
+import ./shape { Shape, held_in_place, offset_of }
+import ./term { Term, term_of }
+import ./type_table { TypeId, TypeTable, stand_for, terms_of }
 
 // A part's steps are copied into the record that holds it only if there are this few. Otherwise a
 // pair of pairs of pairs would double its steps at each level.
@@ -29,37 +34,101 @@ NoLayout is Shown {
 }
 
 pub type Layouts {
-  pub types: TypeTable,
+  pub readonly types: TypeTable,
   remembered: List<Layout?>,  // This is indexed by TypeId.
   pub readonly count: Size,
   pub readonly steps: List<Step>,
   pub readonly cases: List<TypeId>,
+
+  // What each remembered layout stands for.
+  pub readonly shapes: ProofOnly<SpecMap<TypeId, Shape>>,
+}
+  // A remembered layout has its type's size, and steps that stand for its type's pieces.
+  claim @view().agrees_with(@remembered)
+  claim @count == @remembered.count(layout => layout is not none)
+
+pub spec fn Layouts.view(self) -> Known {
+  Known {
+    definitions: @types.definitions,
+    terms: @types.terms,
+    shapes: @shapes,
+    steps: @steps,
+    cases: @cases,
+  }
 }
 
+pub spec fn Layouts.extends(self, earlier: Layouts) -> Bool { @view().extends(earlier.view()) }
+
 pub fn Layouts.new(take types: TypeTable) -> Layouts {
-  Layouts { types, remembered: [], count: 0, steps: [], cases: [] }
+  Layouts {
+    types,
+    remembered: [],
+    count: 0,
+    steps: [],
+    cases: [],
+    shapes: proof_only(SpecMap<TypeId, Shape>()),
+  }
+}
+
+// These two add types to the table, which leaves the layouts as they were.
+pub fn Layouts.substitute(
+  edit self,
+  written: Type,
+  parameters: [Text],
+  arguments: [TypeId],
+) -> TypeId {
+  proved require every argument in arguments { argument < @types.terms.size }
+  claim @extends(old self)
+  claim @types.terms.get(result)
+    == term_of(written, parameters, terms_of(arguments, old @types.terms))
+
+  @types.substitute(written, parameters, arguments)
+}
+
+pub fn Layouts.substitute_each(
+  edit self,
+  written: [Type],
+  parameters: [Text],
+  arguments: [TypeId],
+) -> List<TypeId> {
+  spec given = terms_of(arguments, old @types.terms)
+
+  proved require every argument in arguments { argument < @types.terms.size }
+  claim @extends(old self)
+  claim stand_for(result, written.map(each => term_of(each, parameters, given)), @types.terms)
+
+  @types.substitute_each(written, parameters, arguments)
 }
 
 // Returns the layout of a resolved type, or none if it's larger than any memory.
 pub inline fn Layouts.of(edit self, id: TypeId) -> Layout? {
-  claim @types.extends(old @types)
+  claim @extends(old self)
+  claim if result is some(layout) { @view().has_layout(id, layout) }
 
   @recall(id) else @work_out(id)
 }
 
 pub fn Layouts.size_of(edit self, id: TypeId) -> Size fails NoLayout {
+  claim @extends(old self)
+  claim if succeeds {
+    @shapes.get(id) is some(shape)
+      and @types.terms.get(id) == shape.term
+      and shape.follows(@types.definitions)
+      and result == shape.size()
+  }
+
   if not @types.is_resolved(id) { fail :unresolved }
   @of(id)?.size else fail :too_large
 }
 
 // Returns where a field, or a case's contents, begins. Each name in the path goes one level in.
 pub fn Layouts.offset_of(edit self, id: TypeId, path: [Str]) -> Size fails NoLayout {
-  claim @types.extends(old @types)
+  claim @extends(old self)
 
   _ = @size_of(id)
   var current = id, offset: Size = 0
   for name in path {
-    invariant @types.extends(old @types)
+    invariant @extends(old self)
 
     body = @types.unfold(current)
     match @types.node(body) {
@@ -83,10 +152,17 @@ fn position_of(members: [(Text, TypeId)], name: Str) -> Size fails NoLayout {
   members.find_where(member => member.0 == name) else fail :no_member(name)
 }
 
-inline fn Layouts.recall(self, id: TypeId) -> Layout? { try @remembered.get(id) }
+inline fn Layouts.recall(self, id: TypeId) -> Layout? {
+  claim (result is not none) == @shapes.has(id)
+  claim if result is some(layout) { @view().has_layout(id, layout) }
+
+  try @remembered.get(id)
+}
 
 // Returns a layout that has been worked out already.
 pub inline fn Layouts.known(self, id: TypeId) -> Layout {
+  claim @view().has_layout(id, result)
+
   @recall(id) else panic("a type's parts are laid out before it is")
 }
 
@@ -94,11 +170,12 @@ pub inline fn Layouts.known(self, id: TypeId) -> Layout {
 // stack goes.
 fn Layouts.work_out(edit self, id: TypeId) -> Layout? {
   require @types.is_resolved(id)
-  claim @types.extends(old @types)
+  claim @extends(old self)
+  claim if result is some(layout) { @view().has_layout(id, layout) }
 
   var waiting: List<TypeId> = [id]
   while waiting.last() is some(next) {
-    invariant @types.extends(old @types)
+    invariant @extends(old self)
 
     if @recall(next) is not none {
       waiting.pop()
@@ -108,7 +185,17 @@ fn Layouts.work_out(edit self, id: TypeId) -> Layout? {
     parts = @parts_in_place(next)
     missing = parts.filter(part => @recall(part) is none)
     if missing.is_empty() {
-      @remember(next, try @combine(next, parts))
+      prove every part in parts { @shapes.has(part) }
+      shape: ProofOnly<Shape> =
+        proof_only(Shape { term: @types.terms[next], parts: parts.map(part => @shape(part)) })
+      prove @view().are_shapes(parts, shape.parts)
+      prove every part in parts {
+        @recall(part) is some(layout) and @view().has_layout(part, layout)
+      }
+
+      prove shape.follows(@types.definitions)
+      layout = try @combine(next, parts, shape)
+      @remember(next, layout, shape)
     } else {
       waiting.extend(missing)
     }
@@ -119,6 +206,10 @@ fn Layouts.work_out(edit self, id: TypeId) -> Layout? {
 
 // What's behind a reference isn't among these, and is only laid out once an object of it is found.
 fn Layouts.parts_in_place(edit self, id: TypeId) -> List<TypeId> {
+  claim @extends(old self) and identical(@shapes, old @shapes)
+  claim id < @types.terms.size
+    and stand_for(result, held_in_place(@types.definitions, @types.terms[id]), @types.terms)
+
   match @types.node(id) {
     :number | :unknown | :reference(_) | :array(_) => []
     :repeat(..) | :record(_) | :variant(_) => @types.node(id).parts()
@@ -126,8 +217,24 @@ fn Layouts.parts_in_place(edit self, id: TypeId) -> List<TypeId> {
   }
 }
 
-fn Layouts.combine(edit self, id: TypeId, parts: [TypeId]) -> Layout? {
+spec fn Layouts.shape(self, id: TypeId) -> Shape {
+  @shapes.get(id) else Shape { term: Term { form: :unknown }, parts: [] }
+}
+
+// `shape` is that of the type `id`, and its parts have been laid out.
+spec fn Layouts.is_ready(self, id: TypeId, parts: [TypeId], shape: Shape) -> Bool {
+  @types.terms.get(id) == shape.term
+    and stand_for(parts, held_in_place(@types.definitions, shape.term), @types.terms)
+    and @view().are_shapes(parts, shape.parts)
+}
+
+fn Layouts.combine(edit self, id: TypeId, parts: [TypeId], shape: ProofOnly<Shape>) -> Layout? {
+  proved require @is_ready(id, parts, shape)
+  claim @extends(old self) and identical(@shapes, old @shapes)
+  claim if result is some(layout) { @view().is_layout(layout, shape) }
+
   sizes = parts.map(part => i128(@known(part).size))
+  prove sizes == shape.parts.map(part => part.size())
   size: i128 = match @types.node(id) {
     :number | :reference(_) => 1
     :array(_) => 2
@@ -137,21 +244,33 @@ fn Layouts.combine(edit self, id: TypeId, parts: [TypeId]) -> Layout? {
     :unknown => panic("a resolved type has no unknown parts")
   }
 
+  prove size == shape.size()
   checked_size = try Size.of(size)
   first_step = @steps.size
-  @steps.append(@steps_for(id, parts))
+  steps = @steps_for(id, parts, shape)
+  @steps.append(steps)
   Layout { size: checked_size, first_step, step_count: @steps.size - first_step }
 }
 
-fn Layouts.steps_for(edit self, id: TypeId, parts: [TypeId]) -> List<Step> {
+fn Layouts.steps_for(
+  edit self,
+  id: TypeId,
+  parts: [TypeId],
+  shape: ProofOnly<Shape>,
+) -> List<Step> {
+  proved require @is_ready(id, parts, shape)
+  claim @extends(old self) and identical(@shapes, old @shapes) and @steps == old @steps
+  claim @view().are_steps(result, pieces_of(shape))
+
   has_references = parts.any(part => @known(part).step_count > 0)
+  prove has_references == any part in shape.parts { pieces_of(part).size > 0 }
   action: Action = match @types.node(id) {
     :number | :unknown => return []
     :reference(target) => :reference(target)
     :array(item) => :array(item)
-    :record(_) | :named(..) => return @steps_for_fields(parts)
-    :repeat(count, item) => if has_references and count > 0 {
-      :in_place(item, count)
+    :record(_) | :named(..) => return @steps_for_fields(parts, proof_only(shape.parts))
+    :repeat(count, _) => if has_references and count > 0 {
+      :in_place(parts[0], count)
     } else {
       return []
     }
@@ -165,14 +284,25 @@ fn Layouts.steps_for(edit self, id: TypeId, parts: [TypeId]) -> List<Step> {
   [Step { offset: 0, action }]
 }
 
-fn Layouts.steps_for_fields(self, fields: [TypeId]) -> List<Step> {
+fn Layouts.steps_for_fields(self, fields: [TypeId], shapes: ProofOnly<List<Shape>>) -> List<Step> {
+  proved require @view().are_shapes(fields, shapes)
+  claim @view().are_steps(result, pieces_of_fields(shapes, fields.size))
+
   var steps = List<Step>(), offset: Size = 0
-  for field in fields {
+  for done, field in fields {
+    invariant offset == offset_of(shapes, done)
+    invariant @view().are_steps(steps, pieces_of_fields(shapes, done))
+
     layout = @known(field)
     if layout.step_count > max_copied_steps {
       steps.push(Step { offset, action: :in_place(field, 1) })
     } else {
-      for step in @steps_of(layout) { steps.push(Step { ..step, offset: offset + step.offset }) }
+      spec inner = shifted(pieces_of(shapes[done]), offset)
+      for copied, step in @steps_of(layout) {
+        invariant @view().are_steps(steps, pieces_of_fields(shapes, done) + inner[..copied])
+
+        steps.push(Step { ..step, offset: offset + step.offset })
+      }
     }
 
     offset += layout.size
@@ -185,7 +315,14 @@ fn Layouts.steps_of(self, layout: Layout) -> [Step] {
   @steps[layout.first_step..layout.first_step + layout.step_count]
 }
 
-fn Layouts.remember(edit self, id: TypeId, layout: Layout) {
+fn Layouts.remember(edit self, id: TypeId, layout: Layout, shape: ProofOnly<Shape>) {
+  proved require not @shapes.has(id),
+    @types.terms.get(id) == shape.term,
+    shape.follows(@types.definitions),
+    @view().is_layout(layout, shape)
+  claim @extends(old self)
+
+  @shapes = proof_only(@shapes.with_entry(id, shape))
   @remembered.grow_to(id + 1, none)
   @remembered[id] = layout
   @count += 1

@@ -58,7 +58,7 @@ test "a layout is only worked out once" {
 
 test "a very deep type is laid out without running out of stack" {
   var layouts = sample_layouts(), id = layouts.id(:number)
-  for _ in 0..30_000 { id = layouts.types.substitute(option(t()), ["T"], [id]) }
+  for _ in 0..30_000 { id = layouts.substitute(option(t()), ["T"], [id]) }
   expect layouts.size_of(id) == 30_001
 }
 
@@ -92,7 +92,7 @@ test "a variant's step names the type of each case" {
 
 test "a type's steps don't double as its size does" {
   var layouts = sample_layouts(), id = layouts.id(list(:number))
-  for _ in 0..50 { id = layouts.types.substitute(pair(t(), t()), ["T"], [id]) }
+  for _ in 0..50 { id = layouts.substitute(pair(t(), t()), ["T"], [id]) }
   expect layouts.size_of(id) == 1 << 50 and layouts.steps.size < 1000
 }
 
@@ -100,7 +100,7 @@ test "an alias of an alias uses the layout that's remembered for it" {
   var layouts = Layouts.new(TypeTable.new(Definitions.new([generic("Same", t())])))
   var id = layouts.id(:number)
   for _ in 0..30_000 {
-    id = layouts.types.substitute(:named("Same", [t()]), ["T"], [id])
+    id = layouts.substitute(:named("Same", [t()]), ["T"], [id])
     expect layouts.size_of(id) == 1
   }
 }

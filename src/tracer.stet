@@ -48,11 +48,11 @@ type Tracer { marks: Marks, stack_runs: List<Run> = [], heap_runs: List<Run> = [
 
 pub fn trace_live(heap: Space, stack: Stack, frame_types: [TypeId], edit layouts: Layouts) -> Marks
     fails BadWord {
-  claim layouts.types.extends(old layouts.types)
+  claim layouts.extends(old layouts)
 
   var tracer = Tracer { marks: Marks.new(heap.words.size) }
   for depth, frame in stack.frames {
-    invariant layouts.types.extends(old layouts.types)
+    invariant layouts.extends(old layouts)
 
     run = Run { at: frame.start, item: frame_types[depth], count: 1 }
     tracer.scan_frame(run, stack.words, heap, edit layouts) catch e {
@@ -73,14 +73,14 @@ pub fn trace_live(heap: Space, stack: Stack, frame_types: [TypeId], edit layouts
 
 inline fn Tracer.scan_frame(edit self, frame: Run, stack: [u64], heap: Space, edit layouts: Layouts)
     fails FaultAt {
-  claim layouts.types.extends(old layouts.types)
+  claim layouts.extends(old layouts)
 
   @stack_runs.push(frame)
   while @stack_runs.pop() is some(run) { @scan_run(run, :stack, stack, heap, edit layouts) }
 }
 
 fn Tracer.scan_heap(edit self, heap: Space, edit layouts: Layouts) fails FaultAt {
-  claim layouts.types.extends(old layouts.types)
+  claim layouts.extends(old layouts)
 
   var batch = List<Run>()
   while @heap_runs.pop() is some(run) {
@@ -104,7 +104,7 @@ inline fn Tracer.scan_run(
   heap: Space,
   edit layouts: Layouts,
 ) fails FaultAt {
-  claim layouts.types.extends(old layouts.types)
+  claim layouts.extends(old layouts)
 
   layout = layouts.known(run.item)
   count = min(run.count, items_per_turn)
@@ -113,7 +113,11 @@ inline fn Tracer.scan_run(
   }
 
   for index in 0..count {
+    invariant layouts.extends(old layouts)
+
     for step_index in layout.first_step..layout.first_step + layout.step_count {
+      invariant layouts.extends(old layouts)
+
       step = layouts.steps[step_index]
       at = run.at + index * layout.size + step.offset
       match step.action {

@@ -1,0 +1,105 @@
+// When a remembered layout is right, for claims.
+import ./description { Definitions }
+import ./layouts { Action, Layout, Step }
+import ./pieces { pieces_of }
+import ./shape { Shape, Span }
+import ./term { Term }
+import ./type_table { TypeId, stand_for }
+
+// All that a layout's meaning depends on. It only grows.
+pub spec data Known {
+  definitions: Definitions,
+  terms: List<Term>,
+  shapes: SpecMap<TypeId, Shape>,
+  steps: List<Step>,
+  cases: List<TypeId>,
+}
+
+pub spec fn Known.extends(self, earlier: Known) -> Bool {
+  identical(@definitions, earlier.definitions)
+    and earlier.terms.is_prefix_of(@terms)
+    and earlier.steps.is_prefix_of(@steps)
+    and earlier.cases.is_prefix_of(@cases)
+    and every id, shape in earlier.shapes { @shapes.get(id) == shape }
+}
+
+pub spec fn Known.agrees_with(self, remembered: [Layout?]) -> Bool {
+  opaque
+  (every id, _ in @shapes { id < remembered.size and remembered[id] is not none })
+    and every id, entry in remembered {
+      if entry is some(layout) { @has_layout(id, layout) }
+    }
+}
+
+pub spec fn Known.has_layout(self, id: Int, layout: Layout) -> Bool {
+  @shapes.get(id) is some(shape)
+    and @terms.get(id) == shape.term
+    and shape.follows(@definitions)
+    and @is_layout(layout, shape)
+}
+
+pub spec fn Known.is_layout(self, layout: Layout, shape: Shape) -> Bool {
+  layout.size == shape.size()
+    and layout.step_count == pieces_of(shape).size
+    and layout.first_step + layout.step_count <= @steps.size
+    and every at in 0..layout.step_count {
+      @is_step(@steps[layout.first_step + at], pieces_of(shape)[at])
+    }
+}
+
+pub spec fn Known.are_steps(self, steps: [Step], pieces: [Span]) -> Bool {
+  steps.size == pieces.size and every at in 0..steps.size { @is_step(steps[at], pieces[at]) }
+}
+
+pub spec fn Known.is_step(self, step: Step, piece: Span) -> Bool {
+  step.offset == piece.at and @is_action(step.action, piece.shape, piece.count)
+}
+
+pub spec fn Known.is_action(self, action: Action, shape: Shape, count: Int) -> Bool {
+  opaque
+  match action {
+    :reference(target) =>
+      count == 1 and shape.term.form is :reference and stand_for([target], shape.term.parts, @terms)
+    :array(item) =>
+      count == 1 and shape.term.form is :array and stand_for([item], shape.term.parts, @terms)
+    :in_place(item, items) => count == items and @shapes.get(item) == shape
+    :variant(first, size) => count == 1
+      and shape.term.form is :variant
+      and size == shape.parts.size
+      and first + size <= @cases.size
+      and every case in 0..size { @shapes.get(@cases[first + case]) == shape.parts[case] }
+  }
+}
+
+pub spec fn Known.are_shapes(self, ids: [TypeId], shapes: [Shape]) -> Bool {
+  ids.size == shapes.size and every at in 0..ids.size { @shapes.get(ids[at]) == shapes[at] }
+}
+
+pub proof fn action_is_kept(
+  earlier: Known,
+  later: Known,
+  action: Action,
+  shape: Shape,
+  count: Int,
+) {
+  about earlier.is_action(action, shape, count), later.is_action(action, shape, count)
+
+  require later.extends(earlier), earlier.is_action(action, shape, count)
+
+  claim later.is_action(action, shape, count)
+}
+
+pub proof fn layout_is_kept(earlier: Known, later: Known, layout: Layout, shape: Shape) {
+  require later.extends(earlier), earlier.is_layout(layout, shape)
+  claim later.is_layout(layout, shape)
+}
+
+proof fn stays_right(earlier: Known, later: Known, remembered: [Layout?]) {
+  about earlier.agrees_with(remembered), later.agrees_with(remembered)
+
+  require later.extends(earlier),
+    identical(later.shapes, earlier.shapes),
+    earlier.agrees_with(remembered)
+
+  claim later.agrees_with(remembered)
+}
