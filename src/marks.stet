@@ -4,6 +4,9 @@
 // kept beside the heap while a collection lasts. Survivors keep their order, which makes an
 // object's new position the count of live words before it, and no forwarding address has to be
 // stored.
+part marks_proofs
+
+import ./extent { Extent, is_covered, lie_apart }
 import ./space { Address, Space }
 
 const block_size = 64
@@ -17,44 +20,152 @@ type Block {
   live_before: Size = 0,  // This is only filled in when the copy begins.
 }
 
-pub type Marks { blocks: List<Block>, stack_references: List<Size>, pub readonly objects: Size }
+pub type Marks {
+  blocks: List<Block>,
+  stack_references: List<Size>,
+  pub readonly objects: Size,
+
+  // The objects that have been marked, oldest first.
+  pub readonly extents: ProofOnly<List<Extent>>,
+  pub readonly heap_size: ProofOnly<Size>,
+}
+
+// The bits are those of `extents`.
+pub spec fn Marks.is_valid(self) -> Bool {
+  opaque
+  @blocks.size == @heap_size / block_size + 1
+    and @objects == @extents.size
+    and lie_apart(@extents, @heap_size)
+    and every index, block in @blocks { block.shows(@extents, index * block_size) }
+}
+
+// `first` is the position of the block's first word.
+spec fn Block.shows(self, extents: [Extent], first: Int) -> Bool {
+  (every bit in 0..block_size { has_bit(@live, bit) == is_covered(extents, first + bit) })
+    and (every bit in 0..block_size {
+      has_bit(@starts, bit) == any extent in extents { extent.at == first + bit }
+    })
+    and (@spill == 0 or has_bit(@live, block_size - 1))
+    and every extent in extents {
+      if first <= extent.at < first + block_size <= extent.at + extent.size {
+        @spill == extent.at + extent.size - first - block_size
+      }
+    }
+}
+
+pub spec fn Marks.is_heap_reference(self, at: Int) -> Bool {
+  at >= 0
+    and @blocks.get(at / block_size) is some(block)
+    and has_bit(block.references, at % block_size)
+}
+
+pub spec fn Marks.has_same_objects(self, other: Marks) -> Bool {
+  @extents == other.extents
+    and @heap_size == other.heap_size
+    and (not other.is_valid() or @is_valid())
+}
+
+pub spec fn Marks.has_same_references(self, other: Marks) -> Bool {
+  @stack_references == other.stack_references
+    and @blocks.size == other.blocks.size
+    and every index in 0..@blocks.size {
+      @blocks[index].references == other.blocks[index].references
+    }
+}
 
 pub type Sighting = first | again | overlaps
 
 // The position just past the last word has a block too, since an object of no words may be there.
 pub fn Marks.new(heap_size: Size) -> Marks {
+  claim result.is_valid() and result.heap_size == heap_size and result.extents.size == 0
+  claim every at: Int { not result.is_heap_reference(at) }
+
+  proof zero_has_no_bits()
   blocks = List.filled(heap_size / block_size + 1, Block {})
-  Marks { blocks, stack_references: [], objects: 0 }
+  Marks {
+    blocks,
+    stack_references: [],
+    objects: 0,
+    extents: proof_only([]),
+    heap_size: proof_only(heap_size),
+  }
 }
 
 // Marks an object as live. After `:overlaps`, the marks are of no more use.
 pub inline fn Marks.add_object(edit self, at: Size, size: Size) -> Sighting {
+  spec extent = Extent { at, size }
+
   require size > 0
+  proved require @is_valid(), at + size <= @heap_size
+  claim @has_same_references(old self) and @heap_size == old @heap_size
+  claim if result is :first { @is_valid() and @extents == old @extents + [extent] }
+  claim if result is :again { identical(self, old self) and @extents.has(extent) }
 
   bit = at % block_size
   inside = min(size, block_size - bit)
-  words = low_bits(inside) << bit
+  words = bit_range(bit, inside)
+  prove @blocks[at / block_size].shows(@extents, at - bit)
   edit block = @blocks[at / block_size]
   if (block.live & words) != 0 {
+    proof size_is_read_back(block, old @extents, old @heap_size, at - bit, bit, size)
     return if block.size_at(bit) == size { :again } else { :overlaps }
   }
 
+  proof adds_bits(block.live, words)
+  proof adds_bit(block.starts, bit)
   block.live |= words
   block.starts |= u64(1) << bit
   @objects += 1
-  if inside == size { :first } else { @add_spill(at / block_size, size - inside) }
+  @extents = proof_only(@extents + [extent])
+  if inside < size and not @add_spill(at / block_size, size - inside) { return :overlaps }
+
+  prove every index, marked in @blocks {
+    marked.gains((old @blocks)[index], extent, index * block_size)
+  }
+
+  proof stays_valid(old self, self, extent)
+  :first
 }
 
-fn Marks.add_spill(edit self, first_block: Size, spill: Size) -> Sighting {
+// Returns false if some of those words were live already.
+fn Marks.add_spill(edit self, first_block: Size, spill: Size) -> Bool {
+  spec spilled = Extent { at: (first_block + 1) * block_size, size: spill }
+
+  claim @has_same_references(old self)
+    and @heap_size == old @heap_size
+    and @objects == old @objects
+    and @extents == old @extents
+  claim if result {
+    every index, block in @blocks {
+      before = (old @blocks)[index]
+      block.starts == before.starts
+        and block.spill == (if index == first_block { spill } else { before.spill })
+        and gains_words(block.live, before.live, spilled, index * block_size)
+    }
+  }
+
   @blocks[first_block].spill = spill
-  for done in 0..spill by block_size {
-    words = low_bits(min(spill - done, block_size))
-    edit block = @blocks[first_block + 1 + done / block_size]
-    if (block.live & words) != 0 { return :overlaps }
+  for done in 0..spill.ceil_div(block_size) {
+    invariant @has_same_references(old self)
+    invariant every index, block in @blocks {
+      before = (old @blocks)[index]
+      block.starts == before.starts
+        and block.spill == (if index == first_block { spill } else { before.spill })
+        and if first_block < index <= first_block + done {
+          gains_words(block.live, before.live, spilled, index * block_size)
+        } else {
+          block.live == before.live
+        }
+    }
+
+    words = bit_range(0, min(spill - done * block_size, block_size))
+    edit block = @blocks[first_block + 1 + done]
+    if (block.live & words) != 0 { return false }
+    proof adds_bits(block.live, words)
     block.live |= words
   }
 
-  :first
+  true
 }
 
 // The size of the marked object that starts at this bit, if one does.
@@ -62,17 +173,41 @@ inline fn Block.size_at(self, bit: Int) -> Size? {
   require 0 <= bit < block_size
 
   if ((@starts >> bit) & 1) == 0 { return none }
-  later_words = (@live & ~@starts) >> bit >> 1
-  inside = 1 + (~later_words).trailing_zeros()
+  inside = words_inside(@live, @starts, bit)
   if bit + inside == block_size { inside + @spill } else { inside }
+}
+
+// How many words there are from this bit to the next that's dead, starts an object or is in the
+// next block.
+inline fn words_inside(live: u64, starts: u64, bit: Int) -> Int {
+  require 0 <= bit < block_size
+  claim 1 <= result <= block_size - bit by bits
+  claim every later in 0..block_size {
+    (if bit < later < bit + result { has_bit(live, later) and not has_bit(starts, later) })
+      and (if later == bit + result { has_bit(starts, later) or not has_bit(live, later) })
+  } by bits
+
+  later_words = (live & ~starts) >> bit >> 1
+  1 + (~later_words).trailing_zeros()
 }
 
 // These two mark a word that holds an address other than null. No other word is ever changed.
 pub inline fn Marks.add_heap_reference(edit self, at: Size) {
-  @blocks[at / block_size].references |= u64(1) << (at % block_size)
+  claim @has_same_objects(old self)
+  claim every other: Int {
+    @is_heap_reference(other) == (other == at or (old self).is_heap_reference(other))
+  }
+
+  edit block = @blocks[at / block_size]
+  proof adds_bit(block.references, at % block_size)
+  block.references |= u64(1) << (at % block_size)
 }
 
-pub fn Marks.add_stack_reference(edit self, at: Size) { @stack_references.push(at) }
+pub fn Marks.add_stack_reference(edit self, at: Size) {
+  claim @has_same_objects(old self)
+
+  @stack_references.push(at)
+}
 
 // Copies the live words to a new space, and updates the references there and on the stack. The new
 // space's addresses follow the old one's, so an address that wasn't updated leads nowhere. `spare`
@@ -144,8 +279,11 @@ inline fn Block.new_position(self, bit: Int) -> Size {
   @live_before + (@live & ((u64(1) << bit) - 1)).count_ones()
 }
 
-inline fn low_bits(count: Int) -> u64 {
-  require 1 <= count <= block_size
+inline fn bit_range(first: Int, count: Int) -> u64 {
+  require 0 <= first, 1 <= count <= block_size - first
+  claim every bit in 0..block_size {
+    has_bit(result, bit) == (first <= bit < first + count)
+  } by bits
 
-  u64.max_value() >> (block_size - count)
+  u64.max_value() >> (block_size - count) << first
 }

@@ -46,13 +46,17 @@ type FaultAt { at: Size, fault: Fault }
 
 type Tracer { marks: Marks, stack_runs: List<Run> = [], heap_runs: List<Run> = [] }
 
+spec fn Tracer.is_marking(self, heap: Space) -> Bool {
+  @marks.is_valid() and @marks.heap_size == heap.words.size
+}
+
 pub fn trace_live(heap: Space, stack: Stack, frame_types: [TypeId], edit layouts: Layouts) -> Marks
     fails BadWord {
   claim layouts.extends(old layouts)
 
   var tracer = Tracer { marks: Marks.new(heap.words.size) }
   for depth, frame in stack.frames {
-    invariant layouts.extends(old layouts)
+    invariant layouts.extends(old layouts) and tracer.is_marking(heap)
 
     run = Run { at: frame.start, item: frame_types[depth], count: 1 }
     tracer.scan_frame(run, stack.words, heap, edit layouts) catch e {
@@ -73,14 +77,18 @@ pub fn trace_live(heap: Space, stack: Stack, frame_types: [TypeId], edit layouts
 
 inline fn Tracer.scan_frame(edit self, frame: Run, stack: [u64], heap: Space, edit layouts: Layouts)
     fails FaultAt {
+  proved require @is_marking(heap)
   claim layouts.extends(old layouts)
+  claim if succeeds { @is_marking(heap) }
 
   @stack_runs.push(frame)
   while @stack_runs.pop() is some(run) { @scan_run(run, :stack, stack, heap, edit layouts) }
 }
 
 fn Tracer.scan_heap(edit self, heap: Space, edit layouts: Layouts) fails FaultAt {
+  proved require @is_marking(heap)
   claim layouts.extends(old layouts)
+  claim if succeeds { @is_marking(heap) }
 
   var batch = List<Run>()
   while @heap_runs.pop() is some(run) {
@@ -104,7 +112,9 @@ inline fn Tracer.scan_run(
   heap: Space,
   edit layouts: Layouts,
 ) fails FaultAt {
+  proved require @is_marking(heap)
   claim layouts.extends(old layouts)
+  claim if succeeds { @is_marking(heap) }
 
   layout = layouts.known(run.item)
   count = min(run.count, items_per_turn)
@@ -113,10 +123,10 @@ inline fn Tracer.scan_run(
   }
 
   for index in 0..count {
-    invariant layouts.extends(old layouts)
+    invariant layouts.extends(old layouts) and @is_marking(heap)
 
     for step_index in layout.first_step..layout.first_step + layout.step_count {
-      invariant layouts.extends(old layouts)
+      invariant layouts.extends(old layouts) and @is_marking(heap)
 
       step = layouts.steps[step_index]
       at = run.at + index * layout.size + step.offset
@@ -147,6 +157,10 @@ inline fn Tracer.follow(
   heap: Space,
   edit layouts: Layouts,
 ) fails FaultAt {
+  proved require @is_marking(heap)
+  claim layouts.extends(old layouts)
+  claim if succeeds { @is_marking(heap) }
+
   if address == null { return }
 
   layout = layouts.of(item)

@@ -1,0 +1,45 @@
+// Which of the heap's words are in live objects, and where they go, for claims.
+
+pub spec data Extent { at: Int, size: Int }
+
+pub spec fn Extent.covers(self, at: Int) -> Bool { @at <= at < @at + @size }
+
+pub spec fn is_covered(extents: [Extent], at: Int) -> Bool {
+  any extent in extents { extent.covers(at) }
+}
+
+// Each has at least one word, all of them in the heap, and no word is in two.
+pub spec fn lie_apart(extents: [Extent], heap_size: Int) -> Bool {
+  (every extent in extents {
+    0 <= extent.at and extent.size > 0 and extent.at + extent.size <= heap_size
+  })
+    and every later, one in extents {
+      every earlier in 0..later {
+        one.at + one.size <= extents[earlier].at
+          or extents[earlier].at + extents[earlier].size <= one.at
+      }
+    }
+}
+
+// Survivors keep their order, so a word's new position is the count of live words before it.
+pub spec fn new_position(extents: [Extent], at: Int) -> Int {
+  extents.sum(extent => max(0, min(at - extent.at, extent.size)))
+}
+
+pub proof fn next_position(extents: [Extent], heap_size: Int, at: Int) {
+  require lie_apart(extents, heap_size)
+  claim new_position(extents, at + 1) == new_position(extents, at) + Int(is_covered(extents, at))
+
+  if extents.size > 0 { next_position(extents[..extents.size - 1], heap_size, at) }
+}
+
+pub proof fn positions_keep_order(extents: [Extent], low: Int, high: Int) {
+  require low <= high
+  claim 0 <= new_position(extents, low) <= new_position(extents, high)
+}
+
+pub proof fn positions_at_the_ends(extents: [Extent], heap_size: Int, end: Int) {
+  require lie_apart(extents, heap_size), heap_size <= end
+  claim new_position(extents, 0) == 0
+  claim new_position(extents, end) == extents.sum(extent => extent.size)
+}
