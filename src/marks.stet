@@ -22,21 +22,29 @@ type Block {
 
 pub type Marks {
   blocks: List<Block>,
-  stack_references: List<Size>,
-  pub readonly objects: Size,
+  stack_references: List<u64>,  // This has a bit for each of the stack's words.
+  pub readonly objects: Size = 0,
 
-  // The objects that have been marked, oldest first.
-  pub readonly extents: ProofOnly<List<Extent>>,
+  // What the bits stand for: the live objects, and the positions of the references.
+  pub readonly extents: ProofOnly<List<Extent>> = proof_only([]),
+  pub readonly in_heap: ProofOnly<List<Int>> = proof_only([]),
+  pub readonly on_stack: ProofOnly<List<Int>> = proof_only([]),
   pub readonly heap_size: ProofOnly<Size>,
 }
 
-// The bits are those of `extents`.
 pub spec fn Marks.is_valid(self) -> Bool {
   opaque
   @blocks.size == @heap_size / block_size + 1
     and @objects == @extents.size
     and lie_apart(@extents, @heap_size)
-    and every index, block in @blocks { block.shows(@extents, index * block_size) }
+    and (every index, block in @blocks { block.shows(@extents, index * block_size) })
+    and (every index, block in @blocks {
+      shows_references(block.references, @in_heap, index * block_size)
+    })
+    and (every index, bits in @stack_references {
+      shows_references(bits, @on_stack, index * block_size)
+    })
+    and every at in @on_stack { 0 <= at < @stack_references.size * block_size }
 }
 
 // `first` is the position of the block's first word.
@@ -53,20 +61,21 @@ spec fn Block.shows(self, extents: [Extent], first: Int) -> Bool {
     }
 }
 
-pub spec fn Marks.is_heap_reference(self, at: Int) -> Bool {
-  at >= 0
-    and @blocks.get(at / block_size) is some(block)
-    and has_bit(block.references, at % block_size)
+spec fn shows_references(bits: u64, references: [Int], first: Int) -> Bool {
+  every bit in 0..block_size { has_bit(bits, bit) == references.has(first + bit) }
 }
 
 pub spec fn Marks.has_same_objects(self, other: Marks) -> Bool {
-  @extents == other.extents
-    and @heap_size == other.heap_size
-    and (not other.is_valid() or @is_valid())
+  @extents == other.extents and @heap_size == other.heap_size
 }
 
 pub spec fn Marks.has_same_references(self, other: Marks) -> Bool {
-  @stack_references == other.stack_references
+  @in_heap == other.in_heap and @on_stack == other.on_stack
+}
+
+spec fn Marks.has_same_reference_bits(self, other: Marks) -> Bool {
+  @has_same_references(other)
+    and @stack_references == other.stack_references
     and @blocks.size == other.blocks.size
     and every index in 0..@blocks.size {
       @blocks[index].references == other.blocks[index].references
@@ -76,17 +85,13 @@ pub spec fn Marks.has_same_references(self, other: Marks) -> Bool {
 pub type Sighting = first | again | overlaps
 
 // The position just past the last word has a block too, since an object of no words may be there.
-pub fn Marks.new(heap_size: Size) -> Marks {
-  claim result.is_valid() and result.heap_size == heap_size and result.extents.size == 0
-  claim every at: Int { not result.is_heap_reference(at) }
+pub fn Marks.new(heap_size: Size, stack_size: Size) -> Marks {
+  claim result.is_valid() and result.heap_size == heap_size
+  claim result.extents.size == 0 and result.in_heap.size == 0 and result.on_stack.size == 0
 
-  proof zero_has_no_bits()
-  blocks = List.filled(heap_size / block_size + 1, Block {})
   Marks {
-    blocks,
-    stack_references: [],
-    objects: 0,
-    extents: proof_only([]),
+    blocks: List.filled(heap_size / block_size + 1, Block {}),
+    stack_references: List.filled(stack_size.ceil_div(block_size), u64(0)),
     heap_size: proof_only(heap_size),
   }
 }
@@ -131,7 +136,7 @@ pub inline fn Marks.add_object(edit self, at: Size, size: Size) -> Sighting {
 fn Marks.add_spill(edit self, first_block: Size, spill: Size) -> Bool {
   spec spilled = Extent { at: (first_block + 1) * block_size, size: spill }
 
-  claim @has_same_references(old self)
+  claim @has_same_reference_bits(old self)
     and @heap_size == old @heap_size
     and @objects == old @objects
     and @extents == old @extents
@@ -146,7 +151,7 @@ fn Marks.add_spill(edit self, first_block: Size, spill: Size) -> Bool {
 
   @blocks[first_block].spill = spill
   for done in 0..spill.ceil_div(block_size) {
-    invariant @has_same_references(old self)
+    invariant @has_same_reference_bits(old self)
     invariant every index, block in @blocks {
       before = (old @blocks)[index]
       block.starts == before.starts
@@ -193,20 +198,25 @@ inline fn words_inside(live: u64, starts: u64, bit: Int) -> Int {
 
 // These two mark a word that holds an address other than null. No other word is ever changed.
 pub inline fn Marks.add_heap_reference(edit self, at: Size) {
-  claim @has_same_objects(old self)
-  claim every other: Int {
-    @is_heap_reference(other) == (other == at or (old self).is_heap_reference(other))
-  }
+  proved require @is_valid()
+  claim @is_valid() and @has_same_objects(old self)
+  claim @in_heap == old @in_heap + [at] and @on_stack == old @on_stack
 
   edit block = @blocks[at / block_size]
   proof adds_bit(block.references, at % block_size)
   block.references |= u64(1) << (at % block_size)
+  @in_heap = proof_only(@in_heap + [at])
 }
 
-pub fn Marks.add_stack_reference(edit self, at: Size) {
-  claim @has_same_objects(old self)
+pub inline fn Marks.add_stack_reference(edit self, at: Size) {
+  proved require @is_valid()
+  claim @is_valid() and @has_same_objects(old self)
+  claim @on_stack == old @on_stack + [at] and @in_heap == old @in_heap
 
-  @stack_references.push(at)
+  edit bits = @stack_references[at / block_size]
+  proof adds_bit(bits, at % block_size)
+  bits |= u64(1) << (at % block_size)
+  @on_stack = proof_only(@on_stack + [at])
 }
 
 // Copies the live words to a new space, and updates the references there and on the stack. The new
@@ -242,7 +252,14 @@ pub simd fn Marks.evacuate(
     }
   }
 
-  for at in @stack_references { stack[at] = @new_address(from, stack[at]) }
+  for index, bits in @stack_references {
+    var stale = bits
+    while stale != 0 {
+      at = index * block_size + stale.trailing_zeros()
+      stack[at] = @new_address(from, stack[at])
+      stale &= stale - 1
+    }
+  }
 
   Space { base: from.end(), words: to }
 }

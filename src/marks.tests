@@ -6,7 +6,7 @@ test "a second object is the same as the first, apart from it, or refused" {
     for end in edges.filter(edge => edge > start) {
       for other_start in edges {
         for other_end in edges.filter(edge => edge > other_start) {
-          var marks = Marks.new(200)
+          var marks = Marks.new(200, 0)
           expect marks.add_object(start, end - start) == :first
 
           expected: Sighting = if start == other_start and end == other_end {
@@ -26,7 +26,7 @@ test "a second object is the same as the first, apart from it, or refused" {
 
 test "neighbors aren't mistaken for one object" {
   middle = each(1, 63, 64, 65, 128)
-  var marks = Marks.new(200)
+  var marks = Marks.new(200, 0)
   expect marks.add_object(0, middle) == :first and marks.add_object(middle, 70) == :first
   expect marks.add_object(0, middle) == :again and marks.add_object(middle, 70) == :again
   expect marks.objects == 2
@@ -35,7 +35,7 @@ test "neighbors aren't mistaken for one object" {
 
 test "live words are copied in order" (objects: List<(u8, Bool)>) {
   from = Space { words: List.filled_by(objects.sum(((size, _)) => Int(size) + 1), at => u64(at)) }
-  var marks = Marks.new(from.words.size), at = 0, kept = List<u64>()
+  var marks = Marks.new(from.words.size, 0), at = 0, kept = List<u64>()
   for (extra, is_live) in objects {
     size = Int(extra) + 1
     if is_live {
@@ -52,7 +52,7 @@ test "live words are copied in order" (objects: List<(u8, Bool)>) {
 
 test "only the words that were marked as references are changed" {
   from = Space { base: 10, words: [0, 0, 14, 14, 12, 12] }
-  var marks = Marks.new(6), stack: List<u64> = [12, 12, 16]
+  var marks = Marks.new(6, 3), stack: List<u64> = [12, 12, 16]
   _ = marks.add_object(2, 2)
   _ = marks.add_object(4, 2)
   marks.add_heap_reference(2)
@@ -61,4 +61,13 @@ test "only the words that were marked as references are changed" {
   marks.add_stack_reference(2)
   expect marks.evacuate(from, edit stack, []) == Space { base: 16, words: [18, 14, 12, 16] }
   expect stack == [12, 16, 20]
+}
+
+test "a stack reference is updated once, however often it's marked" {
+  at = each(0, 63, 64, 129)
+  var marks = Marks.new(1, 130), stack = List.filled(130, u64(1))
+  _ = marks.add_object(0, 1)
+  for _ in 0..2 { marks.add_stack_reference(at) }
+  _ = marks.evacuate(Space { words: [7] }, edit stack, [])
+  expect stack[at] == 2 and stack.count(word => word == 1) == 129
 }

@@ -56,7 +56,7 @@ proof fn stays_valid(before: Marks, marks: Marks, extent: Extent) {
     marks.heap_size == before.heap_size,
     marks.objects == before.objects + 1
   require 0 <= extent.at, extent.size > 0, extent.at + extent.size <= before.heap_size
-  require marks.extents == before.extents + [extent], marks.blocks.size == before.blocks.size
+  require marks.extents == before.extents + [extent], marks.has_same_reference_bits(before)
   require every index, block in marks.blocks {
     block.gains(before.blocks[index], extent, index * block_size)
   }

@@ -54,7 +54,7 @@ pub fn trace_live(heap: Space, stack: Stack, frame_types: [TypeId], edit layouts
     fails BadWord {
   claim layouts.extends(old layouts)
 
-  var tracer = Tracer { marks: Marks.new(heap.words.size) }
+  var tracer = Tracer { marks: Marks.new(heap.words.size, stack.words.size) }
   for depth, frame in stack.frames {
     invariant layouts.extends(old layouts) and tracer.is_marking(heap)
 
