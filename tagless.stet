@@ -249,9 +249,9 @@ pub fn Memory.collect(edit self) -> ignorable Report
   }
 
   frame_types = @instances.resolve(@stack, @program, edit @layouts)
-  marks = tracer.trace_live(@heap, @stack, frame_types, edit @layouts)
-  objects_copied = marks.objects
-  survivors = marks.evacuate(@heap, edit @stack.words, @spare.take())
+  traced = tracer.trace_live(@heap, @stack, frame_types, edit @layouts)
+  objects_copied = traced.marks.objects
+  survivors = traced.marks.evacuate(@heap, edit @stack.words, @spare.take())
   @spare = replace(edit @heap, survivors).words
   @collections += 1
   Report {

@@ -149,9 +149,8 @@ pub spec fn is_frame_type(
   program: Program,
   layouts: Layouts,
 ) -> Bool {
-  layouts.types.terms.get(id) is some(term)
-    and frame_term(program, stack.frames, depth) == term
-    and term.is_resolved()
+  layouts.shapes.get(id) is some(shape)
+    and stack.has_shape(depth, shape, program, layouts.types.definitions)
 }
 
 fn Instances.instantiate(

@@ -217,7 +217,7 @@ fn Layouts.parts_in_place(edit self, id: TypeId) -> List<TypeId> {
   }
 }
 
-spec fn Layouts.shape(self, id: TypeId) -> Shape {
+pub spec fn Layouts.shape(self, id: TypeId) -> Shape {
   @shapes.get(id) else Shape { term: Term { form: :unknown }, parts: [] }
 }
 

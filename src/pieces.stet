@@ -111,3 +111,15 @@ proof fn join_shifted(first: [Span], second: [Span], offset: Int, words: [u64], 
       == first + shifted(rest, offset)
   }
 }
+
+pub proof fn first_piece(pieces: [Span], words: [u64], at: Int) {
+  require pieces.size > 0
+  claim references_in_pieces(pieces, words, at)
+    == pieces[0].shape.references_in_each(pieces[0].count, words, at + pieces[0].at)
+      + references_in_pieces(pieces[1..], words, at)
+
+  if pieces.size > 1 {
+    first_piece(pieces[..pieces.size - 1], words, at)
+    prove pieces[..pieces.size - 1][1..] == pieces[1..][..pieces.size - 2]
+  }
+}

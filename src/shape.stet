@@ -110,3 +110,16 @@ pub proof fn shape_is_unique(definitions: Definitions, one: Shape, other: Shape)
     shape_is_unique(definitions, one.parts[at], other.parts[at])
   }
 }
+
+pub proof fn splits_items(shape: Shape, first: Int, count: Int, words: [u64], at: Int) {
+  require 0 <= first <= count
+  claim shape.references_in_each(count, words, at)
+    == shape.references_in_each(first, words, at)
+      + shape.references_in_each(count - first, words, at + first * shape.size())
+
+  if first < count {
+    splits_items(shape, first, count - 1, words, at)
+    prove at + first * shape.size() + (count - first - 1) * shape.size()
+      == at + (count - 1) * shape.size()
+  }
+}

@@ -5,6 +5,9 @@ pub type Address = u64
 
 pub const null: Address = 0
 
+// Where a word is.
+pub type Area = stack | heap
+
 // The first word is at the address `base`.
 pub data Space { base: Address = 1, words: List<u64> = [] } where base > null
 

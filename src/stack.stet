@@ -1,6 +1,8 @@
 // The simulated stack. A frame has its locals' bare words and the call that made it, which stands
 // for a return address. It doesn't have its type arguments.
+import ./description { Definitions }
 import ./program { Call, Program }
+import ./shape { Shape }
 import ./term { Term }
 
 pub data Frame { call: Call, start: Size }
@@ -22,6 +24,22 @@ pub fn Stack.pop(edit self) {
 pub fn Stack.locals(self, depth: Size) -> edit [u64] {
   end = @frames.get(depth + 1)?.start else @words.size
   @words[@frames[depth].start..end]
+}
+
+// Whether the frame's type is resolved and has this shape, and the frame is that size.
+pub spec fn Stack.has_shape(
+  self,
+  depth: Int,
+  shape: Shape,
+  program: Program,
+  definitions: Definitions,
+) -> Bool {
+  opaque
+  frame_term(program, @frames, depth) == shape.term
+    and shape.term.is_resolved()
+    and shape.follows(definitions)
+    and @frames.get(depth) is some(frame)
+    and frame.start + shape.size() == (@frames.get(depth + 1)?.start else @words.size)
 }
 
 // The type of a frame's locals, worked out afresh from the calls at and below it.

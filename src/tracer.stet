@@ -1,9 +1,19 @@
 // Finds what's live, by following references from the stack. Each reference's layout says what type
 // lies at its other end. Tracing only reads the heap and the stack, so it can stop at any point.
-import ./layouts { Layout, Layouts }
-import ./marks { Marks }
-import ./space { Address, Space, null }
+part tracer_proofs
+
+import ./census { Census, Chain, Snapshot, has_holder, references_in }
+import ./extent { Extent }
+import ./known { Known, layout_is_kept }
+import ./layouts { Action, Layout, Layouts }
+import ./marks { Marks, Sighting }
+import ./pieces {
+  each_is_empty, first_piece, one_value, pieces_cover, pieces_of, references_in_pieces,
+}
+import ./shape { Reference, Shape, Span, splits_items }
+import ./space { Address, Area, Space, null }
 import ./stack { Stack }
+import ./term { Term }
 import ./type_table { TypeId }
 
 // A long array is scanned this many items at a time, so that all it refers to isn't waiting at
@@ -36,29 +46,83 @@ BadWord is Shown {
   }
 }
 
-type Area = stack | heap
-
 // Values of one type that lie side by side, and haven't been scanned yet.
-type Run { at: Size, item: TypeId, count: Size }
+type Run { at: Size, item: TypeId, count: Size, shape: ProofOnly<Shape> }
 
 // A fault at a position in the area that's being scanned.
 type FaultAt { at: Size, fault: Fault }
 
-type Tracer { marks: Marks, stack_runs: List<Run> = [], heap_runs: List<Run> = [] }
+type Tracer {
+  marks: Marks,
+  stack_runs: List<Run> = [],
+  heap_runs: List<Run> = [],
 
-spec fn Tracer.is_marking(self, heap: Space) -> Bool {
-  @marks.is_valid() and @marks.heap_size == heap.words.size
+  // What has been found so far, and the references that are being scanned, in order.
+  census: ProofOnly<Census>,
+  in_hand: ProofOnly<List<Reference>>,
 }
 
-pub fn trace_live(heap: Space, stack: Stack, frame_types: [TypeId], edit layouts: Layouts) -> Marks
+pub data Traced { marks: Marks, census: ProofOnly<Census> }
+
+pub spec fn snapshot(
+  heap: Space,
+  stack: Stack,
+  frame_types: [TypeId],
+  layouts: Layouts,
+) -> Snapshot {
+  frames = range_list(0, frame_types.size).map(depth => Span {
+    at: stack.frames.get(depth)?.start else 0,
+    shape: layouts.shape(frame_types[depth]),
+  })
+
+  Snapshot { definitions: layouts.types.definitions, heap, stack: stack.words, frames }
+}
+
+pub fn trace_live(heap: Space, stack: Stack, frame_types: [TypeId], edit layouts: Layouts) -> Traced
     fails BadWord {
+  spec before = snapshot(heap, stack, frame_types, old layouts)
+
+  proved require frame_types.size == stack.frames.size,
+    every id in frame_types { layouts.shapes.has(id) }
   claim layouts.extends(old layouts)
+  claim if succeeds {
+    identical(result.census.before, before) and result.census.is_complete()
+  }
 
-  var tracer = Tracer { marks: Marks.new(heap.words.size, stack.words.size) }
+  claim if succeeds {
+    result.marks.is_valid()
+      and result.marks.heap_size == heap.words.size
+      and result.marks.extents == result.census.extents()
+  }
+
+  claim if succeeds {
+    result.census.are_references(:stack, result.marks.on_stack)
+      and result.census.are_references(:heap, result.marks.in_heap)
+  }
+
+  var tracer = Tracer {
+    marks: Marks.new(heap.words.size, stack.words.size),
+    census: proof_only(Census { before }),
+    in_hand: proof_only(references_in(before.frames, stack.words)),
+  }
+
+  prove tracer.is_sound(:stack, layouts.view())
   for depth, frame in stack.frames {
-    invariant layouts.extends(old layouts) and tracer.is_marking(heap)
+    invariant layouts.extends(old layouts) and tracer.is_sound(:stack, layouts.view())
+    invariant identical(tracer.census.before, before) and tracer.stack_runs.size == 0
+    invariant tracer.in_hand == references_in(before.frames[depth..], stack.words)
 
-    run = Run { at: frame.start, item: frame_types[depth], count: 1 }
+    run = Run {
+      at: frame.start,
+      item: frame_types[depth],
+      count: 1,
+      shape: proof_only(before.frames[depth].shape),
+    }
+
+    prove run.span() == before.frames[depth]
+    prove before.frames[depth..] == [run.span()] + before.frames[depth + 1..]
+    prove tracer.in_hand
+      == run.span().references(stack.words) + references_in(before.frames[depth + 1..], stack.words)
     tracer.scan_frame(run, stack.words, heap, edit layouts) catch e {
       fail BadWord {
         place: :stack(depth, e.at - frame.start),
@@ -68,38 +132,82 @@ pub fn trace_live(heap: Space, stack: Stack, frame_types: [TypeId], edit layouts
     }
   }
 
+  proof turns_to_heap(tracer, layouts.view())
   tracer.scan_heap(heap, edit layouts) catch e {
     fail BadWord { place: :heap(heap.base + u64(e.at)), word: heap.words[e.at], fault: e.fault }
   }
 
-  tracer.marks
+  proof is_finished(tracer, layouts.view())
+  Traced { marks: tracer.marks, census: tracer.census }
 }
 
 inline fn Tracer.scan_frame(edit self, frame: Run, stack: [u64], heap: Space, edit layouts: Layouts)
     fails FaultAt {
-  proved require @is_marking(heap)
-  claim layouts.extends(old layouts)
-  claim if succeeds { @is_marking(heap) }
+  spec references = frame.span().references(stack)
 
-  @stack_runs.push(frame)
-  while @stack_runs.pop() is some(run) { @scan_run(run, :stack, stack, heap, edit layouts) }
+  proved require @is_scanning(:stack, stack, heap, layouts), @holds(frame, stack, layouts)
+  claim layouts.extends(old layouts)
+  claim if succeeds {
+    @is_sound(:stack, layouts.view())
+      and @has_handled(old self, :stack, references)
+      and @stack_runs.size == 0
+  }
+
+  @put_off(:stack, frame, layouts)
+  while @take_run(:stack, layouts) is some(run) {
+    invariant layouts.extends(old layouts)
+      and @is_sound(:stack, layouts.view())
+      and @has_handled(old self, :stack, references)
+
+    @scan_run(run, :stack, stack, heap, edit layouts)
+  }
 }
 
 fn Tracer.scan_heap(edit self, heap: Space, edit layouts: Layouts) fails FaultAt {
-  proved require @is_marking(heap)
+  proved require @is_scanning(:heap, heap.words, heap, layouts)
   claim layouts.extends(old layouts)
-  claim if succeeds { @is_marking(heap) }
+  claim if succeeds {
+    @is_sound(:heap, layouts.view()) and @has_handled(old self, :heap, []) and @heap_runs.size == 0
+  }
 
   var batch = List<Run>()
-  while @heap_runs.pop() is some(run) {
+  while @take_run(:heap, layouts) is some(run) {
+    invariant layouts.extends(old layouts)
+      and @is_sound(:heap, layouts.view())
+      and @has_handled(old self, :heap, [])
+
     @scan_run(run, :heap, heap.words, heap, edit layouts)
     if @heap_runs.size < 2 { continue }
 
-    batch.clear()
-    batch.extend(@heap_runs.last_items(runs_per_batch))
-    @heap_runs.truncate(@heap_runs.size - batch.size)
+    @take_batch(edit batch, layouts)
     for waiting in batch { heap.words.prefetch(waiting.at) }
-    for waiting in batch { @scan_run(waiting, :heap, heap.words, heap, edit layouts) }
+    @scan_batch(batch, heap, edit layouts)
+  }
+}
+
+inline fn Tracer.scan_batch(edit self, batch: [Run], heap: Space, edit layouts: Layouts)
+    fails FaultAt {
+  proved require @is_scanning(:heap, heap.words, heap, layouts), are_laid_out(batch, layouts.view())
+  proved require references_in_runs(batch, heap.words).is_prefix_of(@in_hand)
+  claim layouts.extends(old layouts)
+  claim if succeeds {
+    @is_sound(:heap, layouts.view())
+      and @has_handled(old self, :heap, references_in_runs(batch, heap.words))
+  }
+
+  spec rest = @in_hand[references_in_runs(batch, heap.words).size..]
+  for done, run in batch {
+    invariant layouts.extends(old layouts)
+      and @is_sound(:heap, layouts.view())
+      and @continues(old self, :heap)
+    invariant @in_hand == references_in_runs(batch[done..], heap.words) + rest
+
+    prove batch[done..] == [run] + batch[done + 1..]
+    prove @in_hand
+      == run.span().references(heap.words)
+        + references_in_runs(batch[done + 1..], heap.words)
+        + rest
+    @scan_run(run, :heap, heap.words, heap, edit layouts)
   }
 }
 
@@ -112,36 +220,116 @@ inline fn Tracer.scan_run(
   heap: Space,
   edit layouts: Layouts,
 ) fails FaultAt {
-  proved require @is_marking(heap)
+  proved require @is_scanning(area, words, heap, layouts), @holds(run, words, layouts)
   claim layouts.extends(old layouts)
-  claim if succeeds { @is_marking(heap) }
+  claim if succeeds {
+    @is_sound(area, layouts.view()) and @has_handled(old self, area, run.span().references(words))
+  }
 
+  spec rest = @in_hand[run.span().references(words).size..]
   layout = layouts.known(run.item)
   count = min(run.count, items_per_turn)
   if count < run.count {
-    @runs(area).push(Run { ..run, at: run.at + count * layout.size, count: run.count - count })
+    later = Run { ..run, at: run.at + count * layout.size, count: run.count - count }
+    spec now = run.shape.references_in_each(count, words, run.at)
+    proof splits_items(run.shape, count, run.count, words, run.at)
+    prove @in_hand == now + later.span().references(words) + rest
+    @in_hand = proof_only(later.span().references(words) + now + rest)
+    proof moves_pending(old self, self, area, layouts.view())
+    @put_off(area, later, layouts)
   }
 
   for index in 0..count {
-    invariant layouts.extends(old layouts) and @is_marking(heap)
+    invariant layouts.extends(old layouts)
+      and @is_sound(area, layouts.view())
+      and @continues(old self, area)
+    invariant @in_hand
+      == run.shape.references_in_each(count - index, words, run.at + index * layout.size) + rest
 
-    for step_index in layout.first_step..layout.first_step + layout.step_count {
-      invariant layouts.extends(old layouts) and @is_marking(heap)
+    at = run.at + index * layout.size
+    proof splits_items(run.shape, 1, count - index, words, at)
+    proof one_value(run.shape, words, at)
+    proof layout_is_kept((old layouts).view(), layouts.view(), layout, run.shape)
+    prove at + layout.size == run.at + (index + 1) * layout.size
+    prove @in_hand
+      == run.shape.references(words, at)
+        + run.shape.references_in_each(count - index - 1, words, at + layout.size)
+        + rest
+    @scan_value(layout, run.shape, at, area, words, heap, edit layouts)
+  }
+}
 
-      step = layouts.steps[step_index]
-      at = run.at + index * layout.size + step.offset
-      match step.action {
-        :reference(target) => @follow(area, at, words[at], target, 1, heap, edit layouts)
-        :array(item) => @follow(area, at, words[at], item, words[at + 1], heap, edit layouts)
-        :in_place(item, items) => @runs(area).push(Run { at, item, count: items })
-        :variant(first_case, case_count) => {
-          if words[at] >= case_count { fail FaultAt { at, fault: :no_such_case } }
-          held = layouts.cases[first_case + Int(words[at])]
-          if layouts.known(held).step_count > 0 {
-            @runs(area).push(Run { at: at + 1, item: held, count: 1 })
-          }
-        }
-      }
+inline fn Tracer.scan_value(
+  edit self,
+  layout: Layout,
+  shape: ProofOnly<Shape>,
+  at: Size,
+  area: Area,
+  words: [u64],
+  heap: Space,
+  edit layouts: Layouts,
+) fails FaultAt {
+  proved require @is_scanning(area, words, heap, layouts), layouts.view().is_layout(layout, shape)
+  proved require shape.references(words, at).is_prefix_of(@in_hand)
+  claim layouts.extends(old layouts)
+  claim if succeeds {
+    @is_sound(area, layouts.view()) and @has_handled(old self, area, shape.references(words, at))
+  }
+
+  spec rest = @in_hand[shape.references(words, at).size..]
+  spec pieces = pieces_of(shape)
+  proof pieces_cover(shape, words, at)
+  for index in 0..layout.step_count {
+    invariant layouts.extends(old layouts)
+      and @is_sound(area, layouts.view())
+      and @continues(old self, area)
+    invariant @in_hand == references_in_pieces(pieces[index..], words, at) + rest
+
+    step = layouts.steps[layout.first_step + index]
+    spec piece = Span { ..pieces[index], at: at + step.offset }
+    proof layout_is_kept((old layouts).view(), layouts.view(), layout, shape)
+    proof first_piece(pieces[index..], words, at)
+    prove layouts.view().is_step(step, pieces[index])
+    prove pieces[index..][1..] == pieces[index + 1..]
+    prove @in_hand
+      == piece.references(words) + references_in_pieces(pieces[index + 1..], words, at) + rest
+    @take_step(step.action, proof_only(piece), at + step.offset, area, words, heap, edit layouts)
+  }
+}
+
+inline fn Tracer.take_step(
+  edit self,
+  action: Action,
+  piece: ProofOnly<Span>,
+  at: Size,
+  area: Area,
+  words: [u64],
+  heap: Space,
+  edit layouts: Layouts,
+) fails FaultAt {
+  proved require @is_scanning(area, words, heap, layouts),
+    piece.at == at,
+    layouts.view().is_action(action, piece.shape, piece.count)
+  proved require piece.references(words).is_prefix_of(@in_hand)
+  claim layouts.extends(old layouts)
+  claim if succeeds {
+    @is_sound(area, layouts.view()) and @has_handled(old self, area, piece.references(words))
+  }
+
+  proof one_value(piece.shape, words, at)
+  match action {
+    :reference(target) => @follow(area, at, words[at], target, 1, heap, edit layouts)
+    :array(item) => @follow(area, at, words[at], item, words[at + 1], heap, edit layouts)
+    :in_place(item, count) =>
+      @put_off(area, Run { at, item, count, shape: proof_only(piece.shape) }, layouts)
+    :variant(first_case, case_count) => {
+      if words[at] >= case_count { fail FaultAt { at, fault: :no_such_case } }
+      held = layouts.cases[first_case + Int(words[at])]
+      run = Run { at: at + 1, item: held, count: 1, shape: proof_only(layouts.shape(held)) }
+      proof one_value(run.shape, words, at + 1)
+      proof pieces_cover(run.shape, words, at + 1)
+      prove piece.references(words) == run.span().references(words)
+      if layouts.known(held).step_count > 0 { @put_off(area, run, layouts) }
     }
   }
 }
@@ -157,28 +345,113 @@ inline fn Tracer.follow(
   heap: Space,
   edit layouts: Layouts,
 ) fails FaultAt {
-  proved require @is_marking(heap)
+  spec reference = Reference {
+    at,
+    item: (old layouts).types.terms.get(item) else Term { form: :unknown },
+    count,
+  }
+
+  proved require @is_sound(area, layouts.view()),
+    heap == @census.before.heap,
+    @census.before.words(area).get(at) == address
+  proved require item < layouts.types.terms.size,
+    address == null or [reference].is_prefix_of(@in_hand)
   claim layouts.extends(old layouts)
-  claim if succeeds { @is_marking(heap) }
+  claim if succeeds {
+    @is_sound(area, layouts.view())
+      and @has_handled(old self, area, if address == null { [] } else { [reference] })
+  }
 
   if address == null { return }
 
   layout = layouts.of(item)
   size = size_of_run(layout, count) else fail FaultAt { at, fault: :dangling }
   target = heap.position(address, size) else fail FaultAt { at, fault: :dangling }
+
+  spec object = Span { at: target, shape: layouts.shape(item), count }
+  proof stays_sound(self, area, (old layouts).view(), layouts.view())
+  prove @marks.is_valid()
+    and @marks.heap_size == heap.words.size
+    and @marks.extents == @census.extents()
+    and are_laid_out(@heap_runs, layouts.view())
+  prove count == 0 or (@census.before.leads_to(area, reference, object) and object.size() == size)
+  prove @census.before.target(area, reference) == target
+  @in_hand = proof_only(@in_hand[1..])
   match area {
     :stack => @marks.add_stack_reference(at)
     :heap => @marks.add_heap_reference(at)
   }
 
-  if size == 0 { return }
-  match @marks.add_object(target, size) {
-    :first => if layout is some(known) and known.step_count > 0 {
-      @heap_runs.push(Run { at: target, item, count: Size(count) })
+  sighting: Sighting = if size == 0 { :again } else { @marks.add_object(target, size) }
+  match sighting {
+    :first => {
+      @census = proof_only(@census.with_object(object))
+      if layout is some(known) and known.step_count > 0 {
+        @heap_runs.push(Run {
+          at: target,
+          item,
+          count: Size(count),
+          shape: proof_only(object.shape),
+        })
+      } else {
+        proof each_is_empty(object.shape, count, heap.words, target)
+      }
+
+      proof follows_to_new(old self, self, area, reference, object, layouts.view())
     }
-    :again => {}
+    :again => {
+      proof follows_to_known(old self, self, area, reference, layouts.view())
+    }
     :overlaps => fail FaultAt { at, fault: :overlapping }
   }
+}
+
+// The next three move runs between the hand and the queues. They only take `layouts` for claims.
+inline fn Tracer.put_off(edit self, area: Area, run: Run, _layouts: Layouts) {
+  spec references = run.span().references((old self).census.before.words(area))
+
+  proved require @is_sound(area, _layouts.view()), @holds(run, @census.before.words(area), _layouts)
+  claim @is_sound(area, _layouts.view()) and @has_handled(old self, area, references)
+
+  @runs(area).push(run)
+  @in_hand = proof_only(@in_hand[references.size..])
+  prove old @in_hand == references + @in_hand
+  proof moves_pending(old self, self, area, _layouts.view())
+}
+
+inline fn Tracer.take_run(edit self, area: Area, _layouts: Layouts) -> Run? {
+  spec words = (old self).census.before.words(area)
+
+  proved require @is_sound(area, _layouts.view())
+  claim @is_sound(area, _layouts.view()) and @continues(old self, area)
+  claim if result is some(run) {
+    @in_hand == run.span().references(words) + old @in_hand
+      and _layouts.shapes.get(run.item) == run.shape
+  } else {
+    @in_hand == old @in_hand and @runs(area).size == 0
+  }
+
+  run = try @runs(area).pop()
+  @in_hand = proof_only(run.span().references(words) + @in_hand)
+  prove identical((old self).runs(area), @runs(area) + [run])
+  proof moves_pending(old self, self, area, _layouts.view())
+  run
+}
+
+inline fn Tracer.take_batch(edit self, edit batch: List<Run>, _layouts: Layouts) {
+  spec words = (old self).census.before.heap.words
+
+  proved require @is_sound(:heap, _layouts.view())
+  claim @is_sound(:heap, _layouts.view()) and @continues(old self, :heap)
+  claim @in_hand == references_in_runs(batch, words) + old @in_hand
+    and are_laid_out(batch, _layouts.view())
+
+  batch.clear()
+  batch.extend(@heap_runs.last_items(runs_per_batch))
+  @heap_runs.truncate(@heap_runs.size - batch.size)
+  @in_hand = proof_only(references_in_runs(batch, words) + @in_hand)
+  prove identical(old @heap_runs, @heap_runs + batch)
+  proof moves_pending(old self, self, :heap, _layouts.view())
 }
 
 // Returns none if that's more than any memory has. An array's count is whatever the program wrote.

@@ -1,0 +1,309 @@
+// Why the tracer finds all that's live, and nothing else.
+part of tracer
+
+spec fn Run.span(self) -> Span { Span { at: @at, shape: @shape, count: @count } }
+
+spec fn references_in_runs(runs: [Run], words: [u64]) -> [Reference] {
+  runs.flat_map(run => run.span().references(words))
+}
+
+spec fn are_laid_out(runs: [Run], known: Known) -> Bool {
+  every run in runs { known.shapes.get(run.item) == run.shape }
+}
+
+// The references of an area that haven't been followed yet, while `scanning` is being scanned.
+spec fn Tracer.pending(self, area: Area, scanning: Area) -> [Reference] {
+  waiting = references_in_runs(
+    if area == :stack { @stack_runs } else { @heap_runs },
+    @census.before.words(area),
+  )
+  if area == scanning { @in_hand + waiting } else { waiting }
+}
+
+// Every reference that has been found is either pending, or marked with its object kept. Nothing
+// else is pending or marked.
+spec fn accounts_for(census: Census, area: Area, marked: [Int], pending: [Reference]) -> Bool {
+  opaque
+  found = census.references(area)
+  (every reference in pending { found.has(reference) })
+    and (every at in marked {
+      any reference in found { reference.at == at }
+    })
+    and every reference in found {
+      pending.has(reference) or (marked.has(reference.at) and census.keeps(area, reference))
+    }
+}
+
+spec fn Tracer.is_sound(self, scanning: Area, known: Known) -> Bool {
+  opaque
+  @marks.is_valid()
+    and @marks.heap_size == @census.before.heap.words.size
+    and @marks.extents == @census.extents()
+    and identical(known.definitions, @census.before.definitions)
+    and are_laid_out(@stack_runs, known)
+    and are_laid_out(@heap_runs, known)
+    and (every object in @census.objects { @census.before.can_reach(object) })
+    and accounts_for(@census, :stack, @marks.on_stack, @pending(:stack, scanning))
+    and accounts_for(@census, :heap, @marks.in_heap, @pending(:heap, scanning))
+}
+
+// `words` and `heap` are those that the census is of.
+spec fn Tracer.is_scanning(self, area: Area, words: [u64], heap: Space, layouts: Layouts) -> Bool {
+  @is_sound(area, layouts.view())
+    and words == @census.before.words(area)
+    and heap == @census.before.heap
+}
+
+// The tracer has dealt with these references, which were first in hand.
+spec fn Tracer.has_handled(self, earlier: Tracer, area: Area, references: [Reference]) -> Bool {
+  @continues(earlier, area) and earlier.in_hand == references + @in_hand
+}
+
+spec fn Tracer.continues(self, earlier: Tracer, area: Area) -> Bool {
+  identical(@census.before, earlier.census.before)
+    and (area == :stack or @stack_runs.size == earlier.stack_runs.size)
+}
+
+// The run is laid out, and its references are first in hand.
+spec fn Tracer.holds(self, run: Run, words: [u64], layouts: Layouts) -> Bool {
+  layouts.shapes.get(run.item) == run.shape and run.span().references(words).is_prefix_of(@in_hand)
+}
+
+proof fn turns_to_heap(tracer: Tracer, known: Known) {
+  require tracer.is_sound(:stack, known), tracer.in_hand.size == 0
+  claim tracer.is_sound(:heap, known)
+}
+
+proof fn is_finished(tracer: Tracer, known: Known) {
+  require tracer.is_sound(:heap, known),
+    tracer.in_hand.size == 0,
+    tracer.stack_runs.size == 0,
+    tracer.heap_runs.size == 0
+  claim tracer.census.is_complete()
+  claim tracer.census.are_references(:stack, tracer.marks.on_stack)
+    and tracer.census.are_references(:heap, tracer.marks.in_heap)
+  claim tracer.marks.is_valid()
+    and tracer.marks.heap_size == tracer.census.before.heap.words.size
+    and tracer.marks.extents == tracer.census.extents()
+
+  prove tracer.pending(:stack, :heap) == [] and tracer.pending(:heap, :heap) == []
+}
+
+proof fn stays_sound(tracer: Tracer, area: Area, earlier: Known, later: Known) {
+  require tracer.is_sound(area, earlier), later.extends(earlier)
+  claim tracer.is_sound(area, later)
+}
+
+proof fn same_pending(
+  census: Census,
+  area: Area,
+  marked: [Int],
+  one: [Reference],
+  other: [Reference],
+) {
+  require accounts_for(census, area, marked, one)
+  require every reference in one { other.has(reference) }
+  require every reference in other { one.has(reference) }
+  claim accounts_for(census, area, marked, other)
+}
+
+// References may move between the hand and the area's queue.
+proof fn moves_pending(earlier: Tracer, later: Tracer, area: Area, known: Known) {
+  require earlier.is_sound(area, known),
+    identical(later.marks, earlier.marks),
+    identical(later.census, earlier.census)
+  require if area == :stack {
+    identical(later.heap_runs, earlier.heap_runs) and are_laid_out(later.stack_runs, known)
+  } else {
+    identical(later.stack_runs, earlier.stack_runs) and are_laid_out(later.heap_runs, known)
+  }
+
+  require is_permutation(earlier.pending(area, area), later.pending(area, area))
+  claim later.is_sound(area, known)
+
+  marked = if area == :stack { earlier.marks.on_stack } else { earlier.marks.in_heap }
+  same_pending(earlier.census, area, marked, earlier.pending(area, area), later.pending(area, area))
+}
+
+proof fn reaches_from_frame(before: Snapshot, frame: Span, object: Span) {
+  require before.frames.has(frame), before.refers_to(:stack, frame, object)
+  claim before.can_reach(object)
+
+  is_reached(before, Chain { objects: [object] }, object)
+}
+
+proof fn reaches_further(before: Snapshot, holder: Span, object: Span) {
+  require before.can_reach(holder), before.refers_to(:heap, holder, object)
+  claim before.can_reach(object)
+
+  prove every chain: Chain {
+    if before.has_chain(chain.objects) and chain.objects.last() == holder {
+      before.can_reach(object)
+    }
+  } by {
+    is_reached(before, Chain { objects: chain.objects + [object] }, object)
+  }
+}
+
+proof fn is_reached(before: Snapshot, chain: Chain, object: Span) {
+  require before.has_chain(chain.objects), chain.objects.last() == object
+  claim before.can_reach(object)
+}
+
+proof fn still_keeps(census: Census, object: Span, area: Area, reference: Reference) {
+  require census.keeps(area, reference)
+  claim census.with_object(object).keeps(area, reference)
+
+  prove census.with_object(object).extents()
+    == census.extents() + [Extent { at: object.at, size: object.size() }]
+}
+
+// A new object's references are pending.
+proof fn accounts_for_object(
+  census: Census,
+  object: Span,
+  area: Area,
+  marked: [Int],
+  pending: [Reference],
+) {
+  require accounts_for(census, area, marked, pending)
+  claim accounts_for(
+    census.with_object(object),
+    area,
+    marked,
+    if area == :heap { pending + object.references(census.before.heap.words) } else { pending },
+  )
+
+  later = census.with_object(object)
+  prove later.references(:heap)
+    == census.references(:heap) + object.references(census.before.heap.words)
+  prove later.references(:stack) == census.references(:stack)
+  prove every reference in census.references(area) {
+    if census.keeps(area, reference) { later.keeps(area, reference) }
+  } by {
+    still_keeps(census, object, area, reference)
+  }
+}
+
+proof fn accounts_for_first(
+  census: Census,
+  area: Area,
+  marked: [Int],
+  first: Reference,
+  rest: [Reference],
+) {
+  require accounts_for(census, area, marked, [first] + rest), census.keeps(area, first)
+  claim accounts_for(census, area, marked + [first.at], rest)
+
+  prove ([first] + rest)[0] == first
+  prove census.references(area).has(first)
+}
+
+// The first reference in hand has been marked, and `found` has its object if that's new.
+spec fn Tracer.has_followed(self, earlier: Tracer, area: Area, reference: Reference) -> Bool {
+  earlier.in_hand == [reference] + @in_hand
+    and identical(@stack_runs, earlier.stack_runs)
+    and @marks.is_valid()
+    and @marks.heap_size == earlier.marks.heap_size
+    and @marks.on_stack
+      == (if area == :stack {
+        earlier.marks.on_stack + [reference.at]
+      } else {
+        earlier.marks.on_stack
+      })
+    and @marks.in_heap
+      == (if area == :heap {
+        earlier.marks.in_heap + [reference.at]
+      } else {
+        earlier.marks.in_heap
+      })
+}
+
+proof fn follows_to_known(
+  earlier: Tracer,
+  later: Tracer,
+  area: Area,
+  reference: Reference,
+  known: Known,
+) {
+  require earlier.is_sound(area, known),
+    later.has_followed(earlier, area, reference),
+    earlier.census.keeps(area, reference)
+  require identical(later.census, earlier.census),
+    later.marks.extents == earlier.marks.extents,
+    identical(later.heap_runs, earlier.heap_runs)
+  claim later.is_sound(area, known)
+
+  marked = if area == :stack { earlier.marks.on_stack } else { earlier.marks.in_heap }
+  prove earlier.pending(area, area) == [reference] + later.pending(area, area)
+  accounts_for_first(earlier.census, area, marked, reference, later.pending(area, area))
+}
+
+proof fn follows_to_new(
+  earlier: Tracer,
+  later: Tracer,
+  area: Area,
+  reference: Reference,
+  object: Span,
+  known: Known,
+) {
+  words = earlier.census.before.heap.words
+
+  require earlier.is_sound(area, known), later.has_followed(earlier, area, reference)
+  require earlier.census.before.leads_to(area, reference, object), 0 <= object.at <= words.size
+  require identical(later.census, earlier.census.with_object(object))
+  require later.marks.extents
+    == earlier.marks.extents + [Extent { at: object.at, size: object.size() }]
+  require references_in_runs(later.heap_runs, words)
+    == references_in_runs(earlier.heap_runs, words) + object.references(words)
+  require are_laid_out(later.heap_runs, known)
+
+  claim later.is_sound(area, known)
+
+  census = earlier.census
+  prove later.marks.extents == later.census.extents()
+  prove earlier.pending(area, area)[0] == reference
+  prove census.references(area).has(reference)
+  can_reach_target(census, area, reference, object)
+  prove later.census.extents().has(Extent { at: object.at, size: object.size() })
+  prove later.census.keeps(area, reference)
+  accounts_for_object(census, object, :stack, earlier.marks.on_stack, earlier.pending(:stack, area))
+  accounts_for_object(census, object, :heap, earlier.marks.in_heap, earlier.pending(:heap, area))
+  if area == :stack {
+    prove earlier.pending(:stack, area) == [reference] + later.pending(:stack, area)
+    accounts_for_first(
+      later.census,
+      area,
+      earlier.marks.on_stack,
+      reference,
+      later.pending(area, area),
+    )
+  } else {
+    prove earlier.pending(:heap, area) + object.references(words)
+      == [reference] + later.pending(:heap, area)
+    accounts_for_first(
+      later.census,
+      area,
+      earlier.marks.in_heap,
+      reference,
+      later.pending(area, area),
+    )
+  }
+}
+
+proof fn can_reach_target(census: Census, area: Area, reference: Reference, object: Span) {
+  require census.references(area).has(reference), census.before.leads_to(area, reference, object)
+  require every holder in census.objects { census.before.can_reach(holder) }
+  claim census.before.can_reach(object)
+
+  spans = if area == :stack { census.before.frames } else { census.objects }
+  words = census.before.words(area)
+  has_holder(spans, words, reference)
+  if spans.first_where(span => span.references(words).has(reference)) is some(holder) {
+    if area == :stack {
+      reaches_from_frame(census.before, holder, object)
+    } else {
+      reaches_further(census.before, holder, object)
+    }
+  }
+}
