@@ -4,6 +4,7 @@
 
 pub module
 
+import ./src/census
 import ./src/description { Definitions }
 import ./src/instances { Instances }
 import ./src/layouts { Layouts }
@@ -250,6 +251,7 @@ pub fn Memory.collect(edit self) -> ignorable Report
 
   frame_types = @instances.resolve(@stack, @program, edit @layouts)
   traced = tracer.trace_live(@heap, @stack, frame_types, edit @layouts)
+  proof census.references_are_live(traced.census)
   objects_copied = traced.marks.objects
   survivors = traced.marks.evacuate(@heap, edit @stack.words, @spare.take())
   @spare = replace(edit @heap, survivors).words

@@ -1,7 +1,7 @@
 // What a collection has to keep, for claims. This goes by the types and the words alone.
 import ./description { Definitions }
-import ./extent { Extent, lie_apart }
-import ./shape { Reference, Span }
+import ./extent { Extent, is_covered, lie_apart }
+import ./shape { Reference, Span, items_lie_within }
 import ./space { Area, Space, null }
 
 // A memory as a collection finds it. Each frame is a span of the stack's words.
@@ -95,4 +95,18 @@ pub proof fn has_holder(spans: [Span], words: [u64], reference: Reference) {
 
 pub spec fn Census.with_object(self, object: Span) -> Census {
   Census { ..self, objects: @objects + [object] }
+}
+
+pub proof fn references_are_live(census: Census) {
+  claim every reference in census.references(:heap) {
+    is_covered(census.extents(), reference.at)
+  } by {
+    words = census.before.heap.words
+    has_holder(census.objects, words, reference)
+    if census.objects.find_where(object => object.references(words).has(reference)) is some(index) {
+      object = census.objects[index]
+      items_lie_within(object.shape, object.count, words, object.at)
+      prove census.extents()[index].covers(reference.at)
+    }
+  }
 }

@@ -1,5 +1,7 @@
 // Which of the heap's words are in live objects, and where they go, for claims.
 
+import ./space { Space }
+
 pub spec data Extent { at: Int, size: Int }
 
 pub spec fn Extent.covers(self, at: Int) -> Bool { @at <= at < @at + @size }
@@ -23,7 +25,17 @@ pub spec fn lie_apart(extents: [Extent], heap_size: Int) -> Bool {
 
 // Survivors keep their order, so a word's new position is the count of live words before it.
 pub spec fn new_position(extents: [Extent], at: Int) -> Int {
+  opaque
   extents.sum(extent => max(0, min(at - extent.at, extent.size)))
+}
+
+// What a word becomes. The new space's addresses follow the old one's.
+pub spec fn new_word(extents: [Extent], from: Space, word: u64, is_reference: Bool) -> Int {
+  if is_reference {
+    from.base + from.words.size + new_position(extents, word - from.base)
+  } else {
+    word
+  }
 }
 
 pub proof fn next_position(extents: [Extent], heap_size: Int, at: Int) {
@@ -42,4 +54,36 @@ pub proof fn positions_at_the_ends(extents: [Extent], heap_size: Int, end: Int) 
   require lie_apart(extents, heap_size), heap_size <= end
   claim new_position(extents, 0) == 0
   claim new_position(extents, end) == extents.sum(extent => extent.size)
+}
+
+// A live word has a new position to itself.
+pub proof fn positions_differ(extents: [Extent], heap_size: Int, low: Int, high: Int) {
+  require lie_apart(extents, heap_size), is_covered(extents, low), low < high
+  claim 0 <= new_position(extents, low) < new_position(extents, high)
+
+  next_position(extents, heap_size, low)
+  positions_keep_order(extents, low, low)
+  positions_keep_order(extents, low + 1, high)
+}
+
+// Live neighbors stay neighbors, and dead words take no room.
+pub proof fn stretch_positions(
+  extents: [Extent],
+  heap_size: Int,
+  first: Int,
+  end: Int,
+  is_live: Bool,
+) {
+  decreases end - first
+  require lie_apart(extents, heap_size),
+    first <= end,
+    every at in first..end { is_covered(extents, at) == is_live }
+  claim every at in first..=end {
+    new_position(extents, at) == new_position(extents, first) + if is_live { at - first } else { 0 }
+  }
+
+  if first < end {
+    stretch_positions(extents, heap_size, first, end - 1, is_live)
+    next_position(extents, heap_size, end - 1)
+  }
 }

@@ -6,7 +6,10 @@
 // stored.
 part marks_proofs
 
-import ./extent { Extent, is_covered, lie_apart }
+import ./extent {
+  Extent, is_covered, lie_apart, new_position, new_word, next_position, positions_at_the_ends,
+  positions_differ, positions_keep_order, stretch_positions,
+}
 import ./space { Address, Space }
 
 const block_size = 64
@@ -228,66 +231,197 @@ pub simd fn Marks.evacuate(
   edit stack: [u64],
   take spare: List<u64>,
 ) -> Space {
+  proved require @is_valid(),
+    @heap_size == from.words.size,
+    every at in @in_heap { is_covered(@extents, at) }
   claim result.words.size <= from.words.size
   claim result.base == from.base + from.words.size
+  claim result.words.size == @extents.sum(extent => extent.size)
+  claim @has_copied(from, result.words, from.words.size)
+  claim every at, word in old stack {
+    stack[at] == new_word(@extents, from, word, @on_stack.has(at))
+  }
+
+  live = @count_live()
+  var to = spare
+  to.clear()
+  to.reserve(live)
+  proof positions_at_the_ends(@extents, @heap_size, @blocks.size * block_size)
+  for index in 0..@blocks.size {
+    invariant to.size == new_position(@extents, index * block_size)
+      and to.size <= min(index * block_size, from.words.size)
+    invariant @has_copied(from, to, index * block_size)
+
+    spec earlier = to
+    @copy_live(index, from, edit to)
+    spec copied = to
+    @update_block(index, from, edit to)
+    proof copies_next_block(self, index, from, earlier, copied, to)
+  }
+
+  @update_stack(from, edit stack)
+  Space { base: from.end(), words: to }
+}
+
+// Each live word before `end` is at its new position, and has only changed if it's a reference.
+pub spec fn Marks.has_copied(self, from: Space, to: [u64], end: Int) -> Bool {
+  every at, word in from.words {
+    if at < end and is_covered(@extents, at) {
+      to.get(new_position(@extents, at)) is some(copied)
+        and copied == new_word(@extents, from, word, @in_heap.has(at))
+    }
+  }
+}
+
+// Fills in each block's `live_before`, and returns how many words are live.
+inline fn Marks.count_live(edit self) -> Size {
+  proved require @is_valid()
+  claim @is_counted() and @has_same_objects(old self) and @has_same_references(old self)
 
   var live: Size = 0
-  for edit block in @blocks {
+  proof positions_at_the_ends(@extents, @heap_size, @heap_size)
+  for index in 0..@blocks.size {
+    invariant live == new_position(@extents, index * block_size)
+      and @blocks.size == old @blocks.size
+    invariant every at, block in @blocks {
+      block == Block { ..(old @blocks)[at], live_before: block.live_before }
+    }
+
+    invariant every done in 0..index {
+      @blocks[done].live_before == new_position(@extents, done * block_size)
+    }
+
+    proof counts_bits(old self, index, block_size)
+    edit block = @blocks[index]
     block.live_before = live
     live += block.live.count_ones()
   }
 
-  var to = spare
-  to.clear()
-  to.reserve(live)
-  for index, block in @blocks {
-    words = from.words[index * block_size..]
-    block.copy_live(words, edit to)
-
-    var stale = block.references
-    while stale != 0 {
-      bit = stale.trailing_zeros()
-      to[block.new_position(bit)] = @new_address(from, words[bit])
-      stale &= stale - 1
-    }
-  }
-
-  for index, bits in @stack_references {
-    var stale = bits
-    while stale != 0 {
-      at = index * block_size + stale.trailing_zeros()
-      stack[at] = @new_address(from, stack[at])
-      stale &= stale - 1
-    }
-  }
-
-  Space { base: from.end(), words: to }
+  live
 }
 
 // Neighbors are copied together, since words are often live for a long stretch.
-inline fn Block.copy_live(self, words: [u64], edit to: List<u64>) {
-  claim to.size <= old to.size + min(block_size, words.size)
+inline fn Marks.copy_live(self, index: Size, from: Space, edit to: List<u64>) {
+  spec start = index * block_size
 
+  proved require @is_valid(),
+    @heap_size == from.words.size,
+    index < @blocks.size,
+    to.size == new_position(@extents, start)
+  claim to.size <= old to.size + min(block_size, from.words.size - start)
+  claim to.size == new_position(@extents, start + block_size) and (old to).is_prefix_of(to)
+  claim @has_moved(from, to, start, start + block_size)
+
+  live = @blocks[index].live
+  words = from.words[index * block_size..]
+  proof reads_block(self, index)
   var done: Size = 0
-  while done < block_size and (@live >> done) != 0 {
-    (first, end) = next_stretch(@live, done)
+  while done < block_size and (live >> done) != 0 {
+    invariant done <= min(block_size, words.size) and to.size <= old to.size + done
+    invariant to.size == new_position(@extents, start + done) and (old to).is_prefix_of(to)
+    invariant @has_moved(from, to, start, start + done)
+
+    (first, end) = next_stretch(live, done)
+    prove every at in start + done..start + end {
+      is_covered(@extents, at) == has_bit(live, at - start)
+    }
+
+    proof stretch_positions(@extents, @heap_size, start + done, start + first, false)
+    proof stretch_positions(@extents, @heap_size, start + first, start + end, true)
     to.extend(words[first..end])
     done = end
   }
+
+  proof has_no_bits_from(live, done)
+  prove every at in start + done..start + block_size {
+    is_covered(@extents, at) == has_bit(live, at - start)
+  }
+
+  proof stretch_positions(@extents, @heap_size, start + done, start + block_size, false)
 }
 
 // Returns where the first stretch of ones at or after the bit `from` begins and ends.
 inline fn next_stretch(bits: u64, from: Int) -> (Int, Int) {
   require 0 <= from < block_size, (bits >> from) != 0
   claim from <= result.0 < result.1 <= block_size by bits
+  claim every bit in 0..block_size {
+    if from <= bit < result.1 { has_bit(bits, bit) == (bit >= result.0) }
+  } by bits
 
   first = from + (bits >> from).trailing_zeros()
   (first, first + (~(bits >> first)).trailing_zeros())
 }
 
+// Updates the references in the copy of one block.
+inline fn Marks.update_block(self, index: Size, from: Space, edit to: [u64]) {
+  spec start = index * block_size
+
+  proved require @is_counted(),
+    @heap_size == from.words.size,
+    index < @blocks.size,
+    every at in @in_heap { is_covered(@extents, at) }
+  claim @has_updated(index, from, old to, to, 0)
+
+  block = @blocks[index]
+  var stale = block.references
+  proof reads_block(self, index)
+  while stale != 0 {
+    invariant every bit in 0..block_size { not has_bit(stale, bit) or @in_heap.has(start + bit) }
+    invariant @has_updated(index, from, old to, to, stale)
+
+    bit = stale.trailing_zeros()
+    spec earlier = to
+    proof drops_lowest_bit(stale)
+    proof counts_bits(self, index, bit)
+    to[block.new_position(bit)] = @new_address(from, from.words[index * block_size + bit])
+    proof updates_one(self, index, from, old to, earlier, to, stale, stale & (stale - 1), bit)
+    stale &= stale - 1
+  }
+}
+
+inline fn Marks.update_stack(self, from: Space, edit stack: [u64]) {
+  proved require @is_counted(), @heap_size == from.words.size
+  claim every at, word in old stack {
+    stack[at] == new_word(@extents, from, word, @on_stack.has(at))
+  }
+
+  prove every at in @on_stack { at < @stack_references.size * block_size }
+  for index, bits in @stack_references {
+    invariant every at, word in old stack {
+      stack[at] == new_word(@extents, from, word, @on_stack.has(at) and at < index * block_size)
+    }
+
+    spec start = index * block_size
+    prove shows_references(bits, @on_stack, start)
+    prove every at in start..start + block_size { has_bit(bits, at - start) == @on_stack.has(at) }
+    var stale = bits
+    while stale != 0 {
+      invariant every bit in 0..block_size { not has_bit(stale, bit) or @on_stack.has(start + bit) }
+      invariant every at, word in old stack {
+        stack[at] == new_word(
+          @extents,
+          from,
+          word,
+          @on_stack.has(at) and at < start + block_size and not has_bit(stale, at - start),
+        )
+      }
+
+      proof drops_lowest_bit(stale)
+      at = index * block_size + stale.trailing_zeros()
+      stack[at] = @new_address(from, stack[at])
+      stale &= stale - 1
+    }
+  }
+}
+
 inline fn Marks.new_address(self, from: Space, address: Address) -> Address {
+  proved require @is_counted()
+  claim result == new_word(@extents, from, address, true)
+
   at = Size(address - from.base)
-  from.end() + u64(@blocks[at / block_size].new_position(at % block_size))
+  block = @blocks[at / block_size]
+  proof counts_bits(self, at / block_size, at % block_size)
+  from.end() + u64(block.new_position(at % block_size))
 }
 
 inline fn Block.new_position(self, bit: Int) -> Size {

@@ -105,3 +105,148 @@ proof fn size_is_read_back(
     }
   }
 }
+
+spec fn Marks.is_counted(self) -> Bool {
+  @is_valid() and every index, block in @blocks {
+    block.live_before == new_position(@extents, index * block_size)
+  }
+}
+
+proof fn reads_block(marks: Marks, index: Int) {
+  start = index * block_size
+
+  require marks.is_valid(), 0 <= index < marks.blocks.size
+
+  claim lie_apart(marks.extents, marks.heap_size) and start <= marks.heap_size
+  claim every bit in 0..block_size {
+    has_bit(marks.blocks[index].live, bit) == is_covered(marks.extents, start + bit)
+  }
+
+  claim shows_references(marks.blocks[index].references, marks.in_heap, start)
+}
+
+spec fn ones_below(word: u64, bit: Int) -> Int {
+  require 0 <= bit <= block_size
+
+  if bit == block_size { word.count_ones() } else { (word & ((u64(1) << bit) - 1)).count_ones() }
+}
+
+proof fn counts_next_bit(word: u64, bit: Int) {
+  require 0 <= bit < block_size
+  claim ones_below(word, 0) == 0 by bits
+  claim ones_below(word, bit + 1) == ones_below(word, bit) + Int(has_bit(word, bit)) by {
+    cases bit
+  }
+}
+
+proof fn counts_bits(marks: Marks, index: Int, bit: Int) {
+  start = index * block_size
+
+  require marks.is_valid(), 0 <= index < marks.blocks.size, 0 <= bit <= block_size
+
+  claim new_position(marks.extents, start + bit)
+    == new_position(marks.extents, start) + ones_below(marks.blocks[index].live, bit)
+
+  reads_block(marks, index)
+  counts_next_bit(marks.blocks[index].live, max(bit - 1, 0))
+  if bit > 0 {
+    counts_bits(marks, index, bit - 1)
+    next_position(marks.extents, marks.heap_size, start + bit - 1)
+  }
+}
+
+proof fn has_no_bits_from(word: u64, from: Int) {
+  require 0 <= from <= block_size, from == block_size or (word >> from) == 0
+  claim every bit in 0..block_size { bit < from or not has_bit(word, bit) } by bits
+}
+
+proof fn drops_lowest_bit(word: u64) {
+  require word != 0
+  claim has_bit(word, word.trailing_zeros()) by bits
+  claim every bit in 0..block_size {
+    has_bit(word & (word - 1), bit) == (has_bit(word, bit) and bit != word.trailing_zeros())
+  } by bits
+}
+
+// The live words in a range are at their new positions, with their references not yet updated.
+spec fn Marks.has_moved(self, from: Space, to: [u64], start: Int, end: Int) -> Bool {
+  every at, word in from.words {
+    if start <= at < end and is_covered(@extents, at) { to.get(new_position(@extents, at)) == word }
+  }
+}
+
+// The block's references have been updated, apart from those in `stale`, and no other live word has
+// changed.
+spec fn Marks.has_updated(
+  self,
+  index: Int,
+  from: Space,
+  before: [u64],
+  to: [u64],
+  stale: u64,
+) -> Bool {
+  start = index * block_size
+  to.size == before.size and every at, word in from.words {
+    position = new_position(@extents, at)
+    if is_covered(@extents, at) and 0 <= position < to.size {
+      is_updated =
+        start <= at < start + block_size and @in_heap.has(at) and not has_bit(stale, at - start)
+      to[position]
+        == if is_updated { new_word(@extents, from, word, true) } else { Int(before[position]) }
+    }
+  }
+}
+
+proof fn updates_one(
+  marks: Marks,
+  index: Int,
+  from: Space,
+  before: [u64],
+  earlier: [u64],
+  to: [u64],
+  stale: u64,
+  left: u64,
+  bit: Int,
+) {
+  updated = index * block_size + bit
+  position = new_position(marks.extents, updated)
+
+  require lie_apart(marks.extents, from.words.size),
+    marks.has_updated(index, from, before, earlier, stale)
+  require 0 <= bit < block_size, is_covered(marks.extents, updated), marks.in_heap.has(updated)
+  require every other in 0..block_size {
+    has_bit(left, other) == (has_bit(stale, other) and other != bit)
+  }
+
+  require 0 <= position < to.size,
+    to.size == earlier.size,
+    to[position] == new_word(marks.extents, from, from.words[updated], true)
+  require every other in 0..to.size { other == position or to[other] == earlier[other] }
+
+  claim marks.has_updated(index, from, before, to, left)
+
+  prove every at in 0..from.words.size {
+    if is_covered(marks.extents, at) and at != updated {
+      new_position(marks.extents, at) != position
+    }
+  } by {
+    positions_differ(marks.extents, from.words.size, min(at, updated), max(at, updated))
+  }
+}
+
+proof fn copies_next_block(
+  marks: Marks,
+  index: Int,
+  from: Space,
+  earlier: [u64],
+  copied: [u64],
+  to: [u64],
+) {
+  start = index * block_size
+
+  require marks.has_copied(from, earlier, start), earlier.is_prefix_of(copied)
+  require marks.has_moved(from, copied, start, start + block_size),
+    marks.has_updated(index, from, copied, to, 0)
+
+  claim marks.has_copied(from, to, start + block_size)
+}
