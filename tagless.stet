@@ -4,7 +4,7 @@
 
 pub module
 
-import ./src/census
+import ./src/census { Census, copies_census, references_are_live }
 import ./src/description { Definitions }
 import ./src/instances { Instances }
 import ./src/layouts { Layouts }
@@ -216,6 +216,14 @@ pub fn Memory.locals(self, depth: Size) -> edit [u64] {
 // so read the ones that you need from the locals again.
 pub fn Memory.collect(edit self) -> ignorable Report
     fails UnresolvedRoot | WrongFrameSize | BadWord {
+  // It keeps what the frames lead to and nothing else, copies each object once, and changes no
+  // number.
+  claim if succeeds {
+    any census: Census {
+      @is_collection_of(old self, census) and result.objects_copied == census.objects.size
+    }
+  }
+
   // A collection that stops has moved nothing.
   claim if fails {
     identical(@heap, old @heap) and identical(@stack, old @stack)
@@ -242,6 +250,7 @@ pub fn Memory.collect(edit self) -> ignorable Report
     result.collections == @collections
       and result.objects_allocated == @objects_allocated
       and result.frames == @frame_count()
+      and result.layouts_remembered == @layouts.count
   }
 
   // No word's address from before is still in the heap.
@@ -251,11 +260,14 @@ pub fn Memory.collect(edit self) -> ignorable Report
 
   frame_types = @instances.resolve(@stack, @program, edit @layouts)
   traced = tracer.trace_live(@heap, @stack, frame_types, edit @layouts)
-  proof census.references_are_live(traced.census)
+  proof references_are_live(traced.census)
+  spec (marks, census) = (traced.marks, traced.census)
   objects_copied = traced.marks.objects
   survivors = traced.marks.evacuate(@heap, edit @stack.words, @spare.take())
+  proof copies_census(census, marks, survivors, @stack.words)
   @spare = replace(edit @heap, survivors).words
   @collections += 1
+  prove @is_collection_of(old self, census)
   Report {
     frames: @frame_count(),
     objects_copied,
@@ -267,12 +279,35 @@ pub fn Memory.collect(edit self) -> ignorable Report
   }
 }
 
+// The census is of the earlier memory, with the frames' types worked out afresh, and this memory
+// is what comes of copying it. Nothing here depends on an id or a layout that was remembered.
+spec fn Memory.is_collection_of(self, earlier: Memory, census: Census) -> Bool {
+  opaque
+  before = census.before
+  identical(before.definitions, earlier.layouts.types.definitions)
+    and before.heap == earlier.heap
+    and before.stack == earlier.stack.words
+    and before.frames.size == earlier.stack.frames.size
+    and (every depth, frame in before.frames {
+      frame.at == earlier.stack.frames[depth].start
+        and frame.count == 1
+        and earlier.stack.has_shape(depth, frame.shape, earlier.program, before.definitions)
+    })
+    and census.is_complete()
+    and census.is_copied_to(@heap, @stack.words)
+    and @stack.frames == earlier.stack.frames
+}
+
 // Collects if fewer than `size` words are free, and then returns the report. Call this before you
 // read the addresses that are to go in new objects, since it may change them. If it fails
 // with Full, it has collected.
 pub fn Memory.make_room(edit self, size: Size) -> ignorable Report?
     fails Full | UnresolvedRoot | WrongFrameSize | BadWord {
   claim if succeeds { @free() >= size }
+  claim if fails Full(_) or (succeeds and result is not none) {
+    any census: Census { @is_collection_of(old self, census) }
+  }
+
   claim if fails and not fails Full(_) {
     identical(@heap, old @heap) and identical(@stack, old @stack)
   }

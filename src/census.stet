@@ -1,7 +1,8 @@
 // What a collection has to keep, for claims. This goes by the types and the words alone.
 import ./description { Definitions }
-import ./extent { Extent, is_covered, lie_apart }
-import ./shape { Reference, Span, items_lie_within }
+import ./extent { Extent, is_covered, lie_apart, new_position, new_word, stretch_positions }
+import ./marks { Marks }
+import ./shape { Reference, Span, is_reference, items_lie_within }
 import ./space { Area, Space, null }
 
 // A memory as a collection finds it. Each frame is a span of the stack's words.
@@ -81,6 +82,34 @@ pub spec fn Census.is_complete(self) -> Bool {
     and every reference in @references(:heap) { @keeps(:heap, reference) }
 }
 
+// The new heap has each object once, at its type's size, and nothing else. Of its words and the
+// stack's, only the references have changed.
+pub spec fn Census.is_copied_to(self, heap: Space, stack: [u64]) -> Bool {
+  heap.base == @before.heap.base + @before.heap.words.size
+    and heap.words.size == @objects.sum(object => object.size())
+    and (every object in @objects { @has_copy(object, heap) })
+    and stack.size == @before.stack.size
+    and every at, word in @before.stack {
+      stack[at] == new_word(@extents(), @before.heap, word, is_reference(@references(:stack), at))
+    }
+}
+
+// The object's words lie side by side at its new position.
+pub spec fn Census.has_copy(self, object: Span, heap: Space) -> Bool {
+  opaque
+  from = @before.heap
+  every offset in 0..object.size() {
+    from.words.get(object.at + offset) is some(word)
+      and heap.words.get(new_position(@extents(), object.at) + offset) is some(copied)
+      and copied == new_word(
+        @extents(),
+        from,
+        word,
+        is_reference(object.references(from.words), object.at + offset),
+      )
+  }
+}
+
 // The positions are those of the area's references, and no others.
 pub spec fn Census.are_references(self, area: Area, positions: [Int]) -> Bool {
   (every reference in @references(area) { positions.has(reference.at) }) and every at in positions {
@@ -107,6 +136,68 @@ pub proof fn references_are_live(census: Census) {
       object = census.objects[index]
       items_lie_within(object.shape, object.count, words, object.at)
       prove census.extents()[index].covers(reference.at)
+    }
+  }
+}
+
+// What the marks say of each word is what the census says of each object.
+pub proof fn copies_census(census: Census, marks: Marks, heap: Space, stack: [u64]) {
+  from = census.before.heap
+
+  require lie_apart(census.extents(), from.words.size), marks.extents == census.extents()
+  require census.are_references(:stack, marks.on_stack), census.are_references(:heap, marks.in_heap)
+  require heap.base == from.base + from.words.size,
+    heap.words.size == marks.extents.sum(extent => extent.size),
+    marks.has_copied(from, heap.words, from.words.size)
+  require stack.size == census.before.stack.size
+  require every at, word in census.before.stack {
+    stack[at] == new_word(marks.extents, from, word, marks.on_stack.has(at))
+  }
+
+  claim census.is_copied_to(heap, stack)
+
+  prove every at in 0..stack.size {
+    marks.on_stack.has(at) == is_reference(census.references(:stack), at)
+  }
+
+  prove every index, object in census.objects { census.has_copy(object, heap) } by {
+    extent = census.extents()[index]
+    prove every at in object.at..object.at + object.size() {
+      extent.covers(at) and is_covered(marks.extents, at)
+    }
+
+    stretch_positions(marks.extents, from.words.size, object.at, object.at + object.size(), true)
+    prove every at in object.at..object.at + object.size() {
+      marks.in_heap.has(at) == is_reference(object.references(from.words), at)
+    } by {
+      owns_references(census, index, at)
+    }
+  }
+}
+
+// Objects lie apart, so a reference among an object's words is one of that object's own.
+proof fn owns_references(census: Census, index: Int, at: Int) {
+  words = census.before.heap.words
+
+  require lie_apart(census.extents(), words.size),
+    0 <= index < census.objects.size,
+    census.extents()[index].covers(at)
+
+  claim is_reference(census.references(:heap), at)
+    == is_reference(census.objects[index].references(words), at)
+
+  if census.objects[index].references(words).first_where(reference => reference.at == at)
+      is some(own) {
+    has_holder(census.objects, words, own)
+  }
+
+  if census.references(:heap).first_where(reference => reference.at == at) is some(found) {
+    has_holder(census.objects, words, found)
+    if census.objects.find_where(object => object.references(words).has(found)) is some(holder) {
+      object = census.objects[holder]
+      items_lie_within(object.shape, object.count, words, object.at)
+      prove census.extents()[holder].covers(at)
+      prove holder == index
     }
   }
 }

@@ -14,6 +14,10 @@ pub spec data Span { at: Int, shape: Shape, count: Int = 1 }
 // be.
 pub spec data Reference { at: Int, item: Term, count: Int }
 
+pub spec fn is_reference(references: [Reference], at: Int) -> Bool {
+  any reference in references { reference.at == at }
+}
+
 pub spec fn held_in_place(definitions: Definitions, term: Term) -> [Term] {
   match term.form {
     :number | :unknown | :reference | :array => []
