@@ -64,6 +64,9 @@ demo/main.stet is a ray tracer that runs in a heap of 64 words. Build it with `s
 ### What your program has to do
 - **Keep addresses in locals.** They're the only roots, so put globals in the oldest frame. A collection changes every address, and using an old one panics.
 - **Store what the types say.** `allocate` takes bare words, and can't check them. A reference has to point at the start of a whole object, so there are no references to fields or to parts of arrays.
+- **Keep the heap well typed.** However an object is reached from the stack, its types have to agree on which of its words are references other than null, and on the type and count that each of those leads to. Giving each object one type is enough.
+
+The collector can't check that last rule, since nothing records an object's type. If one object is held both as a number and as a reference to a vector, it's scanned under whichever is met first. Then either the vector is dropped or the number is changed, and no failure is reported.
 
 `collect` fails with `UnresolvedRoot` if a local's type has an unknown part, with `WrongFrameSize` if a frame isn't the size of its locals, and with `BadWord` if it meets a dangling reference, overlapping objects or a case that doesn't exist. It can't notice every wrong type, since nothing else says what an object is.
 

@@ -16,6 +16,7 @@ import ./src/stack { Stack, frame_term }
 import ./src/term { term_of }
 import ./src/tracer
 import ./src/type_table { TypeId, TypeTable }
+import ./src/well_typed { is_well_typed, loses_nothing, well_typed_loses_nothing }
 
 pub type Type = description.Type
 pub type Member = description.Member
@@ -224,6 +225,14 @@ pub fn Memory.collect(edit self) -> ignorable Report
     }
   }
 
+  // In a well-typed heap, all that could be reached reads the same, however it's reached.
+  claim if succeeds {
+    any census: Census {
+      @is_collection_of(old self, census)
+        and (not is_well_typed(census.before) or loses_nothing(census, @heap, @stack.words))
+    }
+  }
+
   // A collection that stops has moved nothing.
   claim if fails {
     identical(@heap, old @heap) and identical(@stack, old @stack)
@@ -268,6 +277,7 @@ pub fn Memory.collect(edit self) -> ignorable Report
   @spare = replace(edit @heap, survivors).words
   @collections += 1
   prove @is_collection_of(old self, census)
+  proof well_typed_loses_nothing(census, @heap, @stack.words)
   Report {
     frames: @frame_count(),
     objects_copied,

@@ -170,34 +170,55 @@ pub proof fn copies_census(census: Census, marks: Marks, heap: Space, stack: [u6
     prove every at in object.at..object.at + object.size() {
       marks.in_heap.has(at) == is_reference(object.references(from.words), at)
     } by {
-      owns_references(census, index, at)
+      prove every other in 0..census.objects.size {
+        other == index or not census.extents()[other].covers(at)
+      }
+
+      owns_references(census.objects, from.words, index, at)
     }
   }
 }
 
-// Objects lie apart, so a reference among an object's words is one of that object's own.
-proof fn owns_references(census: Census, index: Int, at: Int) {
-  words = census.before.heap.words
+// If only one span has a word, then only that span says whether it's a reference.
+pub proof fn owns_references(spans: [Span], words: [u64], index: Int, at: Int) {
+  require 0 <= index < spans.size,
+    every other, span in spans { other == index or not span.at <= at < span.at + span.size() }
+  claim is_reference(references_in(spans, words), at)
+    == is_reference(spans[index].references(words), at)
 
-  require lie_apart(census.extents(), words.size),
-    0 <= index < census.objects.size,
-    census.extents()[index].covers(at)
-
-  claim is_reference(census.references(:heap), at)
-    == is_reference(census.objects[index].references(words), at)
-
-  if census.objects[index].references(words).first_where(reference => reference.at == at)
-      is some(own) {
-    has_holder(census.objects, words, own)
+  if spans[index].references(words).first_where(reference => reference.at == at) is some(own) {
+    has_holder(spans, words, own)
   }
 
-  if census.references(:heap).first_where(reference => reference.at == at) is some(found) {
-    has_holder(census.objects, words, found)
-    if census.objects.find_where(object => object.references(words).has(found)) is some(holder) {
-      object = census.objects[holder]
-      items_lie_within(object.shape, object.count, words, object.at)
-      prove census.extents()[holder].covers(at)
-      prove holder == index
+  if references_in(spans, words).first_where(reference => reference.at == at) is some(found) {
+    has_holder(spans, words, found)
+    if spans.find_where(span => span.references(words).has(found)) is some(holder) {
+      items_lie_within(spans[holder].shape, spans[holder].count, words, spans[holder].at)
     }
   }
+}
+
+pub proof fn reaches_from_frame(before: Snapshot, frame: Span, object: Span) {
+  require before.frames.has(frame), before.refers_to(:stack, frame, object)
+  claim before.can_reach(object)
+
+  is_reached(before, Chain { objects: [object] }, object)
+}
+
+pub proof fn reaches_further(before: Snapshot, holder: Span, object: Span) {
+  require before.can_reach(holder), before.refers_to(:heap, holder, object)
+  claim before.can_reach(object)
+
+  prove every chain: Chain {
+    if before.has_chain(chain.objects) and chain.objects.last() == holder {
+      before.can_reach(object)
+    }
+  } by {
+    is_reached(before, Chain { objects: chain.objects + [object] }, object)
+  }
+}
+
+pub proof fn is_reached(before: Snapshot, chain: Chain, object: Span) {
+  require before.has_chain(chain.objects), chain.objects.last() == object
+  claim before.can_reach(object)
 }

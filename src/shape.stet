@@ -130,7 +130,9 @@ pub proof fn splits_items(shape: Shape, first: Int, count: Int, words: [u64], at
 
 // A value's references are among its own words.
 pub proof fn references_lie_within(shape: Shape, words: [u64], at: Int) {
-  claim every reference in shape.references(words, at) { at <= reference.at < at + shape.size() }
+  claim every reference in shape.references(words, at) {
+    at <= reference.at < at + shape.size() and 0 <= reference.at < words.size
+  }
 
   if shape.term.form is :record | :named(_) {
     fields_lie_within(shape.parts, shape.parts.size, words, at)
@@ -147,7 +149,7 @@ pub proof fn references_lie_within(shape: Shape, words: [u64], at: Int) {
 
 pub proof fn items_lie_within(shape: Shape, count: Int, words: [u64], at: Int) {
   claim every reference in shape.references_in_each(count, words, at) {
-    at <= reference.at < at + count * shape.size()
+    at <= reference.at < at + count * shape.size() and 0 <= reference.at < words.size
   }
 
   if count > 0 {
@@ -156,10 +158,10 @@ pub proof fn items_lie_within(shape: Shape, count: Int, words: [u64], at: Int) {
   }
 }
 
-proof fn fields_lie_within(fields: [Shape], count: Int, words: [u64], at: Int) {
+pub proof fn fields_lie_within(fields: [Shape], count: Int, words: [u64], at: Int) {
   require 0 <= count <= fields.size
   claim every reference in references_in_fields(fields, count, words, at) {
-    at <= reference.at < at + offset_of(fields, count)
+    at <= reference.at < at + offset_of(fields, count) and 0 <= reference.at < words.size
   }
 
   if count > 0 {

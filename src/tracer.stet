@@ -2,7 +2,7 @@
 // lies at its other end. Tracing only reads the heap and the stack, so it can stop at any point.
 part tracer_proofs
 
-import ./census { Census, Chain, Snapshot, has_holder, references_in }
+import ./census { Census, Snapshot, has_holder, reaches_from_frame, reaches_further, references_in }
 import ./extent { Extent }
 import ./known { Known, layout_is_kept }
 import ./layouts { Action, Layout, Layouts }

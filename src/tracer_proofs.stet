@@ -125,31 +125,6 @@ proof fn moves_pending(earlier: Tracer, later: Tracer, area: Area, known: Known)
   same_pending(earlier.census, area, marked, earlier.pending(area, area), later.pending(area, area))
 }
 
-proof fn reaches_from_frame(before: Snapshot, frame: Span, object: Span) {
-  require before.frames.has(frame), before.refers_to(:stack, frame, object)
-  claim before.can_reach(object)
-
-  is_reached(before, Chain { objects: [object] }, object)
-}
-
-proof fn reaches_further(before: Snapshot, holder: Span, object: Span) {
-  require before.can_reach(holder), before.refers_to(:heap, holder, object)
-  claim before.can_reach(object)
-
-  prove every chain: Chain {
-    if before.has_chain(chain.objects) and chain.objects.last() == holder {
-      before.can_reach(object)
-    }
-  } by {
-    is_reached(before, Chain { objects: chain.objects + [object] }, object)
-  }
-}
-
-proof fn is_reached(before: Snapshot, chain: Chain, object: Span) {
-  require before.has_chain(chain.objects), chain.objects.last() == object
-  claim before.can_reach(object)
-}
-
 proof fn still_keeps(census: Census, object: Span, area: Area, reference: Reference) {
   require census.keeps(area, reference)
   claim census.with_object(object).keeps(area, reference)

@@ -68,6 +68,36 @@ test "a shared object is copied once, even in a cycle" {
   expect memory.words_at(memory.locals(0)[0], 100) == [moved; 100]
 }
 
+test "an object may be held at two types that agree about its references" {
+  var memory = littered()
+  object = memory.allocate([memory.allocate([7, 8, 9])])
+  boxed: Type = :reference(vec3())
+  views: List<(Type, List<u64>)> = [
+    (:reference(pair(boxed, :record([]))), [object]),
+    (:array(boxed), [object, 1]),
+  ]
+
+  for (item, value) in each(views, views.reversed()) { hold(edit memory, item, value) }
+  expect memory.collect().objects_copied == 2
+
+  moved = memory.locals(0)[0]
+  expect memory.locals(1)[0] == moved and memory.words_at(memory.load(moved, 0), 3) == [7, 8, 9]
+}
+
+// This is README.md's example of a heap that isn't well typed, which the collector can't notice.
+test "an object that's held at two types that disagree is scanned under just one" {
+  var memory = Memory.new(samples(), 5)
+  _ = memory.allocate([9])
+  object = memory.allocate([memory.allocate([7, 8, 9])])
+  (first, second, words, word) = each(
+    (Type.number, Type.reference(vec3()), 1, u64(2)),
+    (Type.reference(vec3()), Type.number, 4, u64(6)),
+  )
+
+  hold(edit memory, pair(:reference(first), :reference(second)), [object, object])
+  expect memory.collect().words_copied == words and memory.load(memory.locals(0)[0], 0) == word
+}
+
 test "type arguments are carried along references, even where they grow" {
   var memory = littered()
   boxed = memory.allocate([42])

@@ -1,0 +1,377 @@
+// Why a well-typed heap loses nothing, by induction on the chain that leads to an object.
+part of well_typed
+
+proof fn follows_chain(census: Census, heap: Space, stack: [u64], chain: [Span]) {
+  after = Snapshot { ..census.before, heap, stack }
+
+  require census.is_complete(),
+    census.is_copied_to(heap, stack),
+    lie_end_to_end(census.before.frames)
+  require is_well_typed(census.before), census.before.has_chain(chain)
+
+  claim census.has_copy(chain[chain.size - 1], heap)
+    and after.can_reach(moved(census, chain[chain.size - 1]))
+
+  before = census.before
+  object = chain[chain.size - 1]
+  is_found(census, chain)
+  has_same_copy(census, heap, stack, object)
+  if chain.size == 1 {
+    if before.frames.find_where(frame => before.refers_to(:stack, frame, object)) is some(depth) {
+      frame = before.frames[depth]
+      frame_keeps_numbers(census, heap, stack, depth)
+      still_refers(census, heap, stack, :stack, frame, 0, object)
+      reaches_from_frame(after, frame, moved(census, object))
+    }
+  } else {
+    holder = chain[chain.size - 2]
+    follows_chain(census, heap, stack, chain[..chain.size - 1])
+    distance = moved(census, holder).at - holder.at
+    object_keeps_numbers(census, heap, holder)
+    still_refers(census, heap, stack, :heap, holder, distance, object)
+    reaches_further(after, moved(census, holder), moved(census, object))
+  }
+}
+
+// The census has an object in the same place, of the same size and with the same references.
+spec fn has_twin(census: Census, object: Span) -> Bool {
+  words = census.before.heap.words
+  any twin in census.objects {
+    twin.at == object.at
+      and twin.size() == object.size()
+      and twin.references(words) == object.references(words)
+  }
+}
+
+proof fn is_found(census: Census, chain: [Span]) {
+  require census.is_complete(), is_well_typed(census.before), census.before.has_chain(chain)
+  claim chain[chain.size - 1].size() == 0 or has_twin(census, chain[chain.size - 1])
+
+  before = census.before
+  object = chain[chain.size - 1]
+  is_reached(before, Chain { objects: chain }, object)
+  if chain.size == 1 {
+    if before.frames.first_where(frame => before.refers_to(:stack, frame, object)) is some(frame) {
+      if frame.references(before.stack).first_where(it => before.leads_to(:stack, it, object))
+          is some(reference) {
+        has_holder(before.frames, before.stack, reference)
+        is_kept(census, :stack, reference, object)
+      }
+    }
+  } else {
+    holder = chain[chain.size - 2]
+    is_found(census, chain[..chain.size - 1])
+    items_lie_within(holder.shape, holder.count, before.heap.words, holder.at)
+    if holder.references(before.heap.words).first_where(it => before.leads_to(:heap, it, object))
+        is some(reference) {
+      has_holder(census.objects, before.heap.words, reference)
+      is_kept(census, :heap, reference, object)
+    }
+  }
+}
+
+proof fn is_kept(census: Census, area: Area, reference: Reference, object: Span) {
+  require census.is_complete(), is_well_typed(census.before), census.before.can_reach(object)
+  require census.keeps(area, reference), census.before.leads_to(area, reference, object)
+  claim object.size() == 0 or has_twin(census, object)
+
+  prove every other: Span {
+    if census.before.leads_to(area, reference, other) { other == object }
+  } by {
+    shape_is_unique(census.before.definitions, other.shape, object.shape)
+  }
+
+  if census.extents().find_where(extent => extent == Extent { at: object.at, size: object.size() })
+      is some(index) {
+    prove census.before.can_reach(census.objects[index])
+  }
+}
+
+proof fn has_same_copy(census: Census, heap: Space, stack: [u64], object: Span) {
+  require census.is_copied_to(heap, stack), object.size() == 0 or has_twin(census, object)
+  claim census.has_copy(object, heap)
+}
+
+// The words from `at` to `end` have moved by `distance`, and only these references have changed.
+spec fn are_moved(
+  census: Census,
+  references: [Reference],
+  words: [u64],
+  later: [u64],
+  at: Int,
+  end: Int,
+  distance: Int,
+) -> Bool {
+  every position in at..end {
+    (later.get(position + distance) else null) == new_word(
+      census.extents(),
+      census.before.heap,
+      words.get(position) else null,
+      is_reference(references, position),
+    )
+  }
+}
+
+proof fn object_keeps_numbers(census: Census, heap: Space, object: Span) {
+  words = census.before.heap.words
+
+  require census.has_copy(object, heap)
+
+  claim are_moved(
+    census,
+    object.references(words),
+    words,
+    heap.words,
+    object.at,
+    object.at + object.size(),
+    moved(census, object).at - object.at,
+  )
+
+  prove every position in object.at..object.at + object.size() {
+    offset = position - object.at
+    words.get(object.at + offset) is some(word)
+      and heap.words.get(moved(census, object).at + offset) is some(copied)
+      and copied == new_word(
+        census.extents(),
+        census.before.heap,
+        word,
+        is_reference(object.references(words), object.at + offset),
+      )
+  }
+}
+
+proof fn frame_keeps_numbers(census: Census, heap: Space, stack: [u64], depth: Int) {
+  frames = census.before.frames
+  words = census.before.stack
+
+  require census.is_copied_to(heap, stack), lie_end_to_end(frames), 0 <= depth < frames.size
+
+  claim are_moved(
+    census,
+    frames[depth].references(words),
+    words,
+    stack,
+    frames[depth].at,
+    frames[depth].at + frames[depth].size(),
+    0,
+  )
+
+  frame = frames[depth]
+  items_lie_within(frame.shape, frame.count, words, frame.at)
+  prove every at in frame.at..frame.at + frame.size() {
+    is_reference(census.references(:stack), at) == is_reference(frame.references(words), at)
+  } by {
+    prove every other in 0..frames.size {
+      other == depth or not frames[other].at <= at < frames[other].at + frames[other].size()
+    } by {
+      if other != depth {
+        frames_keep_order(frames, min(other, depth), max(other, depth))
+      }
+    }
+
+    owns_references(frames, words, depth, at)
+  }
+}
+
+proof fn frames_keep_order(frames: [Span], low: Int, high: Int) {
+  require lie_end_to_end(frames), 0 <= low < high < frames.size
+  claim frames[low].at + frames[low].size() <= frames[high].at
+
+  if low + 1 < high { frames_keep_order(frames, low, high - 1) }
+}
+
+proof fn still_refers(
+  census: Census,
+  heap: Space,
+  stack: [u64],
+  area: Area,
+  holder: Span,
+  distance: Int,
+  object: Span,
+) {
+  after = Snapshot { ..census.before, heap, stack }
+  words = census.before.words(area)
+
+  require heap.base == census.before.heap.base + census.before.heap.words.size,
+    census.before.refers_to(area, holder, object)
+  require are_moved(
+    census,
+    holder.references(words),
+    words,
+    after.words(area),
+    holder.at,
+    holder.at + holder.size(),
+    distance,
+  )
+
+  claim after.refers_to(area, Span { ..holder, at: holder.at + distance }, moved(census, object))
+
+  items_lie_within(holder.shape, holder.count, words, holder.at)
+  items_move(census, holder.shape, holder.count, words, after.words(area), holder.at, distance)
+  if holder.references(words).find_where(it => census.before.leads_to(area, it, object))
+      is some(index) {
+    reference = shifted(holder.references(words), distance)[index]
+    prove is_reference(holder.references(words), reference.at - distance)
+    prove after.leads_to(area, reference, moved(census, object))
+  }
+}
+
+spec fn shifted(references: [Reference], distance: Int) -> [Reference] {
+  references.map(reference => Reference { ..reference, at: reference.at + distance })
+}
+
+// A case number and an array's count aren't references, so a value's copy has its references in the
+// same places.
+proof fn references_move(
+  census: Census,
+  shape: Shape,
+  words: [u64],
+  later: [u64],
+  at: Int,
+  distance: Int,
+) {
+  require are_moved(
+    census,
+    shape.references(words, at),
+    words,
+    later,
+    at,
+    at + shape.size(),
+    distance,
+  )
+  claim shape.references(later, at + distance) == shifted(shape.references(words, at), distance)
+
+  word = words.get(at) else null
+  positions_keep_order(
+    census.extents(),
+    word - census.before.heap.base,
+    word - census.before.heap.base,
+  )
+  if shape.term.form is :record | :named(_) {
+    fields_move(census, shape.parts, shape.parts.size, words, later, at, distance)
+  } else if shape.term.form is :repeat(count) {
+    if shape.parts.size > 0 and count > 0 {
+      items_move(census, shape.parts[0], count, words, later, at, distance)
+    }
+  } else if shape.term.form is :variant {
+    case = Int(word)
+    if case < shape.parts.size {
+      references_lie_within(shape.parts[case], words, at + 1)
+      prove shape.parts.map(part => part.size())[case] == shape.parts[case].size()
+      references_move(census, shape.parts[case], words, later, at + 1, distance)
+    }
+
+    prove not is_reference(shape.references(words, at), at)
+    prove (later.get(at + distance) else null) == word
+  } else if shape.term.form is :array {
+    prove not is_reference(shape.references(words, at), at + 1)
+    prove (later.get(at + 1 + distance) else null) == (words.get(at + 1) else null)
+  }
+}
+
+proof fn items_move(
+  census: Census,
+  shape: Shape,
+  count: Int,
+  words: [u64],
+  later: [u64],
+  at: Int,
+  distance: Int,
+) {
+  require are_moved(
+    census,
+    shape.references_in_each(count, words, at),
+    words,
+    later,
+    at,
+    at + count * shape.size(),
+    distance,
+  )
+  claim shape.references_in_each(count, later, at + distance)
+    == shifted(shape.references_in_each(count, words, at), distance)
+
+  if count > 0 {
+    last = at + (count - 1) * shape.size()
+    items_lie_within(shape, count - 1, words, at)
+    references_lie_within(shape, words, last)
+    splits_moved(
+      census,
+      shape.references_in_each(count - 1, words, at),
+      shape.references(words, last),
+      words,
+      later,
+      at,
+      last,
+      last + shape.size(),
+      distance,
+    )
+    items_move(census, shape, count - 1, words, later, at, distance)
+    references_move(census, shape, words, later, last, distance)
+  }
+}
+
+proof fn fields_move(
+  census: Census,
+  fields: [Shape],
+  count: Int,
+  words: [u64],
+  later: [u64],
+  at: Int,
+  distance: Int,
+) {
+  require 0 <= count <= fields.size
+  require are_moved(
+    census,
+    references_in_fields(fields, count, words, at),
+    words,
+    later,
+    at,
+    at + offset_of(fields, count),
+    distance,
+  )
+  claim references_in_fields(fields, count, later, at + distance)
+    == shifted(references_in_fields(fields, count, words, at), distance)
+
+  if count > 0 {
+    field = fields[count - 1]
+    last = at + offset_of(fields, count - 1)
+    fields_lie_within(fields, count - 1, words, at)
+    references_lie_within(field, words, last)
+    splits_moved(
+      census,
+      references_in_fields(fields, count - 1, words, at),
+      field.references(words, last),
+      words,
+      later,
+      at,
+      last,
+      last + field.size(),
+      distance,
+    )
+    fields_move(census, fields, count - 1, words, later, at, distance)
+    references_move(census, field, words, later, last, distance)
+  }
+}
+
+proof fn splits_moved(
+  census: Census,
+  first: [Reference],
+  second: [Reference],
+  words: [u64],
+  later: [u64],
+  at: Int,
+  middle: Int,
+  end: Int,
+  distance: Int,
+) {
+  require are_moved(census, first + second, words, later, at, end, distance), at <= middle <= end
+  require every reference in first { reference.at < middle }
+  require every reference in second { middle <= reference.at }
+  claim are_moved(census, first, words, later, at, middle, distance)
+    and are_moved(census, second, words, later, middle, end, distance)
+
+  prove every position in at..end {
+    is_reference(first + second, position)
+      == is_reference(if position < middle { first } else { second }, position)
+  }
+}
