@@ -195,6 +195,8 @@ pub fn Memory.can_enter(self, call: Call) -> Bool {
 // Zeros are a safe start for a local of any type.
 pub fn Memory.enter(edit self, call: Call, locals: [u64]) -> ignorable Size {
   require @can_enter(call)
+  claim result == (old self).frame_count() and @frame_count() == result + 1
+  claim @locals(result) == locals and @stack.frames[result].call == call
 
   @stack.push(call, locals)
   @frame_count() - 1
@@ -241,6 +243,9 @@ pub fn Memory.collect(edit self) -> ignorable Report
   claim if succeeds {
     result.words_copied == @used() and result.words_copied + result.words_freed == (old self).used()
   }
+
+  // A bad word is reported where it is.
+  claim if fails BadWord(bad) { tracer.word_at(bad.place, @heap, @stack) == bad.word }
 
   // An unresolved root stops it, and a root is only reported if it's unresolved.
   claim if succeeds {

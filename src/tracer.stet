@@ -46,6 +46,13 @@ BadWord is Shown {
   }
 }
 
+pub spec fn word_at(place: Place, heap: Space, stack: Stack) -> u64? {
+  match place {
+    :stack(depth, offset) => stack.words.get((try stack.frames.get(depth)).start + offset)
+    :heap(address) => heap.words.get(address - heap.base)
+  }
+}
+
 // Values of one type that lie side by side, and haven't been scanned yet.
 type Run { at: Size, item: TypeId, count: Size, shape: ProofOnly<Shape> }
 
@@ -99,6 +106,8 @@ pub fn trace_live(heap: Space, stack: Stack, frame_types: [TypeId], edit layouts
     result.census.are_references(:stack, result.marks.on_stack)
       and result.census.are_references(:heap, result.marks.in_heap)
   }
+
+  claim if fails BadWord(bad) { word_at(bad.place, heap, stack) == bad.word }
 
   var tracer = Tracer {
     marks: Marks.new(heap.words.size, stack.words.size),

@@ -1,4 +1,4 @@
-import tagless { BadWord, UnresolvedRoot }
+import tagless { BadWord, Type, UnresolvedRoot }
 import ./plain
 import ./world { World }
 
@@ -74,4 +74,34 @@ test "a damaged heap is collected, or else left as it was" (seed: u32, has_moved
   }
 
   expect world.memory.used() <= size
+}
+
+// Checks the size of a type, and the offset of each member that lies in it, down to some depth.
+fn check_members(edit world: World, whole: Type, path: List<Text>, part: Type, at: Int) {
+  expect world.memory.offset_of(whole, path.map(name => name[..])) == at
+  expect world.memory.size_of(part) == plain.size_of(world.definitions, part)
+  if path.size == 3 { return }
+
+  match part {
+    :record(fields) => {
+      var next = at
+      for (name, field) in fields {
+        check_members(edit world, whole, path + [name], field, next)
+        next += plain.size_of(world.definitions, field)
+      }
+    }
+    :variant(cases) => for (name, held) in cases {
+      check_members(edit world, whole, path + [name], held, at + 1)
+    }
+    :named(name, arguments) =>
+      check_members(edit world, whole, path, plain.unfold(world.definitions, name, arguments), at)
+    else => {}
+  }
+}
+
+test "sizes and offsets agree with the plain collector's" (seed: u32) {
+  var world = World(seed)
+  world.enter()
+  locals = world.frame_types()[0]
+  if not plain.has_unknown(locals) { check_members(edit world, locals, [], locals, 0) }
 }
