@@ -66,7 +66,9 @@ pub type Memory {
 pub data Full { needed: Size, free: Size }
 
 Full is Shown {
-  fn text(self) -> Text { "the heap has {@free} words free, and needs {@needed}" }
+  fn text(self) -> Text {
+    "the heap has {@free.with_noun("word", "words")} free, and needs {@needed}"
+  }
 }
 
 // The definitions may refer to each other, in any order.

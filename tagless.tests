@@ -24,6 +24,10 @@ test "the heap can be filled to its last word" {
   expect memory.allocate([]) != null and memory.free() == 0
 }
 
+test "a full heap says how much room it lacks" {
+  expect "{Full { needed: 2, free: 1 }}" == "the heap has 1 word free, and needs 2"
+}
+
 test "only allocated words are in the heap" {
   var memory = Memory.new([], 100)
   vector = memory.allocate([1, 2, 3])
@@ -71,5 +75,6 @@ test "functions and calls are checked as they're described" {
   plain = memory.add_function("plain", [], [])
   hold = memory.add_function("hold", ["T"], [("item", t())])
   expect memory.add_call(plain, hold, []) fails :wrong_argument_count("hold")
+  expect memory.add_call(plain, hold, [:number, :number]) fails :wrong_argument_count("hold")
   expect memory.add_call(each(none, some(plain)), hold, [t()]) fails :undefined_parameter("T")
 }

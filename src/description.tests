@@ -48,3 +48,22 @@ test "a type can refer to itself, and a generic type can be its own argument" {
   pointer = generic("Pointer", :reference(t()))
   _ = Definitions.new([generic("New", :named("Pointer", [itself(t())])), pointer])
 }
+
+test "every part of a type is checked, whatever holds it" {
+  (part, problem) = each(
+    (Type.unknown, BadDescription.unknown_in_definition("New")),
+    (Type.parameter("U"), BadDescription.undefined_parameter("U")),
+    (Type.named("Vec4", []), BadDescription.undefined_type("Vec4")),
+  )
+
+  holder = each(
+    Type.reference(part),
+    :array(part),
+    :repeat(2, part),
+    :record([("a", :number), ("b", part)]),
+    :variant([("a", :number), ("b", part)]),
+    pair(:number, part),
+  )
+
+  expect define(holder) fails problem
+}

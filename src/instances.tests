@@ -80,3 +80,15 @@ test "a frame has to be the size of its locals" {
   machine.stack.push(machine.call(none, hold, :repeat(1 << 56, vec3())), [])
   expect machine.resolve() fails WrongFrameSize { expected: none, .. }
 }
+
+test "a failure names the frame and the local that are at fault" {
+  var machine = Machine.new()
+  hold = machine.function("hold", [("before", :number), ("item", t()), ("after", :number)])
+  machine.stack.push(machine.call(none, hold, :number), [0; 3])
+  machine.stack.push(machine.call(none, hold, :unknown), [0; 3])
+  expect machine.resolve() fails UnresolvedRoot { depth: 1, function: "hold", local: "item" }
+
+  machine.stack.pop()
+  machine.stack.push(machine.call(none, hold, vec3()), [0; 3])
+  expect machine.resolve() fails WrongFrameSize { depth: 1, function: "hold", size: 3, expected: 5 }
+}

@@ -122,6 +122,12 @@ test "an object of no words stays apart from null" {
   expect memory.locals(0) == [moved, moved, 0] and memory.locals(1) == [moved, u64.max_value()]
 }
 
+test "an empty array may be of a type that's too large for any memory" {
+  var memory = littered()
+  hold(edit memory, :array(:repeat(1 << 56, vec3())), [memory.allocate([]), 0])
+  expect memory.collect().objects_copied == 0 and memory.locals(0)[1] == 0
+}
+
 test "an unresolved root stops the collection before anything moves" {
   var memory = littered()
   vector = memory.allocate([1, 2, 3])
@@ -156,6 +162,7 @@ test "a bad word is reported at its address after the heap has moved" {
   hold(edit memory, :reference(pair(:number, item)), [object])
   expect object == 6
   expect memory.collect() fails BadWord { place: :heap(7), word, fault }
+  expect "{BadWord { place: :heap(7), word, fault }}".starts_with("the word {word} at address 7 ")
 }
 
 test "an array or a type that's too large for the heap is reported" {
