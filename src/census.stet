@@ -1,6 +1,6 @@
 // What a collection has to keep, for claims. This goes by the types and the words alone.
 import ./description { Definitions }
-import ./extent { Extent, is_covered, lie_apart, new_position, new_word, stretch_positions }
+import ./extent { Extent, is_covered, lie_apart, new_position, new_word }
 import ./marks { Marks }
 import ./shape { Reference, Span, is_reference, items_lie_within }
 import ./space { Area, Space, null }
@@ -131,11 +131,9 @@ pub proof fn references_are_live(census: Census) {
     is_covered(census.extents(), reference.at)
   } by {
     words = census.before.heap.words
-    has_holder(census.objects, words, reference)
     if census.objects.find_where(object => object.references(words).has(reference)) is some(index) {
       object = census.objects[index]
       items_lie_within(object.shape, object.count, words, object.at)
-      prove census.extents()[index].covers(reference.at)
     }
   }
 }
@@ -156,24 +154,15 @@ pub proof fn copies_census(census: Census, marks: Marks, heap: Space, stack: [u6
 
   claim census.is_copied_to(heap, stack)
 
-  prove every at in 0..stack.size {
-    marks.on_stack.has(at) == is_reference(census.references(:stack), at)
-  }
-
   prove every index, object in census.objects { census.has_copy(object, heap) } by {
     extent = census.extents()[index]
     prove every at in object.at..object.at + object.size() {
       extent.covers(at) and is_covered(marks.extents, at)
     }
 
-    stretch_positions(marks.extents, from.words.size, object.at, object.at + object.size(), true)
     prove every at in object.at..object.at + object.size() {
       marks.in_heap.has(at) == is_reference(object.references(from.words), at)
     } by {
-      prove every other in 0..census.objects.size {
-        other == index or not census.extents()[other].covers(at)
-      }
-
       owns_references(census.objects, from.words, index, at)
     }
   }
@@ -186,12 +175,7 @@ pub proof fn owns_references(spans: [Span], words: [u64], index: Int, at: Int) {
   claim is_reference(references_in(spans, words), at)
     == is_reference(spans[index].references(words), at)
 
-  if spans[index].references(words).first_where(reference => reference.at == at) is some(own) {
-    has_holder(spans, words, own)
-  }
-
   if references_in(spans, words).first_where(reference => reference.at == at) is some(found) {
-    has_holder(spans, words, found)
     if spans.find_where(span => span.references(words).has(found)) is some(holder) {
       items_lie_within(spans[holder].shape, spans[holder].count, words, spans[holder].at)
     }

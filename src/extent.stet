@@ -45,25 +45,10 @@ pub proof fn next_position(extents: [Extent], heap_size: Int, at: Int) {
   if extents.size > 0 { next_position(extents[..extents.size - 1], heap_size, at) }
 }
 
-pub proof fn positions_keep_order(extents: [Extent], low: Int, high: Int) {
-  require low <= high
-  claim 0 <= new_position(extents, low) <= new_position(extents, high)
-}
-
-pub proof fn positions_at_the_ends(extents: [Extent], heap_size: Int, end: Int) {
-  require lie_apart(extents, heap_size), heap_size <= end
-  claim new_position(extents, 0) == 0
-  claim new_position(extents, end) == extents.sum(extent => extent.size)
-}
-
 // A live word has a new position to itself.
 pub proof fn positions_differ(extents: [Extent], heap_size: Int, low: Int, high: Int) {
   require lie_apart(extents, heap_size), is_covered(extents, low), low < high
   claim 0 <= new_position(extents, low) < new_position(extents, high)
-
-  next_position(extents, heap_size, low)
-  positions_keep_order(extents, low, low)
-  positions_keep_order(extents, low + 1, high)
 }
 
 // Live neighbors stay neighbors, and dead words take no room.
@@ -84,6 +69,5 @@ pub proof fn stretch_positions(
 
   if first < end {
     stretch_positions(extents, heap_size, first, end - 1, is_live)
-    next_position(extents, heap_size, end - 1)
   }
 }

@@ -193,7 +193,6 @@ fn Layouts.work_out(edit self, id: TypeId) -> Layout? {
         @recall(part) is some(layout) and @view().has_layout(part, layout)
       }
 
-      prove shape.follows(@types.definitions)
       layout = try @combine(next, parts, shape)
       @remember(next, layout, shape)
     } else {

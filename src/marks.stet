@@ -7,8 +7,7 @@
 part marks_proofs
 
 import ./extent {
-  Extent, is_covered, lie_apart, new_position, new_word, next_position, positions_at_the_ends,
-  positions_differ, positions_keep_order, stretch_positions,
+  Extent, is_covered, lie_apart, new_position, new_word, next_position, stretch_positions,
 }
 import ./space { Address, Space }
 
@@ -112,21 +111,19 @@ pub inline fn Marks.add_object(edit self, at: Size, size: Size) -> Sighting {
   bit = at % block_size
   inside = min(size, block_size - bit)
   words = bit_range(bit, inside)
-  prove @blocks[at / block_size].shows(@extents, at - bit)
   edit block = @blocks[at / block_size]
   if (block.live & words) != 0 {
     proof size_is_read_back(block, old @extents, old @heap_size, at - bit, bit, size)
     return if block.size_at(bit) == size { :again } else { :overlaps }
   }
 
-  proof adds_bits(block.live, words)
-  proof adds_bit(block.starts, bit)
   block.live |= words
   block.starts |= u64(1) << bit
   @objects += 1
   @extents = proof_only(@extents + [extent])
   if inside < size and not @add_spill(at / block_size, size - inside) { return :overlaps }
 
+  // Each block has gained just its share of the object.
   prove every index, marked in @blocks {
     marked.gains((old @blocks)[index], extent, index * block_size)
   }
@@ -154,22 +151,9 @@ fn Marks.add_spill(edit self, first_block: Size, spill: Size) -> Bool {
 
   @blocks[first_block].spill = spill
   for done in 0..spill.ceil_div(block_size) {
-    invariant @has_same_reference_bits(old self)
-    invariant every index, block in @blocks {
-      before = (old @blocks)[index]
-      block.starts == before.starts
-        and block.spill == (if index == first_block { spill } else { before.spill })
-        and if first_block < index <= first_block + done {
-          gains_words(block.live, before.live, spilled, index * block_size)
-        } else {
-          block.live == before.live
-        }
-    }
-
     words = bit_range(0, min(spill - done * block_size, block_size))
     edit block = @blocks[first_block + 1 + done]
     if (block.live & words) != 0 { return false }
-    proof adds_bits(block.live, words)
     block.live |= words
   }
 
@@ -206,7 +190,6 @@ pub inline fn Marks.add_heap_reference(edit self, at: Size) {
   claim @in_heap == old @in_heap + [at] and @on_stack == old @on_stack
 
   edit block = @blocks[at / block_size]
-  proof adds_bit(block.references, at % block_size)
   block.references |= u64(1) << (at % block_size)
   @in_heap = proof_only(@in_heap + [at])
 }
@@ -217,7 +200,6 @@ pub inline fn Marks.add_stack_reference(edit self, at: Size) {
   claim @on_stack == old @on_stack + [at] and @in_heap == old @in_heap
 
   edit bits = @stack_references[at / block_size]
-  proof adds_bit(bits, at % block_size)
   bits |= u64(1) << (at % block_size)
   @on_stack = proof_only(@on_stack + [at])
 }
@@ -246,17 +228,13 @@ pub simd fn Marks.evacuate(
   var to = spare
   to.clear()
   to.reserve(live)
-  proof positions_at_the_ends(@extents, @heap_size, @blocks.size * block_size)
   for index in 0..@blocks.size {
     invariant to.size == new_position(@extents, index * block_size)
       and to.size <= min(index * block_size, from.words.size)
     invariant @has_copied(from, to, index * block_size)
 
-    spec earlier = to
     @copy_live(index, from, edit to)
-    spec copied = to
     @update_block(index, from, edit to)
-    proof copies_next_block(self, index, from, earlier, copied, to)
   }
 
   @update_stack(from, edit stack)
@@ -279,17 +257,9 @@ inline fn Marks.count_live(edit self) -> Size {
   claim @is_counted() and @has_same_objects(old self) and @has_same_references(old self)
 
   var live: Size = 0
-  proof positions_at_the_ends(@extents, @heap_size, @heap_size)
   for index in 0..@blocks.size {
     invariant live == new_position(@extents, index * block_size)
       and @blocks.size == old @blocks.size
-    invariant every at, block in @blocks {
-      block == Block { ..(old @blocks)[at], live_before: block.live_before }
-    }
-
-    invariant every done in 0..index {
-      @blocks[done].live_before == new_position(@extents, done * block_size)
-    }
 
     proof counts_bits(old self, index, block_size)
     edit block = @blocks[index]
@@ -314,7 +284,6 @@ inline fn Marks.copy_live(self, index: Size, from: Space, edit to: List<u64>) {
 
   live = @blocks[index].live
   words = from.words[index * block_size..]
-  proof reads_block(self, index)
   var done: Size = 0
   while done < block_size and (live >> done) != 0 {
     invariant done <= min(block_size, words.size) and to.size <= old to.size + done
@@ -322,19 +291,10 @@ inline fn Marks.copy_live(self, index: Size, from: Space, edit to: List<u64>) {
     invariant @has_moved(from, to, start, start + done)
 
     (first, end) = next_stretch(live, done)
-    prove every at in start + done..start + end {
-      is_covered(@extents, at) == has_bit(live, at - start)
-    }
-
     proof stretch_positions(@extents, @heap_size, start + done, start + first, false)
     proof stretch_positions(@extents, @heap_size, start + first, start + end, true)
     to.extend(words[first..end])
     done = end
-  }
-
-  proof has_no_bits_from(live, done)
-  prove every at in start + done..start + block_size {
-    is_covered(@extents, at) == has_bit(live, at - start)
   }
 
   proof stretch_positions(@extents, @heap_size, start + done, start + block_size, false)
@@ -385,15 +345,8 @@ inline fn Marks.update_stack(self, from: Space, edit stack: [u64]) {
     stack[at] == new_word(@extents, from, word, @on_stack.has(at))
   }
 
-  prove every at in @on_stack { at < @stack_references.size * block_size }
   for index, bits in @stack_references {
-    invariant every at, word in old stack {
-      stack[at] == new_word(@extents, from, word, @on_stack.has(at) and at < index * block_size)
-    }
-
     spec start = index * block_size
-    prove shows_references(bits, @on_stack, start)
-    prove every at in start..start + block_size { has_bit(bits, at - start) == @on_stack.has(at) }
     var stale = bits
     while stale != 0 {
       invariant every bit in 0..block_size { not has_bit(stale, bit) or @on_stack.has(start + bit) }

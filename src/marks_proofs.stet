@@ -1,23 +1,6 @@
 // Why the bits say what they should.
 part of marks
 
-proof fn adds_bits(word: u64, more: u64) {
-  claim every bit in 0..block_size {
-    has_bit(word | more, bit) == (has_bit(word, bit) or has_bit(more, bit))
-  } by bits
-
-  claim every bit in 0..block_size {
-    (word & more) != 0 or not has_bit(word, bit) or not has_bit(more, bit)
-  } by bits
-}
-
-proof fn adds_bit(word: u64, added: Int) {
-  require 0 <= added < block_size
-  claim every bit in 0..block_size {
-    has_bit(word | (u64(1) << added), bit) == (has_bit(word, bit) or bit == added)
-  } by bits
-}
-
 // The extent's words weren't live, and now they are.
 spec fn gains_words(live: u64, before: u64, extent: Extent, first: Int) -> Bool {
   every bit in 0..block_size {
@@ -43,14 +26,6 @@ spec fn Block.gains(self, before: Block, extent: Extent, first: Int) -> Bool {
       }
 }
 
-proof fn still_shows(before: Block, block: Block, extents: [Extent], extent: Extent, first: Int) {
-  require before.shows(extents, first), block.gains(before, extent, first)
-  claim block.shows(extents + [extent], first)
-
-  prove before.spill == 0 or not extent.covers(first + block_size - 1)
-  prove has_bit(before.live, block_size - 1) == is_covered(extents, first + block_size - 1)
-}
-
 proof fn stays_valid(before: Marks, marks: Marks, extent: Extent) {
   require before.is_valid(),
     marks.heap_size == before.heap_size,
@@ -63,17 +38,11 @@ proof fn stays_valid(before: Marks, marks: Marks, extent: Extent) {
 
   claim marks.is_valid()
 
-  prove every index, block in marks.blocks { block.shows(marks.extents, index * block_size) } by {
-    still_shows(before.blocks[index], block, before.extents, extent, index * block_size)
-  }
-
   prove every other in before.extents {
     other.at + other.size <= extent.at or extent.at + extent.size <= other.at
   } by {
     at = max(other.at, extent.at)
     index = at / block_size
-    prove before.blocks[index].shows(before.extents, index * block_size)
-    prove marks.blocks[index].gains(before.blocks[index], extent, index * block_size)
     prove has_bit(before.blocks[index].live, at % block_size) == is_covered(before.extents, at)
   }
 }
@@ -89,19 +58,14 @@ proof fn size_is_read_back(
   require 0 <= bit < block_size, lie_apart(extents, heap_size), block.shows(extents, first)
   claim if block.size_at(bit) == size { extents.has(Extent { at: first + bit, size }) }
 
-  prove has_bit(block.starts, bit) == (((block.starts >> bit) & 1) != 0) by bits
-
   if extents.first_where(extent => extent.at == first + bit) is some(found) {
     inside = words_inside(block.live, block.starts, bit)
     if bit + inside < block_size {
       prove has_bit(block.starts, bit + inside) or not has_bit(block.live, bit + inside)
-      prove found.size <= inside
     }
 
     if found.size < inside {
       prove has_bit(block.live, bit + found.size) and not has_bit(block.starts, bit + found.size)
-      prove is_covered(extents, first + bit + found.size)
-      prove false
     }
   }
 }
@@ -147,17 +111,11 @@ proof fn counts_bits(marks: Marks, index: Int, bit: Int) {
   claim new_position(marks.extents, start + bit)
     == new_position(marks.extents, start) + ones_below(marks.blocks[index].live, bit)
 
-  reads_block(marks, index)
   counts_next_bit(marks.blocks[index].live, max(bit - 1, 0))
   if bit > 0 {
     counts_bits(marks, index, bit - 1)
     next_position(marks.extents, marks.heap_size, start + bit - 1)
   }
-}
-
-proof fn has_no_bits_from(word: u64, from: Int) {
-  require 0 <= from <= block_size, from == block_size or (word >> from) == 0
-  claim every bit in 0..block_size { bit < from or not has_bit(word, bit) } by bits
 }
 
 proof fn drops_lowest_bit(word: u64) {
@@ -224,29 +182,4 @@ proof fn updates_one(
   require every other in 0..to.size { other == position or to[other] == earlier[other] }
 
   claim marks.has_updated(index, from, before, to, left)
-
-  prove every at in 0..from.words.size {
-    if is_covered(marks.extents, at) and at != updated {
-      new_position(marks.extents, at) != position
-    }
-  } by {
-    positions_differ(marks.extents, from.words.size, min(at, updated), max(at, updated))
-  }
-}
-
-proof fn copies_next_block(
-  marks: Marks,
-  index: Int,
-  from: Space,
-  earlier: [u64],
-  copied: [u64],
-  to: [u64],
-) {
-  start = index * block_size
-
-  require marks.has_copied(from, earlier, start), earlier.is_prefix_of(copied)
-  require marks.has_moved(from, copied, start, start + block_size),
-    marks.has_updated(index, from, copied, to, 0)
-
-  claim marks.has_copied(from, to, start + block_size)
 }

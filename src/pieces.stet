@@ -57,8 +57,6 @@ pub proof fn pieces_cover(shape: Shape, words: [u64], at: Int) {
     case = Int(words.get(at) else 0)
     if case < shape.parts.size { pieces_cover(shape.parts[case], words, at + 1) }
     one_value(shape, words, at)
-  } else {
-    one_value(shape, words, at)
   }
 }
 
@@ -86,15 +84,7 @@ proof fn field_pieces_cover(fields: [Shape], count: Int, words: [u64], at: Int) 
     field_pieces_cover(fields, count - 1, words, at)
     pieces_cover(field, words, at + offset)
     one_value(field, words, at + offset)
-    if pieces_of(field).size > max_copied_steps {
-      join_shifted(
-        pieces_of_fields(fields, count - 1),
-        [Span { at: 0, shape: field }],
-        offset,
-        words,
-        at,
-      )
-    } else {
+    if pieces_of(field).size <= max_copied_steps {
       join_shifted(pieces_of_fields(fields, count - 1), pieces_of(field), offset, words, at)
     }
   }
@@ -107,8 +97,6 @@ proof fn join_shifted(first: [Span], second: [Span], offset: Int, words: [u64], 
   if second.size > 0 {
     rest = second[..second.size - 1]
     join_shifted(first, rest, offset, words, at)
-    prove (first + shifted(second, offset))[..first.size + rest.size]
-      == first + shifted(rest, offset)
   }
 }
 
@@ -118,8 +106,5 @@ pub proof fn first_piece(pieces: [Span], words: [u64], at: Int) {
     == pieces[0].shape.references_in_each(pieces[0].count, words, at + pieces[0].at)
       + references_in_pieces(pieces[1..], words, at)
 
-  if pieces.size > 1 {
-    first_piece(pieces[..pieces.size - 1], words, at)
-    prove pieces[..pieces.size - 1][1..] == pieces[1..][..pieces.size - 2]
-  }
+  if pieces.size > 1 { first_piece(pieces[..pieces.size - 1], words, at) }
 }

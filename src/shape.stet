@@ -109,7 +109,6 @@ pub proof fn shape_is_unique(definitions: Definitions, one: Shape, other: Shape)
   require one.follows(definitions), other.follows(definitions), one.term == other.term
   claim one == other
 
-  prove one.parts.map(part => part.term) == other.parts.map(part => part.term)
   prove every at in 0..one.parts.size { one.parts[at] == other.parts[at] } by {
     shape_is_unique(definitions, one.parts[at], other.parts[at])
   }
@@ -121,11 +120,7 @@ pub proof fn splits_items(shape: Shape, first: Int, count: Int, words: [u64], at
     == shape.references_in_each(first, words, at)
       + shape.references_in_each(count - first, words, at + first * shape.size())
 
-  if first < count {
-    splits_items(shape, first, count - 1, words, at)
-    prove at + first * shape.size() + (count - first - 1) * shape.size()
-      == at + (count - 1) * shape.size()
-  }
+  if first < count { splits_items(shape, first, count - 1, words, at) }
 }
 
 // A value's references are among its own words.
@@ -137,13 +132,11 @@ pub proof fn references_lie_within(shape: Shape, words: [u64], at: Int) {
   if shape.term.form is :record | :named(_) {
     fields_lie_within(shape.parts, shape.parts.size, words, at)
   } else if shape.term.form is :repeat(count) {
+    // This is the induction's step for a repeat.
     if shape.parts.size > 0 { items_lie_within(shape.parts[0], count, words, at) }
   } else if shape.term.form is :variant {
     case = Int(words.get(at) else 0)
-    if case < shape.parts.size {
-      references_lie_within(shape.parts[case], words, at + 1)
-      prove shape.parts.map(part => part.size())[case] == shape.parts[case].size()
-    }
+    if case < shape.parts.size { references_lie_within(shape.parts[case], words, at + 1) }
   }
 }
 

@@ -2,7 +2,7 @@
 // lies at its other end. Tracing only reads the heap and the stack, so it can stop at any point.
 part tracer_proofs
 
-import ./census { Census, Snapshot, has_holder, reaches_from_frame, reaches_further, references_in }
+import ./census { Census, Snapshot, reaches_from_frame, reaches_further, references_in }
 import ./extent { Extent }
 import ./known { Known, layout_is_kept }
 import ./layouts { Action, Layout, Layouts }
@@ -118,7 +118,6 @@ pub fn trace_live(heap: Space, stack: Stack, frame_types: [TypeId], edit layouts
   prove tracer.is_sound(:stack, layouts.view())
   for depth, frame in stack.frames {
     invariant layouts.extends(old layouts) and tracer.is_sound(:stack, layouts.view())
-    invariant identical(tracer.census.before, before) and tracer.stack_runs.size == 0
     invariant tracer.in_hand == references_in(before.frames[depth..], stack.words)
 
     run = Run {
@@ -128,8 +127,6 @@ pub fn trace_live(heap: Space, stack: Stack, frame_types: [TypeId], edit layouts
       shape: proof_only(before.frames[depth].shape),
     }
 
-    prove run.span() == before.frames[depth]
-    prove before.frames[depth..] == [run.span()] + before.frames[depth + 1..]
     prove tracer.in_hand
       == run.span().references(stack.words) + references_in(before.frames[depth + 1..], stack.words)
     tracer.scan_frame(run, stack.words, heap, edit layouts) catch e {
@@ -211,11 +208,6 @@ inline fn Tracer.scan_batch(edit self, batch: [Run], heap: Space, edit layouts: 
       and @continues(old self, :heap)
     invariant @in_hand == references_in_runs(batch[done..], heap.words) + rest
 
-    prove batch[done..] == [run] + batch[done + 1..]
-    prove @in_hand
-      == run.span().references(heap.words)
-        + references_in_runs(batch[done + 1..], heap.words)
-        + rest
     @scan_run(run, :heap, heap.words, heap, edit layouts)
   }
 }
@@ -242,7 +234,6 @@ inline fn Tracer.scan_run(
     later = Run { ..run, at: run.at + count * layout.size, count: run.count - count }
     spec now = run.shape.references_in_each(count, words, run.at)
     proof splits_items(run.shape, count, run.count, words, run.at)
-    prove @in_hand == now + later.span().references(words) + rest
     @in_hand = proof_only(later.span().references(words) + now + rest)
     proof moves_pending(old self, self, area, layouts.view())
     @put_off(area, later, layouts)
@@ -257,9 +248,7 @@ inline fn Tracer.scan_run(
 
     at = run.at + index * layout.size
     proof splits_items(run.shape, 1, count - index, words, at)
-    proof one_value(run.shape, words, at)
     proof layout_is_kept((old layouts).view(), layouts.view(), layout, run.shape)
-    prove at + layout.size == run.at + (index + 1) * layout.size
     prove @in_hand
       == run.shape.references(words, at)
         + run.shape.references_in_each(count - index - 1, words, at + layout.size)
@@ -299,9 +288,6 @@ inline fn Tracer.scan_value(
     proof layout_is_kept((old layouts).view(), layouts.view(), layout, shape)
     proof first_piece(pieces[index..], words, at)
     prove layouts.view().is_step(step, pieces[index])
-    prove pieces[index..][1..] == pieces[index + 1..]
-    prove @in_hand
-      == piece.references(words) + references_in_pieces(pieces[index + 1..], words, at) + rest
     @take_step(step.action, proof_only(piece), at + step.offset, area, words, heap, edit layouts)
   }
 }
@@ -325,7 +311,6 @@ inline fn Tracer.take_step(
     @is_sound(area, layouts.view()) and @has_handled(old self, area, piece.references(words))
   }
 
-  proof one_value(piece.shape, words, at)
   match action {
     :reference(target) => @follow(area, at, words[at], target, 1, heap, edit layouts)
     :array(item) => @follow(area, at, words[at], item, words[at + 1], heap, edit layouts)
@@ -337,7 +322,6 @@ inline fn Tracer.take_step(
       run = Run { at: at + 1, item: held, count: 1, shape: proof_only(layouts.shape(held)) }
       proof one_value(run.shape, words, at + 1)
       proof pieces_cover(run.shape, words, at + 1)
-      prove piece.references(words) == run.span().references(words)
       if layouts.known(held).step_count > 0 { @put_off(area, run, layouts) }
     }
   }
@@ -424,7 +408,6 @@ inline fn Tracer.put_off(edit self, area: Area, run: Run, _layouts: Layouts) {
 
   @runs(area).push(run)
   @in_hand = proof_only(@in_hand[references.size..])
-  prove old @in_hand == references + @in_hand
   proof moves_pending(old self, self, area, _layouts.view())
 }
 
@@ -459,7 +442,6 @@ inline fn Tracer.take_batch(edit self, edit batch: List<Run>, _layouts: Layouts)
   batch.extend(@heap_runs.last_items(runs_per_batch))
   @heap_runs.truncate(@heap_runs.size - batch.size)
   @in_hand = proof_only(references_in_runs(batch, words) + @in_hand)
-  prove identical(old @heap_runs, @heap_runs + batch)
   proof moves_pending(old self, self, :heap, _layouts.view())
 }
 

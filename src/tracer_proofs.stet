@@ -85,8 +85,6 @@ proof fn is_finished(tracer: Tracer, known: Known) {
   claim tracer.marks.is_valid()
     and tracer.marks.heap_size == tracer.census.before.heap.words.size
     and tracer.marks.extents == tracer.census.extents()
-
-  prove tracer.pending(:stack, :heap) == [] and tracer.pending(:heap, :heap) == []
 }
 
 proof fn stays_sound(tracer: Tracer, area: Area, earlier: Known, later: Known) {
@@ -128,9 +126,6 @@ proof fn moves_pending(earlier: Tracer, later: Tracer, area: Area, known: Known)
 proof fn still_keeps(census: Census, object: Span, area: Area, reference: Reference) {
   require census.keeps(area, reference)
   claim census.with_object(object).keeps(area, reference)
-
-  prove census.with_object(object).extents()
-    == census.extents() + [Extent { at: object.at, size: object.size() }]
 }
 
 // A new object's references are pending.
@@ -150,9 +145,6 @@ proof fn accounts_for_object(
   )
 
   later = census.with_object(object)
-  prove later.references(:heap)
-    == census.references(:heap) + object.references(census.before.heap.words)
-  prove later.references(:stack) == census.references(:stack)
   prove every reference in census.references(area) {
     if census.keeps(area, reference) { later.keeps(area, reference) }
   } by {
@@ -169,9 +161,6 @@ proof fn accounts_for_first(
 ) {
   require accounts_for(census, area, marked, [first] + rest), census.keeps(area, first)
   claim accounts_for(census, area, marked + [first.at], rest)
-
-  prove ([first] + rest)[0] == first
-  prove census.references(area).has(first)
 }
 
 // The first reference in hand has been marked, and `found` has its object if that's new.
@@ -210,7 +199,6 @@ proof fn follows_to_known(
   claim later.is_sound(area, known)
 
   marked = if area == :stack { earlier.marks.on_stack } else { earlier.marks.in_heap }
-  prove earlier.pending(area, area) == [reference] + later.pending(area, area)
   accounts_for_first(earlier.census, area, marked, reference, later.pending(area, area))
 }
 
@@ -237,32 +225,15 @@ proof fn follows_to_new(
 
   census = earlier.census
   prove later.marks.extents == later.census.extents()
-  prove earlier.pending(area, area)[0] == reference
-  prove census.references(area).has(reference)
   can_reach_target(census, area, reference, object)
-  prove later.census.extents().has(Extent { at: object.at, size: object.size() })
   prove later.census.keeps(area, reference)
   accounts_for_object(census, object, :stack, earlier.marks.on_stack, earlier.pending(:stack, area))
   accounts_for_object(census, object, :heap, earlier.marks.in_heap, earlier.pending(:heap, area))
   if area == :stack {
     prove earlier.pending(:stack, area) == [reference] + later.pending(:stack, area)
-    accounts_for_first(
-      later.census,
-      area,
-      earlier.marks.on_stack,
-      reference,
-      later.pending(area, area),
-    )
   } else {
     prove earlier.pending(:heap, area) + object.references(words)
       == [reference] + later.pending(:heap, area)
-    accounts_for_first(
-      later.census,
-      area,
-      earlier.marks.in_heap,
-      reference,
-      later.pending(area, area),
-    )
   }
 }
 
@@ -273,7 +244,6 @@ proof fn can_reach_target(census: Census, area: Area, reference: Reference, obje
 
   spans = if area == :stack { census.before.frames } else { census.objects }
   words = census.before.words(area)
-  has_holder(spans, words, reference)
   if spans.first_where(span => span.references(words).has(reference)) is some(holder) {
     if area == :stack {
       reaches_from_frame(census.before, holder, object)

@@ -131,9 +131,6 @@ pub fn TypeTable.substitute_each(
   for done, each in written {
     invariant @extends(old self) and ids.size == done
     invariant terms_of(arguments, @terms) == given
-    invariant every at in 0..done {
-      ids[at] < @terms.size and @terms[ids[at]] == term_of(written[at], parameters, given)
-    }
 
     ids.push(@substitute(each, parameters, arguments))
   }
@@ -161,10 +158,6 @@ fn TypeTable.substitute_members(
   for done, (name, member) in written {
     invariant @extends(old self) and members.size == done
     invariant terms_of(arguments, @terms) == given
-    invariant every at in 0..done {
-      members[at].1 < @terms.size
-        and @terms[members[at].1] == term_of(written[at].1, parameters, given)
-    }
 
     members.push((name, @substitute(member, parameters, arguments)))
   }
@@ -179,7 +172,6 @@ fn TypeTable.intern(edit self, node: Node, term: ProofOnly<Term>) -> TypeId {
   claim result < @terms.size and @terms[result] == term
 
   is_resolved = node is not :unknown and node.parts().all(part => @is_resolved(part))
-  prove is_resolved == term.is_resolved()
   id = @nodes.position_or_insert(node, is_resolved)
   @terms = proof_only(if id < @terms.size { @terms } else { @terms + [term] })
   id
@@ -191,11 +183,7 @@ pub fn TypeTable.unfold(edit self, id: TypeId) -> TypeId {
   claim @extends(old self)
 
   var current = id
-  while @node(current) is :named(..) {
-    invariant @extends(old self)
-
-    current = @unfold_once(current)
-  }
+  while @node(current) is :named(..) { current = @unfold_once(current) }
 
   current
 }

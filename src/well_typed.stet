@@ -8,7 +8,7 @@ import ./census {
   Census, Chain, Snapshot, has_holder, is_reached, owns_references, reaches_from_frame,
   reaches_further,
 }
-import ./extent { Extent, new_position, new_word, positions_keep_order }
+import ./extent { new_position, new_word }
 import ./shape {
   Reference, Shape, Span, fields_lie_within, is_reference, items_lie_within, offset_of,
   references_in_fields, references_lie_within, shape_is_unique,

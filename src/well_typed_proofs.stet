@@ -27,7 +27,6 @@ proof fn follows_chain(census: Census, heap: Space, stack: [u64], chain: [Span])
     holder = chain[chain.size - 2]
     follows_chain(census, heap, stack, chain[..chain.size - 1])
     distance = moved(census, holder).at - holder.at
-    object_keeps_numbers(census, heap, holder)
     still_refers(census, heap, stack, :heap, holder, distance, object)
     reaches_further(after, moved(census, holder), moved(census, object))
   }
@@ -65,7 +64,6 @@ proof fn is_found(census: Census, chain: [Span]) {
     if holder.references(before.heap.words).first_where(it => before.leads_to(:heap, it, object))
         is some(reference) {
       has_holder(census.objects, before.heap.words, reference)
-      is_kept(census, :heap, reference, object)
     }
   }
 }
@@ -79,11 +77,6 @@ proof fn is_kept(census: Census, area: Area, reference: Reference, object: Span)
     if census.before.leads_to(area, reference, other) { other == object }
   } by {
     shape_is_unique(census.before.definitions, other.shape, object.shape)
-  }
-
-  if census.extents().find_where(extent => extent == Extent { at: object.at, size: object.size() })
-      is some(index) {
-    prove census.before.can_reach(census.objects[index])
   }
 }
 
@@ -112,34 +105,6 @@ spec fn are_moved(
   }
 }
 
-proof fn object_keeps_numbers(census: Census, heap: Space, object: Span) {
-  words = census.before.heap.words
-
-  require census.has_copy(object, heap)
-
-  claim are_moved(
-    census,
-    object.references(words),
-    words,
-    heap.words,
-    object.at,
-    object.at + object.size(),
-    moved(census, object).at - object.at,
-  )
-
-  prove every position in object.at..object.at + object.size() {
-    offset = position - object.at
-    words.get(object.at + offset) is some(word)
-      and heap.words.get(moved(census, object).at + offset) is some(copied)
-      and copied == new_word(
-        census.extents(),
-        census.before.heap,
-        word,
-        is_reference(object.references(words), object.at + offset),
-      )
-  }
-}
-
 proof fn frame_keeps_numbers(census: Census, heap: Space, stack: [u64], depth: Int) {
   frames = census.before.frames
   words = census.before.stack
@@ -161,23 +126,8 @@ proof fn frame_keeps_numbers(census: Census, heap: Space, stack: [u64], depth: I
   prove every at in frame.at..frame.at + frame.size() {
     is_reference(census.references(:stack), at) == is_reference(frame.references(words), at)
   } by {
-    prove every other in 0..frames.size {
-      other == depth or not frames[other].at <= at < frames[other].at + frames[other].size()
-    } by {
-      if other != depth {
-        frames_keep_order(frames, min(other, depth), max(other, depth))
-      }
-    }
-
     owns_references(frames, words, depth, at)
   }
-}
-
-proof fn frames_keep_order(frames: [Span], low: Int, high: Int) {
-  require lie_end_to_end(frames), 0 <= low < high < frames.size
-  claim frames[low].at + frames[low].size() <= frames[high].at
-
-  if low + 1 < high { frames_keep_order(frames, low, high - 1) }
 }
 
 proof fn still_refers(
@@ -208,12 +158,6 @@ proof fn still_refers(
 
   items_lie_within(holder.shape, holder.count, words, holder.at)
   items_move(census, holder.shape, holder.count, words, after.words(area), holder.at, distance)
-  if holder.references(words).find_where(it => census.before.leads_to(area, it, object))
-      is some(index) {
-    reference = shifted(holder.references(words), distance)[index]
-    prove is_reference(holder.references(words), reference.at - distance)
-    prove after.leads_to(area, reference, moved(census, object))
-  }
 }
 
 spec fn shifted(references: [Reference], distance: Int) -> [Reference] {
@@ -242,11 +186,6 @@ proof fn references_move(
   claim shape.references(later, at + distance) == shifted(shape.references(words, at), distance)
 
   word = words.get(at) else null
-  positions_keep_order(
-    census.extents(),
-    word - census.before.heap.base,
-    word - census.before.heap.base,
-  )
   if shape.term.form is :record | :named(_) {
     fields_move(census, shape.parts, shape.parts.size, words, later, at, distance)
   } else if shape.term.form is :repeat(count) {
@@ -257,14 +196,13 @@ proof fn references_move(
     case = Int(word)
     if case < shape.parts.size {
       references_lie_within(shape.parts[case], words, at + 1)
-      prove shape.parts.map(part => part.size())[case] == shape.parts[case].size()
       references_move(census, shape.parts[case], words, later, at + 1, distance)
     }
 
-    prove not is_reference(shape.references(words, at), at)
+    // The copy is of the same case.
     prove (later.get(at + distance) else null) == word
   } else if shape.term.form is :array {
-    prove not is_reference(shape.references(words, at), at + 1)
+    // The copy has the same count.
     prove (later.get(at + 1 + distance) else null) == (words.get(at + 1) else null)
   }
 }
@@ -294,17 +232,6 @@ proof fn items_move(
     last = at + (count - 1) * shape.size()
     items_lie_within(shape, count - 1, words, at)
     references_lie_within(shape, words, last)
-    splits_moved(
-      census,
-      shape.references_in_each(count - 1, words, at),
-      shape.references(words, last),
-      words,
-      later,
-      at,
-      last,
-      last + shape.size(),
-      distance,
-    )
     items_move(census, shape, count - 1, words, later, at, distance)
     references_move(census, shape, words, later, last, distance)
   }
@@ -337,41 +264,7 @@ proof fn fields_move(
     last = at + offset_of(fields, count - 1)
     fields_lie_within(fields, count - 1, words, at)
     references_lie_within(field, words, last)
-    splits_moved(
-      census,
-      references_in_fields(fields, count - 1, words, at),
-      field.references(words, last),
-      words,
-      later,
-      at,
-      last,
-      last + field.size(),
-      distance,
-    )
     fields_move(census, fields, count - 1, words, later, at, distance)
     references_move(census, field, words, later, last, distance)
-  }
-}
-
-proof fn splits_moved(
-  census: Census,
-  first: [Reference],
-  second: [Reference],
-  words: [u64],
-  later: [u64],
-  at: Int,
-  middle: Int,
-  end: Int,
-  distance: Int,
-) {
-  require are_moved(census, first + second, words, later, at, end, distance), at <= middle <= end
-  require every reference in first { reference.at < middle }
-  require every reference in second { middle <= reference.at }
-  claim are_moved(census, first, words, later, at, middle, distance)
-    and are_moved(census, second, words, later, middle, end, distance)
-
-  prove every position in at..end {
-    is_reference(first + second, position)
-      == is_reference(if position < middle { first } else { second }, position)
   }
 }
