@@ -71,6 +71,7 @@ spec fn Instances.inherited(self, below: InstanceId?, terms: [Term]) -> [Term] {
   if below is some(id) { @arguments(id, terms) } else { [] }
 }
 
+// New functions, calls and types change nothing that's remembered.
 pub proof fn still_agree(
   instances: Instances,
   program: Program,

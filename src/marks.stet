@@ -4,7 +4,7 @@
 // kept beside the heap while a collection lasts. Survivors keep their order, which makes an
 // object's new position the count of live words before it, and no forwarding address has to be
 // stored.
-part marks_proofs
+part proofs/marks
 
 import ./extent {
   Extent, is_covered, lie_apart, new_position, new_word, next_position, stretch_positions,

@@ -1,6 +1,6 @@
 // Finds what's live, by following references from the stack. Each reference's layout says what type
 // lies at its other end. Tracing only reads the heap and the stack, so it can stop at any point.
-part tracer_proofs
+part proofs/tracer
 
 import ./census { Census, Snapshot, reaches_from_frame, reaches_further, references_in }
 import ./extent { Extent }
@@ -69,6 +69,7 @@ type Tracer {
   in_hand: ProofOnly<List<Reference>>,
 }
 
+// The marks, and what they stand for.
 pub data Traced { marks: Marks, census: ProofOnly<Census> }
 
 pub spec fn snapshot(
@@ -257,6 +258,7 @@ inline fn Tracer.scan_run(
   }
 }
 
+// Takes each of a layout's steps, for the value at `at`.
 inline fn Tracer.scan_value(
   edit self,
   layout: Layout,
@@ -375,6 +377,7 @@ inline fn Tracer.follow(
     :heap => @marks.add_heap_reference(at)
   }
 
+  // An object of no words has nothing to mark or scan, like one that has been seen.
   sighting: Sighting = if size == 0 { :again } else { @marks.add_object(target, size) }
   match sighting {
     :first => {

@@ -2,7 +2,7 @@
 //
 // A census has each object at the first type that it was reached by. Here the program may reach it
 // by any chain of references, and so at any type that they give it.
-part well_typed_proofs
+part proofs/well_typed
 
 import ./census {
   Census, Chain, Snapshot, has_holder, is_reached, owns_references, reaches_from_frame,

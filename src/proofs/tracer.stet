@@ -163,7 +163,7 @@ proof fn accounts_for_first(
   claim accounts_for(census, area, marked + [first.at], rest)
 }
 
-// The first reference in hand has been marked, and `found` has its object if that's new.
+// The first reference in hand has been marked, and is no longer in hand.
 spec fn Tracer.has_followed(self, earlier: Tracer, area: Area, reference: Reference) -> Bool {
   earlier.in_hand == [reference] + @in_hand
     and identical(@stack_runs, earlier.stack_runs)
