@@ -8,7 +8,7 @@
 - **What if one object is reached at two types that disagree?** That's taken to be the program's bug. Different sizes are reported as overlapping. At one size it isn't noticed, and the object is scanned under the first type alone. Noticing would mean keeping a type for each live object during a collection.
 
 ## Rules that must always hold
-Rules 1 and 3 assume a *well-typed* heap: any two chains of references from the stack that end at the same object, of one word or more, agree on which of its words are references other than null, and on the type and count that each of those leads to. The names of fields and cases don't count, but those of definitions do. In any other heap, these two rules hold for each object at the first type that it's reached by. The other rules assume nothing.
+Rules 1, 3 and 4 assume a *well-typed* heap: any two chains of references from the stack that end at the same object, of one word or more, agree on which of its words are references other than null, and on the type and count that each of those leads to. The names of fields and cases don't count, but those of definitions do. In any other heap, these three rules hold for each object at the first type that it's reached by. The other rules assume nothing.
 
 1. A number is never followed or changed, even when its bits look like an address.
 2. Each object occupies exactly its layout's size, so a vector of three numbers takes three words.

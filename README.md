@@ -76,12 +76,35 @@ A first pass only reads. It marks the live words and the references in a bitmap,
 Layouts are worked out when they're first met, and then remembered. In test/large.stet, collecting 2 million live objects takes about 35 ms if they're in order, and 130 ms if they're scattered.
 
 ## What's proved
-- A collection that fails leaves the heap and the stack exactly as they were.
-- `allocate` adds exactly the words that it's given, leaves the others alone, and fails only if they don't fit. `store` changes one word.
+Each of these is about the calls that return or fail.
+
+**When a collection succeeds,** by `collect` or by `make_room`:
+- The new heap has the objects that the frames lead to, and nothing else. Each is there once, at exactly its type's size, and every reference to it has its one new address.
+- No other word changes, in an object or on the stack. So a number is never followed or changed.
+- Those two hold for any heap, taking each object at one type that it's reached by. If the heap is well typed, they hold at every type: whatever could be reached can still be reached, at the same type and with the same numbers in it.
+- Every frame's type was resolved, and the frame was that type's size. So an unresolved root always stops a collection.
+- The types, sizes and references above are the ones that would be worked out afresh from the descriptions, so nothing that's remembered can make them wrong. The same goes for a size that `size_of` returns.
+
+**When it stops:**
+- The heap and the stack are exactly as they were.
+- `collect` only fails with `UnresolvedRoot` at a frame whose type has an unknown part, and a `BadWord`'s word is at the place that it names.
+
+**The report that `collect` returns:**
+- It counts the frames, the objects that were copied and the layouts that are remembered. The words copied are those now in use, and the words freed are the rest of those that were.
+- Its totals count each collection that succeeded, and each allocation of a word or more that succeeded, since the memory was made.
+
+**The rest:**
+- `allocate` adds exactly the words that it's given, leaves the others alone, and fails only if they don't fit. `store` changes one word. `enter` adds a frame with the locals that it's given.
 - The heap never outgrows its capacity, and when `make_room` succeeds, the room is there.
-- After a collection, no word has an address that one had just before it, and the words that are reported as copied and freed add up to what was in use.
+- After `collect`, no word has an address that one had just before it.
+
+The claims are in tagless.stet. To see what their words mean, read these files in src/, in order: term.stet (a type), shape.stet (the table of types above), extent.stet (new addresses), census.stet (what's reachable, and its copy) and well_typed.stet. A frame's type is defined in stack.stet and program.stet.
 
 ## What's only tested
-Tracing and copying aren't proved. That numbers are left alone, that exactly the reachable objects are copied, each once and at its layout's size, that an unresolved root makes the collection fail, and that the header count is right are tested against a plain collector that remembers nothing. The two are compared word for word on random generic programs whose numbers mostly look like addresses.
+- **That a good heap is collected.** Nothing proves that a collection ends, doesn't panic, or only fails with `BadWord` or `WrongFrameSize` when it should. Random generic programs, whose numbers mostly look like addresses, have to be collected word for word as a plain collector does it, and that one remembers nothing. It also checks the proofs' idea of a layout, since it shares no code with them.
+- **The failures' details:** which failure comes first, which `Fault` a bad word has, that a case which doesn't exist is reported, and the names and sizes in a failure.
+- **Describing a program:** that bad descriptions are refused, and that good ones are kept as they were given.
+- `offset_of`, `leave`, and that one frame's locals stay apart from another's as frames come and go.
+- Turning the report's counts into bytes and text.
 
-Reading or writing outside the heap, and entering a call from the wrong frame, are checked at run time, and panic.
+Reading or writing outside the heap, and entering a call from the wrong frame, are checked at run time, and panic. That the heap is well typed isn't checked at all.

@@ -222,7 +222,7 @@ pub fn Memory.locals(self, depth: Size) -> edit [u64] {
 pub fn Memory.collect(edit self) -> ignorable Report
     fails UnresolvedRoot | WrongFrameSize | BadWord {
   // It keeps what the frames lead to and nothing else, copies each object once, and changes no
-  // number.
+  // number. Here an object's type is the first one that it's reached by.
   claim if succeeds {
     any census: Census {
       @is_collection_of(old self, census) and result.objects_copied == census.objects.size
@@ -322,7 +322,10 @@ pub fn Memory.make_room(edit self, size: Size) -> ignorable Report?
     fails Full | UnresolvedRoot | WrongFrameSize | BadWord {
   claim if succeeds { @free() >= size }
   claim if fails Full(_) or (succeeds and result is not none) {
-    any census: Census { @is_collection_of(old self, census) }
+    any census: Census {
+      @is_collection_of(old self, census)
+        and (not is_well_typed(census.before) or loses_nothing(census, @heap, @stack.words))
+    }
   }
 
   claim if fails and not fails Full(_) {
