@@ -128,6 +128,15 @@ test "an empty array may be of a type that's too large for any memory" {
   expect memory.collect().objects_copied == 0 and memory.locals(0)[1] == 0
 }
 
+test "an array that starts as zeros reads as no items" {
+  var memory = littered()
+  hold(edit memory, :array(vec3()), [0, 0])
+  memory.collect()
+
+  array = memory.locals(0)
+  expect memory.words_at(array[0], 3 * Size(array[1])).is_empty()
+}
+
 test "an unresolved root stops the collection before anything moves" {
   var memory = littered()
   vector = memory.allocate([1, 2, 3])
