@@ -137,6 +137,26 @@ test "an array that starts as zeros reads as no items" {
   expect memory.words_at(array[0], 3 * Size(array[1])).is_empty()
 }
 
+test "an array can be read just when a collection accepts it" {
+  var memory = littered()
+  if each(false, true) { memory.collect() }
+  _ = memory.allocate(List.filled(each(0, 3), u64(0)))
+  (address, count, item_size) = (u64(each(0..11)), each(0..3), each(0..3))
+  size = count * item_size
+  hold(edit memory, :array(:repeat(item_size, :number)), [address, u64(count)])
+
+  if address == null and size > 0 {
+    // The program has let go of these items.
+    expect not memory.has(address, size) and memory.collect().words_copied == 0
+  } else if memory.has(address, size) {
+    expect memory.words_at(address, size).size == size
+    expect memory.collect().words_copied == size
+    expect memory.words_at(memory.locals(0)[0], size).size == size
+  } else {
+    expect memory.collect() fails BadWord { fault: :dangling, .. }
+  }
+}
+
 test "an unresolved root stops the collection before anything moves" {
   var memory = littered()
   vector = memory.allocate([1, 2, 3])
