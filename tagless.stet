@@ -145,7 +145,7 @@ pub fn Memory.allocate(edit self, value: [u64]) -> Address fails Full {
   }
 
   claim if succeeds {
-    @has(result, value.size) and @words_at(result, value.size) == value
+    result != null and @has(result, value.size) and @words_at(result, value.size) == value
   }
 
   if value.size > @free() { fail Full { needed: value.size, free: @free() } }
@@ -155,16 +155,16 @@ pub fn Memory.allocate(edit self, value: [u64]) -> Address fails Full {
   address
 }
 
-// Whether the heap has this many words at this address.
+// Whether the heap has this many words at this address. Null has no words, like any empty array.
 pub fn Memory.has(self, address: Address, size: Size) -> Bool {
-  @heap.position(address, size) is not none
+  if address == null { size == 0 } else { @heap.position(address, size) is not none }
 }
 
 // Lends the words at an address, to be read or changed.
 pub fn Memory.words_at(self, address: Address, size: Size) -> edit [u64] {
   require @has(address, size)
 
-  at = Int(address - @heap.base)
+  at = if address == null { 0 } else { Int(address - @heap.base) }
   @heap.words[at..at + size]
 }
 
