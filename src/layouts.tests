@@ -96,6 +96,12 @@ test "a type's steps don't double as its size does" {
   expect layouts.size_of(id) == 1 << 50 and layouts.steps.size < 1000
 }
 
+test "a repeat of one item leads straight to that item's references" {
+  var layouts = sample_layouts()
+  expect layouts.steps_in(:repeat(1, :repeat(1, :reference(vec3()))))
+    == [Step { offset: 0, action: :reference(layouts.id(vec3())) }]
+}
+
 test "an alias of an alias uses the layout that's remembered for it" {
   var layouts = Layouts.new(TypeTable.new(Definitions.new([generic("Same", t())])))
   var id = layouts.id(:number)

@@ -128,6 +128,14 @@ test "an empty array may be of a type that's too large for any memory" {
   expect memory.collect().objects_copied == 0 and memory.locals(0)[1] == 0
 }
 
+test "an empty array's item type isn't laid out" {
+  var memory = littered()
+  hold(edit memory, :array(pair(vec3(), vec3())), [memory.allocate([]), 0])
+
+  // The two layouts are the frame's and the array's own.
+  expect memory.collect().layouts_remembered == 2
+}
+
 test "an array that starts as zeros reads as no items" {
   var memory = littered()
   hold(edit memory, :array(vec3()), [0, 0])
