@@ -267,7 +267,9 @@ fn Layouts.steps_for(
     :number | :unknown => return []
     :reference(target) => :reference(target)
     :array(item) => :array(item)
-    :record(_) | :named(..) => return @steps_for_fields(parts, proof_only(shape.parts))
+    // A step into one item would cost a turn for each level of nesting, in a value of any size.
+    :record(_) | :named(..) | :repeat(1, _) =>
+      return @steps_for_fields(parts, proof_only(shape.parts))
     :repeat(count, _) => if has_references and count > 0 {
       :in_place(parts[0], count)
     } else {

@@ -8,6 +8,7 @@ pub spec fn pieces_of(shape: Shape) -> [Span] {
     :number | :unknown => []
     :reference | :array => [Span { at: 0, shape }]
     :record | :named(_) => pieces_of_fields(shape.parts, shape.parts.size)
+    :repeat(1) => pieces_of_fields(shape.parts, 1)
     :repeat(count) => if shape.parts.size > 0 and pieces_of(shape.parts[0]).size > 0 and count > 0 {
       [Span { at: 0, shape: shape.parts[0], count }]
     } else {
@@ -49,6 +50,8 @@ pub proof fn pieces_cover(shape: Shape, words: [u64], at: Int) {
 
   if shape.term.form is :record | :named(_) {
     field_pieces_cover(shape.parts, shape.parts.size, words, at)
+  } else if shape.term.form is :repeat(1) {
+    if shape.parts.size > 0 { field_pieces_cover(shape.parts, 1, words, at) }
   } else if shape.term.form is :repeat(count) {
     if shape.parts.size > 0 and pieces_of(shape.parts[0]).size == 0 {
       each_is_empty(shape.parts[0], count, words, at)

@@ -359,7 +359,8 @@ inline fn Tracer.follow(
 
   if address == null { return }
 
-  layout = layouts.of(item)
+  // An empty array needs no layout, and one that's too large would be tried afresh each time.
+  layout: Layout? = if count == 0 { none } else { layouts.of(item) }
   size = size_of_run(layout, count) else fail FaultAt { at, fault: :dangling }
   target = heap.position(address, size) else fail FaultAt { at, fault: :dangling }
 
