@@ -1,3 +1,4 @@
+import random
 import ./samples { generic, list, option, pair, samples, t }
 
 fn define(body: Type) { _ = Definitions.new(samples() + [generic("New", body)]) }
@@ -47,6 +48,51 @@ test "a type can refer to itself, and a generic type can be its own argument" {
 
   pointer = generic("Pointer", :reference(t()))
   _ = Definitions.new([generic("New", :named("Pointer", [itself(t())])), pointer])
+}
+
+fn any_body(edit rng: random.Rng, depth: Int) -> Type {
+  if depth <= 0 {
+    return if rng.below(3) == 0 { :number } else { t() }
+  }
+
+  inner = any_body(edit rng, depth - 1)
+  match rng.below(6) {
+    0 => :reference(inner)
+    1 => :repeat(2, inner)
+    2 => :record([("a", inner), ("b", any_body(edit rng, depth - 1))])
+    3 => :variant([("a", inner), ("b", any_body(edit rng, depth - 1))])
+    else => :named("D{rng.below(3)}", [inner])
+  }
+}
+
+// Unfolds all that a type holds in place. `arguments` has T for each definition that it's inside.
+fn ends_within(levels: Int, defined: [Definition], written: Type, arguments: [Type]) -> Bool {
+  if levels <= 0 { return false }
+
+  match written {
+    :repeat(_, item) => ends_within(levels - 1, defined, item, arguments)
+    :record(members) | :variant(members) =>
+      members.all(((_, member)) => ends_within(levels - 1, defined, member, arguments))
+    :named(name, given) => {
+      definition = defined.first_where(it => it.name == name) else panic("it's defined")
+      ends_within(levels - 1, defined, definition.body, arguments + given)
+    }
+    :parameter(_) => {
+      last = arguments.size - 1
+      ends_within(levels - 1, defined, arguments[last], arguments[..last])
+    }
+    else => true
+  }
+}
+
+test "definitions are refused just when one of them unfolds without end" (seed: u32) {
+  var rng = random.new(seed)
+  drawn = List.filled_by(3, index => generic("D{index}", any_body(edit rng, 2)))
+  if drawn.all(it => ends_within(100, drawn, it.body, [:number])) {
+    expect Definitions.new(drawn) succeeds
+  } else {
+    expect Definitions.new(drawn) fails :contains_itself(_)
+  }
 }
 
 test "every part of a type is checked, whatever holds it" {
