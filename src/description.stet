@@ -51,9 +51,7 @@ pub fn Definitions.new(list: [Definition]) -> Definitions {
   }
 
   var containment = Containment {}
-  for definition in list {
-    _ = containment.held_parameters(definitions, definition.name)
-  }
+  for definition in list { containment.search(definitions, definition) }
 
   definitions
 }
@@ -104,30 +102,44 @@ fn has_unknown(written: Type) -> Bool {
 // does depends on whether B holds its parameter in place, so that's what the search works out.
 type Containment { started: Set<Text> = Set(), finished: Map<Text, Set<Text>> = Map() }
 
-// allow(may-not-terminate): it starts each definition once, and otherwise only goes into a type.
-fn Containment.held_parameters(edit self, definitions: Definitions, name: Str) -> Set<Text> {
-  if @finished.get(name) is some(known) { return known }
-  if @started.has(name) { fail BadDescription.contains_itself(name) }
+// A definition that's being searched. `waiting` has the types that it holds, with the next one
+// last.
+type Visit { name: Str, waiting: List<read Type>, held: Set<Text> = Set() }
 
-  @started.add(name)
-  var held = Set<Text>()
-  @add_held(definitions, definitions.get(name).body, edit held)
-  @finished[name] = held
-  held
-}
+// This doesn't recurse, since a chain of definitions can be as long as the program.
+fn Containment.search(edit self, definitions: Definitions, root: Definition) {
+  if @started.has(root.name) { return }
 
-fn Containment.add_held(edit self, definitions: Definitions, written: Type, edit held: Set<Text>) {
-  match written {
-    :number | :unknown | :reference(_) | :array(_) => {}
-    :parameter(name) => held.add(name)
-    :repeat(_, item) => @add_held(definitions, item, edit held)
-    :record(members) | :variant(members) => {
-      for (_, member) in members { @add_held(definitions, member, edit held) }
+  @started.add(root.name)
+  var path: List<Visit> = [Visit { name: root.name, waiting: [root.body] }]
+  while edit path.last() is some(visit) {
+    written = visit.waiting.pop() else {
+      @finished[visit.name] = visit.held
+      path.pop()
+      continue
     }
-    :named(name, arguments) => {
-      held_by_named = @held_parameters(definitions, name)
-      for index, parameter in definitions.get(name).parameters {
-        if held_by_named.has(parameter) { @add_held(definitions, arguments[index], edit held) }
+
+    match written {
+      :number | :unknown | :reference(_) | :array(_) => {}
+      :parameter(name) => visit.held.add(name)
+      :repeat(_, item) => visit.waiting.push(item)
+      :record(members) | :variant(members) => {
+        for (_, member) in reverse members { visit.waiting.push(member) }
+      }
+      :named(name, arguments) => {
+        definition = definitions.get(name)
+        if @finished.get(name) is some(held) {
+          for index, parameter in reverse definition.parameters {
+            if held.has(parameter) { visit.waiting.push(arguments[index]) }
+          }
+        } else {
+          if @started.has(name) { fail BadDescription.contains_itself(name) }
+
+          // Come back to this type once its definition has been searched.
+          @started.add(name)
+          visit.waiting.push(written)
+          path.push(Visit { name, waiting: [definition.body] })
+        }
       }
     }
   }
