@@ -94,7 +94,9 @@ Each of these is about the calls that return or fail.
 - Its totals count each collection that succeeded, and each allocation of a word or more that succeeded, since the memory was made.
 
 **The rest:**
-- `allocate` adds exactly the words that it's given, leaves the others alone, and fails only if they don't fit. `store` changes one word. `enter` adds a frame with the locals that it's given.
+- `allocate` adds exactly the words that it's given, leaves the others alone, and fails only if they don't fit. `store` changes one word. Neither touches the stack.
+- `enter` adds a frame with the locals that it's given, and `leave` drops the newest. Neither changes another frame or the heap, and describing or measuring a type changes no word at all.
+- A definition, function or call never changes once it has been described.
 - The heap never outgrows its capacity, and when `make_room` succeeds, the room is there.
 - After `collect`, no word has an address that one had just before it.
 
@@ -104,7 +106,7 @@ The claims are in tagless.stet. To see what their words mean, read these files i
 - **That a good heap is collected.** Nothing proves that a collection ends, doesn't panic, or only fails with `BadWord` or `WrongFrameSize` when it should. Random generic programs, whose numbers mostly look like addresses, have to be collected word for word as a plain collector does it, and that one remembers nothing. It also checks the proofs' idea of a layout, since it shares no code with them.
 - **The failures' details:** which failure comes first, which `Fault` a bad word has, that a case which doesn't exist is reported, and the names and sizes in a failure.
 - **Describing a program:** that bad descriptions are refused, and that good ones are kept as they were given.
-- `offset_of`, `leave`, and that one frame's locals stay apart from another's as frames come and go.
+- `offset_of`.
 - Turning the report's counts into bytes and text.
 
 Reading or writing outside the heap, and entering a call from the wrong frame, are checked at run time, and panic. That the heap is well typed isn't checked at all.

@@ -52,8 +52,25 @@ pub type Memory {
   // The heap never outgrows its capacity.
   claim @heap.words.size <= @capacity
 
+  // No word is in two frames.
+  claim @stack.is_in_order()
+
   // A frame's remembered type is the one that would be worked out afresh.
   claim @instances.agree_with(@program, @layouts.types.terms)
+
+  // No object or local changes behind the program's back.
+  claim every method except [allocate, store, collect, make_room, words_at, locals] {
+    identical(@heap, old @heap)
+  }
+  claim every method except [enter, leave, collect, make_room, words_at, locals] {
+    identical(@stack, old @stack)
+  }
+
+  // What has been described keeps its meaning.
+  claim every method except [words_at, locals] {
+    identical(@layouts.types.definitions, old @layouts.types.definitions)
+      and @program.extends(old @program)
+  }
 
   // The report's running totals only change where their events happen.
   claim every method except [allocate, words_at, locals] {
@@ -199,6 +216,10 @@ pub fn Memory.enter(edit self, call: Call, locals: [u64]) -> ignorable Size {
   require @can_enter(call)
   claim result == (old self).frame_count() and @frame_count() == result + 1
   claim @locals(result) == locals and @stack.frames[result].call == call
+  claim every depth in 0..result {
+    @locals(depth) == (old self).locals(depth)
+      and @stack.frames[depth] == (old @stack).frames[depth]
+  }
 
   @stack.push(call, locals)
   @frame_count() - 1
@@ -206,6 +227,11 @@ pub fn Memory.enter(edit self, call: Call, locals: [u64]) -> ignorable Size {
 
 pub fn Memory.leave(edit self) {
   require @frame_count() > 0
+  claim @frame_count() == (old self).frame_count() - 1
+  claim every depth in 0..@frame_count() {
+    @locals(depth) == (old self).locals(depth)
+      and @stack.frames[depth] == (old @stack).frames[depth]
+  }
 
   @stack.pop()
 }

@@ -26,6 +26,12 @@ pub fn Stack.locals(self, depth: Size) -> edit [u64] {
   @words[@frames[depth].start..end]
 }
 
+pub spec fn Stack.is_in_order(self) -> Bool {
+  every depth, frame in @frames {
+    frame.start <= @words.size and every below in 0..depth { @frames[below].start <= frame.start }
+  }
+}
+
 // Whether the frame's type is resolved and has this shape, and the frame is that size.
 pub spec fn Stack.has_shape(
   self,
