@@ -89,7 +89,7 @@ Each of these is about the calls that return or fail.
 - The heap and the stack are exactly as they were.
 - `collect` only fails with `UnresolvedRoot` at a frame whose type has an unknown part, and a `BadWord`'s word is at the place that it names.
 
-**The report that `collect` returns:**
+**The report that `collect` or `make_room` returns:**
 - It counts the frames, the objects that were copied and the layouts that are remembered. The words copied are those now in use, and the words freed are the rest of those that were.
 - Its totals count each collection that succeeded, and each allocation of a word or more that succeeded, since the memory was made.
 
@@ -97,7 +97,7 @@ Each of these is about the calls that return or fail.
 - `allocate` adds exactly the words that it's given, leaves the others alone, and fails only if they don't fit. `store` changes one word. Neither touches the stack.
 - `enter` adds a frame with the locals that it's given, and `leave` drops the newest. Neither changes another frame or the heap, and describing or measuring a type changes no word at all.
 - A definition, function or call never changes once it has been described.
-- The heap never outgrows its capacity, and when `make_room` succeeds, the room is there.
+- The heap never outgrows its capacity, and when `make_room` succeeds, the room is there. It collects just when there's too little, and only fails with `Full` if there still is.
 - After `collect`, no word has an address that one had just before it.
 
 The claims are in tagless.stet. To see what their words mean, read these files in src/, in order: term.stet (a type), shape.stet (the table of types above), extent.stet (new addresses), census.stet (what's reachable, and its copy) and well_typed.stet. A frame's type is defined in stack.stet and program.stet.

@@ -248,7 +248,7 @@ pub fn Memory.locals(self, depth: Size) -> edit [u64] {
 pub fn Memory.collect(edit self) -> ignorable Report
     fails UnresolvedRoot | WrongFrameSize | BadWord {
   // It keeps what the frames lead to and nothing else, copies each object once, and changes no
-  // number. Here an object's type is the first one that it's reached by.
+  // number. Here each object is taken at one type that it's reached by.
   claim if succeeds {
     any census: Census {
       @is_collection_of(old self, census) and result.objects_copied == census.objects.size
@@ -268,10 +268,6 @@ pub fn Memory.collect(edit self) -> ignorable Report
     identical(@heap, old @heap) and identical(@stack, old @stack)
   }
 
-  claim if succeeds {
-    result.words_copied == @used() and result.words_copied + result.words_freed == (old self).used()
-  }
-
   // A bad word is reported where it is.
   claim if fails BadWord(bad) { tracer.word_at(bad.place, @heap, @stack) == bad.word }
 
@@ -288,12 +284,7 @@ pub fn Memory.collect(edit self) -> ignorable Report
 
   // A collection that stops isn't counted.
   claim @collections == old @collections + Int(succeeds)
-  claim if succeeds {
-    result.collections == @collections
-      and result.objects_allocated == @objects_allocated
-      and result.frames == @frame_count()
-      and result.layouts_remembered == @layouts.count
-  }
+  claim if succeeds { @is_counted_in(old self, result) }
 
   // No word's address from before is still in the heap.
   claim if succeeds {
@@ -341,6 +332,17 @@ spec fn Memory.is_collection_of(self, earlier: Memory, census: Census) -> Bool {
     and @stack.frames == earlier.stack.frames
 }
 
+// The report's numbers are right for a collection of the earlier memory that made this one. Its
+// count of objects takes a census, and so is claimed apart.
+spec fn Memory.is_counted_in(self, earlier: Memory, made: Report) -> Bool {
+  made.words_copied == @heap.words.size
+    and made.words_copied + made.words_freed == earlier.heap.words.size
+    and made.collections == @collections
+    and made.objects_allocated == @objects_allocated
+    and made.frames == @stack.frames.size
+    and made.layouts_remembered == @layouts.count
+}
+
 // Collects if fewer than `size` words are free, and then returns the report. Call this before you
 // read the addresses that are to go in new objects, since it may change them. If it fails
 // with Full, it has collected.
@@ -353,6 +355,19 @@ pub fn Memory.make_room(edit self, size: Size) -> ignorable Report?
         and (not is_well_typed(census.before) or loses_nothing(census, @heap, @stack.words))
     }
   }
+
+  // Its report is as true as collect's, and it's only full if that collection left too little room.
+  claim if succeeds and result is some(made) {
+    @is_counted_in(old self, made) and any census: Census {
+      @is_collection_of(old self, census) and made.objects_copied == census.objects.size
+    }
+  }
+
+  claim if fails Full(full) {
+    full.needed == size and full.free == @free() and @free() < size
+  }
+
+  claim if succeeds and result is none { (old self).free() >= size }
 
   claim if fails and not fails Full(_) {
     identical(@heap, old @heap) and identical(@stack, old @stack)
