@@ -56,6 +56,7 @@ test "plain recursion makes one instance, however deep it goes" {
   machine.stack.push(machine.call(none, walk, vec3()), [0])
   for _ in 0..1000 { machine.stack.push(again, [0]) }
   expect machine.resolve().size == 1001 and machine.instances.frame_types.size == 1
+  expect machine.instances.callees.size == 2
 }
 
 test "an unknown argument is only refused where a local mentions it" {

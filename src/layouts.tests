@@ -27,7 +27,7 @@ test "a type takes the words of its parts, and no more" {
 }
 
 test "a variant takes its case number and its largest case" {
-  expect size(option(vec3())) == 4
+  expect size(option(vec3())) == 4 and size(:variant([])) == 1
   expect size(:variant([("a", vec3()), ("b", :repeat(5, :number)), ("c", :number)])) == 6
 }
 
