@@ -34,6 +34,7 @@ fn collect_both_ways(edit world: World) {
 }
 
 test "every word agrees with the plain collector's" (seed: u32, steps: List<Step>) {
+  set_time_limit(120s)
   var world = World(seed)
   for step in steps { take_step(edit world, step) }
   collect_both_ways(edit world)
