@@ -62,7 +62,7 @@ demo/main.stet is a ray tracer that runs in a heap of 64 words. Build it with `s
 `size_of` and `offset_of` measure a type. `load`, `store` and `words_at` reach the heap, and `enter`, `leave` and `locals` the stack. For a call inside a generic function, `add_call(caller, callee, arguments)` takes arguments that mention the caller's parameters.
 
 ### What your program has to do
-- **Keep addresses in locals.** They're the only roots, so put globals in the oldest frame. A collection changes every address, and using an old one panics.
+- **Keep addresses in locals.** They're the only roots, so put globals in the oldest frame. A collection gives every word a new address. Reading or writing at an old one panics, and storing one as a reference makes the next collection fail.
 - **Store what the types say.** `allocate` takes bare words, and can't check them. A reference has to point at the start of a whole object, so there are no references to fields or to parts of arrays.
 - **Keep the heap well typed.** However an object is reached from the stack, its types have to agree on which of its words are references other than null, and on the type and count that each of those leads to. Giving each object one type is enough.
 
@@ -106,7 +106,8 @@ The claims are in tagless.stet. To see what their words mean, read these files i
 - **That a good heap is collected.** Nothing proves that a collection ends, doesn't panic, or only fails with `BadWord` or `WrongFrameSize` when it should. Random generic programs, whose numbers mostly look like addresses, have to be collected word for word as a plain collector does it, and that one remembers nothing. It also checks the proofs' idea of a layout, since it shares no code with them.
 - **The failures' details:** which failure comes first, which `Fault` a bad word has, that a case which doesn't exist is reported, and the names and sizes in a failure.
 - **Describing a program:** that bad descriptions are refused, and that good ones are kept as they were given.
-- `offset_of`.
+- `offset_of`, and that an empty array can be read at `null`.
+- That a stack whose type nests deeper in each frame is collected quickly, and that a long chain of definitions is accepted.
 - Turning the report's counts into bytes and text.
 
 Reading or writing outside the heap, and entering a call from the wrong frame, are checked at run time, and panic. That the heap is well typed isn't checked at all.

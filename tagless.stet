@@ -243,8 +243,8 @@ pub fn Memory.locals(self, depth: Size) -> edit [u64] {
   @stack.locals(depth)
 }
 
-// Copies whatever the stack leads to into a new space, and drops the rest. Every address changes,
-// so read the ones that you need from the locals again.
+// Copies whatever the stack leads to into a new space, and drops the rest. Every word moves, so
+// read the addresses that you need from the locals again.
 pub fn Memory.collect(edit self) -> ignorable Report
     fails UnresolvedRoot | WrongFrameSize | BadWord {
   // It keeps what the frames lead to and nothing else, copies each object once, and changes no
