@@ -62,7 +62,7 @@ demo/main.stet is a ray tracer that runs in a heap of 64 words. Build it with `s
 `size_of` and `offset_of` measure a type. `load`, `store` and `words_at` reach the heap, and `enter`, `leave` and `locals` the stack. For a call inside a generic function, `add_call(caller, callee, arguments)` takes arguments that mention the caller's parameters.
 
 ### What your program has to do
-- **Keep addresses in locals.** They're the only roots, so put globals in the oldest frame. A collection gives every word a new address. Reading or writing at an old one panics, and storing one as a reference makes the next collection fail.
+- **Keep addresses in locals.** They're the only roots, so put globals in the oldest frame. A collection gives every word a new address. Reading or writing at an old one panics, and a collection that has to follow one fails.
 - **Store what the types say.** `allocate` takes bare words, and can't check them. A reference has to point at the start of a whole object, so there are no references to fields or to parts of arrays.
 - **Keep the heap well typed.** However an object is reached from the stack, its types have to agree on which of its words are references other than null, and on the type and count that each of those leads to. Giving each object one type is enough.
 
