@@ -128,8 +128,7 @@ pub fn TypeTable.substitute_each(
   claim stand_for(result, written.map(each => term_of(each, parameters, given)), @terms)
 
   var ids = List<TypeId>()
-  for done, each in written {
-    invariant @extends(old self) and ids.size == done
+  for each in written {
     invariant terms_of(arguments, @terms) == given
 
     ids.push(@substitute(each, parameters, arguments))
@@ -155,8 +154,7 @@ fn TypeTable.substitute_members(
   )
 
   var members = List<(Text, TypeId)>()
-  for done, (name, member) in written {
-    invariant @extends(old self) and members.size == done
+  for (name, member) in written {
     invariant terms_of(arguments, @terms) == given
 
     members.push((name, @substitute(member, parameters, arguments)))

@@ -229,6 +229,8 @@ proof fn follows_to_new(
   prove later.census.keeps(area, reference)
   accounts_for_object(census, object, :stack, earlier.marks.on_stack, earlier.pending(:stack, area))
   accounts_for_object(census, object, :heap, earlier.marks.in_heap, earlier.pending(:heap, area))
+
+  // The reference stops being pending in its own area, and the new object's join the heap's.
   if area == :stack {
     prove earlier.pending(:stack, area) == [reference] + later.pending(:stack, area)
   } else {
