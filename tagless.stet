@@ -335,11 +335,11 @@ spec fn Memory.is_collection_of(self, earlier: Memory, census: Census) -> Bool {
 // The report's numbers are right for a collection of the earlier memory that made this one. Its
 // count of objects takes a census, and so is claimed apart.
 spec fn Memory.is_counted_in(self, earlier: Memory, made: Report) -> Bool {
-  made.words_copied == @heap.words.size
-    and made.words_copied + made.words_freed == earlier.heap.words.size
+  made.words_copied == @used()
+    and made.words_copied + made.words_freed == earlier.used()
     and made.collections == @collections
     and made.objects_allocated == @objects_allocated
-    and made.frames == @stack.frames.size
+    and made.frames == @frame_count()
     and made.layouts_remembered == @layouts.count
 }
 
