@@ -33,6 +33,7 @@ pub table Fault | meaning: Str {
   dangling      | "isn't the address of an object of its type"
   overlapping   | "refers to an object that overlaps another"
   no_such_case  | "isn't one of its variant's cases"
+  conflicting   | "refers to an object that's also held at a type that disagrees"
 }
 
 BadWord is Shown {
