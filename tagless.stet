@@ -255,11 +255,12 @@ pub fn Memory.collect(edit self) -> ignorable Report
     }
   }
 
-  // In a well-typed heap, all that could be reached reads the same, however it's reached.
+  // The heap was well typed, and all that could be reached reads the same, however it's reached.
   claim if succeeds {
     any census: Census {
       @is_collection_of(old self, census)
-        and (not is_well_typed(census.before) or loses_nothing(census, @heap, @stack.words))
+        and is_well_typed(census.before)
+        and loses_nothing(census, @heap, @stack.words)
     }
   }
 
@@ -352,7 +353,8 @@ pub fn Memory.make_room(edit self, size: Size) -> ignorable Report?
   claim if fails Full(_) or (succeeds and result is not none) {
     any census: Census {
       @is_collection_of(old self, census)
-        and (not is_well_typed(census.before) or loses_nothing(census, @heap, @stack.words))
+        and is_well_typed(census.before)
+        and loses_nothing(census, @heap, @stack.words)
     }
   }
 

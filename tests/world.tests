@@ -176,12 +176,14 @@ fn World.any_object(edit self, held: Type, depth: Int) -> u64 {
 
 pub fn World.frame_types(self) -> List<Type> { @frames.map(frame => frame.locals) }
 
-pub fn World.snapshot(edit self) -> Snapshot {
-  base = @memory.allocate([]) - u64(@memory.used())
+pub fn World.snapshot(edit self) -> Snapshot { snapshot_of(edit @memory) }
+
+pub fn snapshot_of(edit memory: Memory) -> Snapshot {
+  base = memory.allocate([]) - u64(memory.used())
   Snapshot {
     base,
-    heap: @memory.words_at(base, @memory.used()),
-    frames: List.filled_by(@memory.frame_count(), depth => copy @memory.locals(depth)),
+    heap: memory.words_at(base, memory.used()),
+    frames: List.filled_by(memory.frame_count(), depth => copy memory.locals(depth)),
   }
 }
 

@@ -1,0 +1,116 @@
+// Small heaps whose words and types are drawn apart, so that an object is often held at several
+// types. Some of those agree, and many nearly do.
+import random
+import tagless { BadWord, Fault, Member, Memory, Type }
+import ../src/samples { list, pair, samples }
+import ./audit
+import ./plain { Snapshot }
+import ./world
+
+const object_count = 3
+
+// Each frame has one local. Every object is of one size, so that most references fit.
+data Tangle { words: Snapshot, locals: List<Type> }
+
+type Drawer { rng: random.Rng, object_size: Int }
+
+fn any_tangle(seed: u32) -> Tangle {
+  var rng = random.new(seed)
+  object_size = 1 + rng.below(4)
+  var drawer = Drawer { rng, object_size }, locals = List<Type>(), frames = List<List<u64>>()
+  heap = List.filled_by(object_count * object_size, _ => drawer.any_word())
+  for _ in 0..2 + drawer.rng.below(2) {
+    count = drawer.any_divisor(object_size)
+    locals.push(:array(drawer.any_type(object_size / count, 3)))
+    frames.push([drawer.any_address(), u64(count)])
+  }
+
+  Tangle { words: Snapshot { base: 1, heap, frames }, locals }
+}
+
+fn Drawer.any_address(edit self) -> u64 { u64(1 + @object_size * @rng.below(object_count)) }
+
+fn Drawer.any_word(edit self) -> u64 {
+  if @rng.below(3) == 0 { @any_address() } else { u64(@rng.below(2)) }
+}
+
+fn Drawer.any_divisor(edit self, size: Int) -> Int {
+  count = 1 + @rng.below(size)
+  if size % count == 0 { count } else { 1 }
+}
+
+fn Drawer.any_type(edit self, size: Int, depth: Int) -> Type {
+  if size == 0 or depth == 0 {
+    return :repeat(size, if @rng.below(2) == 0 { :number } else { :reference(@any_target()) })
+  }
+
+  match @rng.below(6) {
+    0 => {
+      count = @any_divisor(size)
+      :repeat(count, @any_type(size / count, depth - 1))
+    }
+    1 => :variant(@any_names([
+      @any_type(size - 1, depth - 1),
+      @any_type(@rng.below(size), depth - 1),
+    ]))
+    2 if size == 2 => :array(@any_target())
+    else => {
+      cut = @rng.below(size + 1)
+      (first, second) = (@any_type(cut, depth - 1), @any_type(size - cut, depth - 1))
+      if @rng.below(2) == 0 { pair(first, second) } else { :record(@any_names([first, second])) }
+    }
+  }
+}
+
+// There are few of these, so that two references often lead to the same type.
+fn Drawer.any_target(edit self) -> Type {
+  rest: Type = :repeat(@object_size - 1, :number)
+  match @rng.below(8) {
+    0 => :number
+    1 => :repeat(@object_size, :reference(@any_target()))
+    2 | 3 => :variant(@any_names([rest]))
+    else => list(:record(@any_names([rest])))
+  }
+}
+
+fn Drawer.any_names(edit self, types: [Type]) -> List<Member> {
+  first = @rng.below(2)
+  List.filled_by(types.size, at => ("m{first + at}", types[at]))
+}
+
+// Returns the fault that the collection stopped for.
+fn collect_and_check(tangle: Tangle) -> Fault? {
+  before = tangle.words
+  var memory = Memory.new(samples(), before.heap.size)
+  _ = memory.allocate(before.heap)
+  for depth, local in tangle.locals {
+    function = memory.add_function("hold", [], [("held", local)])
+    memory.enter(memory.add_call(none, function, []), before.frames[depth])
+  }
+
+  bad_words = audit.bad_words(samples(), before, tangle.locals)
+  _ = memory.collect() catch BadWord(bad) {
+    expect bad_words.has(bad) and world.snapshot_of(edit memory) == before
+    return bad.fault
+  }
+
+  expect bad_words == []
+  expect world.snapshot_of(edit memory) == plain.collect(samples(), before, tangle.locals).after
+  none
+}
+
+test "a collection stops just if there's a bad word, in either order" (seed: u32) {
+  tangle = any_tangle(seed)
+  reversed = Tangle {
+    words: Snapshot { ..tangle.words, frames: tangle.words.frames.reversed() },
+    locals: tangle.locals.reversed(),
+  }
+
+  expect (collect_and_check(tangle) is none) == (collect_and_check(reversed) is none)
+}
+
+test "many tangles reach every outcome" {
+  outcomes = List.filled_by(2000, seed => collect_and_check(any_tangle(u32(seed))))
+  expect outcomes.count(outcome => outcome is none) > 200
+  for fault in Fault.all { expect outcomes.count(outcome => outcome == fault) > 20 }
+}
