@@ -2,15 +2,7 @@
 // no ids, so nothing that's said about one depends on what has been remembered.
 import ./description { Definitions, Type }
 
-pub spec type Form =
-  | number
-  | reference
-  | array
-  | repeat(Int)
-  | record
-  | variant
-  | named(Text)
-  | unknown
+pub type Form = number | reference | array | repeat(Int) | record | variant | named(Text) | unknown
 
 // The names of fields and cases are left out, since they don't affect a layout.
 pub spec data Term { form: Form, parts: List<Term> = [] }

@@ -2,6 +2,7 @@
 // the same id, so a type costs one entry however large it would be to write out.
 import ./description { Definitions, Member, Type }
 import ./term { Form, Term, body_of, term_of }
+import ./term_table { TermId, TermTable }
 
 pub type TypeId = Size
 
@@ -21,6 +22,8 @@ pub type TypeTable {
 
   // A node's position is its id, and its value says whether it's free of unknown types.
   nodes: Map<Node, Bool>,
+  pub readonly term_table: TermTable,
+  term_ids: List<TermId>,  // This is indexed by TypeId.
 
   // What each id stands for.
   pub readonly terms: ProofOnly<List<Term>>,
@@ -29,6 +32,7 @@ pub type TypeTable {
   claim every id, entry in @nodes.entry_list() {
     entry.key.stands_for(@terms[id], @terms) and entry.value == @terms[id].is_resolved()
   }
+  claim stand_for(@term_ids, @terms, @term_table.terms)
 
 pub spec fn terms_of(ids: [TypeId], terms: [Term]) -> [Term] {
   ids.map(id => terms.get(id) else Term { form: :unknown })
@@ -44,7 +48,7 @@ pub spec fn Node.stands_for(self, term: Term, terms: [Term]) -> Bool {
   term.form == @form() and stand_for(@part_ids(), term.parts, terms)
 }
 
-pub spec fn Node.form(self) -> Form {
+pub fn Node.form(self) -> Form {
   match self {
     :number => :number
     :reference(_) => :reference
@@ -72,7 +76,13 @@ pub spec fn TypeTable.extends(self, earlier: TypeTable) -> Bool {
 }
 
 pub fn TypeTable.new(take definitions: Definitions) -> TypeTable {
-  TypeTable { definitions, nodes: Map(), terms: proof_only([]) }
+  TypeTable {
+    definitions,
+    nodes: Map(),
+    term_table: TermTable.new(),
+    term_ids: [],
+    terms: proof_only([]),
+  }
 }
 
 pub fn TypeTable.node(self, id: TypeId) -> read Node {
@@ -85,6 +95,12 @@ pub fn TypeTable.is_resolved(self, id: TypeId) -> Bool {
   claim id < @terms.size and result == @terms[id].is_resolved()
 
   @nodes.value_at(id)
+}
+
+pub fn TypeTable.term_id(self, id: TypeId) -> TermId {
+  claim id < @terms.size and @term_table.terms.get(result) == @terms[id]
+
+  @term_ids[id]
 }
 
 // Replaces each parameter in a checked type with the argument at the same position.
@@ -169,10 +185,15 @@ fn TypeTable.intern(edit self, node: Node, term: ProofOnly<Term>) -> TypeId {
   claim @extends(old self)
   claim result < @terms.size and @terms[result] == term
 
-  is_resolved = node is not :unknown and node.parts().all(part => @is_resolved(part))
-  id = @nodes.position_or_insert(node, is_resolved)
-  @terms = proof_only(if id < @terms.size { @terms } else { @terms + [term] })
-  id
+  if @nodes.position(node) is some(id) { return id }
+
+  parts = node.parts()
+  is_resolved = node is not :unknown and parts.all(part => @is_resolved(part))
+  term_id = @term_table.intern(node.form(), parts.map(part => @term_ids[part]), term)
+  @nodes[node] = is_resolved
+  @term_ids.push(term_id)
+  @terms = proof_only(@terms + [term])
+  @nodes.size - 1
 }
 
 // Follows a named type to the body of its definition, taking its arguments along. Names inside the

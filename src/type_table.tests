@@ -24,3 +24,24 @@ test "an unknown argument leaves just the types that mention it unresolved" {
   expect not types.is_resolved(types.substitute(mentions, ["T"], [unknown]))
   expect types.is_resolved(types.substitute(list(vec3()), ["T"], [unknown]))
 }
+
+test "two types are one term whatever their fields and cases are called" {
+  var types = TypeTable.new(Definitions.new(samples()))
+  one = types.id(list(:variant([("a", :record([("x", :number)]))])))
+  other = types.id(list(:variant([("b", :record([("y", :number)]))])))
+  expect one != other and types.term_id(one) == types.term_id(other)
+}
+
+test "types that only have the same layout are different terms" {
+  var types = TypeTable.new(Definitions.new(samples() + [generic("Tagged", vec3())]))
+  written: List<Type> = [
+    vec3(),
+    :record([("x", :number), ("y", :number), ("z", :number)]),
+    :repeat(3, :number),
+    :named("Tagged", [:number]),
+    :named("Tagged", [vec3()]),
+  ]
+
+  ids = written.map(it => types.id(it))
+  expect Set.of(ids.map(id => types.term_id(id))).size == written.size
+}

@@ -11,7 +11,11 @@ data Visit { view: View, size: u64, references: List<Reference> }
 
 type Audit { definitions: List<Definition>, memory: Snapshot, bad_words: List<BadWord> = [] }
 
-pub fn bad_words(definitions: [Definition], memory: Snapshot, frame_types: [Type]) -> List<BadWord> {
+pub fn bad_words(
+  definitions: [Definition],
+  memory: Snapshot,
+  frame_types: [Type],
+) -> List<BadWord> {
   var audit = Audit { definitions, memory }, found = List<Reference>(), visits = List<Visit>()
   for depth, locals in frame_types { found += audit.references(locals, :stack(depth, 0)) }
 
@@ -51,7 +55,11 @@ fn fault_between(one: Visit, other: Visit) -> Fault? {
 fn Audit.size_in_heap(self, view: View) -> u64? {
   size = try view.count.checked_mul(u64(size_of(@definitions, view.item)))
   end = try view.address.checked_add(size)
-  if @memory.base <= view.address and end <= @memory.base + u64(@memory.heap.size) { size } else { none }
+  if @memory.base <= view.address and end <= @memory.base + u64(@memory.heap.size) {
+    size
+  } else {
+    none
+  }
 }
 
 // The references other than null in the value at a place.
