@@ -23,6 +23,10 @@ pub spec fn Known.extends(self, earlier: Known) -> Bool {
     and every id, shape in earlier.shapes { @shapes.get(id) == shape }
 }
 
+pub spec fn Known.shape(self, id: TypeId) -> Shape {
+  @shapes.get(id) else Shape { term: Term { form: :unknown }, parts: [] }
+}
+
 pub spec fn Known.agrees_with(self, remembered: [Layout?]) -> Bool {
   opaque
   (every id, _ in @shapes { id < remembered.size and remembered[id] is not none })

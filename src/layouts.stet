@@ -216,9 +216,7 @@ fn Layouts.parts_in_place(edit self, id: TypeId) -> List<TypeId> {
   }
 }
 
-pub spec fn Layouts.shape(self, id: TypeId) -> Shape {
-  @shapes.get(id) else Shape { term: Term { form: :unknown }, parts: [] }
-}
+pub spec fn Layouts.shape(self, id: TypeId) -> Shape { @view().shape(id) }
 
 // `shape` is that of the type `id`, and its parts have been laid out.
 spec fn Layouts.is_ready(self, id: TypeId, parts: [TypeId], shape: Shape) -> Bool {
