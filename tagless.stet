@@ -16,7 +16,7 @@ import ./src/stack { Stack, frame_term }
 import ./src/term { term_of }
 import ./src/tracer
 import ./src/type_table { TypeId, TypeTable }
-import ./src/well_typed { is_well_typed, loses_nothing, well_typed_loses_nothing }
+import ./src/well_typed { complete_is_well_typed, copy_loses_nothing, is_well_typed, loses_nothing }
 
 pub type Type = description.Type
 pub type Member = description.Member
@@ -302,7 +302,8 @@ pub fn Memory.collect(edit self) -> ignorable Report
   @spare = replace(edit @heap, survivors).words
   @collections += 1
   prove @is_collection_of(old self, census)
-  proof well_typed_loses_nothing(census, @heap, @stack.words)
+  proof complete_is_well_typed(census)
+  proof copy_loses_nothing(census, @heap, @stack.words)
   Report {
     frames: @frame_count(),
     objects_copied,

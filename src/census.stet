@@ -66,13 +66,32 @@ pub spec fn Census.references(self, area: Area) -> [Reference] {
   references_in(if area == :stack { @before.frames } else { @objects }, @before.words(area))
 }
 
-// What a reference leads to has no words, or else was found at the size that its type gives it.
+// An object was found in the same place, of the same size and with the same references.
+pub spec fn Census.has_twin(self, object: Span) -> Bool {
+  words = @before.heap.words
+  any twin in @objects {
+    twin.at == object.at
+      and twin.size() == object.size()
+      and twin.references(words) == object.references(words)
+  }
+}
+
+// One was found in the same place and of the same size, but with other references.
+pub spec fn Census.has_rival(self, object: Span) -> Bool {
+  words = @before.heap.words
+  any rival in @objects {
+    rival.at == object.at
+      and rival.size() == object.size()
+      and rival.references(words) != object.references(words)
+  }
+}
+
+// What a reference leads to has no words, or else was found at a type that agrees with its own.
 pub spec fn Census.keeps(self, area: Area, reference: Reference) -> Bool {
   opaque
   0 <= @before.target(area, reference) <= @before.heap.words.size
     and (reference.count == 0 or any object: Span {
-      @before.leads_to(area, reference, object)
-        and (object.size() == 0 or @extents().has(Extent { at: object.at, size: object.size() }))
+      @before.leads_to(area, reference, object) and (object.size() == 0 or @has_twin(object))
     })
 }
 

@@ -2,6 +2,7 @@
 // lies at its other end. Tracing only reads the heap and the stack, so it can stop at any point.
 part proofs/tracer
 
+import ./agreement { Agreement, still_describes }
 import ./census { Census, Snapshot, reaches_from_frame, reaches_further, references_in }
 import ./extent { Extent }
 import ./known { Known, layout_is_kept }
@@ -15,6 +16,7 @@ import ./space { Address, Area, Space, null }
 import ./stack { Stack }
 import ./term { Term }
 import ./type_table { TypeId }
+import ./walk { View }
 
 // A long array is scanned this many items at a time, so that all it refers to isn't waiting at
 // once.
@@ -57,11 +59,12 @@ pub spec fn word_at(place: Place, heap: Space, stack: Stack) -> u64? {
 // Values of one type that lie side by side, and haven't been scanned yet.
 type Run { at: Size, item: TypeId, count: Size, shape: ProofOnly<Shape> }
 
-// A fault at a position in the area that's being scanned.
-type FaultAt { at: Size, fault: Fault }
+// A fault at a position in an area's words.
+type FaultAt { area: Area, at: Size, fault: Fault }
 
 type Tracer {
   marks: Marks,
+  agreement: Agreement,
   stack_runs: List<Run> = [],
   heap_runs: List<Run> = [],
 
@@ -113,6 +116,7 @@ pub fn trace_live(heap: Space, stack: Stack, frame_types: [TypeId], edit layouts
 
   var tracer = Tracer {
     marks: Marks.new(heap.words.size, stack.words.size),
+    agreement: Agreement.new(heap.words.size),
     census: proof_only(Census { before }),
     in_hand: proof_only(references_in(before.frames, stack.words)),
   }
@@ -132,6 +136,7 @@ pub fn trace_live(heap: Space, stack: Stack, frame_types: [TypeId], edit layouts
     prove tracer.in_hand
       == run.span().references(stack.words) + references_in(before.frames[depth + 1..], stack.words)
     tracer.scan_frame(run, stack.words, heap, edit layouts) catch e {
+      if e.area == :heap { fail e.in_heap(heap) }
       fail BadWord {
         place: :stack(depth, e.at - frame.start),
         word: stack.words[e.at],
@@ -141,12 +146,14 @@ pub fn trace_live(heap: Space, stack: Stack, frame_types: [TypeId], edit layouts
   }
 
   proof turns_to_heap(tracer, layouts.view())
-  tracer.scan_heap(heap, edit layouts) catch e {
-    fail BadWord { place: :heap(heap.base + u64(e.at)), word: heap.words[e.at], fault: e.fault }
-  }
+  tracer.scan_heap(heap, edit layouts) catch e { fail e.in_heap(heap) }
 
   proof is_finished(tracer, layouts.view())
   Traced { marks: tracer.marks, census: tracer.census }
+}
+
+fn FaultAt.in_heap(self, heap: Space) -> BadWord {
+  BadWord { place: :heap(heap.base + u64(@at)), word: heap.words[@at], fault: @fault }
 }
 
 inline fn Tracer.scan_frame(edit self, frame: Run, stack: [u64], heap: Space, edit layouts: Layouts)
@@ -320,7 +327,7 @@ inline fn Tracer.take_step(
     :in_place(item, count) =>
       @put_off(area, Run { at, item, count, shape: proof_only(piece.shape) }, layouts)
     :variant(first_case, case_count) => {
-      if words[at] >= case_count { fail FaultAt { at, fault: :no_such_case } }
+      if words[at] >= case_count { fail FaultAt { area, at, fault: :no_such_case } }
       held = layouts.cases[first_case + Int(words[at])]
       run = Run { at: at + 1, item: held, count: 1, shape: proof_only(layouts.shape(held)) }
       proof one_value(run.shape, words, at + 1)
@@ -362,14 +369,15 @@ inline fn Tracer.follow(
 
   // An empty array needs no layout, and one that's too large would be tried afresh each time.
   layout: Layout? = if count == 0 { none } else { layouts.of(item) }
-  size = size_of_run(layout, count) else fail FaultAt { at, fault: :dangling }
-  target = heap.position(address, size) else fail FaultAt { at, fault: :dangling }
+  size = size_of_run(layout, count) else fail FaultAt { area, at, fault: :dangling }
+  target = heap.position(address, size) else fail FaultAt { area, at, fault: :dangling }
 
   spec object = Span { at: target, shape: layouts.shape(item), count }
   proof stays_sound(self, area, (old layouts).view(), layouts.view())
   prove @marks.is_valid()
     and @marks.heap_size == heap.words.size
     and @marks.extents == @census.extents()
+    and @agreement.describes(@census, layouts.view())
     and are_laid_out(@heap_runs, layouts.view())
   prove count == 0 or (@census.before.leads_to(area, reference, object) and object.size() == size)
   prove @census.before.target(area, reference) == target
@@ -383,6 +391,7 @@ inline fn Tracer.follow(
   sighting: Sighting = if size == 0 { :again } else { @marks.add_object(target, size) }
   match sighting {
     :first => {
+      @agreement.add_object(View { at: target, item, count: Size(count) }, layouts, @census)
       @census = proof_only(@census.with_object(object))
       if layout is some(known) and known.step_count > 0 {
         @heap_runs.push(Run {
@@ -398,9 +407,18 @@ inline fn Tracer.follow(
       proof follows_to_new(old self, self, area, reference, object, layouts.view())
     }
     :again => {
+      if size > 0 {
+        view = View { at: target, item, count: Size(count) }
+        agrees = @agreement.admits(view, heap.words, layouts, @census) catch e {
+          fail FaultAt { area: :heap, at: e.at, fault: :no_such_case }
+        }
+
+        if not agrees { fail FaultAt { area, at, fault: :conflicting } }
+      }
+
       proof follows_to_known(old self, self, area, reference, layouts.view())
     }
-    :overlaps => fail FaultAt { at, fault: :overlapping }
+    :overlaps => fail FaultAt { area, at, fault: :overlapping }
   }
 }
 

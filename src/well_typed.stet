@@ -1,4 +1,4 @@
-// What the rules assume of a heap, and what a program whose heap is like that can count on.
+// What a heap has to be like to be collected, and what the program can then count on.
 //
 // A census has each object at the first type that it was reached by. Here the program may reach it
 // by any chain of references, and so at any type that they give it.
@@ -8,15 +8,14 @@ import ./census {
   Census, Chain, Snapshot, has_holder, is_reached, owns_references, reaches_from_frame,
   reaches_further,
 }
-import ./extent { new_position, new_word }
+import ./extent { lie_apart, new_position, new_word }
 import ./shape {
   Reference, Shape, Span, fields_lie_within, is_reference, items_lie_within, offset_of,
   references_in_fields, references_lie_within, shape_is_unique,
 }
 import ./space { Area, Space, null }
 
-// However an object is reached, the same words of it are references, to the same types. The
-// collector can't check this, since it has no record of the type that it first saw.
+// However an object is reached, the same words of it are references, to the same types.
 pub spec fn is_well_typed(snapshot: Snapshot) -> Bool {
   opaque
   every one: Span {
@@ -55,11 +54,33 @@ pub spec fn lie_end_to_end(frames: [Span]) -> Bool {
   }
 }
 
-pub proof fn well_typed_loses_nothing(census: Census, heap: Space, stack: [u64]) {
+pub proof fn complete_is_well_typed(census: Census) {
+  require census.is_complete()
+  claim is_well_typed(census.before)
+
+  before = census.before
+  prove every one: Span {
+    every other: Span {
+      if before.can_reach(one)
+          and before.can_reach(other)
+          and one.at == other.at
+          and one.size() > 0
+          and other.size() > 0 {
+        one.references(before.heap.words) == other.references(before.heap.words)
+      }
+    }
+  } by {
+    reachable_has_twin(census, one)
+    reachable_has_twin(census, other)
+    twins_agree(census, one, other)
+  }
+}
+
+pub proof fn copy_loses_nothing(census: Census, heap: Space, stack: [u64]) {
   require census.is_complete(),
     census.is_copied_to(heap, stack),
     lie_end_to_end(census.before.frames)
-  claim if is_well_typed(census.before) { loses_nothing(census, heap, stack) } by {
+  claim loses_nothing(census, heap, stack) by {
     after = Snapshot { ..census.before, heap, stack }
     prove every chain: Chain {
       if census.before.has_chain(chain.objects) and chain.objects.last() is some(object) {

@@ -26,7 +26,7 @@ fn hold(edit memory: Memory, item: Type, value: [u64]) {
 }
 
 // The first collection meets the garbage and new memory, and the third is the steady state.
-fn measure(name: Str, edit memory: Memory, objects: Int, words: Int) {
+fn measure(name: Str, edit memory: Memory, objects: Int, words: Int, limit: Duration? = none) {
   var times = List<Duration>()
   for _ in 0..3 {
     start = Clock.monotonic()
@@ -38,6 +38,7 @@ fn measure(name: Str, edit memory: Memory, objects: Int, words: Int) {
   }
 
   Console.print("{name.pad_end(40)} first {times[0].ms()} ms, third {times[2].ms()} ms")
+  if limit is some(most) and times.all(time => time > most) { panic("{name}: it took over {most}") }
 }
 
 fn long_list() {
@@ -85,6 +86,25 @@ fn shared_mesh() {
   measure("2 million references to one large array", edit memory, 2, 5 * size)
 }
 
+fn table_at_two_types() {
+  var memory = new_memory()
+  count = 100_000
+  boxed: Type = :reference(vec3)
+  shared = memory.allocate(List.filled(count, memory.allocate([1, 2, 3])))
+  users = memory.allocate([shared, u64(count), shared].repeat(count))
+  user: Type = :record([("items", :array(boxed)), ("whole", :reference(:repeat(count, boxed)))])
+  hold(edit memory, :array(user), [users, u64(count)])
+  measure("a table held 100,000 times at two types", edit memory, 3, 400_003, 1s)
+}
+
+fn cells_at_two_types() {
+  var memory = new_memory()
+  cells = List.filled_by(size, _ => memory.allocate([null, null]))
+  hold(edit memory, :array(list(:number)), [memory.allocate(cells), size])
+  hold(edit memory, :array(list(tree())), [memory.allocate(cells), size])
+  measure("2 million cells, each at two types", edit memory, size + 2, 4 * size)
+}
+
 // With `argument` as T, this is plain recursion. With more, each frame has a type of its own.
 fn deep_stack(name: Str, depth: Int, argument: Type) {
   var memory = new_memory()
@@ -100,6 +120,8 @@ fn main() {
   shuffled_vectors()
   shuffled_tree()
   shared_mesh()
+  table_at_two_types()
+  cells_at_two_types()
   deep_stack("2 million generic frames", size, t())
   deep_stack("100,000 frames, each of a new type", 100_000, list(t()))
 }

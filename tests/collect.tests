@@ -84,20 +84,6 @@ test "an object may be held at two types that agree about its references" {
   expect memory.locals(1)[0] == moved and memory.words_at(memory.load(moved, 0), 3) == [7, 8, 9]
 }
 
-// This is README.md's example of a heap that isn't well typed, which the collector can't notice.
-test "an object that's held at two types that disagree is scanned under just one" {
-  var memory = Memory.new(samples(), 5)
-  _ = memory.allocate([9])
-  object = memory.allocate([memory.allocate([7, 8, 9])])
-  (first, second, words, word) = each(
-    (Type.number, Type.reference(vec3()), 1, u64(2)),
-    (Type.reference(vec3()), Type.number, 4, u64(6)),
-  )
-
-  hold(edit memory, pair(:reference(first), :reference(second)), [object, object])
-  expect memory.collect().words_copied == words and memory.load(memory.locals(0)[0], 0) == word
-}
-
 test "type arguments are carried along references, even where they grow" {
   var memory = littered()
   boxed = memory.allocate([42])
@@ -120,6 +106,14 @@ test "an object of no words stays apart from null" {
 
   moved = memory.allocate([])
   expect memory.locals(0) == [moved, moved, 0] and memory.locals(1) == [moved, u64.max_value()]
+}
+
+test "an empty array whose address is inside an object moves with that word" {
+  var memory = littered()
+  vector = memory.allocate([1, 2, 3])
+  hold(edit memory, pair(:reference(vec3()), :array(vec3())), [vector, vector + 1, 0])
+  memory.collect()
+  expect memory.locals(0) == [9, 10, 0]
 }
 
 test "an empty array may be of a type that's too large for any memory" {

@@ -1,6 +1,6 @@
 // Objects that are held at more than one type.
-import tagless { BadWord, Fault, Memory, Place, Type }
-import ../src/samples { list, samples, t, vec3 }
+import tagless { BadWord, Fault, Memory, Place, Type, null }
+import ../src/samples { list, option, pair, samples, t, vec3 }
 
 fn memory_with(objects: [List<u64>], capacity: Size = 100) -> Memory {
   var memory = Memory.new(samples(), capacity)
@@ -54,4 +54,114 @@ test "a wrong type argument doesn't change the callee's number" {
   report = memory.collect()
   expect report.collections == 1 and report.objects_copied == 2
   expect heap_from(memory, 7) == [7, 8, 9, 7, 0] and memory.locals(0) == [10]
+}
+
+test "a conflict says what's wrong" {
+  expect "{BadWord { place: :heap(5), word: 4, fault: :conflicting }}"
+    == "the word 4 at address 5 refers to an object that's also held at a type that disagrees"
+}
+
+test "a word can't lead to two types, even if they're laid out alike" {
+  var memory = memory_with([[7, 8, 9], [1]])
+  enter_main(
+    edit memory,
+    [:reference(:reference(:repeat(3, :number))), :reference(:reference(vec3()))],
+    [4, 4],
+  )
+  expect_stop(edit memory, :conflicting, 4, [:stack(0, 0), :stack(0, 1)])
+}
+
+test "a word can't lead to two counts" {
+  count = each(u64(0), 1, 2)
+  var memory = memory_with([[7, 8], [1, count]])
+  enter_main(
+    edit memory,
+    [:reference(:array(:number)), :reference(pair(:reference(:number), :number))],
+    [3, 3],
+  )
+  if count == 1 {
+    expect memory.collect().words_copied == 3
+  } else {
+    expect_stop(edit memory, :conflicting, 3, [:stack(0, 0), :stack(0, 1)])
+  }
+}
+
+test "types agree if they only differ in their numbers and nulls" {
+  var memory = memory_with([[9], [7, 8, 9], [0, 0]])
+  locals: List<Type> = [
+    :reference(vec3()),
+    :array(:number),
+    list(:number),
+    list(:reference(vec3())),
+  ]
+  enter_main(edit memory, locals, [2, 2, 3, 5, 5])
+  expect memory.collect().objects_copied == 2
+  expect heap_from(memory, 7) == [7, 8, 9, 0, 0] and memory.locals(0) == [7, 7, 3, 10, 10]
+}
+
+test "types agree whatever their targets' fields are called" {
+  var memory = memory_with([[7], [1]])
+  locals = ["x", "y"].map(name => Type.reference(:reference(:record([(name, :number)]))))
+  enter_main(edit memory, locals, [2, 2])
+  memory.collect()
+  expect heap_from(memory, 3) == [7, 3] and memory.locals(0) == [4, 4]
+}
+
+test "a variant's case is read under whichever type has it" {
+  case = each(u64(0), 1, 2)
+  var memory = memory_with([[7, 8, 9], [case, 1]])
+  locals: List<Type> = [
+    :reference(:record([("x", :number), ("y", :number)])),
+    :reference(:variant([("bits", :number), ("boxed", :reference(vec3()))])),
+  ]
+
+  enter_main(edit memory, each(locals, locals.reversed()), [4, 4])
+  match case {
+    0 => expect memory.collect().objects_copied == 1 and heap_from(memory, 6) == [0, 1]
+    1 => expect_stop(edit memory, :conflicting, 4, [:stack(0, 0), :stack(0, 1)])
+    else => expect_stop(edit memory, :no_such_case, 2, [:heap(4)])
+  }
+}
+
+test "the case of a variant that can hold no reference isn't read under any type" {
+  var memory = memory_with([[9, null]])
+  locals: List<Type> = [list(:number), :reference(option(:number))]
+  enter_main(edit memory, each(locals, locals.reversed()), [1, 1])
+  expect memory.collect().objects_copied == 1 and heap_from(memory, 3) == [9, null]
+}
+
+test "a reference in the heap can disagree with one on the stack" {
+  var memory = memory_with([[7, 8, 9], [1], [4]])
+  enter_main(edit memory, [:reference(:number), :reference(:reference(:reference(vec3())))], [4, 5])
+  expect_stop(edit memory, :conflicting, 4, [:stack(0, 0), :heap(5)])
+}
+
+test "two references in the heap can disagree about an object's last word, until they're dead" {
+  var memory = memory_with([[7, 8, 9], List.filled(199, null) + [1], [4, 200, 4, 200]], 300)
+  (first, second) =
+    each((Type.number, Type.reference(vec3())), (Type.reference(vec3()), Type.number))
+  enter_main(edit memory, [:reference(pair(:array(first), :array(second)))], [204])
+  expect_stop(edit memory, :conflicting, 4, [:heap(204), :heap(206)])
+
+  memory.locals(0)[0] = null
+  expect memory.collect().objects_copied == 0
+}
+
+test "an object of no words isn't compared with the one at its address" {
+  var memory = memory_with([[7, 8, 9], [1]])
+  locals: List<Type> = [:reference(:record([])), :reference(:reference(vec3())), :array(:number)]
+  enter_main(edit memory, locals, [4, 4, 4, 0])
+  expect memory.collect().objects_copied == 2 and memory.locals(0) == [8, 8, 8, 0]
+}
+
+test "types that agreed in one collection are compared again in the next" {
+  var memory = walking(:number, :reference(vec3()))
+  memory.store(5, 0, null)
+
+  // This stops the collection after the cell's types have agreed, so the cell doesn't move.
+  enter_main(edit memory, [list(:number)], [99])
+  expect_stop(edit memory, :dangling, 99, [:stack(2, 0)])
+  memory.leave()
+  memory.store(5, 0, 2)
+  expect_stop(edit memory, :conflicting, 5, [:stack(0, 0), :stack(1, 0)])
 }

@@ -70,13 +70,14 @@ pub fn collect(definitions: [Definition], before: Snapshot, frame_types: [Type])
   Outcome { after: Snapshot { base, heap, frames }, moves }
 }
 
-// A reference now points past all the live objects that came before its target.
+// A reference now points past all the live words that came before its target.
 fn Search.updated(self, value: Value, base: u64) -> List<u64> {
   var words = copy value.words
   for at in value.references {
+    target = value.words[at]
     words[at] = base
     for address, earlier in @live {
-      if address < value.words[at] { words[at] += u64(earlier.words.size) }
+      if address < target { words[at] += min(u64(earlier.words.size), target - address) }
     }
   }
 
@@ -104,7 +105,11 @@ fn Search.visit(edit self, of: Type, words: [u64], at: Int) -> List<Int> {
 
       found
     }
-    :variant(cases) => @visit(cases[Int(words[at])].1, words, at + 1)
+    :variant(cases) => {
+      // A variant that can hold no reference may have any case number.
+      case = cases.get(Int(words[at])) else return []
+      @visit(case.1, words, at + 1)
+    }
     :named(name, arguments) => @visit(unfold(@definitions, name, arguments), words, at)
     :parameter(_) | :unknown => panic("it's resolved")
   }

@@ -31,7 +31,11 @@ fn any_tangle(seed: u32) -> Tangle {
 fn Drawer.any_address(edit self) -> u64 { u64(1 + @object_size * @rng.below(object_count)) }
 
 fn Drawer.any_word(edit self) -> u64 {
-  if @rng.below(3) == 0 { @any_address() } else { u64(@rng.below(2)) }
+  match @rng.below(20) {
+    0 => u64(@rng.below(2 * object_count * @object_size))
+    1..=6 => @any_address()
+    else => u64(@rng.below(2))
+  }
 }
 
 fn Drawer.any_divisor(edit self, size: Int) -> Int {

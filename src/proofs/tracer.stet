@@ -39,6 +39,7 @@ spec fn Tracer.is_sound(self, scanning: Area, known: Known) -> Bool {
   @marks.is_valid()
     and @marks.heap_size == @census.before.heap.words.size
     and @marks.extents == @census.extents()
+    and @agreement.describes(@census, known)
     and identical(known.definitions, @census.before.definitions)
     and are_laid_out(@stack_runs, known)
     and are_laid_out(@heap_runs, known)
@@ -90,6 +91,8 @@ proof fn is_finished(tracer: Tracer, known: Known) {
 proof fn stays_sound(tracer: Tracer, area: Area, earlier: Known, later: Known) {
   require tracer.is_sound(area, earlier), later.extends(earlier)
   claim tracer.is_sound(area, later)
+
+  still_describes(tracer.agreement, tracer.census, earlier, later)
 }
 
 proof fn same_pending(
@@ -109,6 +112,7 @@ proof fn same_pending(
 proof fn moves_pending(earlier: Tracer, later: Tracer, area: Area, known: Known) {
   require earlier.is_sound(area, known),
     identical(later.marks, earlier.marks),
+    identical(later.agreement, earlier.agreement),
     identical(later.census, earlier.census)
   require if area == :stack {
     identical(later.heap_runs, earlier.heap_runs) and are_laid_out(later.stack_runs, known)
@@ -195,6 +199,7 @@ proof fn follows_to_known(
     earlier.census.keeps(area, reference)
   require identical(later.census, earlier.census),
     later.marks.extents == earlier.marks.extents,
+    later.agreement.describes(later.census, known),
     identical(later.heap_runs, earlier.heap_runs)
   claim later.is_sound(area, known)
 
@@ -219,7 +224,7 @@ proof fn follows_to_new(
     == earlier.marks.extents + [Extent { at: object.at, size: object.size() }]
   require references_in_runs(later.heap_runs, words)
     == references_in_runs(earlier.heap_runs, words) + object.references(words)
-  require are_laid_out(later.heap_runs, known)
+  require are_laid_out(later.heap_runs, known), later.agreement.describes(later.census, known)
 
   claim later.is_sound(area, known)
 

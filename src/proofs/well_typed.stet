@@ -1,4 +1,5 @@
-// Why a well-typed heap loses nothing, by induction on the chain that leads to an object.
+// Why a heap that has a complete census is well typed and loses nothing, by induction on the chain
+// that leads to an object.
 part of well_typed
 
 proof fn follows_chain(census: Census, heap: Space, stack: [u64], chain: [Span]) {
@@ -7,7 +8,7 @@ proof fn follows_chain(census: Census, heap: Space, stack: [u64], chain: [Span])
   require census.is_complete(),
     census.is_copied_to(heap, stack),
     lie_end_to_end(census.before.frames)
-  require is_well_typed(census.before), census.before.has_chain(chain)
+  require census.before.has_chain(chain)
 
   claim census.has_copy(chain[chain.size - 1], heap)
     and after.can_reach(moved(census, chain[chain.size - 1]))
@@ -32,19 +33,31 @@ proof fn follows_chain(census: Census, heap: Space, stack: [u64], chain: [Span])
   }
 }
 
-// The census has an object in the same place, of the same size and with the same references.
-spec fn has_twin(census: Census, object: Span) -> Bool {
+proof fn twins_agree(census: Census, one: Span, other: Span) {
   words = census.before.heap.words
-  any twin in census.objects {
-    twin.at == object.at
-      and twin.size() == object.size()
-      and twin.references(words) == object.references(words)
+
+  require lie_apart(census.extents(), words.size)
+  require census.has_twin(one), census.has_twin(other), one.at == other.at
+
+  claim one.references(words) == other.references(words)
+}
+
+proof fn reachable_has_twin(census: Census, object: Span) {
+  require census.is_complete(), census.before.can_reach(object), object.size() > 0
+  claim census.has_twin(object)
+
+  prove every chain: Chain {
+    if census.before.has_chain(chain.objects) and chain.objects.last() == object {
+      census.has_twin(object)
+    }
+  } by {
+    is_found(census, chain.objects)
   }
 }
 
 proof fn is_found(census: Census, chain: [Span]) {
-  require census.is_complete(), is_well_typed(census.before), census.before.has_chain(chain)
-  claim chain[chain.size - 1].size() == 0 or has_twin(census, chain[chain.size - 1])
+  require census.is_complete(), census.before.has_chain(chain)
+  claim chain[chain.size - 1].size() == 0 or census.has_twin(chain[chain.size - 1])
 
   before = census.before
   object = chain[chain.size - 1]
@@ -69,9 +82,9 @@ proof fn is_found(census: Census, chain: [Span]) {
 }
 
 proof fn is_kept(census: Census, area: Area, reference: Reference, object: Span) {
-  require census.is_complete(), is_well_typed(census.before), census.before.can_reach(object)
+  require census.is_complete(), census.before.can_reach(object)
   require census.keeps(area, reference), census.before.leads_to(area, reference, object)
-  claim object.size() == 0 or has_twin(census, object)
+  claim object.size() == 0 or census.has_twin(object)
 
   prove every other: Span {
     if census.before.leads_to(area, reference, other) { other == object }
@@ -81,7 +94,7 @@ proof fn is_kept(census: Census, area: Area, reference: Reference, object: Span)
 }
 
 proof fn has_same_copy(census: Census, heap: Space, stack: [u64], object: Span) {
-  require census.is_copied_to(heap, stack), object.size() == 0 or has_twin(census, object)
+  require census.is_copied_to(heap, stack), object.size() == 0 or census.has_twin(object)
   claim census.has_copy(object, heap)
 }
 

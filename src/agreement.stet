@@ -1,0 +1,110 @@
+// Checks that an object's types agree. Objects are bare, so the type that each was first reached by
+// is kept beside the heap while it's traced, and each other type is compared with that one.
+import ./census { Census }
+import ./extent { Extent, lie_apart }
+import ./known { Known }
+import ./layouts { Layouts }
+import ./shape { Span }
+import ./walk { NoSuchCase, View, Walk }
+
+pub type Agreement {
+  // The type of the items of the object that starts at each word. A TypeId is a position in a Map,
+  // so it fits in 32 bits.
+  first_items: List<u32>,
+
+  // These have been compared, so that a large object isn't read again for each reference to it.
+  agreed: Set<View>,
+}
+
+pub spec fn Agreement.describes(self, census: Census, known: Known) -> Bool {
+  opaque
+  (every object in census.objects {
+    @first_items.get(object.at) is some(item) and known.shapes.get(item) == object.shape
+  })
+    and every view in @agreed {
+      known.shapes.has(view.item) and census.has_twin(view.span(known))
+    }
+}
+
+pub fn Agreement.new(heap_size: Size) -> Agreement {
+  Agreement { first_items: List.filled(heap_size, u32(0)), agreed: Set() }
+}
+
+// Records the first view of an object. It only takes `layouts` for claims.
+pub inline fn Agreement.add_object(
+  edit self,
+  view: View,
+  _layouts: Layouts,
+  census: ProofOnly<Census>,
+) {
+  spec known = _layouts.view()
+
+  proved require @describes(census, known),
+    known.shapes.has(view.item),
+    every object in census.objects { object.at != view.at }
+  claim @describes(census.with_object(view.span(known)), known)
+
+  @first_items[view.at] = u32(view.item)
+}
+
+// Whether a later view of an object agrees with the first.
+pub inline fn Agreement.admits(
+  edit self,
+  view: View,
+  words: [u64],
+  layouts: Layouts,
+  census: ProofOnly<Census>,
+) -> Bool fails NoSuchCase {
+  spec known = layouts.view()
+  spec span = view.span(known)
+
+  proved require @describes(census, known), words == census.before.heap.words
+  proved require known.shapes.has(view.item),
+    span.size() > 0,
+    census.extents().has(Extent { at: span.at, size: span.size() })
+  claim if succeeds and result { @describes(census, known) and census.has_twin(span) }
+  claim if succeeds and not result { census.has_rival(span) }
+
+  spec object =
+    census.objects.first_where(it => it.at == span.at and it.size() == span.size()) else span
+  item = @first_items[view.at]
+  prove census.objects.has(object) and object.at == span.at and object.size() == span.size()
+  prove known.shapes.get(item) == object.shape
+  if item == view.item {
+    prove object == span
+    return true
+  }
+
+  if @agreed.has(view) { return true }
+
+  size = view.count * layouts.known(view.item).size
+  first = View { at: view.at, item, count: size / layouts.known(item).size }
+  prove first.span(known) == object
+  if not have_same_references(first, view, words, layouts) { return false }
+  @agreed.add(view)
+  true
+}
+
+fn have_same_references(one: View, other: View, words: [u64], layouts: Layouts) -> Bool
+    fails NoSuchCase {
+  spec are_same =
+    one.span(layouts.view()).references(words) == other.span(layouts.view()).references(words)
+
+  proved require layouts.shapes.has(one.item), layouts.shapes.has(other.item)
+  claim if succeeds { result == are_same }
+
+  var left = Walk.new(one, words, layouts), right = Walk.new(other, words, layouts)
+  loop {
+    invariant left.is_valid(layouts) and right.is_valid(layouts)
+    invariant are_same == (left.remaining(words) == right.remaining(words))
+
+    link = left.next(words, layouts)
+    if link != right.next(words, layouts) { return false }
+    if link is none { return true }
+  }
+}
+
+pub proof fn still_describes(agreement: Agreement, census: Census, earlier: Known, later: Known) {
+  require agreement.describes(census, earlier), later.extends(earlier)
+  claim agreement.describes(census, later)
+}
