@@ -4,7 +4,7 @@
 
 pub module
 
-import ./src/census { Census, copies_census, references_are_live }
+import ./src/census { Census, Snapshot, copies_census, references_are_live }
 import ./src/description { Definitions }
 import ./src/instances { Instances }
 import ./src/layouts { Layouts }
@@ -272,6 +272,9 @@ pub fn Memory.collect(edit self) -> ignorable Report
   // A bad word is reported where it is.
   claim if fails BadWord(bad) { tracer.word_at(bad.place, @heap, @stack) == bad.word }
 
+  // A conflict is only reported if there is one.
+  claim if fails BadWord(bad) and bad.fault == :conflicting { @is_ill_typed() }
+
   // An unresolved root stops it, and a root is only reported if it's unresolved.
   claim if succeeds {
     every depth in 0..@frame_count() {
@@ -293,6 +296,7 @@ pub fn Memory.collect(edit self) -> ignorable Report
   }
 
   frame_types = @instances.resolve(@stack, @program, edit @layouts)
+  prove @has_snapshot(tracer.snapshot(@heap, @stack, frame_types, @layouts))
   traced = tracer.trace_live(@heap, @stack, frame_types, edit @layouts)
   proof references_are_live(traced.census)
   spec (marks, census) = (traced.marks, traced.census)
@@ -315,20 +319,28 @@ pub fn Memory.collect(edit self) -> ignorable Report
   }
 }
 
-// The census is of the earlier memory, with the frames' types worked out afresh, and this memory
-// is what comes of copying it. Nothing here depends on an id or a layout that was remembered.
+// The snapshot is of this memory, with the frames' types worked out afresh. Nothing here depends on
+// an id or a layout that was remembered.
+spec fn Memory.has_snapshot(self, snapshot: Snapshot) -> Bool {
+  identical(snapshot.definitions, @layouts.types.definitions)
+    and snapshot.heap == @heap
+    and snapshot.stack == @stack.words
+    and snapshot.frames.size == @stack.frames.size
+    and every depth, frame in snapshot.frames {
+      frame.at == @stack.frames[depth].start
+        and frame.count == 1
+        and @stack.has_shape(depth, frame.shape, @program, snapshot.definitions)
+    }
+}
+
+spec fn Memory.is_ill_typed(self) -> Bool {
+  any snapshot: Snapshot { @has_snapshot(snapshot) and not is_well_typed(snapshot) }
+}
+
+// The census is of the earlier memory, and this memory is what comes of copying it.
 spec fn Memory.is_collection_of(self, earlier: Memory, census: Census) -> Bool {
   opaque
-  before = census.before
-  identical(before.definitions, earlier.layouts.types.definitions)
-    and before.heap == earlier.heap
-    and before.stack == earlier.stack.words
-    and before.frames.size == earlier.stack.frames.size
-    and (every depth, frame in before.frames {
-      frame.at == earlier.stack.frames[depth].start
-        and frame.count == 1
-        and earlier.stack.has_shape(depth, frame.shape, earlier.program, before.definitions)
-    })
+  earlier.has_snapshot(census.before)
     and census.is_complete()
     and census.is_copied_to(@heap, @stack.words)
     and @stack.frames == earlier.stack.frames
@@ -376,6 +388,7 @@ pub fn Memory.make_room(edit self, size: Size) -> ignorable Report?
     identical(@heap, old @heap) and identical(@stack, old @stack)
   }
 
+  claim if fails BadWord(bad) and bad.fault == :conflicting { @is_ill_typed() }
   claim @collections == old @collections + Int(fails Full(_) or (succeeds and result is not none))
   claim if (old self).free() >= size { succeeds and result is none and identical(self, old self) }
 

@@ -17,6 +17,7 @@ import ./stack { Stack }
 import ./term { Term }
 import ./type_table { TypeId }
 import ./walk { View }
+import ./well_typed { is_well_typed }
 
 // A long array is scanned this many items at a time, so that all it refers to isn't waiting at
 // once.
@@ -113,6 +114,7 @@ pub fn trace_live(heap: Space, stack: Stack, frame_types: [TypeId], edit layouts
   }
 
   claim if fails BadWord(bad) { word_at(bad.place, heap, stack) == bad.word }
+  claim if fails BadWord(bad) and bad.fault == :conflicting { not is_well_typed(before) }
 
   var tracer = Tracer {
     marks: Marks.new(heap.words.size, stack.words.size),
@@ -162,6 +164,7 @@ inline fn Tracer.scan_frame(edit self, frame: Run, stack: [u64], heap: Space, ed
 
   proved require @is_scanning(:stack, stack, heap, layouts), @holds(frame, stack, layouts)
   claim layouts.extends(old layouts)
+  claim if fails FaultAt(e) { e.is_fair_to(old @census.before) }
   claim if succeeds {
     @is_sound(:stack, layouts.view())
       and @has_handled(old self, :stack, references)
@@ -181,6 +184,7 @@ inline fn Tracer.scan_frame(edit self, frame: Run, stack: [u64], heap: Space, ed
 fn Tracer.scan_heap(edit self, heap: Space, edit layouts: Layouts) fails FaultAt {
   proved require @is_scanning(:heap, heap.words, heap, layouts)
   claim layouts.extends(old layouts)
+  claim if fails FaultAt(e) { e.is_fair_to(old @census.before) }
   claim if succeeds {
     @is_sound(:heap, layouts.view()) and @has_handled(old self, :heap, []) and @heap_runs.size == 0
   }
@@ -205,6 +209,7 @@ inline fn Tracer.scan_batch(edit self, batch: [Run], heap: Space, edit layouts: 
   proved require @is_scanning(:heap, heap.words, heap, layouts), are_laid_out(batch, layouts.view())
   proved require references_in_runs(batch, heap.words).is_prefix_of(@in_hand)
   claim layouts.extends(old layouts)
+  claim if fails FaultAt(e) { e.is_fair_to(old @census.before) }
   claim if succeeds {
     @is_sound(:heap, layouts.view())
       and @has_handled(old self, :heap, references_in_runs(batch, heap.words))
@@ -232,6 +237,7 @@ inline fn Tracer.scan_run(
 ) fails FaultAt {
   proved require @is_scanning(area, words, heap, layouts), @holds(run, words, layouts)
   claim layouts.extends(old layouts)
+  claim if fails FaultAt(e) { e.is_fair_to(old @census.before) }
   claim if succeeds {
     @is_sound(area, layouts.view()) and @has_handled(old self, area, run.span().references(words))
   }
@@ -280,6 +286,7 @@ inline fn Tracer.scan_value(
   proved require @is_scanning(area, words, heap, layouts), layouts.view().is_layout(layout, shape)
   proved require shape.references(words, at).is_prefix_of(@in_hand)
   claim layouts.extends(old layouts)
+  claim if fails FaultAt(e) { e.is_fair_to(old @census.before) }
   claim if succeeds {
     @is_sound(area, layouts.view()) and @has_handled(old self, area, shape.references(words, at))
   }
@@ -317,6 +324,7 @@ inline fn Tracer.take_step(
     layouts.view().is_action(action, piece.shape, piece.count)
   proved require piece.references(words).is_prefix_of(@in_hand)
   claim layouts.extends(old layouts)
+  claim if fails FaultAt(e) { e.is_fair_to(old @census.before) }
   claim if succeeds {
     @is_sound(area, layouts.view()) and @has_handled(old self, area, piece.references(words))
   }
@@ -360,6 +368,7 @@ inline fn Tracer.follow(
   proved require item < layouts.types.terms.size,
     address == null or [reference].is_prefix_of(@in_hand)
   claim layouts.extends(old layouts)
+  claim if fails FaultAt(e) { e.is_fair_to(old @census.before) }
   claim if succeeds {
     @is_sound(area, layouts.view())
       and @has_handled(old self, area, if address == null { [] } else { [reference] })
@@ -413,7 +422,10 @@ inline fn Tracer.follow(
           fail FaultAt { area: :heap, at: e.at, fault: :no_such_case }
         }
 
-        if not agrees { fail FaultAt { area, at, fault: :conflicting } }
+        if not agrees {
+          proof finds_conflict(old self, area, reference, object, layouts.view())
+          fail FaultAt { area, at, fault: :conflicting }
+        }
       }
 
       proof follows_to_known(old self, self, area, reference, layouts.view())

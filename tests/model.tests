@@ -1,4 +1,5 @@
 import tagless { BadWord, Type, UnresolvedRoot }
+import ./audit
 import ./plain
 import ./world { World }
 
@@ -75,6 +76,8 @@ test "a damaged heap is collected, or else left as it was" (seed: u32, has_moved
   }
 
   expect world.memory.used() <= size
+  expect audit.bad_words(world.definitions, before, world.frame_types()) == []
+  expect world.snapshot() == plain.collect(world.definitions, before, world.frame_types()).after
 }
 
 // Checks the size of a type, and the offset of each member that lies in it, down to some depth.

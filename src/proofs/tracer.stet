@@ -259,3 +259,28 @@ proof fn can_reach_target(census: Census, area: Area, reference: Reference, obje
     }
   }
 }
+
+// A conflict is only reported of a heap that has one.
+spec fn FaultAt.is_fair_to(self, before: Snapshot) -> Bool {
+  @fault != :conflicting or not is_well_typed(before)
+}
+
+proof fn finds_conflict(
+  tracer: Tracer,
+  area: Area,
+  reference: Reference,
+  object: Span,
+  known: Known,
+) {
+  census = tracer.census
+
+  require tracer.is_sound(area, known), [reference].is_prefix_of(tracer.in_hand)
+  require census.before.leads_to(area, reference, object),
+    object.size() > 0,
+    census.has_rival(object)
+
+  claim not is_well_typed(census.before)
+
+  prove tracer.pending(area, area).has(reference)
+  can_reach_target(census, area, reference, object)
+}
