@@ -90,13 +90,11 @@ fn have_same_references(one: View, other: View, words: [u64], layouts: Layouts) 
   spec are_same =
     one.span(layouts.view()).references(words) == other.span(layouts.view()).references(words)
 
-  proved require layouts.shapes.has(one.item), layouts.shapes.has(other.item)
   claim if succeeds { result == are_same }
 
-  var left = Walk.new(one, words, layouts), right = Walk.new(other, words, layouts)
+  var left = Walk.new(one), right = Walk.new(other)
   loop {
-    invariant left.is_valid(layouts) and right.is_valid(layouts)
-    invariant are_same == (left.remaining(words) == right.remaining(words))
+    invariant are_same == (left.remaining(words, layouts) == right.remaining(words, layouts))
 
     link = left.next(words, layouts)
     if link != right.next(words, layouts) { return false }

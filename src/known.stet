@@ -1,8 +1,9 @@
 // When a remembered layout is right, for claims.
 import ./description { Definitions }
 import ./layouts { Action, Layout, Step }
-import ./pieces { pieces_of }
-import ./shape { Shape, Span }
+import ./pieces { one_value, pieces_cover, pieces_of, references_in_pieces }
+import ./shape { Reference, Shape, Span }
+import ./space { null }
 import ./term { Term }
 import ./type_table { TypeId, stand_for }
 
@@ -77,6 +78,69 @@ pub spec fn Known.is_action(self, action: Action, shape: Shape, count: Int) -> B
 
 pub spec fn Known.are_shapes(self, ids: [TypeId], shapes: [Shape]) -> Bool {
   ids.size == shapes.size and every at in 0..ids.size { @shapes.get(ids[at]) == shapes[at] }
+}
+
+// The references that a step leads to, in the value that begins at `start`.
+pub spec fn Known.references(self, step: Step, words: [u64], start: Int) -> [Reference] {
+  at = start + step.offset
+  word = words.get(at) else null
+  match step.action {
+    :reference(id) | :array(id) => {
+      item = @terms.get(id) else Term { form: :unknown }
+      count = if step.action is :array(_) { words.get(at + 1) else 0 } else { 1 }
+      if word == null { [] } else { [Reference { at, item, count }] }
+    }
+    :in_place(item, count) => @shape(item).references_in_each(count, words, at)
+    :variant(first, size) => if word < size and @cases.get(first + word) is some(held) {
+      @shape(held).references(words, at + 1)
+    } else {
+      []
+    }
+  }
+}
+
+// Those that a layout's first `count` steps lead to.
+pub spec fn Known.references_in_steps(
+  self,
+  layout: Layout,
+  count: Int,
+  words: [u64],
+  at: Int,
+) -> [Reference] {
+  if count <= 0 { return [] }
+  last = @steps.get(layout.first_step + count - 1) else return []
+  @references_in_steps(layout, count - 1, words, at) + @references(last, words, at)
+}
+
+pub proof fn steps_cover(known: Known, layout: Layout, shape: Shape, words: [u64], at: Int) {
+  require known.is_layout(layout, shape)
+  claim known.references_in_steps(layout, layout.step_count, words, at)
+    == shape.references(words, at)
+
+  first_steps_cover(known, layout, shape, layout.step_count, words, at)
+  pieces_cover(shape, words, at)
+}
+
+proof fn first_steps_cover(
+  known: Known,
+  layout: Layout,
+  shape: Shape,
+  count: Int,
+  words: [u64],
+  at: Int,
+) {
+  require known.is_layout(layout, shape), 0 <= count <= layout.step_count
+  claim known.references_in_steps(layout, count, words, at)
+    == references_in_pieces(pieces_of(shape)[..count], words, at)
+
+  if count > 0 {
+    (step, piece) = (known.steps[layout.first_step + count - 1], pieces_of(shape)[count - 1])
+    first_steps_cover(known, layout, shape, count - 1, words, at)
+    prove known.is_step(step, piece)
+    one_value(piece.shape, words, at + piece.at)
+    prove known.references(step, words, at)
+      == piece.shape.references_in_each(piece.count, words, at + piece.at)
+  }
 }
 
 pub proof fn action_is_kept(

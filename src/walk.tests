@@ -6,7 +6,7 @@ fn sample_layouts() -> Layouts { Layouts.new(TypeTable.new(Definitions.new(sampl
 
 fn links_in(edit layouts: Layouts, view: View, words: [u64]) -> List<Link> {
   _ = layouts.of(view.item)
-  var walk = Walk.new(view, words, layouts), links = List<Link>()
+  var walk = Walk.new(view), links = List<Link>()
   while walk.next(words, layouts) is some(link) { links.push(link) }
   links
 }
