@@ -1,8 +1,9 @@
 // A generic function that calls itself can nest its type once more in each frame. However it does
 // that, and however it holds the value, a frame of a few words has to take about the same time.
-import tagless { Definition, Memory, Type }
+import tagless { Definition, Member, Memory, Type }
 
 const depth = 30_000
+const entries = 10_000
 
 // Work that grows with each frame's depth takes over a hundred times as long.
 const max_slowdown = 20
@@ -36,6 +37,17 @@ fn growing_nestings() -> List<(Str, Type)> {
   ]
 }
 
+// A nesting, and an entry of three words whose types all agree as T nests.
+fn shared_tables() -> List<(Str, Type, Type)> {
+  key: Member = ("key", :reference(:number))
+  maybe: Type = :variant([("none", :record([])), ("some", t())])
+  [
+    ("aliases", :named("Same", [t()]), :repeat(3, t())),
+    ("nulls", :reference(t()), :record([key, ("value", :array(t()))])),
+    ("unused cases", :reference(t()), :record([key, ("value", maybe)])),
+  ]
+}
+
 fn Holder.local(self) -> Type {
   match self {
     :in_place => t()
@@ -53,8 +65,12 @@ fn Holder.words(self, edit memory: Memory, value: [u64]) -> List<u64> {
   }
 }
 
+fn new_memory() -> Memory {
+  Memory.new([Definition { name: "Same", parameters: ["T"], body: t() }], 1 << 30)
+}
+
 fn time_to_collect(nesting: Type, holder: Holder) -> Duration {
-  var memory = Memory.new([Definition { name: "Same", parameters: ["T"], body: t() }], 1 << 30)
+  var memory = new_memory()
   start = memory.add_function("start", ["T"], [])
   walk = memory.add_function("walk", ["T"], [("held", holder.local())])
   memory.enter(memory.add_call(none, start, [:reference(:number)]), [])
@@ -72,17 +88,34 @@ fn time_to_collect(nesting: Type, holder: Holder) -> Duration {
     memory.enter(if level == 0 { first } else { again }, words)
   }
 
+  timed_collection(edit memory)
+}
+
+fn timed_collection(edit memory: Memory) -> Duration {
   started = Clock.monotonic()
   memory.collect()
   Clock.monotonic() - started
 }
 
-fn is_quick(name: Str, nesting: Type, holder: Holder, limit: Duration) -> Bool {
+// Every frame holds the same large table, each at a type of its own. Only the first word of each of
+// its entries is a reference other than null.
+fn time_to_share(nesting: Type, entry: Type) -> Duration {
+  var memory = new_memory()
+  locals: List<Member> = [("items", :array(entry)), ("whole", :reference(:repeat(entries, entry)))]
+  walk = memory.add_function("walk", ["T"], locals)
+  again = memory.add_call(walk, walk, [nesting])
+  shared = memory.allocate([memory.allocate([7]), 0, 0].repeat(entries))
+  memory.enter(memory.add_call(none, walk, [:reference(:number)]), [shared, entries, shared])
+  for _ in 1..depth { memory.enter(again, [shared, entries, shared]) }
+  timed_collection(edit memory)
+}
+
+fn is_quick<E>(name: Str, limit: Duration, measure: fn() -> Duration fails E) -> Bool {
   for _ in 0..tries {
-    if time_to_collect(nesting, holder) <= limit { return true }
+    if measure() <= limit { return true }
   }
 
-  Console.print("nesting in {name}, held as {holder.name}, took more than {limit.ms()} ms")
+  Console.print("{name} took more than {limit.ms()} ms")
   false
 }
 
@@ -91,12 +124,26 @@ fn main() -> u8 {
   var status: u8 = 0
   for (name, nesting) in small_nestings() {
     for holder in Holder.all {
-      if not is_quick(name, nesting, holder, limit) { status = 1 }
+      if not is_quick(
+        "nesting in {name}, held as {holder.name},",
+        limit,
+        () => time_to_collect(nesting, holder),
+      ) {
+        status = 1
+      }
     }
   }
 
   for (name, nesting) in growing_nestings() {
-    if not is_quick(name, nesting, :empty_array, limit) { status = 1 }
+    if not is_quick("nesting in {name}", limit, () => time_to_collect(nesting, :empty_array)) {
+      status = 1
+    }
+  }
+
+  for (name, nesting, entry) in shared_tables() {
+    if not is_quick("a shared table of {name}", limit, () => time_to_share(nesting, entry)) {
+      status = 1
+    }
   }
 
   status
