@@ -1,11 +1,14 @@
 // Checks that an object's types agree. Objects are bare, so the type that each was first reached by
 // is kept beside the heap while it's traced, and each other type is compared with that one.
 import ./census { Census }
-import ./extent { Extent, lie_apart }
+import ./extent { Extent }
 import ./known { Known }
 import ./layouts { Layouts }
-import ./shape { Span }
+import ./lookalikes { Lookalikes, still_have }
 import ./walk { NoSuchCase, View, Walk }
+
+// An object of up to this many words is as quick to read as its types' layouts are to compare.
+const small_size = 16
 
 pub type Agreement {
   // The type of the items of the object that starts at each word. A TypeId is a position in a Map,
@@ -14,20 +17,28 @@ pub type Agreement {
 
   // These have been compared, so that a large object isn't read again for each reference to it.
   agreed: Set<View>,
+
+  // Each large object that has more than one type is here, under its first view.
+  lookalikes: Map<View, Lookalikes>,
 }
 
 pub spec fn Agreement.describes(self, census: Census, known: Known) -> Bool {
   opaque
+  words = census.before.heap.words
   (every object in census.objects {
     @first_items.get(object.at) is some(item) and known.shapes.get(item) == object.shape
   })
-    and every view in @agreed {
+    and (every view in @agreed {
       known.shapes.has(view.item) and census.has_twin(view.span(known))
+    })
+    and every first, lookalikes in @lookalikes {
+      known.shapes.has(first.item)
+        and lookalikes.have(first.span(known).references(words), words, known)
     }
 }
 
 pub fn Agreement.new(heap_size: Size) -> Agreement {
-  Agreement { first_items: List.filled(heap_size, u32(0)), agreed: Set() }
+  Agreement { first_items: List.filled(heap_size, u32(0)), agreed: Set(), lookalikes: Map() }
 }
 
 // Records the first view of an object. It only takes `layouts` for claims.
@@ -80,8 +91,39 @@ pub inline fn Agreement.admits(
   size = view.count * layouts.known(view.item).size
   first = View { at: view.at, item, count: size / layouts.known(item).size }
   prove first.span(known) == object
+  agrees = if size <= small_size {
+    have_same_references(first, view, words, layouts)
+  } else {
+    @compare_large(first, view, size, words, layouts, census)
+  }
+
+  if agrees { @agreed.add(view) }
+  agrees
+}
+
+fn Agreement.compare_large(
+  edit self,
+  first: View,
+  view: View,
+  size: Size,
+  words: [u64],
+  layouts: Layouts,
+  _census: ProofOnly<Census>,
+) -> Bool fails NoSuchCase {
+  spec known = layouts.view()
+  spec references = first.span(known).references(words)
+
+  proved require @describes(_census, known), words == _census.before.heap.words
+  proved require known.shapes.has(first.item), known.shapes.has(view.item)
+  claim if succeeds {
+    @describes(_census, known) and result == (view.span(known).references(words) == references)
+  }
+
+  edit lookalikes = @lookalikes.get_or_insert_by(first, () => Lookalikes.new(first, words, layouts))
+  if lookalikes.include(view, size, words, layouts, proof_only(references)) { return true }
   if not have_same_references(first, view, words, layouts) { return false }
-  @agreed.add(view)
+  lookalikes.add(view)
+  prove lookalikes.have(references, words, known)
   true
 }
 
@@ -105,4 +147,11 @@ fn have_same_references(one: View, other: View, words: [u64], layouts: Layouts) 
 pub proof fn still_describes(agreement: Agreement, census: Census, earlier: Known, later: Known) {
   require agreement.describes(census, earlier), later.extends(earlier)
   claim agreement.describes(census, later)
+
+  words = census.before.heap.words
+  prove every first, lookalikes in agreement.lookalikes {
+    lookalikes.have(first.span(later).references(words), words, later)
+  } by {
+    still_have(lookalikes, first.span(earlier).references(words), words, earlier, later)
+  }
 }

@@ -11,6 +11,7 @@ import ./type_table { TypeId, stand_for }
 pub spec data Known {
   definitions: Definitions,
   terms: List<Term>,
+  distinct_terms: List<Term>,  // This is indexed by TermId.
   shapes: SpecMap<TypeId, Shape>,
   steps: List<Step>,
   cases: List<TypeId>,
@@ -19,6 +20,7 @@ pub spec data Known {
 pub spec fn Known.extends(self, earlier: Known) -> Bool {
   identical(@definitions, earlier.definitions)
     and earlier.terms.is_prefix_of(@terms)
+    and earlier.distinct_terms.is_prefix_of(@distinct_terms)
     and earlier.steps.is_prefix_of(@steps)
     and earlier.cases.is_prefix_of(@cases)
     and every id, shape in earlier.shapes { @shapes.get(id) == shape }

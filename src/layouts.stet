@@ -51,6 +51,7 @@ pub spec fn Layouts.view(self) -> Known {
   Known {
     definitions: @types.definitions,
     terms: @types.terms,
+    distinct_terms: @types.term_table.terms,
     shapes: @shapes,
     steps: @steps,
     cases: @cases,

@@ -72,7 +72,9 @@ pub spec fn Node.part_ids(self) -> [TypeId] {
 
 // An id never changes its meaning.
 pub spec fn TypeTable.extends(self, earlier: TypeTable) -> Bool {
-  identical(@definitions, earlier.definitions) and earlier.terms.is_prefix_of(@terms)
+  identical(@definitions, earlier.definitions)
+    and earlier.terms.is_prefix_of(@terms)
+    and earlier.term_table.terms.is_prefix_of(@term_table.terms)
 }
 
 pub fn TypeTable.new(take definitions: Definitions) -> TypeTable {

@@ -1,5 +1,5 @@
 // Objects that are held at more than one type.
-import tagless { BadWord, Fault, Memory, Place, Type, null }
+import tagless { BadWord, Fault, Member, Memory, Place, Type, null }
 import ../src/samples { list, option, pair, samples, t, vec3 }
 
 fn memory_with(objects: [List<u64>], capacity: Size = 100) -> Memory {
@@ -164,4 +164,24 @@ test "types that agreed in one collection are compared again in the next" {
   memory.leave()
   memory.store(5, 0, 2)
   expect_stop(edit memory, :conflicting, 5, [:stack(0, 0), :stack(1, 0)])
+}
+
+test "a large object's case has to exist under a type that only lacks a case of numbers" {
+  var memory = memory_with([List.filled(98, null) + [1, 5]])
+  boxed: Member = ("boxed", :reference(vec3()))
+  locals: List<Type> = [:array(:variant([boxed, ("bits", :number)])), :array(:variant([boxed]))]
+  enter_main(edit memory, each(locals, locals.reversed()), [1, 50, 1, 50])
+  expect_stop(edit memory, :no_such_case, 1, [:heap(99)])
+}
+
+test "a large object's types may only differ in the targets of its nulls" {
+  last = each(null, 1)
+  var memory = memory_with([[7, 8, 9], List.filled(89, null) + [last]])
+  locals: List<Type> = [:array(:reference(vec3())), :array(:reference(:repeat(3, :number)))]
+  enter_main(edit memory, each(locals, locals.reversed()), [4, 90, 4, 90])
+  if last == null {
+    expect memory.collect().words_copied == 90
+  } else {
+    expect_stop(edit memory, :conflicting, 4, [:stack(0, 0), :stack(0, 2)])
+  }
 }

@@ -9,9 +9,13 @@ import ./world
 
 const object_count = 3
 
-// Each frame has one local. Every object is of one size, so that most references fit.
+// An object of this many words or more may be compared by its layouts alone.
+const table_size = 17
+
+// Each frame has one local.
 data Tangle { words: Snapshot, locals: List<Type> }
 
+// The small objects are all of one size, so that most references fit.
 type Drawer { rng: random.Rng, object_size: Int }
 
 fn any_tangle(seed: u32) -> Tangle {
@@ -26,6 +30,42 @@ fn any_tangle(seed: u32) -> Tangle {
   }
 
   Tangle { words: Snapshot { base: 1, heap, frames }, locals }
+}
+
+// A large object that's held at several types, each made from the last by a few small changes.
+fn any_table(seed: u32) -> Tangle {
+  var rng = random.new(seed)
+  object_size = 1 + rng.below(4)
+  var drawer = Drawer { rng, object_size }, locals = List<Type>()
+  small = List.filled(object_count * object_size, u64(0))
+  entries = List.filled_by(2, _ => List.filled_by(object_size, _ => drawer.any_word()))
+  var item = drawer.any_type(object_size, 3)
+  for _ in 0..3 {
+    locals.push(:array(item))
+    item = drawer.varied(item)
+  }
+
+  heap = small + entries[0].repeat(table_size - 1) + entries[1]
+  frame: List<u64> = [u64(1 + small.size), table_size]
+  Tangle { words: Snapshot { base: 1, heap, frames: List.filled(locals.size, frame) }, locals }
+}
+
+fn Drawer.varied(edit self, of: Type) -> Type {
+  size = plain.size_of(samples(), of)
+  match (@rng.below(8), of) {
+    (0, _) => @any_type(size, 1)
+    (1, _) => :repeat(1, of)
+    (2 | 3, :reference(_)) => :reference(@any_target())
+    (2 | 3, :array(_)) => :array(@any_target())
+    (2, :variant(cases)) => :variant(cases.first_items(1))
+    (3, :variant(cases)) => :variant(cases.reversed())
+    (2, :record(fields)) => :record(fields.reversed())
+    (_, :repeat(count, item)) => :repeat(count, @varied(item))
+    (_, :record(fields)) => :record(@any_names(fields.map(field => @varied(field.1))))
+    (_, :variant(cases)) => :variant(@any_names(cases.map(case => @varied(case.1))))
+    (_, :named(name, arguments)) => :named(name, arguments.map(it => @varied(it)))
+    else => of
+  }
 }
 
 fn Drawer.any_address(edit self) -> u64 { u64(1 + @object_size * @rng.below(object_count)) }
@@ -104,7 +144,7 @@ fn collect_and_check(tangle: Tangle) -> Fault? {
 }
 
 test "a collection stops just if there's a bad word, in either order" (seed: u32) {
-  tangle = any_tangle(seed)
+  tangle = each(any_tangle(seed), any_table(seed))
   reversed = Tangle {
     words: Snapshot { ..tangle.words, frames: tangle.words.frames.reversed() },
     locals: tangle.locals.reversed(),
@@ -117,4 +157,11 @@ test "many tangles reach every outcome" {
   outcomes = List.filled_by(2000, seed => collect_and_check(any_tangle(u32(seed))))
   expect outcomes.count(outcome => outcome is none) > 200
   for fault in Fault.all { expect outcomes.count(outcome => outcome == fault) > 20 }
+}
+
+test "many tables reach every outcome of comparing types" {
+  outcomes = List.filled_by(2000, seed => collect_and_check(any_table(u32(seed))))
+  for wanted in [none, some(Fault.conflicting), some(Fault.no_such_case)] {
+    expect outcomes.count(outcome => outcome == wanted) > 100
+  }
 }
