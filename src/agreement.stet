@@ -2,6 +2,7 @@
 // is kept beside the heap while it's traced, and each other type is compared with that one.
 import ./census { Census }
 import ./extent { Extent }
+import ./first_items { FirstItems }
 import ./known { Known }
 import ./layouts { Layouts }
 import ./lookalikes { Lookalikes, still_have }
@@ -11,9 +12,7 @@ import ./walk { NoSuchCase, View, Walk }
 const small_size = 16
 
 pub type Agreement {
-  // The type of the items of the object that starts at each word. A TypeId is a position in a Map,
-  // so it fits in 32 bits.
-  first_items: List<u32>,
+  first_items: FirstItems,
 
   // These have been compared, so that a large object isn't read again for each reference to it.
   agreed: Set<View>,
@@ -26,7 +25,9 @@ pub spec fn Agreement.describes(self, census: Census, known: Known) -> Bool {
   opaque
   words = census.before.heap.words
   (every object in census.objects {
-    @first_items.get(object.at) is some(item) and known.shapes.get(item) == object.shape
+    0 <= object.at <= 1 << 56
+      and @first_items.get(object.at) is some(item)
+      and known.shapes.get(item) == object.shape
   })
     and (every view in @agreed {
       known.shapes.has(view.item) and census.has_twin(view.span(known))
@@ -38,7 +39,7 @@ pub spec fn Agreement.describes(self, census: Census, known: Known) -> Bool {
 }
 
 pub fn Agreement.new(heap_size: Size) -> Agreement {
-  Agreement { first_items: List.filled(heap_size, u32(0)), agreed: Set(), lookalikes: Map() }
+  Agreement { first_items: FirstItems.new(heap_size), agreed: Set(), lookalikes: Map() }
 }
 
 // Records the first view of an object. It only takes `layouts` for claims.
@@ -55,7 +56,7 @@ pub inline fn Agreement.add_object(
     every object in census.objects { object.at != view.at }
   claim @describes(census.with_object(view.span(known)), known)
 
-  @first_items[view.at] = u32(view.item)
+  @first_items.add(view.at, view.item)
 }
 
 // Whether a later view of an object agrees with the first.
@@ -78,7 +79,7 @@ pub inline fn Agreement.admits(
 
   spec object =
     census.objects.first_where(it => it.at == span.at and it.size() == span.size()) else span
-  item = @first_items[view.at]
+  item = @first_items.get(view.at) else panic("the object has been added")
   prove census.objects.has(object) and object.at == span.at and object.size() == span.size()
   prove known.shapes.get(item) == object.shape
   if item == view.item {

@@ -66,6 +66,19 @@ fn shuffled_vectors() {
   measure("2 million boxed vectors, shuffled", edit memory, size + 1, 4 * size)
 }
 
+// Each object has one type, but its neighbors have another, and it's reached twice.
+fn shuffled_mixture() {
+  var memory = new_memory(), rng = random.new(3)
+  objects = List.filled_by(size, _ => memory.allocate([1, 2, 3]))
+  for parity, item in [vec3, Type.record([("color", vec3)])] {
+    var half = List.filled_by(size / 2, index => objects[2 * index + parity]).repeat(2)
+    rng.shuffle(edit half)
+    hold(edit memory, :array(:reference(item)), [memory.allocate(half), size])
+  }
+
+  measure("2 million shared, mixed and shuffled", edit memory, size + 2, 5 * size)
+}
+
 fn shuffled_tree() {
   var memory = new_memory(), rng = random.new(2)
   var nodes = List.filled_by(size - 1, _ => memory.allocate([0; 4]))
@@ -118,6 +131,7 @@ fn deep_stack(name: Str, depth: Int, argument: Type) {
 fn main() {
   long_list()
   shuffled_vectors()
+  shuffled_mixture()
   shuffled_tree()
   shared_mesh()
   table_at_two_types()
