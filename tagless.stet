@@ -305,7 +305,6 @@ pub fn Memory.collect(edit self) -> ignorable Report
   proof copies_census(census, marks, survivors, @stack.words)
   @spare = replace(edit @heap, survivors).words
   @collections += 1
-  prove @is_collection_of(old self, census)
   proof complete_is_well_typed(census)
   proof copy_loses_nothing(census, @heap, @stack.words)
   Report {

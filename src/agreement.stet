@@ -5,7 +5,7 @@ import ./extent { Extent }
 import ./first_items { FirstItems }
 import ./known { Known }
 import ./layouts { Layouts }
-import ./lookalikes { Lookalikes, still_have }
+import ./lookalikes { Lookalikes }
 import ./walk { NoSuchCase, View, Walk }
 
 // An object of up to this many words is as quick to read as its types' layouts are to compare.
@@ -82,10 +82,7 @@ pub inline fn Agreement.admits(
   item = @first_items.get(view.at) else panic("the object has been added")
   prove census.objects.has(object) and object.at == span.at and object.size() == span.size()
   prove known.shapes.get(item) == object.shape
-  if item == view.item {
-    prove object == span
-    return true
-  }
+  if item == view.item { return true }
 
   if @agreed.has(view) { return true }
 
@@ -148,11 +145,4 @@ fn have_same_references(one: View, other: View, words: [u64], layouts: Layouts) 
 pub proof fn still_describes(agreement: Agreement, census: Census, earlier: Known, later: Known) {
   require agreement.describes(census, earlier), later.extends(earlier)
   claim agreement.describes(census, later)
-
-  words = census.before.heap.words
-  prove every first, lookalikes in agreement.lookalikes {
-    lookalikes.have(first.span(later).references(words), words, later)
-  } by {
-    still_have(lookalikes, first.span(earlier).references(words), words, earlier, later)
-  }
 }

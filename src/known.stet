@@ -1,7 +1,7 @@
 // When a remembered layout is right, for claims.
 import ./description { Definitions }
 import ./layouts { Action, Layout, Step }
-import ./pieces { one_value, pieces_cover, pieces_of, references_in_pieces }
+import ./pieces { pieces_cover, pieces_of, references_in_pieces }
 import ./shape { Reference, Shape, Span }
 import ./space { null }
 import ./term { Term }
@@ -136,12 +136,7 @@ proof fn first_steps_cover(
     == references_in_pieces(pieces_of(shape)[..count], words, at)
 
   if count > 0 {
-    (step, piece) = (known.steps[layout.first_step + count - 1], pieces_of(shape)[count - 1])
     first_steps_cover(known, layout, shape, count - 1, words, at)
-    prove known.is_step(step, piece)
-    one_value(piece.shape, words, at + piece.at)
-    prove known.references(step, words, at)
-      == piece.shape.references_in_each(piece.count, words, at + piece.at)
   }
 }
 

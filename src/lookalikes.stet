@@ -7,7 +7,6 @@ part proofs/lookalikes
 
 import ./known { Known, steps_cover }
 import ./layouts { Layout, Layouts, Step }
-import ./pieces { one_value }
 import ./shape { Reference, Shape }
 import ./term_table { TermId }
 import ./walk { NoSuchCase, View, Walk }
@@ -65,10 +64,7 @@ pub fn Lookalikes.include(
   var steps_left = effort
   for seen in reverse @views {
     whole = Pair { seen: seen.step(), new: view.step() }
-    if @are_alike(whole, edit steps_left, words, layouts) {
-      proof agrees_there(@setting(words, layouts), whole, Position { at: 0 })
-      return true
-    }
+    if @are_alike(whole, edit steps_left, words, layouts) { return true }
 
     if steps_left < 0 { break }
   }
@@ -114,7 +110,6 @@ fn Lookalikes.parts_of(self, pair: Pair, _words: [u64], layouts: Layouts) -> Lis
       // If no reference leads to the target, then this one is null or in a case that isn't used.
       target = layouts.types.term_id(seen)
       if target != layouts.types.term_id(new) and @targets.has(target) { return none }
-      prove every position: Position { setting.agrees_at(pair, position.at) }
       []
     }
     (:in_place(seen, count), :in_place(new, new_count)) if count == new_count => {

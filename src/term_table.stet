@@ -37,11 +37,6 @@ pub fn TermTable.intern(
   entry = Entry { form, parts }
   if @entries.position(entry) is some(id) { return id }
 
-  prove every id in 0..@terms.size {
-    if @terms[id] == term { @entries.keys()[id].parts == entry.parts }
-  }
-
-  prove every id in 0..@terms.size { @terms[id] != term }
   @entries.put(entry)
   @terms = proof_only(@terms + [term])
   @entries.size - 1

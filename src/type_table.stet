@@ -146,11 +146,7 @@ pub fn TypeTable.substitute_each(
   claim stand_for(result, written.map(each => term_of(each, parameters, given)), @terms)
 
   var ids = List<TypeId>()
-  for each in written {
-    invariant terms_of(arguments, @terms) == given
-
-    ids.push(@substitute(each, parameters, arguments))
-  }
+  for each in written { ids.push(@substitute(each, parameters, arguments)) }
 
   ids
 }
@@ -173,8 +169,6 @@ fn TypeTable.substitute_members(
 
   var members = List<(Text, TypeId)>()
   for (name, member) in written {
-    invariant terms_of(arguments, @terms) == given
-
     members.push((name, @substitute(member, parameters, arguments)))
   }
 

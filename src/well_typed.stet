@@ -8,7 +8,7 @@ import ./census {
   Census, Chain, Snapshot, has_holder, is_reached, owns_references, reaches_from_frame,
   reaches_further,
 }
-import ./extent { lie_apart, new_position, new_word }
+import ./extent { new_position, new_word }
 import ./shape {
   Reference, Shape, Span, fields_lie_within, is_reference, items_lie_within, offset_of,
   references_in_fields, references_lie_within, shape_is_unique,
@@ -72,7 +72,6 @@ pub proof fn complete_is_well_typed(census: Census) {
   } by {
     reachable_has_twin(census, one)
     reachable_has_twin(census, other)
-    twins_agree(census, one, other)
   }
 }
 

@@ -37,28 +37,6 @@ proof fn agrees_there(setting: Setting, pair: Pair, position: Position) {
   claim setting.agrees_at(pair, position.at)
 }
 
-pub proof fn still_have(
-  lookalikes: Lookalikes,
-  references: [Reference],
-  words: [u64],
-  earlier: Known,
-  later: Known,
-) {
-  require lookalikes.have(references, words, earlier), later.extends(earlier)
-  claim lookalikes.have(references, words, later)
-}
-
-proof fn joins_matches(
-  setting: Setting,
-  seen: [Reference],
-  new: [Reference],
-  more_seen: [Reference],
-  more_new: [Reference],
-) {
-  require setting.matches(seen, new), setting.matches(more_seen, more_new)
-  claim setting.matches(seen + more_seen, new + more_new)
-}
-
 // These are the two layouts' steps, side by side.
 spec fn are_paired(known: Known, one: Layout, other: Layout, parts: [Pair]) -> Bool {
   one.size == other.size
@@ -86,17 +64,7 @@ proof fn steps_match(
     setting.known.references_in_steps(other, count, setting.words, at),
   )
 
-  if count > 0 {
-    steps_match(setting, one, other, parts, count - 1, at)
-    agrees_there(setting, parts[count - 1], Position { at })
-    joins_matches(
-      setting,
-      setting.known.references_in_steps(one, count - 1, setting.words, at),
-      setting.known.references_in_steps(other, count - 1, setting.words, at),
-      setting.known.references(parts[count - 1].seen, setting.words, at),
-      setting.known.references(parts[count - 1].new, setting.words, at),
-    )
-  }
+  if count > 0 { steps_match(setting, one, other, parts, count - 1, at) }
 }
 
 spec fn Setting.shapes_match(self, seen: Shape, new: Shape, position: Position) -> Bool {
@@ -119,13 +87,6 @@ proof fn items_match(setting: Setting, seen: Shape, new: Shape, count: Int, at: 
     last = at + (count - 1) * seen.size()
     items_match(setting, seen, new, count - 1, at)
     prove setting.shapes_match(seen, new, Position { at: last })
-    joins_matches(
-      setting,
-      seen.references_in_each(count - 1, words, at),
-      new.references_in_each(count - 1, words, at),
-      seen.references(words, last),
-      new.references(words, last),
-    )
   }
 }
 
@@ -190,8 +151,6 @@ proof fn cases_agree(setting: Setting, pair: Pair, parts: [Pair]) {
           and part.seen.action is :in_place(one, _)
           and part.new.action is :in_place(other, _) {
         agrees_there(setting, part, Position { at: at + 1 })
-        one_value(known.shape(one), setting.words, at + 1)
-        one_value(known.shape(other), setting.words, at + 1)
       }
     }
   }

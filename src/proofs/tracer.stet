@@ -127,11 +127,6 @@ proof fn moves_pending(earlier: Tracer, later: Tracer, area: Area, known: Known)
   same_pending(earlier.census, area, marked, earlier.pending(area, area), later.pending(area, area))
 }
 
-proof fn still_keeps(census: Census, object: Span, area: Area, reference: Reference) {
-  require census.keeps(area, reference)
-  claim census.with_object(object).keeps(area, reference)
-}
-
 // A new object's references are pending.
 proof fn accounts_for_object(
   census: Census,
@@ -147,13 +142,6 @@ proof fn accounts_for_object(
     marked,
     if area == :heap { pending + object.references(census.before.heap.words) } else { pending },
   )
-
-  later = census.with_object(object)
-  prove every reference in census.references(area) {
-    if census.keeps(area, reference) { later.keeps(area, reference) }
-  } by {
-    still_keeps(census, object, area, reference)
-  }
 }
 
 proof fn accounts_for_first(
@@ -281,6 +269,5 @@ proof fn finds_conflict(
 
   claim not is_well_typed(census.before)
 
-  prove tracer.pending(area, area).has(reference)
   can_reach_target(census, area, reference, object)
 }

@@ -33,15 +33,6 @@ proof fn follows_chain(census: Census, heap: Space, stack: [u64], chain: [Span])
   }
 }
 
-proof fn twins_agree(census: Census, one: Span, other: Span) {
-  words = census.before.heap.words
-
-  require lie_apart(census.extents(), words.size)
-  require census.has_twin(one), census.has_twin(other), one.at == other.at
-
-  claim one.references(words) == other.references(words)
-}
-
 proof fn reachable_has_twin(census: Census, object: Span) {
   require census.is_complete(), census.before.can_reach(object), object.size() > 0
   claim census.has_twin(object)
