@@ -63,17 +63,44 @@ demo/main.stet is a ray tracer that runs in a heap of 64 words. Build it with `s
 
 ### What your program has to do
 - **Keep addresses in locals.** They're the only roots, so put globals in the oldest frame. A collection gives every word a new address. Reading or writing at an old one panics, and a collection that has to follow one fails.
-- **Store what the types say.** `allocate` takes bare words, and can't check them. A reference has to point at the start of a whole object, so there are no references to fields or to parts of arrays.
-- **Keep the heap well typed.** However an object is reached from the stack, its types have to agree on which of its words are references other than null, and on the type and count that each of those leads to. Giving each object one type is enough.
+- **Store what the types say.** `allocate` takes bare words, so giving it the right number is your job. If two words are held as a vector, the next word becomes its third, and that's only reported if it's live too or past the end. A reference has to point at the start of a whole object, so there are no references to fields or to parts of arrays.
+- **Keep the heap well typed.** However an object is reached from the stack, its types have to agree on which of its words are references other than null, and on the type and count that each of those leads to. The names of fields and cases don't count, but those of definitions do. Giving each object one type is enough. Every collection checks this, for each live object of a word or more.
+- **Use a `Function` or a `Call` only with the `Memory` that made it.** That isn't checked. Another `Memory` takes it for its own with the same number, and scans the frame under that one's types.
 
-The collector can't check that last rule, since nothing records an object's type. If one object is held both as a number and as a reference to a vector, it's scanned under whichever is met first. Then either the vector is dropped or the number is changed, and no failure is reported.
+### When a collection stops
+Nothing has moved, and the collection isn't counted. `collect` and `make_room` fail with `UnresolvedRoot` if a local's type has an unknown part, with `WrongFrameSize` if a frame isn't the size of its locals, and with `BadWord` if a word can't be what its type says.
 
-`collect` fails with `UnresolvedRoot` if a local's type has an unknown part, with `WrongFrameSize` if a frame isn't the size of its locals, and with `BadWord` if it meets a dangling reference, overlapping objects or a case that doesn't exist. It can't notice every wrong type, since nothing else says what an object is.
+| Its `fault` | The word at its `place` |
+|-|-|
+| `dangling` | A reference to words that aren't all in the heap |
+| `overlapping` | A reference to an object that overlaps another, or is also held at another size |
+| `no_such_case` | A case number that its variant doesn't have, under any of the object's types |
+| `conflicting` | Either of two references whose types disagree about one object, as after a wrong type argument |
+
+If there are several bad words, any one may be reported. So a number that's also held as a reference may show as `dangling`. A wrong type goes unnoticed if the words fit it and no other type disagrees, since nothing else says what an object is.
 
 ## How it works
 A first pass only reads. It marks the live words and the references in a bitmap, and a second pass copies them in order to the other space. An object's new address comes from counting the live words before it, so no object needs room for a forwarding address. The bitmap takes 8% of the heap's size while a collection lasts, which the report doesn't subtract from the saving.
 
-Layouts are worked out when they're first met, and then remembered. In test/large.stet, collecting 2 million live objects takes about 35 ms if they're in order, and 130 ms if they're scattered.
+The first pass also notes the type that each object is first reached by. When another type reaches it, the object's references under the two are compared.
+
+Layouts are worked out when they're first met, and then remembered. They're never forgotten, and are outside the capacity. Each takes about 300 bytes, which only matters if generic code keeps making new types.
+
+### What checking the types costs
+These are medians of 11 runs of test/large.stet, on a noisy machine.
+
+| Heap | Without the check | With it |
+|-|-:|-:|
+| A list of 2 million vectors | 70 ms | 85 ms |
+| 2 million boxed vectors, shuffled | 95 ms | 135 ms |
+| 2 million shared objects, with two types mixed, shuffled | 225 ms | 360 ms |
+| 2 million references to one large array | 65 ms | 75 ms |
+| A table of 100,000 words, held 100,000 times at each of two types | 7 ms | 14 ms |
+| 2 million cells, each held at two types | 140 ms | 650 ms |
+
+While a collection lasts, the check takes a little over a byte for each word in use, or about 14% of the heap's size. An object takes about 50 bytes more for each type after its first, and another 300 if it has several types and over 16 words. None of that is in the capacity or the report. Telling which types are the same also accounts for 90 of a remembered layout's bytes, and adds about 30% to the time to work one out.
+
+An object is compared once for each of its other types, however many references have that type. One of over 16 words is only read, at about 30 ns a word, if the type lays it out in a new way. So a generic function can hold a large table at a new type in every frame, where the types only differ in what wraps them, or in the targets of nulls and unused cases. Types that each cut an object into different fields do each read it.
 
 ## What's proved
 Each of these is about the calls that return or fail.
@@ -81,13 +108,14 @@ Each of these is about the calls that return or fail.
 **When a collection succeeds,** by `collect` or by `make_room`:
 - The new heap has the objects that the frames lead to, and nothing else. Each is there once, at exactly its type's size, and every reference to it has its one new address.
 - No other word changes, in an object or on the stack. So a number is never followed or changed.
-- Those two hold for any heap, taking each object at one type that it's reached by. If the heap is well typed, they hold at every type: whatever could be reached can still be reached, at the same type and with the same numbers in it.
+- The heap was well typed, so those two hold at every type that an object is held by. Whatever could be reached can still be reached, at the same type and with the same numbers in it.
 - Every frame's type was resolved, and the frame was that type's size. So an unresolved root always stops a collection.
 - The types, sizes and references above are the ones that would be worked out afresh from the descriptions, so nothing that's remembered can make them wrong. The same goes for a size that `size_of` returns.
 
 **When it stops:**
 - The heap and the stack are exactly as they were.
 - `collect` only fails with `UnresolvedRoot` at a frame whose type has an unknown part, and a `BadWord`'s word is at the place that it names.
+- `conflicting` is only reported if the heap isn't well typed.
 
 **The report that `collect` or `make_room` returns:**
 - It counts the frames, the objects that were copied and the layouts that are remembered. The words copied are those now in use, and the words freed are the rest of those that were.
@@ -104,10 +132,11 @@ The claims are in tagless.stet. To see what their words mean, read these files i
 
 ## What's only tested
 - **That a good heap is collected.** Nothing proves that a collection ends, doesn't panic, or only fails with `BadWord` or `WrongFrameSize` when it should. Random generic programs, whose numbers mostly look like addresses, have to be collected word for word as a plain collector does it, and that one remembers nothing. It also checks the proofs' idea of a layout, since it shares no code with them.
-- **The failures' details:** which failure comes first, which `Fault` a bad word has, that a case which doesn't exist is reported, and the names and sizes in a failure.
+- **That the order of an object's references doesn't decide whether a collection succeeds.** Random heaps that hold objects at several types are collected in two orders. Each has to stop at a bad word that a slow audit finds, or else have none.
+- **The failures' details:** which failure comes first, which `Fault` a bad word has, that a conflict's place is one of the references that disagree, that a case which doesn't exist is reported, and the names and sizes in a failure.
 - **Describing a program:** that bad descriptions are refused, and that good ones are kept as they were given.
 - `offset_of`, and that an empty array can be read at `null`.
-- That a stack whose type nests deeper in each frame is collected quickly, and that a long chain of definitions is accepted.
+- That a stack whose type nests deeper in each frame is collected quickly, as is a large object with many references or types, and that a long chain of definitions is accepted.
 - Turning the report's counts into bytes and text.
 
-Reading or writing outside the heap, and entering a call from the wrong frame, are checked at run time, and panic. That the heap is well typed isn't checked at all.
+Reading or writing outside the heap, and entering a call from the wrong frame, are checked at run time, and panic.

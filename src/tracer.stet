@@ -26,7 +26,7 @@ const items_per_turn = 64
 // This many runs are fetched from memory together, so that their cache misses overlap.
 const runs_per_batch = 32
 
-// A word can't be what its type says, so the program that wrote it has a bug.
+// A word can't be what its type says, so the program or its description has a bug.
 pub data BadWord { place: Place, word: u64, fault: Fault }
 
 // A place on the stack is a frame's depth and an offset in it.
