@@ -1,7 +1,7 @@
 # Notes
 
 ## Open questions
-- **Is it enough to read an object once for each way that its types lay it out?** The check mustn't grow with an object's size times its references. Repeats of a type don't read it again, and nor do types that only differ in names, in what wraps them, or in the targets of nulls and unused cases. But 100 references that each cut one object of 100,000 words into different fields read it 100 times, which takes 0.3 s. The alternative is to refuse such a heap, though it's well typed.
+- **Is it enough to read an object once for each way that its types lay it out?** The check mustn't grow with an object's size times its references. Repeats of a type don't read it again, and nor do types that only differ in names, in what wraps them, or in the targets of nulls and unused cases, unless they differ in about as many places as it has words. But 100 references that each cut one object of 100,000 words into different fields read it 100 times, which takes 0.3 s. The alternative is to refuse such a heap, though it's well typed.
 
 ## Rules that must always hold
 A heap is *well typed* if any two chains of references from the stack that end at the same object, of one word or more, agree on which of its words are references other than null, and on the type and count that each of those leads to. The names of fields and cases don't count, but those of definitions do. No rule assumes this, and rules 1, 3 and 4 hold at every type that an object is held by.
