@@ -5,6 +5,7 @@
 pub module
 
 import ./src/census { Census, Snapshot, copies_census, references_are_live }
+import ./src/codes
 import ./src/description { Definitions }
 import ./src/instances { Instances }
 import ./src/layouts { Layouts }
@@ -25,10 +26,12 @@ pub type BadDescription = description.BadDescription
 pub type NoLayout = layouts.NoLayout
 pub type Function = program.Function
 pub type Call = program.Call
+pub type Code = codes.Code
 pub type Address = space.Address
 pub type Report = report.Report
 pub type UnresolvedRoot = instances.UnresolvedRoot
 pub type WrongFrameSize = instances.WrongFrameSize
+pub type UnresolvedCode = instances.UnresolvedCode
 pub type BadWord = tracer.BadWord
 pub type Place = tracer.Place
 pub type Fault = tracer.Fault
@@ -105,9 +108,16 @@ pub fn Memory.new(definitions: [Definition], capacity: Size) -> Memory fails Bad
 }
 
 // The locals are the function's roots. A frame lays them out as a record does its fields.
-pub fn Memory.add_function(edit self, name: Str, parameters: [Text], locals: [Member]) -> Function
-    fails BadDescription {
-  @program.add_function(@layouts.types.definitions, Signature { name, parameters, locals })
+// `captured` is the type of the object that a closure of this function refers to.
+pub fn Memory.add_function(
+  edit self,
+  name: Str,
+  parameters: [Text],
+  locals: [Member],
+  captured: Type = :record([]),
+) -> Function fails BadDescription {
+  signature = Signature { name, parameters, locals, captured }
+  @program.add_function(@layouts.types.definitions, signature)
 }
 
 // Describes a call site. The callee's type arguments may mention the caller's type parameters. With
@@ -234,6 +244,27 @@ pub fn Memory.leave(edit self) {
   }
 
   @stack.pop()
+}
+
+// Returns the word that stands for the call's callee, with the type arguments that the call would
+// give it now. The same function with the same arguments always has the same code.
+pub fn Memory.code_for(edit self, call: Call) -> Code fails UnresolvedCode {
+  require @can_enter(call)
+
+  @instances.code_for(call, @stack, @program, edit @layouts)
+}
+
+// Returns none if the word is no code.
+pub fn Memory.function_of(self, word: u64) -> Function? {
+  @layouts.codes.get(word)?.instance.function
+}
+
+// The size of the object that a closure with this code refers to.
+pub fn Memory.captured_size(edit self, code: Code) -> Size fails NoLayout {
+  require @function_of(code) is not none
+
+  captured = @layouts.codes.get(code)?.captured else panic("it has a function")
+  @layouts.size_of(captured)
 }
 
 // Lends a frame's words, to be read or changed.

@@ -1,5 +1,6 @@
 // Works out the type of every frame. Going from the oldest frame to the newest, each call site says
 // what its callee's type arguments are, given its caller's.
+import ./codes { Callee, Code, Instance, Meaning }
 import ./layouts { Layouts }
 import ./program { Call, Function, Program }
 import ./stack { Stack, frame_arguments, frame_term }
@@ -25,8 +26,14 @@ WrongFrameSize is Shown {
   }
 }
 
-// A function with its type arguments.
-type Instance { function: Function, arguments: List<TypeId> }
+// A code was asked for, but a type argument or the captured type has an unknown part.
+pub data UnresolvedCode { function: Text }
+
+UnresolvedCode is Shown {
+  fn text(self) -> Text {
+    "{@function} has no code, since a type argument or what it captures can't be resolved"
+  }
+}
 
 type InstanceId = Size
 
@@ -120,8 +127,7 @@ pub fn Instances.resolve(
     invariant frame_types.size == depth
     invariant every done, id in frame_types { is_frame_type(id, done, stack, program, layouts) }
 
-    instance =
-      @callees.get((frame.call, below)) else @instantiate(frame.call, below, program, edit layouts)
+    instance = @callee(frame.call, below, program, edit layouts)
     frame_type = @frame_types.value_at(instance)
     prove @arguments(instance, layouts.types.terms) == frame_arguments(program, stack.frames, depth)
     prove frame_term(program, stack.frames, depth) == layouts.types.terms.get(frame_type)
@@ -152,6 +158,47 @@ pub spec fn is_frame_type(
 ) -> Bool {
   layouts.shapes.get(id) is some(shape)
     and stack.has_shape(depth, shape, program, layouts.types.definitions)
+}
+
+// Returns the code for what a call from the newest frame would enter.
+pub fn Instances.code_for(
+  edit self,
+  call: Call,
+  stack: Stack,
+  program: Program,
+  edit layouts: Layouts,
+) -> Code fails UnresolvedCode {
+  var below: InstanceId? = none
+  for frame in stack.frames { below = @callee(frame.call, below, program, edit layouts) }
+
+  id = @callee(call, below, program, edit layouts)
+  instance = @frame_types.key_at(id)
+  signature = program.signature(instance.function)
+  captured = layouts.substitute(signature.captured, signature.parameters, instance.arguments)
+  if not instance.arguments.all(argument => layouts.types.is_resolved(argument))
+      or not layouts.types.is_resolved(captured) {
+    fail UnresolvedCode { function: signature.name }
+  }
+
+  meaning: ProofOnly<Meaning> = proof_only(
+    Meaning {
+      function: instance.function,
+      arguments: @arguments(id, layouts.types.terms),
+      captured: layouts.types.terms[captured],
+    }
+  )
+
+  layouts.code_for(Callee { instance, captured }, meaning)
+}
+
+inline fn Instances.callee(
+  edit self,
+  call: Call,
+  below: InstanceId?,
+  program: Program,
+  edit layouts: Layouts,
+) -> InstanceId {
+  @callees.get((call, below)) else @instantiate(call, below, program, edit layouts)
 }
 
 fn Instances.instantiate(

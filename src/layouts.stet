@@ -1,4 +1,5 @@
 // Works out how each type is laid out, and remembers the answer.
+import ./codes { Callee, Code, Codes, Meaning }
 import ./description { Type }
 import ./known { Known }
 import ./pieces { pieces_of, pieces_of_fields, shifted }
@@ -39,6 +40,7 @@ pub type Layouts {
   pub readonly count: Size,
   pub readonly steps: List<Step>,
   pub readonly cases: List<TypeId>,
+  pub readonly codes: Codes,
 
   // What each remembered layout stands for.
   pub readonly shapes: ProofOnly<SpecMap<TypeId, Shape>>,
@@ -67,6 +69,7 @@ pub fn Layouts.new(take types: TypeTable) -> Layouts {
     count: 0,
     steps: [],
     cases: [],
+    codes: Codes.new(),
     shapes: proof_only(SpecMap<TypeId, Shape>()),
   }
 }
@@ -99,6 +102,10 @@ pub fn Layouts.substitute_each(
   claim stand_for(result, written.map(each => term_of(each, parameters, given)), @types.terms)
 
   @types.substitute_each(written, parameters, arguments)
+}
+
+pub fn Layouts.code_for(edit self, take callee: Callee, meaning: ProofOnly<Meaning>) -> Code {
+  @codes.intern(callee, meaning, @types)
 }
 
 // Returns the layout of a resolved type, or none if it's larger than any memory.

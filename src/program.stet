@@ -10,7 +10,12 @@ pub type Call { index: Size }
 Function is Equal
 Call is Equal
 
-pub data Signature { name: Text, parameters: List<Text>, locals: List<Member> }
+pub data Signature {
+  name: Text,
+  parameters: List<Text>,
+  locals: List<Member>,
+  captured: Type = :record([]),
+}
 
 // The callee's type arguments are written in terms of the caller's type parameters.
 pub data CallSite { caller: Function?, callee: Function, arguments: List<Type> }
@@ -28,6 +33,7 @@ pub fn Program.add_function(
 
   check_distinct(signature.parameters)
   definitions.check(:record(signature.locals), signature.parameters)
+  definitions.check(signature.captured, signature.parameters)
   @signatures.push(signature)
   Function { index: @signatures.size - 1 }
 }
@@ -76,4 +82,9 @@ pub spec fn Program.arguments_of(self, call: Call, inherited: [Term]) -> List<Te
 pub spec fn Program.locals_of(self, function: Function, arguments: [Term]) -> Term? {
   signature = try @signatures.get(function.index)
   term_of(:record(signature.locals), signature.parameters, arguments)
+}
+
+pub spec fn Program.captured_by(self, function: Function, arguments: [Term]) -> Term? {
+  signature = try @signatures.get(function.index)
+  term_of(signature.captured, signature.parameters, arguments)
 }

@@ -35,7 +35,7 @@ test "an address that's null, old or too near the end panics" {
 }
 
 // The callee would take its type arguments from the wrong function's.
-test "entering a call from any frame but its caller's panics" {
+test "entering a call from any frame but its caller's panics, as does asking for its code" {
   var memory = Memory.new([], 0)
   caller = memory.add_function("caller", ["T"], [])
   other = memory.add_function("other", ["T"], [])
@@ -44,4 +44,16 @@ test "entering a call from any frame but its caller's panics" {
   if top is some(function) { memory.enter(memory.add_call(none, function, [:number]), []) }
 
   expect panics(memory, own => { own.enter(call, []) }) == (top != caller)
+  expect panics(memory, own => {
+    _ = own.code_for(call) catch _ {}
+  }) == (top != caller)
+}
+
+test "using a word that's no code panics" {
+  var memory = Memory.new([], 0)
+  code = memory.code_for(memory.add_call(none, memory.add_function("f", [], []), []))
+  word = each(0, code, code + 1, u64.max_value())
+  expect panics(memory, own => {
+    _ = own.captured_size(word) catch _ {}
+  }) == (word != code)
 }
