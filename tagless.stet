@@ -244,6 +244,7 @@ pub fn Memory.leave(edit self) {
   }
 
   @stack.pop()
+  @instances.keep_frames(@frame_count())
 }
 
 // Returns the word that stands for the call's callee, with the type arguments that the call would

@@ -43,6 +43,9 @@ pub type Instances {
 
   // The instance that a call makes, given the instance of the frame below it.
   callees: Map<(Call, InstanceId?), InstanceId>,
+
+  // The instances of the oldest frames, as far as asking for codes has needed them.
+  on_stack: List<InstanceId>,
 }
 
 // Everything that's remembered is what would be worked out afresh.
@@ -98,7 +101,12 @@ pub proof fn still_agree(
   }
 }
 
-pub fn Instances.new() -> Instances { Instances { frame_types: Map(), callees: Map() } }
+pub fn Instances.new() -> Instances {
+  Instances { frame_types: Map(), callees: Map(), on_stack: [] }
+}
+
+// Forgets the frames that have been left, since others may take their places.
+pub fn Instances.keep_frames(edit self, count: Size) { @on_stack.truncate(count) }
 
 // Returns each frame's type, oldest first.
 pub fn Instances.resolve(
@@ -168,9 +176,7 @@ pub fn Instances.code_for(
   program: Program,
   edit layouts: Layouts,
 ) -> Code fails UnresolvedCode {
-  var below: InstanceId? = none
-  for frame in stack.frames { below = @callee(frame.call, below, program, edit layouts) }
-
+  below = @newest(stack, program, edit layouts)
   id = @callee(call, below, program, edit layouts)
   instance = @frame_types.key_at(id)
   signature = program.signature(instance.function)
@@ -189,6 +195,21 @@ pub fn Instances.code_for(
   )
 
   layouts.code_for(Callee { instance, captured }, meaning)
+}
+
+// Returns the newest frame's instance. Each frame is only worked out once while it lasts.
+fn Instances.newest(
+  edit self,
+  stack: Stack,
+  program: Program,
+  edit layouts: Layouts,
+) -> InstanceId? {
+  while stack.frames.get(@on_stack.size) is some(frame) {
+    id = @callee(frame.call, @on_stack.last(), program, edit layouts)
+    @on_stack.push(id)
+  }
+
+  @on_stack.last()
 }
 
 inline fn Instances.callee(

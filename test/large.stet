@@ -128,6 +128,33 @@ fn deep_stack(name: Str, depth: Int, argument: Type) {
   measure(name, edit memory, depth - 1, 2 * (depth - 1))
 }
 
+// Each frame has a type of its own, and asks for a code at that type.
+fn code_in_each_frame() {
+  var memory = new_memory()
+  depth = 100_000
+  body = memory.add_function("body", ["T"], [], :record([("value", t()), ("count", :number)]))
+  nest = memory.add_function("nest", ["T"], [])
+  first = memory.add_call(none, nest, [:number])
+  again = memory.add_call(nest, nest, [:reference(t())])
+  site = memory.add_call(nest, body, [t()])
+
+  start = Clock.monotonic()
+  for level in 0..depth {
+    memory.enter(if level == 0 { first } else { again }, [])
+    if memory.code_for(site) != u64(level + 1) { panic("the wrong code was given out") }
+  }
+
+  // Leaving a frame mustn't make those below it be worked out again.
+  for level in reverse 0..depth {
+    if memory.code_for(site) != u64(level + 1) { panic("a code has changed") }
+    memory.leave()
+  }
+
+  time = Clock.monotonic() - start
+  Console.print("{"100,000 frames, each with a new code".pad_end(40)} in all {time.ms()} ms")
+  if time > 10s { panic("asking for codes took too long") }
+}
+
 fn main() {
   long_list()
   shuffled_vectors()
@@ -138,4 +165,5 @@ fn main() {
   cells_at_two_types()
   deep_stack("2 million generic frames", size, t())
   deep_stack("100,000 frames, each of a new type", 100_000, list(t()))
+  code_in_each_frame()
 }

@@ -96,3 +96,15 @@ test "a captured type that's too large for any memory has a code, but no size" {
   code = machine.code_for(:repeat(1 << 56, vec3()))
   expect machine.memory.captured_size(code) fails NoLayout.too_large
 }
+
+test "a code goes by the frames that are there now, and not by those that were" {
+  var machine = Machine.new()
+  edit memory = machine.memory
+  deeper = memory.add_call(machine.make, machine.make, [pair(t(), t())])
+  for (argument, size) in [(Type.number, 5), (vec3(), 13), (Type.number, 5)] {
+    memory.enter(memory.add_call(machine.main, machine.make, [argument]), [])
+    for _ in 0..2 { memory.enter(deeper, []) }
+    expect memory.captured_size(memory.code_for(machine.site)) == size
+    for _ in 0..3 { memory.leave() }
+  }
+}
