@@ -5,7 +5,7 @@
 pub module
 
 import ./src/census { Census, Snapshot, copies_census, references_are_live }
-import ./src/codes
+import ./src/codes { Meaning }
 import ./src/description { Definitions }
 import ./src/instances { Instances }
 import ./src/layouts { Layouts }
@@ -65,7 +65,7 @@ pub type Memory {
   claim every method except [allocate, store, collect, make_room, words_at, locals] {
     identical(@heap, old @heap)
   }
-  claim every method except [enter, leave, collect, make_room, words_at, locals] {
+  claim every method except [enter, enter_code, leave, collect, make_room, words_at, locals] {
     identical(@stack, old @stack)
   }
 
@@ -217,7 +217,11 @@ pub fn Memory.frame_count(self) -> Size { @stack.frames.size }
 // Whether the newest frame is that of the call's caller, if it has one.
 pub fn Memory.can_enter(self, call: Call) -> Bool {
   caller = @program.site(call).caller else return true
-  @stack.frames.last() is some(frame) and @program.site(frame.call).callee == caller
+  newest = @stack.frames.last() else return false
+  caller == match newest.entry {
+    :call(entered) => @program.site(entered).callee
+    :code(code) => @layouts.codes.callee(code).instance.function
+  }
 }
 
 // Pushes a frame with these words as its locals, and returns its depth, which is 0 for the oldest.
@@ -225,13 +229,28 @@ pub fn Memory.can_enter(self, call: Call) -> Bool {
 pub fn Memory.enter(edit self, call: Call, locals: [u64]) -> ignorable Size {
   require @can_enter(call)
   claim result == (old self).frame_count() and @frame_count() == result + 1
-  claim @locals(result) == locals and @stack.frames[result].call == call
+  claim @locals(result) == locals and @stack.frames[result].entry == :call(call)
   claim every depth in 0..result {
     @locals(depth) == (old self).locals(depth)
       and @stack.frames[depth] == (old @stack).frames[depth]
   }
 
-  @stack.push(call, locals)
+  @stack.push(:call(call), locals)
+  @frame_count() - 1
+}
+
+// The same, for a call of a closure. The frame has the code's function and type arguments, whatever
+// lies below it.
+pub fn Memory.enter_code(edit self, code: Code, locals: [u64]) -> ignorable Size {
+  require @function_of(code) is not none
+  claim result == (old self).frame_count() and @frame_count() == result + 1
+  claim @locals(result) == locals and @stack.frames[result].entry == :code(code)
+  claim every depth in 0..result {
+    @locals(depth) == (old self).locals(depth)
+      and @stack.frames[depth] == (old @stack).frames[depth]
+  }
+
+  @stack.push(:code(code), locals)
   @frame_count() - 1
 }
 
@@ -255,6 +274,9 @@ pub fn Memory.code_for(edit self, call: Call) -> Code fails UnresolvedCode {
   @instances.code_for(call, @stack, @program, edit @layouts)
 }
 
+// What each code stands for, from the first.
+spec fn Memory.codes(self) -> [Meaning] { @layouts.codes.meanings }
+
 // Returns none if the word is no code.
 pub fn Memory.function_of(self, word: u64) -> Function? {
   @layouts.codes.get(word)?.instance.function
@@ -264,7 +286,7 @@ pub fn Memory.function_of(self, word: u64) -> Function? {
 pub fn Memory.captured_size(edit self, code: Code) -> Size fails NoLayout {
   require @function_of(code) is not none
 
-  captured = @layouts.codes.get(code)?.captured else panic("it has a function")
+  captured = @layouts.codes.callee(code).captured
   @layouts.size_of(captured)
 }
 
@@ -310,12 +332,13 @@ pub fn Memory.collect(edit self) -> ignorable Report
   // An unresolved root stops it, and a root is only reported if it's unresolved.
   claim if succeeds {
     every depth in 0..@frame_count() {
-      frame_term(@program, @stack.frames, depth) is some(term) and term.is_resolved()
+      frame_term(@program, @codes(), @stack.frames, depth) is some(term) and term.is_resolved()
     }
   }
 
   claim if fails UnresolvedRoot(root) {
-    frame_term(@program, @stack.frames, root.depth) is some(term) and not term.is_resolved()
+    frame_term(@program, @codes(), @stack.frames, root.depth) is some(term)
+      and not term.is_resolved()
   }
 
   // A collection that stops isn't counted.
@@ -360,7 +383,7 @@ spec fn Memory.has_snapshot(self, snapshot: Snapshot) -> Bool {
     and every depth, frame in snapshot.frames {
       frame.at == @stack.frames[depth].start
         and frame.count == 1
-        and @stack.has_shape(depth, frame.shape, @program, snapshot.definitions)
+        and @stack.has_shape(depth, frame.shape, @program, @codes(), snapshot.definitions)
     }
 }
 

@@ -36,6 +36,10 @@ pub inline fn Codes.get(self, word: u64) -> read Callee? {
   @callees.value_at(Int(word - 1))
 }
 
+pub fn Codes.callee(self, code: Code) -> read Callee {
+  @get(code) else panic("the code has been given out")
+}
+
 // Returns a callee's code, which is new unless its function and arguments have one.
 pub fn Codes.intern(
   edit self,

@@ -1,9 +1,9 @@
 // Works out the type of every frame. Going from the oldest frame to the newest, each call site says
-// what its callee's type arguments are, given its caller's.
+// what its callee's type arguments are, given its caller's. A code says them outright.
 import ./codes { Callee, Code, Instance, Meaning }
 import ./layouts { Layouts }
 import ./program { Call, Function, Program }
-import ./stack { Stack, frame_arguments, frame_term }
+import ./stack { Entry, Stack, frame_arguments, frame_term }
 import ./term { Term }
 import ./type_table { TypeId, TypeTable, terms_of }
 
@@ -115,10 +115,12 @@ pub fn Instances.resolve(
   program: Program,
   edit layouts: Layouts,
 ) -> List<TypeId> fails UnresolvedRoot | WrongFrameSize {
+  spec codes = (old layouts).codes.meanings
+
   proved require @agree_with(program, layouts.types.terms)
   claim @agree_with(program, layouts.types.terms) and layouts.extends(old layouts)
   claim if fails UnresolvedRoot(root) {
-    frame_term(program, stack.frames, root.depth) is some(term) and not term.is_resolved()
+    frame_term(program, codes, stack.frames, root.depth) is some(term) and not term.is_resolved()
   }
 
   claim if succeeds {
@@ -131,15 +133,16 @@ pub fn Instances.resolve(
     invariant @agree_with(program, layouts.types.terms) and layouts.extends(old layouts)
     invariant (below is none or (below else 0) < @frame_types.size)
       and @inherited(below, layouts.types.terms)
-        == frame_arguments(program, stack.frames, depth - 1)
+        == frame_arguments(program, codes, stack.frames, depth - 1)
     invariant frame_types.size == depth
     invariant every done, id in frame_types { is_frame_type(id, done, stack, program, layouts) }
 
-    instance = @callee(frame.call, below, program, edit layouts)
+    instance = @entered(frame.entry, below, program, edit layouts)
     frame_type = @frame_types.value_at(instance)
-    prove @arguments(instance, layouts.types.terms) == frame_arguments(program, stack.frames, depth)
-    prove frame_term(program, stack.frames, depth) == layouts.types.terms.get(frame_type)
-    function = program.signature(program.site(frame.call).callee).name
+    prove @arguments(instance, layouts.types.terms)
+      == frame_arguments(program, codes, stack.frames, depth)
+    prove frame_term(program, codes, stack.frames, depth) == layouts.types.terms.get(frame_type)
+    function = program.signature(@frame_types.key_at(instance).function).name
     if not layouts.types.is_resolved(frame_type) {
       fail UnresolvedRoot { depth, function, local: unresolved_local(layouts.types, frame_type) }
     }
@@ -165,7 +168,7 @@ pub spec fn is_frame_type(
   layouts: Layouts,
 ) -> Bool {
   layouts.shapes.get(id) is some(shape)
-    and stack.has_shape(depth, shape, program, layouts.types.definitions)
+    and stack.has_shape(depth, shape, program, layouts.codes.meanings, layouts.types.definitions)
 }
 
 // Returns the code for what a call from the newest frame would enter.
@@ -177,7 +180,7 @@ pub fn Instances.code_for(
   edit layouts: Layouts,
 ) -> Code fails UnresolvedCode {
   below = @newest(stack, program, edit layouts)
-  id = @callee(call, below, program, edit layouts)
+  id = @entered(:call(call), below, program, edit layouts)
   instance = @frame_types.key_at(id)
   signature = program.signature(instance.function)
   captured = layouts.substitute(signature.captured, signature.parameters, instance.arguments)
@@ -205,21 +208,25 @@ fn Instances.newest(
   edit layouts: Layouts,
 ) -> InstanceId? {
   while stack.frames.get(@on_stack.size) is some(frame) {
-    id = @callee(frame.call, @on_stack.last(), program, edit layouts)
+    id = @entered(frame.entry, @on_stack.last(), program, edit layouts)
     @on_stack.push(id)
   }
 
   @on_stack.last()
 }
 
-inline fn Instances.callee(
+inline fn Instances.entered(
   edit self,
-  call: Call,
+  entry: Entry,
   below: InstanceId?,
   program: Program,
   edit layouts: Layouts,
 ) -> InstanceId {
-  @callees.get((call, below)) else @instantiate(call, below, program, edit layouts)
+  match entry {
+    :call(call) => @callees.get((call, below)) else @instantiate(call, below, program, edit layouts)
+    :code(code) => @frame_types.position(layouts.codes.callee(code).instance)
+      else panic("a code's instance is remembered before it's given out")
+  }
 }
 
 fn Instances.instantiate(

@@ -18,6 +18,8 @@ fn Machine.call(edit self, caller: Function?, callee: Function, argument: Type) 
   @program.add_call(@layouts.types.definitions, CallSite { caller, callee, arguments: [argument] })
 }
 
+fn Machine.enter(edit self, call: Call, locals: [u64]) { @stack.push(:call(call), locals) }
+
 fn Machine.resolve(edit self) -> List<TypeId> {
   @instances.resolve(@stack, @program, edit @layouts)
 }
@@ -30,9 +32,9 @@ test "one call site gives a new type at each depth" {
   var machine = Machine.new()
   wrap = machine.function("wrap", [("item", t())])
   again = machine.call(wrap, wrap, pair(t(), :number))
-  machine.stack.push(machine.call(none, wrap, vec3()), [0; 3])
-  machine.stack.push(again, [0; 4])
-  machine.stack.push(again, [0; 5])
+  machine.enter(machine.call(none, wrap, vec3()), [0; 3])
+  machine.enter(again, [0; 4])
+  machine.enter(again, [0; 5])
   once = pair(vec3(), :number)
   expect machine.resolve() == machine.holding([vec3(), once, pair(once, :number)])
 }
@@ -42,8 +44,8 @@ test "a remembered call isn't mistaken for the same call under other arguments" 
   hold = machine.function("hold", [("item", t())])
   again = machine.call(hold, hold, t())
   for argument in [Type.number, list(:number)] {
-    machine.stack.push(machine.call(none, hold, argument), [0])
-    machine.stack.push(again, [0])
+    machine.enter(machine.call(none, hold, argument), [0])
+    machine.enter(again, [0])
   }
 
   expect machine.resolve() == machine.holding([:number, :number, list(:number), list(:number)])
@@ -53,8 +55,8 @@ test "plain recursion makes one instance, however deep it goes" {
   var machine = Machine.new()
   walk = machine.function("walk", [("item", list(t()))])
   again = machine.call(walk, walk, t())
-  machine.stack.push(machine.call(none, walk, vec3()), [0])
-  for _ in 0..1000 { machine.stack.push(again, [0]) }
+  machine.enter(machine.call(none, walk, vec3()), [0])
+  for _ in 0..1000 { machine.enter(again, [0]) }
   expect machine.resolve().size == 1001 and machine.instances.frame_types.size == 1
   expect machine.instances.callees.size == 2
 }
@@ -63,10 +65,10 @@ test "an unknown argument is only refused where a local mentions it" {
   var machine = Machine.new()
   forward = machine.function("forward", [("count", :number)])
   walk = machine.function("walk", [("count", :number), ("items", list(t()))])
-  machine.stack.push(machine.call(none, forward, :unknown), [0])
+  machine.enter(machine.call(none, forward, :unknown), [0])
   expect machine.resolve().size == 1
 
-  machine.stack.push(machine.call(forward, walk, pair(t(), :number)), [0, 0])
+  machine.enter(machine.call(forward, walk, pair(t(), :number)), [0, 0])
   expect machine.resolve() fails UnresolvedRoot { depth: 1, function: "walk", local: "items" }
 }
 
@@ -74,22 +76,22 @@ test "a frame has to be the size of its locals" {
   var machine = Machine.new()
   hold = machine.function("hold", [("item", t())])
   size = each(0, 2, 4)
-  machine.stack.push(machine.call(none, hold, vec3()), List.filled(size, u64(0)))
+  machine.enter(machine.call(none, hold, vec3()), List.filled(size, u64(0)))
   expect machine.resolve() fails WrongFrameSize { depth: 0, size, expected: 3, .. }
 
   machine.stack.pop()
-  machine.stack.push(machine.call(none, hold, :repeat(1 << 56, vec3())), [])
+  machine.enter(machine.call(none, hold, :repeat(1 << 56, vec3())), [])
   expect machine.resolve() fails WrongFrameSize { expected: none, .. }
 }
 
 test "a failure names the frame and the local that are at fault" {
   var machine = Machine.new()
   hold = machine.function("hold", [("before", :number), ("item", t()), ("after", :number)])
-  machine.stack.push(machine.call(none, hold, :number), [0; 3])
-  machine.stack.push(machine.call(none, hold, :unknown), [0; 3])
+  machine.enter(machine.call(none, hold, :number), [0; 3])
+  machine.enter(machine.call(none, hold, :unknown), [0; 3])
   expect machine.resolve() fails UnresolvedRoot { depth: 1, function: "hold", local: "item" }
 
   machine.stack.pop()
-  machine.stack.push(machine.call(none, hold, vec3()), [0; 3])
+  machine.enter(machine.call(none, hold, vec3()), [0; 3])
   expect machine.resolve() fails WrongFrameSize { depth: 1, function: "hold", size: 3, expected: 5 }
 }

@@ -1,16 +1,19 @@
-// The simulated stack. A frame has its locals' bare words and the call that made it, which stands
-// for a return address. It doesn't have its type arguments.
+// The simulated stack. A frame has its locals' bare words and the call or code that it was entered
+// by. A call stands for a return address. A frame doesn't have its type arguments.
+import ./codes { Code, Meaning, meaning_of }
 import ./description { Definitions }
-import ./program { Call, Program }
+import ./program { Call, Function, Program }
 import ./shape { Shape }
 import ./term { Term }
 
-pub data Frame { call: Call, start: Size }
+pub type Entry = call(Call) | code(Code)
+
+pub data Frame { entry: Entry, start: Size }
 
 pub data Stack { words: List<u64> = [], frames: List<Frame> = [] }
 
-pub fn Stack.push(edit self, call: Call, locals: [u64]) {
-  @frames.push(Frame { call, start: @words.size })
+pub fn Stack.push(edit self, entry: Entry, locals: [u64]) {
+  @frames.push(Frame { entry, start: @words.size })
   @words.extend(locals)
 }
 
@@ -38,25 +41,42 @@ pub spec fn Stack.has_shape(
   depth: Int,
   shape: Shape,
   program: Program,
+  codes: [Meaning],
   definitions: Definitions,
 ) -> Bool {
   opaque
-  frame_term(program, @frames, depth) == shape.term
+  frame_term(program, codes, @frames, depth) == shape.term
     and shape.term.is_resolved()
     and shape.follows(definitions)
     and @frames.get(depth) is some(frame)
     and frame.start + shape.size() == (@frames.get(depth + 1)?.start else @words.size)
 }
 
-// The type of a frame's locals, worked out afresh from the calls at and below it.
-pub spec fn frame_term(program: Program, frames: [Frame], depth: Int) -> Term? {
-  callee = try program.callee_of((try frames.get(depth)).call)
-  program.locals_of(callee, frame_arguments(program, frames, depth))
+// The type of a frame's locals, worked out afresh from the entries at and below it.
+pub spec fn frame_term(program: Program, codes: [Meaning], frames: [Frame], depth: Int) -> Term? {
+  function = try (try frames.get(depth)).entry.function(program, codes)
+  program.locals_of(function, frame_arguments(program, codes, frames, depth))
 }
 
-pub spec fn frame_arguments(program: Program, frames: [Frame], depth: Int) -> [Term] {
+pub spec fn Entry.function(self, program: Program, codes: [Meaning]) -> Function? {
+  match self {
+    :call(call) => program.callee_of(call)
+    :code(code) => meaning_of(code, codes)?.function
+  }
+}
+
+pub spec fn frame_arguments(
+  program: Program,
+  codes: [Meaning],
+  frames: [Frame],
+  depth: Int,
+) -> [Term] {
   decreases max(depth + 1, 0)
 
   frame = frames.get(depth) else return []
-  program.arguments_of(frame.call, frame_arguments(program, frames, depth - 1)) else []
+  match frame.entry {
+    :call(call) =>
+      program.arguments_of(call, frame_arguments(program, codes, frames, depth - 1)) else []
+    :code(code) => meaning_of(code, codes)?.arguments else []
+  }
 }

@@ -1,4 +1,6 @@
-import tagless { Call, Code, Function, Memory, NoLayout, Type, UnresolvedCode }
+import tagless {
+  Call, Code, Function, Memory, NoLayout, Type, UnresolvedCode, UnresolvedRoot, WrongFrameSize,
+}
 import ../src/samples { option, pair, samples, t, vec3 }
 
 // `body<U>` captures a U and a number, and `make<T>` has a call site of `body<T>`.
@@ -29,6 +31,12 @@ fn Machine.code_for(edit self, argument: Type) -> ignorable Code {
   @memory.leave()
   code
 }
+
+fn allocate_all(edit memory: Memory, objects: [List<u64>]) {
+  for object in objects { _ = memory.allocate(object) }
+}
+
+fn heap_from(memory: Memory, base: u64) -> List<u64> { memory.words_at(base, memory.used()) }
 
 test "a function has one code for each type argument, whatever its fields are called" {
   var machine = Machine.new()
@@ -107,4 +115,56 @@ test "a code goes by the frames that are there now, and not by those that were" 
     expect memory.captured_size(memory.code_for(machine.site)) == size
     for _ in 0..3 { memory.leave() }
   }
+}
+
+test "a frame that's entered by a code passes the code's arguments on" {
+  var machine = Machine.new()
+  for argument in [Type.reference(vec3()), :number] { machine.code_for(argument) }
+
+  edit memory = machine.memory
+  memory.leave()
+  allocate_all(edit memory, [[9], [70, 80, 90]])
+
+  keep = memory.add_function("keep", ["V"], [("item", :parameter("V"))])
+  code = each(u64(1), 2)
+  expect memory.enter_code(code, [0]) == 0
+  memory.enter(memory.add_call(machine.body, keep, [u()]), [2])
+  expect memory.collect().frames == 2
+  if code == 1 {
+    expect heap_from(memory, 5) == [70, 80, 90] and memory.locals(1) == [5]
+  } else {
+    expect memory.used() == 0 and memory.locals(1) == [2]
+  }
+}
+
+test "a frame that's entered by a code makes further codes, whatever lies below it" {
+  var machine = Machine.new()
+  code = machine.code_for(vec3())
+  edit memory = machine.memory
+  doubled = memory.add_call(machine.body, machine.body, [pair(u(), u())])
+  memory.enter(memory.add_call(none, machine.make, [each(Type.number, :unknown)]), [])
+  expect not memory.can_enter(doubled)
+
+  memory.enter_code(code, [1, 2, 3])
+  expect memory.can_enter(doubled) and not memory.can_enter(machine.site)
+  further = memory.code_for(doubled)
+  expect further == 2 and memory.captured_size(further) == 7
+
+  memory.leave()
+  memory.enter_code(further, [0; 6])
+  expect memory.captured_size(memory.code_for(doubled)) == 13
+  expect memory.collect().frames == 3
+}
+
+test "a frame that's entered by a code is checked like any other" {
+  var machine = Machine.new()
+  code = machine.code_for(vec3())
+  edit memory = machine.memory
+  memory.enter_code(code, [0])
+  expect memory.collect() fails WrongFrameSize { depth: 1, function: "body", size: 1, expected: 3 }
+
+  memory.leave()
+  vague = memory.add_function("vague", [], [("item", :unknown)])
+  memory.enter_code(memory.code_for(memory.add_call(none, vague, [])), [0])
+  expect memory.collect() fails UnresolvedRoot { depth: 1, function: "vague", local: "item" }
 }

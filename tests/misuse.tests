@@ -56,4 +56,6 @@ test "using a word that's no code panics" {
   expect panics(memory, own => {
     _ = own.captured_size(word) catch _ {}
   }) == (word != code)
+
+  expect panics(memory, own => { own.enter_code(word, []) }) == (word != code)
 }
