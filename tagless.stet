@@ -377,6 +377,7 @@ pub fn Memory.collect(edit self) -> ignorable Report
 // an id or a layout that was remembered.
 spec fn Memory.has_snapshot(self, snapshot: Snapshot) -> Bool {
   identical(snapshot.definitions, @layouts.types.definitions)
+    and snapshot.codes == @codes()
     and snapshot.heap == @heap
     and snapshot.stack == @stack.words
     and snapshot.frames.size == @stack.frames.size

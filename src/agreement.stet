@@ -23,7 +23,7 @@ pub type Agreement {
 
 pub spec fn Agreement.describes(self, census: Census, known: Known) -> Bool {
   opaque
-  words = census.before.heap.words
+  words = census.before.words(:heap)
   (every object in census.objects {
     0 <= object.at <= 1 << 56
       and @first_items.get(object.at) is some(item)
@@ -70,7 +70,7 @@ pub inline fn Agreement.admits(
   spec known = layouts.view()
   spec span = view.span(known)
 
-  proved require @describes(census, known), words == census.before.heap.words
+  proved require @describes(census, known), layouts.with_codes(words) == census.before.words(:heap)
   proved require known.shapes.has(view.item),
     span.size() > 0,
     census.extents().has(Extent { at: span.at, size: span.size() })
@@ -109,26 +109,28 @@ fn Agreement.compare_large(
   _census: ProofOnly<Census>,
 ) -> Bool fails NoSuchCase {
   spec known = layouts.view()
-  spec references = first.span(known).references(words)
+  spec coded = layouts.with_codes(words)
+  spec references = first.span(known).references(coded)
 
-  proved require @describes(_census, known), words == _census.before.heap.words
+  proved require @describes(_census, known), coded == _census.before.words(:heap)
   proved require known.shapes.has(first.item), known.shapes.has(view.item)
   claim if succeeds {
-    @describes(_census, known) and result == (view.span(known).references(words) == references)
+    @describes(_census, known) and result == (view.span(known).references(coded) == references)
   }
 
   edit lookalikes = @lookalikes.get_or_insert_by(first, () => Lookalikes.new(first, words, layouts))
   if lookalikes.include(view, size, words, layouts, proof_only(references)) { return true }
   if not have_same_references(first, view, words, layouts) { return false }
   lookalikes.add(view)
-  prove lookalikes.have(references, words, known)
+  prove lookalikes.have(references, coded, known)
   true
 }
 
 fn have_same_references(one: View, other: View, words: [u64], layouts: Layouts) -> Bool
     fails NoSuchCase {
+  spec coded = layouts.with_codes(words)
   spec are_same =
-    one.span(layouts.view()).references(words) == other.span(layouts.view()).references(words)
+    one.span(layouts.view()).references(coded) == other.span(layouts.view()).references(coded)
 
   claim if succeeds { result == are_same }
 

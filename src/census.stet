@@ -1,22 +1,24 @@
 // What a collection has to keep, for claims. This goes by the types and the words alone.
 part proofs/census
 
+import ./codes { Meaning }
 import ./description { Definitions }
 import ./extent { Extent, is_covered, lie_apart, new_position, new_word }
 import ./marks { Marks }
-import ./shape { Reference, Span, is_reference, items_lie_within }
+import ./shape { Reference, Span, Words, is_reference, items_lie_within }
 import ./space { Area, Space, null }
 
 // A memory as a collection finds it. Each frame is a span of the stack's words.
 pub spec data Snapshot {
   definitions: Definitions,
+  codes: List<Meaning>,
   heap: Space,
   stack: List<u64>,
   frames: List<Span>,
 }
 
-pub spec fn Snapshot.words(self, area: Area) -> [u64] {
-  if area == :stack { @stack } else { @heap.words }
+pub spec fn Snapshot.words(self, area: Area) -> Words {
+  Words { bare: if area == :stack { @stack } else { @heap.words }, codes: @codes }
 }
 
 // The position in the heap that a reference's address stands for.
@@ -58,7 +60,7 @@ pub spec fn Census.extents(self) -> [Extent] {
   @objects.map(object => Extent { at: object.at, size: object.size() })
 }
 
-pub spec fn references_in(spans: [Span], words: [u64]) -> [Reference] {
+pub spec fn references_in(spans: [Span], words: Words) -> [Reference] {
   spans.flat_map(span => span.references(words))
 }
 
@@ -68,7 +70,7 @@ pub spec fn Census.references(self, area: Area) -> [Reference] {
 
 // An object was found in the same place, of the same size and with the same references.
 pub spec fn Census.has_twin(self, object: Span) -> Bool {
-  words = @before.heap.words
+  words = @before.words(:heap)
   any twin in @objects {
     twin.at == object.at
       and twin.size() == object.size()
@@ -78,7 +80,7 @@ pub spec fn Census.has_twin(self, object: Span) -> Bool {
 
 // One was found in the same place and of the same size, but with other references.
 pub spec fn Census.has_rival(self, object: Span) -> Bool {
-  words = @before.heap.words
+  words = @before.words(:heap)
   any rival in @objects {
     rival.at == object.at
       and rival.size() == object.size()
@@ -126,7 +128,7 @@ pub spec fn Census.has_copy(self, object: Span, heap: Space) -> Bool {
         @extents(),
         from,
         word,
-        is_reference(object.references(from.words), object.at + offset),
+        is_reference(object.references(@before.words(:heap)), object.at + offset),
       )
   }
 }

@@ -2,7 +2,7 @@
 import ./description { Definitions }
 import ./layouts { Action, Layout, Step }
 import ./pieces { pieces_cover, pieces_of, references_in_pieces }
-import ./shape { Reference, Shape, Span }
+import ./shape { Reference, Shape, Span, Words }
 import ./space { null }
 import ./term { Term }
 import ./type_table { TypeId, stand_for }
@@ -83,7 +83,7 @@ pub spec fn Known.are_shapes(self, ids: [TypeId], shapes: [Shape]) -> Bool {
 }
 
 // The references that a step leads to, in the value that begins at `start`.
-pub spec fn Known.references(self, step: Step, words: [u64], start: Int) -> [Reference] {
+pub spec fn Known.references(self, step: Step, words: Words, start: Int) -> [Reference] {
   at = start + step.offset
   word = words.get(at) else null
   match step.action {
@@ -106,7 +106,7 @@ pub spec fn Known.references_in_steps(
   self,
   layout: Layout,
   count: Int,
-  words: [u64],
+  words: Words,
   at: Int,
 ) -> [Reference] {
   if count <= 0 { return [] }
@@ -114,7 +114,7 @@ pub spec fn Known.references_in_steps(
   @references_in_steps(layout, count - 1, words, at) + @references(last, words, at)
 }
 
-pub proof fn steps_cover(known: Known, layout: Layout, shape: Shape, words: [u64], at: Int) {
+pub proof fn steps_cover(known: Known, layout: Layout, shape: Shape, words: Words, at: Int) {
   require known.is_layout(layout, shape)
   claim known.references_in_steps(layout, layout.step_count, words, at)
     == shape.references(words, at)
@@ -128,7 +128,7 @@ proof fn first_steps_cover(
   layout: Layout,
   shape: Shape,
   count: Int,
-  words: [u64],
+  words: Words,
   at: Int,
 ) {
   require known.is_layout(layout, shape), 0 <= count <= layout.step_count

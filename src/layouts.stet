@@ -3,7 +3,7 @@ import ./codes { Callee, Code, Codes, Meaning }
 import ./description { Type }
 import ./known { Known }
 import ./pieces { pieces_of, pieces_of_fields, shifted }
-import ./shape { Shape, held_in_place, offset_of }
+import ./shape { Shape, Words, held_in_place, offset_of }
 import ./term { Term, term_of }
 import ./type_table { TypeId, TypeTable, stand_for, terms_of }
 
@@ -60,7 +60,13 @@ pub spec fn Layouts.view(self) -> Known {
   }
 }
 
-pub spec fn Layouts.extends(self, earlier: Layouts) -> Bool { @view().extends(earlier.view()) }
+pub spec fn Layouts.extends(self, earlier: Layouts) -> Bool {
+  @view().extends(earlier.view()) and identical(@codes, earlier.codes)
+}
+
+pub spec fn Layouts.with_codes(self, words: [u64]) -> Words {
+  Words { bare: words, codes: @codes.meanings }
+}
 
 pub fn Layouts.new(take types: TypeTable) -> Layouts {
   Layouts {

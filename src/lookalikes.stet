@@ -7,7 +7,7 @@ part proofs/lookalikes
 
 import ./known { Known, steps_cover }
 import ./layouts { Layout, Layouts, Step }
-import ./shape { Reference, Shape }
+import ./shape { Reference, Shape, Words }
 import ./term_table { TermId }
 import ./walk { NoSuchCase, View, Walk }
 
@@ -20,7 +20,7 @@ pub type Lookalikes {
 data Pair { seen: Step, new: Step }
 
 // Each of the views has just these references.
-pub spec fn Lookalikes.have(self, references: [Reference], words: [u64], known: Known) -> Bool {
+pub spec fn Lookalikes.have(self, references: [Reference], words: Words, known: Known) -> Bool {
   opaque
   lead_to(references, @targets, known) and every view in @views {
     known.shapes.has(view.item) and view.span(known).references(words) == references
@@ -28,10 +28,12 @@ pub spec fn Lookalikes.have(self, references: [Reference], words: [u64], known: 
 }
 
 pub fn Lookalikes.new(first: View, words: [u64], layouts: Layouts) -> Lookalikes fails NoSuchCase {
-  spec references = first.span(layouts.view()).references(words)
+  spec references = first.span(layouts.view()).references(layouts.with_codes(words))
 
   proved require layouts.shapes.has(first.item)
-  claim if succeeds { result.have(references, words, layouts.view()) }
+  claim if succeeds {
+    result.have(references, layouts.with_codes(words), layouts.view())
+  }
 
   var walk = Walk.new(first), targets = Set<TermId>()
   spec var done = 0
@@ -58,8 +60,10 @@ pub fn Lookalikes.include(
   layouts: Layouts,
   references: ProofOnly<List<Reference>>,
 ) -> Bool {
-  proved require @have(references, words, layouts.view())
-  claim if result { view.span(layouts.view()).references(words) == references }
+  spec coded = layouts.with_codes(words)
+
+  proved require @have(references, coded, layouts.view())
+  claim if result { view.span(layouts.view()).references(coded) == references }
 
   var steps_left = effort
   for seen in reverse @views {

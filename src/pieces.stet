@@ -1,6 +1,6 @@
 // What a layout's steps stand for, and why they lead to all of a value's references and no others.
 import ./layouts { max_copied_steps }
-import ./shape { Reference, Shape, Span, offset_of, references_in_fields }
+import ./shape { Reference, Shape, Span, Words, offset_of, references_in_fields }
 
 // The parts of a value that its layout has steps for.
 pub spec fn pieces_of(shape: Shape) -> [Span] {
@@ -39,13 +39,13 @@ pub spec fn shifted(pieces: [Span], offset: Int) -> [Span] {
   pieces.map(piece => Span { ..piece, at: offset + piece.at })
 }
 
-pub spec fn references_in_pieces(pieces: [Span], words: [u64], at: Int) -> [Reference] {
+pub spec fn references_in_pieces(pieces: [Span], words: Words, at: Int) -> [Reference] {
   last = pieces.last() else return []
   references_in_pieces(pieces[..pieces.size - 1], words, at)
     + last.shape.references_in_each(last.count, words, at + last.at)
 }
 
-pub proof fn pieces_cover(shape: Shape, words: [u64], at: Int) {
+pub proof fn pieces_cover(shape: Shape, words: Words, at: Int) {
   claim references_in_pieces(pieces_of(shape), words, at) == shape.references(words, at)
 
   if shape.term.form is :record | :named(_) {
@@ -63,11 +63,11 @@ pub proof fn pieces_cover(shape: Shape, words: [u64], at: Int) {
   }
 }
 
-pub proof fn one_value(shape: Shape, words: [u64], at: Int) {
+pub proof fn one_value(shape: Shape, words: Words, at: Int) {
   claim shape.references_in_each(1, words, at) == shape.references(words, at)
 }
 
-pub proof fn each_is_empty(shape: Shape, count: Int, words: [u64], at: Int) {
+pub proof fn each_is_empty(shape: Shape, count: Int, words: Words, at: Int) {
   require pieces_of(shape).size == 0
   claim shape.references_in_each(count, words, at).size == 0
 
@@ -77,7 +77,7 @@ pub proof fn each_is_empty(shape: Shape, count: Int, words: [u64], at: Int) {
   }
 }
 
-proof fn field_pieces_cover(fields: [Shape], count: Int, words: [u64], at: Int) {
+proof fn field_pieces_cover(fields: [Shape], count: Int, words: Words, at: Int) {
   claim references_in_pieces(pieces_of_fields(fields, count), words, at)
     == references_in_fields(fields, count, words, at)
 
@@ -93,7 +93,7 @@ proof fn field_pieces_cover(fields: [Shape], count: Int, words: [u64], at: Int) 
   }
 }
 
-proof fn join_shifted(first: [Span], second: [Span], offset: Int, words: [u64], at: Int) {
+proof fn join_shifted(first: [Span], second: [Span], offset: Int, words: Words, at: Int) {
   claim references_in_pieces(first + shifted(second, offset), words, at)
     == references_in_pieces(first, words, at) + references_in_pieces(second, words, at + offset)
 
@@ -103,7 +103,7 @@ proof fn join_shifted(first: [Span], second: [Span], offset: Int, words: [u64], 
   }
 }
 
-pub proof fn first_piece(pieces: [Span], words: [u64], at: Int) {
+pub proof fn first_piece(pieces: [Span], words: Words, at: Int) {
   require pieces.size > 0
   claim references_in_pieces(pieces, words, at)
     == pieces[0].shape.references_in_each(pieces[0].count, words, at + pieces[0].at)

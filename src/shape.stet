@@ -2,9 +2,15 @@
 // knows nothing of ids, steps or remembered layouts.
 part proofs/shape
 
+import ./codes { Meaning }
 import ./description { Definitions }
 import ./space { null }
 import ./term { Term, body_of }
+
+// The heap's or the stack's words, with the codes that they may hold.
+pub spec data Words { bare: List<u64>, codes: List<Meaning> }
+
+pub spec fn Words.get(self, at: Int) -> u64? { @bare.get(at) }
 
 // A type, with the types that it holds in place, all the way down.
 pub spec data Shape { term: Term, parts: List<Shape> }
@@ -57,7 +63,7 @@ pub spec fn Span.size(self) -> Int { @count * @shape.size() }
 
 // The references in the value that begins at `at`. All of its other words are numbers, or are
 // unused.
-pub spec fn Shape.references(self, words: [u64], at: Int) -> [Reference] {
+pub spec fn Shape.references(self, words: Words, at: Int) -> [Reference] {
   word = words.get(at) else null
   item = @term.parts.get(0) else Term { form: :unknown }
   match @term.form {
@@ -78,7 +84,7 @@ pub spec fn Shape.references(self, words: [u64], at: Int) -> [Reference] {
   }
 }
 
-pub spec fn Shape.references_in_each(self, count: Int, words: [u64], at: Int) -> [Reference] {
+pub spec fn Shape.references_in_each(self, count: Int, words: Words, at: Int) -> [Reference] {
   if count <= 0 { return [] }
   @references_in_each(count - 1, words, at) + @references(words, at + (count - 1) * @size())
 }
@@ -87,7 +93,7 @@ pub spec fn Shape.references_in_each(self, count: Int, words: [u64], at: Int) ->
 pub spec fn references_in_fields(
   fields: [Shape],
   count: Int,
-  words: [u64],
+  words: Words,
   at: Int,
 ) -> [Reference] {
   if not 0 < count <= fields.size { return [] }
@@ -102,7 +108,7 @@ pub spec fn offset_of(fields: [Shape], position: Int) -> Int {
   fields[..position].sum(field => field.size())
 }
 
-pub spec fn Span.references(self, words: [u64]) -> [Reference] {
+pub spec fn Span.references(self, words: Words) -> [Reference] {
   @shape.references_in_each(@count, words, @at)
 }
 

@@ -11,7 +11,7 @@ import ./marks { Marks, Sighting }
 import ./pieces {
   each_is_empty, first_piece, one_value, pieces_cover, pieces_of, references_in_pieces,
 }
-import ./shape { Reference, Shape, Span, splits_items }
+import ./shape { Reference, Shape, Span, Words, splits_items }
 import ./space { Address, Area, Space, null }
 import ./stack { Stack }
 import ./term { Term }
@@ -88,12 +88,19 @@ pub spec fn snapshot(
     shape: layouts.shape(frame_types[depth]),
   })
 
-  Snapshot { definitions: layouts.types.definitions, heap, stack: stack.words, frames }
+  Snapshot {
+    definitions: layouts.types.definitions,
+    codes: layouts.codes.meanings,
+    heap,
+    stack: stack.words,
+    frames,
+  }
 }
 
 pub fn trace_live(heap: Space, stack: Stack, frame_types: [TypeId], edit layouts: Layouts) -> Traced
     fails BadWord {
   spec before = snapshot(heap, stack, frame_types, old layouts)
+  spec coded = before.words(:stack)
 
   proved require frame_types.size == stack.frames.size,
     every id in frame_types { layouts.shapes.has(id) }
@@ -120,13 +127,13 @@ pub fn trace_live(heap: Space, stack: Stack, frame_types: [TypeId], edit layouts
     marks: Marks.new(heap.words.size, stack.words.size),
     agreement: Agreement.new(heap.words.size),
     census: proof_only(Census { before }),
-    in_hand: proof_only(references_in(before.frames, stack.words)),
+    in_hand: proof_only(references_in(before.frames, coded)),
   }
 
   prove tracer.is_sound(:stack, layouts.view())
   for depth, frame in stack.frames {
     invariant layouts.extends(old layouts) and tracer.is_sound(:stack, layouts.view())
-    invariant tracer.in_hand == references_in(before.frames[depth..], stack.words)
+    invariant tracer.in_hand == references_in(before.frames[depth..], coded)
 
     run = Run {
       at: frame.start,
@@ -136,7 +143,7 @@ pub fn trace_live(heap: Space, stack: Stack, frame_types: [TypeId], edit layouts
     }
 
     prove tracer.in_hand
-      == run.span().references(stack.words) + references_in(before.frames[depth + 1..], stack.words)
+      == run.span().references(coded) + references_in(before.frames[depth + 1..], coded)
     tracer.scan_frame(run, stack.words, heap, edit layouts) catch e {
       if e.area == :heap { fail e.in_heap(heap) }
       fail BadWord {
@@ -160,9 +167,10 @@ fn FaultAt.in_heap(self, heap: Space) -> BadWord {
 
 inline fn Tracer.scan_frame(edit self, frame: Run, stack: [u64], heap: Space, edit layouts: Layouts)
     fails FaultAt {
-  spec references = frame.span().references(stack)
+  spec coded = (old self).words(:stack)
+  spec references = frame.span().references(coded)
 
-  proved require @is_scanning(:stack, stack, heap, layouts), @holds(frame, stack, layouts)
+  proved require @is_scanning(:stack, stack, heap, layouts), @holds(frame, coded, layouts)
   claim layouts.extends(old layouts)
   claim if fails FaultAt(e) { e.is_fair_to(old @census.before) }
   claim if succeeds {
@@ -206,21 +214,23 @@ fn Tracer.scan_heap(edit self, heap: Space, edit layouts: Layouts) fails FaultAt
 
 inline fn Tracer.scan_batch(edit self, batch: [Run], heap: Space, edit layouts: Layouts)
     fails FaultAt {
+  spec coded = (old self).words(:heap)
+
   proved require @is_scanning(:heap, heap.words, heap, layouts), are_laid_out(batch, layouts.view())
-  proved require references_in_runs(batch, heap.words).is_prefix_of(@in_hand)
+  proved require references_in_runs(batch, coded).is_prefix_of(@in_hand)
   claim layouts.extends(old layouts)
   claim if fails FaultAt(e) { e.is_fair_to(old @census.before) }
   claim if succeeds {
     @is_sound(:heap, layouts.view())
-      and @has_handled(old self, :heap, references_in_runs(batch, heap.words))
+      and @has_handled(old self, :heap, references_in_runs(batch, coded))
   }
 
-  spec rest = @in_hand[references_in_runs(batch, heap.words).size..]
+  spec rest = @in_hand[references_in_runs(batch, coded).size..]
   for done, run in batch {
     invariant layouts.extends(old layouts)
       and @is_sound(:heap, layouts.view())
       and @continues(old self, :heap)
-    invariant @in_hand == references_in_runs(batch[done..], heap.words) + rest
+    invariant @in_hand == references_in_runs(batch[done..], coded) + rest
 
     @scan_run(run, :heap, heap.words, heap, edit layouts)
   }
@@ -235,21 +245,23 @@ inline fn Tracer.scan_run(
   heap: Space,
   edit layouts: Layouts,
 ) fails FaultAt {
-  proved require @is_scanning(area, words, heap, layouts), @holds(run, words, layouts)
+  spec coded = (old self).words(area)
+
+  proved require @is_scanning(area, words, heap, layouts), @holds(run, coded, layouts)
   claim layouts.extends(old layouts)
   claim if fails FaultAt(e) { e.is_fair_to(old @census.before) }
   claim if succeeds {
-    @is_sound(area, layouts.view()) and @has_handled(old self, area, run.span().references(words))
+    @is_sound(area, layouts.view()) and @has_handled(old self, area, run.span().references(coded))
   }
 
-  spec rest = @in_hand[run.span().references(words).size..]
+  spec rest = @in_hand[run.span().references(coded).size..]
   layout = layouts.known(run.item)
   count = min(run.count, items_per_turn)
   if count < run.count {
     later = Run { ..run, at: run.at + count * layout.size, count: run.count - count }
-    spec now = run.shape.references_in_each(count, words, run.at)
-    proof splits_items(run.shape, count, run.count, words, run.at)
-    @in_hand = proof_only(later.span().references(words) + now + rest)
+    spec now = run.shape.references_in_each(count, coded, run.at)
+    proof splits_items(run.shape, count, run.count, coded, run.at)
+    @in_hand = proof_only(later.span().references(coded) + now + rest)
     proof moves_pending(old self, self, area, layouts.view())
     @put_off(area, later, layouts)
   }
@@ -259,14 +271,14 @@ inline fn Tracer.scan_run(
       and @is_sound(area, layouts.view())
       and @continues(old self, area)
     invariant @in_hand
-      == run.shape.references_in_each(count - index, words, run.at + index * layout.size) + rest
+      == run.shape.references_in_each(count - index, coded, run.at + index * layout.size) + rest
 
     at = run.at + index * layout.size
-    proof splits_items(run.shape, 1, count - index, words, at)
+    proof splits_items(run.shape, 1, count - index, coded, at)
     proof layout_is_kept((old layouts).view(), layouts.view(), layout, run.shape)
     prove @in_hand
-      == run.shape.references(words, at)
-        + run.shape.references_in_each(count - index - 1, words, at + layout.size)
+      == run.shape.references(coded, at)
+        + run.shape.references_in_each(count - index - 1, coded, at + layout.size)
         + rest
     @scan_value(layout, run.shape, at, area, words, heap, edit layouts)
   }
@@ -283,27 +295,29 @@ inline fn Tracer.scan_value(
   heap: Space,
   edit layouts: Layouts,
 ) fails FaultAt {
+  spec coded = (old self).words(area)
+
   proved require @is_scanning(area, words, heap, layouts), layouts.view().is_layout(layout, shape)
-  proved require shape.references(words, at).is_prefix_of(@in_hand)
+  proved require shape.references(coded, at).is_prefix_of(@in_hand)
   claim layouts.extends(old layouts)
   claim if fails FaultAt(e) { e.is_fair_to(old @census.before) }
   claim if succeeds {
-    @is_sound(area, layouts.view()) and @has_handled(old self, area, shape.references(words, at))
+    @is_sound(area, layouts.view()) and @has_handled(old self, area, shape.references(coded, at))
   }
 
-  spec rest = @in_hand[shape.references(words, at).size..]
+  spec rest = @in_hand[shape.references(coded, at).size..]
   spec pieces = pieces_of(shape)
-  proof pieces_cover(shape, words, at)
+  proof pieces_cover(shape, coded, at)
   for index in 0..layout.step_count {
     invariant layouts.extends(old layouts)
       and @is_sound(area, layouts.view())
       and @continues(old self, area)
-    invariant @in_hand == references_in_pieces(pieces[index..], words, at) + rest
+    invariant @in_hand == references_in_pieces(pieces[index..], coded, at) + rest
 
     step = layouts.steps[layout.first_step + index]
     spec piece = Span { ..pieces[index], at: at + step.offset }
     proof layout_is_kept((old layouts).view(), layouts.view(), layout, shape)
-    proof first_piece(pieces[index..], words, at)
+    proof first_piece(pieces[index..], coded, at)
     prove layouts.view().is_step(step, pieces[index])
     @take_step(step.action, proof_only(piece), at + step.offset, area, words, heap, edit layouts)
   }
@@ -319,14 +333,16 @@ inline fn Tracer.take_step(
   heap: Space,
   edit layouts: Layouts,
 ) fails FaultAt {
+  spec coded = (old self).words(area)
+
   proved require @is_scanning(area, words, heap, layouts),
     piece.at == at,
     layouts.view().is_action(action, piece.shape, piece.count)
-  proved require piece.references(words).is_prefix_of(@in_hand)
+  proved require piece.references(coded).is_prefix_of(@in_hand)
   claim layouts.extends(old layouts)
   claim if fails FaultAt(e) { e.is_fair_to(old @census.before) }
   claim if succeeds {
-    @is_sound(area, layouts.view()) and @has_handled(old self, area, piece.references(words))
+    @is_sound(area, layouts.view()) and @has_handled(old self, area, piece.references(coded))
   }
 
   match action {
@@ -338,8 +354,8 @@ inline fn Tracer.take_step(
       if words[at] >= case_count { fail FaultAt { area, at, fault: :no_such_case } }
       held = layouts.cases[first_case + Int(words[at])]
       run = Run { at: at + 1, item: held, count: 1, shape: proof_only(layouts.shape(held)) }
-      proof one_value(run.shape, words, at + 1)
-      proof pieces_cover(run.shape, words, at + 1)
+      proof one_value(run.shape, coded, at + 1)
+      proof pieces_cover(run.shape, coded, at + 1)
       if layouts.known(held).step_count > 0 { @put_off(area, run, layouts) }
     }
   }
@@ -364,7 +380,8 @@ inline fn Tracer.follow(
 
   proved require @is_sound(area, layouts.view()),
     heap == @census.before.heap,
-    @census.before.words(area).get(at) == address
+    layouts.codes.meanings == @census.before.codes,
+    @words(area).get(at) == address
   proved require item < layouts.types.terms.size,
     address == null or [reference].is_prefix_of(@in_hand)
   claim layouts.extends(old layouts)
@@ -410,7 +427,7 @@ inline fn Tracer.follow(
           shape: proof_only(object.shape),
         })
       } else {
-        proof each_is_empty(object.shape, count, heap.words, target)
+        proof each_is_empty(object.shape, count, @words(:heap), target)
       }
 
       proof follows_to_new(old self, self, area, reference, object, layouts.view())
@@ -436,9 +453,9 @@ inline fn Tracer.follow(
 
 // The next three move runs between the hand and the queues. They only take `layouts` for claims.
 inline fn Tracer.put_off(edit self, area: Area, run: Run, _layouts: Layouts) {
-  spec references = run.span().references((old self).census.before.words(area))
+  spec references = run.span().references((old self).words(area))
 
-  proved require @is_sound(area, _layouts.view()), @holds(run, @census.before.words(area), _layouts)
+  proved require @is_sound(area, _layouts.view()), @holds(run, @words(area), _layouts)
   claim @is_sound(area, _layouts.view()) and @has_handled(old self, area, references)
 
   @runs(area).push(run)
@@ -447,7 +464,7 @@ inline fn Tracer.put_off(edit self, area: Area, run: Run, _layouts: Layouts) {
 }
 
 inline fn Tracer.take_run(edit self, area: Area, _layouts: Layouts) -> Run? {
-  spec words = (old self).census.before.words(area)
+  spec words = (old self).words(area)
 
   proved require @is_sound(area, _layouts.view())
   claim @is_sound(area, _layouts.view()) and @continues(old self, area)
@@ -466,7 +483,7 @@ inline fn Tracer.take_run(edit self, area: Area, _layouts: Layouts) -> Run? {
 }
 
 inline fn Tracer.take_batch(edit self, edit batch: List<Run>, _layouts: Layouts) {
-  spec words = (old self).census.before.heap.words
+  spec words = (old self).words(:heap)
 
   proved require @is_sound(:heap, _layouts.view())
   claim @is_sound(:heap, _layouts.view()) and @continues(old self, :heap)

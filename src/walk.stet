@@ -3,7 +3,7 @@
 import ./known { Known, steps_cover }
 import ./layouts { Layouts, Step }
 import ./pieces { each_is_empty, one_value }
-import ./shape { Reference, Span, splits_items }
+import ./shape { Reference, Span, Words, splits_items }
 import ./space { null }
 import ./term_table { TermId }
 import ./type_table { TypeId }
@@ -32,10 +32,10 @@ pub spec fn Link.stands_for(self, reference: Reference, layouts: Layouts) -> Boo
 }
 
 pub spec fn Walk.remaining(self, words: [u64], layouts: Layouts) -> [Reference] {
-  last_to_first(@steps, words, layouts.view())
+  last_to_first(@steps, layouts.with_codes(words), layouts.view())
 }
 
-spec fn last_to_first(steps: [Step], words: [u64], known: Known) -> [Reference] {
+spec fn last_to_first(steps: [Step], words: Words, known: Known) -> [Reference] {
   last = steps.last() else return []
   known.references(last, words, 0) + last_to_first(steps[..steps.size - 1], words, known)
 }
@@ -65,7 +65,7 @@ pub fn Walk.next(edit self, words: [u64], layouts: Layouts) -> Link? fails NoSuc
       :variant(first_case, case_count) => {
         if words[at] >= case_count { fail NoSuchCase { at } }
         held = layouts.cases[first_case + Int(words[at])]
-        proof one_value(layouts.shape(held), words, at + 1)
+        proof one_value(layouts.shape(held), layouts.with_codes(words), at + 1)
         @open(View { at: at + 1, item: held, count: 1 }, words, layouts)
       }
     }
@@ -77,36 +77,37 @@ pub fn Walk.next(edit self, words: [u64], layouts: Layouts) -> Link? fails NoSuc
 // Makes the steps of a view's first value the next ones, with one more for its other values. It
 // only takes `words` for claims.
 fn Walk.open(edit self, view: View, _words: [u64], layouts: Layouts) {
+  spec coded = layouts.with_codes(_words)
   spec span = view.span(layouts.view())
-  spec all = span.references(_words) + (old self).remaining(_words, layouts)
+  spec all = span.references(coded) + (old self).remaining(_words, layouts)
 
   claim @remaining(_words, layouts) == all
 
   layout = layouts.known(view.item)
   if layout.step_count == 0 or view.count == 0 {
-    prove if view.count > 0 { span.references(_words).size == 0 } by {
-      each_is_empty(span.shape, span.count, _words, span.at)
+    prove if view.count > 0 { span.references(coded).size == 0 } by {
+      each_is_empty(span.shape, span.count, coded, span.at)
     }
 
     return
   }
 
-  proof splits_items(span.shape, 1, span.count, _words, span.at)
-  proof one_value(span.shape, _words, span.at)
-  proof steps_cover(layouts.view(), layout, span.shape, _words, span.at)
+  proof splits_items(span.shape, 1, span.count, coded, span.at)
+  proof one_value(span.shape, coded, span.at)
+  proof steps_cover(layouts.view(), layout, span.shape, coded, span.at)
   if view.count > 1 {
     @steps.push(View { ..view, at: view.at + layout.size, count: view.count - 1 }.step())
   }
 
   for index in reverse 0..layout.step_count {
-    invariant layouts.view().references_in_steps(layout, index, _words, view.at)
+    invariant layouts.view().references_in_steps(layout, index, coded, view.at)
         + @remaining(_words, layouts)
       == all
 
     step = layouts.steps[layout.first_step + index]
     moved = Step { ..step, offset: view.at + step.offset }
-    prove layouts.view().references(moved, _words, 0)
-      == layouts.view().references(step, _words, view.at)
+    prove layouts.view().references(moved, coded, 0)
+      == layouts.view().references(step, coded, view.at)
     @steps.push(moved)
   }
 }

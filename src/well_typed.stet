@@ -10,7 +10,7 @@ import ./census {
 }
 import ./extent { new_position, new_word }
 import ./shape {
-  Reference, Shape, Span, fields_lie_within, is_reference, items_lie_within, offset_of,
+  Reference, Shape, Span, Words, fields_lie_within, is_reference, items_lie_within, offset_of,
   references_in_fields, references_lie_within, shape_is_unique,
 }
 import ./space { Area, Space, null }
@@ -25,7 +25,7 @@ pub spec fn is_well_typed(snapshot: Snapshot) -> Bool {
           and one.at == other.at
           and one.size() > 0
           and other.size() > 0 {
-        one.references(snapshot.heap.words) == other.references(snapshot.heap.words)
+        one.references(snapshot.words(:heap)) == other.references(snapshot.words(:heap))
       }
     }
   }
@@ -66,7 +66,7 @@ pub proof fn complete_is_well_typed(census: Census) {
           and one.at == other.at
           and one.size() > 0
           and other.size() > 0 {
-        one.references(before.heap.words) == other.references(before.heap.words)
+        one.references(before.words(:heap)) == other.references(before.words(:heap))
       }
     }
   } by {

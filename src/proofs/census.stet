@@ -8,7 +8,7 @@ pub spec fn Census.are_references(self, area: Area, positions: [Int]) -> Bool {
   }
 }
 
-pub proof fn has_holder(spans: [Span], words: [u64], reference: Reference) {
+pub proof fn has_holder(spans: [Span], words: Words, reference: Reference) {
   claim references_in(spans, words).has(reference)
     == any span in spans { span.references(words).has(reference) }
 }
@@ -21,7 +21,7 @@ pub proof fn references_are_live(census: Census) {
   claim every reference in census.references(:heap) {
     is_covered(census.extents(), reference.at)
   } by {
-    words = census.before.heap.words
+    words = census.before.words(:heap)
     if census.objects.find_where(object => object.references(words).has(reference)) is some(index) {
       object = census.objects[index]
       items_lie_within(object.shape, object.count, words, object.at)
@@ -47,20 +47,21 @@ pub proof fn copies_census(census: Census, marks: Marks, heap: Space, stack: [u6
 
   prove every index, object in census.objects { census.has_copy(object, heap) } by {
     extent = census.extents()[index]
+    words = census.before.words(:heap)
     prove every at in object.at..object.at + object.size() {
       extent.covers(at) and is_covered(marks.extents, at)
     }
 
     prove every at in object.at..object.at + object.size() {
-      marks.in_heap.has(at) == is_reference(object.references(from.words), at)
+      marks.in_heap.has(at) == is_reference(object.references(words), at)
     } by {
-      owns_references(census.objects, from.words, index, at)
+      owns_references(census.objects, words, index, at)
     }
   }
 }
 
 // If only one span has a word, then only that span says whether it's a reference.
-pub proof fn owns_references(spans: [Span], words: [u64], index: Int, at: Int) {
+pub proof fn owns_references(spans: [Span], words: Words, index: Int, at: Int) {
   require 0 <= index < spans.size,
     every other, span in spans { other == index or not span.at <= at < span.at + span.size() }
   claim is_reference(references_in(spans, words), at)

@@ -1,11 +1,11 @@
 // Why two steps agree if their parts do.
 part of lookalikes
 
-spec data Setting { targets: Set<TermId>, words: List<u64>, known: Known }
+spec data Setting { targets: Set<TermId>, words: Words, known: Known }
 spec data Position { at: Int }
 
 spec fn Lookalikes.setting(self, words: [u64], layouts: Layouts) -> Setting {
-  Setting { targets: @targets, words, known: layouts.view() }
+  Setting { targets: @targets, words: layouts.with_codes(words), known: layouts.view() }
 }
 
 spec fn lead_to(references: [Reference], targets: Set<TermId>, known: Known) -> Bool {

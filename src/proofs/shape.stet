@@ -1,7 +1,7 @@
 // Facts about where references lie.
 part of shape
 
-pub proof fn splits_items(shape: Shape, first: Int, count: Int, words: [u64], at: Int) {
+pub proof fn splits_items(shape: Shape, first: Int, count: Int, words: Words, at: Int) {
   require 0 <= first <= count
   claim shape.references_in_each(count, words, at)
     == shape.references_in_each(first, words, at)
@@ -11,9 +11,9 @@ pub proof fn splits_items(shape: Shape, first: Int, count: Int, words: [u64], at
 }
 
 // A value's references are among its own words.
-pub proof fn references_lie_within(shape: Shape, words: [u64], at: Int) {
+pub proof fn references_lie_within(shape: Shape, words: Words, at: Int) {
   claim every reference in shape.references(words, at) {
-    at <= reference.at < at + shape.size() and 0 <= reference.at < words.size
+    at <= reference.at < at + shape.size() and 0 <= reference.at < words.bare.size
   }
 
   if shape.term.form is :record | :named(_) {
@@ -27,9 +27,9 @@ pub proof fn references_lie_within(shape: Shape, words: [u64], at: Int) {
   }
 }
 
-pub proof fn items_lie_within(shape: Shape, count: Int, words: [u64], at: Int) {
+pub proof fn items_lie_within(shape: Shape, count: Int, words: Words, at: Int) {
   claim every reference in shape.references_in_each(count, words, at) {
-    at <= reference.at < at + count * shape.size() and 0 <= reference.at < words.size
+    at <= reference.at < at + count * shape.size() and 0 <= reference.at < words.bare.size
   }
 
   if count > 0 {
@@ -38,10 +38,10 @@ pub proof fn items_lie_within(shape: Shape, count: Int, words: [u64], at: Int) {
   }
 }
 
-pub proof fn fields_lie_within(fields: [Shape], count: Int, words: [u64], at: Int) {
+pub proof fn fields_lie_within(fields: [Shape], count: Int, words: Words, at: Int) {
   require 0 <= count <= fields.size
   claim every reference in references_in_fields(fields, count, words, at) {
-    at <= reference.at < at + offset_of(fields, count) and 0 <= reference.at < words.size
+    at <= reference.at < at + offset_of(fields, count) and 0 <= reference.at < words.bare.size
   }
 
   if count > 0 {

@@ -3,7 +3,9 @@ part of tracer
 
 spec fn Run.span(self) -> Span { Span { at: @at, shape: @shape, count: @count } }
 
-spec fn references_in_runs(runs: [Run], words: [u64]) -> [Reference] {
+spec fn Tracer.words(self, area: Area) -> Words { @census.before.words(area) }
+
+spec fn references_in_runs(runs: [Run], words: Words) -> [Reference] {
   runs.flat_map(run => run.span().references(words))
 }
 
@@ -13,10 +15,7 @@ spec fn are_laid_out(runs: [Run], known: Known) -> Bool {
 
 // The references of an area that haven't been followed yet, while `scanning` is being scanned.
 spec fn Tracer.pending(self, area: Area, scanning: Area) -> [Reference] {
-  waiting = references_in_runs(
-    if area == :stack { @stack_runs } else { @heap_runs },
-    @census.before.words(area),
-  )
+  waiting = references_in_runs(if area == :stack { @stack_runs } else { @heap_runs }, @words(area))
   if area == scanning { @in_hand + waiting } else { waiting }
 }
 
@@ -48,10 +47,10 @@ spec fn Tracer.is_sound(self, scanning: Area, known: Known) -> Bool {
     and accounts_for(@census, :heap, @marks.in_heap, @pending(:heap, scanning))
 }
 
-// `words` and `heap` are those that the census is of.
+// `words`, `heap` and the codes are those that the census is of.
 spec fn Tracer.is_scanning(self, area: Area, words: [u64], heap: Space, layouts: Layouts) -> Bool {
   @is_sound(area, layouts.view())
-    and words == @census.before.words(area)
+    and layouts.with_codes(words) == @words(area)
     and heap == @census.before.heap
 }
 
@@ -66,7 +65,7 @@ spec fn Tracer.continues(self, earlier: Tracer, area: Area) -> Bool {
 }
 
 // The run is laid out, and its references are first in hand.
-spec fn Tracer.holds(self, run: Run, words: [u64], layouts: Layouts) -> Bool {
+spec fn Tracer.holds(self, run: Run, words: Words, layouts: Layouts) -> Bool {
   layouts.shapes.get(run.item) == run.shape and run.span().references(words).is_prefix_of(@in_hand)
 }
 
@@ -140,7 +139,7 @@ proof fn accounts_for_object(
     census.with_object(object),
     area,
     marked,
-    if area == :heap { pending + object.references(census.before.heap.words) } else { pending },
+    if area == :heap { pending + object.references(census.before.words(:heap)) } else { pending },
   )
 }
 
@@ -203,10 +202,10 @@ proof fn follows_to_new(
   object: Span,
   known: Known,
 ) {
-  words = earlier.census.before.heap.words
+  words = earlier.words(:heap)
 
   require earlier.is_sound(area, known), later.has_followed(earlier, area, reference)
-  require earlier.census.before.leads_to(area, reference, object), 0 <= object.at <= words.size
+  require earlier.census.before.leads_to(area, reference, object), 0 <= object.at <= words.bare.size
   require identical(later.census, earlier.census.with_object(object))
   require later.marks.extents
     == earlier.marks.extents + [Extent { at: object.at, size: object.size() }]

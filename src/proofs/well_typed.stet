@@ -55,19 +55,20 @@ proof fn is_found(census: Census, chain: [Span]) {
   is_reached(before, Chain { objects: chain }, object)
   if chain.size == 1 {
     if before.frames.first_where(frame => before.refers_to(:stack, frame, object)) is some(frame) {
-      if frame.references(before.stack).first_where(it => before.leads_to(:stack, it, object))
+      if frame.references(before.words(:stack))
+            .first_where(it => before.leads_to(:stack, it, object))
           is some(reference) {
-        has_holder(before.frames, before.stack, reference)
+        has_holder(before.frames, before.words(:stack), reference)
         is_kept(census, :stack, reference, object)
       }
     }
   } else {
     holder = chain[chain.size - 2]
     is_found(census, chain[..chain.size - 1])
-    items_lie_within(holder.shape, holder.count, before.heap.words, holder.at)
-    if holder.references(before.heap.words).first_where(it => before.leads_to(:heap, it, object))
+    items_lie_within(holder.shape, holder.count, before.words(:heap), holder.at)
+    if holder.references(before.words(:heap)).first_where(it => before.leads_to(:heap, it, object))
         is some(reference) {
-      has_holder(census.objects, before.heap.words, reference)
+      has_holder(census.objects, before.words(:heap), reference)
     }
   }
 }
@@ -93,13 +94,13 @@ proof fn has_same_copy(census: Census, heap: Space, stack: [u64], object: Span) 
 spec fn are_moved(
   census: Census,
   references: [Reference],
-  words: [u64],
-  later: [u64],
+  words: Words,
+  later: Words,
   at: Int,
   end: Int,
   distance: Int,
 ) -> Bool {
-  every position in at..end {
+  later.codes == words.codes and every position in at..end {
     (later.get(position + distance) else null) == new_word(
       census.extents(),
       census.before.heap,
@@ -111,7 +112,7 @@ spec fn are_moved(
 
 proof fn frame_keeps_numbers(census: Census, heap: Space, stack: [u64], depth: Int) {
   frames = census.before.frames
-  words = census.before.stack
+  words = census.before.words(:stack)
 
   require census.is_copied_to(heap, stack), lie_end_to_end(frames), 0 <= depth < frames.size
 
@@ -119,7 +120,7 @@ proof fn frame_keeps_numbers(census: Census, heap: Space, stack: [u64], depth: I
     census,
     frames[depth].references(words),
     words,
-    stack,
+    Words { ..words, bare: stack },
     frames[depth].at,
     frames[depth].at + frames[depth].size(),
     0,
@@ -173,8 +174,8 @@ spec fn shifted(references: [Reference], distance: Int) -> [Reference] {
 proof fn references_move(
   census: Census,
   shape: Shape,
-  words: [u64],
-  later: [u64],
+  words: Words,
+  later: Words,
   at: Int,
   distance: Int,
 ) {
@@ -215,8 +216,8 @@ proof fn items_move(
   census: Census,
   shape: Shape,
   count: Int,
-  words: [u64],
-  later: [u64],
+  words: Words,
+  later: Words,
   at: Int,
   distance: Int,
 ) {
@@ -245,8 +246,8 @@ proof fn fields_move(
   census: Census,
   fields: [Shape],
   count: Int,
-  words: [u64],
-  later: [u64],
+  words: Words,
+  later: Words,
   at: Int,
   distance: Int,
 ) {
