@@ -6,7 +6,7 @@ import ./first_items { FirstItems }
 import ./known { Known }
 import ./layouts { Layouts }
 import ./lookalikes { Lookalikes }
-import ./walk { NoSuchCase, View, Walk }
+import ./walk { NoSuchCase, NoSuchCode, View, Walk }
 
 // An object of up to this many words is as quick to read as its types' layouts are to compare.
 const small_size = 16
@@ -66,7 +66,7 @@ pub inline fn Agreement.admits(
   words: [u64],
   layouts: Layouts,
   census: ProofOnly<Census>,
-) -> Bool fails NoSuchCase {
+) -> Bool fails NoSuchCase | NoSuchCode {
   spec known = layouts.view()
   spec span = view.span(known)
 
@@ -107,7 +107,7 @@ fn Agreement.compare_large(
   words: [u64],
   layouts: Layouts,
   _census: ProofOnly<Census>,
-) -> Bool fails NoSuchCase {
+) -> Bool fails NoSuchCase | NoSuchCode {
   spec known = layouts.view()
   spec coded = layouts.with_codes(words)
   spec references = first.span(known).references(coded)
@@ -127,7 +127,7 @@ fn Agreement.compare_large(
 }
 
 fn have_same_references(one: View, other: View, words: [u64], layouts: Layouts) -> Bool
-    fails NoSuchCase {
+    fails NoSuchCase | NoSuchCode {
   spec coded = layouts.with_codes(words)
   spec are_same =
     one.span(layouts.view()).references(coded) == other.span(layouts.view()).references(coded)

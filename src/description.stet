@@ -4,6 +4,7 @@ pub type Type =
   | number                   // One word of any bits, such as an integer or a float.
   | reference(Type)          // One word: an object's address, or null.
   | array(Type)              // Two words: the address of the items, and how many there are.
+  | closure                  // Two words: a code, and the address of what it captured, or null.
   | repeat(Size, Type)       // A fixed count of items, stored in place.
   | record(List<Member>)     // The fields, stored in place and in order.
   | variant(List<Member>)    // The case's position, and then room for the largest case.
@@ -65,7 +66,7 @@ pub spec fn Definitions.find(self, name: Text) -> Definition? { @by_name.get(nam
 // Checks a type that's written where the given type parameters are in scope.
 pub fn Definitions.check(self, written: Type, parameters: [Text]) fails BadDescription {
   match written {
-    :number | :unknown => {}
+    :number | :closure | :unknown => {}
     :reference(inner) | :array(inner) | :repeat(_, inner) => @check(inner, parameters)
     :record(members) | :variant(members) => {
       check_distinct(members.map(((name, _)) => name))
@@ -91,7 +92,7 @@ pub fn check_distinct(names: [Text]) fails BadDescription {
 fn has_unknown(written: Type) -> Bool {
   match written {
     :unknown => true
-    :number | :parameter(_) => false
+    :number | :closure | :parameter(_) => false
     :reference(inner) | :array(inner) | :repeat(_, inner) => has_unknown(inner)
     :record(members) | :variant(members) => members.any(((_, member)) => has_unknown(member))
     :named(_, arguments) => arguments.any(argument => has_unknown(argument))
@@ -120,7 +121,7 @@ fn Containment.search(edit self, definitions: Definitions, root: Definition) {
     }
 
     match written {
-      :number | :unknown | :reference(_) | :array(_) => {}
+      :number | :unknown | :reference(_) | :array(_) | :closure => {}
       :parameter(name) => visit.held.add(name)
       :repeat(_, item) => visit.waiting.push(item)
       :record(members) | :variant(members) => {

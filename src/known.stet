@@ -2,7 +2,7 @@
 import ./description { Definitions }
 import ./layouts { Action, Layout, Step }
 import ./pieces { pieces_cover, pieces_of, references_in_pieces }
-import ./shape { Reference, Shape, Span, Words }
+import ./shape { Reference, Shape, Span, Words, references_in_closure }
 import ./space { null }
 import ./term { Term }
 import ./type_table { TypeId, stand_for }
@@ -69,6 +69,7 @@ pub spec fn Known.is_action(self, action: Action, shape: Shape, count: Int) -> B
       count == 1 and shape.term.form is :reference and stand_for([target], shape.term.parts, @terms)
     :array(item) =>
       count == 1 and shape.term.form is :array and stand_for([item], shape.term.parts, @terms)
+    :closure => count == 1 and shape.term.form is :closure
     :in_place(item, items) => count == items and @shapes.get(item) == shape
     :variant(first, size) => count == 1
       and shape.term.form is :variant
@@ -92,6 +93,7 @@ pub spec fn Known.references(self, step: Step, words: Words, start: Int) -> [Ref
       count = if step.action is :array(_) { words.get(at + 1) else 0 } else { 1 }
       if word == null { [] } else { [Reference { at, item, count }] }
     }
+    :closure => references_in_closure(words, at)
     :in_place(item, count) => @shape(item).references_in_each(count, words, at)
     :variant(first, size) => if word < size and @cases.get(first + word) is some(held) {
       @shape(held).references(words, at + 1)

@@ -19,6 +19,7 @@ pub data Step { offset: Size, action: Action }
 pub type Action =
   | reference(TypeId)
   | array(TypeId)
+  | closure
   | in_place(TypeId, Size)  // This many values are stored here, and have steps of their own.
   | variant(Size, Size)     // Where its cases begin in `Layouts.cases`, and how many there are.
 
@@ -224,7 +225,7 @@ fn Layouts.parts_in_place(edit self, id: TypeId) -> List<TypeId> {
     and stand_for(result, held_in_place(@types.definitions, @types.terms[id]), @types.terms)
 
   match @types.node(id) {
-    :number | :unknown | :reference(_) | :array(_) => []
+    :number | :unknown | :reference(_) | :array(_) | :closure => []
     :repeat(..) | :record(_) | :variant(_) => @types.node(id).parts()
     :named(..) => [@types.unfold_once(id)]
   }
@@ -248,7 +249,7 @@ fn Layouts.combine(edit self, id: TypeId, parts: [TypeId], shape: ProofOnly<Shap
   prove sizes == shape.parts.map(part => part.size())
   size: i128 = match @types.node(id) {
     :number | :reference(_) => 1
-    :array(_) => 2
+    :array(_) | :closure => 2
     :repeat(count, _) => count * sizes[0]
     :record(_) | :named(..) => sizes.sum()
     :variant(_) => 1 + (sizes.max() else 0)
@@ -279,6 +280,7 @@ fn Layouts.steps_for(
     :number | :unknown => return []
     :reference(target) => :reference(target)
     :array(item) => :array(item)
+    :closure => :closure
     // A step into one item would cost a turn for each level of nesting, in a value of any size.
     :record(_) | :named(..) | :repeat(1, _) =>
       return @steps_for_fields(parts, proof_only(shape.parts))

@@ -9,7 +9,7 @@ import ./known { Known, steps_cover }
 import ./layouts { Layout, Layouts, Step }
 import ./shape { Reference, Shape, Words }
 import ./term_table { TermId }
-import ./walk { NoSuchCase, View, Walk }
+import ./walk { NoSuchCase, NoSuchCode, View, Walk }
 
 pub type Lookalikes {
   views: List<View>,     // The object has been read at each of these.
@@ -27,7 +27,8 @@ pub spec fn Lookalikes.have(self, references: [Reference], words: Words, known: 
   }
 }
 
-pub fn Lookalikes.new(first: View, words: [u64], layouts: Layouts) -> Lookalikes fails NoSuchCase {
+pub fn Lookalikes.new(first: View, words: [u64], layouts: Layouts) -> Lookalikes
+    fails NoSuchCase | NoSuchCode {
   spec references = first.span(layouts.view()).references(layouts.with_codes(words))
 
   proved require layouts.shapes.has(first.item)

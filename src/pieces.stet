@@ -6,7 +6,7 @@ import ./shape { Reference, Shape, Span, Words, offset_of, references_in_fields 
 pub spec fn pieces_of(shape: Shape) -> [Span] {
   match shape.term.form {
     :number | :unknown => []
-    :reference | :array => [Span { at: 0, shape }]
+    :reference | :array | :closure => [Span { at: 0, shape }]
     :record | :named(_) => pieces_of_fields(shape.parts, shape.parts.size)
     :repeat(1) => pieces_of_fields(shape.parts, 1)
     :repeat(count) => if shape.parts.size > 0 and pieces_of(shape.parts[0]).size > 0 and count > 0 {

@@ -2,7 +2,7 @@
 // knows nothing of ids, steps or remembered layouts.
 part proofs/shape
 
-import ./codes { Meaning }
+import ./codes { Meaning, meaning_of }
 import ./description { Definitions }
 import ./space { null }
 import ./term { Term, body_of }
@@ -28,7 +28,7 @@ pub spec fn is_reference(references: [Reference], at: Int) -> Bool {
 
 pub spec fn held_in_place(definitions: Definitions, term: Term) -> [Term] {
   match term.form {
-    :number | :unknown | :reference | :array => []
+    :number | :unknown | :reference | :array | :closure => []
     :repeat(_) | :record | :variant => term.parts
     :named(name) => [body_of(definitions, name, term.parts)]
   }
@@ -44,7 +44,7 @@ pub spec fn Shape.size(self) -> Int {
 
   match @term.form {
     :number | :unknown | :reference => 1
-    :array => 2
+    :array | :closure => 2
     :repeat(count) => if @parts.size > 0 and count > 0 { count * @parts[0].size() } else { 0 }
     :record | :named(_) => @parts.sum(part => part.size())
     :variant => 1 + largest(@parts.map(part => part.size()))
@@ -74,6 +74,7 @@ pub spec fn Shape.references(self, words: Words, at: Int) -> [Reference] {
     } else {
       [Reference { at, item, count: words.get(at + 1) else 0 }]
     }
+    :closure => references_in_closure(words, at)
     :repeat(count) => if @parts.size > 0 {
       @parts[0].references_in_each(count, words, at)
     } else {
@@ -82,6 +83,13 @@ pub spec fn Shape.references(self, words: Words, at: Int) -> [Reference] {
     :record | :named(_) => references_in_fields(@parts, @parts.size, words, at)
     :variant => if word < @parts.size { @parts[Int(word)].references(words, at + 1) } else { [] }
   }
+}
+
+// The code is a number, which says what the address after it leads to.
+pub spec fn references_in_closure(words: Words, at: Int) -> [Reference] {
+  if (words.get(at + 1) else null) == null { return [] }
+  item = meaning_of(words.get(at) else 0, words.codes)?.captured else Term { form: :unknown }
+  [Reference { at: at + 1, item, count: 1 }]
 }
 
 pub spec fn Shape.references_in_each(self, count: Int, words: Words, at: Int) -> [Reference] {

@@ -2,7 +2,16 @@
 // no ids, so nothing that's said about one depends on what has been remembered.
 import ./description { Definitions, Type }
 
-pub type Form = number | reference | array | repeat(Int) | record | variant | named(Text) | unknown
+pub type Form =
+  | number
+  | reference
+  | array
+  | closure
+  | repeat(Int)
+  | record
+  | variant
+  | named(Text)
+  | unknown
 
 // The names of fields and cases are left out, since they don't affect a layout.
 pub spec data Term { form: Form, parts: List<Term> = [] }
@@ -11,6 +20,7 @@ pub spec data Term { form: Form, parts: List<Term> = [] }
 pub spec fn term_of(written: Type, parameters: [Text], arguments: [Term]) -> Term {
   match written {
     :number => Term { form: :number }
+    :closure => Term { form: :closure }
     :unknown => Term { form: :unknown }
     :parameter(name) => arguments.get(parameters.find(name) else -1) else Term { form: :unknown }
     :reference(target) => Term { form: :reference, parts: [term_of(target, parameters, arguments)] }

@@ -16,7 +16,7 @@ import ./space { Address, Area, Space, null }
 import ./stack { Stack }
 import ./term { Term }
 import ./type_table { TypeId }
-import ./walk { View }
+import ./walk { NoSuchCase, NoSuchCode, View }
 import ./well_typed { is_well_typed }
 
 // A long array is scanned this many items at a time, so that all it refers to isn't waiting at
@@ -37,6 +37,7 @@ pub table Fault | meaning: Str {
   overlapping   | "refers to an object that overlaps another"
   no_such_case  | "isn't one of its variant's cases"
   conflicting   | "refers to an object that's also held at a type that disagrees"
+  no_such_code  | "isn't the code of a closure"
 }
 
 BadWord is Shown {
@@ -348,6 +349,11 @@ inline fn Tracer.take_step(
   match action {
     :reference(target) => @follow(area, at, words[at], target, 1, heap, edit layouts)
     :array(item) => @follow(area, at, words[at], item, words[at + 1], heap, edit layouts)
+    :closure => if words[at + 1] != null {
+      captured = layouts.codes.get(words[at])?.captured
+        else fail FaultAt { area, at, fault: :no_such_code }
+      @follow(area, at + 1, words[at + 1], captured, 1, heap, edit layouts)
+    }
     :in_place(item, count) =>
       @put_off(area, Run { at, item, count, shape: proof_only(piece.shape) }, layouts)
     :variant(first_case, case_count) => {
@@ -436,7 +442,10 @@ inline fn Tracer.follow(
       if size > 0 {
         view = View { at: target, item, count: Size(count) }
         agrees = @agreement.admits(view, heap.words, layouts, @census) catch e {
-          fail FaultAt { area: :heap, at: e.at, fault: :no_such_case }
+          match e {
+            NoSuchCase(bad) => fail FaultAt { area: :heap, at: bad.at, fault: :no_such_case }
+            NoSuchCode(bad) => fail FaultAt { area: :heap, at: bad.at, fault: :no_such_code }
+          }
         }
 
         if not agrees {

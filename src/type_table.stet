@@ -11,6 +11,7 @@ pub type Node =
   | number
   | reference(TypeId)
   | array(TypeId)
+  | closure
   | repeat(Size, TypeId)
   | record(List<(Text, TypeId)>)
   | variant(List<(Text, TypeId)>)
@@ -53,6 +54,7 @@ pub fn Node.form(self) -> Form {
     :number => :number
     :reference(_) => :reference
     :array(_) => :array
+    :closure => :closure
     :repeat(count, _) => :repeat(count)
     :record(_) => :record
     :variant(_) => :variant
@@ -63,7 +65,7 @@ pub fn Node.form(self) -> Form {
 
 pub spec fn Node.part_ids(self) -> [TypeId] {
   match self {
-    :number | :unknown => []
+    :number | :closure | :unknown => []
     :reference(part) | :array(part) | :repeat(_, part) => [part]
     :record(members) | :variant(members) => members.map(member => member.1)
     :named(_, arguments) => arguments
@@ -120,6 +122,7 @@ pub fn TypeTable.substitute(
 
   node: Node = match written {
     :number => :number
+    :closure => :closure
     :unknown => :unknown
     :parameter(name) => return arguments[parameters.find(name) else panic("it has been checked")]
     :reference(target) => :reference(@substitute(target, parameters, arguments))
@@ -220,7 +223,7 @@ pub fn Node.parts(self) -> List<TypeId> {
   claim result == @part_ids()
 
   match self {
-    :number | :unknown => []
+    :number | :closure | :unknown => []
     :reference(part) | :array(part) | :repeat(_, part) => [part]
     :record(members) | :variant(members) => members.map(((_, member)) => member)
     :named(_, arguments) => arguments

@@ -15,6 +15,7 @@ pub data View { at: Size, item: TypeId, count: Size }
 pub data Link { at: Size, item: TermId, count: u64 }
 
 pub data NoSuchCase { at: Size }
+pub data NoSuchCode { at: Size }
 
 // The last step is the next, and their offsets are from the start of the words.
 pub type Walk { steps: List<Step> }
@@ -42,7 +43,7 @@ spec fn last_to_first(steps: [Step], words: Words, known: Known) -> [Reference] 
 
 pub fn Walk.new(view: View) -> Walk { Walk { steps: [view.step()] } }
 
-pub fn Walk.next(edit self, words: [u64], layouts: Layouts) -> Link? fails NoSuchCase {
+pub fn Walk.next(edit self, words: [u64], layouts: Layouts) -> Link? fails NoSuchCase | NoSuchCode {
   spec references = (old self).remaining(words, layouts)
 
   claim if succeeds and result is none { references.size == 0 }
@@ -60,6 +61,10 @@ pub fn Walk.next(edit self, words: [u64], layouts: Layouts) -> Link? fails NoSuc
       :reference(item) | :array(item) => if words[at] != null {
         count = if step.action is :array(_) { words[at + 1] } else { 1 }
         return Link { at, item: layouts.types.term_id(item), count }
+      }
+      :closure => if words[at + 1] != null {
+        item = layouts.codes.get(words[at])?.captured else fail NoSuchCode { at }
+        return Link { at: at + 1, item: layouts.types.term_id(item), count: 1 }
       }
       :in_place(item, count) => @open(View { at, item, count }, words, layouts)
       :variant(first_case, case_count) => {

@@ -9,14 +9,22 @@ data View { address: u64, item: Type, count: u64 }
 data Reference { place: Place, view: View }
 data Visit { view: View, size: u64, references: List<Reference> }
 
-type Audit { definitions: List<Definition>, memory: Snapshot, bad_words: List<BadWord> = [] }
+type Audit {
+  definitions: List<Definition>,
+  captures: List<Type>,
+  memory: Snapshot,
+  bad_words: List<BadWord> = [],
+}
 
 pub fn bad_words(
   definitions: [Definition],
+  captures: [Type],
   memory: Snapshot,
   frame_types: [Type],
 ) -> List<BadWord> {
-  var audit = Audit { definitions, memory }, found = List<Reference>(), visits = List<Visit>()
+  var audit = Audit { definitions, captures, memory }
+  var found = List<Reference>()
+  var visits = List<Visit>()
   for depth, locals in frame_types { found += audit.references(locals, :stack(depth, 0)) }
 
   var done = 0
@@ -73,6 +81,16 @@ fn Audit.references(edit self, of: Type, place: Place) -> List<Reference> {
       if address == 0 { return [] }
       [Reference { place, view: View { address, item: without_member_names(item), count } }]
     }
+    :closure => {
+      if @word(after(place, 1)) == 0 { return [] }
+      code = @word(place)
+      if 1 <= code <= u64(@captures.size) {
+        return @references(:reference(@captures[Int(code) - 1]), after(place, 1))
+      }
+
+      @report(place, :no_such_code)
+      []
+    }
     :repeat(count, item) => @references_in_row(List.filled(count, item), place)
     :record(fields) => @references_in_row(fields.map(field => field.1), place)
     :variant(cases) => {
@@ -99,7 +117,7 @@ fn Audit.references_in_row(edit self, types: [Type], place: Place) -> List<Refer
 fn Audit.can_refer(self, of: Type) -> Bool {
   match of {
     :number => false
-    :reference(_) | :array(_) => true
+    :reference(_) | :array(_) | :closure => true
     :repeat(count, item) => count > 0 and @can_refer(item)
     :record(members) | :variant(members) => members.any(member => @can_refer(member.1))
     :named(name, arguments) => @can_refer(unfold(@definitions, name, arguments))
@@ -127,7 +145,7 @@ fn after(place: Place, words: Int) -> Place {
 
 fn without_member_names(of: Type) -> Type {
   match of {
-    :number | :parameter(_) | :unknown => of
+    :number | :closure | :parameter(_) | :unknown => of
     :reference(target) => :reference(without_member_names(target))
     :array(item) => :array(without_member_names(item))
     :repeat(count, item) => :repeat(count, without_member_names(item))

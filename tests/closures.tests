@@ -1,7 +1,9 @@
 import tagless {
-  Call, Code, Function, Memory, NoLayout, Type, UnresolvedCode, UnresolvedRoot, WrongFrameSize,
+  BadWord, Call, Code, Fault, Function, Memory, NoLayout, Type, UnresolvedCode, UnresolvedRoot,
+  WrongFrameSize, null,
 }
 import ../src/samples { option, pair, samples, t, vec3 }
+import ./conflicts { expect_stop, heap_from }
 
 // `body<U>` captures a U and a number, and `make<T>` has a call site of `body<T>`.
 type Machine { memory: Memory, main: Function, make: Function, body: Function, site: Call }
@@ -11,7 +13,7 @@ fn numbers(names: [Text]) -> Type { :record(names.map(name => (name, Type.number
 
 fn Machine.new() -> Machine {
   var memory = Memory.new(samples(), 100)
-  main = memory.add_function("main", [], [("held", :repeat(2, :number))])
+  main = memory.add_function("main", [], [("held", :closure)])
   make = memory.add_function("make", ["T"], [])
   captured: Type = :record([("value", u()), ("count", :number)])
   body = memory.add_function("body", ["U"], [("item", u())], captured)
@@ -36,7 +38,18 @@ fn allocate_all(edit memory: Memory, objects: [List<u64>]) {
   for object in objects { _ = memory.allocate(object) }
 }
 
-fn heap_from(memory: Memory, base: u64) -> List<u64> { memory.words_at(base, memory.used()) }
+fn hold(edit memory: Memory, locals: [Type], words: [u64]) {
+  members = List.filled_by(locals.size, at => ("v{at}", locals[at]))
+  memory.enter(memory.add_call(none, memory.add_function("hold", [], members), []), words)
+}
+
+// The last object could be what `body` captures, and its first word could be the vector's address.
+fn with_codes(arguments: [Type]) -> Memory {
+  var machine = Machine.new()
+  allocate_all(edit machine.memory, [[9], [70, 80, 90], [2, 2]])
+  for argument in arguments { machine.code_for(argument) }
+  machine.memory
+}
 
 test "a function has one code for each type argument, whatever its fields are called" {
   var machine = Machine.new()
@@ -167,4 +180,83 @@ test "a frame that's entered by a code is checked like any other" {
   vague = memory.add_function("vague", [], [("item", :unknown)])
   memory.enter_code(memory.code_for(memory.add_call(none, vague, [])), [0])
   expect memory.collect() fails UnresolvedRoot { depth: 1, function: "vague", local: "item" }
+}
+
+test "a closure keeps what it captured, after the frame that knew its type has gone" {
+  var memory = with_codes([:reference(vec3())])
+  memory.locals(0).copy_from([1, 5])
+  expect memory.collect().objects_copied == 2
+  expect heap_from(memory, 7) == [70, 80, 90, 7, 2] and memory.locals(0) == [1, 10]
+}
+
+test "a captured number is neither followed nor changed" {
+  var memory = with_codes([:number])
+  memory.locals(0).copy_from([1, 5])
+  expect memory.collect().objects_copied == 1
+  expect heap_from(memory, 7) == [2, 2] and memory.locals(0) == [1, 7]
+}
+
+test "closures can be shared and capture themselves, and a null one's code isn't read" {
+  var memory = Memory.new([], 100)
+  again = memory.add_function("again", [], [], :closure)
+  expect memory.code_for(memory.add_call(none, again, [])) == 1
+  allocate_all(edit memory, [[9], [1, 2], [1, 2, 99, 0, 1, 2]])
+  hold(edit memory, [:array(:closure)], [4, 3])
+  report = memory.collect()
+  expect report.objects_copied == 2 and report.header_bytes_saved() == 16
+  expect heap_from(memory, 10) == [1, 10, 1, 10, 99, 0, 1, 10] and memory.locals(0) == [12, 3]
+}
+
+test "a closure's code has to have been given out, and its address has to fit" {
+  var memory = with_codes([:reference(vec3())])
+  for code in [2, 0, u64.max_value()] {
+    memory.locals(0).copy_from([code, 5])
+    expect_stop(edit memory, :no_such_code, code, [:stack(0, 0)])
+  }
+
+  memory.locals(0).copy_from([1, 6])
+  expect_stop(edit memory, :dangling, 6, [:stack(0, 1)])
+  expect "{BadWord { place: :stack(0, 0), word: 2, fault: :no_such_code }}"
+    == "the word 2 at offset 0 of the frame at depth 0 isn't the code of a closure"
+}
+
+test "a captured object's types have to agree" {
+  var memory = with_codes([:reference(vec3()), :number])
+  hold(edit memory, [:closure, :closure], [1, 5, 2, 5])
+  expect_stop(edit memory, :conflicting, 5, [:stack(1, 1), :stack(1, 3)])
+
+  memory.leave()
+  alike: Type = :record([("a", :reference(vec3())), ("b", :number)])
+  hold(edit memory, [:closure, :reference(alike)], [1, 5, 5])
+  memory.collect()
+  expect heap_from(memory, 7) == [70, 80, 90, 7, 2] and memory.locals(1) == [1, 10, 10]
+}
+
+// A large object's types are compared in another way than a small one's.
+test "an object's closure is compared with its other types, by the type that its code captures" {
+  var memory = with_codes([:reference(vec3()), :number])
+  (count, code) = (each(1, 20), each(u64(1), 2, 3))
+  object = memory.allocate(List.filled(2 * count - 2, null) + [code, 5])
+  bare = pair(:number, :reference(:record([("a", :reference(vec3())), ("b", :number)])))
+  locals: List<Type> = [:array(:closure), :array(bare)]
+  hold(edit memory, each(locals, locals.reversed()), [object, u64(count)].repeat(2))
+  match code {
+    1 => expect memory.collect().objects_copied == 3
+    2 => expect_stop(edit memory, :conflicting, object, [:stack(1, 0), :stack(1, 2)])
+    else => expect_stop(edit memory, :no_such_code, 3, [:heap(object + u64(2 * count - 2))])
+  }
+}
+
+test "a closure that captures nothing may still have an address" {
+  var memory = Memory.new([], 100)
+  code = memory.code_for(memory.add_call(none, memory.add_function("f", [], []), []))
+  allocate_all(edit memory, [[9]])
+  hold(edit memory, [:closure], [code, memory.allocate([])])
+  expect memory.collect().objects_copied == 0 and memory.locals(0) == [code, 2]
+}
+
+test "a closure takes two words wherever it is" {
+  var memory = Memory.new(samples(), 0)
+  expect memory.size_of(:closure) == 2 and memory.size_of(option(:repeat(3, :closure))) == 7
+  expect memory.offset_of(pair(:closure, :number), ["second"]) == 2
 }

@@ -23,10 +23,10 @@ fn walking(in_main: Type, argument: Type) -> Memory {
   memory
 }
 
-fn heap_from(memory: Memory, base: u64) -> List<u64> { memory.words_at(base, memory.used()) }
+pub fn heap_from(memory: Memory, base: u64) -> List<u64> { memory.words_at(base, memory.used()) }
 
 // Both ways to collect stop at one of these places, and move nothing.
-fn expect_stop(edit memory: Memory, fault: Fault, word: u64, places: [Place]) {
+pub fn expect_stop(edit memory: Memory, fault: Fault, word: u64, places: [Place]) {
   before = copy memory
   for makes_room in [false, true] {
     {

@@ -23,7 +23,7 @@ fn collect_both_ways(edit world: World) {
     return
   }
 
-  expected = plain.collect(world.definitions, before, frame_types)
+  expected = plain.collect(world.definitions, [], before, frame_types)
   report = world.memory.collect()
   expect world.snapshot() == expected.after
   world.collections += 1
@@ -76,8 +76,8 @@ test "a damaged heap is collected, or else left as it was" (seed: u32, has_moved
   }
 
   expect world.memory.used() <= size
-  expect audit.bad_words(world.definitions, before, world.frame_types()) == []
-  expect world.snapshot() == plain.collect(world.definitions, before, world.frame_types()).after
+  expect audit.bad_words(world.definitions, [], before, world.frame_types()) == []
+  expect world.snapshot() == plain.collect(world.definitions, [], before, world.frame_types()).after
 }
 
 // Checks the size of a type, and the offset of each member that lies in it, down to some depth.

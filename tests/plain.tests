@@ -1,10 +1,11 @@
 // A slow collector that says what's right. It writes out every type in full, remembers nothing, and
-// calls none of the package's code. It expects a heap that agrees with its types.
+// calls none of the package's code. It expects a heap that agrees with its types. `captures` has
+// the type that each code captures, from code 1.
 import tagless { Definition, Type }
 
 pub fn substitute(written: Type, names: [Text], arguments: [Type]) -> Type {
   match written {
-    :number | :unknown => written
+    :number | :closure | :unknown => written
     :parameter(name) => arguments[names.find(name) else panic("it's in scope")]
     :reference(target) => :reference(substitute(target, names, arguments))
     :array(item) => :array(substitute(item, names, arguments))
@@ -23,7 +24,7 @@ pub fn unfold(definitions: [Definition], name: Str, arguments: [Type]) -> Type {
 pub fn size_of(definitions: [Definition], of: Type) -> Int {
   match of {
     :number | :reference(_) => 1
-    :array(_) => 2
+    :array(_) | :closure => 2
     :repeat(count, item) => count * size_of(definitions, item)
     :record(fields) => fields.sum(((_, field)) => size_of(definitions, field))
     :variant(cases) => 1 + (cases.map(((_, held)) => size_of(definitions, held)).max() else 0)
@@ -35,7 +36,7 @@ pub fn size_of(definitions: [Definition], of: Type) -> Int {
 pub fn has_unknown(of: Type) -> Bool {
   match of {
     :unknown => true
-    :number | :parameter(_) => false
+    :number | :closure | :parameter(_) => false
     :reference(inner) | :array(inner) | :repeat(_, inner) => has_unknown(inner)
     :record(members) | :variant(members) => members.any(((_, member)) => has_unknown(member))
     :named(_, arguments) => arguments.any(has_unknown)
@@ -49,10 +50,20 @@ pub data Outcome { after: Snapshot, moves: Map<u64, u64> }
 // A live object's words, and the offsets of those that are references.
 data Value { words: List<u64>, references: List<Int> }
 
-type Search { definitions: List<Definition>, before: Snapshot, live: Map<u64, Value> = Map() }
+type Search {
+  definitions: List<Definition>,
+  captures: List<Type>,
+  before: Snapshot,
+  live: Map<u64, Value> = Map(),
+}
 
-pub fn collect(definitions: [Definition], before: Snapshot, frame_types: [Type]) -> Outcome {
-  var search = Search { definitions, before }, roots = List<Value>()
+pub fn collect(
+  definitions: [Definition],
+  captures: [Type],
+  before: Snapshot,
+  frame_types: [Type],
+) -> Outcome {
+  var search = Search { definitions, captures, before }, roots = List<Value>()
   for depth, words in before.frames {
     roots.push(Value { words, references: search.visit(frame_types[depth], words, 0) })
   }
@@ -90,6 +101,10 @@ fn Search.visit(edit self, of: Type, words: [u64], at: Int) -> List<Int> {
     :number => []
     :reference(target) => @follow(target, words, at)
     :array(item) => @follow(:repeat(Size(words[at + 1]), item), words, at)
+    :closure => {
+      if words[at + 1] == 0 { return [] }
+      @follow(copy @captures[Int(words[at]) - 1], words, at + 1)
+    }
     :repeat(count, item) => {
       var found = List<Int>()
       size = size_of(@definitions, item)

@@ -12,8 +12,8 @@ const object_count = 3
 // An object of this many words or more may be compared by its layouts alone.
 const table_size = 17
 
-// Each frame has one local.
-data Tangle { words: Snapshot, locals: List<Type> }
+// Each frame has one local, and there's a code for each of the captured types.
+data Tangle { words: Snapshot, locals: List<Type>, captures: List<Type> }
 
 // The small objects are all of one size, so that most references fit.
 type Drawer { rng: random.Rng, object_size: Int }
@@ -29,7 +29,7 @@ fn any_tangle(seed: u32) -> Tangle {
     frames.push([drawer.any_address(), u64(count)])
   }
 
-  Tangle { words: Snapshot { base: 1, heap, frames }, locals }
+  Tangle { words: Snapshot { base: 1, heap, frames }, locals, captures: drawer.any_captures() }
 }
 
 // A large object that's held at several types, each made from the last by a few small changes.
@@ -47,7 +47,8 @@ fn any_table(seed: u32) -> Tangle {
 
   heap = small + entries[0].repeat(table_size - 1) + entries[1]
   frame: List<u64> = [u64(1 + small.size), table_size]
-  Tangle { words: Snapshot { base: 1, heap, frames: List.filled(locals.size, frame) }, locals }
+  words = Snapshot { base: 1, heap, frames: List.filled(locals.size, frame) }
+  Tangle { words, locals, captures: drawer.any_captures() }
 }
 
 fn Drawer.varied(edit self, of: Type) -> Type {
@@ -57,6 +58,8 @@ fn Drawer.varied(edit self, of: Type) -> Type {
     (1, _) => :repeat(1, of)
     (2 | 3, :reference(_)) => :reference(@any_target())
     (2 | 3, :array(_)) => :array(@any_target())
+    (2 | 3, :closure) => pair(:number, :reference(@any_target()))
+    (4, _) if size == 2 => :closure
     (2, :variant(cases)) => :variant(cases.first_items(1))
     (3, :variant(cases)) => :variant(cases.reversed())
     (2, :record(fields)) => :record(fields.reversed())
@@ -98,6 +101,7 @@ fn Drawer.any_type(edit self, size: Int, depth: Int) -> Type {
       @any_type(@rng.below(size), depth - 1),
     ]))
     2 if size == 2 => :array(@any_target())
+    3 if size == 2 => :closure
     else => {
       cut = @rng.below(size + 1)
       (first, second) = (@any_type(cut, depth - 1), @any_type(size - cut, depth - 1))
@@ -117,6 +121,8 @@ fn Drawer.any_target(edit self) -> Type {
   }
 }
 
+fn Drawer.any_captures(edit self) -> List<Type> { List.filled_by(2, _ => @any_target()) }
+
 fn Drawer.any_names(edit self, types: [Type]) -> List<Member> {
   first = @rng.below(2)
   List.filled_by(types.size, at => ("m{first + at}", types[at]))
@@ -127,25 +133,31 @@ fn collect_and_check(tangle: Tangle) -> Fault? {
   before = tangle.words
   var memory = Memory.new(samples(), before.heap.size)
   _ = memory.allocate(before.heap)
+  for captured in tangle.captures {
+    _ = memory.code_for(memory.add_call(none, memory.add_function("body", [], [], captured), []))
+  }
+
   for depth, local in tangle.locals {
     function = memory.add_function("hold", [], [("held", local)])
     memory.enter(memory.add_call(none, function, []), before.frames[depth])
   }
 
-  bad_words = audit.bad_words(samples(), before, tangle.locals)
+  bad_words = audit.bad_words(samples(), tangle.captures, before, tangle.locals)
   _ = memory.collect() catch BadWord(bad) {
     expect bad_words.has(bad) and world.snapshot_of(edit memory) == before
     return bad.fault
   }
 
   expect bad_words == []
-  expect world.snapshot_of(edit memory) == plain.collect(samples(), before, tangle.locals).after
+  expect world.snapshot_of(edit memory)
+    == plain.collect(samples(), tangle.captures, before, tangle.locals).after
   none
 }
 
 test "a collection stops just if there's a bad word, in either order" (seed: u32) {
   tangle = each(any_tangle(seed), any_table(seed))
   reversed = Tangle {
+    ..tangle,
     words: Snapshot { ..tangle.words, frames: tangle.words.frames.reversed() },
     locals: tangle.locals.reversed(),
   }
@@ -161,7 +173,12 @@ test "many tangles reach every outcome" {
 
 test "many tables reach every outcome of comparing types" {
   outcomes = List.filled_by(2000, seed => collect_and_check(any_table(u32(seed))))
-  for wanted in [none, some(Fault.conflicting), some(Fault.no_such_case)] {
+  for wanted in [
+    none,
+    some(Fault.conflicting),
+    some(Fault.no_such_case),
+    some(Fault.no_such_code),
+  ] {
     expect outcomes.count(outcome => outcome == wanted) > 100
   }
 }

@@ -148,6 +148,7 @@ fn World.any_value(edit self, of: Type, depth: Int) -> List<u64> {
       words
     }
     :named(name, arguments) => @any_value(plain.unfold(@definitions, name, arguments), depth)
+    :closure => [@any_number(), null]
     :parameter(_) | :unknown => panic("it's resolved")
   }
 }
