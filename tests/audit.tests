@@ -143,7 +143,7 @@ fn after(place: Place, words: Int) -> Place {
   }
 }
 
-fn without_member_names(of: Type) -> Type {
+pub fn without_member_names(of: Type) -> Type {
   match of {
     :number | :closure | :parameter(_) | :unknown => of
     :reference(target) => :reference(without_member_names(target))

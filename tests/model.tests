@@ -3,11 +3,13 @@ import ./audit
 import ./plain
 import ./world { World }
 
-type Step = enter | leave | overwrite | collect
+type Step = enter | enter_code | ask | leave | overwrite | collect
 
 fn take_step(edit world: World, step: Step) {
   match step {
     :enter => if world.memory.frame_count() < 6 { world.enter() }
+    :enter_code => if world.memory.frame_count() < 6 { world.enter_code() }
+    :ask => world.ask()
     :leave => world.leave()
     :overwrite => world.overwrite()
     :collect => collect_both_ways(edit world)
@@ -23,7 +25,7 @@ fn collect_both_ways(edit world: World) {
     return
   }
 
-  expected = plain.collect(world.definitions, [], before, frame_types)
+  expected = plain.collect(world.definitions, world.captures(), before, frame_types)
   report = world.memory.collect()
   expect world.snapshot() == expected.after
   world.collections += 1
@@ -44,16 +46,14 @@ test "every word agrees with the plain collector's" (seed: u32, steps: List<Step
 // Generated lists of steps are often short, so these runs make sure of large heaps and deep stacks.
 test "long runs agree with the plain collector" {
   var world = World(u32(each(0..60)))
-  for _ in 0..3 {
-    for step in [Step.enter, :enter, :overwrite, :collect, :enter, :overwrite, :leave, :collect] {
-      take_step(edit world, step)
-    }
-  }
+  calls: List<Step> = [:enter, :enter, :overwrite, :collect, :enter, :overwrite, :leave, :collect]
+  closures: List<Step> = [:ask, :enter_code, :ask, :enter, :ask, :collect, :leave, :leave]
+  for step in (closures + calls).repeat(3) { take_step(edit world, step) }
 }
 
 test "a damaged heap is collected, or else left as it was" (seed: u32, has_moved: Bool) {
   var world = World(seed)
-  for _ in 0..3 { world.enter() }
+  for step in [Step.ask, :enter].repeat(3) { take_step(edit world, step) }
   if has_moved { collect_both_ways(edit world) }
 
   size = world.memory.used()
@@ -76,8 +76,9 @@ test "a damaged heap is collected, or else left as it was" (seed: u32, has_moved
   }
 
   expect world.memory.used() <= size
-  expect audit.bad_words(world.definitions, [], before, world.frame_types()) == []
-  expect world.snapshot() == plain.collect(world.definitions, [], before, world.frame_types()).after
+  expect audit.bad_words(world.definitions, world.captures(), before, world.frame_types()) == []
+  expect world.snapshot()
+    == plain.collect(world.definitions, world.captures(), before, world.frame_types()).after
 }
 
 // Checks the size of a type, and the offset of each member that lies in it, down to some depth.

@@ -1,6 +1,7 @@
 // Makes up programs: random generic definitions, functions and calls, and values of their types.
 import random
-import tagless { Call, Definition, Function, Member, Memory, Type, null }
+import tagless { Call, Definition, Function, Member, Memory, Type, UnresolvedCode, null }
+import ./audit { without_member_names }
 import ./plain { Snapshot }
 
 const parameters: List<Text> = ["A", "B"]
@@ -10,9 +11,13 @@ const function_count = 3
 // These keep the plain collector quick. A type can double in size at each call or reference.
 const max_value_size = 150
 const max_reference_depth = 4
+const max_call_depth = 6
 
 data Site { call: Call, caller: Int?, callee: Int, arguments: List<Type> }
-data Frame { function: Int, arguments: List<Type>, locals: Type }
+
+// `depth` counts the calls that the arguments were passed through, whose frames may have gone.
+data Instance { function: Int, arguments: List<Type>, depth: Int }
+
 data Object { address: u64, held: Type }
 
 pub type World {
@@ -22,8 +27,10 @@ pub type World {
   pub collections: Int = 0,
   pub readonly objects_allocated: Int = 0,
   locals: List<Type> = [],
+  captured: List<Type> = [],
   sites: List<Site> = [],
-  frames: List<Frame> = [],
+  frames: List<Instance> = [],
+  codes: List<Instance> = [],
   objects: List<Object> = [],
 }
 
@@ -37,7 +44,9 @@ pub fn World.new(seed: u32) -> World {
   var functions = List<Function>()
   for index in 0..function_count {
     locals = any_members(edit world.rng, 2, parameters, definition_count)
-    functions.push(world.memory.add_function("f{index}", parameters, locals))
+    captured = any_type(edit world.rng, 2, parameters, definition_count)
+    functions.push(world.memory.add_function("f{index}", parameters, locals, captured))
+    world.captured.push(captured)
     world.locals.push(:record(locals))
   }
 
@@ -70,7 +79,7 @@ fn any_type(edit rng: random.Rng, depth: Int, in_scope: [Text], in_place: Int) -
     return leaves[rng.below(leaves.size)]
   }
 
-  match rng.below(10) {
+  match rng.below(11) {
     0 => :reference(any_type(edit rng, depth - 1, in_scope, definition_count))
     1 => :array(any_type(edit rng, depth - 1, in_scope, definition_count))
     2 => :repeat(rng.below(4), any_type(edit rng, depth - 1, in_scope, in_place))
@@ -80,6 +89,7 @@ fn any_type(edit rng: random.Rng, depth: Int, in_scope: [Text], in_place: Int) -
     7 if in_place > 0 => any_named(edit rng, in_scope, in_place)
     // A record with many references is traced in another way than one with a few.
     8 => :record(List.filled_by(20, index => ("m{index}", any_type(edit rng, 0, in_scope, 0))))
+    9 => :closure
     else => any_type(edit rng, 0, in_scope, in_place)
   }
 }
@@ -100,16 +110,57 @@ fn any_members(edit rng: random.Rng, depth: Int, in_scope: [Text], in_place: Int
   )
 }
 
-pub fn World.enter(edit self) {
-  top = @frames.last()?.function
-  site = @rng.choice(@sites.filter(it => it.caller is none or it.caller == top))
+// Picks a call that can be entered, and says what it would enter.
+fn World.any_call(edit self) -> (Call, Instance) {
+  top = @frames.last()
+  caller = if top is some(frame) and frame.depth < max_call_depth { frame.function } else { none }
+  site = @rng.choice(@sites.filter(it => it.caller is none or it.caller == caller))
     else panic("any function can be called from outside")
-  inherited: List<Type> = if @frames.last() is some(frame) { frame.arguments } else { [] }
+  inherited: List<Type> = if top is some(frame) { frame.arguments } else { [] }
   arguments = site.arguments.map(it => plain.substitute(it, parameters, inherited))
-  locals = plain.substitute(@locals[site.callee], parameters, arguments)
-  words: List<u64> = if plain.has_unknown(locals) { [@any_number()] } else { @any_value(locals, 0) }
-  @memory.enter(site.call, words)
-  @frames.push(Frame { function: site.callee, arguments, locals })
+  depth = if site.caller is not none and top is some(frame) { frame.depth + 1 } else { 1 }
+  (site.call, Instance { function: site.callee, arguments, depth })
+}
+
+fn World.any_locals(edit self, instance: Instance) -> List<u64> {
+  locals = @locals_of(instance)
+  if plain.has_unknown(locals) { [@any_number()] } else { @any_value(locals, 0) }
+}
+
+pub fn World.enter(edit self) {
+  (call, instance) = @any_call()
+  words = @any_locals(instance)
+  @memory.enter(call, words)
+  @frames.push(instance)
+}
+
+pub fn World.enter_code(edit self) {
+  if @codes.is_empty() { return }
+  at = @rng.below(@codes.size)
+  instance = @codes[at]
+  words = @any_locals(instance)
+  @memory.enter_code(u64(at + 1), words)
+  @frames.push(instance)
+}
+
+// Asks for a code, and checks the answer.
+pub fn World.ask(edit self) {
+  (call, instance) = @any_call()
+  if instance.arguments.any(plain.has_unknown) {
+    expect @memory.code_for(call) fails UnresolvedCode { function: "f{instance.function}" }
+    return
+  }
+
+  at = @codes.find_where(code => code.is_same_as(instance)) else @codes.size
+  if at == @codes.size { @codes.push(instance) }
+  code = @memory.code_for(call)
+  expect code == u64(at + 1)
+  expect @memory.captured_size(code) == plain.size_of(@definitions, @captured_by(instance))
+}
+
+fn Instance.is_same_as(self, other: Instance) -> Bool {
+  @function == other.function
+    and @arguments.map(without_member_names) == other.arguments.map(without_member_names)
 }
 
 pub fn World.leave(edit self) {
@@ -148,7 +199,11 @@ fn World.any_value(edit self, of: Type, depth: Int) -> List<u64> {
       words
     }
     :named(name, arguments) => @any_value(plain.unfold(@definitions, name, arguments), depth)
-    :closure => [@any_number(), null]
+    :closure => {
+      if @codes.is_empty() or @rng.below(8) == 0 { return [@any_number(), null] }
+      at = @rng.below(@codes.size)
+      [u64(at + 1), @any_object(@captured_by(@codes[at]), depth)]
+    }
     :parameter(_) | :unknown => panic("it's resolved")
   }
 }
@@ -175,7 +230,16 @@ fn World.any_object(edit self, held: Type, depth: Int) -> u64 {
   address
 }
 
-pub fn World.frame_types(self) -> List<Type> { @frames.map(frame => frame.locals) }
+pub fn World.frame_types(self) -> List<Type> { @frames.map(frame => @locals_of(frame)) }
+pub fn World.captures(self) -> List<Type> { @codes.map(code => @captured_by(code)) }
+
+fn World.locals_of(self, instance: Instance) -> Type {
+  plain.substitute(@locals[instance.function], parameters, instance.arguments)
+}
+
+fn World.captured_by(self, instance: Instance) -> Type {
+  plain.substitute(@captured[instance.function], parameters, instance.arguments)
+}
 
 pub fn World.snapshot(edit self) -> Snapshot { snapshot_of(edit @memory) }
 
