@@ -128,21 +128,40 @@ fn deep_stack(name: Str, depth: Int, argument: Type) {
   measure(name, edit memory, depth - 1, 2 * (depth - 1))
 }
 
-// Each frame has a type of its own, and asks for a code at that type.
-fn code_in_each_frame() {
+// Each closure has captured the one before it, at one of two types.
+fn closure_chain() {
+  var memory = new_memory(), closure: List<u64> = [0, null]
+  link = memory.add_function("link", ["T"], [], :record([("value", t()), ("next", :closure)]))
+  codes =
+    [Type.number, :reference(vec3)].map(it => memory.code_for(memory.add_call(none, link, [it])))
+  shared = memory.allocate([1, 2, 3])
+  for index in 0..size {
+    closure = [codes[index % 2], memory.allocate([shared] + closure)]
+  }
+
+  hold(edit memory, :closure, closure)
+  measure("a chain of 2 million closures", edit memory, size + 1, 3 * size + 3)
+}
+
+// Each frame has a type of its own, and holds a closure that has captured that type.
+fn closure_in_each_frame() {
   var memory = new_memory()
   depth = 100_000
   body = memory.add_function("body", ["T"], [], :record([("value", t()), ("count", :number)]))
-  nest = memory.add_function("nest", ["T"], [])
+  nest = memory.add_function("nest", ["T"], [("held", :closure)])
   first = memory.add_call(none, nest, [:number])
   again = memory.add_call(nest, nest, [:reference(t())])
   site = memory.add_call(nest, body, [t()])
 
   start = Clock.monotonic()
   for level in 0..depth {
-    memory.enter(if level == 0 { first } else { again }, [])
-    if memory.code_for(site) != u64(level + 1) { panic("the wrong code was given out") }
+    memory.enter(if level == 0 { first } else { again }, [0, null])
+    closure = [memory.code_for(site), memory.allocate([0, 0])]
+    if closure[0] != u64(level + 1) { panic("the wrong code was given out") }
+    memory.locals(level).copy_from(closure)
   }
+
+  measure("100,000 frames, each with a new closure", edit memory, depth, 2 * depth)
 
   // Leaving a frame mustn't make those below it be worked out again.
   for level in reverse 0..depth {
@@ -151,7 +170,7 @@ fn code_in_each_frame() {
   }
 
   time = Clock.monotonic() - start
-  Console.print("{"100,000 frames, each with a new code".pad_end(40)} in all {time.ms()} ms")
+  Console.print("{"the same, with asking for the codes".pad_end(40)} in all {time.ms()} ms")
   if time > 10s { panic("asking for codes took too long") }
 }
 
@@ -165,5 +184,6 @@ fn main() {
   cells_at_two_types()
   deep_stack("2 million generic frames", size, t())
   deep_stack("100,000 frames, each of a new type", 100_000, list(t()))
-  code_in_each_frame()
+  closure_chain()
+  closure_in_each_frame()
 }
