@@ -1,6 +1,7 @@
 // A ray tracer, as a compiler for a small language might have translated it. Its scene, rays and
 // hits all live in a heap of 64 words, so it's collected every few pixels, under generic frames.
-import tagless { Address, Call, Definition, Memory, Type, null }
+// Each shape is a closure, which takes a ray and returns where that hits it.
+import tagless { Address, Call, Code, Definition, Function, Member, Memory, Type, null }
 import ./geometry { Hit, Ray, Vec3 }
 
 const width = 72
@@ -10,9 +11,7 @@ const shades = ".:-=+*#%@"
 // The compiler knows these from the definitions. `size_of` and `offset_of` give the same answers.
 const hit_size = 4
 const ray_size = 6
-const shape_size = 5
-const sphere_case: u64 = 0
-const floor_case: u64 = 1
+const closure_size = 2
 
 // The offsets of the locals of `nearest`.
 const items = 0
@@ -25,26 +24,40 @@ fn list(item: Type) -> Type { :reference(:named("Cell", [item])) }
 fn definitions() -> List<Definition> {
   t: Type = :parameter("T")
   vec3 = named("Vec3")
-  sphere: Type = :record([("center", vec3), ("radius", :number)])
   [
     Definition { name: "Vec3", body: :record([("x", :number), ("y", :number), ("z", :number)]) },
     Definition { name: "Ray", body: :record([("origin", vec3), ("direction", vec3)]) },
     Definition { name: "Hit", body: :record([("distance", :number), ("normal", vec3)]) },
-    Definition { name: "Shape", body: :variant([("sphere", sphere), ("floor", :number)]) },
     Definition { name: "Cell", parameters: ["T"], body: :record([("head", t), ("tail", list(t))]) },
   ]
 }
 
-type Tracer { memory: Memory, search_scene: Call, search_rest: Call }
+type Tracer {
+  memory: Memory,
+  floor: Function,
+  make_floor: Call,
+  make_sphere: Call,
+  search_scene: Call,
+  search_rest: Call,
+}
 
-// Describes this program, and enters its main function:
+// Describes this program, and enters its main function. What a function captures is in brackets.
 //
+//   type Shape = fn(&Ray) -> &Hit
+//   fn floor[level](ray: &Ray) -> &Hit
+//   fn sphere[center, radius](ray: &Ray) -> &Hit
 //   fn nearest<T, Query, Answer>(items: List<T>, query: &Query) -> &Answer
 //   fn main() { scene: List<Shape> = …; … nearest(scene, ray) … }
 fn Tracer.new(capacity: Size) -> Tracer {
   var memory = Memory.new(definitions(), capacity)
   generic: List<Type> = [:parameter("T"), :parameter("Query"), :parameter("Answer")]
-  entry = memory.add_function("main", [], [("scene", list(named("Shape")))])
+  entry = memory.add_function("main", [], [("scene", list(:closure))])
+  floor = add_shape_function(edit memory, "floor", :number)
+  sphere = add_shape_function(edit memory, "sphere", :record([
+    ("center", named("Vec3")),
+    ("radius", :number),
+  ]))
+
   nearest = memory.add_function(
     "nearest",
     ["T", "Query", "Answer"],
@@ -55,16 +68,26 @@ fn Tracer.new(capacity: Size) -> Tracer {
     ],
   )
 
-  search_scene = memory.add_call(entry, nearest, [named("Shape"), named("Ray"), named("Hit")])
+  make_floor = memory.add_call(entry, floor, [])
+  make_sphere = memory.add_call(entry, sphere, [])
+  search_scene = memory.add_call(entry, nearest, [:closure, named("Ray"), named("Hit")])
   search_rest = memory.add_call(nearest, nearest, generic)
   memory.enter(memory.add_call(none, entry, []), [null])
-  Tracer { memory, search_scene, search_rest }
+  Tracer { memory, floor, make_floor, make_sphere, search_scene, search_rest }
 }
 
-fn Tracer.add_shape(edit self, case: u64, numbers: [F64; 4]) {
+fn add_shape_function(edit memory: Memory, name: Str, captured: Type) -> Function {
+  locals: List<Member> = [("captured", :reference(captured)), ("ray", :reference(named("Ray")))]
+  memory.add_function(name, [], locals, captured)
+}
+
+fn Tracer.add_shape(edit self, site: Call, numbers: [F64]) {
+  code = @memory.code_for(site)
+
   // Making room may move the scene, so its address is only read afterward.
-  @memory.make_room(shape_size + 1)
-  cell = @memory.allocate([case] + numbers.map(F64.bits) + [@memory.locals(0)[0]])
+  @memory.make_room(@memory.captured_size(code) + closure_size + 1)
+  captured = @memory.allocate(numbers.map(F64.bits))
+  cell = @memory.allocate([code, captured, @memory.locals(0)[0]])
   @memory.locals(0)[0] = cell
 }
 
@@ -74,28 +97,39 @@ fn Tracer.nearest(edit self, call: Call, shapes: Address, ray: Address) -> Addre
   if shapes == null { return null }
 
   frame = @memory.enter(call, [shapes, ray, null])
-  found = @nearest(@search_rest, @memory.load(shapes, shape_size), ray)
+  found = @nearest(@search_rest, @memory.load(shapes, closure_size), ray)
   @memory.locals(frame)[best] = found
 
   // `shapes` and `ray` may have moved during that call, but the frame's locals have been updated.
   locals = @memory.locals(frame)
-  if @intersect(locals[items], locals[query]) is some(hit)
-      and (found == null or hit.distance < @hit_at(found).distance) {
+  hit = @call_shape(@memory.load(locals[items], 0), @memory.load(locals[items], 1), locals[query])
+  other = @memory.locals(frame)[best]
+  @memory.leave()
+  is_nearer = hit != null and (other == null or @hit_at(hit).distance < @hit_at(other).distance)
+  if is_nearer { hit } else { other }
+}
+
+// Calls a closure, and returns the address of its hit, or null.
+fn Tracer.call_shape(edit self, code: Code, captured: Address, ray: Address) -> Address {
+  @memory.enter_code(code, [captured, ray])
+  var answer = null
+  if @intersect(code, captured, ray) is some(hit) {
     @memory.make_room(hit_size)
-    nearer = @memory.allocate(hit.words())
-    @memory.locals(frame)[best] = nearer
+    answer = @memory.allocate(hit.words())
   }
 
-  answer = @memory.locals(frame)[best]
   @memory.leave()
   answer
 }
 
-fn Tracer.intersect(self, shape_address: Address, ray_address: Address) -> Hit? {
-  shape = @memory.words_at(shape_address, shape_size)
+fn Tracer.intersect(self, code: Code, captured: Address, ray_address: Address) -> Hit? {
   ray = Ray.from_words(@memory.words_at(ray_address, ray_size))
-  if shape[0] == floor_case { return ray.hit_floor(F64.from_bits(shape[1])) }
-  ray.hit_sphere(Vec3.from_words(shape[1..4]), F64.from_bits(shape[4]))
+  if @memory.function_of(code) == @floor {
+    return ray.hit_floor(F64.from_bits(@memory.load(captured, 0)))
+  }
+
+  center = Vec3.from_words(@memory.words_at(captured, 3))
+  ray.hit_sphere(center, F64.from_bits(@memory.load(captured, 3)))
 }
 
 fn Tracer.hit_at(self, address: Address) -> Hit {
@@ -123,10 +157,10 @@ fn Tracer.shade(edit self, ray: Ray) -> u8 {
 }
 
 fn Tracer.draw(edit self) -> Text {
-  @add_shape(floor_case, [-1.0, 0.0, 0.0, 0.0])
-  @add_shape(sphere_case, [-0.2, 0.2, 5.0, 1.2])
-  @add_shape(sphere_case, [2.0, -0.3, 4.6, 0.7])
-  @add_shape(sphere_case, [-1.9, -0.5, 4.0, 0.5])
+  @add_shape(@make_floor, [-1.0])
+  @add_shape(@make_sphere, [-0.2, 0.2, 5.0, 1.2])
+  @add_shape(@make_sphere, [2.0, -0.3, 4.6, 0.7])
+  @add_shape(@make_sphere, [-1.9, -0.5, 4.0, 0.5])
 
   var picture = ""
   for row in 0..height {
