@@ -5,15 +5,15 @@
 pub module
 
 import ./src/census { Census, Snapshot, copies_census, references_are_live }
-import ./src/codes { Meaning }
+import ./src/codes { Meaning, meaning_of }
 import ./src/description { Definitions }
-import ./src/instances { Instances }
+import ./src/instances { Instances, capture_as_described }
 import ./src/layouts { Layouts }
 import ./src/program { CallSite, Program, Signature }
 import ./src/report
 import ./src/shape { Shape }
 import ./src/space { Space }
-import ./src/stack { Stack, frame_term }
+import ./src/stack { Stack, frame_term, meaning_of_call }
 import ./src/term { term_of }
 import ./src/tracer
 import ./src/type_table { TypeId, TypeTable }
@@ -60,6 +60,14 @@ pub type Memory {
 
   // A frame's remembered type is the one that would be worked out afresh.
   claim @instances.agree_with(@program, @layouts.types.terms)
+  claim @instances.are_of(@stack.frames, @program, @layouts.codes.meanings, @layouts.types.terms)
+
+  // What a code captures is its function's captured type, with the code's arguments.
+  claim capture_as_described(@layouts.codes.meanings, @program)
+
+  // A code keeps its meaning, and only asking gives one out.
+  claim every method except [words_at, locals] { (old self).codes().is_prefix_of(@codes()) }
+  claim every method except [code_for, words_at, locals] { @codes() == (old self).codes() }
 
   // No object or local changes behind the program's back.
   claim every method except [allocate, store, collect, make_room, words_at, locals] {
@@ -220,7 +228,7 @@ pub fn Memory.can_enter(self, call: Call) -> Bool {
   newest = @stack.frames.last() else return false
   caller == match newest.entry {
     :call(entered) => @program.site(entered).callee
-    :code(code) => @layouts.codes.callee(code).instance.function
+    :code(code) => @function_of(code) else panic("a frame is only entered by a code")
   }
 }
 
@@ -263,13 +271,24 @@ pub fn Memory.leave(edit self) {
   }
 
   @stack.pop()
-  @instances.keep_frames(@frame_count())
+  @instances.keep_frames(@stack.frames.size)
 }
 
 // Returns the word that stands for the call's callee, with the type arguments that the call would
 // give it now. The same function with the same arguments always has the same code.
 pub fn Memory.code_for(edit self, call: Call) -> Code fails UnresolvedCode {
+  spec given = (old self).codes()
+  spec wanted = meaning_of_call(call, old @program, given, old @stack.frames)
+
   require @can_enter(call)
+  claim wanted is some(meaning) and fails == not meaning.is_resolved()
+  claim if fails { @codes() == given }
+
+  // The code is the next one, unless it has been given out before.
+  claim if succeeds and wanted is some(meaning) {
+    meaning_of(result, @codes()) == meaning
+      and @codes() == if given.has(meaning) { given } else { given + [meaning] }
+  }
 
   @instances.code_for(call, @stack, @program, edit @layouts)
 }
@@ -279,14 +298,23 @@ spec fn Memory.codes(self) -> [Meaning] { @layouts.codes.meanings }
 
 // Returns none if the word is no code.
 pub fn Memory.function_of(self, word: u64) -> Function? {
-  @layouts.codes.get(word)?.instance.function
+  claim result == meaning_of(word, @codes())?.function
+
+  @layouts.callee(word)?.instance.function
 }
 
 // The size of the object that a closure with this code refers to.
 pub fn Memory.captured_size(edit self, code: Code) -> Size fails NoLayout {
   require @function_of(code) is not none
+  claim if succeeds {
+    any shape: Shape {
+      meaning_of(code, @codes())?.captured == shape.term
+        and shape.follows(@layouts.types.definitions)
+        and result == shape.size()
+    }
+  }
 
-  captured = @layouts.codes.callee(code).captured
+  captured = @layouts.callee(code)?.captured else panic("it has a function")
   @layouts.size_of(captured)
 }
 
@@ -328,6 +356,9 @@ pub fn Memory.collect(edit self) -> ignorable Report
 
   // A conflict is only reported if there is one.
   claim if fails BadWord(bad) and bad.fault == :conflicting { @is_ill_typed() }
+
+  // A code that has been given out is never reported as no code.
+  claim if fails BadWord(bad) and bad.fault == :no_such_code { @function_of(bad.word) is none }
 
   // An unresolved root stops it, and a root is only reported if it's unresolved.
   claim if succeeds {

@@ -74,6 +74,7 @@ pub inline fn Agreement.admits(
   proved require known.shapes.has(view.item),
     span.size() > 0,
     census.extents().has(Extent { at: span.at, size: span.size() })
+  claim if fails NoSuchCode(bad) { layouts.with_codes(words).lacks_code(bad.at) }
   claim if succeeds and result { @describes(census, known) and census.has_twin(span) }
   claim if succeeds and not result { census.has_rival(span) }
 
@@ -114,6 +115,7 @@ fn Agreement.compare_large(
 
   proved require @describes(_census, known), coded == _census.before.words(:heap)
   proved require known.shapes.has(first.item), known.shapes.has(view.item)
+  claim if fails NoSuchCode(bad) { coded.lacks_code(bad.at) }
   claim if succeeds {
     @describes(_census, known) and result == (view.span(known).references(coded) == references)
   }
@@ -132,6 +134,7 @@ fn have_same_references(one: View, other: View, words: [u64], layouts: Layouts) 
   spec are_same =
     one.span(layouts.view()).references(coded) == other.span(layouts.view()).references(coded)
 
+  claim if fails NoSuchCode(bad) { coded.lacks_code(bad.at) }
   claim if succeeds { result == are_same }
 
   var left = Walk.new(one), right = Walk.new(other)

@@ -25,6 +25,45 @@ pub type Codes {
   // What each code stands for, in the same order.
   pub readonly meanings: ProofOnly<List<Meaning>>,
 }
+  claim @meanings.size == @callees.size
+
+  // No function has two codes for the same arguments.
+  claim every at, meaning in @meanings {
+    every earlier in 0..at { not @meanings[earlier].is_same_call(meaning) }
+  }
+
+pub spec fn Meaning.is_same_call(self, other: Meaning) -> Bool {
+  @function == other.function and @arguments == other.arguments
+}
+
+pub spec fn Meaning.is_resolved(self) -> Bool {
+  @captured.is_resolved() and every argument in @arguments { argument.is_resolved() }
+}
+
+pub spec fn Callee.stands_for(self, meaning: Meaning, terms: [Term]) -> Bool {
+  @instance.function == meaning.function
+    and stand_for(@instance.arguments, meaning.arguments, terms)
+    and terms.get(@captured) == meaning.captured
+}
+
+pub spec fn Codes.agree_with(self, types: TypeTable) -> Bool {
+  opaque
+  every at, entry in @callees.entry_list() {
+    @meanings.get(at) is some(meaning)
+      and entry.value.stands_for(meaning, types.terms)
+      and entry.key.function == meaning.function
+      and stand_for(entry.key.arguments, meaning.arguments, types.term_table.terms)
+  }
+}
+
+// New types don't change what a code stands for.
+proof fn still_agree(codes: Codes, earlier: TypeTable, later: TypeTable) {
+  about codes.agree_with(earlier), codes.agree_with(later)
+
+  require codes.agree_with(earlier), later.extends(earlier)
+
+  claim codes.agree_with(later)
+}
 
 pub spec fn meaning_of(word: u64, codes: [Meaning]) -> Meaning? { codes.get(word - 1) }
 
@@ -32,12 +71,10 @@ pub fn Codes.new() -> Codes { Codes { callees: Map(), meanings: proof_only([]) }
 
 // Returns none if the word is no code.
 pub inline fn Codes.get(self, word: u64) -> read Callee? {
+  claim (result is none) == (meaning_of(word, @meanings) is none)
+
   if word == 0 or word > @callees.size { return none }
   @callees.value_at(Int(word - 1))
-}
-
-pub fn Codes.callee(self, code: Code) -> read Callee {
-  @get(code) else panic("the code has been given out")
 }
 
 // Returns a callee's code, which is new unless its function and arguments have one.
@@ -47,6 +84,12 @@ pub fn Codes.intern(
   meaning: ProofOnly<Meaning>,
   types: TypeTable,
 ) -> Code {
+  proved require @agree_with(types), callee.stands_for(meaning, types.terms)
+  proved require every given in @meanings { not given.is_same_call(meaning) or given == meaning }
+  claim @agree_with(types) and meaning_of(result, @meanings) == meaning
+  claim @meanings
+    == if (old @meanings).has(meaning) { old @meanings } else { old @meanings + [meaning] }
+
   key = Key {
     function: callee.instance.function,
     arguments: callee.instance.arguments.map(id => types.term_id(id)),

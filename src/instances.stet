@@ -1,9 +1,11 @@
 // Works out the type of every frame. Going from the oldest frame to the newest, each call site says
 // what its callee's type arguments are, given its caller's. A code says them outright.
-import ./codes { Callee, Code, Instance, Meaning }
+part proofs/instances
+
+import ./codes { Callee, Code, Instance, Meaning, meaning_of }
 import ./layouts { Layouts }
 import ./program { Call, Function, Program }
-import ./stack { Entry, Stack, frame_arguments, frame_term }
+import ./stack { Entry, Frame, Stack, frame_arguments, frame_term, meaning_of_call }
 import ./term { Term }
 import ./type_table { TypeId, TypeTable, terms_of }
 
@@ -101,6 +103,12 @@ pub proof fn still_agree(
   }
 }
 
+pub spec fn capture_as_described(codes: [Meaning], program: Program) -> Bool {
+  every code in codes {
+    program.captured_by(code.function, code.arguments) == code.captured
+  }
+}
+
 pub fn Instances.new() -> Instances {
   Instances { frame_types: Map(), callees: Map(), on_stack: [] }
 }
@@ -119,6 +127,7 @@ pub fn Instances.resolve(
 
   proved require @agree_with(program, layouts.types.terms)
   claim @agree_with(program, layouts.types.terms) and layouts.extends(old layouts)
+  claim @extends(old self)
   claim if fails UnresolvedRoot(root) {
     frame_term(program, codes, stack.frames, root.depth) is some(term) and not term.is_resolved()
   }
@@ -134,7 +143,7 @@ pub fn Instances.resolve(
     invariant (below is none or (below else 0) < @frame_types.size)
       and @inherited(below, layouts.types.terms)
         == frame_arguments(program, codes, stack.frames, depth - 1)
-    invariant frame_types.size == depth
+    invariant frame_types.size == depth and @extends(old self)
     invariant every done, id in frame_types { is_frame_type(id, done, stack, program, layouts) }
 
     instance = @entered(frame.entry, below, program, edit layouts)
@@ -179,6 +188,19 @@ pub fn Instances.code_for(
   program: Program,
   edit layouts: Layouts,
 ) -> Code fails UnresolvedCode {
+  spec given = (old layouts).codes.meanings
+  spec wanted = meaning_of_call(call, program, given, stack.frames)
+
+  proved require @fit(stack, program, layouts), capture_as_described(given, program)
+  claim @fit(stack, program, layouts) and layouts.types.extends(old layouts.types)
+  claim capture_as_described(layouts.codes.meanings, program)
+  claim wanted is some(meaning) and fails == not meaning.is_resolved()
+  claim if fails { layouts.codes.meanings == given }
+  claim if succeeds and wanted is some(meaning) {
+    meaning_of(result, layouts.codes.meanings) == meaning
+      and layouts.codes.meanings == if given.has(meaning) { given } else { given + [meaning] }
+  }
+
   below = @newest(stack, program, edit layouts)
   id = @entered(:call(call), below, program, edit layouts)
   instance = @frame_types.key_at(id)
@@ -207,11 +229,34 @@ fn Instances.newest(
   program: Program,
   edit layouts: Layouts,
 ) -> InstanceId? {
+  spec codes = (old layouts).codes.meanings
+
+  proved require @fit(stack, program, layouts)
+  claim @fit(stack, program, layouts) and layouts.extends(old layouts)
+  claim (result is none or (result else 0) < @frame_types.size)
+    and @inherited(result, layouts.types.terms)
+      == frame_arguments(program, codes, stack.frames, stack.frames.size - 1)
+
   while stack.frames.get(@on_stack.size) is some(frame) {
+    invariant @fit(stack, program, layouts) and layouts.extends(old layouts)
+
+    spec (earlier, terms) = (self, layouts.types.terms)
     id = @entered(frame.entry, @on_stack.last(), program, edit layouts)
+    proof still_are_of(
+      earlier, stack.frames, program, codes, terms, self, stack.frames, program, codes,
+      layouts.types.terms,
+    )
     @on_stack.push(id)
   }
 
+  proof have_arguments(
+    self,
+    stack.frames,
+    program,
+    codes,
+    layouts.types.terms,
+    stack.frames.size - 1,
+  )
   @on_stack.last()
 }
 
@@ -222,10 +267,20 @@ inline fn Instances.entered(
   program: Program,
   edit layouts: Layouts,
 ) -> InstanceId {
+  proved require @agree_with(program, layouts.types.terms),
+    below is none or (below else 0) < @frame_types.size
+  claim @agree_with(program, layouts.types.terms) and layouts.extends(old layouts)
+  claim @extends(old self)
+  claim @is_entered(entry, below, result, program, layouts.codes.meanings, layouts.types.terms)
+  claim @inherited(below, layouts.types.terms)
+    == (old self).inherited(below, old layouts.types.terms)
+
   match entry {
     :call(call) => @callees.get((call, below)) else @instantiate(call, below, program, edit layouts)
-    :code(code) => @frame_types.position(layouts.codes.callee(code).instance)
-      else panic("a code's instance is remembered before it's given out")
+    :code(code) => {
+      callee = layouts.callee(code) else panic("a frame is only entered by a code")
+      @frame_types.position(callee.instance) else panic("it was remembered to give out the code")
+    }
   }
 }
 
@@ -239,6 +294,7 @@ fn Instances.instantiate(
   proved require @agree_with(program, layouts.types.terms),
     below is none or (below else 0) < @frame_types.size
   claim @agree_with(program, layouts.types.terms) and layouts.extends(old layouts)
+  claim @extends(old self)
   claim @is_callee(call, below, result, program, layouts.types.terms)
   claim @inherited(below, layouts.types.terms)
     == (old self).inherited(below, old layouts.types.terms)

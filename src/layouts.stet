@@ -1,5 +1,5 @@
 // Works out how each type is laid out, and remembers the answer.
-import ./codes { Callee, Code, Codes, Meaning }
+import ./codes { Callee, Code, Codes, Meaning, meaning_of }
 import ./description { Type }
 import ./known { Known }
 import ./pieces { pieces_of, pieces_of_fields, shifted }
@@ -49,6 +49,7 @@ pub type Layouts {
   // A remembered layout has its type's size, and steps that stand for its type's pieces.
   claim @view().agrees_with(@remembered)
   claim @count == @remembered.count(layout => layout is not none)
+  claim @codes.agree_with(@types)
 
 pub spec fn Layouts.view(self) -> Known {
   Known {
@@ -112,7 +113,27 @@ pub fn Layouts.substitute_each(
 }
 
 pub fn Layouts.code_for(edit self, take callee: Callee, meaning: ProofOnly<Meaning>) -> Code {
+  spec given = old @codes.meanings
+
+  proved require callee.stands_for(meaning, @types.terms)
+  proved require every other in @codes.meanings {
+    not other.is_same_call(meaning) or other == meaning
+  }
+
+  claim identical(@types, old @types) and meaning_of(result, @codes.meanings) == meaning
+  claim @codes.meanings == if given.has(meaning) { given } else { given + [meaning] }
+
   @codes.intern(callee, meaning, @types)
+}
+
+// Returns none if the word is no code.
+pub inline fn Layouts.callee(self, word: u64) -> read Callee? {
+  claim (result is none) == (meaning_of(word, @codes.meanings) is none)
+  claim if result is some(callee) and meaning_of(word, @codes.meanings) is some(meaning) {
+    callee.stands_for(meaning, @types.terms)
+  }
+
+  @codes.get(word)
 }
 
 // Returns the layout of a resolved type, or none if it's larger than any memory.

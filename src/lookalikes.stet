@@ -32,6 +32,7 @@ pub fn Lookalikes.new(first: View, words: [u64], layouts: Layouts) -> Lookalikes
   spec references = first.span(layouts.view()).references(layouts.with_codes(words))
 
   proved require layouts.shapes.has(first.item)
+  claim if fails NoSuchCode(bad) { layouts.with_codes(words).lacks_code(bad.at) }
   claim if succeeds {
     result.have(references, layouts.with_codes(words), layouts.view())
   }

@@ -12,6 +12,10 @@ pub spec data Words { bare: List<u64>, codes: List<Meaning> }
 
 pub spec fn Words.get(self, at: Int) -> u64? { @bare.get(at) }
 
+pub spec fn Words.lacks_code(self, at: Int) -> Bool {
+  @get(at) is some(word) and meaning_of(word, @codes) is none
+}
+
 // A type, with the types that it holds in place, all the way down.
 pub spec data Shape { term: Term, parts: List<Shape> }
 

@@ -80,3 +80,16 @@ pub spec fn frame_arguments(
     :code(code) => meaning_of(code, codes)?.arguments else []
   }
 }
+
+// What a call would enter on top of these frames, worked out afresh.
+pub spec fn meaning_of_call(
+  call: Call,
+  program: Program,
+  codes: [Meaning],
+  frames: [Frame],
+) -> Meaning? {
+  function = try program.callee_of(call)
+  arguments =
+    try program.arguments_of(call, frame_arguments(program, codes, frames, frames.size - 1))
+  Meaning { function, arguments, captured: try program.captured_by(function, arguments) }
+}

@@ -4,6 +4,7 @@ part proofs/tracer
 
 import ./agreement { Agreement, still_describes }
 import ./census { Census, Snapshot, reaches_from_frame, reaches_further, references_in }
+import ./codes { meaning_of }
 import ./extent { Extent }
 import ./known { Known, layout_is_kept }
 import ./layouts { Action, Layout, Layouts }
@@ -123,6 +124,9 @@ pub fn trace_live(heap: Space, stack: Stack, frame_types: [TypeId], edit layouts
 
   claim if fails BadWord(bad) { word_at(bad.place, heap, stack) == bad.word }
   claim if fails BadWord(bad) and bad.fault == :conflicting { not is_well_typed(before) }
+  claim if fails BadWord(bad) and bad.fault == :no_such_code {
+    meaning_of(bad.word, before.codes) is none
+  }
 
   var tracer = Tracer {
     marks: Marks.new(heap.words.size, stack.words.size),
@@ -173,7 +177,7 @@ inline fn Tracer.scan_frame(edit self, frame: Run, stack: [u64], heap: Space, ed
 
   proved require @is_scanning(:stack, stack, heap, layouts), @holds(frame, coded, layouts)
   claim layouts.extends(old layouts)
-  claim if fails FaultAt(e) { e.is_fair_to(old @census.before) }
+  claim if fails FaultAt(e) { e.is_fair_to(old @census.before, :stack) }
   claim if succeeds {
     @is_sound(:stack, layouts.view())
       and @has_handled(old self, :stack, references)
@@ -193,7 +197,7 @@ inline fn Tracer.scan_frame(edit self, frame: Run, stack: [u64], heap: Space, ed
 fn Tracer.scan_heap(edit self, heap: Space, edit layouts: Layouts) fails FaultAt {
   proved require @is_scanning(:heap, heap.words, heap, layouts)
   claim layouts.extends(old layouts)
-  claim if fails FaultAt(e) { e.is_fair_to(old @census.before) }
+  claim if fails FaultAt(e) { e.is_fair_to(old @census.before, :heap) }
   claim if succeeds {
     @is_sound(:heap, layouts.view()) and @has_handled(old self, :heap, []) and @heap_runs.size == 0
   }
@@ -220,7 +224,7 @@ inline fn Tracer.scan_batch(edit self, batch: [Run], heap: Space, edit layouts: 
   proved require @is_scanning(:heap, heap.words, heap, layouts), are_laid_out(batch, layouts.view())
   proved require references_in_runs(batch, coded).is_prefix_of(@in_hand)
   claim layouts.extends(old layouts)
-  claim if fails FaultAt(e) { e.is_fair_to(old @census.before) }
+  claim if fails FaultAt(e) { e.is_fair_to(old @census.before, :heap) }
   claim if succeeds {
     @is_sound(:heap, layouts.view())
       and @has_handled(old self, :heap, references_in_runs(batch, coded))
@@ -250,7 +254,7 @@ inline fn Tracer.scan_run(
 
   proved require @is_scanning(area, words, heap, layouts), @holds(run, coded, layouts)
   claim layouts.extends(old layouts)
-  claim if fails FaultAt(e) { e.is_fair_to(old @census.before) }
+  claim if fails FaultAt(e) { e.is_fair_to(old @census.before, area) }
   claim if succeeds {
     @is_sound(area, layouts.view()) and @has_handled(old self, area, run.span().references(coded))
   }
@@ -301,7 +305,7 @@ inline fn Tracer.scan_value(
   proved require @is_scanning(area, words, heap, layouts), layouts.view().is_layout(layout, shape)
   proved require shape.references(coded, at).is_prefix_of(@in_hand)
   claim layouts.extends(old layouts)
-  claim if fails FaultAt(e) { e.is_fair_to(old @census.before) }
+  claim if fails FaultAt(e) { e.is_fair_to(old @census.before, area) }
   claim if succeeds {
     @is_sound(area, layouts.view()) and @has_handled(old self, area, shape.references(coded, at))
   }
@@ -341,7 +345,7 @@ inline fn Tracer.take_step(
     layouts.view().is_action(action, piece.shape, piece.count)
   proved require piece.references(coded).is_prefix_of(@in_hand)
   claim layouts.extends(old layouts)
-  claim if fails FaultAt(e) { e.is_fair_to(old @census.before) }
+  claim if fails FaultAt(e) { e.is_fair_to(old @census.before, area) }
   claim if succeeds {
     @is_sound(area, layouts.view()) and @has_handled(old self, area, piece.references(coded))
   }
@@ -350,7 +354,7 @@ inline fn Tracer.take_step(
     :reference(target) => @follow(area, at, words[at], target, 1, heap, edit layouts)
     :array(item) => @follow(area, at, words[at], item, words[at + 1], heap, edit layouts)
     :closure => if words[at + 1] != null {
-      captured = layouts.codes.get(words[at])?.captured
+      captured = layouts.callee(words[at])?.captured
         else fail FaultAt { area, at, fault: :no_such_code }
       @follow(area, at + 1, words[at + 1], captured, 1, heap, edit layouts)
     }
@@ -391,7 +395,7 @@ inline fn Tracer.follow(
   proved require item < layouts.types.terms.size,
     address == null or [reference].is_prefix_of(@in_hand)
   claim layouts.extends(old layouts)
-  claim if fails FaultAt(e) { e.is_fair_to(old @census.before) }
+  claim if fails FaultAt(e) { e.is_fair_to(old @census.before, area) }
   claim if succeeds {
     @is_sound(area, layouts.view())
       and @has_handled(old self, area, if address == null { [] } else { [reference] })

@@ -46,6 +46,7 @@ pub fn Walk.new(view: View) -> Walk { Walk { steps: [view.step()] } }
 pub fn Walk.next(edit self, words: [u64], layouts: Layouts) -> Link? fails NoSuchCase | NoSuchCode {
   spec references = (old self).remaining(words, layouts)
 
+  claim if fails NoSuchCode(bad) { layouts.with_codes(words).lacks_code(bad.at) }
   claim if succeeds and result is none { references.size == 0 }
   claim if succeeds and result is some(link) {
     references.size > 0
@@ -63,7 +64,7 @@ pub fn Walk.next(edit self, words: [u64], layouts: Layouts) -> Link? fails NoSuc
         return Link { at, item: layouts.types.term_id(item), count }
       }
       :closure => if words[at + 1] != null {
-        item = layouts.codes.get(words[at])?.captured else fail NoSuchCode { at }
+        item = layouts.callee(words[at])?.captured else fail NoSuchCode { at }
         return Link { at: at + 1, item: layouts.types.term_id(item), count: 1 }
       }
       :in_place(item, count) => @open(View { at, item, count }, words, layouts)

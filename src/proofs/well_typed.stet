@@ -169,8 +169,8 @@ spec fn shifted(references: [Reference], distance: Int) -> [Reference] {
   references.map(reference => Reference { ..reference, at: reference.at + distance })
 }
 
-// A case number and an array's count aren't references, so a value's copy has its references in the
-// same places.
+// A case number, an array's count and a code aren't references, so a value's copy has the same
+// references in the same places.
 proof fn references_move(
   census: Census,
   shape: Shape,
@@ -209,6 +209,9 @@ proof fn references_move(
   } else if shape.term.form is :array {
     // The copy has the same count.
     prove (later.get(at + 1 + distance) else null) == (words.get(at + 1) else null)
+  } else if shape.term.form is :closure {
+    // The copy has the same code.
+    prove (later.get(at + distance) else null) == word
   }
 }
 
