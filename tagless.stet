@@ -102,6 +102,7 @@ Full is Shown {
 // The definitions may refer to each other, in any order.
 pub fn Memory.new(definitions: [Definition], capacity: Size) -> Memory fails BadDescription {
   claim if succeeds { result.collections == 0 and result.objects_allocated == 0 }
+  claim if succeeds { result.codes().size == 0 }
 
   layouts = Layouts.new(TypeTable.new(Definitions.new(definitions)))
   Memory {
