@@ -2,7 +2,7 @@
 
 A copying collector for a simulated heap whose objects have no headers and whose words have no tag bits. A vector of three numbers takes three words, and a number keeps all 64 bits.
 
-You describe your language's types, functions and call sites. A frame holds only its call site and its bare locals. To collect, the package works out each frame's type arguments from the frame below it, and carries them along each reference to learn what lies there.
+You describe your language's types, functions and call sites. A frame holds only its bare locals, and the call site or closure's code that it was entered by. To collect, the package works out each frame's type arguments from the frame below it, and carries them along each reference to learn what lies there.
 
 ## Using it
 Add it with `stet add DIR you/tagless`, where DIR is this folder.
@@ -45,13 +45,14 @@ Collection 1, from 1 frame
 x is still 1
 ```
 
-demo/main.stet is a ray tracer that runs in a heap of 64 words. Build it with `stet build demo/main.stet -o tmp/demo`.
+demo/main.stet is a ray tracer that runs in a heap of 64 words, and holds its shapes as closures. Build it with `stet build demo/main.stet -o tmp/demo`.
 
 | Type | Its words |
 |-|-|
 | `:number` | One, with any bits |
 | `:reference(T)` | One: the address of a T, or `null`, which is 0 |
 | `:array(T)` | Two: the address of the items, and their count |
+| `:closure` | Two: a code, and the address of what it captured, or `null` |
 | `:repeat(n, T)` | n values of T, in place |
 | `:record(fields)` | Its fields, in order |
 | `:variant(cases)` | The case's position, counting from 0, and then room for the largest case |
@@ -61,11 +62,55 @@ demo/main.stet is a ray tracer that runs in a heap of 64 words. Build it with `s
 
 `size_of` and `offset_of` measure a type. `load`, `store` and `words_at` reach the heap, and `enter`, `leave` and `locals` the stack. For a call inside a generic function, `add_call(caller, callee, arguments)` takes arguments that mention the caller's parameters.
 
+### Closures
+A closure's type doesn't say what it captured, so its first word does. That's a *code*, which stands for a function with its type arguments for as long as the memory lasts. Here a closure outlives the generic call that made it:
+
+```stet
+import you/tagless { Memory, Type, null }
+
+fn main() {
+  t: Type = :parameter("T")
+  var memory = Memory.new([], 1000)
+
+  // The program is `fn constant<T>(value: T) -> fn() -> T { () => value }`. Its closure's function
+  // is `body`, which captures a T, and has a local that refers to it.
+  entry = memory.add_function("main", [], [("texture", :closure)])
+  constant = memory.add_function("constant", ["T"], [])
+  body = memory.add_function("body", ["T"], [("captured", :reference(t))], captured: t)
+  site = memory.add_call(constant, body, [t])
+  frame = memory.enter(memory.add_call(none, entry, []), [0, null])
+
+  // Here T is a reference to a color. Once `constant` has returned, only the code says so.
+  memory.enter(memory.add_call(entry, constant, [:reference(:repeat(3, :number))]), [])
+  memory.make_room(4)
+  texture = [memory.code_for(site), memory.allocate([memory.allocate([70, 80, 90])])]
+  memory.leave()
+  memory.locals(frame).copy_from(texture)
+  memory.collect()
+
+  // To call the closure, enter a frame by its code.
+  (code, captured) = (memory.locals(frame)[0], memory.locals(frame)[1])
+  call = memory.enter_code(code, [captured])
+  memory.collect()
+  color = memory.load(memory.locals(call)[0], 0)
+  Console.print("code {code} still has {memory.words_at(color, 3)}")
+}
+```
+```text
+code 1 still has [70, 80, 90]
+```
+
+- `add_function` takes the type that a function captures, which is otherwise a record of no fields. Allocate what's captured as you would any object.
+- `code_for(call)` takes a call site that could be entered now. Codes count from 1, and the same function with the same arguments always gets the same one. The names of fields and cases don't count, but those of definitions do. It never collects, and fails with `UnresolvedCode` if an argument or the captured type has an unknown part.
+- `function_of(word)` says which function a word is a code for, if any, and `captured_size(code)` measures what it captures.
+- `enter_code(code, locals)` works on top of any frame or none. The new frame's call sites pass the code's arguments on.
+- A collection skips a closure whose address is null, whatever its code. Any other address is a reference to one value of the type that the code captures, and the code is a number.
+
 ### What your program has to do
 - **Keep addresses in locals.** They're the only roots, so put globals in the oldest frame. A collection gives every word a new address. Reading or writing at an old one panics, and a collection that has to follow one fails.
 - **Store what the types say.** `allocate` takes bare words, so giving it the right number is your job. If two words are held as a vector, the next word becomes its third, and that's only reported if it's live too or past the end. A reference has to point at the start of a whole object, so there are no references to fields or to parts of arrays.
 - **Keep the heap well typed.** However an object is reached from the stack, its types have to agree on which of its words are references other than null, and on the type and count that each of those leads to. The names of fields and cases don't count, but those of definitions do. Giving each object one type is enough. Every collection checks this, for each live object of a word or more.
-- **Use a `Function` or a `Call` only with the `Memory` that made it.** That isn't checked. Another `Memory` takes it for its own with the same number, and scans the frame under that one's types.
+- **Use a `Function`, a `Call` or a code only with the `Memory` that made it.** That isn't checked. Another `Memory` takes it for its own with the same number, and scans the frame under that one's types.
 
 ### When a collection stops
 Nothing has moved, and the collection isn't counted. `collect` and `make_room` fail with `UnresolvedRoot` if a local's type has an unknown part, with `WrongFrameSize` if a frame isn't the size of its locals, and with `BadWord` if a word can't be what its type says.
@@ -75,6 +120,7 @@ Nothing has moved, and the collection isn't counted. `collect` and `make_room` f
 | `dangling` | A reference to words that aren't all in the heap |
 | `overlapping` | A reference to an object that overlaps another, or is also held at another size |
 | `no_such_case` | A case number that its variant doesn't have, under any of the object's types |
+| `no_such_code` | The code of a closure whose address isn't null, if it hasn't been given out, under any of the object's types |
 | `conflicting` | Either of two references whose types disagree about one object, as after a wrong type argument |
 
 If there are several bad words, any one may be reported. So a number that's also held as a reference may show as `dangling`. A wrong type goes unnoticed if the words fit it and no other type disagrees, since nothing else says what an object is.
@@ -84,7 +130,7 @@ A first pass only reads. It marks the live words and the references in a bitmap,
 
 The first pass also notes the type that each object is first reached by. When another type reaches it, the object's references under the two are compared.
 
-Layouts are worked out when they're first met, and then remembered. They're never forgotten, and are outside the capacity. Each takes about 300 bytes, which only matters if generic code keeps making new types.
+Layouts are worked out when they're first met, and then remembered. They're never forgotten, and are outside the capacity. Each takes about 300 bytes, which only matters if generic code keeps making new types. Codes are kept in the same way. Asking for one works out the type arguments of the frames that it hasn't seen yet, and remembers those until each frame is left.
 
 ### What checking the types costs
 These are medians of 11 runs of test/large.stet, on a noisy machine.
@@ -106,7 +152,7 @@ An object is compared once for each of its other types, however many references 
 Each of these is about the calls that return or fail.
 
 **When a collection succeeds,** by `collect` or by `make_room`:
-- The new heap has the objects that the frames lead to, and nothing else. Each is there once, at exactly its type's size, and every reference to it has its one new address.
+- The new heap has the objects that the frames lead to, and nothing else. That includes what closures captured, and frames that were entered by a code. Each is there once, at exactly its type's size, and every reference to it has its one new address.
 - No other word changes, in an object or on the stack. So a number is never followed or changed.
 - The heap was well typed, so those two hold at every type that an object is held by. Whatever could be reached can still be reached, at the same type and with the same numbers in it.
 - Every frame's type was resolved, and the frame was that type's size. So an unresolved root always stops a collection.
@@ -115,7 +161,12 @@ Each of these is about the calls that return or fail.
 **When it stops:**
 - The heap and the stack are exactly as they were.
 - `collect` only fails with `UnresolvedRoot` at a frame whose type has an unknown part, and a `BadWord`'s word is at the place that it names.
-- `conflicting` is only reported if the heap isn't well typed.
+- `conflicting` is only reported if the heap isn't well typed, and `collect` only reports `no_such_code` of a word that's no code.
+
+**Codes:**
+- `code_for` returns a code for the callee, with the type arguments that would be worked out afresh from the stack. It's the next one, counting from 1, unless that function and those arguments already have one.
+- It fails just if an argument or the captured type has an unknown part, and then uses up no code. It never collects or changes a word.
+- Nothing else gives out a code, and nothing changes what one stands for. `function_of` returns its function, and a size that `captured_size` returns is that of the function's captured type with those arguments.
 
 **The report that `collect` or `make_room` returns:**
 - It counts the frames, the objects that were copied and the layouts that are remembered. The words copied are those now in use, and the words freed are the rest of those that were.
@@ -123,20 +174,20 @@ Each of these is about the calls that return or fail.
 
 **The rest:**
 - `allocate` adds exactly the words that it's given, leaves the others alone, and fails only if they don't fit. `store` changes one word. Neither touches the stack.
-- `enter` adds a frame with the locals that it's given, and `leave` drops the newest. Neither changes another frame or the heap, and describing or measuring a type changes no word at all.
+- `enter` and `enter_code` add a frame with the locals that they're given, and `leave` drops the newest. None of them changes another frame or the heap, and describing or measuring a type changes no word at all.
 - A definition, function or call never changes once it has been described.
 - The heap never outgrows its capacity, and when `make_room` succeeds, the room is there. It collects just when there's too little, and only fails with `Full` if there still is.
 - After `collect`, no word has an address that one had just before it.
 
-The claims are in tagless.stet. To see what their words mean, read these files in src/, in order: term.stet (a type), shape.stet (the table of types above), extent.stet (new addresses), census.stet (what's reachable, and its copy) and well_typed.stet. A frame's type is defined in stack.stet and program.stet.
+The claims are in tagless.stet. To see what their words mean, read these files in src/, in order: term.stet (a type), shape.stet (the table of types above), extent.stet (new addresses), census.stet (what's reachable, and its copy) and well_typed.stet. A frame's type is defined in stack.stet and program.stet, and a code's meaning in codes.stet.
 
 ## What's only tested
-- **That a good heap is collected.** Nothing proves that a collection ends, doesn't panic, or only fails with `BadWord` or `WrongFrameSize` when it should. Random generic programs, whose numbers mostly look like addresses, have to be collected word for word as a plain collector does it, and that one remembers nothing. It also checks the proofs' idea of a layout, since it shares no code with them.
+- **That a good heap is collected.** Nothing proves that a collection ends, doesn't panic, or only fails with `BadWord` or `WrongFrameSize` when it should. Random generic programs with closures, whose numbers mostly look like addresses, have to be collected word for word as a plain collector does it, and that one remembers nothing. It also checks the proofs' idea of a layout, since it shares no code with them.
 - **That the order of an object's references doesn't decide whether a collection succeeds.** Random heaps that hold objects at several types are collected in two orders. Each has to stop at a bad word that a slow audit finds, or else have none.
-- **The failures' details:** which failure comes first, which `Fault` a bad word has, that a conflict's place is one of the references that disagree, that a case which doesn't exist is reported, and the names and sizes in a failure.
+- **The failures' details:** which failure comes first, which `Fault` a bad word has, that a conflict's place is one of the references that disagree, that a case or a code which doesn't exist is reported, and the names and sizes in a failure.
 - **Describing a program:** that bad descriptions are refused, and that good ones are kept as they were given.
 - `offset_of`, and that an empty array can be read at `null`.
-- That a stack whose type nests deeper in each frame is collected quickly, as is a large object with many references or types, and that a long chain of definitions is accepted.
+- That a stack whose type nests deeper in each frame is collected quickly, as is a large object with many references or types, that asking for a code in each of its frames is quick, and that a long chain of definitions is accepted.
 - Turning the report's counts into bytes and text.
 
-Reading or writing outside the heap, and entering a call from the wrong frame, are checked at run time, and panic.
+Reading or writing outside the heap, entering a call or asking for its code from the wrong frame, and entering or measuring by a word that's no code, are checked at run time, and panic.
