@@ -1,7 +1,7 @@
 # Notes
 
 ## Open questions
-- **Is its size enough of a measure of what a code captures?** There's no `offset_of` for it. That goes by the names of fields, and one code stands for arguments whose fields have other names, or the same names in another order.
+None.
 
 ## Rules that must always hold
 A heap is *well typed* if any two chains of references from the stack that end at the same object, of one word or more, agree on which of its words are references other than null, and on the type and count that each of those leads to. The names of fields and cases don't count, but those of definitions do. A closure's address is a reference to one value of the type that its code captures, and the code is a number. No rule assumes a well-typed heap, and rules 1, 3 and 4 hold at every type that an object is held by.
@@ -18,6 +18,8 @@ A heap is *well typed* if any two chains of references from the stack that end a
 10. What's kept about objects to compare their types lasts only for the collection, and takes none of the capacity.
 11. A code stands for the same function and type arguments for as long as the memory lasts, whatever has been described, entered, left or collected since.
 12. Whatever I can reach through a closure, or from a frame that I entered by its code, reads the same after a collection, and nothing that I can't reach is kept.
+13. However many tail calls I make in a row, the stack has as many frames as it had before the first.
+14. A tail call changes no word in the heap, or in an older frame.
 
 ## Other rules
 - A variant's case number is the program's own data, and not a tag. It's the first word of the variant's layout.
@@ -27,14 +29,18 @@ A heap is *well typed* if any two chains of references from the stack that end a
 - A local with an unknown part stops a collection even if it's null. An unknown argument that no local mentions doesn't.
 - A definition can't have an unknown part, or contain itself without a reference or an array between.
 - A type of more than 2^56 words has no size, and nor has one that holds it in place, even in a repeat of none.
-- Every local is a root until its frame is left. Set one to null to let go of its object sooner.
+- Every local is a root until its frame is left, or replaced by a tail call. Set one to null to let go of its object sooner.
 - An array whose address is null is skipped, whatever its count. It can be read only if its items take no words.
 - The case number of a variant that can hold no reference isn't read, so a bad one isn't reported.
 - Codes count from 1, in the order in which they're first given out, and a function has one code for each list of type arguments. The names of fields and cases don't count, but those of definitions do.
 - Asking for a code fails only if a type argument or the captured type has an unknown part, even an argument that nothing mentions. It then uses up no code. A frame that would stop a collection doesn't stop it, and nor does a captured type that has no size.
 - Asking for the code of a call that can't be entered panics, and so does entering by a word that's no code, or measuring what one captures.
 - Asking for a code never collects, changes no word, takes none of the capacity, and doesn't cost the stack's depth each time.
+- What a code captures has a size, but no `offset_of`. That goes by the names of fields, and one code stands for arguments whose fields have other names.
 - A closure whose address is null is skipped, whatever its code. Otherwise a code that hasn't been given out stops the collection, under any of the object's types.
+- A tail call's callee gets the type arguments that an ordinary call would give it, and keeps them though its caller's frame has gone.
+- A tail call never fails or collects, and gives out no code. A callee's frame that's unresolved or the wrong size stops the next collection, and the frame that it replaced no longer does.
+- A tail call panics if there's no frame to replace, or if its call site couldn't be entered. A site that has no caller can replace any frame.
 - An object of no words has an address that isn't null, may share it with another object, and isn't counted in the report. Its old address may go unnoticed after a collection.
 - The heap doesn't grow past its capacity. If `make_room` fails with `Full`, it has collected, so addresses have changed.
 - One type that's written out hundreds of thousands of levels deep overflows the stack. Nesting through definitions or calls has no such limit.
