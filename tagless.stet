@@ -73,9 +73,16 @@ pub type Memory {
   claim every method except [allocate, store, collect, make_room, words_at, locals] {
     identical(@heap, old @heap)
   }
-  claim every method except [enter, enter_code, leave, collect, make_room, words_at, locals] {
-    identical(@stack, old @stack)
-  }
+  claim every method except [
+    enter,
+    enter_code,
+    tail_call,
+    leave,
+    collect,
+    make_room,
+    words_at,
+    locals,
+  ] { identical(@stack, old @stack) }
 
   // What has been described keeps its meaning.
   claim every method except [words_at, locals] {
@@ -230,6 +237,7 @@ pub fn Memory.can_enter(self, call: Call) -> Bool {
   caller == match newest.entry {
     :call(entered) => @program.site(entered).callee
     :code(code) => @function_of(code) else panic("a frame is only entered by a code")
+    :tail_call(instance, _) => @instances.function(instance)
   }
 }
 
@@ -260,6 +268,17 @@ pub fn Memory.enter_code(edit self, code: Code, locals: [u64]) -> ignorable Size
   }
 
   @stack.push(:code(code), locals)
+  @frame_count() - 1
+}
+
+// Makes a call whose frame takes the place of the newest, and returns its depth. The callee has the
+// type arguments that `enter` would give it. This never collects.
+pub fn Memory.tail_call(edit self, call: Call, locals: [u64]) -> ignorable Size {
+  require @frame_count() > 0, @can_enter(call)
+
+  entry = @instances.tail_entry(call, @stack, @program, edit @layouts)
+  @leave()
+  @stack.push(entry, locals)
   @frame_count() - 1
 }
 

@@ -1,11 +1,12 @@
 // Works out the type of every frame. Going from the oldest frame to the newest, each call site says
-// what its callee's type arguments are, given its caller's. A code says them outright.
+// what its callee's type arguments are, given its caller's. A code says them outright, and a tail
+// call's are worked out as it's made.
 part proofs/instances
 
 import ./codes { Callee, Code, Instance, Meaning, meaning_of }
 import ./layouts { Layouts }
 import ./program { Call, Function, Program }
-import ./stack { Entry, Frame, Stack, frame_arguments, frame_term, meaning_of_call }
+import ./stack { Entry, Frame, Stack, Target, frame_arguments, frame_term, meaning_of_call }
 import ./term { Term }
 import ./type_table { TypeId, TypeTable, terms_of }
 
@@ -37,7 +38,7 @@ UnresolvedCode is Shown {
   }
 }
 
-type InstanceId = Size
+pub type InstanceId = Size
 
 pub type Instances {
   // An instance's position is its id, and its value is its locals, as a record.
@@ -46,7 +47,7 @@ pub type Instances {
   // The instance that a call makes, given the instance of the frame below it.
   callees: Map<(Call, InstanceId?), InstanceId>,
 
-  // The instances of the oldest frames, as far as asking for codes has needed them.
+  // The instances of the oldest frames, as far as codes and tail calls have needed them.
   on_stack: List<InstanceId>,
 }
 
@@ -77,6 +78,10 @@ spec fn Instances.is_callee(
 spec fn Instances.arguments(self, id: Int, terms: [Term]) -> [Term] {
   entry = @frame_types.entry_list().get(id) else return []
   terms_of(entry.key.arguments, terms)
+}
+
+spec fn Instances.target(self, id: InstanceId, terms: [Term]) -> Target {
+  Target { function: @frame_types.entry_list()[id].key.function, arguments: @arguments(id, terms) }
 }
 
 spec fn Instances.inherited(self, below: InstanceId?, terms: [Term]) -> [Term] {
@@ -115,6 +120,8 @@ pub fn Instances.new() -> Instances {
 
 // Forgets the frames that have been left, since others may take their places.
 pub fn Instances.keep_frames(edit self, count: Size) { @on_stack.truncate(count) }
+
+pub fn Instances.function(self, id: InstanceId) -> Function { @frame_types.key_at(id).function }
 
 // Returns each frame's type, oldest first.
 pub fn Instances.resolve(
@@ -222,6 +229,20 @@ pub fn Instances.code_for(
   layouts.code_for(Callee { instance, captured }, meaning)
 }
 
+// Returns an entry for what a call from the newest frame would enter, which doesn't need that
+// frame.
+pub fn Instances.tail_entry(
+  edit self,
+  call: Call,
+  stack: Stack,
+  program: Program,
+  edit layouts: Layouts,
+) -> Entry {
+  below = @newest(stack, program, edit layouts)
+  id = @entered(:call(call), below, program, edit layouts)
+  :tail_call(id, proof_only(@target(id, layouts.types.terms)))
+}
+
 // Returns the newest frame's instance. Each frame is only worked out once while it lasts.
 fn Instances.newest(
   edit self,
@@ -281,6 +302,7 @@ inline fn Instances.entered(
       callee = layouts.callee(code) else panic("a frame is only entered by a code")
       @frame_types.position(callee.instance) else panic("it was remembered to give out the code")
     }
+    :tail_call(id, _) => id
   }
 }
 

@@ -1,12 +1,21 @@
 // The simulated stack. A frame has its locals' bare words and the call or code that it was entered
-// by. A call stands for a return address. A frame doesn't have its type arguments.
+// by. A call stands for a return address. A frame doesn't have its type arguments, unless a tail
+// call made it.
 import ./codes { Code, Meaning, meaning_of }
 import ./description { Definitions }
+import ./instances { InstanceId }
 import ./program { Call, Function, Program }
 import ./shape { Shape }
 import ./term { Term }
 
-pub type Entry = call(Call) | code(Code)
+pub type Entry =
+  | call(Call)
+  | code(Code)
+  // The frame that a tail call took its arguments from has gone, so this keeps what it entered.
+  | tail_call(InstanceId, ProofOnly<Target>)
+
+// What an instance's id stands for, for claims.
+pub spec data Target { function: Function, arguments: List<Term> }
 
 pub data Frame { entry: Entry, start: Size }
 
@@ -62,6 +71,7 @@ pub spec fn Entry.function(self, program: Program, codes: [Meaning]) -> Function
   match self {
     :call(call) => program.callee_of(call)
     :code(code) => meaning_of(code, codes)?.function
+    :tail_call(_, target) => target.function
   }
 }
 
@@ -78,6 +88,7 @@ pub spec fn frame_arguments(
     :call(call) =>
       program.arguments_of(call, frame_arguments(program, codes, frames, depth - 1)) else []
     :code(code) => meaning_of(code, codes)?.arguments else []
+    :tail_call(_, target) => target.arguments
   }
 }
 

@@ -49,6 +49,20 @@ test "entering a call from any frame but its caller's panics, as does asking for
   }) == (top != caller)
 }
 
+test "a tail call panics unless there's a frame to replace, and its site could be entered" {
+  var memory = Memory.new([], 0)
+  main = memory.add_function("main", [], [])
+  first = memory.add_function("first", [], [])
+  second = memory.add_function("second", [], [])
+  top = each(none, some(main), some(first))
+  if top is some(function) { memory.enter(memory.add_call(none, function, []), []) }
+
+  inner = memory.add_call(first, second, [])
+  outer = memory.add_call(none, second, [])
+  expect panics(memory, own => { own.tail_call(inner, []) }) == (top != first)
+  expect panics(memory, own => { own.tail_call(outer, []) }) == (top is none)
+}
+
 test "using a word that's no code panics" {
   var memory = Memory.new([], 0)
   code = memory.code_for(memory.add_call(none, memory.add_function("f", [], []), []))

@@ -30,6 +30,7 @@ spec fn Instances.is_entered(
       and meaning_of(code, codes) is some(meaning)
       and meaning.function == @frame_types.entry_list()[id].key.function
       and meaning.arguments == @arguments(id, terms)
+    :tail_call(kept, _) => id == kept
   }
 }
 
