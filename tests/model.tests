@@ -3,12 +3,13 @@ import ./audit
 import ./plain
 import ./world { World }
 
-type Step = enter | enter_code | ask | leave | overwrite | collect
+type Step = enter | enter_code | tail_call | ask | leave | overwrite | collect
 
 fn take_step(edit world: World, step: Step) {
   match step {
     :enter => if world.memory.frame_count() < 6 { world.enter() }
     :enter_code => if world.memory.frame_count() < 6 { world.enter_code() }
+    :tail_call => world.tail_call()
     :ask => world.ask()
     :leave => world.leave()
     :overwrite => world.overwrite()
@@ -49,6 +50,13 @@ test "long runs agree with the plain collector" {
   calls: List<Step> = [:enter, :enter, :overwrite, :collect, :enter, :overwrite, :leave, :collect]
   closures: List<Step> = [:ask, :enter_code, :ask, :enter, :ask, :collect, :leave, :leave]
   for step in (closures + calls).repeat(3) { take_step(edit world, step) }
+}
+
+test "long runs with tail calls agree with the plain collector" {
+  var world = World(u32(each(0..60)))
+  loops: List<Step> = [:enter, :tail_call, :tail_call, :ask, :collect, :enter, :collect, :leave]
+  closures: List<Step> = [:enter_code, :tail_call, :enter, :tail_call, :collect, :leave, :leave]
+  for step in (loops + closures).repeat(3) { take_step(edit world, step) }
 }
 
 test "a damaged heap is collected, or else left as it was" (seed: u32, has_moved: Bool) {

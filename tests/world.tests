@@ -143,6 +143,19 @@ pub fn World.enter_code(edit self) {
   @frames.push(instance)
 }
 
+// Makes a tail call, and checks that only the newest frame's words have changed.
+pub fn World.tail_call(edit self) {
+  if @frames.is_empty() { return }
+  (call, instance) = @any_call()
+  words = @any_locals(instance)
+  depth = @frames.size - 1
+  var expected = @snapshot()
+  expected.frames[depth] = words
+  expect @memory.tail_call(call, words) == depth
+  expect @snapshot() == expected
+  @frames[depth] = instance
+}
+
 // Asks for a code, and checks the answer.
 pub fn World.ask(edit self) {
   (call, instance) = @any_call()
