@@ -61,6 +61,23 @@ test "plain recursion makes one instance, however deep it goes" {
   expect machine.instances.callees.size == 2
 }
 
+test "a loop of tail calls remembers nothing new after its first turns" {
+  var machine = Machine.new()
+  walk = machine.function("walk", [("item", list(t()))])
+  again = machine.call(walk, walk, t())
+  machine.enter(machine.call(none, walk, vec3()), [0])
+  for _ in 0..1000 {
+    entry =
+      machine.instances.tail_entry(again, machine.stack, machine.program, edit machine.layouts)
+    machine.stack.pop()
+    machine.instances.keep_frames(0)
+    machine.stack.push(entry, [0])
+  }
+
+  expect machine.resolve() == machine.holding([list(vec3())])
+  expect machine.instances.frame_types.size == 1 and machine.instances.callees.size == 2
+}
+
 test "an unknown argument is only refused where a local mentions it" {
   var machine = Machine.new()
   forward = machine.function("forward", [("count", :number)])

@@ -169,9 +169,56 @@ fn closure_in_each_frame() {
     memory.leave()
   }
 
+  report_time("the same, with asking for the codes", start, 10s)
+}
+
+// Each turn drops the last one's vector, so the loop runs in one frame and 60 words.
+fn long_loop() {
+  var memory = Memory.new([], 60)
+  second = memory.add_function("second", [], [("count", :number), ("vector", :reference(vec3))])
+  again = memory.add_call(second, second, [])
+  memory.enter(memory.add_call(none, second, []), [0, null])
+
+  start = Clock.monotonic()
+  for n in u64(1)..=1_000_000 {
+    memory.make_room(3)
+    memory.tail_call(again, [n, memory.allocate([n, n, n])])
+    if memory.frame_count() != 1 { panic("the loop has taken another frame") }
+  }
+
+  memory.collect()
+  if memory.words_at(memory.locals(0)[1], memory.used()) != [1_000_000; 3] {
+    panic("the loop has kept the wrong words")
+  }
+
+  if memory.code_for(again) != 1 { panic("a tail call has used up a code") }
+  report_time("a loop of a million tail calls", start, 3s)
+}
+
+// Each turn has a type of its own, and mustn't cost the stack's depth or the turns before it.
+fn nesting_loop_on_deep_stack() {
+  var memory = new_memory()
+  count = 100_000
+  walk = memory.add_function("walk", ["T"], [("items", list(t()))])
+  same = memory.add_call(walk, walk, [t()])
+  deeper = memory.add_call(walk, walk, [list(t())])
+  memory.enter(memory.add_call(none, walk, [:number]), [null])
+  for _ in 1..count { memory.enter(same, [null]) }
+
+  // Each cell's head is the cell before it, so the last turn's type has to lead to them all.
+  start = Clock.monotonic()
+  for _ in 0..count {
+    memory.tail_call(deeper, [memory.allocate([memory.locals(count - 1)[0], null])])
+  }
+
+  measure("100,000 tail calls, each of a new type", edit memory, count, 2 * count)
+  report_time("the same, with making the calls", start, 10s)
+}
+
+fn report_time(name: Str, start: MonotonicTime, limit: Duration) {
   time = Clock.monotonic() - start
-  Console.print("{"the same, with asking for the codes".pad_end(40)} in all {time.ms()} ms")
-  if time > 10s { panic("asking for codes took too long") }
+  Console.print("{name.pad_end(40)} in all {time.ms()} ms")
+  if time > limit { panic("{name}: it took over {limit}") }
 }
 
 fn main() {
@@ -186,4 +233,6 @@ fn main() {
   deep_stack("100,000 frames, each of a new type", 100_000, list(t()))
   closure_chain()
   closure_in_each_frame()
+  long_loop()
+  nesting_loop_on_deep_stack()
 }
