@@ -13,7 +13,7 @@ import ./src/program { CallSite, Program, Signature }
 import ./src/report
 import ./src/shape { Shape }
 import ./src/space { Space }
-import ./src/stack { Stack, frame_term, meaning_of_call }
+import ./src/stack { Stack, frame_arguments, frame_term, meaning_of_call }
 import ./src/term { term_of }
 import ./src/tracer
 import ./src/type_table { TypeId, TypeTable }
@@ -232,6 +232,13 @@ pub fn Memory.frame_count(self) -> Size { @stack.frames.size }
 
 // Whether the newest frame is that of the call's caller, if it has one.
 pub fn Memory.can_enter(self, call: Call) -> Bool {
+  claim result
+    == if @program.site(call).caller is some(caller) {
+      @stack.frames.last() is some(newest) and newest.entry.function(@program, @codes()) == caller
+    } else {
+      true
+    }
+
   caller = @program.site(call).caller else return true
   newest = @stack.frames.last() else return false
   caller == match newest.entry {
@@ -274,7 +281,20 @@ pub fn Memory.enter_code(edit self, code: Code, locals: [u64]) -> ignorable Size
 // Makes a call whose frame takes the place of the newest, and returns its depth. The callee has the
 // type arguments that `enter` would give it. This never collects.
 pub fn Memory.tail_call(edit self, call: Call, locals: [u64]) -> ignorable Size {
+  spec wanted = meaning_of_call(call, old @program, (old self).codes(), old @stack.frames)
+
   require @frame_count() > 0, @can_enter(call)
+  claim @frame_count() == (old self).frame_count() and result == @frame_count() - 1
+  claim @locals(result) == locals
+  claim every depth in 0..result {
+    @locals(depth) == (old self).locals(depth)
+      and @stack.frames[depth] == (old @stack).frames[depth]
+  }
+
+  // The frame is the callee's, with the arguments that it would have had on top of the old one.
+  claim wanted is some(meaning)
+    and @stack.frames[result].entry.function(@program, @codes()) == meaning.function
+    and frame_arguments(@program, @codes(), @stack.frames, result) == meaning.arguments
 
   entry = @instances.tail_entry(call, @stack, @program, edit @layouts)
   @leave()

@@ -132,7 +132,7 @@ pub fn Instances.resolve(
 ) -> List<TypeId> fails UnresolvedRoot | WrongFrameSize {
   spec codes = (old layouts).codes.meanings
 
-  proved require @agree_with(program, layouts.types.terms)
+  proved require @fit(stack, program, layouts)
   claim @agree_with(program, layouts.types.terms) and layouts.extends(old layouts)
   claim @extends(old self)
   claim if fails UnresolvedRoot(root) {
@@ -238,6 +238,16 @@ pub fn Instances.tail_entry(
   program: Program,
   edit layouts: Layouts,
 ) -> Entry {
+  spec wanted = meaning_of_call(call, program, (old layouts).codes.meanings, stack.frames)
+
+  proved require @fit(stack, program, layouts)
+  claim @fit(stack, program, layouts) and layouts.extends(old layouts)
+  claim @knows(result, layouts.types.terms)
+  claim result is :tail_call(_, target)
+    and wanted is some(meaning)
+    and target.function == meaning.function
+    and target.arguments == meaning.arguments
+
   below = @newest(stack, program, edit layouts)
   id = @entered(:call(call), below, program, edit layouts)
   :tail_call(id, proof_only(@target(id, layouts.types.terms)))
@@ -289,7 +299,8 @@ inline fn Instances.entered(
   edit layouts: Layouts,
 ) -> InstanceId {
   proved require @agree_with(program, layouts.types.terms),
-    below is none or (below else 0) < @frame_types.size
+    below is none or (below else 0) < @frame_types.size,
+    @knows(entry, layouts.types.terms)
   claim @agree_with(program, layouts.types.terms) and layouts.extends(old layouts)
   claim @extends(old self)
   claim @is_entered(entry, below, result, program, layouts.codes.meanings, layouts.types.terms)

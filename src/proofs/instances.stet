@@ -1,7 +1,8 @@
 // Why the instances that are remembered for the stack stay those of its frames.
 part of instances
 
-// Each was worked out from its frame's entry, and from the one below it.
+// Each was worked out from its frame's entry, and from the one below it. That goes for the ones
+// that tail calls left in their frames too.
 pub spec fn Instances.are_of(
   self,
   frames: [Frame],
@@ -10,9 +11,16 @@ pub spec fn Instances.are_of(
   terms: [Term],
 ) -> Bool {
   opaque
-  @on_stack.size <= frames.size and every depth, id in @on_stack {
-    @is_entered(frames[depth].entry, @on_stack.get(depth - 1), id, program, codes, terms)
-  }
+  @on_stack.size <= frames.size
+    and (every frame in frames { @knows(frame.entry, terms) })
+    and every depth, id in @on_stack {
+      @is_entered(frames[depth].entry, @on_stack.get(depth - 1), id, program, codes, terms)
+    }
+}
+
+// A tail call's instance has the function and the arguments that the claims take it to have.
+pub spec fn Instances.knows(self, entry: Entry, terms: [Term]) -> Bool {
+  if entry is :tail_call(id, target) { id < @frame_types.size and target == @target(id, terms) }
 }
 
 spec fn Instances.is_entered(
@@ -30,7 +38,7 @@ spec fn Instances.is_entered(
       and meaning_of(code, codes) is some(meaning)
       and meaning.function == @frame_types.entry_list()[id].key.function
       and meaning.arguments == @arguments(id, terms)
-    :tail_call(kept, _) => id == kept
+    :tail_call(kept, _) => id == kept and @knows(entry, terms)
   }
 }
 
@@ -66,6 +74,9 @@ pub proof fn still_are_of(
     later_program.extends(program),
     codes.is_prefix_of(later_codes),
     terms.is_prefix_of(later_terms)
+  require every depth in frames.size..later_frames.size {
+    later.knows(later_frames[depth].entry, later_terms)
+  }
 
   claim later.are_of(later_frames, later_program, later_codes, later_terms)
 
