@@ -2,7 +2,7 @@
 
 A copying collector for a simulated heap whose objects have no headers and whose words have no tag bits. A vector of three numbers takes three words, and a number keeps all 64 bits.
 
-You describe your language's types, functions and call sites. A frame holds only its bare locals, and the call site or closure's code that it was entered by. To collect, the package works out each frame's type arguments from the frame below it, and carries them along each reference to learn what lies there.
+You describe your language's types, functions and call sites. A frame holds only its bare locals, and the call site or closure's code that it was entered by. To collect, the package works out each frame's type arguments from the frame below it, and carries them along each reference to learn what lies there. A tail call's frame outlasts its caller's, so it holds an id for its function and type arguments instead.
 
 ## Using it
 Add it with `stet add DIR you/tagless`, where DIR is this folder.
@@ -60,7 +60,7 @@ demo/main.stet is a ray tracer that runs in a heap of 64 words, and holds its sh
 | `:parameter(name)` | Those of its argument |
 | `:unknown` | It has no layout. It stands for a type that your compiler couldn't work out |
 
-`size_of` and `offset_of` measure a type. `load`, `store` and `words_at` reach the heap, and `enter`, `leave` and `locals` the stack. For a call inside a generic function, `add_call(caller, callee, arguments)` takes arguments that mention the caller's parameters.
+`size_of` and `offset_of` measure a type. `load`, `store` and `words_at` reach the heap, and `enter`, `tail_call`, `leave` and `locals` the stack. For a call inside a generic function, `add_call(caller, callee, arguments)` takes arguments that mention the caller's parameters.
 
 ### Closures
 A closure's type doesn't say what it captured, so its first word does. That's a *code*, which stands for a function with its type arguments for as long as the memory lasts. Here a closure outlives the generic call that made it:
@@ -106,6 +106,39 @@ code 1 still has [70, 80, 90]
 - `enter_code(code, locals)` works on top of any frame or none. The new frame's call sites pass the code's arguments on.
 - A collection skips a closure whose address is null, whatever its code. Any other address is a reference to one value of the type that the code captures, and the code is a number.
 
+### Tail calls
+To make a tail call, call `tail_call(call, locals)` in place of `enter`, and don't `leave` first. The callee's frame takes the place of the newest, whose locals stop being roots. So this loop needs one frame, and room for two vectors:
+
+```stet
+import you/tagless { Memory, Type, null }
+
+fn main() {
+  t: Type = :parameter("T")
+  var memory = Memory.new([], 6)
+
+  // The program is `fn bounce<T>(ray: &T) { …; bounce(next) }`, called with a vector.
+  bounce = memory.add_function("bounce", ["T"], [("ray", :reference(t))])
+  again = memory.add_call(bounce, bounce, [t])
+  frame = memory.enter(memory.add_call(none, bounce, [:repeat(3, :number)]), [null])
+
+  for n in u64(1)..=1000 {
+    memory.make_room(3)
+    memory.tail_call(again, [memory.allocate([n, n, n])])
+  }
+
+  ray = memory.words_at(memory.locals(frame)[0], 3)
+  Console.print("{memory.frame_count()} frame holds {ray}")
+}
+```
+```text
+1 frame holds [1000, 1000, 1000]
+```
+
+- Any call site that could be entered now will do, and the callee gets the type arguments that `enter` would give it. Its frame may be of any size, and its depth is returned.
+- From then on it's the callee's call sites that can be entered. One `leave` goes back to the frame that was below the old one.
+- It never fails or collects. A frame that's unresolved or the wrong size is reported by the next collection.
+- To end with a call of a closure, `leave` and then `enter_code`, since a code needs no frame below it.
+
 ### What your program has to do
 - **Keep addresses in locals.** They're the only roots, so put globals in the oldest frame. A collection gives every word a new address. Reading or writing at an old one panics, and a collection that has to follow one fails.
 - **Store what the types say.** `allocate` takes bare words, so giving it the right number is your job. If two words are held as a vector, the next word becomes its third, and that's only reported if it's live too or past the end. A reference has to point at the start of a whole object, so there are no references to fields or to parts of arrays.
@@ -130,7 +163,7 @@ A first pass only reads. It marks the live words and the references in a bitmap,
 
 The first pass also notes the type that each object is first reached by. When another type reaches it, the object's references under the two are compared.
 
-Layouts are worked out when they're first met, and then remembered. They're never forgotten, and are outside the capacity. Each takes about 300 bytes, which only matters if generic code keeps making new types. Codes are kept in the same way. Asking for one works out the type arguments of the frames that it hasn't seen yet, and remembers those until each frame is left.
+Layouts are worked out when they're first met, and then remembered. They're never forgotten, and are outside the capacity. Each takes about 300 bytes, which only matters if generic code keeps making new types. Codes are kept in the same way. Asking for one works out the type arguments of the frames that it hasn't seen yet, and remembers those until each frame is left. So does a tail call, which also works out its callee's. A loop takes no more memory as it goes on, unless it keeps making new types. One that wraps its type argument again in each turn keeps about 800 bytes for each.
 
 ### What checking the types costs
 These are medians of 11 runs of test/large.stet, on a noisy machine.
@@ -152,7 +185,7 @@ An object is compared once for each of its other types, however many references 
 Each of these is about the calls that return or fail.
 
 **When a collection succeeds,** by `collect` or by `make_room`:
-- The new heap has the objects that the frames lead to, and nothing else. That includes what closures captured, and frames that were entered by a code. Each is there once, at exactly its type's size, and every reference to it has its one new address.
+- The new heap has the objects that the frames lead to, and nothing else. That includes what closures captured, and frames that were entered by a code or a tail call. Each is there once, at exactly its type's size, and every reference to it has its one new address.
 - No other word changes, in an object or on the stack. So a number is never followed or changed.
 - The heap was well typed, so those two hold at every type that an object is held by. Whatever could be reached can still be reached, at the same type and with the same numbers in it.
 - Every frame's type was resolved, and the frame was that type's size. So an unresolved root always stops a collection.
@@ -167,6 +200,11 @@ Each of these is about the calls that return or fail.
 - `code_for` returns a code for the callee, with the type arguments that would be worked out afresh from the stack. It's the next one, counting from 1, unless that function and those arguments already have one.
 - It fails just if an argument or the captured type has an unknown part, and then uses up no code. It never collects or changes a word.
 - Nothing else gives out a code, and nothing changes what one stands for. `function_of` returns its function, and a size that `captured_size` returns is that of the function's captured type with those arguments.
+
+**Tail calls:**
+- `tail_call` leaves the stack with as many frames as it had, and returns the newest one's depth. That frame has just the locals that were given.
+- It's the callee's frame, with the type arguments that would be worked out afresh from the stack before the call. Collections and codes go by those. While it's the newest, `can_enter` is true of just the callee's call sites and those with no caller.
+- It never collects or gives out a code, and changes no word in the heap or in an older frame.
 
 **The report that `collect` or `make_room` returns:**
 - It counts the frames, the objects that were copied and the layouts that are remembered. The words copied are those now in use, and the words freed are the rest of those that were.
@@ -188,6 +226,7 @@ The claims are in tagless.stet. To see what their words mean, read these files i
 - **Describing a program:** that bad descriptions are refused, and that good ones are kept as they were given.
 - `offset_of`, and that an empty array can be read at `null`.
 - That a stack whose type nests deeper in each frame is collected quickly, as is a large object with many references or types, that asking for a code in each of its frames is quick, and that a long chain of definitions is accepted.
+- That a tail call returns whatever the frames hold, that a long loop of them is quick even on a deep stack, and that a loop at the same types remembers nothing new.
 - Turning the report's counts into bytes and text.
 
-Reading or writing outside the heap, entering a call or asking for its code from the wrong frame, and entering or measuring by a word that's no code, are checked at run time, and panic.
+Reading or writing outside the heap, entering a call or asking for its code from the wrong frame, making a tail call from the wrong frame or none, and entering or measuring by a word that's no code, are checked at run time, and panic.
