@@ -182,29 +182,32 @@ While a collection lasts, the check takes a little over a byte for each word in 
 An object is compared once for each of its other types, however many references have that type. That reads it, at about 30 ns a word. But one of over 16 words isn't read if the type's layout matches an earlier one's, and telling so takes fewer steps than the object has words. So a generic function can hold a large table at a new type in every frame, where the types only differ in what wraps them, or in the targets of nulls and unused cases. Types that each cut an object into different fields do each read it.
 
 ## What's proved
-Each of these is about the calls that return or fail.
+These rules say what's true once a call has returned or failed. They trust your descriptions, so a number that you describe as a reference is treated as one. That a good heap is collected at all is only tested.
 
 **When a collection succeeds,** by `collect` or by `make_room`:
-- The new heap has the objects that the frames lead to, and nothing else. That includes what closures captured, and frames that were entered by a code or a tail call. Each is there once, at exactly its type's size, and every reference to it has its one new address.
+- The new heap has the objects that can be reached from any frame, including through closures, and nothing else. Each is there once, at exactly its type's size, and every reference to it has its one new address.
 - No other word changes, in an object or on the stack. So a number is never followed or changed.
-- The heap was well typed, so those two hold at every type that an object is held by. Whatever could be reached can still be reached, at the same type and with the same numbers in it.
+- The heap was well typed. Whatever could be reached can still be reached, with the same numbers in it, at every type that it was held by.
+- No word in the heap has an address that was in use just before.
 - Every frame's type was resolved, and the frame was that type's size. So an unresolved root always stops a collection.
-- The types, sizes and references above are the ones that would be worked out afresh from the descriptions, so nothing that's remembered can make them wrong. The same goes for a size that `size_of` returns.
+- Remembered layouts change none of this: every type and size is the one that the descriptions give. So is a size that `size_of` returns.
 
-**When it stops:**
+**When a collection stops,** with `UnresolvedRoot`, `WrongFrameSize` or `BadWord`:
 - The heap and the stack are exactly as they were.
-- `collect` only fails with `UnresolvedRoot` at a frame whose type has an unknown part, and a `BadWord`'s word is at the place that it names.
-- `conflicting` is only reported if the heap isn't well typed, and `collect` only reports `no_such_code` of a word that's no code.
+- If the fault is `conflicting`, the heap isn't well typed.
+- If `collect` fails with `UnresolvedRoot`, the type of the frame that it names has an unknown part.
+- If `collect` fails with `BadWord`, that word is at the place that it names. If the fault is `no_such_code`, the word isn't a code.
 
 **Codes:**
-- `code_for` returns a code for the callee, with the type arguments that would be worked out afresh from the stack. It's the next one, counting from 1, unless that function and those arguments already have one.
-- It fails just if an argument or the captured type has an unknown part, and then uses up no code. It never collects or changes a word.
+- `code_for` returns a code for the callee, with the type arguments that `enter` would give it now. It's the next one, counting from 1, unless that function and those arguments already have one.
+- It fails exactly when an argument or the captured type has an unknown part, and then uses up no code. It never collects or changes a word.
 - Nothing else gives out a code, and nothing changes what one stands for. `function_of` returns its function, and a size that `captured_size` returns is that of the function's captured type with those arguments.
 
 **Tail calls:**
 - `tail_call` leaves the stack with as many frames as it had, and returns the newest one's depth. That frame has just the locals that were given.
-- It's the callee's frame, with the type arguments that would be worked out afresh from the stack before the call. Collections and codes go by those. While it's the newest, `can_enter` is true of just the callee's call sites and those with no caller.
-- It never collects or gives out a code, and changes no word in the heap or in an older frame.
+- The frame is the callee's, with the type arguments that `enter` would have given it. Collections and codes go by those.
+- While that frame is the newest, `can_enter` is true of the callee's call sites and those with no caller, and of no others.
+- A tail call never collects or gives out a code, and changes no word in the heap or in an older frame.
 
 **The report that `collect` or `make_room` returns:**
 - It counts the frames, the objects that were copied and the layouts that are remembered. The words copied are those now in use, and the words freed are the rest of those that were.
@@ -214,8 +217,8 @@ Each of these is about the calls that return or fail.
 - `allocate` adds exactly the words that it's given, leaves the others alone, and fails only if they don't fit. `store` changes one word. Neither touches the stack.
 - `enter` and `enter_code` add a frame with the locals that they're given, and `leave` drops the newest. None of them changes another frame or the heap, and describing or measuring a type changes no word at all.
 - A definition, function or call never changes once it has been described.
-- The heap never outgrows its capacity, and when `make_room` succeeds, the room is there. It collects just when there's too little, and only fails with `Full` if there still is.
-- After `collect`, no word has an address that one had just before it.
+- The heap never outgrows its capacity.
+- `make_room` collects exactly when there's too little room, and if it succeeds, the room is there. It only fails with `Full` if there's still too little after a collection that succeeded. So after its `Full`, addresses have changed.
 
 The claims are in tagless.stet. To see what their words mean, read these files in src/, in order: term.stet (a type), shape.stet (the table of types above), extent.stet (new addresses), census.stet (what's reachable, and its copy) and well_typed.stet. A frame's type is defined in stack.stet and program.stet, and a code's meaning in codes.stet.
 
@@ -224,6 +227,7 @@ The claims are in tagless.stet. To see what their words mean, read these files i
 - **That the order of an object's references doesn't decide whether a collection succeeds.** Random heaps that hold objects at several types are collected in two orders. Each has to stop at a bad word that a slow audit finds, or else have none.
 - **The failures' details:** which failure comes first, which `Fault` a bad word has, that a conflict's place is one of the references that disagree, that a case or a code which doesn't exist is reported, and the names and sizes in a failure.
 - **Describing a program:** that bad descriptions are refused, and that good ones are kept as they were given.
+- That `size_of` and `captured_size` only fail when they should.
 - `offset_of`, and that an empty array can be read at `null`.
 - That a stack whose type nests deeper in each frame is collected quickly, as is a large object with many references or types, that asking for a code in each of its frames is quick, and that a long chain of definitions is accepted.
 - That a tail call returns whatever the frames hold, that a long loop of them is quick even on a deep stack, and that a loop at the same types remembers nothing new.
