@@ -25,3 +25,29 @@ README.md or NOTES.md names each of these. The first three damage data without w
 - **Should an array be able to have spare room?** `[10, 20, 30, 40]` held with a count of 2 is cut to `[10, 20]`, so a growable list has to keep its capacity as the count.
 - **Should types that nothing uses any more be forgotten?** A million tail calls that each wrap T in a reference keep 484 MB, with one frame and an empty heap.
 - **Is it acceptable that each way of cutting an object into fields reads it again?** One object of 10,000 references, held in 10,000 such ways, takes 5 s to collect.
+
+## 2027-01-08, of 69dd18b
+A second review of the same code, which looked where the first didn't. Again no wrong word, lost object or undocumented panic was found. There are two more bugs of cost. The first review's bugs and questions still stand, and weren't tried again.
+
+### What was tried
+All of it ran in a separate project that took the package by `stet add`. That project's development build, test and release all worked.
+- About 770,000 heaps with an object of 1 to 329 words, at every position in a block of the bitmap, and a second reference whose start and size were each exact or off by one. Just the overlapping ones were refused.
+- A perfect tree, whose type doubles at each of 24 levels, with numbers that look like addresses. Its 50 million words read the same after 90 collections, which took its addresses past 2^32.
+- Passing a memory's own words back to it, which the compiler refuses without `copy`, and collecting a `Memory` and its copy apart. Catching and printing failures from outside the package.
+- Types written out 100,000 levels deep in four ways, which work. Records overflow the stack between 200,000 and 400,000, as NOTES.md says.
+- The time and memory of `size_of`, `offset_of` and `collect`, as types get wider and stacks deeper.
+
+### Bugs
+**1. Each `offset_of` costs as much as the whole definition, however often it has been asked.** Define `Expr` as a variant of 200 cases, `op_0` to `op_199`, each `record(left: reference(Expr), right: reference(Expr), line: number)`. Call `offset_of(:named("Expr", []), ["op_0", "right"])` a million times, as an interpreter would that asks at each read of a field.
+- **Right:** a second or so. SPEC.md says that "resolved layouts are remembered for speed", and README.md gives `size_of` and `offset_of` together, with no warning. A million calls of `size_of` on the same type take 42 ms.
+- **Seen:** 52 s, or 3.2 s with 10 cases. Asking just once for each field of one defined record takes 7 s at 10,000 fields, and 61 s at 30,000. The offsets were right.
+
+**2. A shared table whose types differ only in an unused case can take over a minute to collect.** This needs an unusual program, but unlike the first review's bug 1, it has no closures. `walk<T>` has one local, a reference to `variant(table: repeat(n, reference(number)), value: T)`, and calls itself with `record(a: T, b: number)`, starting from `number`. Allocate `[7]`, and one object in the case `table` whose n references all lead to that. Enter n frames that each hold the object, and collect once.
+- **Right:** well under a second. README.md says that "a generic function can hold a large table at a new type in every frame, where the types only differ in … the targets of nulls and unused cases". The variant has the same size and references in every frame. If `walk` calls itself with `reference(T)` instead, n = 50,000 takes 0.12 s.
+- **Seen:** 0.6 s at n = 5,000, 2.5 s at 10,000 and 72 s at 50,000. The counts of objects and words were right.
+
+### For the owner to decide
+None of these gives a wrong answer.
+- **Should README.md say that a layout's memory grows with its fields?** It gives about 300 bytes for a layout, and 800 for each turn of a loop that wraps its type argument. That fits a function with one local. With a collection in each turn, 100,000 turns take 66 MB with one local, 140 MB with 10 and 491 MB with 50.
+- **Is it acceptable that a small type can need millions of layouts?** Let `D0<T>` be `reference(T)`, and each `Dk<T>` a variant of `D(k-1)<reference(T)>` and `D(k-1)<array(T)>`. `D20<number>` has 21 words, but its `size_of` takes 4.4 s and keeps 1.4 GB, and each level doubles that.
+- **Should README.md say that a deep stack needs a large capacity?** Every collection reads every frame, and frames take none of the capacity. Recursing a million deep, with 3 words of garbage in each call, takes 20 s at a capacity of 1,000, and 0.3 s at 100,000.
