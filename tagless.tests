@@ -1,4 +1,4 @@
-import ./src/samples { cell, samples, t, vec3 }
+import ./src/samples { cell, generic, samples, t, vec3 }
 
 test "a vector of three numbers takes exactly three words" {
   var memory = Memory.new(samples(), 100)
@@ -14,6 +14,18 @@ test "a field is read and written at its offset" {
   y = memory.offset_of(cell(vec3()), ["head", "y"])
   memory.store(link, y, 9)
   expect memory.load(link, y) == 9 and memory.words_at(link, 4) == [1, 9, 3, null]
+}
+
+test "a generic type's offsets go by its argument, and by the names of that one's fields" {
+  var memory = Memory.new([generic("Box", :record([("item", t()), ("tag", :number)]))], 0)
+  xy: Type = :record([("x", :number), ("y", :number)])
+  yx: Type = :record([("y", :number), ("x", :number)])
+  for _ in 0..2 {
+    expect memory.offset_of(:named("Box", [xy]), ["item", "x"]) == 0
+    expect memory.offset_of(:named("Box", [yx]), ["item", "x"]) == 1
+    expect memory.offset_of(:named("Box", [:number]), ["tag"]) == 1
+    expect memory.offset_of(:named("Box", [:repeat(3, :number)]), ["tag"]) == 3
+  }
 }
 
 test "the heap can be filled to its last word" {
