@@ -20,6 +20,7 @@ A heap is *well typed* if any two chains of references from the stack that end a
 12. Whatever I can reach through a closure, or from a frame that I entered by its code, reads the same after a collection, and nothing that I can't reach is kept.
 13. However many tail calls I make in a row, the stack has as many frames as it had before the first.
 14. A tail call changes no word in the heap, or in an older frame.
+15. An offset is the one that the descriptions give, whatever has been asked before.
 
 ## Other rules
 - A variant's case number is the program's own data, and not a tag. It's the first word of the variant's layout.
@@ -36,6 +37,7 @@ A heap is *well typed* if any two chains of references from the stack that end a
 - Asking for a code fails only if a type argument or the captured type has an unknown part, even an argument that nothing mentions. It then uses up no code. A frame that would stop a collection doesn't stop it, and nor does a captured type that has no size.
 - Asking for the code of a call that can't be entered panics, and so does entering by a word that's no code, or measuring what one captures.
 - Asking for a code never collects, changes no word, takes none of the capacity, and doesn't cost the stack's depth each time.
+- `offset_of` reads the type that it's given, so a wide type is only quick to ask in if it's given by the name of its definition.
 - What a code captures has a size, but no `offset_of`. That goes by the names of fields, and one code stands for arguments whose fields have other names.
 - A closure whose address is null is skipped, whatever its code. Otherwise a code that hasn't been given out stops the collection, under any of the object's types.
 - A tail call's callee gets the type arguments that an ordinary call would give it, and keeps them though its caller's frame has gone.

@@ -163,7 +163,7 @@ A first pass only reads. It marks the live words and the references in a bitmap,
 
 The first pass also notes the type that each object is first reached by. When another type reaches it, the object's references under the two are compared.
 
-Layouts are worked out when they're first met, and then remembered. They're never forgotten, and are outside the capacity. Each takes about 300 bytes, which only matters if generic code keeps making new types. Codes are kept in the same way. Asking for one works out the type arguments of the frames that it hasn't seen yet, and remembers those until each frame is left. So does a tail call, which also works out its callee's. A loop takes no more memory as it goes on, unless it keeps making new types. One that wraps its type argument again in each turn keeps about 800 bytes for each.
+Layouts are worked out when they're first met, and then remembered. They're never forgotten, and are outside the capacity. Each takes about 300 bytes, which only matters if generic code keeps making new types. The first `offset_of` that goes into a record or a variant lists its members by name, and from then on an ask takes no longer for there being more of them. Codes are kept in the same way. Asking for one works out the type arguments of the frames that it hasn't seen yet, and remembers those until each frame is left. So does a tail call, which also works out its callee's. A loop takes no more memory as it goes on, unless it keeps making new types. One that wraps its type argument again in each turn keeps about 800 bytes for each.
 
 ### What checking the types costs
 These are medians of 11 runs of test/large.stet, on a noisy machine.
@@ -228,7 +228,8 @@ The claims are in tagless.stet. To see what their words mean, read these files i
 - **The failures' details:** which failure comes first, which `Fault` a bad word has, that a conflict's place is one of the references that disagree, that a case or a code which doesn't exist is reported, and the names and sizes in a failure.
 - **Describing a program:** that bad descriptions are refused, and that good ones are kept as they were given.
 - That `size_of` and `captured_size` only fail when they should.
-- `offset_of`, and that an empty array can be read at `null`.
+- That `offset_of` is right whatever has been asked before, and is as quick in a wide type as in a narrow one.
+- That an empty array can be read at `null`.
 - That a stack whose type nests deeper in each frame is collected quickly, as is a large object with many references or types, that asking for a code in each of its frames is quick, and that a long chain of definitions is accepted.
 - That a tail call returns whatever the frames hold, that a long loop of them is quick even on a deep stack, and that a loop at the same types remembers nothing new.
 - Turning the report's counts into bytes and text.

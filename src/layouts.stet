@@ -23,6 +23,9 @@ pub type Action =
   | in_place(TypeId, Size)  // This many values are stored here, and have steps of their own.
   | variant(Size, Size)     // Where its cases begin in `Layouts.cases`, and how many there are.
 
+// A record's field, or the contents of a variant's case.
+data Slot { offset: Size, item: TypeId }
+
 pub type NoLayout = unresolved | too_large | no_member(Text)
 
 NoLayout is Shown {
@@ -42,6 +45,9 @@ pub type Layouts {
   pub readonly steps: List<Step>,
   pub readonly cases: List<TypeId>,
   pub readonly codes: Codes,
+
+  // The members of each type that an offset has been asked in. Collecting doesn't need their names.
+  slots: Map<TypeId, Map<Text, Slot>>,
 
   // What each remembered layout stands for.
   pub readonly shapes: ProofOnly<SpecMap<TypeId, Shape>>,
@@ -78,6 +84,7 @@ pub fn Layouts.new(take types: TypeTable) -> Layouts {
     steps: [],
     cases: [],
     codes: Codes.new(),
+    slots: Map(),
     shapes: proof_only(SpecMap<TypeId, Shape>()),
   }
 }
@@ -167,25 +174,30 @@ pub fn Layouts.offset_of(edit self, id: TypeId, path: [Str]) -> Size fails NoLay
     invariant @extends(old self)
 
     body = @types.unfold(current)
-    match @types.node(body) {
-      :record(fields) => {
-        position = position_of(fields, name)
-        offset += fields[..position].sum(((_, field)) => @known(field).size)
-        current = fields[position].1
-      }
-      :variant(cases) => {
-        offset += 1
-        current = cases[position_of(cases, name)].1
-      }
-      else => fail :no_member(name)
-    }
+    if not @slots.has(body) { @slots[body] = @slots_of(body) }
+    slot = @slots[body].get(name) else fail :no_member(name)
+    offset += slot.offset
+    current = slot.item
   }
 
   offset
 }
 
-fn position_of(members: [(Text, TypeId)], name: Str) -> Size fails NoLayout {
-  members.find_where(member => member.0 == name) else fail :no_member(name)
+// The type has been laid out.
+fn Layouts.slots_of(self, id: TypeId) -> Map<Text, Slot> {
+  match @types.node(id) {
+    :record(fields) => {
+      var slots = Map<Text, Slot>(), offset: Size = 0
+      for (name, item) in fields {
+        slots[name] = Slot { offset, item }
+        offset += @known(item).size
+      }
+
+      slots
+    }
+    :variant(cases) => Map.of(cases, ((name, item)) => (name, Slot { offset: 1, item }))
+    else => Map()
+  }
 }
 
 inline fn Layouts.recall(self, id: TypeId) -> Layout? {

@@ -26,6 +26,9 @@ pub type TypeTable {
   pub readonly term_table: TermTable,
   term_ids: List<TermId>,  // This is indexed by TypeId.
 
+  // The body of each named type that has been unfolded.
+  bodies: Map<TypeId, TypeId>,
+
   // What each id stands for.
   pub readonly terms: ProofOnly<List<Term>>,
 }
@@ -85,6 +88,7 @@ pub fn TypeTable.new(take definitions: Definitions) -> TypeTable {
     nodes: Map(),
     term_table: TermTable.new(),
     term_ids: [],
+    bodies: Map(),
     terms: proof_only([]),
   }
 }
@@ -200,10 +204,16 @@ fn TypeTable.intern(edit self, node: Node, term: ProofOnly<Term>) -> TypeId {
 pub fn TypeTable.unfold(edit self, id: TypeId) -> TypeId {
   claim @extends(old self)
 
-  var current = id
-  while @node(current) is :named(..) { current = @unfold_once(current) }
+  var current = id, names = List<TypeId>()
+  while @node(current) is :named(..) and not @bodies.has(current) {
+    names.push(current)
+    current = @unfold_once(current)
+  }
 
-  current
+  body = @bodies.get(current) else current
+  for name in names { @bodies[name] = body }
+
+  body
 }
 
 // The result is a name too, if the definition is only an alias.
