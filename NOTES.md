@@ -21,6 +21,7 @@ A heap is *well typed* if any two chains of references from the stack that end a
 13. However many tail calls I make in a row, the stack has as many frames as it had before the first.
 14. A tail call changes no word in the heap, or in an older frame.
 15. An offset is the one that the descriptions give, whatever has been asked before.
+16. A loop of tail calls that makes no new type takes no more memory as it goes on.
 
 ## Other rules
 - A variant's case number is the program's own data, and not a tag. It's the first word of the variant's layout.
@@ -41,6 +42,7 @@ A heap is *well typed* if any two chains of references from the stack that end a
 - What a code captures has a size, but no `offset_of`. That goes by the names of fields, and one code stands for arguments whose fields have other names.
 - A closure whose address is null is skipped, whatever its code. Otherwise a code that hasn't been given out stops the collection, under any of the object's types.
 - A tail call's callee gets the type arguments that an ordinary call would give it, and keeps them though its caller's frame has gone.
+- A function's locals, with its type arguments put in, are a type. So a loop makes a new type when its locals are of types that they haven't had together before, but not when only its arguments are.
 - A tail call never fails or collects, and gives out no code. A callee's frame that's unresolved or the wrong size stops the next collection, and the frame that it replaced no longer does.
 - A tail call panics if there's no frame to replace, or if its call site couldn't be entered. A site that has no caller can replace any frame.
 - An object of no words has an address that isn't null, may share it with another object, and isn't counted in the report. Its old address may go unnoticed after a collection.

@@ -2,7 +2,7 @@
 
 A copying collector for a simulated heap whose objects have no headers and whose words have no tag bits. A vector of three numbers takes three words, and a number keeps all 64 bits.
 
-You describe your language's types, functions and call sites. A frame holds only its bare locals, and the call site or closure's code that it was entered by. To collect, the package works out each frame's type arguments from the frame below it, and carries them along each reference to learn what lies there. A tail call's frame outlasts its caller's, so it holds an id for its function and type arguments instead.
+You describe your language's types, functions and call sites. A frame holds only its bare locals, and the call site or closure's code that it was entered by. To collect, the package works out each frame's type arguments from the frame below it, and carries them along each reference to learn what lies there. A tail call's frame outlasts its caller's, so it holds its function and type arguments instead.
 
 ## Using it
 Add it with `stet add DIR you/tagless`, where DIR is this folder.
@@ -163,7 +163,7 @@ A first pass only reads. It marks the live words and the references in a bitmap,
 
 The first pass also notes the type that each object is first reached by. When another type reaches it, the object's references under the two are compared.
 
-Layouts are worked out when they're first met, and then remembered. They're never forgotten, and are outside the capacity. Each takes about 300 bytes, which only matters if generic code keeps making new types. The first `offset_of` that goes into a record or a variant lists its members by name, and from then on an ask takes no longer for there being more of them. Codes are kept in the same way. Asking for one works out the type arguments of the frames that it hasn't seen yet, and remembers those until each frame is left. So does a tail call, which also works out its callee's. A loop takes no more memory as it goes on, unless it keeps making new types. One that wraps its type argument again in each turn keeps about 800 bytes for each.
+Layouts are worked out when they're first met, and then remembered. They're never forgotten, and are outside the capacity. Each takes about 300 bytes, which only matters if generic code keeps making new types. The first `offset_of` that goes into a record or a variant lists its members by name, and from then on an ask takes no longer for there being more of them. Codes are kept in the same way. Asking for one works out the type arguments of the frames that it hasn't seen yet, and remembers those until each frame is left. So does a tail call, which also works out its callee's. What a call enters is remembered too, but that's all forgotten whenever it outgrows the call sites, the types and the stack. So a loop takes no more memory as it goes on, unless it keeps making new types. One that wraps its type argument again in each turn keeps about 800 bytes for each.
 
 ### What checking the types costs
 These are medians of 11 runs of test/large.stet, on a noisy machine.
@@ -231,7 +231,7 @@ The claims are in tagless.stet. To see what their words mean, read these files i
 - That `offset_of` is right whatever has been asked before, and is as quick in a wide type as in a narrow one.
 - That an empty array can be read at `null`.
 - That a stack whose type nests deeper in each frame is collected quickly, as is a large object with many references or types, that asking for a code in each of its frames is quick, and that a long chain of definitions is accepted.
-- That a tail call returns whatever the frames hold, that a long loop of them is quick even on a deep stack, and that a loop at the same types remembers nothing new.
+- That a tail call returns whatever the frames hold, that a long loop of them is quick even on a deep stack, and that one that makes no new type takes no more memory as it goes on.
 - Turning the report's counts into bytes and text.
 
 Reading or writing outside the heap, entering a call or asking for its code from the wrong frame, making a tail call from the wrong frame or none, and entering or measuring by a word that's no code, are checked at run time, and panic.

@@ -244,7 +244,7 @@ pub fn Memory.can_enter(self, call: Call) -> Bool {
   caller == match newest.entry {
     :call(entered) => @program.site(entered).callee
     :code(code) => @function_of(code) else panic("a frame is only entered by a code")
-    :tail_call(instance, _) => @instances.function(instance)
+    :tail_call(instance, _) => instance.function
   }
 }
 
@@ -297,7 +297,7 @@ pub fn Memory.tail_call(edit self, call: Call, locals: [u64]) -> ignorable Size 
     and frame_arguments(@program, @codes(), @stack.frames, result) == meaning.arguments
 
   entry = @instances.tail_entry(call, @stack, @program, edit @layouts)
-  @leave()
+  @stack.pop()
   @stack.push(entry, locals)
   @frame_count() - 1
 }
@@ -421,6 +421,7 @@ pub fn Memory.collect(edit self) -> ignorable Report
     every address: Address { not ((old self).has(address, 1) and @has(address, 1)) }
   }
 
+  @instances.trim(@stack, @program, @layouts)
   frame_types = @instances.resolve(@stack, @program, edit @layouts)
   prove @has_snapshot(tracer.snapshot(@heap, @stack, frame_types, @layouts))
   traced = tracer.trace_live(@heap, @stack, frame_types, edit @layouts)

@@ -11,7 +11,7 @@ pub type Code = u64
 // A function with its type arguments.
 pub data Instance { function: Function, arguments: List<TypeId> }
 
-pub data Callee { instance: Instance, captured: TypeId }
+pub data Callee { instance: Frozen<Instance>, captured: TypeId }
 
 // The same, for claims.
 pub spec data Meaning { function: Function, arguments: List<Term>, captured: Term }

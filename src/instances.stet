@@ -5,10 +5,10 @@ part proofs/instances
 
 import ./codes { Callee, Code, Instance, Meaning, meaning_of }
 import ./layouts { Layouts }
-import ./program { Call, Function, Program }
+import ./program { Call, Function, Program, inherits_nothing }
 import ./stack { Entry, Frame, Stack, Target, frame_arguments, frame_term, meaning_of_call }
 import ./term { Term }
-import ./type_table { TypeId, TypeTable, terms_of }
+import ./type_table { TypeId, TypeTable, stand_for, terms_of }
 
 // A live frame has a local whose type has an unknown part.
 pub data UnresolvedRoot { depth: Size, function: Text, local: Text }
@@ -38,11 +38,15 @@ UnresolvedCode is Shown {
   }
 }
 
-pub type InstanceId = Size
+// This many instances are always worth remembering, however small the program is.
+const spare_room = 4096
 
+type InstanceId = Size
+
+// All of this can be worked out again, so no id is kept anywhere else.
 pub type Instances {
   // An instance's position is its id, and its value is its locals, as a record.
-  frame_types: Map<Instance, TypeId>,
+  frame_types: Map<Frozen<Instance>, TypeId>,
 
   // The instance that a call makes, given the instance of the frame below it.
   callees: Map<(Call, InstanceId?), InstanceId>,
@@ -121,7 +125,16 @@ pub fn Instances.new() -> Instances {
 // Forgets the frames that have been left, since others may take their places.
 pub fn Instances.keep_frames(edit self, count: Size) { @on_stack.truncate(count) }
 
-pub fn Instances.function(self, id: InstanceId) -> Function { @frame_types.key_at(id).function }
+// Starts afresh if there are too many instances or callees. A few sites and types can be combined
+// in very many ways, and a loop that went through those would otherwise keep taking memory. There's
+// room for each frame twice, so that working the stack out again doesn't fill it.
+pub inline fn Instances.trim(edit self, stack: Stack, program: Program, layouts: Layouts) {
+  proved require @fit(stack, program, layouts)
+  claim @fit(stack, program, layouts)
+
+  room = spare_room + program.sites.size + layouts.types.size() + 2 * stack.frames.size
+  if max(@frame_types.size, @callees.size) > room { self = Instances.new() }
+}
 
 // Returns each frame's type, oldest first.
 pub fn Instances.resolve(
@@ -230,7 +243,7 @@ pub fn Instances.code_for(
 }
 
 // Returns an entry for what a call from the newest frame would enter, which doesn't need that
-// frame.
+// frame. It has to take that frame's place, since its instance is remembered there.
 pub fn Instances.tail_entry(
   edit self,
   call: Call,
@@ -239,10 +252,16 @@ pub fn Instances.tail_entry(
   edit layouts: Layouts,
 ) -> Entry {
   spec wanted = meaning_of_call(call, program, (old layouts).codes.meanings, stack.frames)
+  spec depth = stack.frames.size - 1
 
-  proved require @fit(stack, program, layouts)
-  claim @fit(stack, program, layouts) and layouts.extends(old layouts)
-  claim @knows(result, layouts.types.terms)
+  proved require @fit(stack, program, layouts), stack.frames.size > 0
+  claim @agree_with(program, layouts.types.terms) and layouts.extends(old layouts)
+  claim @are_of(
+    stack.frames[..depth] + [Frame { entry: result, start: stack.frames[depth].start }],
+    program,
+    layouts.codes.meanings,
+    layouts.types.terms,
+  )
   claim result is :tail_call(_, target)
     and wanted is some(meaning)
     and target.function == meaning.function
@@ -250,7 +269,8 @@ pub fn Instances.tail_entry(
 
   below = @newest(stack, program, edit layouts)
   id = @entered(:call(call), below, program, edit layouts)
-  :tail_call(id, proof_only(@target(id, layouts.types.terms)))
+  @on_stack[stack.frames.size - 1] = id
+  :tail_call(@frame_types.key_at(id), proof_only(@target(id, layouts.types.terms)))
 }
 
 // Returns the newest frame's instance. Each frame is only worked out once while it lasts.
@@ -264,10 +284,12 @@ fn Instances.newest(
 
   proved require @fit(stack, program, layouts)
   claim @fit(stack, program, layouts) and layouts.extends(old layouts)
+  claim @on_stack.size == stack.frames.size
   claim (result is none or (result else 0) < @frame_types.size)
     and @inherited(result, layouts.types.terms)
       == frame_arguments(program, codes, stack.frames, stack.frames.size - 1)
 
+  @trim(stack, program, layouts)
   while stack.frames.get(@on_stack.size) is some(frame) {
     invariant @fit(stack, program, layouts) and layouts.extends(old layouts)
 
@@ -300,7 +322,7 @@ inline fn Instances.entered(
 ) -> InstanceId {
   proved require @agree_with(program, layouts.types.terms),
     below is none or (below else 0) < @frame_types.size,
-    @knows(entry, layouts.types.terms)
+    is_faithful(entry, layouts.types.terms)
   claim @agree_with(program, layouts.types.terms) and layouts.extends(old layouts)
   claim @extends(old self)
   claim @is_entered(entry, below, result, program, layouts.codes.meanings, layouts.types.terms)
@@ -308,12 +330,17 @@ inline fn Instances.entered(
     == (old self).inherited(below, old layouts.types.terms)
 
   match entry {
-    :call(call) => @callees.get((call, below)) else @instantiate(call, below, program, edit layouts)
+    :call(call) => {
+      // A call that has no caller has no parameters in scope, so it ignores the frame below.
+      from = if program.site(call).caller is none { none } else { below }
+      proof inherits_nothing(program, call, @inherited(below, layouts.types.terms))
+      @callees.get((call, from)) else @instantiate(call, from, program, edit layouts)
+    }
     :code(code) => {
       callee = layouts.callee(code) else panic("a frame is only entered by a code")
-      @frame_types.position(callee.instance) else panic("it was remembered to give out the code")
+      @intern(callee.instance, program, edit layouts)
     }
-    :tail_call(id, _) => id
+    :tail_call(instance, _) => @intern(instance, program, edit layouts)
   }
 }
 
@@ -332,7 +359,6 @@ fn Instances.instantiate(
   claim @inherited(below, layouts.types.terms)
     == (old self).inherited(below, old layouts.types.terms)
 
-  // A call that has no caller has no parameters in scope, so it ignores the frame below.
   site = program.site(call)
   in_scope = program.parameters_in_scope(site)
   inherited: List<TypeId> = if below is some(id) { @frame_types.key_at(id).arguments } else { [] }
@@ -340,18 +366,39 @@ fn Instances.instantiate(
   spec passed = terms_of(arguments, layouts.types.terms)
   prove program.arguments_of(call, @inherited(below, old layouts.types.terms)) == passed
 
-  callee = program.signature(site.callee)
-  frame_type = layouts.substitute(:record(callee.locals), callee.parameters, arguments)
+  id = @intern(Frozen.of(Instance { function: site.callee, arguments }), program, edit layouts)
+  @callees[(call, below)] = id
+  id
+}
+
+// Returns an instance's id, which is new unless it's remembered.
+fn Instances.intern(
+  edit self,
+  instance: Frozen<Instance>,
+  program: Program,
+  edit layouts: Layouts,
+) -> InstanceId {
+  spec passed = terms_of(instance.arguments, old layouts.types.terms)
+
+  proved require @agree_with(program, layouts.types.terms),
+    every argument in instance.arguments { argument < layouts.types.terms.size }
+  claim @agree_with(program, layouts.types.terms) and layouts.extends(old layouts)
+  claim @extends(old self) and result < @frame_types.size
+  claim @target(result, layouts.types.terms)
+    == Target { function: instance.function, arguments: passed }
+
+  if @frame_types.position(instance) is some(id) { return id }
+
+  callee = program.signature(instance.function)
+  frame_type = layouts.substitute(:record(callee.locals), callee.parameters, instance.arguments)
   proof still_agree(self, program, old layouts.types.terms, program, layouts.types.terms)
-  prove terms_of(arguments, layouts.types.terms) == passed
-  id = @frame_types.position_or_insert(Instance { function: site.callee, arguments }, frame_type)
+  prove terms_of(instance.arguments, layouts.types.terms) == passed
+  id = @frame_types.position_or_insert(instance, frame_type)
   prove @arguments(id, layouts.types.terms) == passed
   prove every earlier in 0..old @frame_types.size {
     @arguments(earlier, layouts.types.terms) == (old self).arguments(earlier, layouts.types.terms)
   }
 
-  prove @agree_with(program, layouts.types.terms)
-  @callees[(call, below)] = id
   id
 }
 

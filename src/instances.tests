@@ -70,7 +70,6 @@ test "a loop of tail calls remembers nothing new after its first turns" {
     entry =
       machine.instances.tail_entry(again, machine.stack, machine.program, edit machine.layouts)
     machine.stack.pop()
-    machine.instances.keep_frames(0)
     machine.stack.push(entry, [0])
   }
 

@@ -1,6 +1,6 @@
 // What a compiler says about its functions, and about the calls between them.
 import ./description { Definitions, Member, Type, check_distinct }
-import ./term { Term, term_of }
+import ./term { Term, ignores_arguments, term_of }
 
 pub type Function { index: Size }
 
@@ -76,6 +76,21 @@ pub spec fn Program.arguments_of(self, call: Call, inherited: [Term]) -> List<Te
   }
 
   site.arguments.map(argument => term_of(argument, in_scope, inherited))
+}
+
+// A call that has no caller passes the same arguments, whatever frame is below it.
+pub proof fn inherits_nothing(program: Program, call: Call, inherited: [Term]) {
+  claim if program.sites.get(call.index) is some(site) and site.caller is none {
+    program.arguments_of(call, inherited) == program.arguments_of(call, [])
+  }
+
+  if program.sites.get(call.index) is some(site) {
+    prove every written in site.arguments {
+      term_of(written, [], inherited) == term_of(written, [], [])
+    } by {
+      ignores_arguments(written, inherited)
+    }
+  }
 }
 
 // A function's locals, as a record.

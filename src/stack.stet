@@ -1,9 +1,8 @@
 // The simulated stack. A frame has its locals' bare words and the call or code that it was entered
 // by. A call stands for a return address. A frame doesn't have its type arguments, unless a tail
 // call made it.
-import ./codes { Code, Meaning, meaning_of }
+import ./codes { Code, Instance, Meaning, meaning_of }
 import ./description { Definitions }
-import ./instances { InstanceId }
 import ./program { Call, Function, Program }
 import ./shape { Shape }
 import ./term { Term }
@@ -12,16 +11,16 @@ pub type Entry =
   | call(Call)
   | code(Code)
   // The frame that a tail call took its arguments from has gone, so this keeps what it entered.
-  | tail_call(InstanceId, ProofOnly<Target>)
+  | tail_call(Frozen<Instance>, ProofOnly<Target>)
 
-// What an instance's id stands for, for claims.
+// What an instance stands for, for claims.
 pub spec data Target { function: Function, arguments: List<Term> }
 
 pub data Frame { entry: Entry, start: Size }
 
 pub data Stack { words: List<u64> = [], frames: List<Frame> = [] }
 
-pub fn Stack.push(edit self, entry: Entry, locals: [u64]) {
+pub fn Stack.push(edit self, take entry: Entry, locals: [u64]) {
   @frames.push(Frame { entry, start: @words.size })
   @words.extend(locals)
 }

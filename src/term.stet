@@ -44,6 +44,28 @@ pub spec fn term_of(written: Type, parameters: [Text], arguments: [Term]) -> Ter
   }
 }
 
+// With no parameters in scope, the arguments make no difference.
+pub proof fn ignores_arguments(written: Type, arguments: [Term]) {
+  claim term_of(written, [], arguments) == term_of(written, [], [])
+
+  match written {
+    :number | :closure | :unknown | :parameter(_) => {}
+    :reference(part) | :array(part) | :repeat(_, part) => ignores_arguments(part, arguments)
+    :record(members) | :variant(members) => {
+      prove every member in members {
+        term_of(member.1, [], arguments) == term_of(member.1, [], [])
+      } by {
+        ignores_arguments(member.1, arguments)
+      }
+    }
+    :named(_, given) => {
+      prove every each in given { term_of(each, [], arguments) == term_of(each, [], []) } by {
+        ignores_arguments(each, arguments)
+      }
+    }
+  }
+}
+
 pub spec fn Term.is_resolved(self) -> Bool {
   @form is not :unknown and every part in @parts { part.is_resolved() }
 }

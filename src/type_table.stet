@@ -93,6 +93,8 @@ pub fn TypeTable.new(take definitions: Definitions) -> TypeTable {
   }
 }
 
+pub fn TypeTable.size(self) -> Size { @nodes.size }
+
 pub fn TypeTable.node(self, id: TypeId) -> read Node {
   claim id < @terms.size and result.stands_for(@terms[id], @terms)
 

@@ -173,3 +173,30 @@ test "what would stop a collection doesn't stop a tail call, which changes no ot
   expect machine.tail_call(hold, hold, [t()], expected.frames[1]) == 1
   expect snapshot_of(edit machine.memory) == expected
 }
+
+// The loop has 10,000 pairs of arguments, which is more than are remembered at once.
+test "older frames and codes keep their arguments through a long loop" {
+  var machine = Machine.new()
+  hold = machine.hold
+  turn = machine.memory.add_function("turn", ["T", "U"], [("count", :number)])
+  sites =
+    List.filled_by(100, at => machine.site(turn, turn, [:parameter("U"), :repeat(at, :number)]))
+  code = machine.memory.code_for(machine.site(none, hold, [pair(boxed(), :number)]))
+  machine.memory.enter(machine.site(none, machine.main), [1])
+  machine.tail_call(machine.main, hold, [boxed()], [4])
+  machine.memory.enter(machine.site(hold, hold, [pair(:number, t())]), [1, 7])
+  machine.memory.enter(machine.site(hold, turn, [t(), t()]), [0])
+
+  edit memory = machine.memory
+  for one in sites {
+    for other in sites {
+      memory.tail_call(one, [1])
+      memory.tail_call(other, [1])
+    }
+  }
+
+  memory.enter_code(code, [4, 1])
+  memory.collect()
+  expect heap_from(memory, 10) == [4, 5, 6, 7, 8, 9]
+  expect memory.locals(0) == [10] and memory.locals(1) == [1, 13] and memory.locals(3) == [10, 1]
+}

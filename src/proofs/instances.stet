@@ -12,15 +12,17 @@ pub spec fn Instances.are_of(
 ) -> Bool {
   opaque
   @on_stack.size <= frames.size
-    and (every frame in frames { @knows(frame.entry, terms) })
+    and (every frame in frames { is_faithful(frame.entry, terms) })
     and every depth, id in @on_stack {
       @is_entered(frames[depth].entry, @on_stack.get(depth - 1), id, program, codes, terms)
     }
 }
 
 // A tail call's instance has the function and the arguments that the claims take it to have.
-pub spec fn Instances.knows(self, entry: Entry, terms: [Term]) -> Bool {
-  if entry is :tail_call(id, target) { id < @frame_types.size and target == @target(id, terms) }
+pub spec fn is_faithful(entry: Entry, terms: [Term]) -> Bool {
+  if entry is :tail_call(instance, target) {
+    instance.function == target.function and stand_for(instance.arguments, target.arguments, terms)
+  }
 }
 
 spec fn Instances.is_entered(
@@ -38,7 +40,7 @@ spec fn Instances.is_entered(
       and meaning_of(code, codes) is some(meaning)
       and meaning.function == @frame_types.entry_list()[id].key.function
       and meaning.arguments == @arguments(id, terms)
-    :tail_call(kept, _) => id == kept and @knows(entry, terms)
+    :tail_call(_, target) => id < @frame_types.size and target == @target(id, terms)
   }
 }
 
@@ -75,7 +77,7 @@ pub proof fn still_are_of(
     codes.is_prefix_of(later_codes),
     terms.is_prefix_of(later_terms)
   require every depth in frames.size..later_frames.size {
-    later.knows(later_frames[depth].entry, later_terms)
+    is_faithful(later_frames[depth].entry, later_terms)
   }
 
   claim later.are_of(later_frames, later_program, later_codes, later_terms)
