@@ -172,6 +172,26 @@ fn closure_in_each_frame() {
   report_time("the same, with asking for the codes", start, 10s)
 }
 
+// Each frame holds the table at a type of its own, which only changes the target of its nulls. One
+// of the table's closures has captured that target.
+fn shared_closures() {
+  var memory = new_memory()
+  count = 30_000
+  entry: Type = :record([("thunk", :closure), ("cache", :reference(t()))])
+  walk = memory.add_function("walk", ["T"], [("entries", :array(entry))])
+  first = memory.add_call(none, walk, [:number])
+  again = memory.add_call(walk, walk, [:reference(t())])
+  site = memory.add_call(walk, memory.add_function("body", ["T"], [], t()), [t()])
+  shared = memory.allocate(List.filled(3 * count, u64(0)))
+  for level in 0..count {
+    memory.enter(if level == 0 { first } else { again }, [shared, u64(count)])
+    closure = [memory.code_for(site), memory.allocate([0])]
+    memory.words_at(shared + u64(3 * level), 2).copy_from(closure)
+  }
+
+  measure("a table of closures at 30,000 types", edit memory, 30_001, 120_000, 1s)
+}
+
 // Each turn drops the last one's vector, so the loop runs in one frame and 60 words.
 fn long_loop() {
   var memory = Memory.new([], 60)
@@ -233,6 +253,7 @@ fn main() {
   deep_stack("100,000 frames, each of a new type", 100_000, list(t()))
   closure_chain()
   closure_in_each_frame()
+  shared_closures()
   long_loop()
   nesting_loop_on_deep_stack()
 }

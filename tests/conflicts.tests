@@ -185,3 +185,25 @@ test "a large object's types may only differ in the targets of its nulls" {
     expect_stop(edit memory, :conflicting, 4, [:stack(0, 0), :stack(0, 2)])
   }
 }
+
+test "a table of closures may be held at each type that they capture, while its caches are null" {
+  var memory = memory_with([List.filled(300, null)], 500)
+  entry: Type = :record([("thunk", :closure), ("cache", :reference(t()))])
+  walk = memory.add_function("walk", ["T"], [("entries", :array(entry))])
+  first = memory.add_call(none, walk, [:number])
+  again = memory.add_call(walk, walk, [:reference(t())])
+  site = memory.add_call(walk, memory.add_function("body", ["T"], [], t()), [t()])
+  for depth in 0..100 {
+    memory.enter(if depth == 0 { first } else { again }, [1, 100])
+    closure = [memory.code_for(site), memory.allocate([0])]
+    memory.words_at(u64(1 + 3 * depth), 2).copy_from(closure)
+  }
+
+  if each(false, true) {
+    memory.store(1, 2, memory.allocate([0]))
+    expect_stop(edit memory, :conflicting, 1, List.filled_by(100, depth => Place.stack(depth, 0)))
+  } else {
+    report = memory.collect()
+    expect report.objects_copied == 101 and report.words_copied == 400
+  }
+}
