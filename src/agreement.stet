@@ -123,8 +123,7 @@ fn Agreement.compare_large(
   edit lookalikes = @lookalikes.get_or_insert_by(first, () => Lookalikes.new(first, words, layouts))
   if lookalikes.include(view, size, words, layouts, proof_only(references)) { return true }
   if not have_same_references(first, view, words, layouts) { return false }
-  lookalikes.add(view)
-  prove lookalikes.have(references, coded, known)
+  lookalikes.add(view, words, layouts)
   true
 }
 

@@ -13,6 +13,7 @@ pub spec data Known {
   terms: List<Term>,
   distinct_terms: List<Term>,  // This is indexed by TermId.
   shapes: SpecMap<TypeId, Shape>,
+  layouts: List<Layout?>,  // This is indexed by TypeId.
   steps: List<Step>,
   cases: List<TypeId>,
 }
@@ -23,8 +24,11 @@ pub spec fn Known.extends(self, earlier: Known) -> Bool {
     and earlier.distinct_terms.is_prefix_of(@distinct_terms)
     and earlier.steps.is_prefix_of(@steps)
     and earlier.cases.is_prefix_of(@cases)
-    and every id, shape in earlier.shapes { @shapes.get(id) == shape }
+    and (every id, shape in earlier.shapes { @shapes.get(id) == shape })
+    and every id, layout in earlier.layouts { layout is none or @layout(id) == layout }
 }
+
+pub spec fn Known.layout(self, id: Int) -> Layout? { try @layouts.get(id) }
 
 pub spec fn Known.shape(self, id: TypeId) -> Shape {
   @shapes.get(id) else Shape { term: Term { form: :unknown }, parts: [] }

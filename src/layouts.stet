@@ -63,6 +63,7 @@ pub spec fn Layouts.view(self) -> Known {
     terms: @types.terms,
     distinct_terms: @types.term_table.terms,
     shapes: @shapes,
+    layouts: @remembered,
     steps: @steps,
     cases: @cases,
   }
@@ -209,7 +210,7 @@ inline fn Layouts.recall(self, id: TypeId) -> Layout? {
 
 // Returns a layout that has been worked out already.
 pub inline fn Layouts.known(self, id: TypeId) -> Layout {
-  claim @view().has_layout(id, result)
+  claim @view().has_layout(id, result) and @view().layout(id) == result
 
   @recall(id) else panic("a type's parts are laid out before it is")
 }

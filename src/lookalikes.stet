@@ -2,28 +2,32 @@
 //
 // A generic function that calls itself can hold one object at a new type in each frame, and reading
 // a large object again for each would take its size times the stack's depth. Such types mostly
-// differ in their wrappers, or in the targets of references that the object doesn't have.
+// differ in their wrappers, or in parts that the object doesn't use.
 part proofs/lookalikes
 
 import ./known { Known, steps_cover }
 import ./layouts { Layout, Layouts, Step }
-import ./shape { Reference, Shape, Words }
-import ./term_table { TermId }
-import ./walk { NoSuchCase, NoSuchCode, View, Walk }
+import ./pieces { each_is_empty, one_value }
+import ./shape { Reference, Words, splits_items }
+import ./usage { Usage }
+import ./walk { NoSuchCase, NoSuchCode, View }
 
 pub type Lookalikes {
-  views: List<View>,     // The object has been read at each of these.
-  targets: Set<TermId>,  // These are the types that its references lead to.
+  views: List<View>,  // The object has been read at each of these.
+  usage: Usage,
 }
 
-// A part of a type that the object has been read at, and the same part of a new type.
-data Pair { seen: Step, new: Step }
+// A part of a type that the object has been read at, and the same part of a new type. A reference
+// that isn't used is null wherever the object has that part.
+data Pair { seen: Step, new: Step, is_used: Bool = true }
 
 // Each of the views has just these references.
 pub spec fn Lookalikes.have(self, references: [Reference], words: Words, known: Known) -> Bool {
   opaque
-  lead_to(references, @targets, known) and every view in @views {
-    known.shapes.has(view.item) and view.span(known).references(words) == references
+  @usage.is_complete(words, known) and every view in @views {
+    known.shapes.has(view.item)
+      and view.span(known).references(words) == references
+      and @usage.has_taken(view.at, view.step().action)
   }
 }
 
@@ -37,20 +41,23 @@ pub fn Lookalikes.new(first: View, words: [u64], layouts: Layouts) -> Lookalikes
     result.have(references, layouts.with_codes(words), layouts.view())
   }
 
-  var walk = Walk.new(first), targets = Set<TermId>()
-  spec var done = 0
-  while walk.next(words, layouts) is some(link) {
-    invariant 0 <= done <= references.size and walk.remaining(words, layouts) == references[done..]
-    invariant lead_to(references[..done], targets, layouts.view())
-
-    targets.add(link.item)
-    spec done += 1
-  }
-
-  Lookalikes { views: [first], targets }
+  var lookalikes = Lookalikes { views: [], usage: Usage.new() }
+  lookalikes.add(first, words, layouts)
+  lookalikes
 }
 
-pub fn Lookalikes.add(edit self, view: View) { @views.push(view) }
+pub fn Lookalikes.add(edit self, view: View, words: [u64], layouts: Layouts)
+    fails NoSuchCase | NoSuchCode {
+  spec coded = layouts.with_codes(words)
+  spec references = view.span(layouts.view()).references(coded)
+
+  proved require layouts.shapes.has(view.item), @have(references, coded, layouts.view())
+  claim if fails NoSuchCode(bad) { coded.lacks_code(bad.at) }
+  claim if succeeds { @have(references, coded, layouts.view()) }
+
+  @usage.add(view, words, layouts)
+  @views.push(view)
+}
 
 // Whether a view surely agrees with the others. This gives up after about `effort` steps. It and
 // its helpers only take `words` for claims.
@@ -87,6 +94,7 @@ fn Lookalikes.are_alike(
 ) -> Bool {
   spec setting = @setting(words, layouts)
 
+  proved require setting.is_complete()
   claim if result { setting.agrees(whole) }
 
   var waiting: List<Pair> = [whole]
@@ -106,6 +114,7 @@ fn Lookalikes.are_alike(
 fn Lookalikes.parts_of(self, pair: Pair, _words: [u64], layouts: Layouts) -> List<Pair>? {
   spec setting = @setting(_words, layouts)
 
+  proved require setting.is_complete()
   claim if result is some(parts) and setting.all_agree(parts) { setting.agrees(pair) }
 
   if pair.seen == pair.new { return [] }
@@ -113,9 +122,7 @@ fn Lookalikes.parts_of(self, pair: Pair, _words: [u64], layouts: Layouts) -> Lis
 
   match (pair.seen.action, pair.new.action) {
     (:reference(seen), :reference(new)) | (:array(seen), :array(new)) => {
-      // If no reference leads to the target, then this one is null or in a case that isn't used.
-      target = layouts.types.term_id(seen)
-      if target != layouts.types.term_id(new) and @targets.has(target) { return none }
+      if pair.is_used and layouts.types.term_id(seen) != layouts.types.term_id(new) { return none }
       []
     }
     (:in_place(seen, count), :in_place(new, new_count)) if count == new_count => {
@@ -124,9 +131,10 @@ fn Lookalikes.parts_of(self, pair: Pair, _words: [u64], layouts: Layouts) -> Lis
       parts = List.filled_by(one.step_count, at => Pair {
         seen: layouts.steps[one.first_step + at],
         new: layouts.steps[other.first_step + at],
+        is_used: @usage.steps.has(one.first_step + at),
       })
 
-      proof items_agree(setting, pair, one, other, parts)
+      proof items_agree(setting, pair, Items { seen, new, one, other, parts }, count)
       parts
     }
     (:variant(seen, count), :variant(new, new_count)) if count == new_count => {

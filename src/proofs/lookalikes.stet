@@ -1,26 +1,20 @@
 // Why two steps agree if their parts do.
 part of lookalikes
 
-spec data Setting { targets: Set<TermId>, words: Words, known: Known }
+spec data Setting { usage: Usage, words: Words, known: Known }
 spec data Position { at: Int }
 
 spec fn Lookalikes.setting(self, words: [u64], layouts: Layouts) -> Setting {
-  Setting { targets: @targets, words: layouts.with_codes(words), known: layouts.view() }
+  Setting { usage: @usage, words: layouts.with_codes(words), known: layouts.view() }
 }
 
-spec fn lead_to(references: [Reference], targets: Set<TermId>, known: Known) -> Bool {
-  every reference in references {
-    any target in targets { known.distinct_terms.get(target) == reference.item }
-  }
-}
+spec fn Setting.is_complete(self) -> Bool { @usage.is_complete(@words, @known) }
 
-// The new references are those that were seen, provided that the object could have those.
-spec fn Setting.matches(self, seen: [Reference], new: [Reference]) -> Bool {
-  not lead_to(seen, @targets, @known) or new == seen
-}
-
+// The new references are those that were seen, provided that the object has the seen step there.
 spec fn Setting.agrees_at(self, pair: Pair, at: Int) -> Bool {
-  @matches(@known.references(pair.seen, @words, at), @known.references(pair.new, @words, at))
+  if @usage.allows(pair.seen, pair.is_used, @words, at) {
+    @known.references(pair.new, @words, at) == @known.references(pair.seen, @words, at)
+  }
 }
 
 spec fn Setting.agrees(self, pair: Pair) -> Bool {
@@ -38,14 +32,12 @@ proof fn agrees_there(setting: Setting, pair: Pair, position: Position) {
 }
 
 // These are the two layouts' steps, side by side.
-spec fn are_paired(known: Known, one: Layout, other: Layout, parts: [Pair]) -> Bool {
-  one.size == other.size
-    and parts.size == one.step_count
-    and parts.size == other.step_count
-    and every at, part in parts {
-      known.steps.get(one.first_step + at) == part.seen
-        and known.steps.get(other.first_step + at) == part.new
-    }
+spec fn Setting.are_paired(self, one: Layout, other: Layout, parts: [Pair]) -> Bool {
+  parts.size == one.step_count and parts.size == other.step_count and every at, part in parts {
+    @known.steps.get(one.first_step + at) == part.seen
+      and @known.steps.get(other.first_step + at) == part.new
+      and part.is_used == @usage.steps.has(one.first_step + at)
+  }
 }
 
 proof fn steps_match(
@@ -56,71 +48,68 @@ proof fn steps_match(
   count: Int,
   at: Int,
 ) {
-  require are_paired(setting.known, one, other, parts),
-    setting.all_agree(parts),
-    count <= parts.size
-  claim setting.matches(
-    setting.known.references_in_steps(one, count, setting.words, at),
-    setting.known.references_in_steps(other, count, setting.words, at),
-  )
-
-  if count > 0 { steps_match(setting, one, other, parts, count - 1, at) }
-}
-
-spec fn Setting.shapes_match(self, seen: Shape, new: Shape, position: Position) -> Bool {
-  opaque
-  @matches(seen.references(@words, position.at), new.references(@words, position.at))
-}
-
-proof fn items_match(setting: Setting, seen: Shape, new: Shape, count: Int, at: Int) {
-  words = setting.words
-
-  require seen.size() == new.size(),
-    every position: Position { setting.shapes_match(seen, new, position) }
-
-  claim setting.matches(
-    seen.references_in_each(count, words, at),
-    new.references_in_each(count, words, at),
-  )
+  require setting.are_paired(one, other, parts), setting.all_agree(parts), count <= parts.size
+  require setting.usage.allows_value(one, setting.words, at, setting.known)
+  claim setting.known.references_in_steps(one, count, setting.words, at)
+    == setting.known.references_in_steps(other, count, setting.words, at)
 
   if count > 0 {
-    last = at + (count - 1) * seen.size()
-    items_match(setting, seen, new, count - 1, at)
-    prove setting.shapes_match(seen, new, Position { at: last })
+    steps_match(setting, one, other, parts, count - 1, at)
+    agrees_there(setting, parts[count - 1], Position { at })
   }
 }
 
-proof fn items_agree(setting: Setting, pair: Pair, one: Layout, other: Layout, parts: [Pair]) {
-  known = setting.known
+// Two types that are held in place, and their layouts' steps.
+spec data Items { seen: Size, new: Size, one: Layout, other: Layout, parts: List<Pair> }
 
-  require pair.seen.action is :in_place(seen, count)
-    and pair.new.action is :in_place(new, new_count)
-    and count == new_count
-    and known.has_layout(seen, one)
-    and known.has_layout(new, other)
-  require pair.seen.offset == pair.new.offset, are_paired(known, one, other, parts)
+spec fn Setting.has_items(self, items: Items) -> Bool {
+  @known.layout(items.seen) == items.one
+    and @known.has_layout(items.seen, items.one)
+    and @known.has_layout(items.new, items.other)
+    and @are_paired(items.one, items.other, items.parts)
+}
 
-  claim if setting.all_agree(parts) { setting.agrees(pair) }
+proof fn items_match(setting: Setting, items: Items, count: Size, at: Int) {
+  (words, known) = (setting.words, setting.known)
+  (seen, new) = (known.shape(items.seen), known.shape(items.new))
 
-  if setting.all_agree(parts)
-      and pair.seen.action is :in_place(seen, count)
-      and pair.new.action is :in_place(new, _) {
-    prove every position: Position {
-      setting.shapes_match(known.shape(seen), known.shape(new), position)
-    } by {
-      steps_match(setting, one, other, parts, parts.size, position.at)
-      steps_cover(known, one, known.shape(seen), setting.words, position.at)
-      steps_cover(known, other, known.shape(new), setting.words, position.at)
+  require setting.is_complete(), setting.has_items(items), setting.all_agree(items.parts)
+  require items.one.size == items.other.size
+  require setting.usage.has_taken(at, :in_place(items.seen, count))
+
+  claim seen.references_in_each(count, words, at) == new.references_in_each(count, words, at)
+
+  decreases count
+
+  prove setting.usage.goes_on_from(at, :in_place(items.seen, count), words, known)
+  if items.parts.size == 0 {
+    each_is_empty(seen, count, words, at)
+    each_is_empty(new, count, words, at)
+  } else if count > 0 {
+    steps_match(setting, items.one, items.other, items.parts, items.parts.size, at)
+    steps_cover(known, items.one, seen, words, at)
+    steps_cover(known, items.other, new, words, at)
+    one_value(seen, words, at)
+    one_value(new, words, at)
+    if count > 1 {
+      splits_items(seen, 1, count, words, at)
+      splits_items(new, 1, count, words, at)
+      items_match(setting, items, count - 1, at + items.one.size)
     }
+  }
+}
 
+proof fn items_agree(setting: Setting, pair: Pair, items: Items, count: Size) {
+  require pair.seen.action == :in_place(items.seen, count),
+    pair.new.action == :in_place(items.new, count),
+    pair.seen.offset == pair.new.offset
+  require setting.is_complete(), setting.has_items(items), items.one.size == items.other.size
+  claim if setting.all_agree(items.parts) { setting.agrees(pair) }
+
+  if setting.all_agree(items.parts) {
     prove every position: Position { setting.agrees_at(pair, position.at) } by {
-      items_match(
-        setting,
-        known.shape(seen),
-        known.shape(new),
-        count,
-        position.at + pair.seen.offset,
-      )
+      at = position.at + pair.seen.offset
+      if setting.usage.has_taken(at, pair.seen.action) { items_match(setting, items, count, at) }
     }
   }
 }
@@ -128,7 +117,7 @@ proof fn items_agree(setting: Setting, pair: Pair, one: Layout, other: Layout, p
 proof fn cases_agree(setting: Setting, pair: Pair, parts: [Pair]) {
   known = setting.known
 
-  require pair.seen.offset == pair.new.offset
+  require setting.is_complete(), pair.seen.offset == pair.new.offset
   require pair.seen.action is :variant(seen, count)
     and pair.new.action is :variant(new, new_count)
     and count == new_count
@@ -147,10 +136,15 @@ proof fn cases_agree(setting: Setting, pair: Pair, parts: [Pair]) {
   if setting.all_agree(parts) {
     prove every position: Position { setting.agrees_at(pair, position.at) } by {
       at = position.at + pair.seen.offset
-      if parts.get(setting.words.get(at) else 0) is some(part)
-          and part.seen.action is :in_place(one, _)
-          and part.new.action is :in_place(other, _) {
-        agrees_there(setting, part, Position { at: at + 1 })
+      if setting.usage.has_taken(at, pair.seen.action) {
+        prove setting.usage.goes_on_from(at, pair.seen.action, setting.words, known)
+        if parts.get(setting.words.get(at) else 0) is some(part)
+            and part.seen.action is :in_place(one, _)
+            and part.new.action is :in_place(other, _) {
+          agrees_there(setting, part, Position { at: at + 1 })
+          one_value(known.shape(one), setting.words, at + 1)
+          one_value(known.shape(other), setting.words, at + 1)
+        }
       }
     }
   }
