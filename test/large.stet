@@ -192,6 +192,19 @@ fn shared_closures() {
   measure("a table of closures at 30,000 types", edit memory, 30_001, 120_000, 1s)
 }
 
+// Each frame holds the variant at a type of its own, which only makes its other case larger.
+fn shared_variant() {
+  var memory = new_memory()
+  count = 50_000
+  either: Type = :variant([("table", :repeat(count, :reference(:number))), ("value", t())])
+  walk = memory.add_function("walk", ["T"], [("held", :reference(either))])
+  again = memory.add_call(walk, walk, [:record([("a", t()), ("b", :number)])])
+  shared = memory.allocate([u64(0)] + List.filled(count, memory.allocate([7])))
+  memory.enter(memory.add_call(none, walk, [:number]), [shared])
+  for _ in 1..count { memory.enter(again, [shared]) }
+  measure("a variant at 50,000 types", edit memory, 2, 50_002, 1s)
+}
+
 // Each turn drops the last one's vector, so the loop runs in one frame and 60 words.
 fn long_loop() {
   var memory = Memory.new([], 60)
@@ -254,6 +267,7 @@ fn main() {
   closure_chain()
   closure_in_each_frame()
   shared_closures()
+  shared_variant()
   long_loop()
   nesting_loop_on_deep_stack()
 }

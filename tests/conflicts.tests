@@ -207,3 +207,20 @@ test "a table of closures may be held at each type that they capture, while its 
     expect report.objects_copied == 101 and report.words_copied == 400
   }
 }
+
+test "a large variant's types may only differ in a case that it isn't in" {
+  is_table = each(true, false)
+  words: List<u64> = if is_table { [u64(0)] + [1; 100] } else { [u64(1), 0, 1] + [0; 98] }
+  var memory = memory_with([[7], words], 200)
+  either: Type = :variant([("table", :repeat(100, :reference(:number))), ("value", t())])
+  walk = memory.add_function("walk", ["T"], [("held", :reference(either))])
+  again = memory.add_call(walk, walk, [:record([("a", t()), ("b", :reference(:number))])])
+  memory.enter(memory.add_call(none, walk, [:number]), [2])
+  for _ in 1..100 { memory.enter(again, [2]) }
+  if is_table {
+    report = memory.collect()
+    expect report.objects_copied == 2 and report.words_copied == 102
+  } else {
+    expect_stop(edit memory, :conflicting, 2, [:stack(0, 0), :stack(1, 0)])
+  }
+}
