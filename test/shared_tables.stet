@@ -4,7 +4,7 @@ import random
 import tagless { Definition, Member, Memory, Type, null }
 
 const frames = 4000
-const seeds = 20
+const seeds = 30
 
 // Reading the object again for each frame takes over a hundred times as long.
 const max_slowdown = 20
@@ -15,8 +15,9 @@ const tries = 3
 // A type that may mention the frame's parameters, and words that fit it in every frame.
 data Value { of: Type, words: List<u64> }
 
-// T is a different type of one word in each frame.
+// Both are different in each frame. T has one word, and U has as many as the frame's depth.
 const t: Type = :parameter("T")
+const u: Type = :parameter("U")
 
 fn tag(depth: Size) -> Type { :named("Tag", [:repeat(depth, :number)]) }
 
@@ -64,7 +65,33 @@ fn any_object(edit rng: random.Rng, closures: [u64]) -> Value {
     Value { of: :named("Fields", []), words: List.filled(frames, u64(1)) }
   }
 
-  record([leads, repeated(frames, any_entry(edit rng, 2))])
+  var object = record([leads, repeated(frames, any_entry(edit rng, 2))])
+  for _ in 0..rng.below(3) { object = with_unused_case(edit rng, object) }
+
+  object
+}
+
+// The value is larger than any U, so the result has the same size in every frame.
+fn with_unused_case(edit rng: random.Rng, take large: Value) -> Value {
+  beside = Value {
+    of: :variant([("unused", u), ("used", large.of)]),
+    words: [u64(1)] + large.words,
+  }
+
+  match rng.below(3) {
+    0 => beside
+    1 => record([any_entry(edit rng, 1), repeated(2, beside)])
+
+    // Here the case that's used grows too, since it ends with the unused one.
+    else => {
+      last = Value { of: :variant([("used", :reference(:number)), ("unused", u)]), words: [0, 1] }
+      used = record([large, last])
+      Value {
+        of: :variant([("used", used.of), ("room", :repeat(used.words.size + frames, :number))]),
+        words: [u64(0)] + used.words + List.filled(frames, u64(1)),
+      }
+    }
+  }
 }
 
 fn time_to_collect(seed: Int, holders: Int) -> Duration {
@@ -83,10 +110,11 @@ fn time_to_collect(seed: Int, holders: Int) -> Duration {
 
   object = any_object(edit rng, closures)
   address = memory.allocate(object.words)
-  hold = memory.add_function("hold", ["T"], [("held", :reference(object.of))])
+  item: Type = if rng.below(2) == 0 { :number } else { :reference(:number) }
+  hold = memory.add_function("hold", ["T", "U"], [("held", :reference(object.of))])
   for depth in 0..frames {
     held = if depth < holders { address } else { null }
-    memory.enter(memory.add_call(none, hold, [tag(depth)]), [held])
+    memory.enter(memory.add_call(none, hold, [tag(depth), :repeat(depth, copy item)]), [held])
   }
 
   started = Clock.monotonic()

@@ -62,6 +62,7 @@ fn Drawer.varied(edit self, of: Type) -> Type {
     (4, _) if size == 2 => :closure
     (2, :variant(cases)) => :variant(cases.first_items(1))
     (3, :variant(cases)) => :variant(cases.reversed())
+    (5, :variant(cases)) => :variant(@any_names([cases[0].1, @any_type(@rng.below(size), 2)]))
     (2, :record(fields)) => :record(fields.reversed())
     (_, :repeat(count, item)) => :repeat(count, @varied(item))
     (_, :record(fields)) => :record(@any_names(fields.map(field => @varied(field.1))))
