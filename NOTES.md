@@ -13,7 +13,7 @@ A heap is *well typed* if any two chains of references from the stack that end a
 5. A root whose type can't be fully resolved stops the collection before anything moves.
 6. A remembered layout never changes an answer.
 7. The report's numbers are true.
-8. A heap that isn't well typed stops the collection before anything moves. One that is, and has no bad word, is collected.
+8. A heap that isn't well typed stops the collection before anything moves, however large its objects are. One that is, and has no bad word, is collected.
 9. Whether a collection succeeds doesn't depend on the order in which an object's references are met.
 10. What's kept about objects to compare their types lasts only for the collection, and takes none of the capacity.
 11. A code stands for the same function and type arguments for as long as the memory lasts, whatever has been described, entered, left or collected since.
@@ -33,7 +33,7 @@ A heap is *well typed* if any two chains of references from the stack that end a
 - A type of more than 2^56 words has no size, and nor has one that holds it in place, even in a repeat of none.
 - Every local is a root until its frame is left, or replaced by a tail call. Set one to null to let go of its object sooner.
 - An array whose address is null is skipped, whatever its count. It can be read only if its items take no words.
-- The case number of a variant that can hold no reference isn't read, so a bad one isn't reported.
+- The case number of a variant that can hold no reference isn't read, so a bad one isn't reported. It's laid out as plain numbers, so a large object is read again for a type that gives it a reference, even in an unused case.
 - Codes count from 1, in the order in which they're first given out, and a function has one code for each list of type arguments. The names of fields and cases don't count, but those of definitions do.
 - Asking for a code fails only if a type argument or the captured type has an unknown part, even an argument that nothing mentions. It then uses up no code. A frame that would stop a collection doesn't stop it, and nor does a captured type that has no size.
 - Asking for the code of a call that can't be entered panics, and so does entering by a word that's no code, or measuring what one captures.

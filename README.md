@@ -179,7 +179,11 @@ These are medians of 11 runs of test/large.stet, on a noisy machine.
 
 While a collection lasts, the check takes a little over a byte for each word in use, or about 14% of the heap's size. An object takes about 50 bytes more for each type after its first, and another 300 if it has several types and over 16 words. None of that is in the capacity or the report. Telling which types are the same also accounts for 90 of a remembered layout's bytes, and adds about 30% to the time to work one out.
 
-An object is compared once for each of its other types, however many references have that type. That reads it, at about 30 ns a word. But one of over 16 words isn't read if the type's layout matches an earlier one's, and telling so takes fewer steps than the object has words. So a generic function can hold a large table at a new type in every frame, where the types only differ in what wraps them, or in the targets of nulls and unused cases. Types that each cut an object into different fields do each read it.
+An object is compared once for each of its other types, however many references have that type. That reads it, at about 30 ns a word. But there's a rule for larger ones:
+
+**An object of over 16 words is only read again for another type if that type's layout differs from each that it has been read at, in a part that the object uses, or if comparing those would take more steps than it has words.**
+
+An object doesn't use the target of a type of reference that's null wherever the object has one, or the contents of a case that none of its values of that variant is in. So a generic function can hold a large table at a new type in every frame, if the table is much larger than its type and only those parts change. Types that each cut an object into different fields do each read it.
 
 ## What's proved
 These rules say what's true once a call has returned or failed. They trust your descriptions, so a number that you describe as a reference is treated as one. That a good heap is collected at all is only tested.

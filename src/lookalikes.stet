@@ -127,7 +127,11 @@ fn Lookalikes.parts_of(self, pair: Pair, _words: [u64], layouts: Layouts) -> Lis
     }
     (:in_place(seen, count), :in_place(new, new_count)) if count == new_count => {
       (one, other) = (layouts.known(seen), layouts.known(new))
-      if one.size != other.size or one.step_count != other.step_count { return none }
+      if one.step_count != other.step_count { return none }
+
+      // A size only matters if it says where the next item is.
+      if count > 1 and one.size != other.size { return none }
+
       parts = List.filled_by(one.step_count, at => Pair {
         seen: layouts.steps[one.first_step + at],
         new: layouts.steps[other.first_step + at],
@@ -138,9 +142,13 @@ fn Lookalikes.parts_of(self, pair: Pair, _words: [u64], layouts: Layouts) -> Lis
       parts
     }
     (:variant(seen, count), :variant(new, new_count)) if count == new_count => {
+      // A case that no value is in may hold anything, so it's only paired with itself.
       parts = List.filled_by(count, case => Pair {
         seen: case_step(seen + case, layouts),
-        new: case_step(new + case, layouts),
+        new: case_step(
+          if @usage.cases.has(seen + case) { new + case } else { seen + case },
+          layouts,
+        ),
       })
 
       proof cases_agree(setting, pair, parts)

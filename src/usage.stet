@@ -10,7 +10,10 @@ pub type Usage {
   // These are the positions in `Layouts.steps` of references that aren't always null.
   pub readonly steps: Set<Int>,
 
-  // The other steps that were taken, with offsets from the start of the words.
+  // These are the positions in `Layouts.cases` of cases that some value is in.
+  pub readonly cases: Set<Int>,
+
+  // These are the steps that were taken, apart from references, by where they are in the words.
   taken: ProofOnly<List<Step>>,
 }
 
@@ -45,6 +48,7 @@ pub spec fn Usage.goes_on_from(self, at: Int, action: Action, words: Words, know
       }
     :variant(first_case, case_count) => words.get(at) is some(case)
       and case < case_count
+      and @cases.has(first_case + case)
       and known.cases.get(first_case + case) is some(held)
       and @has_taken(at + 1, :in_place(held, 1))
   }
@@ -61,7 +65,9 @@ spec fn Usage.awaits(self, waiting: [Step], words: Words, known: Known) -> Bool 
 }
 
 pub spec fn Usage.extends(self, earlier: Usage) -> Bool {
-  earlier.taken.is_prefix_of(@taken) and every index in earlier.steps { @steps.has(index) }
+  earlier.taken.is_prefix_of(@taken)
+    and (every index in earlier.steps { @steps.has(index) })
+    and every index in earlier.cases { @cases.has(index) }
 }
 
 pub proof fn still_goes_on(
@@ -82,7 +88,7 @@ pub proof fn still_goes_on(
   claim later.goes_on_from(at, action, words, later_known)
 }
 
-pub fn Usage.new() -> Usage { Usage { steps: Set(), taken: proof_only([]) } }
+pub fn Usage.new() -> Usage { Usage { steps: Set(), cases: Set(), taken: proof_only([]) } }
 
 // Reads the object at a view. This doesn't recurse, since a type can be as deep as the stack.
 pub fn Usage.add(edit self, view: View, words: [u64], layouts: Layouts)
@@ -124,6 +130,7 @@ fn Usage.take_step(edit self, step: Step, edit waiting: List<Step>, words: [u64]
     :variant(first_case, case_count) => {
       if words[at] >= case_count { fail NoSuchCase { at } }
       case = first_case + Int(words[at])
+      @cases.add(case)
       @put_off(View { at: at + 1, item: layouts.cases[case], count: 1 }.step(), edit waiting)
     }
   }

@@ -74,7 +74,7 @@ proof fn items_match(setting: Setting, items: Items, count: Size, at: Int) {
   (seen, new) = (known.shape(items.seen), known.shape(items.new))
 
   require setting.is_complete(), setting.has_items(items), setting.all_agree(items.parts)
-  require items.one.size == items.other.size
+  require count <= 1 or items.one.size == items.other.size
   require setting.usage.has_taken(at, :in_place(items.seen, count))
 
   claim seen.references_in_each(count, words, at) == new.references_in_each(count, words, at)
@@ -103,7 +103,8 @@ proof fn items_agree(setting: Setting, pair: Pair, items: Items, count: Size) {
   require pair.seen.action == :in_place(items.seen, count),
     pair.new.action == :in_place(items.new, count),
     pair.seen.offset == pair.new.offset
-  require setting.is_complete(), setting.has_items(items), items.one.size == items.other.size
+  require setting.is_complete(), setting.has_items(items)
+  require count <= 1 or items.one.size == items.other.size
   claim if setting.all_agree(items.parts) { setting.agrees(pair) }
 
   if setting.all_agree(items.parts) {
@@ -128,7 +129,7 @@ proof fn cases_agree(setting: Setting, pair: Pair, parts: [Pair]) {
         and part.seen.action is :in_place(one, 1)
         and known.cases.get(seen + case) == one
         and part.new.action is :in_place(other, 1)
-        and known.cases.get(new + case) == other
+        and if setting.usage.cases.has(seen + case) { known.cases.get(new + case) == other }
     }
 
   claim if setting.all_agree(parts) { setting.agrees(pair) }
