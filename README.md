@@ -177,7 +177,7 @@ These are medians of 11 runs of test/large.stet, on a noisy machine.
 | A table of 100,000 words, held 100,000 times at each of two types | 7 ms | 14 ms |
 | 2 million cells, each held at two types | 140 ms | 650 ms |
 
-While a collection lasts, the check takes a little over a byte for each word in use, or about 14% of the heap's size. An object takes about 50 bytes more for each type after its first, and another 300 if it has several types and over 16 words. None of that is in the capacity or the report. Telling which types are the same also accounts for 90 of a remembered layout's bytes, and adds about 30% to the time to work one out.
+While a collection lasts, the check takes a little over a byte for each word in use, or about 14% of the heap's size. An object takes about 50 bytes more for each type after its first, and another 350 if it has several types and over 16 words. None of that is in the capacity or the report. Telling which types are the same also accounts for 90 of a remembered layout's bytes, and adds about 30% to the time to work one out.
 
 An object is compared once for each of its other types, however many references have that type. That reads it, at about 30 ns a word. But there's a rule for larger ones:
 

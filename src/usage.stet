@@ -4,14 +4,15 @@ import ./known { Known }
 import ./layouts { Action, Layout, Layouts, Step }
 import ./shape { Words }
 import ./space { null }
+import ./sparse_set { SparseSet }
 import ./walk { NoSuchCase, NoSuchCode, View }
 
 pub type Usage {
   // These are the positions in `Layouts.steps` of references that aren't always null.
-  pub readonly steps: Set<Int>,
+  pub readonly steps: SparseSet,
 
   // These are the positions in `Layouts.cases` of cases that some value is in.
-  pub readonly cases: Set<Int>,
+  pub readonly cases: SparseSet,
 
   // These are the steps that were taken, apart from references, by where they are in the words.
   taken: ProofOnly<List<Step>>,
@@ -66,8 +67,8 @@ spec fn Usage.awaits(self, waiting: [Step], words: Words, known: Known) -> Bool 
 
 pub spec fn Usage.extends(self, earlier: Usage) -> Bool {
   earlier.taken.is_prefix_of(@taken)
-    and (every index in earlier.steps { @steps.has(index) })
-    and every index in earlier.cases { @cases.has(index) }
+    and @steps.includes(earlier.steps)
+    and @cases.includes(earlier.cases)
 }
 
 pub proof fn still_goes_on(
@@ -88,7 +89,9 @@ pub proof fn still_goes_on(
   claim later.goes_on_from(at, action, words, later_known)
 }
 
-pub fn Usage.new() -> Usage { Usage { steps: Set(), cases: Set(), taken: proof_only([]) } }
+pub fn Usage.new() -> Usage {
+  Usage { steps: SparseSet.new(), cases: SparseSet.new(), taken: proof_only([]) }
+}
 
 // Reads the object at a view. This doesn't recurse, since a type can be as deep as the stack.
 pub fn Usage.add(edit self, view: View, words: [u64], layouts: Layouts)
