@@ -40,6 +40,37 @@ test "a full heap says how much room it lacks" {
   expect "{Full { needed: 2, free: 1 }}" == "the heap has 1 word free, and needs 2"
 }
 
+test "a failure groups the digits of each count of words" {
+  var memory = Memory.new([], 1_048_576)
+  {
+    memory.make_room(1_048_577)
+    panic("there's too little room")
+  } catch Full(full) {
+    expect "{full}" == "the heap has 1,048,576 words free, and needs 1,048,577"
+  }
+
+  big = memory.add_function("big", [], [("numbers", :repeat(2000, :number))])
+  memory.enter(memory.add_call(none, big, []), List.filled(1999, u64(0)))
+  {
+    memory.collect()
+    panic("the frame is too small")
+  } catch WrongFrameSize(wrong) {
+    expect "{wrong}" == "big at depth 0 has 1,999 words, but its locals take 2,000"
+  }
+}
+
+test "a failure doesn't group the digits of a depth, an offset, an address or a word" {
+  expect "{WrongFrameSize { depth: 1000, function: "f", size: 1, expected: 2 }}"
+    == "f at depth 1000 has 1 word, but its locals take 2"
+  expect "{UnresolvedRoot { depth: 1000, function: "f", local: "x" }}".ends_with("at depth 1000")
+  expect "{BadWord { place: :stack(1000, 2000), word: 3000, fault: :dangling }}".starts_with(
+    "the word 3000 at offset 2000 of the frame at depth 1000 "
+  )
+  expect "{BadWord { place: :heap(1000), word: 3000, fault: :dangling }}".starts_with(
+    "the word 3000 at address 1000 "
+  )
+}
+
 test "only allocated words are in the heap" {
   var memory = Memory.new([], 100)
   vector = memory.allocate([1, 2, 3])
