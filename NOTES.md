@@ -27,6 +27,7 @@ A heap is *well typed* if any two chains of references from the stack that end a
 - A variant's case number is the program's own data, and not a tag. It's the first word of the variant's layout.
 - An array's count is beside its address, in the reference, so the array is only its items.
 - The header that the report counts as saved is one word of 8 bytes for each object.
+- A failure's text groups the digits of a count of words, as in 1,999, but not those of a depth, an offset, an address or a bad word.
 - A root's type is unresolved when `:unknown` reaches it, written there or passed down as a type argument. A name or a parameter that doesn't exist is refused earlier, as it's described.
 - A local with an unknown part stops a collection even if it's null. An unknown argument that no local mentions doesn't.
 - A definition can't have an unknown part, or contain itself without a reference or an array between.

@@ -102,7 +102,7 @@ pub data Full { needed: Size, free: Size }
 
 Full is Shown {
   fn text(self) -> Text {
-    "the heap has {@free.with_noun("word", "words")} free, and needs {@needed}"
+    "the heap has {@free.with_noun("word", "words")} free, and needs {@needed.with_commas()}"
   }
 }
 

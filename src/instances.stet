@@ -24,7 +24,7 @@ pub data WrongFrameSize { depth: Size, function: Text, size: Size, expected: Siz
 
 WrongFrameSize is Shown {
   fn text(self) -> Text {
-    expected = @expected.map(size => "{size}") else "more than any memory has"
+    expected = @expected.map(size => size.with_commas()) else "more than any memory has"
     "{@function} at depth {@depth} has {@size.with_noun("word", "words")}, but its locals take {expected}"
   }
 }
