@@ -163,7 +163,9 @@ A first pass only reads. It marks the live words and the references in a bitmap,
 
 The first pass also notes the type that each object is first reached by. When another type reaches it, the object's references under the two are compared.
 
-Layouts are worked out when they're first met, and then remembered. They're never forgotten, and are outside the capacity. Each takes about 300 bytes, which only matters if generic code keeps making new types. The first `offset_of` that goes into a record or a variant lists its members by name, and from then on an ask takes no longer for there being more of them. Codes are kept in the same way. Asking for one works out the type arguments of the frames that it hasn't seen yet, and remembers those until each frame is left. So does a tail call, which also works out its callee's. What a call enters is remembered too, but that's all forgotten whenever it outgrows the call sites, the types and the stack. So a loop takes no more memory as it goes on, unless it keeps making new types. One that wraps its type argument again in each turn keeps about 800 bytes for each.
+Layouts are worked out when they're first met, and then remembered. They're never forgotten, and are outside the capacity. A narrow type's takes about 300 bytes, and that grows with its fields. Each type that it holds in place has one too, so a small type with deeply nested generic cases may need very many. Codes are kept in the same way. The first `offset_of` that goes into a record or a variant lists its members by name, and from then on an ask takes no longer for there being more of them.
+
+Every collection reads every frame, so give a deep stack a large capacity. Asking for a code works out the type arguments of the frames that it hasn't seen yet, and so does a tail call, which also works out its callee's. Those are remembered too, but are forgotten whenever they outgrow the call sites, the types and the stack. So a loop takes no more memory as it goes on, unless it keeps making new types. One with a single local that wraps its type argument again in each turn keeps about 800 bytes for each.
 
 ### What checking the types costs
 These are medians of 11 runs of test/large.stet, on a noisy machine.
@@ -179,7 +181,7 @@ These are medians of 11 runs of test/large.stet, on a noisy machine.
 
 While a collection lasts, the check takes a little over a byte for each word in use, or about 14% of the heap's size. An object takes about 50 bytes more for each type after its first, and another 350 if it has several types and over 16 words. None of that is in the capacity or the report. Telling which types are the same also accounts for 90 of a remembered layout's bytes, and adds about 30% to the time to work one out.
 
-An object is compared once for each of its other types, however many references have that type. That reads it, at about 30 ns a word. But there's a rule for larger ones:
+An object is compared once for each of its other types, however many references have that type. That reads it, at about 30 ns a word, but a large one can often be spared:
 
 **An object of over 16 words is only read again for another type if that type's layout differs from each that it has been read at, in a part that the object uses, or if comparing those would take more steps than it has words.**
 
@@ -234,7 +236,7 @@ The claims are in tagless.stet. To see what their words mean, read these files i
 - That `size_of` and `captured_size` only fail when they should.
 - That `offset_of` is right whatever has been asked before, and is as quick in a wide type as in a narrow one.
 - That an empty array can be read at `null`.
-- That a stack whose type nests deeper in each frame is collected quickly, as is a large object with many references or types, that asking for a code in each of its frames is quick, and that a long chain of definitions is accepted.
+- That a stack whose type nests deeper in each frame is collected quickly, as is a large object with many references, or with many types that only differ in parts that it doesn't use, that asking for a code in each of its frames is quick, and that a long chain of definitions is accepted.
 - That a tail call returns whatever the frames hold, that a long loop of them is quick even on a deep stack, and that one that makes no new type takes no more memory as it goes on.
 - Turning the report's counts into bytes and text.
 

@@ -51,3 +51,6 @@ None of these gives a wrong answer.
 - **Should README.md say that a layout's memory grows with its fields?** It gives about 300 bytes for a layout, and 800 for each turn of a loop that wraps its type argument. That fits a function with one local. With a collection in each turn, 100,000 turns take 66 MB with one local, 140 MB with 10 and 491 MB with 50.
 - **Is it acceptable that a small type can need millions of layouts?** Let `D0<T>` be `reference(T)`, and each `Dk<T>` a variant of `D(k-1)<reference(T)>` and `D(k-1)<array(T)>`. `D20<number>` has 21 words, but its `size_of` takes 4.4 s and keeps 1.4 GB, and each level doubles that.
 - **Should README.md say that a deep stack needs a large capacity?** Every collection reads every frame, and frames take none of the capacity. Recursing a million deep, with 3 words of garbage in each call, takes 20 s at a capacity of 1,000, and 0.3 s at 100,000.
+
+## Since then
+The four bugs above are mended. The owner settled all eight questions with no change to the program, and README.md says what holds.
