@@ -393,13 +393,7 @@ fn Instances.intern(
   frame_type = layouts.substitute(:record(callee.locals), callee.parameters, instance.arguments)
   proof still_agree(self, program, old layouts.types.terms, program, layouts.types.terms)
   prove terms_of(instance.arguments, layouts.types.terms) == passed
-  id = @frame_types.position_or_insert(instance, frame_type)
-  prove @arguments(id, layouts.types.terms) == passed
-  prove every earlier in 0..old @frame_types.size {
-    @arguments(earlier, layouts.types.terms) == (old self).arguments(earlier, layouts.types.terms)
-  }
-
-  id
+  @frame_types.position_or_insert(instance, frame_type)
 }
 
 fn unresolved_local(types: TypeTable, frame_type: TypeId) -> Text {

@@ -157,9 +157,6 @@ fn Usage.open(edit self, view: View, edit waiting: List<Step>, words: [u64], lay
   end = layout.first_step + layout.step_count
   for index in reverse layout.first_step..end {
     invariant @has_put_off(old self, old waiting, waiting) and @extends(before)
-    invariant every done in index..end {
-      @allows(layouts.steps[done], @steps.has(done), coded, view.at)
-    }
 
     step = layouts.steps[index]
     at = view.at + step.offset

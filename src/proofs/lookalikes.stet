@@ -26,11 +26,6 @@ spec fn Setting.all_agree(self, pairs: [Pair]) -> Bool {
   every pair in pairs { @agrees(pair) }
 }
 
-proof fn agrees_there(setting: Setting, pair: Pair, position: Position) {
-  require setting.agrees(pair)
-  claim setting.agrees_at(pair, position.at)
-}
-
 // These are the two layouts' steps, side by side.
 spec fn Setting.are_paired(self, one: Layout, other: Layout, parts: [Pair]) -> Bool {
   parts.size == one.step_count and parts.size == other.step_count and every at, part in parts {
@@ -53,10 +48,7 @@ proof fn steps_match(
   claim setting.known.references_in_steps(one, count, setting.words, at)
     == setting.known.references_in_steps(other, count, setting.words, at)
 
-  if count > 0 {
-    steps_match(setting, one, other, parts, count - 1, at)
-    agrees_there(setting, parts[count - 1], Position { at })
-  }
+  if count > 0 { steps_match(setting, one, other, parts, count - 1, at) }
 }
 
 // Two types that are held in place, and their layouts' steps.
@@ -81,8 +73,8 @@ proof fn items_match(setting: Setting, items: Items, count: Size, at: Int) {
 
   decreases count
 
-  prove setting.usage.goes_on_from(at, :in_place(items.seen, count), words, known)
   if items.parts.size == 0 {
+    // Neither type has any references.
     each_is_empty(seen, count, words, at)
     each_is_empty(new, count, words, at)
   } else if count > 0 {
@@ -90,7 +82,6 @@ proof fn items_match(setting: Setting, items: Items, count: Size, at: Int) {
     steps_cover(known, items.one, seen, words, at)
     steps_cover(known, items.other, new, words, at)
     one_value(seen, words, at)
-    one_value(new, words, at)
     if count > 1 {
       splits_items(seen, 1, count, words, at)
       splits_items(new, 1, count, words, at)
@@ -138,13 +129,9 @@ proof fn cases_agree(setting: Setting, pair: Pair, parts: [Pair]) {
     prove every position: Position { setting.agrees_at(pair, position.at) } by {
       at = position.at + pair.seen.offset
       if setting.usage.has_taken(at, pair.seen.action) {
-        prove setting.usage.goes_on_from(at, pair.seen.action, setting.words, known)
         if parts.get(setting.words.get(at) else 0) is some(part)
-            and part.seen.action is :in_place(one, _)
-            and part.new.action is :in_place(other, _) {
-          agrees_there(setting, part, Position { at: at + 1 })
+            and part.seen.action is :in_place(one, _) {
           one_value(known.shape(one), setting.words, at + 1)
-          one_value(known.shape(other), setting.words, at + 1)
         }
       }
     }
