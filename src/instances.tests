@@ -1,11 +1,11 @@
-import ./description { Definitions, Member, Type }
+import ./description { Member, Type }
 import ./program { CallSite, Signature }
-import ./samples { list, pair, samples, t, vec3 }
+import ./samples { list, pair, sample_layouts, t, vec3 }
 
 type Machine { layouts: Layouts, program: Program, stack: Stack, instances: Instances }
 
 fn Machine.new() -> Machine {
-  layouts = Layouts.new(TypeTable.new(Definitions.new(samples())))
+  layouts = sample_layouts()
   Machine { layouts, program: Program.new(), stack: Stack {}, instances: Instances.new() }
 }
 

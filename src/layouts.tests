@@ -1,7 +1,5 @@
 import ./description { Definitions, Type }
-import ./samples { cell, generic, list, nest, option, pair, samples, t, vec3 }
-
-fn sample_layouts() -> Layouts { Layouts.new(TypeTable.new(Definitions.new(samples()))) }
+import ./samples { cell, generic, list, nest, option, pair, sample_layouts, t, vec3 }
 
 fn Layouts.id(edit self, written: Type) -> TypeId { @types.substitute(written, [], []) }
 

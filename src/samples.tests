@@ -1,5 +1,7 @@
 // Types that several files' tests use.
-import ./description { Definition, Type }
+import ./description { Definition, Definitions, Type }
+import ./layouts { Layouts }
+import ./type_table { TypeTable }
 
 pub fn t() -> Type { :parameter("T") }
 pub fn vec3() -> Type { :named("Vec3", []) }
@@ -26,3 +28,5 @@ pub fn samples() -> List<Definition> {
 }
 
 pub fn generic(name: Str, body: Type) -> Definition { Definition { name, parameters: ["T"], body } }
+
+pub fn sample_layouts() -> Layouts { Layouts.new(TypeTable.new(Definitions.new(samples()))) }

@@ -1,8 +1,4 @@
-import ./description { Definitions, Type }
-import ./samples { option, pair, samples, t, vec3 }
-import ./type_table { TypeTable }
-
-fn sample_layouts() -> Layouts { Layouts.new(TypeTable.new(Definitions.new(samples()))) }
+import ./samples { option, pair, sample_layouts, t, vec3 }
 
 fn links_in(edit layouts: Layouts, view: View, words: [u64]) -> List<Link> {
   _ = layouts.of(view.item)

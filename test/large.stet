@@ -1,6 +1,7 @@
 // Collects large heaps of awkward shapes, checks what survives, and prints how long each took.
 import random
 import tagless { Definition, Memory, Type, null }
+import ../tests/frames { hold }
 
 const size = 2_000_000
 const vec3: Type = :repeat(3, :number)
@@ -18,11 +19,6 @@ fn new_memory() -> Memory {
   ]
 
   Memory.new(definitions, 1 << 30)
-}
-
-fn hold(edit memory: Memory, item: Type, value: [u64]) {
-  function = memory.add_function("hold", ["T"], [("item", t())])
-  memory.enter(memory.add_call(none, function, [item]), value)
 }
 
 // The first collection meets the garbage and new memory, and the third is the steady state.

@@ -3,7 +3,8 @@ import tagless {
   WrongFrameSize, null,
 }
 import ../src/samples { option, pair, samples, t, vec3 }
-import ./conflicts { expect_stop, heap_from }
+import ./frames { enter_main }
+import ./memories { expect_stop, heap_from, memory_with }
 
 // `body<U>` captures a U and a number, and `make<T>` has a call site of `body<T>`.
 type Machine { memory: Memory, main: Function, make: Function, body: Function, site: Call }
@@ -11,8 +12,8 @@ type Machine { memory: Memory, main: Function, make: Function, body: Function, s
 fn u() -> Type { :parameter("U") }
 fn numbers(names: [Text]) -> Type { :record(names.map(name => (name, Type.number))) }
 
-fn Machine.new() -> Machine {
-  var memory = Memory.new(samples(), 100)
+fn Machine.new(objects: [List<u64>] = []) -> Machine {
+  var memory = memory_with(objects)
   main = memory.add_function("main", [], [("held", :closure)])
   make = memory.add_function("make", ["T"], [])
   captured: Type = :record([("value", u()), ("count", :number)])
@@ -34,19 +35,9 @@ fn Machine.code_for(edit self, argument: Type) -> ignorable Code {
   code
 }
 
-fn allocate_all(edit memory: Memory, objects: [List<u64>]) {
-  for object in objects { _ = memory.allocate(object) }
-}
-
-fn hold(edit memory: Memory, locals: [Type], words: [u64]) {
-  members = List.filled_by(locals.size, at => ("v{at}", locals[at]))
-  memory.enter(memory.add_call(none, memory.add_function("hold", [], members), []), words)
-}
-
 // The last object could be what `body` captures, and its first word could be the vector's address.
 fn with_codes(arguments: [Type]) -> Memory {
-  var machine = Machine.new()
-  allocate_all(edit machine.memory, [[9], [70, 80, 90], [2, 2]])
+  var machine = Machine.new([[9], [70, 80, 90], [2, 2]])
   for argument in arguments { machine.code_for(argument) }
   machine.memory
 }
@@ -131,12 +122,11 @@ test "a code goes by the frames that are there now, and not by those that were" 
 }
 
 test "a frame that's entered by a code passes the code's arguments on" {
-  var machine = Machine.new()
+  var machine = Machine.new([[9], [70, 80, 90]])
   for argument in [Type.reference(vec3()), :number] { machine.code_for(argument) }
 
   edit memory = machine.memory
   memory.leave()
-  allocate_all(edit memory, [[9], [70, 80, 90]])
 
   keep = memory.add_function("keep", ["V"], [("item", :parameter("V"))])
   code = each(u64(1), 2)
@@ -197,11 +187,10 @@ test "a captured number is neither followed nor changed" {
 }
 
 test "closures can be shared and capture themselves, and a null one's code isn't read" {
-  var memory = Memory.new([], 100)
+  var memory = memory_with([[9], [1, 2], [1, 2, 99, 0, 1, 2]])
   again = memory.add_function("again", [], [], :closure)
   expect memory.code_for(memory.add_call(none, again, [])) == 1
-  allocate_all(edit memory, [[9], [1, 2], [1, 2, 99, 0, 1, 2]])
-  hold(edit memory, [:array(:closure)], [4, 3])
+  enter_main(edit memory, [:array(:closure)], [4, 3])
   report = memory.collect()
   expect report.objects_copied == 2 and report.header_bytes_saved() == 16
   expect heap_from(memory, 10) == [1, 10, 1, 10, 99, 0, 1, 10] and memory.locals(0) == [12, 3]
@@ -222,12 +211,12 @@ test "a closure's code has to have been given out, and its address has to fit" {
 
 test "a captured object's types have to agree" {
   var memory = with_codes([:reference(vec3()), :number])
-  hold(edit memory, [:closure, :closure], [1, 5, 2, 5])
+  enter_main(edit memory, [:closure, :closure], [1, 5, 2, 5])
   expect_stop(edit memory, :conflicting, 5, [:stack(1, 1), :stack(1, 3)])
 
   memory.leave()
   alike: Type = :record([("a", :reference(vec3())), ("b", :number)])
-  hold(edit memory, [:closure, :reference(alike)], [1, 5, 5])
+  enter_main(edit memory, [:closure, :reference(alike)], [1, 5, 5])
   memory.collect()
   expect heap_from(memory, 7) == [70, 80, 90, 7, 2] and memory.locals(1) == [1, 10, 10]
 }
@@ -239,7 +228,7 @@ test "an object's closure is compared with its other types, by the type that its
   object = memory.allocate(List.filled(2 * count - 2, null) + [code, 5])
   bare = pair(:number, :reference(:record([("a", :reference(vec3())), ("b", :number)])))
   locals: List<Type> = [:array(:closure), :array(bare)]
-  hold(edit memory, each(locals, locals.reversed()), [object, u64(count)].repeat(2))
+  enter_main(edit memory, each(locals, locals.reversed()), [object, u64(count)].repeat(2))
   match code {
     1 => expect memory.collect().objects_copied == 3
     2 => expect_stop(edit memory, :conflicting, object, [:stack(1, 0), :stack(1, 2)])
@@ -248,10 +237,9 @@ test "an object's closure is compared with its other types, by the type that its
 }
 
 test "a closure that captures nothing may still have an address" {
-  var memory = Memory.new([], 100)
+  var memory = memory_with([[9]])
   code = memory.code_for(memory.add_call(none, memory.add_function("f", [], []), []))
-  allocate_all(edit memory, [[9]])
-  hold(edit memory, [:closure], [code, memory.allocate([])])
+  enter_main(edit memory, [:closure], [code, memory.allocate([])])
   expect memory.collect().objects_copied == 0 and memory.locals(0) == [code, 2]
 }
 

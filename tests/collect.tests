@@ -1,18 +1,10 @@
 import tagless { BadWord, Fault, Full, Memory, Report, Type, UnresolvedRoot, null }
-import ../src/samples { cell, list, nest, option, pair, samples, t, vec3 }
+import ../src/samples { cell, list, nest, option, pair, samples, vec3 }
+import ./frames { hold }
+import ./memories { memory_with }
 
 // A memory that starts with some garbage, so that survivors have somewhere to move to.
-fn littered() -> Memory {
-  var memory = Memory.new(samples(), 1 << 20)
-  _ = memory.allocate([0; 5])
-  memory
-}
-
-// Enters a generic function whose only local has the given type.
-fn hold(edit memory: Memory, item: Type, value: [u64]) -> ignorable Size {
-  function = memory.add_function("hold", ["T"], [("item", t())])
-  memory.enter(memory.add_call(none, function, [item]), value)
-}
+fn littered() -> Memory { memory_with([[0; 5]], 1 << 20) }
 
 test "what's reachable is kept, and nothing else" {
   var memory = littered()

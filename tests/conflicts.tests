@@ -1,17 +1,8 @@
 // Objects that are held at more than one type.
-import tagless { BadWord, Fault, Member, Memory, Place, Type, null }
-import ../src/samples { list, option, pair, samples, t, vec3 }
-
-fn memory_with(objects: [List<u64>], capacity: Size = 100) -> Memory {
-  var memory = Memory.new(samples(), capacity)
-  for object in objects { _ = memory.allocate(object) }
-  memory
-}
-
-fn enter_main(edit memory: Memory, locals: [Type], words: [u64]) {
-  main = memory.add_function("main", [], List.filled_by(locals.size, at => ("v{at}", locals[at])))
-  memory.enter(memory.add_call(none, main, []), words)
-}
+import tagless { BadWord, Member, Memory, Place, Type, null }
+import ../src/samples { list, option, pair, t, vec3 }
+import ./frames { enter_main }
+import ./memories { expect_stop, heap_from, memory_with }
 
 // `main` holds the cell [2, 0] as a list of one type, and `walk<T>` holds it as a List<T>.
 fn walking(in_main: Type, argument: Type) -> Memory {
@@ -21,24 +12,6 @@ fn walking(in_main: Type, argument: Type) -> Memory {
   memory.enter(memory.add_call(none, main, []), [5])
   memory.enter(memory.add_call(main, walk, [argument]), [5])
   memory
-}
-
-pub fn heap_from(memory: Memory, base: u64) -> List<u64> { memory.words_at(base, memory.used()) }
-
-// Both ways to collect stop at one of these places, and move nothing.
-pub fn expect_stop(edit memory: Memory, fault: Fault, word: u64, places: [Place]) {
-  before = copy memory
-  for makes_room in [false, true] {
-    {
-      if makes_room { memory.make_room(memory.free() + 1) } else { memory.collect() }
-      panic("the collection should have stopped")
-    } catch BadWord(bad) {
-      expect bad.fault == fault and bad.word == word and places.has(bad.place)
-    }
-
-    expect heap_from(memory, 1) == heap_from(before, 1)
-    for depth in 0..before.frame_count() { expect memory.locals(depth) == before.locals(depth) }
-  }
 }
 
 test "a wrong type argument doesn't drop what the callee can reach" {

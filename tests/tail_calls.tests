@@ -1,7 +1,6 @@
 import tagless { Call, Function, Memory, Type, UnresolvedCode, UnresolvedRoot, WrongFrameSize }
-import ../src/samples { pair, samples, t, vec3 }
-import ./conflicts { heap_from }
-import ./world { snapshot_of }
+import ../src/samples { pair, t, vec3 }
+import ./memories { heap_from, memory_with, snapshot_of }
 
 // The heap has vectors at 1, 4 and 7, and the stack is empty.
 type Machine { memory: Memory, main: Function, first: Function, second: Function, hold: Function }
@@ -9,8 +8,7 @@ type Machine { memory: Memory, main: Function, first: Function, second: Function
 fn boxed() -> Type { :reference(vec3()) }
 
 fn Machine.new() -> Machine {
-  var memory = Memory.new(samples(), 100)
-  for vector in [[u64(1), 2, 3], [4, 5, 6], [7, 8, 9]] { _ = memory.allocate(vector) }
+  var memory = memory_with([[1, 2, 3], [4, 5, 6], [7, 8, 9]])
   main = memory.add_function("main", [], [("scene", boxed())])
   first = memory.add_function("first", [], [("a", boxed()), ("b", boxed())])
   second = memory.add_function("second", [], [("count", :number), ("vector", boxed())])

@@ -1,11 +1,12 @@
 // Small heaps whose words and types are drawn apart, so that an object is often held at several
 // types. Some of those agree, and many nearly do.
 import random
-import tagless { BadWord, Fault, Member, Memory, Type }
+import tagless { BadWord, Fault, Member, Type }
 import ../src/samples { list, pair, samples }
 import ./audit
+import ./frames { enter_main }
+import ./memories { memory_with, snapshot_of }
 import ./plain { Snapshot }
-import ./world
 
 const object_count = 3
 
@@ -132,25 +133,21 @@ fn Drawer.any_names(edit self, types: [Type]) -> List<Member> {
 // Returns the fault that the collection stopped for.
 fn collect_and_check(tangle: Tangle) -> Fault? {
   before = tangle.words
-  var memory = Memory.new(samples(), before.heap.size)
-  _ = memory.allocate(before.heap)
+  var memory = memory_with([before.heap], before.heap.size)
   for captured in tangle.captures {
     _ = memory.code_for(memory.add_call(none, memory.add_function("body", [], [], captured), []))
   }
 
-  for depth, local in tangle.locals {
-    function = memory.add_function("hold", [], [("held", local)])
-    memory.enter(memory.add_call(none, function, []), before.frames[depth])
-  }
+  for depth, local in tangle.locals { enter_main(edit memory, [local], before.frames[depth]) }
 
   bad_words = audit.bad_words(samples(), tangle.captures, before, tangle.locals)
   _ = memory.collect() catch BadWord(bad) {
-    expect bad_words.has(bad) and world.snapshot_of(edit memory) == before
+    expect bad_words.has(bad) and snapshot_of(edit memory) == before
     return bad.fault
   }
 
   expect bad_words == []
-  expect world.snapshot_of(edit memory)
+  expect snapshot_of(edit memory)
     == plain.collect(samples(), tangle.captures, before, tangle.locals).after
   none
 }

@@ -2,6 +2,7 @@
 import random
 import tagless { Call, Definition, Function, Member, Memory, Type, UnresolvedCode, null }
 import ./audit { without_member_names }
+import ./memories { snapshot_of }
 import ./plain { Snapshot }
 
 const parameters: List<Text> = ["A", "B"]
@@ -255,15 +256,6 @@ fn World.captured_by(self, instance: Instance) -> Type {
 }
 
 pub fn World.snapshot(edit self) -> Snapshot { snapshot_of(edit @memory) }
-
-pub fn snapshot_of(edit memory: Memory) -> Snapshot {
-  base = memory.allocate([]) - u64(memory.used())
-  Snapshot {
-    base,
-    heap: memory.words_at(base, memory.used()),
-    frames: List.filled_by(memory.frame_count(), depth => copy memory.locals(depth)),
-  }
-}
 
 pub fn World.follow_moves(edit self, moves: Map<u64, u64>) {
   @objects = @objects.filter_map(it => Object { ..it, address: try moves.get(it.address) })
