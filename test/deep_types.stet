@@ -1,15 +1,13 @@
 // A generic function that calls itself can nest its type once more in each frame. However it does
 // that, and however it holds the value, a frame of a few words has to take about the same time.
 import tagless { Definition, Member, Memory, Type }
+import ./support/timing { is_quick, time_of }
 
 const depth = 30_000
 const entries = 10_000
 
 // Work that grows with each frame's depth takes over a hundred times as long.
 const max_slowdown = 20
-
-// A busy machine can slow any one collection.
-const tries = 3
 
 type Holder = in_place | reference | array_of_one | empty_array
 
@@ -88,13 +86,7 @@ fn time_to_collect(nesting: Type, holder: Holder) -> Duration {
     memory.enter(if level == 0 { first } else { again }, words)
   }
 
-  timed_collection(edit memory)
-}
-
-fn timed_collection(edit memory: Memory) -> Duration {
-  started = Clock.monotonic()
-  memory.collect()
-  Clock.monotonic() - started
+  time_of(() => { memory.collect() })
 }
 
 // Every frame holds the same large table, each at a type of its own. Only the first word of each of
@@ -107,16 +99,7 @@ fn time_to_share(nesting: Type, entry: Type) -> Duration {
   shared = memory.allocate([memory.allocate([7]), 0, 0].repeat(entries))
   memory.enter(memory.add_call(none, walk, [:reference(:number)]), [shared, entries, shared])
   for _ in 1..depth { memory.enter(again, [shared, entries, shared]) }
-  timed_collection(edit memory)
-}
-
-fn is_quick<E>(name: Str, limit: Duration, measure: fn() -> Duration fails E) -> Bool {
-  for _ in 0..tries {
-    if measure() <= limit { return true }
-  }
-
-  Console.print("{name} took more than {limit.ms()} ms")
-  false
+  time_of(() => { memory.collect() })
 }
 
 fn main() -> u8 {

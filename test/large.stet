@@ -2,6 +2,7 @@
 import random
 import tagless { Definition, Memory, Type, null }
 import ../tests/frames { hold }
+import ./support/timing { is_quick, time_collections, time_of }
 
 const size = 2_000_000
 const vec3: Type = :repeat(3, :number)
@@ -21,22 +22,6 @@ fn new_memory() -> Memory {
   Memory.new(definitions, 1 << 30)
 }
 
-// The first collection meets the garbage and new memory, and the third is the steady state.
-fn measure(name: Str, edit memory: Memory, objects: Int, words: Int, limit: Duration? = none) {
-  var times = List<Duration>()
-  for _ in 0..3 {
-    start = Clock.monotonic()
-    report = memory.collect()
-    times.push(Clock.monotonic() - start)
-    if report.objects_copied != objects or report.words_copied != words {
-      panic("{name}: the wrong objects were copied\n{report}")
-    }
-  }
-
-  Console.print("{name.pad_end(40)} first {times[0].ms()} ms, third {times[2].ms()} ms")
-  if limit is some(most) and times.all(time => time > most) { panic("{name}: it took over {most}") }
-}
-
 fn long_list() {
   var memory = new_memory(), head = null
   for index in 0..size {
@@ -45,7 +30,7 @@ fn long_list() {
   }
 
   hold(edit memory, list(vec3), [head])
-  measure("a list of 2 million vectors", edit memory, size, 4 * size)
+  time_collections("a list of 2 million vectors", edit memory, size, 4 * size)
 
   head = memory.locals(0)[0]
   for index in reverse 0..size {
@@ -59,7 +44,7 @@ fn shuffled_vectors() {
   var vectors = List.filled_by(size, index => memory.allocate([u64(index); 3]))
   rng.shuffle(edit vectors)
   hold(edit memory, :array(:reference(vec3)), [memory.allocate(vectors), size])
-  measure("2 million boxed vectors, shuffled", edit memory, size + 1, 4 * size)
+  time_collections("2 million boxed vectors, shuffled", edit memory, size + 1, 4 * size)
 }
 
 // Each object has one type, but its neighbors have another, and it's reached twice.
@@ -72,7 +57,7 @@ fn shuffled_mixture() {
     hold(edit memory, :array(:reference(item)), [memory.allocate(half), size])
   }
 
-  measure("2 million shared, mixed and shuffled", edit memory, size + 2, 5 * size)
+  time_collections("2 million shared, mixed and shuffled", edit memory, size + 2, 5 * size)
 }
 
 fn shuffled_tree() {
@@ -84,7 +69,12 @@ fn shuffled_tree() {
   }
 
   hold(edit memory, tree(), [nodes[0]])
-  measure("a tree of 2 million variants, shuffled", edit memory, nodes.size, 4 * nodes.size)
+  time_collections(
+    "a tree of 2 million variants, shuffled",
+    edit memory,
+    nodes.size,
+    4 * nodes.size,
+  )
 }
 
 fn shared_mesh() {
@@ -92,10 +82,10 @@ fn shared_mesh() {
   mesh = memory.allocate(List.filled(3 * size, u64(1)))
   users = memory.allocate([mesh, size].repeat(size))
   hold(edit memory, :array(:array(vec3)), [users, size])
-  measure("2 million references to one large array", edit memory, 2, 5 * size)
+  time_collections("2 million references to one large array", edit memory, 2, 5 * size)
 }
 
-fn table_at_two_types() {
+fn table_at_two_types() -> Duration {
   var memory = new_memory()
   count = 100_000
   boxed: Type = :reference(vec3)
@@ -103,7 +93,7 @@ fn table_at_two_types() {
   users = memory.allocate([shared, u64(count), shared].repeat(count))
   user: Type = :record([("items", :array(boxed)), ("whole", :reference(:repeat(count, boxed)))])
   hold(edit memory, :array(user), [users, u64(count)])
-  measure("a table held 100,000 times at two types", edit memory, 3, 400_003, 1s)
+  time_collections("a table held 100,000 times at two types", edit memory, 3, 400_003)
 }
 
 fn cells_at_two_types() {
@@ -111,7 +101,7 @@ fn cells_at_two_types() {
   cells = List.filled_by(size, _ => memory.allocate([null, null]))
   hold(edit memory, :array(list(:number)), [memory.allocate(cells), size])
   hold(edit memory, :array(list(tree())), [memory.allocate(cells), size])
-  measure("2 million cells, each at two types", edit memory, size + 2, 4 * size)
+  time_collections("2 million cells, each at two types", edit memory, size + 2, 4 * size)
 }
 
 // With `argument` as T, this is plain recursion. With more, each frame has a type of its own.
@@ -121,7 +111,7 @@ fn deep_stack(name: Str, depth: Int, argument: Type) {
   again = memory.add_call(walk, walk, [argument])
   memory.enter(memory.add_call(none, walk, [:number]), [null])
   for _ in 1..depth { memory.enter(again, [memory.allocate([0, null])]) }
-  measure(name, edit memory, depth - 1, 2 * (depth - 1))
+  time_collections(name, edit memory, depth - 1, 2 * (depth - 1))
 }
 
 // Each closure has captured the one before it, at one of two types.
@@ -136,11 +126,11 @@ fn closure_chain() {
   }
 
   hold(edit memory, :closure, closure)
-  measure("a chain of 2 million closures", edit memory, size + 1, 3 * size + 3)
+  time_collections("a chain of 2 million closures", edit memory, size + 1, 3 * size + 3)
 }
 
 // Each frame has a type of its own, and holds a closure that has captured that type.
-fn closure_in_each_frame() {
+fn closure_in_each_frame() -> Duration {
   var memory = new_memory()
   depth = 100_000
   body = memory.add_function("body", ["T"], [], :record([("value", t()), ("count", :number)]))
@@ -149,28 +139,27 @@ fn closure_in_each_frame() {
   again = memory.add_call(nest, nest, [:reference(t())])
   site = memory.add_call(nest, body, [t()])
 
-  start = Clock.monotonic()
-  for level in 0..depth {
-    memory.enter(if level == 0 { first } else { again }, [0, null])
-    closure = [memory.code_for(site), memory.allocate([0, 0])]
-    if closure[0] != u64(level + 1) { panic("the wrong code was given out") }
-    memory.locals(level).copy_from(closure)
-  }
+  time_in_all("the same, with asking for the codes", () => {
+    for level in 0..depth {
+      memory.enter(if level == 0 { first } else { again }, [0, null])
+      closure = [memory.code_for(site), memory.allocate([0, 0])]
+      if closure[0] != u64(level + 1) { panic("the wrong code was given out") }
+      memory.locals(level).copy_from(closure)
+    }
 
-  measure("100,000 frames, each with a new closure", edit memory, depth, 2 * depth)
+    time_collections("100,000 frames, each with a new closure", edit memory, depth, 2 * depth)
 
-  // Leaving a frame mustn't make those below it be worked out again.
-  for level in reverse 0..depth {
-    if memory.code_for(site) != u64(level + 1) { panic("a code has changed") }
-    memory.leave()
-  }
-
-  report_time("the same, with asking for the codes", start, 10s)
+    // Leaving a frame mustn't make those below it be worked out again.
+    for level in reverse 0..depth {
+      if memory.code_for(site) != u64(level + 1) { panic("a code has changed") }
+      memory.leave()
+    }
+  })
 }
 
 // Each frame holds the table at a type of its own, which only changes the target of its nulls. One
 // of the table's closures has captured that target.
-fn shared_closures() {
+fn shared_closures() -> Duration {
   var memory = new_memory()
   count = 30_000
   entry: Type = :record([("thunk", :closure), ("cache", :reference(t()))])
@@ -185,11 +174,11 @@ fn shared_closures() {
     memory.words_at(shared + u64(3 * level), 2).copy_from(closure)
   }
 
-  measure("a table of closures at 30,000 types", edit memory, 30_001, 120_000, 1s)
+  time_collections("a table of closures at 30,000 types", edit memory, 30_001, 120_000)
 }
 
 // Each frame holds the variant at a type of its own, which only makes its other case larger.
-fn shared_variant() {
+fn shared_variant() -> Duration {
   var memory = new_memory()
   count = 50_000
   either: Type = :variant([("table", :repeat(count, :reference(:number))), ("value", t())])
@@ -198,34 +187,34 @@ fn shared_variant() {
   shared = memory.allocate([u64(0)] + List.filled(count, memory.allocate([7])))
   memory.enter(memory.add_call(none, walk, [:number]), [shared])
   for _ in 1..count { memory.enter(again, [shared]) }
-  measure("a variant at 50,000 types", edit memory, 2, 50_002, 1s)
+  time_collections("a variant at 50,000 types", edit memory, 2, 50_002)
 }
 
 // Each turn drops the last one's vector, so the loop runs in one frame and 60 words.
-fn long_loop() {
+fn long_loop() -> Duration {
   var memory = Memory.new([], 60)
   second = memory.add_function("second", [], [("count", :number), ("vector", :reference(vec3))])
   again = memory.add_call(second, second, [])
   memory.enter(memory.add_call(none, second, []), [0, null])
 
-  start = Clock.monotonic()
-  for n in u64(1)..=1_000_000 {
-    memory.make_room(3)
-    memory.tail_call(again, [n, memory.allocate([n, n, n])])
-    if memory.frame_count() != 1 { panic("the loop has taken another frame") }
-  }
+  time_in_all("a loop of a million tail calls", () => {
+    for n in u64(1)..=1_000_000 {
+      memory.make_room(3)
+      memory.tail_call(again, [n, memory.allocate([n, n, n])])
+      if memory.frame_count() != 1 { panic("the loop has taken another frame") }
+    }
 
-  memory.collect()
-  if memory.words_at(memory.locals(0)[1], memory.used()) != [1_000_000; 3] {
-    panic("the loop has kept the wrong words")
-  }
+    memory.collect()
+    if memory.words_at(memory.locals(0)[1], memory.used()) != [1_000_000; 3] {
+      panic("the loop has kept the wrong words")
+    }
 
-  if memory.code_for(again) != 1 { panic("a tail call has used up a code") }
-  report_time("a loop of a million tail calls", start, 3s)
+    if memory.code_for(again) != 1 { panic("a tail call has used up a code") }
+  })
 }
 
 // Each turn has a type of its own, and mustn't cost the stack's depth or the turns before it.
-fn nesting_loop_on_deep_stack() {
+fn nesting_loop_on_deep_stack() -> Duration {
   var memory = new_memory()
   count = 100_000
   walk = memory.add_function("walk", ["T"], [("items", list(t()))])
@@ -235,35 +224,40 @@ fn nesting_loop_on_deep_stack() {
   for _ in 1..count { memory.enter(same, [null]) }
 
   // Each cell's head is the cell before it, so the last turn's type has to lead to them all.
-  start = Clock.monotonic()
-  for _ in 0..count {
-    memory.tail_call(deeper, [memory.allocate([memory.locals(count - 1)[0], null])])
-  }
+  time_in_all("the same, with making the calls", () => {
+    for _ in 0..count {
+      memory.tail_call(deeper, [memory.allocate([memory.locals(count - 1)[0], null])])
+    }
 
-  measure("100,000 tail calls, each of a new type", edit memory, count, 2 * count)
-  report_time("the same, with making the calls", start, 10s)
+    time_collections("100,000 tail calls, each of a new type", edit memory, count, 2 * count)
+  })
 }
 
-fn report_time(name: Str, start: MonotonicTime, limit: Duration) {
-  time = Clock.monotonic() - start
+fn time_in_all<E>(name: Str, work: fn() fails E) -> Duration {
+  time = time_of(work)
   Console.print("{name.pad_end(40)} in all {time.ms()} ms")
-  if time > limit { panic("{name}: it took over {limit}") }
+  time
 }
 
-fn main() {
+fn main() -> u8 {
   long_list()
   shuffled_vectors()
   shuffled_mixture()
   shuffled_tree()
   shared_mesh()
-  table_at_two_types()
   cells_at_two_types()
   deep_stack("2 million generic frames", size, t())
   deep_stack("100,000 frames, each of a new type", 100_000, list(t()))
   closure_chain()
-  closure_in_each_frame()
-  shared_closures()
-  shared_variant()
-  long_loop()
-  nesting_loop_on_deep_stack()
+
+  results = [
+    is_quick("a table at two types", 1s, () => table_at_two_types(), tries: 1),
+    is_quick("a table of closures", 1s, () => shared_closures(), tries: 1),
+    is_quick("a large variant", 1s, () => shared_variant(), tries: 1),
+    is_quick("a closure in each frame", 10s, () => closure_in_each_frame(), tries: 1),
+    is_quick("a long loop", 3s, () => long_loop(), tries: 1),
+    is_quick("a loop that nests its type", 10s, () => nesting_loop_on_deep_stack(), tries: 1),
+  ]
+
+  if results.has(false) { 1 } else { 0 }
 }

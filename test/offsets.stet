@@ -1,6 +1,7 @@
 // An interpreter asks for an offset at each read of a field, so an ask has to be quick.
 import random
 import tagless { Definition, Member, Memory, NoLayout, Type }
+import ./support/timing { is_quick }
 
 const narrow = 4
 const wide = 4000
@@ -9,8 +10,8 @@ const drawn_asks = 50_000
 // Cache misses make a wide type a little slower. Work for each member takes far longer.
 const max_slowdown = 10
 
-// A busy machine can slow any one run.
-const tries = 3
+// This limits each run of asks that has no narrow type to be compared with.
+const max_time = 1s
 
 fn named(name: Str) -> Type { :named(name, []) }
 
@@ -25,34 +26,25 @@ fn time_asks<E>(count: Int, limit: Duration, ask: fn(Int) fails E) -> Duration {
   Clock.monotonic() - started
 }
 
-fn is_quick<E>(name: Str, limit: Duration, measure: fn(Duration) -> Duration fails E) -> Bool {
-  for _ in 0..tries {
-    if measure(limit) <= limit { return true }
-  }
-
-  Console.print("{name} took more than {limit.ms()} ms")
-  false
-}
-
 fn check(offset: Size, wanted: Int) {
   if offset != wanted { panic("an offset is {offset}, and not {wanted}") }
 }
 
-fn time_to_ask_again(case: Str, field: Str, wanted: Int, limit: Duration) -> Duration {
+fn time_to_ask_again(case: Str, field: Str, wanted: Int) -> Duration {
   expr = named("Expr")
   operands: Type =
     :record([("left", :reference(expr)), ("right", :reference(expr)), ("line", :number)])
   cases: List<Member> = List.filled_by(200, at => ("op_{at}", operands))
   var memory = Memory.new([Definition { name: "Expr", body: :variant(cases) }], 0)
-  time = time_asks(1_000_000, limit, _ => check(memory.offset_of(expr, [case, field]), wanted))
+  time = time_asks(1_000_000, max_time, _ => check(memory.offset_of(expr, [case, field]), wanted))
   _ = memory.offset_of(expr, ["op_200"]) catch NoLayout.no_member("op_200") { return time }
   panic("op_200 has an offset")
 }
 
-fn time_to_ask_for_each(limit: Duration) -> Duration {
+fn time_to_ask_for_each() -> Duration {
   fields: List<Member> = List.filled_by(30_000, at => ("m{at}", Type.number))
   var memory = Memory.new([Definition { name: "Wide", body: :record(fields) }], 0)
-  time_asks(fields.size, limit, at => check(memory.offset_of(named("Wide"), [fields[at].0]), at))
+  time_asks(fields.size, max_time, at => check(memory.offset_of(named("Wide"), [fields[at].0]), at))
 }
 
 // How an ask gets to the definition that has the members.
@@ -116,16 +108,16 @@ fn time_drawn_asks(width: Int, is_variant: Bool, route: Route, limit: Duration) 
 
 fn main() -> u8 {
   var results: List<Bool> = [
-    is_quick("a million asks for op_0", 1s, limit => time_to_ask_again("op_0", "right", 2, limit)),
-    is_quick("the same for op_199", 1s, limit => time_to_ask_again("op_199", "line", 3, limit)),
-    is_quick("asking for each of 30,000 fields", 1s, limit => time_to_ask_for_each(limit)),
+    is_quick("a million asks for op_0", max_time, () => time_to_ask_again("op_0", "right", 2)),
+    is_quick("the same for op_199", max_time, () => time_to_ask_again("op_199", "line", 3)),
+    is_quick("asking for each of 30,000 fields", max_time, () => time_to_ask_for_each()),
   ]
 
   for route in Route.all {
     for is_variant in [false, true] {
       name = "a wide {if is_variant { "variant" } else { "record" }}, {route.name},"
       most = time_drawn_asks(narrow, is_variant, route, 10s) * max_slowdown
-      results.push(is_quick(name, most, limit => time_drawn_asks(wide, is_variant, route, limit)))
+      results.push(is_quick(name, most, () => time_drawn_asks(wide, is_variant, route, most)))
     }
   }
 

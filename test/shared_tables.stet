@@ -2,15 +2,13 @@
 // object doesn't use. That has to take about as long as holding it in just one of those frames.
 import random
 import tagless { Definition, Member, Memory, Type, null }
+import ./support/timing { is_quick, time_of }
 
 const frames = 4000
 const seeds = 30
 
 // Reading the object again for each frame takes over a hundred times as long.
 const max_slowdown = 20
-
-// A busy machine can slow any one collection.
-const tries = 3
 
 // A type that may mention the frame's parameters, and words that fit it in every frame.
 data Value { of: Type, words: List<u64> }
@@ -117,21 +115,19 @@ fn time_to_collect(seed: Int, holders: Int) -> Duration {
     memory.enter(memory.add_call(none, hold, [tag(depth), :repeat(depth, copy item)]), [held])
   }
 
-  started = Clock.monotonic()
-  if memory.collect().words_copied != 1 + object.words.size { panic("the wrong words were copied") }
-  Clock.monotonic() - started
-}
-
-fn is_quick(seed: Int) -> Bool {
-  limit = time_to_collect(seed, 1) * max_slowdown
-  for _ in 0..tries {
-    if time_to_collect(seed, frames) <= limit { return true }
-  }
-
-  Console.print("object {seed} took more than {limit.ms()} ms")
-  false
+  time_of(() => {
+    if memory.collect().words_copied != 1 + object.words.size {
+      panic("the wrong words were copied")
+    }
+  })
 }
 
 fn main() -> u8 {
-  if List.filled_by(seeds, seed => is_quick(seed)).has(false) { 1 } else { 0 }
+  var results = List<Bool>()
+  for seed in 0..seeds {
+    limit = time_to_collect(seed, 1) * max_slowdown
+    results.push(is_quick("object {seed}", limit, () => time_to_collect(seed, frames)))
+  }
+
+  if results.has(false) { 1 } else { 0 }
 }
