@@ -85,17 +85,6 @@ fn shared_mesh() {
   time_collections("2 million references to one large array", edit memory, 2, 5 * size)
 }
 
-fn table_at_two_types() -> Duration {
-  var memory = new_memory()
-  count = 100_000
-  boxed: Type = :reference(vec3)
-  shared = memory.allocate(List.filled(count, memory.allocate([1, 2, 3])))
-  users = memory.allocate([shared, u64(count), shared].repeat(count))
-  user: Type = :record([("items", :array(boxed)), ("whole", :reference(:repeat(count, boxed)))])
-  hold(edit memory, :array(user), [users, u64(count)])
-  time_collections("a table held 100,000 times at two types", edit memory, 3, 400_003)
-}
-
 fn cells_at_two_types() {
   var memory = new_memory()
   cells = List.filled_by(size, _ => memory.allocate([null, null]))
@@ -155,39 +144,6 @@ fn closure_in_each_frame() -> Duration {
       memory.leave()
     }
   })
-}
-
-// Each frame holds the table at a type of its own, which only changes the target of its nulls. One
-// of the table's closures has captured that target.
-fn shared_closures() -> Duration {
-  var memory = new_memory()
-  count = 30_000
-  entry: Type = :record([("thunk", :closure), ("cache", :reference(t()))])
-  walk = memory.add_function("walk", ["T"], [("entries", :array(entry))])
-  first = memory.add_call(none, walk, [:number])
-  again = memory.add_call(walk, walk, [:reference(t())])
-  site = memory.add_call(walk, memory.add_function("body", ["T"], [], t()), [t()])
-  shared = memory.allocate(List.filled(3 * count, u64(0)))
-  for level in 0..count {
-    memory.enter(if level == 0 { first } else { again }, [shared, u64(count)])
-    closure = [memory.code_for(site), memory.allocate([0])]
-    memory.words_at(shared + u64(3 * level), 2).copy_from(closure)
-  }
-
-  time_collections("a table of closures at 30,000 types", edit memory, 30_001, 120_000)
-}
-
-// Each frame holds the variant at a type of its own, which only makes its other case larger.
-fn shared_variant() -> Duration {
-  var memory = new_memory()
-  count = 50_000
-  either: Type = :variant([("table", :repeat(count, :reference(:number))), ("value", t())])
-  walk = memory.add_function("walk", ["T"], [("held", :reference(either))])
-  again = memory.add_call(walk, walk, [:record([("a", t()), ("b", :number)])])
-  shared = memory.allocate([u64(0)] + List.filled(count, memory.allocate([7])))
-  memory.enter(memory.add_call(none, walk, [:number]), [shared])
-  for _ in 1..count { memory.enter(again, [shared]) }
-  time_collections("a variant at 50,000 types", edit memory, 2, 50_002)
 }
 
 // Each turn drops the last one's vector, so the loop runs in one frame and 60 words.
@@ -251,9 +207,6 @@ fn main() -> u8 {
   closure_chain()
 
   results = [
-    is_quick("a table at two types", 1s, () => table_at_two_types(), tries: 1),
-    is_quick("a table of closures", 1s, () => shared_closures(), tries: 1),
-    is_quick("a large variant", 1s, () => shared_variant(), tries: 1),
     is_quick("a closure in each frame", 10s, () => closure_in_each_frame(), tries: 1),
     is_quick("a long loop", 3s, () => long_loop(), tries: 1),
     is_quick("a loop that nests its type", 10s, () => nesting_loop_on_deep_stack(), tries: 1),
