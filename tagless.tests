@@ -28,6 +28,20 @@ test "a generic type's offsets go by its argument, and by the names of that one'
   }
 }
 
+fn offset_beside_number(b: Type, path: [Str]) -> Text {
+  var memory = Memory.new([], 0)
+  offset = memory.offset_of(:record([("a", :number), ("b", b)]), path) catch e { return "{e}" }
+  "{offset}"
+}
+
+test "an offset needs the whole type's layout, and doesn't go into a closure" {
+  expect offset_beside_number(:reference(:unknown), ["a"]) == "the type has an unknown part"
+  expect offset_beside_number(:repeat(1 << 56, :number), ["a"])
+    == "the type is larger than any memory"
+  expect offset_beside_number(:closure, ["b"]) == "1"
+  expect offset_beside_number(:closure, ["b", "code"]) == "the type has no field or case named code"
+}
+
 test "the heap can be filled to its last word" {
   var memory = Memory.new([], 4)
   _ = memory.allocate([1, 2, 3])

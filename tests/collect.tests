@@ -1,7 +1,7 @@
 import tagless { BadWord, Fault, Full, Memory, Report, Type, UnresolvedRoot, null }
 import ../src/samples { cell, list, nest, option, pair, samples, vec3 }
 import ./frames { hold }
-import ./memories { memory_with }
+import ./memories { expect_stop, heap_from, memory_with }
 
 // A memory that starts with some garbage, so that survivors have somewhere to move to.
 fn littered() -> Memory { memory_with([[0; 5]], 1 << 20) }
@@ -151,6 +151,28 @@ test "an array can be read just when a collection accepts it" {
   }
 }
 
+test "an array is cut to the count that it's held with, and can't be held at two" {
+  var memory = memory_with([[10, 20, 30, 40]])
+  hold(edit memory, :array(:number), [1, 2])
+  if each(false, true) {
+    hold(edit memory, :array(:number), [1, 4])
+    expect_stop(edit memory, :overlapping, 1, [:stack(0, 0), :stack(1, 0)])
+  } else {
+    expect memory.collect() is Report { objects_copied: 1, words_copied: 2, words_freed: 2, .. }
+    expect heap_from(memory, 5) == [10, 20] and memory.locals(0) == [5, 2]
+  }
+}
+
+test "an object that's too short for its type dangles, until there are dead words after it" {
+  var memory = memory_with([[1, 2]])
+  hold(edit memory, :reference(:repeat(3, :number)), [1])
+  expect_stop(edit memory, :dangling, 1, [:stack(0, 0)])
+
+  _ = memory.allocate([99])
+  expect memory.collect() is Report { objects_copied: 1, words_copied: 3, .. }
+  expect heap_from(memory, 4) == [1, 2, 99] and memory.locals(0) == [4]
+}
+
 test "an unresolved root stops the collection before anything moves" {
   var memory = littered()
   vector = memory.allocate([1, 2, 3])
@@ -256,6 +278,14 @@ test "a second collection works out no more layouts" {
   expect second.collections == 2 and second.words_freed == 0
 }
 
+test "a layout is remembered when its type is first measured, and an offset adds none" {
+  var memory = memory_with([], 0)
+  expect memory.make_room(0) is none
+  expect memory.collect() is Report { frames: 0, objects_copied: 0, layouts_remembered: 0, .. }
+  expect memory.size_of(vec3()) == 3 and memory.collect().layouts_remembered == 3
+  expect memory.offset_of(vec3(), ["z"]) == 2 and memory.collect().layouts_remembered == 3
+}
+
 test "making room only collects when it has to" {
   var memory = Memory.new(samples(), 7)
   _ = memory.allocate([0; 3])
@@ -285,4 +315,31 @@ test "a stopped collection says where the trouble is" {
   }
 
   panic("the collection should have stopped")
+}
+
+fn failure_of_collection(edit memory: Memory) -> Text {
+  _ = memory.collect() catch e { return "{e}" }
+  panic("the collection should have stopped")
+}
+
+test "the oldest frame that's at fault is reported, and before any bad word" {
+  var memory = memory_with([])
+  [dangling, too_large, unresolved] = List.filled_by(3, at => {
+    x = [Type.reference(:number), :repeat(1 << 56, :repeat(3, :number)), :unknown][at]
+    memory.add_call(none, memory.add_function("f{at}", [], [("x", x)]), [])
+  }) else panic("there are three")
+
+  memory.enter(dangling, [99])
+  memory.enter(too_large, [])
+  memory.enter(unresolved, [0])
+  expect failure_of_collection(edit memory)
+    == "f1 at depth 1 has 0 words, but its locals take more than any memory has"
+
+  for _ in 0..2 { memory.leave() }
+  memory.enter(unresolved, [0])
+  memory.enter(too_large, [])
+  expect failure_of_collection(edit memory) == "the type of x can't be resolved, in f2 at depth 1"
+
+  for _ in 0..2 { memory.leave() }
+  expect_stop(edit memory, :dangling, 99, [:stack(0, 0)])
 }

@@ -1,7 +1,7 @@
 // Objects that are held at more than one type.
 import tagless { BadWord, Member, Memory, Place, Type, null }
 import ../src/samples { list, option, pair, t, vec3 }
-import ./frames { enter_main }
+import ./frames { enter_main, hold }
 import ./memories { expect_stop, heap_from, memory_with }
 
 // `main` holds the cell [2, 0] as a list of one type, and `walk<T>` holds it as a List<T>.
@@ -195,5 +195,42 @@ test "a large variant's types may only differ in a case that it isn't in" {
     expect report.objects_copied == 2 and report.words_copied == 102
   } else {
     expect_stop(edit memory, :conflicting, 2, [:stack(0, 0), :stack(1, 0)])
+  }
+}
+
+test "the largest small object and the smallest large one are compared alike" {
+  (size, last) = (each(16, 17), each(null, 1))
+  var memory = memory_with([[7], List.filled(size - 1, u64(1)) + [last]])
+  for target in [Type.number, :repeat(1, :number)] {
+    fields: List<Member> = [
+      ("a", :repeat(size - 1, :reference(:number))),
+      ("b", :reference(target)),
+    ]
+    hold(edit memory, :reference(:record(fields)), [2])
+  }
+
+  if last == null {
+    report = memory.collect()
+    expect report.objects_copied == 2 and report.words_copied == size + 1
+    for depth in 0..2 { expect memory.locals(depth) == [u64(size + 3)] }
+  } else {
+    expect_stop(edit memory, :conflicting, 2, [:stack(0, 0), :stack(1, 0)])
+  }
+}
+
+test "a table's types may differ in a case that's unused or only holds null, in any order" {
+  ending = each([u64(0), 1], [1, 0], [1, 1])
+  var memory = memory_with([[7], [u64(0), 1].repeat(49) + ending], 200)
+  seconds: List<Type> = [:number, :reference(:repeat(1, :number)), :reference(:number)]
+  for at in each([0, 1, 2], [0, 2, 1], [1, 0, 2], [1, 2, 0], [2, 0, 1], [2, 1, 0]) {
+    cases: List<Member> = [("first", :reference(:number)), ("second", seconds[at])]
+    hold(edit memory, :array(:variant(cases)), [2, 50])
+  }
+
+  if ending == [1, 1] {
+    expect_stop(edit memory, :conflicting, 2, [:stack(0, 0), :stack(1, 0), :stack(2, 0)])
+  } else {
+    report = memory.collect()
+    expect report.objects_copied == 2 and report.words_copied == 101
   }
 }

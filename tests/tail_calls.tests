@@ -143,6 +143,25 @@ test "a code goes by the callee's arguments, and not by those of the frame that 
   expect machine.memory.code_for(site) fails UnresolvedCode { function: "body" }
 }
 
+test "a tail call passes on the arguments of the code that its caller was entered by" {
+  var memory = memory_with([[9], [70, 80, 90]])
+  body = memory.add_function("body", ["T"], [])
+  keep = memory.add_function("keep", ["T"], [("item", t())])
+  argument = each(Type.reference(:repeat(3, :number)), :number)
+  expect memory.code_for(memory.add_call(none, body, [argument])) == 1
+
+  memory.enter_code(1, [])
+  expect memory.tail_call(memory.add_call(body, keep, [t()]), [2]) == 0
+  expect memory.code_for(memory.add_call(keep, body, [t()])) == 1
+
+  memory.collect()
+  if argument == :number {
+    expect memory.used() == 0 and memory.locals(0) == [2]
+  } else {
+    expect heap_from(memory, 5) == [70, 80, 90] and memory.locals(0) == [5]
+  }
+}
+
 test "an unknown argument stops a collection, and only while a local mentions it" {
   var machine = Machine.new()
   (hold, idle) = (machine.hold, machine.memory.add_function("idle", ["T"], []))
