@@ -49,7 +49,7 @@ pub inline fn Agreement.add_object(
   _layouts: Layouts,
   census: ProofOnly<Census>,
 ) {
-  spec known = _layouts.view()
+  spec known = _layouts.known()
 
   proved require @describes(census, known),
     known.shapes.has(view.item),
@@ -67,7 +67,7 @@ pub inline fn Agreement.admits(
   layouts: Layouts,
   census: ProofOnly<Census>,
 ) -> Bool fails NoSuchCase | NoSuchCode {
-  spec known = layouts.view()
+  spec known = layouts.known()
   spec span = view.span(known)
 
   proved require @describes(census, known), layouts.with_codes(words) == census.before.words(:heap)
@@ -87,8 +87,8 @@ pub inline fn Agreement.admits(
 
   if @agreed.has(view) { return true }
 
-  size = view.count * layouts.known(view.item).size
-  first = View { at: view.at, item, count: size / layouts.known(item).size }
+  size = view.count * layouts.get_or_panic(view.item).size
+  first = View { at: view.at, item, count: size / layouts.get_or_panic(item).size }
   prove first.span(known) == object
   agrees = if size <= small_size {
     have_same_references(first, view, words, layouts)
@@ -109,7 +109,7 @@ fn Agreement.compare_large(
   layouts: Layouts,
   _census: ProofOnly<Census>,
 ) -> Bool fails NoSuchCase | NoSuchCode {
-  spec known = layouts.view()
+  spec known = layouts.known()
   spec coded = layouts.with_codes(words)
   spec references = first.span(known).references(coded)
 
@@ -131,7 +131,7 @@ fn have_same_references(one: View, other: View, words: [u64], layouts: Layouts) 
     fails NoSuchCase | NoSuchCode {
   spec coded = layouts.with_codes(words)
   spec are_same =
-    one.span(layouts.view()).references(coded) == other.span(layouts.view()).references(coded)
+    one.span(layouts.known()).references(coded) == other.span(layouts.known()).references(coded)
 
   claim if fails NoSuchCode(bad) { coded.lacks_code(bad.at) }
   claim if succeeds { result == are_same }

@@ -178,7 +178,7 @@ pub fn Instances.resolve(
 
     size = stack.locals(depth).size
     spec terms = layouts.types.terms
-    expected = layouts.of(frame_type)?.size
+    expected = layouts.get_or_work_out(frame_type)?.size
     proof still_agree(self, program, terms, program, layouts.types.terms)
     if expected != size { fail WrongFrameSize { depth, function, size, expected } }
 

@@ -53,11 +53,11 @@ pub type Layouts {
   pub readonly shapes: ProofOnly<SpecMap<TypeId, Shape>>,
 }
   // A remembered layout has its type's size, and steps that stand for its type's pieces.
-  claim @view().agrees_with(@remembered)
+  claim @known().agrees_with(@remembered)
   claim @count == @remembered.count(layout => layout is not none)
   claim @codes.agree_with(@types)
 
-pub spec fn Layouts.view(self) -> Known {
+pub spec fn Layouts.known(self) -> Known {
   Known {
     definitions: @types.definitions,
     terms: @types.terms,
@@ -70,7 +70,7 @@ pub spec fn Layouts.view(self) -> Known {
 }
 
 pub spec fn Layouts.extends(self, earlier: Layouts) -> Bool {
-  @view().extends(earlier.view()) and identical(@codes, earlier.codes)
+  @known().extends(earlier.known()) and identical(@codes, earlier.codes)
 }
 
 pub spec fn Layouts.with_codes(self, words: [u64]) -> Words {
@@ -144,12 +144,27 @@ pub inline fn Layouts.callee(self, word: u64) -> read Callee? {
   @codes.get(word)
 }
 
-// Returns the layout of a resolved type, or none if it's larger than any memory.
-pub inline fn Layouts.of(edit self, id: TypeId) -> Layout? {
-  claim @extends(old self)
-  claim if result is some(layout) { @view().has_layout(id, layout) }
+// Returns none if the layout hasn't been worked out yet.
+inline fn Layouts.get(self, id: TypeId) -> Layout? {
+  claim (result is not none) == @shapes.has(id)
+  claim if result is some(layout) { @known().has_layout(id, layout) }
 
-  @recall(id) else @work_out(id)
+  try @remembered.get(id)
+}
+
+// This is for a type that must have been laid out already, such as a part of one that has.
+pub inline fn Layouts.get_or_panic(self, id: TypeId) -> Layout {
+  claim @known().has_layout(id, result) and @known().layout(id) == result
+
+  @get(id) else panic("a type's parts are laid out before it is")
+}
+
+// The type has to be resolved. Returns none if it's larger than any memory.
+pub inline fn Layouts.get_or_work_out(edit self, id: TypeId) -> Layout? {
+  claim @extends(old self)
+  claim if result is some(layout) { @known().has_layout(id, layout) }
+
+  @get(id) else @work_out(id)
 }
 
 pub fn Layouts.size_of(edit self, id: TypeId) -> Size fails NoLayout {
@@ -162,7 +177,7 @@ pub fn Layouts.size_of(edit self, id: TypeId) -> Size fails NoLayout {
   }
 
   if not @types.is_resolved(id) { fail :unresolved }
-  @of(id)?.size else fail :too_large
+  @get_or_work_out(id)?.size else fail :too_large
 }
 
 // Returns where a field, or a case's contents, begins. Each name in the path goes one level in.
@@ -191,7 +206,7 @@ fn Layouts.slots_of(self, id: TypeId) -> Map<Text, Slot> {
       var slots = Map<Text, Slot>(), offset: Size = 0
       for (name, item) in fields {
         slots[name] = Slot { offset, item }
-        offset += @known(item).size
+        offset += @get_or_panic(item).size
       }
 
       slots
@@ -201,45 +216,31 @@ fn Layouts.slots_of(self, id: TypeId) -> Map<Text, Slot> {
   }
 }
 
-inline fn Layouts.recall(self, id: TypeId) -> Layout? {
-  claim (result is not none) == @shapes.has(id)
-  claim if result is some(layout) { @view().has_layout(id, layout) }
-
-  try @remembered.get(id)
-}
-
-// Returns a layout that has been worked out already.
-pub inline fn Layouts.known(self, id: TypeId) -> Layout {
-  claim @view().has_layout(id, result) and @view().layout(id) == result
-
-  @recall(id) else panic("a type's parts are laid out before it is")
-}
-
 // This doesn't recurse, since a generic function that calls itself can nest a type as deeply as its
 // stack goes.
 fn Layouts.work_out(edit self, id: TypeId) -> Layout? {
   require @types.is_resolved(id)
   claim @extends(old self)
-  claim if result is some(layout) { @view().has_layout(id, layout) }
+  claim if result is some(layout) { @known().has_layout(id, layout) }
 
   var waiting: List<TypeId> = [id]
   while waiting.last() is some(next) {
     invariant @extends(old self)
 
-    if @recall(next) is not none {
+    if @get(next) is not none {
       waiting.pop()
       continue
     }
 
     parts = @parts_in_place(next)
-    missing = parts.filter(part => @recall(part) is none)
+    missing = parts.filter(part => @get(part) is none)
     if missing.is_empty() {
       prove every part in parts { @shapes.has(part) }
       shape: ProofOnly<Shape> =
         proof_only(Shape { term: @types.terms[next], parts: parts.map(part => @shape(part)) })
-      prove @view().are_shapes(parts, shape.parts)
+      prove @known().are_shapes(parts, shape.parts)
       prove every part in parts {
-        @recall(part) is some(layout) and @view().has_layout(part, layout)
+        @get(part) is some(layout) and @known().has_layout(part, layout)
       }
 
       layout = try @combine(next, parts, shape)
@@ -249,7 +250,7 @@ fn Layouts.work_out(edit self, id: TypeId) -> Layout? {
     }
   }
 
-  @known(id)
+  @get_or_panic(id)
 }
 
 // What's behind a reference isn't among these, and is only laid out once an object of it is found.
@@ -265,21 +266,21 @@ fn Layouts.parts_in_place(edit self, id: TypeId) -> List<TypeId> {
   }
 }
 
-pub spec fn Layouts.shape(self, id: TypeId) -> Shape { @view().shape(id) }
+pub spec fn Layouts.shape(self, id: TypeId) -> Shape { @known().shape(id) }
 
 // `shape` is that of the type `id`, and its parts have been laid out.
 spec fn Layouts.is_ready(self, id: TypeId, parts: [TypeId], shape: Shape) -> Bool {
   @types.terms.get(id) == shape.term
     and stand_for(parts, held_in_place(@types.definitions, shape.term), @types.terms)
-    and @view().are_shapes(parts, shape.parts)
+    and @known().are_shapes(parts, shape.parts)
 }
 
 fn Layouts.combine(edit self, id: TypeId, parts: [TypeId], shape: ProofOnly<Shape>) -> Layout? {
   proved require @is_ready(id, parts, shape)
   claim @extends(old self) and identical(@shapes, old @shapes)
-  claim if result is some(layout) { @view().is_layout(layout, shape) }
+  claim if result is some(layout) { @known().is_layout(layout, shape) }
 
-  sizes = parts.map(part => i128(@known(part).size))
+  sizes = parts.map(part => i128(@get_or_panic(part).size))
   prove sizes == shape.parts.map(part => part.size())
   size: i128 = match @types.node(id) {
     :number | :reference(_) => 1
@@ -306,9 +307,9 @@ fn Layouts.steps_for(
 ) -> List<Step> {
   proved require @is_ready(id, parts, shape)
   claim @extends(old self) and identical(@shapes, old @shapes) and @steps == old @steps
-  claim @view().are_steps(result, pieces_of(shape))
+  claim @known().are_steps(result, pieces_of(shape))
 
-  has_references = parts.any(part => @known(part).step_count > 0)
+  has_references = parts.any(part => @get_or_panic(part).step_count > 0)
   prove has_references == any part in shape.parts { pieces_of(part).size > 0 }
   action: Action = match @types.node(id) {
     :number | :unknown => return []
@@ -334,21 +335,21 @@ fn Layouts.steps_for(
 }
 
 fn Layouts.steps_for_fields(self, fields: [TypeId], shapes: ProofOnly<List<Shape>>) -> List<Step> {
-  proved require @view().are_shapes(fields, shapes)
-  claim @view().are_steps(result, pieces_of_fields(shapes, fields.size))
+  proved require @known().are_shapes(fields, shapes)
+  claim @known().are_steps(result, pieces_of_fields(shapes, fields.size))
 
   var steps = List<Step>(), offset: Size = 0
   for done, field in fields {
     invariant offset == offset_of(shapes, done)
-    invariant @view().are_steps(steps, pieces_of_fields(shapes, done))
+    invariant @known().are_steps(steps, pieces_of_fields(shapes, done))
 
-    layout = @known(field)
+    layout = @get_or_panic(field)
     if layout.step_count > max_copied_steps {
       steps.push(Step { offset, action: :in_place(field, 1) })
     } else {
       spec inner = shifted(pieces_of(shapes[done]), offset)
       for copied, step in @steps_of(layout) {
-        invariant @view().are_steps(steps, pieces_of_fields(shapes, done) + inner[..copied])
+        invariant @known().are_steps(steps, pieces_of_fields(shapes, done) + inner[..copied])
 
         steps.push(Step { ..step, offset: offset + step.offset })
       }
@@ -368,7 +369,7 @@ fn Layouts.remember(edit self, id: TypeId, layout: Layout, shape: ProofOnly<Shap
   proved require not @shapes.has(id),
     @types.terms.get(id) == shape.term,
     shape.follows(@types.definitions),
-    @view().is_layout(layout, shape)
+    @known().is_layout(layout, shape)
   claim @extends(old self)
 
   @shapes = proof_only(@shapes.with_entry(id, shape))

@@ -49,9 +49,9 @@ test "a size can't overflow" {
 test "a layout is only worked out once" {
   var layouts = sample_layouts()
   id = layouts.id(cell(vec3()))
-  first = layouts.of(id)
+  first = layouts.get_or_work_out(id)
   count = layouts.count
-  expect layouts.of(id) == first and layouts.count == count
+  expect layouts.get_or_work_out(id) == first and layouts.count == count
 }
 
 test "a very deep type is laid out without running out of stack" {
@@ -62,7 +62,7 @@ test "a very deep type is laid out without running out of stack" {
 
 fn Layouts.steps_in(edit self, written: Type) -> List<Step> {
   id = @id(written)
-  layout = @of(id) else panic("the type is small")
+  layout = @get_or_work_out(id) else panic("the type is small")
   @steps_of(layout)
 }
 

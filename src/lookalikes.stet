@@ -33,12 +33,12 @@ pub spec fn Lookalikes.have(self, references: [Reference], words: Words, known: 
 
 pub fn Lookalikes.new(first: View, words: [u64], layouts: Layouts) -> Lookalikes
     fails NoSuchCase | NoSuchCode {
-  spec references = first.span(layouts.view()).references(layouts.with_codes(words))
+  spec references = first.span(layouts.known()).references(layouts.with_codes(words))
 
   proved require layouts.shapes.has(first.item)
   claim if fails NoSuchCode(bad) { layouts.with_codes(words).lacks_code(bad.at) }
   claim if succeeds {
-    result.have(references, layouts.with_codes(words), layouts.view())
+    result.have(references, layouts.with_codes(words), layouts.known())
   }
 
   var lookalikes = Lookalikes { views: [], usage: Usage.new() }
@@ -49,11 +49,11 @@ pub fn Lookalikes.new(first: View, words: [u64], layouts: Layouts) -> Lookalikes
 pub fn Lookalikes.add(edit self, view: View, words: [u64], layouts: Layouts)
     fails NoSuchCase | NoSuchCode {
   spec coded = layouts.with_codes(words)
-  spec references = view.span(layouts.view()).references(coded)
+  spec references = view.span(layouts.known()).references(coded)
 
-  proved require layouts.shapes.has(view.item), @have(references, coded, layouts.view())
+  proved require layouts.shapes.has(view.item), @have(references, coded, layouts.known())
   claim if fails NoSuchCode(bad) { coded.lacks_code(bad.at) }
-  claim if succeeds { @have(references, coded, layouts.view()) }
+  claim if succeeds { @have(references, coded, layouts.known()) }
 
   @usage.add(view, words, layouts)
   @views.push(view)
@@ -71,8 +71,8 @@ pub fn Lookalikes.include(
 ) -> Bool {
   spec coded = layouts.with_codes(words)
 
-  proved require @have(references, coded, layouts.view())
-  claim if result { view.span(layouts.view()).references(coded) == references }
+  proved require @have(references, coded, layouts.known())
+  claim if result { view.span(layouts.known()).references(coded) == references }
 
   var steps_left = effort
   for seen in reverse @views {
@@ -126,7 +126,7 @@ fn Lookalikes.parts_of(self, pair: Pair, _words: [u64], layouts: Layouts) -> Lis
       []
     }
     (:in_place(seen, count), :in_place(new, new_count)) if count == new_count => {
-      (one, other) = (layouts.known(seen), layouts.known(new))
+      (one, other) = (layouts.get_or_panic(seen), layouts.get_or_panic(new))
       if one.step_count != other.step_count { return none }
 
       // A size only matters if it says where the next item is.

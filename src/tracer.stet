@@ -135,9 +135,9 @@ pub fn trace_live(heap: Space, stack: Stack, frame_types: [TypeId], edit layouts
     in_hand: proof_only(references_in(before.frames, coded)),
   }
 
-  prove tracer.is_sound(:stack, layouts.view())
+  prove tracer.is_sound(:stack, layouts.known())
   for depth, frame in stack.frames {
-    invariant layouts.extends(old layouts) and tracer.is_sound(:stack, layouts.view())
+    invariant layouts.extends(old layouts) and tracer.is_sound(:stack, layouts.known())
     invariant tracer.in_hand == references_in(before.frames[depth..], coded)
 
     run = Run {
@@ -159,10 +159,10 @@ pub fn trace_live(heap: Space, stack: Stack, frame_types: [TypeId], edit layouts
     }
   }
 
-  proof turns_to_heap(tracer, layouts.view())
+  proof turns_to_heap(tracer, layouts.known())
   tracer.scan_heap(heap, edit layouts) catch e { fail e.in_heap(heap) }
 
-  proof is_finished(tracer, layouts.view())
+  proof is_finished(tracer, layouts.known())
   Traced { marks: tracer.marks, census: tracer.census }
 }
 
@@ -179,7 +179,7 @@ inline fn Tracer.scan_frame(edit self, frame: Run, stack: [u64], heap: Space, ed
   claim layouts.extends(old layouts)
   claim if fails FaultAt(e) { e.is_fair_to(old @census.before, :stack) }
   claim if succeeds {
-    @is_sound(:stack, layouts.view())
+    @is_sound(:stack, layouts.known())
       and @has_handled(old self, :stack, references)
       and @stack_runs.size == 0
   }
@@ -187,7 +187,7 @@ inline fn Tracer.scan_frame(edit self, frame: Run, stack: [u64], heap: Space, ed
   @put_off(:stack, frame, layouts)
   while @take_run(:stack, layouts) is some(run) {
     invariant layouts.extends(old layouts)
-      and @is_sound(:stack, layouts.view())
+      and @is_sound(:stack, layouts.known())
       and @has_handled(old self, :stack, references)
 
     @scan_run(run, :stack, stack, heap, edit layouts)
@@ -199,13 +199,13 @@ fn Tracer.scan_heap(edit self, heap: Space, edit layouts: Layouts) fails FaultAt
   claim layouts.extends(old layouts)
   claim if fails FaultAt(e) { e.is_fair_to(old @census.before, :heap) }
   claim if succeeds {
-    @is_sound(:heap, layouts.view()) and @has_handled(old self, :heap, []) and @heap_runs.size == 0
+    @is_sound(:heap, layouts.known()) and @has_handled(old self, :heap, []) and @heap_runs.size == 0
   }
 
   var batch = List<Run>()
   while @take_run(:heap, layouts) is some(run) {
     invariant layouts.extends(old layouts)
-      and @is_sound(:heap, layouts.view())
+      and @is_sound(:heap, layouts.known())
       and @has_handled(old self, :heap, [])
 
     @scan_run(run, :heap, heap.words, heap, edit layouts)
@@ -221,19 +221,20 @@ inline fn Tracer.scan_batch(edit self, batch: [Run], heap: Space, edit layouts: 
     fails FaultAt {
   spec coded = (old self).words(:heap)
 
-  proved require @is_scanning(:heap, heap.words, heap, layouts), are_laid_out(batch, layouts.view())
+  proved require @is_scanning(:heap, heap.words, heap, layouts),
+    are_laid_out(batch, layouts.known())
   proved require references_in_runs(batch, coded).is_prefix_of(@in_hand)
   claim layouts.extends(old layouts)
   claim if fails FaultAt(e) { e.is_fair_to(old @census.before, :heap) }
   claim if succeeds {
-    @is_sound(:heap, layouts.view())
+    @is_sound(:heap, layouts.known())
       and @has_handled(old self, :heap, references_in_runs(batch, coded))
   }
 
   spec rest = @in_hand[references_in_runs(batch, coded).size..]
   for done, run in batch {
     invariant layouts.extends(old layouts)
-      and @is_sound(:heap, layouts.view())
+      and @is_sound(:heap, layouts.known())
       and @continues(old self, :heap)
     invariant @in_hand == references_in_runs(batch[done..], coded) + rest
 
@@ -256,31 +257,31 @@ inline fn Tracer.scan_run(
   claim layouts.extends(old layouts)
   claim if fails FaultAt(e) { e.is_fair_to(old @census.before, area) }
   claim if succeeds {
-    @is_sound(area, layouts.view()) and @has_handled(old self, area, run.span().references(coded))
+    @is_sound(area, layouts.known()) and @has_handled(old self, area, run.span().references(coded))
   }
 
   spec rest = @in_hand[run.span().references(coded).size..]
-  layout = layouts.known(run.item)
+  layout = layouts.get_or_panic(run.item)
   count = min(run.count, items_per_turn)
   if count < run.count {
     later = Run { ..run, at: run.at + count * layout.size, count: run.count - count }
     spec now = run.shape.references_in_each(count, coded, run.at)
     proof splits_items(run.shape, count, run.count, coded, run.at)
     @in_hand = proof_only(later.span().references(coded) + now + rest)
-    proof moves_pending(old self, self, area, layouts.view())
+    proof moves_pending(old self, self, area, layouts.known())
     @put_off(area, later, layouts)
   }
 
   for index in 0..count {
     invariant layouts.extends(old layouts)
-      and @is_sound(area, layouts.view())
+      and @is_sound(area, layouts.known())
       and @continues(old self, area)
     invariant @in_hand
       == run.shape.references_in_each(count - index, coded, run.at + index * layout.size) + rest
 
     at = run.at + index * layout.size
     proof splits_items(run.shape, 1, count - index, coded, at)
-    proof layout_is_kept((old layouts).view(), layouts.view(), layout, run.shape)
+    proof layout_is_kept((old layouts).known(), layouts.known(), layout, run.shape)
     prove @in_hand
       == run.shape.references(coded, at)
         + run.shape.references_in_each(count - index - 1, coded, at + layout.size)
@@ -302,12 +303,12 @@ inline fn Tracer.scan_value(
 ) fails FaultAt {
   spec coded = (old self).words(area)
 
-  proved require @is_scanning(area, words, heap, layouts), layouts.view().is_layout(layout, shape)
+  proved require @is_scanning(area, words, heap, layouts), layouts.known().is_layout(layout, shape)
   proved require shape.references(coded, at).is_prefix_of(@in_hand)
   claim layouts.extends(old layouts)
   claim if fails FaultAt(e) { e.is_fair_to(old @census.before, area) }
   claim if succeeds {
-    @is_sound(area, layouts.view()) and @has_handled(old self, area, shape.references(coded, at))
+    @is_sound(area, layouts.known()) and @has_handled(old self, area, shape.references(coded, at))
   }
 
   spec rest = @in_hand[shape.references(coded, at).size..]
@@ -315,15 +316,15 @@ inline fn Tracer.scan_value(
   proof pieces_cover(shape, coded, at)
   for index in 0..layout.step_count {
     invariant layouts.extends(old layouts)
-      and @is_sound(area, layouts.view())
+      and @is_sound(area, layouts.known())
       and @continues(old self, area)
     invariant @in_hand == references_in_pieces(pieces[index..], coded, at) + rest
 
     step = layouts.steps[layout.first_step + index]
     spec piece = Span { ..pieces[index], at: at + step.offset }
-    proof layout_is_kept((old layouts).view(), layouts.view(), layout, shape)
+    proof layout_is_kept((old layouts).known(), layouts.known(), layout, shape)
     proof first_piece(pieces[index..], coded, at)
-    prove layouts.view().is_step(step, pieces[index])
+    prove layouts.known().is_step(step, pieces[index])
     @take_step(step.action, proof_only(piece), at + step.offset, area, words, heap, edit layouts)
   }
 }
@@ -342,12 +343,12 @@ inline fn Tracer.take_step(
 
   proved require @is_scanning(area, words, heap, layouts),
     piece.at == at,
-    layouts.view().is_action(action, piece.shape, piece.count)
+    layouts.known().is_action(action, piece.shape, piece.count)
   proved require piece.references(coded).is_prefix_of(@in_hand)
   claim layouts.extends(old layouts)
   claim if fails FaultAt(e) { e.is_fair_to(old @census.before, area) }
   claim if succeeds {
-    @is_sound(area, layouts.view()) and @has_handled(old self, area, piece.references(coded))
+    @is_sound(area, layouts.known()) and @has_handled(old self, area, piece.references(coded))
   }
 
   match action {
@@ -366,7 +367,7 @@ inline fn Tracer.take_step(
       run = Run { at: at + 1, item: held, count: 1, shape: proof_only(layouts.shape(held)) }
       proof one_value(run.shape, coded, at + 1)
       proof pieces_cover(run.shape, coded, at + 1)
-      if layouts.known(held).step_count > 0 { @put_off(area, run, layouts) }
+      if layouts.get_or_panic(held).step_count > 0 { @put_off(area, run, layouts) }
     }
   }
 }
@@ -388,7 +389,7 @@ inline fn Tracer.follow(
     count,
   }
 
-  proved require @is_sound(area, layouts.view()),
+  proved require @is_sound(area, layouts.known()),
     heap == @census.before.heap,
     layouts.codes.meanings == @census.before.codes,
     @words(area).get(at) == address
@@ -397,24 +398,24 @@ inline fn Tracer.follow(
   claim layouts.extends(old layouts)
   claim if fails FaultAt(e) { e.is_fair_to(old @census.before, area) }
   claim if succeeds {
-    @is_sound(area, layouts.view())
+    @is_sound(area, layouts.known())
       and @has_handled(old self, area, if address == null { [] } else { [reference] })
   }
 
   if address == null { return }
 
   // An empty array needs no layout, and one that's too large would be tried afresh each time.
-  layout: Layout? = if count == 0 { none } else { layouts.of(item) }
+  layout: Layout? = if count == 0 { none } else { layouts.get_or_work_out(item) }
   size = size_of_run(layout, count) else fail FaultAt { area, at, fault: :dangling }
   target = heap.position(address, size) else fail FaultAt { area, at, fault: :dangling }
 
   spec object = Span { at: target, shape: layouts.shape(item), count }
-  proof stays_sound(self, area, (old layouts).view(), layouts.view())
+  proof stays_sound(self, area, (old layouts).known(), layouts.known())
   prove @marks.is_valid()
     and @marks.heap_size == heap.words.size
     and @marks.extents == @census.extents()
-    and @agreement.describes(@census, layouts.view())
-    and are_laid_out(@heap_runs, layouts.view())
+    and @agreement.describes(@census, layouts.known())
+    and are_laid_out(@heap_runs, layouts.known())
   prove count == 0 or (@census.before.leads_to(area, reference, object) and object.size() == size)
   prove @census.before.target(area, reference) == target
   @in_hand = proof_only(@in_hand[1..])
@@ -440,7 +441,7 @@ inline fn Tracer.follow(
         proof each_is_empty(object.shape, count, @words(:heap), target)
       }
 
-      proof follows_to_new(old self, self, area, reference, object, layouts.view())
+      proof follows_to_new(old self, self, area, reference, object, layouts.known())
     }
     :again => {
       if size > 0 {
@@ -453,12 +454,12 @@ inline fn Tracer.follow(
         }
 
         if not agrees {
-          proof finds_conflict(old self, area, reference, object, layouts.view())
+          proof finds_conflict(old self, area, reference, object, layouts.known())
           fail FaultAt { area, at, fault: :conflicting }
         }
       }
 
-      proof follows_to_known(old self, self, area, reference, layouts.view())
+      proof follows_to_known(old self, self, area, reference, layouts.known())
     }
     :overlaps => fail FaultAt { area, at, fault: :overlapping }
   }
@@ -468,19 +469,19 @@ inline fn Tracer.follow(
 inline fn Tracer.put_off(edit self, area: Area, run: Run, _layouts: Layouts) {
   spec references = run.span().references((old self).words(area))
 
-  proved require @is_sound(area, _layouts.view()), @holds(run, @words(area), _layouts)
-  claim @is_sound(area, _layouts.view()) and @has_handled(old self, area, references)
+  proved require @is_sound(area, _layouts.known()), @holds(run, @words(area), _layouts)
+  claim @is_sound(area, _layouts.known()) and @has_handled(old self, area, references)
 
   @runs(area).push(run)
   @in_hand = proof_only(@in_hand[references.size..])
-  proof moves_pending(old self, self, area, _layouts.view())
+  proof moves_pending(old self, self, area, _layouts.known())
 }
 
 inline fn Tracer.take_run(edit self, area: Area, _layouts: Layouts) -> Run? {
   spec words = (old self).words(area)
 
-  proved require @is_sound(area, _layouts.view())
-  claim @is_sound(area, _layouts.view()) and @continues(old self, area)
+  proved require @is_sound(area, _layouts.known())
+  claim @is_sound(area, _layouts.known()) and @continues(old self, area)
   claim if result is some(run) {
     @in_hand == run.span().references(words) + old @in_hand
       and _layouts.shapes.get(run.item) == run.shape
@@ -491,23 +492,23 @@ inline fn Tracer.take_run(edit self, area: Area, _layouts: Layouts) -> Run? {
   run = try @runs(area).pop()
   @in_hand = proof_only(run.span().references(words) + @in_hand)
   prove identical((old self).runs(area), @runs(area) + [run])
-  proof moves_pending(old self, self, area, _layouts.view())
+  proof moves_pending(old self, self, area, _layouts.known())
   run
 }
 
 inline fn Tracer.take_batch(edit self, edit batch: List<Run>, _layouts: Layouts) {
   spec words = (old self).words(:heap)
 
-  proved require @is_sound(:heap, _layouts.view())
-  claim @is_sound(:heap, _layouts.view()) and @continues(old self, :heap)
+  proved require @is_sound(:heap, _layouts.known())
+  claim @is_sound(:heap, _layouts.known()) and @continues(old self, :heap)
   claim @in_hand == references_in_runs(batch, words) + old @in_hand
-    and are_laid_out(batch, _layouts.view())
+    and are_laid_out(batch, _layouts.known())
 
   batch.clear()
   batch.extend(@heap_runs.last_items(runs_per_batch))
   @heap_runs.truncate(@heap_runs.size - batch.size)
   @in_hand = proof_only(references_in_runs(batch, words) + @in_hand)
-  proof moves_pending(old self, self, :heap, _layouts.view())
+  proof moves_pending(old self, self, :heap, _layouts.known())
 }
 
 // Returns none if that's more than any memory has. An array's count is whatever the program wrote.

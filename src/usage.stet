@@ -98,15 +98,15 @@ pub fn Usage.add(edit self, view: View, words: [u64], layouts: Layouts)
     fails NoSuchCase | NoSuchCode {
   spec coded = layouts.with_codes(words)
 
-  proved require @is_complete(coded, layouts.view())
+  proved require @is_complete(coded, layouts.known())
   claim if fails NoSuchCode(bad) { coded.lacks_code(bad.at) }
-  claim if succeeds { @is_complete(coded, layouts.view()) and @extends(old self) }
+  claim if succeeds { @is_complete(coded, layouts.known()) and @extends(old self) }
   claim if succeeds { @has_taken(view.at, view.step().action) }
 
   var waiting = List<Step>()
   @put_off(view.step(), edit waiting)
   while waiting.pop() is some(step) {
-    invariant @awaits(waiting, coded, layouts.view()) and @extends(old self)
+    invariant @awaits(waiting, coded, layouts.known()) and @extends(old self)
     invariant @has_taken(view.at, view.step().action)
 
     @take_step(step, edit waiting, words, layouts)
@@ -120,7 +120,7 @@ fn Usage.take_step(edit self, step: Step, edit waiting: List<Step>, words: [u64]
   claim if fails NoSuchCode(bad) { coded.lacks_code(bad.at) }
   claim @has_put_off(old self, old waiting, waiting)
   claim if succeeds {
-    @goes_on_from(step.offset, step.action, coded, layouts.view())
+    @goes_on_from(step.offset, step.action, coded, layouts.known())
   }
 
   at = step.offset
@@ -144,9 +144,9 @@ fn Usage.open(edit self, view: View, edit waiting: List<Step>, words: [u64], lay
   spec coded = layouts.with_codes(words)
 
   claim @has_put_off(old self, old waiting, waiting)
-  claim @goes_on_from(view.at, view.step().action, coded, layouts.view())
+  claim @goes_on_from(view.at, view.step().action, coded, layouts.known())
 
-  layout = layouts.known(view.item)
+  layout = layouts.get_or_panic(view.item)
   if layout.step_count == 0 or view.count == 0 { return }
 
   if view.count > 1 {

@@ -33,7 +33,7 @@ pub spec fn Link.stands_for(self, reference: Reference, layouts: Layouts) -> Boo
 }
 
 pub spec fn Walk.remaining(self, words: [u64], layouts: Layouts) -> [Reference] {
-  last_to_first(@steps, layouts.with_codes(words), layouts.view())
+  last_to_first(@steps, layouts.with_codes(words), layouts.known())
 }
 
 spec fn last_to_first(steps: [Step], words: Words, known: Known) -> [Reference] {
@@ -84,12 +84,12 @@ pub fn Walk.next(edit self, words: [u64], layouts: Layouts) -> Link? fails NoSuc
 // only takes `words` for claims.
 fn Walk.open(edit self, view: View, _words: [u64], layouts: Layouts) {
   spec coded = layouts.with_codes(_words)
-  spec span = view.span(layouts.view())
+  spec span = view.span(layouts.known())
   spec all = span.references(coded) + (old self).remaining(_words, layouts)
 
   claim @remaining(_words, layouts) == all
 
-  layout = layouts.known(view.item)
+  layout = layouts.get_or_panic(view.item)
   if layout.step_count == 0 or view.count == 0 {
     prove if view.count > 0 { span.references(coded).size == 0 } by {
       each_is_empty(span.shape, span.count, coded, span.at)
@@ -100,20 +100,20 @@ fn Walk.open(edit self, view: View, _words: [u64], layouts: Layouts) {
 
   proof splits_items(span.shape, 1, span.count, coded, span.at)
   proof one_value(span.shape, coded, span.at)
-  proof steps_cover(layouts.view(), layout, span.shape, coded, span.at)
+  proof steps_cover(layouts.known(), layout, span.shape, coded, span.at)
   if view.count > 1 {
     @steps.push(View { ..view, at: view.at + layout.size, count: view.count - 1 }.step())
   }
 
   for index in reverse 0..layout.step_count {
-    invariant layouts.view().references_in_steps(layout, index, coded, view.at)
+    invariant layouts.known().references_in_steps(layout, index, coded, view.at)
         + @remaining(_words, layouts)
       == all
 
     step = layouts.steps[layout.first_step + index]
     moved = Step { ..step, offset: view.at + step.offset }
-    prove layouts.view().references(moved, coded, 0)
-      == layouts.view().references(step, coded, view.at)
+    prove layouts.known().references(moved, coded, 0)
+      == layouts.known().references(step, coded, view.at)
     @steps.push(moved)
   }
 }

@@ -1,7 +1,7 @@
 import ./samples { option, pair, sample_layouts, t, vec3 }
 
 fn links_in(edit layouts: Layouts, view: View, words: [u64]) -> List<Link> {
-  _ = layouts.of(view.item)
+  _ = layouts.get_or_work_out(view.item)
   var walk = Walk.new(view), links = List<Link>()
   while walk.next(words, layouts) is some(link) { links.push(link) }
   links

@@ -5,7 +5,7 @@ spec data Setting { usage: Usage, words: Words, known: Known }
 spec data Position { at: Int }
 
 spec fn Lookalikes.setting(self, words: [u64], layouts: Layouts) -> Setting {
-  Setting { usage: @usage, words: layouts.with_codes(words), known: layouts.view() }
+  Setting { usage: @usage, words: layouts.with_codes(words), known: layouts.known() }
 }
 
 spec fn Setting.is_complete(self) -> Bool { @usage.is_complete(@words, @known) }

@@ -49,7 +49,7 @@ spec fn Tracer.is_sound(self, scanning: Area, known: Known) -> Bool {
 
 // `words`, `heap` and the codes are those that the census is of.
 spec fn Tracer.is_scanning(self, area: Area, words: [u64], heap: Space, layouts: Layouts) -> Bool {
-  @is_sound(area, layouts.view())
+  @is_sound(area, layouts.known())
     and layouts.with_codes(words) == @words(area)
     and heap == @census.before.heap
 }
