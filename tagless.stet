@@ -8,15 +8,16 @@ import ./src/census { Census, Snapshot, copies_census, references_are_live }
 import ./src/codes { Meaning, meaning_of }
 import ./src/description { Definitions }
 import ./src/instances { Instances, capture_as_described }
-import ./src/layouts { Layouts }
+import ./src/layouts
 import ./src/program { CallSite, Program, Signature }
 import ./src/report
 import ./src/shape { Shape }
 import ./src/space { Space }
 import ./src/stack { Stack, frame_arguments, frame_term, meaning_of_call }
+import ./src/tables { Tables }
 import ./src/term { term_of }
 import ./src/tracer
-import ./src/type_table { TypeId, TypeTable }
+import ./src/type_table { TypeId }
 import ./src/well_typed { complete_is_well_typed, copy_loses_nothing, is_well_typed, loses_nothing }
 
 pub type Type = description.Type
@@ -47,7 +48,7 @@ pub type Memory {
   spare: List<u64>,
   stack: Stack,
   program: Program,
-  layouts: Layouts,
+  tables: Tables,
   instances: Instances,
   collections: Int = 0,
   objects_allocated: Int = 0,
@@ -58,12 +59,15 @@ pub type Memory {
   // No word is in two frames.
   claim @stack.is_in_order()
 
+  // A remembered layout or code is that of the type that it was remembered for.
+  claim @tables.agree()
+
   // A frame's remembered type is the one that would be worked out afresh.
-  claim @instances.agree_with(@program, @layouts.types.terms)
-  claim @instances.are_of(@stack.frames, @program, @layouts.codes.meanings, @layouts.types.terms)
+  claim @instances.agree_with(@program, @tables.types.terms)
+  claim @instances.are_of(@stack.frames, @program, @tables.codes.meanings, @tables.types.terms)
 
   // What a code captures is its function's captured type, with the code's arguments.
-  claim capture_as_described(@layouts.codes.meanings, @program)
+  claim capture_as_described(@tables.codes.meanings, @program)
 
   // A code keeps its meaning, and only asking gives one out.
   claim every method except [words_at, locals] { (old self).codes().is_prefix_of(@codes()) }
@@ -86,7 +90,7 @@ pub type Memory {
 
   // What has been described keeps its meaning.
   claim every method except [words_at, locals] {
-    identical(@layouts.types.definitions, old @layouts.types.definitions)
+    identical(@tables.types.definitions, old @tables.types.definitions)
       and @program.extends(old @program)
   }
 
@@ -111,14 +115,13 @@ pub fn Memory.new(definitions: [Definition], capacity: Size) -> Memory fails Bad
   claim if succeeds { result.collections == 0 and result.objects_allocated == 0 }
   claim if succeeds { result.codes().size == 0 }
 
-  layouts = Layouts.new(TypeTable.new(Definitions.new(definitions)))
   Memory {
     capacity,
     heap: Space {},
     spare: [],
     stack: Stack {},
     program: Program.new(),
-    layouts,
+    tables: Tables.new(Definitions.new(definitions)),
     instances: Instances.new(),
   }
 }
@@ -133,14 +136,14 @@ pub fn Memory.add_function(
   captured: Type = :record([]),
 ) -> Function fails BadDescription {
   signature = Signature { name, parameters, locals, captured }
-  @program.add_function(@layouts.types.definitions, signature)
+  @program.add_function(@tables.types.definitions, signature)
 }
 
 // Describes a call site. The callee's type arguments may mention the caller's type parameters. With
 // no caller, the call comes from outside the program, and may be made on top of any frame.
 pub fn Memory.add_call(edit self, caller: Function?, callee: Function, arguments: [Type]) -> Call
     fails BadDescription {
-  @program.add_call(@layouts.types.definitions, CallSite { caller, callee, arguments })
+  @program.add_call(@tables.types.definitions, CallSite { caller, callee, arguments })
 }
 
 pub fn Memory.size_of(edit self, described: Type) -> Size fails BadDescription | NoLayout {
@@ -148,25 +151,25 @@ pub fn Memory.size_of(edit self, described: Type) -> Size fails BadDescription |
   claim if succeeds {
     any shape: Shape {
       shape.term == term_of(described, [], [])
-        and shape.follows(@layouts.types.definitions)
+        and shape.follows(@tables.types.definitions)
         and result == shape.size()
     }
   }
 
   id = @id_of(described)
-  @layouts.size_of(id)
+  @tables.layouts.size_of(id, edit @tables.types)
 }
 
 // Follows the names of fields and cases, as in ["sphere", "center", "x"], but never a reference.
 pub fn Memory.offset_of(edit self, described: Type, path: [Str]) -> Size
     fails BadDescription | NoLayout {
   id = @id_of(described)
-  @layouts.offset_of(id, path)
+  @tables.layouts.offset_of(id, path, edit @tables.types)
 }
 
 fn Memory.id_of(edit self, described: Type) -> TypeId fails BadDescription {
-  @layouts.types.definitions.check(described, [])
-  @layouts.substitute(described, [], [])
+  @tables.types.definitions.check(described, [])
+  @tables.types.substitute(described, [], [])
 }
 
 pub fn Memory.used(self) -> Size { @heap.words.size }
@@ -296,7 +299,7 @@ pub fn Memory.tail_call(edit self, call: Call, locals: [u64]) -> ignorable Size 
     and @stack.frames[result].entry.function(@program, @codes()) == meaning.function
     and frame_arguments(@program, @codes(), @stack.frames, result) == meaning.arguments
 
-  entry = @instances.tail_entry(call, @stack, @program, edit @layouts)
+  entry = @instances.tail_entry(call, @stack, @program, edit @tables)
   @stack.pop()
   @stack.push(entry, locals)
   @frame_count() - 1
@@ -330,17 +333,17 @@ pub fn Memory.code_for(edit self, call: Call) -> Code fails UnresolvedCode {
       and @codes() == if given.has(meaning) { given } else { given + [meaning] }
   }
 
-  @instances.code_for(call, @stack, @program, edit @layouts)
+  @instances.code_for(call, @stack, @program, edit @tables)
 }
 
 // What each code stands for, from the first.
-spec fn Memory.codes(self) -> [Meaning] { @layouts.codes.meanings }
+spec fn Memory.codes(self) -> [Meaning] { @tables.codes.meanings }
 
 // Returns none if the word is no code.
 pub fn Memory.function_of(self, word: u64) -> Function? {
   claim result == meaning_of(word, @codes())?.function
 
-  @layouts.callee(word)?.instance.function
+  @tables.codes.get(word)?.instance.function
 }
 
 // The size of the object that a closure with this code refers to.
@@ -349,13 +352,13 @@ pub fn Memory.captured_size(edit self, code: Code) -> Size fails NoLayout {
   claim if succeeds {
     any shape: Shape {
       meaning_of(code, @codes())?.captured == shape.term
-        and shape.follows(@layouts.types.definitions)
+        and shape.follows(@tables.types.definitions)
         and result == shape.size()
     }
   }
 
-  captured = @layouts.callee(code)?.captured else panic("it has a function")
-  @layouts.size_of(captured)
+  captured = @tables.codes.get(code)?.captured else panic("it has a function")
+  @tables.layouts.size_of(captured, edit @tables.types)
 }
 
 // Lends a frame's words, to be read or changed.
@@ -421,10 +424,10 @@ pub fn Memory.collect(edit self) -> ignorable Report
     every address: Address { not ((old self).has(address, 1) and @has(address, 1)) }
   }
 
-  @instances.trim(@stack, @program, @layouts)
-  frame_types = @instances.resolve(@stack, @program, edit @layouts)
-  prove @has_snapshot(tracer.snapshot(@heap, @stack, frame_types, @layouts))
-  traced = tracer.trace_live(@heap, @stack, frame_types, edit @layouts)
+  @instances.trim(@stack, @program, @tables)
+  frame_types = @instances.resolve(@stack, @program, edit @tables)
+  prove @has_snapshot(tracer.snapshot(@heap, @stack, frame_types, @tables))
+  traced = tracer.trace_live(@heap, @stack, frame_types, edit @tables)
   proof references_are_live(traced.census)
   spec (marks, census) = (traced.marks, traced.census)
   objects_copied = traced.marks.objects
@@ -441,14 +444,14 @@ pub fn Memory.collect(edit self) -> ignorable Report
     words_freed: @spare.size - @used(),
     collections: @collections,
     objects_allocated: @objects_allocated,
-    layouts_remembered: @layouts.count,
+    layouts_remembered: @tables.layouts.count,
   }
 }
 
 // The snapshot is of this memory, with the frames' types worked out afresh. Nothing here depends on
 // an id or a layout that was remembered.
 spec fn Memory.has_snapshot(self, snapshot: Snapshot) -> Bool {
-  identical(snapshot.definitions, @layouts.types.definitions)
+  identical(snapshot.definitions, @tables.types.definitions)
     and snapshot.codes == @codes()
     and snapshot.heap == @heap
     and snapshot.stack == @stack.words
@@ -481,7 +484,7 @@ spec fn Memory.is_counted_in(self, earlier: Memory, made: Report) -> Bool {
     and made.collections == @collections
     and made.objects_allocated == @objects_allocated
     and made.frames == @frame_count()
-    and made.layouts_remembered == @layouts.count
+    and made.layouts_remembered == @tables.layouts.count
 }
 
 // Collects if fewer than `size` words are free, and then returns the report. Call this before you

@@ -4,8 +4,8 @@ import ./census { Census }
 import ./extent { Extent }
 import ./first_items { FirstItems }
 import ./known { Known }
-import ./layouts { Layouts }
 import ./lookalikes { Lookalikes }
+import ./tables { Tables }
 import ./walk { NoSuchCase, NoSuchCode, View, Walk }
 
 // An object of up to this many words is as quick to read as its types' layouts are to compare.
@@ -42,14 +42,14 @@ pub fn Agreement.new(heap_size: Size) -> Agreement {
   Agreement { first_items: FirstItems.new(heap_size), agreed: Set(), lookalikes: Map() }
 }
 
-// Records the first view of an object. It only takes `layouts` for claims.
+// Records the first view of an object. It only takes `tables` for claims.
 pub inline fn Agreement.add_object(
   edit self,
   view: View,
-  _layouts: Layouts,
+  _tables: Tables,
   census: ProofOnly<Census>,
 ) {
-  spec known = _layouts.known()
+  spec known = _tables.known()
 
   proved require @describes(census, known),
     known.shapes.has(view.item),
@@ -64,17 +64,19 @@ pub inline fn Agreement.admits(
   edit self,
   view: View,
   words: [u64],
-  layouts: Layouts,
+  tables: Tables,
   census: ProofOnly<Census>,
 ) -> Bool fails NoSuchCase | NoSuchCode {
-  spec known = layouts.known()
+  spec known = tables.known()
   spec span = view.span(known)
 
-  proved require @describes(census, known), layouts.with_codes(words) == census.before.words(:heap)
+  proved require tables.agree(),
+    @describes(census, known),
+    tables.with_codes(words) == census.before.words(:heap)
   proved require known.shapes.has(view.item),
     span.size() > 0,
     census.extents().has(Extent { at: span.at, size: span.size() })
-  claim if fails NoSuchCode(bad) { layouts.with_codes(words).lacks_code(bad.at) }
+  claim if fails NoSuchCode(bad) { tables.with_codes(words).lacks_code(bad.at) }
   claim if succeeds and result { @describes(census, known) and census.has_twin(span) }
   claim if succeeds and not result { census.has_rival(span) }
 
@@ -87,13 +89,13 @@ pub inline fn Agreement.admits(
 
   if @agreed.has(view) { return true }
 
-  size = view.count * layouts.get_or_panic(view.item).size
-  first = View { at: view.at, item, count: size / layouts.get_or_panic(item).size }
+  size = view.count * tables.layouts.get_or_panic(view.item).size
+  first = View { at: view.at, item, count: size / tables.layouts.get_or_panic(item).size }
   prove first.span(known) == object
   agrees = if size <= small_size {
-    have_same_references(first, view, words, layouts)
+    have_same_references(first, view, words, tables)
   } else {
-    @compare_large(first, view, size, words, layouts, census)
+    @compare_large(first, view, size, words, tables, census)
   }
 
   if agrees { @agreed.add(view) }
@@ -106,42 +108,43 @@ fn Agreement.compare_large(
   view: View,
   size: Size,
   words: [u64],
-  layouts: Layouts,
+  tables: Tables,
   _census: ProofOnly<Census>,
 ) -> Bool fails NoSuchCase | NoSuchCode {
-  spec known = layouts.known()
-  spec coded = layouts.with_codes(words)
+  spec known = tables.known()
+  spec coded = tables.with_codes(words)
   spec references = first.span(known).references(coded)
 
-  proved require @describes(_census, known), coded == _census.before.words(:heap)
+  proved require tables.agree(), @describes(_census, known), coded == _census.before.words(:heap)
   proved require known.shapes.has(first.item), known.shapes.has(view.item)
   claim if fails NoSuchCode(bad) { coded.lacks_code(bad.at) }
   claim if succeeds {
     @describes(_census, known) and result == (view.span(known).references(coded) == references)
   }
 
-  edit lookalikes = @lookalikes.get_or_insert_by(first, () => Lookalikes.new(first, words, layouts))
-  if lookalikes.include(view, size, words, layouts, proof_only(references)) { return true }
-  if not have_same_references(first, view, words, layouts) { return false }
-  lookalikes.add(view, words, layouts)
+  edit lookalikes = @lookalikes.get_or_insert_by(first, () => Lookalikes.new(first, words, tables))
+  if lookalikes.include(view, size, words, tables, proof_only(references)) { return true }
+  if not have_same_references(first, view, words, tables) { return false }
+  lookalikes.add(view, words, tables)
   true
 }
 
-fn have_same_references(one: View, other: View, words: [u64], layouts: Layouts) -> Bool
+fn have_same_references(one: View, other: View, words: [u64], tables: Tables) -> Bool
     fails NoSuchCase | NoSuchCode {
-  spec coded = layouts.with_codes(words)
+  spec coded = tables.with_codes(words)
   spec are_same =
-    one.span(layouts.known()).references(coded) == other.span(layouts.known()).references(coded)
+    one.span(tables.known()).references(coded) == other.span(tables.known()).references(coded)
 
+  proved require tables.agree()
   claim if fails NoSuchCode(bad) { coded.lacks_code(bad.at) }
   claim if succeeds { result == are_same }
 
   var left = Walk.new(one), right = Walk.new(other)
   loop {
-    invariant are_same == (left.remaining(words, layouts) == right.remaining(words, layouts))
+    invariant are_same == (left.remaining(words, tables) == right.remaining(words, tables))
 
-    link = left.next(words, layouts)
-    if link != right.next(words, layouts) { return false }
+    link = left.next(words, tables)
+    if link != right.next(words, tables) { return false }
     if link is none { return true }
   }
 }

@@ -72,6 +72,13 @@ pub fn Codes.new() -> Codes { Codes { callees: Map(), meanings: proof_only([]) }
 // Returns none if the word is no code.
 pub inline fn Codes.get(self, word: u64) -> read Callee? {
   claim (result is none) == (meaning_of(word, @meanings) is none)
+  claim every types: TypeTable {
+    if @agree_with(types)
+        and result is some(callee)
+        and meaning_of(word, @meanings) is some(meaning) {
+      callee.stands_for(meaning, types.terms)
+    }
+  }
 
   if word == 0 or word > @callees.size { return none }
   @callees.value_at(Int(word - 1))

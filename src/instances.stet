@@ -4,9 +4,9 @@
 part proofs/instances
 
 import ./codes { Callee, Code, Instance, Meaning, meaning_of }
-import ./layouts { Layouts }
 import ./program { Call, Function, Program, inherits_nothing }
 import ./stack { Entry, Frame, Stack, Target, frame_arguments, frame_term, meaning_of_call }
+import ./tables { Tables }
 import ./term { Term }
 import ./type_table { TypeId, TypeTable, stand_for, terms_of }
 
@@ -128,11 +128,11 @@ pub fn Instances.keep_frames(edit self, count: Size) { @on_stack.truncate(count)
 // Starts afresh if there are too many instances or callees. A few sites and types can be combined
 // in very many ways, and a loop that went through those would otherwise keep taking memory. There's
 // room for each frame twice, so that working the stack out again doesn't fill it.
-pub inline fn Instances.trim(edit self, stack: Stack, program: Program, layouts: Layouts) {
-  proved require @fit(stack, program, layouts)
-  claim @fit(stack, program, layouts)
+pub inline fn Instances.trim(edit self, stack: Stack, program: Program, tables: Tables) {
+  proved require @fit(stack, program, tables)
+  claim @fit(stack, program, tables)
 
-  room = spare_room + program.sites.size + layouts.types.size() + 2 * stack.frames.size
+  room = spare_room + program.sites.size + tables.types.size() + 2 * stack.frames.size
   if max(@frame_types.size, @callees.size) > room { self = Instances.new() }
 }
 
@@ -141,12 +141,12 @@ pub fn Instances.resolve(
   edit self,
   stack: Stack,
   program: Program,
-  edit layouts: Layouts,
+  edit tables: Tables,
 ) -> List<TypeId> fails UnresolvedRoot | WrongFrameSize {
-  spec codes = (old layouts).codes.meanings
+  spec codes = (old tables).codes.meanings
 
-  proved require @fit(stack, program, layouts)
-  claim @agree_with(program, layouts.types.terms) and layouts.extends(old layouts)
+  proved require @fit(stack, program, tables)
+  claim @agree_with(program, tables.types.terms) and tables.grew_from(old tables)
   claim @extends(old self)
   claim if fails UnresolvedRoot(root) {
     frame_term(program, codes, stack.frames, root.depth) is some(term) and not term.is_resolved()
@@ -154,32 +154,32 @@ pub fn Instances.resolve(
 
   claim if succeeds {
     result.size == stack.frames.size
-      and every depth, id in result { is_frame_type(id, depth, stack, program, layouts) }
+      and every depth, id in result { is_frame_type(id, depth, stack, program, tables) }
   }
 
   var frame_types = List<TypeId>(), below: InstanceId? = none
   for depth, frame in stack.frames {
-    invariant @agree_with(program, layouts.types.terms) and layouts.extends(old layouts)
+    invariant @agree_with(program, tables.types.terms) and tables.grew_from(old tables)
     invariant (below is none or (below else 0) < @frame_types.size)
-      and @inherited(below, layouts.types.terms)
+      and @inherited(below, tables.types.terms)
         == frame_arguments(program, codes, stack.frames, depth - 1)
     invariant frame_types.size == depth and @extends(old self)
-    invariant every done, id in frame_types { is_frame_type(id, done, stack, program, layouts) }
+    invariant every done, id in frame_types { is_frame_type(id, done, stack, program, tables) }
 
-    instance = @entered(frame.entry, below, program, edit layouts)
+    instance = @entered(frame.entry, below, program, edit tables)
     frame_type = @frame_types.value_at(instance)
-    prove @arguments(instance, layouts.types.terms)
+    prove @arguments(instance, tables.types.terms)
       == frame_arguments(program, codes, stack.frames, depth)
-    prove frame_term(program, codes, stack.frames, depth) == layouts.types.terms.get(frame_type)
+    prove frame_term(program, codes, stack.frames, depth) == tables.types.terms.get(frame_type)
     function = program.signature(@frame_types.key_at(instance).function).name
-    if not layouts.types.is_resolved(frame_type) {
-      fail UnresolvedRoot { depth, function, local: unresolved_local(layouts.types, frame_type) }
+    if not tables.types.is_resolved(frame_type) {
+      fail UnresolvedRoot { depth, function, local: unresolved_local(tables.types, frame_type) }
     }
 
     size = stack.locals(depth).size
-    spec terms = layouts.types.terms
-    expected = layouts.get_or_work_out(frame_type)?.size
-    proof still_agree(self, program, terms, program, layouts.types.terms)
+    spec terms = tables.types.terms
+    expected = tables.layouts.get_or_work_out(frame_type, edit tables.types)?.size
+    proof still_agree(self, program, terms, program, tables.types.terms)
     if expected != size { fail WrongFrameSize { depth, function, size, expected } }
 
     frame_types.push(frame_type)
@@ -194,10 +194,10 @@ pub spec fn is_frame_type(
   depth: Int,
   stack: Stack,
   program: Program,
-  layouts: Layouts,
+  tables: Tables,
 ) -> Bool {
-  layouts.shapes.get(id) is some(shape)
-    and stack.has_shape(depth, shape, program, layouts.codes.meanings, layouts.types.definitions)
+  tables.layouts.shapes.get(id) is some(shape)
+    and stack.has_shape(depth, shape, program, tables.codes.meanings, tables.types.definitions)
 }
 
 // Returns the code for what a call from the newest frame would enter.
@@ -206,40 +206,40 @@ pub fn Instances.code_for(
   call: Call,
   stack: Stack,
   program: Program,
-  edit layouts: Layouts,
+  edit tables: Tables,
 ) -> Code fails UnresolvedCode {
-  spec given = (old layouts).codes.meanings
+  spec given = (old tables).codes.meanings
   spec wanted = meaning_of_call(call, program, given, stack.frames)
 
-  proved require @fit(stack, program, layouts), capture_as_described(given, program)
-  claim @fit(stack, program, layouts) and layouts.types.extends(old layouts.types)
-  claim capture_as_described(layouts.codes.meanings, program)
+  proved require @fit(stack, program, tables), capture_as_described(given, program)
+  claim @fit(stack, program, tables) and tables.types.extends(old tables.types)
+  claim capture_as_described(tables.codes.meanings, program)
   claim wanted is some(meaning) and fails == not meaning.is_resolved()
-  claim if fails { layouts.codes.meanings == given }
+  claim if fails { tables.codes.meanings == given }
   claim if succeeds and wanted is some(meaning) {
-    meaning_of(result, layouts.codes.meanings) == meaning
-      and layouts.codes.meanings == if given.has(meaning) { given } else { given + [meaning] }
+    meaning_of(result, tables.codes.meanings) == meaning
+      and tables.codes.meanings == if given.has(meaning) { given } else { given + [meaning] }
   }
 
-  below = @newest(stack, program, edit layouts)
-  id = @entered(:call(call), below, program, edit layouts)
+  below = @newest(stack, program, edit tables)
+  id = @entered(:call(call), below, program, edit tables)
   instance = @frame_types.key_at(id)
   signature = program.signature(instance.function)
-  captured = layouts.substitute(signature.captured, signature.parameters, instance.arguments)
-  if not instance.arguments.all(argument => layouts.types.is_resolved(argument))
-      or not layouts.types.is_resolved(captured) {
+  captured = tables.types.substitute(signature.captured, signature.parameters, instance.arguments)
+  if not instance.arguments.all(argument => tables.types.is_resolved(argument))
+      or not tables.types.is_resolved(captured) {
     fail UnresolvedCode { function: signature.name }
   }
 
   meaning: ProofOnly<Meaning> = proof_only(
     Meaning {
       function: instance.function,
-      arguments: @arguments(id, layouts.types.terms),
-      captured: layouts.types.terms[captured],
+      arguments: @arguments(id, tables.types.terms),
+      captured: tables.types.terms[captured],
     }
   )
 
-  layouts.code_for(Callee { instance, captured }, meaning)
+  tables.codes.intern(Callee { instance, captured }, meaning, tables.types)
 }
 
 // Returns an entry for what a call from the newest frame would enter, which doesn't need that
@@ -249,55 +249,50 @@ pub fn Instances.tail_entry(
   call: Call,
   stack: Stack,
   program: Program,
-  edit layouts: Layouts,
+  edit tables: Tables,
 ) -> Entry {
-  spec wanted = meaning_of_call(call, program, (old layouts).codes.meanings, stack.frames)
+  spec wanted = meaning_of_call(call, program, (old tables).codes.meanings, stack.frames)
   spec depth = stack.frames.size - 1
 
-  proved require @fit(stack, program, layouts), stack.frames.size > 0
-  claim @agree_with(program, layouts.types.terms) and layouts.extends(old layouts)
+  proved require @fit(stack, program, tables), stack.frames.size > 0
+  claim @agree_with(program, tables.types.terms) and tables.grew_from(old tables)
   claim @are_of(
     stack.frames[..depth] + [Frame { entry: result, start: stack.frames[depth].start }],
     program,
-    layouts.codes.meanings,
-    layouts.types.terms,
+    tables.codes.meanings,
+    tables.types.terms,
   )
   claim result is :tail_call(_, target)
     and wanted is some(meaning)
     and target.function == meaning.function
     and target.arguments == meaning.arguments
 
-  below = @newest(stack, program, edit layouts)
-  id = @entered(:call(call), below, program, edit layouts)
+  below = @newest(stack, program, edit tables)
+  id = @entered(:call(call), below, program, edit tables)
   @on_stack[stack.frames.size - 1] = id
-  :tail_call(@frame_types.key_at(id), proof_only(@target(id, layouts.types.terms)))
+  :tail_call(@frame_types.key_at(id), proof_only(@target(id, tables.types.terms)))
 }
 
 // Returns the newest frame's instance. Each frame is only worked out once while it lasts.
-fn Instances.newest(
-  edit self,
-  stack: Stack,
-  program: Program,
-  edit layouts: Layouts,
-) -> InstanceId? {
-  spec codes = (old layouts).codes.meanings
+fn Instances.newest(edit self, stack: Stack, program: Program, edit tables: Tables) -> InstanceId? {
+  spec codes = (old tables).codes.meanings
 
-  proved require @fit(stack, program, layouts)
-  claim @fit(stack, program, layouts) and layouts.extends(old layouts)
+  proved require @fit(stack, program, tables)
+  claim @fit(stack, program, tables) and tables.grew_from(old tables)
   claim @on_stack.size == stack.frames.size
   claim (result is none or (result else 0) < @frame_types.size)
-    and @inherited(result, layouts.types.terms)
+    and @inherited(result, tables.types.terms)
       == frame_arguments(program, codes, stack.frames, stack.frames.size - 1)
 
-  @trim(stack, program, layouts)
+  @trim(stack, program, tables)
   while stack.frames.get(@on_stack.size) is some(frame) {
-    invariant @fit(stack, program, layouts) and layouts.extends(old layouts)
+    invariant @fit(stack, program, tables) and tables.grew_from(old tables)
 
-    spec (earlier, terms) = (self, layouts.types.terms)
-    id = @entered(frame.entry, @on_stack.last(), program, edit layouts)
+    spec (earlier, terms) = (self, tables.types.terms)
+    id = @entered(frame.entry, @on_stack.last(), program, edit tables)
     proof still_are_of(
       earlier, stack.frames, program, codes, terms, self, stack.frames, program, codes,
-      layouts.types.terms,
+      tables.types.terms,
     )
     @on_stack.push(id)
   }
@@ -307,7 +302,7 @@ fn Instances.newest(
     stack.frames,
     program,
     codes,
-    layouts.types.terms,
+    tables.types.terms,
     stack.frames.size - 1,
   )
   @on_stack.last()
@@ -318,29 +313,28 @@ inline fn Instances.entered(
   entry: Entry,
   below: InstanceId?,
   program: Program,
-  edit layouts: Layouts,
+  edit tables: Tables,
 ) -> InstanceId {
-  proved require @agree_with(program, layouts.types.terms),
+  proved require @agree_with(program, tables.types.terms),
     below is none or (below else 0) < @frame_types.size,
-    is_faithful(entry, layouts.types.terms)
-  claim @agree_with(program, layouts.types.terms) and layouts.extends(old layouts)
+    is_faithful(entry, tables.types.terms)
+  claim @agree_with(program, tables.types.terms) and tables.grew_from(old tables)
   claim @extends(old self)
-  claim @is_entered(entry, below, result, program, layouts.codes.meanings, layouts.types.terms)
-  claim @inherited(below, layouts.types.terms)
-    == (old self).inherited(below, old layouts.types.terms)
+  claim @is_entered(entry, below, result, program, tables.codes.meanings, tables.types.terms)
+  claim @inherited(below, tables.types.terms) == (old self).inherited(below, old tables.types.terms)
 
   match entry {
     :call(call) => {
       // A call that has no caller has no parameters in scope, so it ignores the frame below.
       from = if program.site(call).caller is none { none } else { below }
-      proof inherits_nothing(program, call, @inherited(below, layouts.types.terms))
-      @callees.get((call, from)) else @instantiate(call, from, program, edit layouts)
+      proof inherits_nothing(program, call, @inherited(below, tables.types.terms))
+      @callees.get((call, from)) else @instantiate(call, from, program, edit tables)
     }
     :code(code) => {
-      callee = layouts.callee(code) else panic("a frame is only entered by a code")
-      @intern(callee.instance, program, edit layouts)
+      callee = tables.codes.get(code) else panic("a frame is only entered by a code")
+      @intern(callee.instance, program, edit tables)
     }
-    :tail_call(instance, _) => @intern(instance, program, edit layouts)
+    :tail_call(instance, _) => @intern(instance, program, edit tables)
   }
 }
 
@@ -349,24 +343,23 @@ fn Instances.instantiate(
   call: Call,
   below: InstanceId?,
   program: Program,
-  edit layouts: Layouts,
+  edit tables: Tables,
 ) -> InstanceId {
-  proved require @agree_with(program, layouts.types.terms),
+  proved require @agree_with(program, tables.types.terms),
     below is none or (below else 0) < @frame_types.size
-  claim @agree_with(program, layouts.types.terms) and layouts.extends(old layouts)
+  claim @agree_with(program, tables.types.terms) and tables.grew_from(old tables)
   claim @extends(old self)
-  claim @is_callee(call, below, result, program, layouts.types.terms)
-  claim @inherited(below, layouts.types.terms)
-    == (old self).inherited(below, old layouts.types.terms)
+  claim @is_callee(call, below, result, program, tables.types.terms)
+  claim @inherited(below, tables.types.terms) == (old self).inherited(below, old tables.types.terms)
 
   site = program.site(call)
   in_scope = program.parameters_in_scope(site)
   inherited: List<TypeId> = if below is some(id) { @frame_types.key_at(id).arguments } else { [] }
-  arguments = layouts.substitute_each(site.arguments, in_scope, inherited)
-  spec passed = terms_of(arguments, layouts.types.terms)
-  prove program.arguments_of(call, @inherited(below, old layouts.types.terms)) == passed
+  arguments = tables.types.substitute_each(site.arguments, in_scope, inherited)
+  spec passed = terms_of(arguments, tables.types.terms)
+  prove program.arguments_of(call, @inherited(below, old tables.types.terms)) == passed
 
-  id = @intern(Frozen.of(Instance { function: site.callee, arguments }), program, edit layouts)
+  id = @intern(Frozen.of(Instance { function: site.callee, arguments }), program, edit tables)
   @callees[(call, below)] = id
   id
 }
@@ -376,23 +369,24 @@ fn Instances.intern(
   edit self,
   instance: Frozen<Instance>,
   program: Program,
-  edit layouts: Layouts,
+  edit tables: Tables,
 ) -> InstanceId {
-  spec passed = terms_of(instance.arguments, old layouts.types.terms)
+  spec passed = terms_of(instance.arguments, old tables.types.terms)
 
-  proved require @agree_with(program, layouts.types.terms),
-    every argument in instance.arguments { argument < layouts.types.terms.size }
-  claim @agree_with(program, layouts.types.terms) and layouts.extends(old layouts)
+  proved require @agree_with(program, tables.types.terms),
+    every argument in instance.arguments { argument < tables.types.terms.size }
+  claim @agree_with(program, tables.types.terms) and tables.grew_from(old tables)
   claim @extends(old self) and result < @frame_types.size
-  claim @target(result, layouts.types.terms)
+  claim @target(result, tables.types.terms)
     == Target { function: instance.function, arguments: passed }
 
   if @frame_types.position(instance) is some(id) { return id }
 
   callee = program.signature(instance.function)
-  frame_type = layouts.substitute(:record(callee.locals), callee.parameters, instance.arguments)
-  proof still_agree(self, program, old layouts.types.terms, program, layouts.types.terms)
-  prove terms_of(instance.arguments, layouts.types.terms) == passed
+  frame_type =
+    tables.types.substitute(:record(callee.locals), callee.parameters, instance.arguments)
+  proof still_agree(self, program, old tables.types.terms, program, tables.types.terms)
+  prove terms_of(instance.arguments, tables.types.terms) == passed
   @frame_types.position_or_insert(instance, frame_type)
 }
 

@@ -1,31 +1,29 @@
 import ./description { Member, Type }
 import ./program { CallSite, Signature }
-import ./samples { list, pair, sample_layouts, t, vec3 }
+import ./samples { list, pair, sample_tables, t, vec3 }
 
-type Machine { layouts: Layouts, program: Program, stack: Stack, instances: Instances }
+type Machine { tables: Tables, program: Program, stack: Stack, instances: Instances }
 
 fn Machine.new() -> Machine {
-  layouts = sample_layouts()
-  Machine { layouts, program: Program.new(), stack: Stack {}, instances: Instances.new() }
+  tables = sample_tables()
+  Machine { tables, program: Program.new(), stack: Stack {}, instances: Instances.new() }
 }
 
 // Every function here has one type parameter, T.
 fn Machine.function(edit self, name: Str, locals: [Member]) -> Function {
-  @program.add_function(@layouts.types.definitions, Signature { name, parameters: ["T"], locals })
+  @program.add_function(@tables.types.definitions, Signature { name, parameters: ["T"], locals })
 }
 
 fn Machine.call(edit self, caller: Function?, callee: Function, argument: Type) -> Call {
-  @program.add_call(@layouts.types.definitions, CallSite { caller, callee, arguments: [argument] })
+  @program.add_call(@tables.types.definitions, CallSite { caller, callee, arguments: [argument] })
 }
 
 fn Machine.enter(edit self, call: Call, locals: [u64]) { @stack.push(:call(call), locals) }
 
-fn Machine.resolve(edit self) -> List<TypeId> {
-  @instances.resolve(@stack, @program, edit @layouts)
-}
+fn Machine.resolve(edit self) -> List<TypeId> { @instances.resolve(@stack, @program, edit @tables) }
 
 fn Machine.holding(edit self, items: [Type]) -> List<TypeId> {
-  items.map(item => @layouts.substitute(:record([("item", item)]), [], []))
+  items.map(item => @tables.types.substitute(:record([("item", item)]), [], []))
 }
 
 test "one call site gives a new type at each depth" {
@@ -67,8 +65,7 @@ test "a loop of tail calls remembers nothing new after its first turns" {
   again = machine.call(walk, walk, t())
   machine.enter(machine.call(none, walk, vec3()), [0])
   for _ in 0..1000 {
-    entry =
-      machine.instances.tail_entry(again, machine.stack, machine.program, edit machine.layouts)
+    entry = machine.instances.tail_entry(again, machine.stack, machine.program, edit machine.tables)
     machine.stack.pop()
     machine.stack.push(entry, [0])
   }

@@ -34,13 +34,16 @@ pub spec fn Known.shape(self, id: TypeId) -> Shape {
   @shapes.get(id) else Shape { term: Term { form: :unknown }, parts: [] }
 }
 
-pub spec fn Known.agrees_with(self, remembered: [Layout?]) -> Bool {
+// Each layout has its type's size, and steps that stand for its type's pieces.
+pub spec fn Known.is_right(self) -> Bool {
   opaque
-  (every id, _ in @shapes { id < remembered.size and remembered[id] is not none })
-    and every id, entry in remembered {
+  (every id, _ in @shapes { id < @layouts.size and @layouts[id] is not none })
+    and every id, entry in @layouts {
       if entry is some(layout) { @has_layout(id, layout) }
     }
 }
+
+pub spec fn Known.grew_from(self, earlier: Known) -> Bool { @is_right() and @extends(earlier) }
 
 pub spec fn Known.has_layout(self, id: Int, layout: Layout) -> Bool {
   @shapes.get(id) is some(shape)
@@ -165,12 +168,13 @@ pub proof fn layout_is_kept(earlier: Known, later: Known, layout: Layout, shape:
   claim later.is_layout(layout, shape)
 }
 
-proof fn stays_right(earlier: Known, later: Known, remembered: [Layout?]) {
-  about earlier.agrees_with(remembered), later.agrees_with(remembered)
+proof fn stays_right(earlier: Known, later: Known) {
+  about earlier.is_right(), later.is_right()
 
   require later.extends(earlier),
     identical(later.shapes, earlier.shapes),
-    earlier.agrees_with(remembered)
+    later.layouts == earlier.layouts,
+    earlier.is_right()
 
-  claim later.agrees_with(remembered)
+  claim later.is_right()
 }

@@ -1,11 +1,8 @@
 // Works out how each type is laid out, and remembers the answer.
-import ./codes { Callee, Code, Codes, Meaning, meaning_of }
-import ./description { Type }
 import ./known { Known }
 import ./pieces { pieces_of, pieces_of_fields, shifted }
-import ./shape { Shape, Words, held_in_place, offset_of }
-import ./term { Term, term_of }
-import ./type_table { TypeId, TypeTable, stand_for, terms_of }
+import ./shape { Shape, held_in_place, offset_of }
+import ./type_table { TypeId, TypeTable, stand_for }
 
 // A part's steps are copied into the record that holds it only if there are this few. Otherwise a
 // pair of pairs of pairs would double its steps at each level.
@@ -39,12 +36,10 @@ NoLayout is Shown {
 }
 
 pub type Layouts {
-  pub readonly types: TypeTable,
   remembered: List<Layout?>,  // This is indexed by TypeId.
   pub readonly count: Size,
   pub readonly steps: List<Step>,
   pub readonly cases: List<TypeId>,
-  pub readonly codes: Codes,
 
   // The members of each type that an offset has been asked in. Collecting doesn't need their names.
   slots: Map<TypeId, Map<Text, Slot>>,
@@ -52,16 +47,13 @@ pub type Layouts {
   // What each remembered layout stands for.
   pub readonly shapes: ProofOnly<SpecMap<TypeId, Shape>>,
 }
-  // A remembered layout has its type's size, and steps that stand for its type's pieces.
-  claim @known().agrees_with(@remembered)
   claim @count == @remembered.count(layout => layout is not none)
-  claim @codes.agree_with(@types)
 
-pub spec fn Layouts.known(self) -> Known {
+pub spec fn Layouts.known(self, types: TypeTable) -> Known {
   Known {
-    definitions: @types.definitions,
-    terms: @types.terms,
-    distinct_terms: @types.term_table.terms,
+    definitions: types.definitions,
+    terms: types.terms,
+    distinct_terms: types.term_table.terms,
     shapes: @shapes,
     layouts: @remembered,
     steps: @steps,
@@ -69,128 +61,76 @@ pub spec fn Layouts.known(self) -> Known {
   }
 }
 
-pub spec fn Layouts.extends(self, earlier: Layouts) -> Bool {
-  @known().extends(earlier.known()) and identical(@codes, earlier.codes)
-}
-
-pub spec fn Layouts.with_codes(self, words: [u64]) -> Words {
-  Words { bare: words, codes: @codes.meanings }
-}
-
-pub fn Layouts.new(take types: TypeTable) -> Layouts {
+pub fn Layouts.new() -> Layouts {
   Layouts {
-    types,
     remembered: [],
     count: 0,
     steps: [],
     cases: [],
-    codes: Codes.new(),
     slots: Map(),
     shapes: proof_only(SpecMap<TypeId, Shape>()),
   }
 }
 
-// These two add types to the table, which leaves the layouts as they were.
-pub fn Layouts.substitute(
-  edit self,
-  written: Type,
-  parameters: [Text],
-  arguments: [TypeId],
-) -> TypeId {
-  proved require every argument in arguments { argument < @types.terms.size }
-  claim @extends(old self)
-  claim @types.terms.get(result)
-    == term_of(written, parameters, terms_of(arguments, old @types.terms))
-
-  @types.substitute(written, parameters, arguments)
-}
-
-pub fn Layouts.substitute_each(
-  edit self,
-  written: [Type],
-  parameters: [Text],
-  arguments: [TypeId],
-) -> List<TypeId> {
-  spec given = terms_of(arguments, old @types.terms)
-
-  proved require every argument in arguments { argument < @types.terms.size }
-  claim @extends(old self)
-  claim stand_for(result, written.map(each => term_of(each, parameters, given)), @types.terms)
-
-  @types.substitute_each(written, parameters, arguments)
-}
-
-pub fn Layouts.code_for(edit self, take callee: Callee, meaning: ProofOnly<Meaning>) -> Code {
-  spec given = old @codes.meanings
-
-  proved require callee.stands_for(meaning, @types.terms)
-  proved require every other in @codes.meanings {
-    not other.is_same_call(meaning) or other == meaning
-  }
-
-  claim identical(@types, old @types) and meaning_of(result, @codes.meanings) == meaning
-  claim @codes.meanings == if given.has(meaning) { given } else { given + [meaning] }
-
-  @codes.intern(callee, meaning, @types)
-}
-
-// Returns none if the word is no code.
-pub inline fn Layouts.callee(self, word: u64) -> read Callee? {
-  claim (result is none) == (meaning_of(word, @codes.meanings) is none)
-  claim if result is some(callee) and meaning_of(word, @codes.meanings) is some(meaning) {
-    callee.stands_for(meaning, @types.terms)
-  }
-
-  @codes.get(word)
-}
-
 // Returns none if the layout hasn't been worked out yet.
 inline fn Layouts.get(self, id: TypeId) -> Layout? {
-  claim (result is not none) == @shapes.has(id)
-  claim if result is some(layout) { @known().has_layout(id, layout) }
+  claim every types: TypeTable {
+    if @known(types).is_right() {
+      (result is not none) == @shapes.has(id)
+        and if result is some(layout) { @known(types).has_layout(id, layout) }
+    }
+  }
 
   try @remembered.get(id)
 }
 
 // This is for a type that must have been laid out already, such as a part of one that has.
 pub inline fn Layouts.get_or_panic(self, id: TypeId) -> Layout {
-  claim @known().has_layout(id, result) and @known().layout(id) == result
+  claim every types: TypeTable {
+    if @known(types).is_right() {
+      @known(types).has_layout(id, result) and @known(types).layout(id) == result
+    }
+  }
 
   @get(id) else panic("a type's parts are laid out before it is")
 }
 
 // The type has to be resolved. Returns none if it's larger than any memory.
-pub inline fn Layouts.get_or_work_out(edit self, id: TypeId) -> Layout? {
-  claim @extends(old self)
-  claim if result is some(layout) { @known().has_layout(id, layout) }
+pub inline fn Layouts.get_or_work_out(edit self, id: TypeId, edit types: TypeTable) -> Layout? {
+  proved require @known(types).is_right()
+  claim @known(types).grew_from((old self).known(old types))
+  claim if result is some(layout) { @known(types).has_layout(id, layout) }
 
-  @get(id) else @work_out(id)
+  @get(id) else @work_out(id, edit types)
 }
 
-pub fn Layouts.size_of(edit self, id: TypeId) -> Size fails NoLayout {
-  claim @extends(old self)
+pub fn Layouts.size_of(edit self, id: TypeId, edit types: TypeTable) -> Size fails NoLayout {
+  proved require @known(types).is_right()
+  claim @known(types).grew_from((old self).known(old types))
   claim if succeeds {
     @shapes.get(id) is some(shape)
-      and @types.terms.get(id) == shape.term
-      and shape.follows(@types.definitions)
+      and types.terms.get(id) == shape.term
+      and shape.follows(types.definitions)
       and result == shape.size()
   }
 
-  if not @types.is_resolved(id) { fail :unresolved }
-  @get_or_work_out(id)?.size else fail :too_large
+  if not types.is_resolved(id) { fail :unresolved }
+  @get_or_work_out(id, edit types)?.size else fail :too_large
 }
 
 // Returns where a field, or a case's contents, begins. Each name in the path goes one level in.
-pub fn Layouts.offset_of(edit self, id: TypeId, path: [Str]) -> Size fails NoLayout {
-  claim @extends(old self)
+pub fn Layouts.offset_of(edit self, id: TypeId, path: [Str], edit types: TypeTable) -> Size
+    fails NoLayout {
+  proved require @known(types).is_right()
+  claim @known(types).grew_from((old self).known(old types))
 
-  _ = @size_of(id)
+  _ = @size_of(id, edit types)
   var current = id, offset: Size = 0
   for name in path {
-    invariant @extends(old self)
+    invariant @known(types).grew_from((old self).known(old types))
 
-    body = @types.unfold(current)
-    if not @slots.has(body) { @slots[body] = @slots_of(body) }
+    body = types.unfold(current)
+    if not @slots.has(body) { @slots[body] = @slots_of(body, types) }
     slot = @slots[body].get(name) else fail :no_member(name)
     offset += slot.offset
     current = slot.item
@@ -200,8 +140,8 @@ pub fn Layouts.offset_of(edit self, id: TypeId, path: [Str]) -> Size fails NoLay
 }
 
 // The type has been laid out.
-fn Layouts.slots_of(self, id: TypeId) -> Map<Text, Slot> {
-  match @types.node(id) {
+fn Layouts.slots_of(self, id: TypeId, types: TypeTable) -> Map<Text, Slot> {
+  match types.node(id) {
     :record(fields) => {
       var slots = Map<Text, Slot>(), offset: Size = 0
       for (name, item) in fields {
@@ -218,33 +158,35 @@ fn Layouts.slots_of(self, id: TypeId) -> Map<Text, Slot> {
 
 // This doesn't recurse, since a generic function that calls itself can nest a type as deeply as its
 // stack goes.
-fn Layouts.work_out(edit self, id: TypeId) -> Layout? {
-  require @types.is_resolved(id)
-  claim @extends(old self)
-  claim if result is some(layout) { @known().has_layout(id, layout) }
+fn Layouts.work_out(edit self, id: TypeId, edit types: TypeTable) -> Layout? {
+  require types.is_resolved(id)
+  proved require @known(types).is_right()
+  claim @known(types).grew_from((old self).known(old types))
+  claim if result is some(layout) { @known(types).has_layout(id, layout) }
 
   var waiting: List<TypeId> = [id]
   while waiting.last() is some(next) {
-    invariant @extends(old self)
+    invariant @known(types).grew_from((old self).known(old types))
 
     if @get(next) is not none {
       waiting.pop()
       continue
     }
 
-    parts = @parts_in_place(next)
+    parts = parts_in_place(next, edit types)
     missing = parts.filter(part => @get(part) is none)
     if missing.is_empty() {
       prove every part in parts { @shapes.has(part) }
-      shape: ProofOnly<Shape> =
-        proof_only(Shape { term: @types.terms[next], parts: parts.map(part => @shape(part)) })
-      prove @known().are_shapes(parts, shape.parts)
+      shape: ProofOnly<Shape> = proof_only(
+        Shape { term: types.terms[next], parts: parts.map(part => @known(types).shape(part)) }
+      )
+      prove @known(types).are_shapes(parts, shape.parts)
       prove every part in parts {
-        @get(part) is some(layout) and @known().has_layout(part, layout)
+        @get(part) is some(layout) and @known(types).has_layout(part, layout)
       }
 
-      layout = try @combine(next, parts, shape)
-      @remember(next, layout, shape)
+      layout = try @combine(next, parts, shape, types)
+      @remember(next, layout, shape, types)
     } else {
       waiting.extend(missing)
     }
@@ -254,35 +196,46 @@ fn Layouts.work_out(edit self, id: TypeId) -> Layout? {
 }
 
 // What's behind a reference isn't among these, and is only laid out once an object of it is found.
-fn Layouts.parts_in_place(edit self, id: TypeId) -> List<TypeId> {
-  claim @extends(old self) and identical(@shapes, old @shapes)
-  claim id < @types.terms.size
-    and stand_for(result, held_in_place(@types.definitions, @types.terms[id]), @types.terms)
+fn parts_in_place(id: TypeId, edit types: TypeTable) -> List<TypeId> {
+  claim types.extends(old types)
+  claim id < types.terms.size
+    and stand_for(result, held_in_place(types.definitions, types.terms[id]), types.terms)
 
-  match @types.node(id) {
+  match types.node(id) {
     :number | :unknown | :reference(_) | :array(_) | :closure => []
-    :repeat(..) | :record(_) | :variant(_) => @types.node(id).parts()
-    :named(..) => [@types.unfold_once(id)]
+    :repeat(..) | :record(_) | :variant(_) => types.node(id).parts()
+    :named(..) => [types.unfold_once(id)]
   }
 }
 
-pub spec fn Layouts.shape(self, id: TypeId) -> Shape { @known().shape(id) }
-
 // `shape` is that of the type `id`, and its parts have been laid out.
-spec fn Layouts.is_ready(self, id: TypeId, parts: [TypeId], shape: Shape) -> Bool {
-  @types.terms.get(id) == shape.term
-    and stand_for(parts, held_in_place(@types.definitions, shape.term), @types.terms)
-    and @known().are_shapes(parts, shape.parts)
+spec fn Layouts.is_ready(
+  self,
+  id: TypeId,
+  parts: [TypeId],
+  shape: Shape,
+  types: TypeTable,
+) -> Bool {
+  @known(types).is_right()
+    and types.terms.get(id) == shape.term
+    and stand_for(parts, held_in_place(types.definitions, shape.term), types.terms)
+    and @known(types).are_shapes(parts, shape.parts)
 }
 
-fn Layouts.combine(edit self, id: TypeId, parts: [TypeId], shape: ProofOnly<Shape>) -> Layout? {
-  proved require @is_ready(id, parts, shape)
-  claim @extends(old self) and identical(@shapes, old @shapes)
-  claim if result is some(layout) { @known().is_layout(layout, shape) }
+fn Layouts.combine(
+  edit self,
+  id: TypeId,
+  parts: [TypeId],
+  shape: ProofOnly<Shape>,
+  types: TypeTable,
+) -> Layout? {
+  proved require @is_ready(id, parts, shape, types)
+  claim @known(types).grew_from((old self).known(types)) and identical(@shapes, old @shapes)
+  claim if result is some(layout) { @known(types).is_layout(layout, shape) }
 
   sizes = parts.map(part => i128(@get_or_panic(part).size))
   prove sizes == shape.parts.map(part => part.size())
-  size: i128 = match @types.node(id) {
+  size: i128 = match types.node(id) {
     :number | :reference(_) => 1
     :array(_) | :closure => 2
     :repeat(count, _) => count * sizes[0]
@@ -294,7 +247,7 @@ fn Layouts.combine(edit self, id: TypeId, parts: [TypeId], shape: ProofOnly<Shap
   prove size == shape.size()
   checked_size = try Size.of(size)
   first_step = @steps.size
-  steps = @steps_for(id, parts, shape)
+  steps = @steps_for(id, parts, shape, types)
   @steps.append(steps)
   Layout { size: checked_size, first_step, step_count: @steps.size - first_step }
 }
@@ -304,21 +257,24 @@ fn Layouts.steps_for(
   id: TypeId,
   parts: [TypeId],
   shape: ProofOnly<Shape>,
+  types: TypeTable,
 ) -> List<Step> {
-  proved require @is_ready(id, parts, shape)
-  claim @extends(old self) and identical(@shapes, old @shapes) and @steps == old @steps
-  claim @known().are_steps(result, pieces_of(shape))
+  proved require @is_ready(id, parts, shape, types)
+  claim @known(types).grew_from((old self).known(types))
+    and identical(@shapes, old @shapes)
+    and @steps == old @steps
+  claim @known(types).are_steps(result, pieces_of(shape))
 
   has_references = parts.any(part => @get_or_panic(part).step_count > 0)
   prove has_references == any part in shape.parts { pieces_of(part).size > 0 }
-  action: Action = match @types.node(id) {
+  action: Action = match types.node(id) {
     :number | :unknown => return []
     :reference(target) => :reference(target)
     :array(item) => :array(item)
     :closure => :closure
     // A step into one item would cost a turn for each level of nesting, in a value of any size.
     :record(_) | :named(..) | :repeat(1, _) =>
-      return @steps_for_fields(parts, proof_only(shape.parts))
+      return @steps_for_fields(parts, proof_only(shape.parts), types)
     :repeat(count, _) => if has_references and count > 0 {
       :in_place(parts[0], count)
     } else {
@@ -334,14 +290,20 @@ fn Layouts.steps_for(
   [Step { offset: 0, action }]
 }
 
-fn Layouts.steps_for_fields(self, fields: [TypeId], shapes: ProofOnly<List<Shape>>) -> List<Step> {
-  proved require @known().are_shapes(fields, shapes)
-  claim @known().are_steps(result, pieces_of_fields(shapes, fields.size))
+// This and `remember` only take `types` for claims.
+fn Layouts.steps_for_fields(
+  self,
+  fields: [TypeId],
+  shapes: ProofOnly<List<Shape>>,
+  _types: TypeTable,
+) -> List<Step> {
+  proved require @known(_types).is_right(), @known(_types).are_shapes(fields, shapes)
+  claim @known(_types).are_steps(result, pieces_of_fields(shapes, fields.size))
 
   var steps = List<Step>(), offset: Size = 0
   for done, field in fields {
     invariant offset == offset_of(shapes, done)
-    invariant @known().are_steps(steps, pieces_of_fields(shapes, done))
+    invariant @known(_types).are_steps(steps, pieces_of_fields(shapes, done))
 
     layout = @get_or_panic(field)
     if layout.step_count > max_copied_steps {
@@ -349,7 +311,7 @@ fn Layouts.steps_for_fields(self, fields: [TypeId], shapes: ProofOnly<List<Shape
     } else {
       spec inner = shifted(pieces_of(shapes[done]), offset)
       for copied, step in @steps_of(layout) {
-        invariant @known().are_steps(steps, pieces_of_fields(shapes, done) + inner[..copied])
+        invariant @known(_types).are_steps(steps, pieces_of_fields(shapes, done) + inner[..copied])
 
         steps.push(Step { ..step, offset: offset + step.offset })
       }
@@ -365,12 +327,19 @@ fn Layouts.steps_of(self, layout: Layout) -> [Step] {
   @steps[layout.first_step..layout.first_step + layout.step_count]
 }
 
-fn Layouts.remember(edit self, id: TypeId, layout: Layout, shape: ProofOnly<Shape>) {
-  proved require not @shapes.has(id),
-    @types.terms.get(id) == shape.term,
-    shape.follows(@types.definitions),
-    @known().is_layout(layout, shape)
-  claim @extends(old self)
+fn Layouts.remember(
+  edit self,
+  id: TypeId,
+  layout: Layout,
+  shape: ProofOnly<Shape>,
+  _types: TypeTable,
+) {
+  proved require @known(_types).is_right(),
+    not @shapes.has(id),
+    _types.terms.get(id) == shape.term,
+    shape.follows(_types.definitions),
+    @known(_types).is_layout(layout, shape)
+  claim @known(_types).grew_from((old self).known(_types))
 
   @shapes = proof_only(@shapes.with_entry(id, shape))
   @remembered.grow_to(id + 1, none)

@@ -1,18 +1,17 @@
 import ./description { Definitions, Type }
-import ./samples { cell, generic, list, nest, option, pair, sample_layouts, t, vec3 }
-
-fn Layouts.id(edit self, written: Type) -> TypeId { @types.substitute(written, [], []) }
+import ./samples { cell, generic, id_of, list, nest, option, pair, sample_tables, t, vec3 }
+import ./tables { Tables }
 
 fn size(written: Type) -> Int {
-  var layouts = sample_layouts()
-  id = layouts.id(written)
-  layouts.size_of(id)
+  var tables = sample_tables()
+  id = id_of(edit tables, written)
+  tables.layouts.size_of(id, edit tables.types)
 }
 
 fn offset(written: Type, path: [Str]) -> Int {
-  var layouts = sample_layouts()
-  id = layouts.id(written)
-  layouts.offset_of(id, path)
+  var tables = sample_tables()
+  id = id_of(edit tables, written)
+  tables.layouts.offset_of(id, path, edit tables.types)
 }
 
 test "a type takes the words of its parts, and no more" {
@@ -47,64 +46,66 @@ test "a size can't overflow" {
 }
 
 test "a layout is only worked out once" {
-  var layouts = sample_layouts()
-  id = layouts.id(cell(vec3()))
-  first = layouts.get_or_work_out(id)
-  count = layouts.count
-  expect layouts.get_or_work_out(id) == first and layouts.count == count
+  var tables = sample_tables()
+  id = id_of(edit tables, cell(vec3()))
+  first = tables.layouts.get_or_work_out(id, edit tables.types)
+  count = tables.layouts.count
+  expect tables.layouts.get_or_work_out(id, edit tables.types) == first
+    and tables.layouts.count == count
 }
 
 test "a very deep type is laid out without running out of stack" {
-  var layouts = sample_layouts(), id = layouts.id(:number)
-  for _ in 0..30_000 { id = layouts.substitute(option(t()), ["T"], [id]) }
-  expect layouts.size_of(id) == 30_001
+  var tables = sample_tables(), id = id_of(edit tables, :number)
+  for _ in 0..30_000 { id = tables.types.substitute(option(t()), ["T"], [id]) }
+  expect tables.layouts.size_of(id, edit tables.types) == 30_001
 }
 
-fn Layouts.steps_in(edit self, written: Type) -> List<Step> {
-  id = @id(written)
-  layout = @get_or_work_out(id) else panic("the type is small")
-  @steps_of(layout)
+fn steps_in(edit tables: Tables, written: Type) -> List<Step> {
+  id = id_of(edit tables, written)
+  layout = tables.layouts.get_or_work_out(id, edit tables.types) else panic("the type is small")
+  tables.layouts.steps_of(layout)
 }
 
 test "a type that has only numbers has no steps" {
-  var layouts = sample_layouts()
+  var tables = sample_tables()
   numbers = each(vec3(), option(vec3()), :repeat(9, vec3()), :repeat(0, list(:number)))
-  expect layouts.steps_in(numbers).is_empty()
+  expect steps_in(edit tables, numbers).is_empty()
 }
 
 test "a record's steps lead to its references" {
-  var layouts = sample_layouts()
-  expect layouts.steps_in(pair(cell(vec3()), :array(:number))) == [
-    Step { offset: 3, action: :reference(layouts.id(cell(vec3()))) },
-    Step { offset: 4, action: :array(layouts.id(:number)) },
+  var tables = sample_tables()
+  expect steps_in(edit tables, pair(cell(vec3()), :array(:number))) == [
+    Step { offset: 3, action: :reference(id_of(edit tables, cell(vec3()))) },
+    Step { offset: 4, action: :array(id_of(edit tables, :number)) },
   ]
 }
 
 test "a variant's step names the type of each case" {
-  var layouts = sample_layouts()
-  steps = layouts.steps_in(pair(vec3(), option(list(:number))))
+  var tables = sample_tables()
+  steps = steps_in(edit tables, pair(vec3(), option(list(:number))))
   expect steps == [Step { offset: 3, action: :variant(0, 2) }]
-  cases = [layouts.id(:record([])), layouts.id(list(:number))]
-  expect layouts.cases == cases
+  cases = [id_of(edit tables, :record([])), id_of(edit tables, list(:number))]
+  expect tables.layouts.cases == cases
 }
 
 test "a type's steps don't double as its size does" {
-  var layouts = sample_layouts(), id = layouts.id(list(:number))
-  for _ in 0..50 { id = layouts.substitute(pair(t(), t()), ["T"], [id]) }
-  expect layouts.size_of(id) == 1 << 50 and layouts.steps.size < 1000
+  var tables = sample_tables(), id = id_of(edit tables, list(:number))
+  for _ in 0..50 { id = tables.types.substitute(pair(t(), t()), ["T"], [id]) }
+  expect tables.layouts.size_of(id, edit tables.types) == 1 << 50
+    and tables.layouts.steps.size < 1000
 }
 
 test "a repeat of one item leads straight to that item's references" {
-  var layouts = sample_layouts()
-  expect layouts.steps_in(:repeat(1, :repeat(1, :reference(vec3()))))
-    == [Step { offset: 0, action: :reference(layouts.id(vec3())) }]
+  var tables = sample_tables()
+  expect steps_in(edit tables, :repeat(1, :repeat(1, :reference(vec3()))))
+    == [Step { offset: 0, action: :reference(id_of(edit tables, vec3())) }]
 }
 
 test "an alias of an alias uses the layout that's remembered for it" {
-  var layouts = Layouts.new(TypeTable.new(Definitions.new([generic("Same", t())])))
-  var id = layouts.id(:number)
+  var tables = Tables.new(Definitions.new([generic("Same", t())]))
+  var id = id_of(edit tables, :number)
   for _ in 0..30_000 {
-    id = layouts.substitute(:named("Same", [t()]), ["T"], [id])
-    expect layouts.size_of(id) == 1
+    id = tables.types.substitute(:named("Same", [t()]), ["T"], [id])
+    expect tables.layouts.size_of(id, edit tables.types) == 1
   }
 }

@@ -6,9 +6,10 @@
 part proofs/lookalikes
 
 import ./known { Known, steps_cover }
-import ./layouts { Layout, Layouts, Step }
+import ./layouts { Layout, Step }
 import ./pieces { each_is_empty, one_value }
 import ./shape { Reference, Words, splits_items }
+import ./tables { Tables }
 import ./usage { Usage }
 import ./walk { NoSuchCase, NoSuchCode, View }
 
@@ -31,31 +32,31 @@ pub spec fn Lookalikes.have(self, references: [Reference], words: Words, known: 
   }
 }
 
-pub fn Lookalikes.new(first: View, words: [u64], layouts: Layouts) -> Lookalikes
+pub fn Lookalikes.new(first: View, words: [u64], tables: Tables) -> Lookalikes
     fails NoSuchCase | NoSuchCode {
-  spec references = first.span(layouts.known()).references(layouts.with_codes(words))
+  spec references = first.span(tables.known()).references(tables.with_codes(words))
 
-  proved require layouts.shapes.has(first.item)
-  claim if fails NoSuchCode(bad) { layouts.with_codes(words).lacks_code(bad.at) }
+  proved require tables.layouts.shapes.has(first.item)
+  claim if fails NoSuchCode(bad) { tables.with_codes(words).lacks_code(bad.at) }
   claim if succeeds {
-    result.have(references, layouts.with_codes(words), layouts.known())
+    result.have(references, tables.with_codes(words), tables.known())
   }
 
   var lookalikes = Lookalikes { views: [], usage: Usage.new() }
-  lookalikes.add(first, words, layouts)
+  lookalikes.add(first, words, tables)
   lookalikes
 }
 
-pub fn Lookalikes.add(edit self, view: View, words: [u64], layouts: Layouts)
+pub fn Lookalikes.add(edit self, view: View, words: [u64], tables: Tables)
     fails NoSuchCase | NoSuchCode {
-  spec coded = layouts.with_codes(words)
-  spec references = view.span(layouts.known()).references(coded)
+  spec coded = tables.with_codes(words)
+  spec references = view.span(tables.known()).references(coded)
 
-  proved require layouts.shapes.has(view.item), @have(references, coded, layouts.known())
+  proved require tables.layouts.shapes.has(view.item), @have(references, coded, tables.known())
   claim if fails NoSuchCode(bad) { coded.lacks_code(bad.at) }
-  claim if succeeds { @have(references, coded, layouts.known()) }
+  claim if succeeds { @have(references, coded, tables.known()) }
 
-  @usage.add(view, words, layouts)
+  @usage.add(view, words, tables)
   @views.push(view)
 }
 
@@ -66,18 +67,18 @@ pub fn Lookalikes.include(
   view: View,
   effort: Int,
   words: [u64],
-  layouts: Layouts,
+  tables: Tables,
   references: ProofOnly<List<Reference>>,
 ) -> Bool {
-  spec coded = layouts.with_codes(words)
+  spec coded = tables.with_codes(words)
 
-  proved require @have(references, coded, layouts.known())
-  claim if result { view.span(layouts.known()).references(coded) == references }
+  proved require @have(references, coded, tables.known())
+  claim if result { view.span(tables.known()).references(coded) == references }
 
   var steps_left = effort
   for seen in reverse @views {
     whole = Pair { seen: seen.step(), new: view.step() }
-    if @are_alike(whole, edit steps_left, words, layouts) { return true }
+    if @are_alike(whole, edit steps_left, words, tables) { return true }
 
     if steps_left < 0 { break }
   }
@@ -90,9 +91,9 @@ fn Lookalikes.are_alike(
   whole: Pair,
   edit steps_left: Int,
   words: [u64],
-  layouts: Layouts,
+  tables: Tables,
 ) -> Bool {
-  spec setting = @setting(words, layouts)
+  spec setting = @setting(words, tables)
 
   proved require setting.is_complete()
   claim if result { setting.agrees(whole) }
@@ -101,7 +102,7 @@ fn Lookalikes.are_alike(
   while waiting.pop() is some(pair) {
     invariant if setting.all_agree(waiting) { setting.agrees(whole) }
 
-    parts = @parts_of(pair, words, layouts)
+    parts = @parts_of(pair, words, tables)
     steps_left -= 1 + (parts?.size else 0)
     if steps_left < 0 { return false }
     waiting.extend(parts else return false)
@@ -111,8 +112,8 @@ fn Lookalikes.are_alike(
 }
 
 // Returns the smaller pairs that have to agree for this one to, or none if it may not even then.
-fn Lookalikes.parts_of(self, pair: Pair, _words: [u64], layouts: Layouts) -> List<Pair>? {
-  spec setting = @setting(_words, layouts)
+fn Lookalikes.parts_of(self, pair: Pair, _words: [u64], tables: Tables) -> List<Pair>? {
+  spec setting = @setting(_words, tables)
 
   proved require setting.is_complete()
   claim if result is some(parts) and setting.all_agree(parts) { setting.agrees(pair) }
@@ -122,19 +123,19 @@ fn Lookalikes.parts_of(self, pair: Pair, _words: [u64], layouts: Layouts) -> Lis
 
   match (pair.seen.action, pair.new.action) {
     (:reference(seen), :reference(new)) | (:array(seen), :array(new)) => {
-      if pair.is_used and layouts.types.term_id(seen) != layouts.types.term_id(new) { return none }
+      if pair.is_used and tables.types.term_id(seen) != tables.types.term_id(new) { return none }
       []
     }
     (:in_place(seen, count), :in_place(new, new_count)) if count == new_count => {
-      (one, other) = (layouts.get_or_panic(seen), layouts.get_or_panic(new))
+      (one, other) = (tables.layouts.get_or_panic(seen), tables.layouts.get_or_panic(new))
       if one.step_count != other.step_count { return none }
 
       // A size only matters if it says where the next item is.
       if count > 1 and one.size != other.size { return none }
 
       parts = List.filled_by(one.step_count, at => Pair {
-        seen: layouts.steps[one.first_step + at],
-        new: layouts.steps[other.first_step + at],
+        seen: tables.layouts.steps[one.first_step + at],
+        new: tables.layouts.steps[other.first_step + at],
         is_used: @usage.steps.has(one.first_step + at),
       })
 
@@ -144,10 +145,10 @@ fn Lookalikes.parts_of(self, pair: Pair, _words: [u64], layouts: Layouts) -> Lis
     (:variant(seen, count), :variant(new, new_count)) if count == new_count => {
       // A case that no value is in may hold anything, so it's only paired with itself.
       parts = List.filled_by(count, case => Pair {
-        seen: case_step(seen + case, layouts),
+        seen: case_step(seen + case, tables),
         new: case_step(
           if @usage.cases.has(seen + case) { new + case } else { seen + case },
-          layouts,
+          tables,
         ),
       })
 
@@ -158,6 +159,6 @@ fn Lookalikes.parts_of(self, pair: Pair, _words: [u64], layouts: Layouts) -> Lis
   }
 }
 
-fn case_step(case: Size, layouts: Layouts) -> Step {
-  Step { offset: 0, action: :in_place(layouts.cases[case], 1) }
+fn case_step(case: Size, tables: Tables) -> Step {
+  Step { offset: 0, action: :in_place(tables.layouts.cases[case], 1) }
 }

@@ -1,7 +1,7 @@
 // Types that several files' tests use.
 import ./description { Definition, Definitions, Type }
-import ./layouts { Layouts }
-import ./type_table { TypeTable }
+import ./tables { Tables }
+import ./type_table { TypeId }
 
 pub fn t() -> Type { :parameter("T") }
 pub fn vec3() -> Type { :named("Vec3", []) }
@@ -29,4 +29,8 @@ pub fn samples() -> List<Definition> {
 
 pub fn generic(name: Str, body: Type) -> Definition { Definition { name, parameters: ["T"], body } }
 
-pub fn sample_layouts() -> Layouts { Layouts.new(TypeTable.new(Definitions.new(samples()))) }
+pub fn sample_tables() -> Tables { Tables.new(Definitions.new(samples())) }
+
+pub fn id_of(edit tables: Tables, written: Type) -> TypeId {
+  tables.types.substitute(written, [], [])
+}

@@ -7,7 +7,7 @@ import ./census { Census, Snapshot, reaches_from_frame, reaches_further, referen
 import ./codes { meaning_of }
 import ./extent { Extent }
 import ./known { Known, layout_is_kept }
-import ./layouts { Action, Layout, Layouts }
+import ./layouts { Action, Layout }
 import ./marks { Marks, Sighting }
 import ./pieces {
   each_is_empty, first_piece, one_value, pieces_cover, pieces_of, references_in_pieces,
@@ -15,6 +15,7 @@ import ./pieces {
 import ./shape { Reference, Shape, Span, Words, splits_items }
 import ./space { Address, Area, Space, null }
 import ./stack { Stack }
+import ./tables { Tables }
 import ./term { Term }
 import ./type_table { TypeId }
 import ./walk { NoSuchCase, NoSuchCode, View }
@@ -79,34 +80,30 @@ type Tracer {
 // The marks, and what they stand for.
 pub data Traced { marks: Marks, census: ProofOnly<Census> }
 
-pub spec fn snapshot(
-  heap: Space,
-  stack: Stack,
-  frame_types: [TypeId],
-  layouts: Layouts,
-) -> Snapshot {
+pub spec fn snapshot(heap: Space, stack: Stack, frame_types: [TypeId], tables: Tables) -> Snapshot {
   frames = range_list(0, frame_types.size).map(depth => Span {
     at: stack.frames.get(depth)?.start else 0,
-    shape: layouts.shape(frame_types[depth]),
+    shape: tables.known().shape(frame_types[depth]),
   })
 
   Snapshot {
-    definitions: layouts.types.definitions,
-    codes: layouts.codes.meanings,
+    definitions: tables.types.definitions,
+    codes: tables.codes.meanings,
     heap,
     stack: stack.words,
     frames,
   }
 }
 
-pub fn trace_live(heap: Space, stack: Stack, frame_types: [TypeId], edit layouts: Layouts) -> Traced
+pub fn trace_live(heap: Space, stack: Stack, frame_types: [TypeId], edit tables: Tables) -> Traced
     fails BadWord {
-  spec before = snapshot(heap, stack, frame_types, old layouts)
+  spec before = snapshot(heap, stack, frame_types, old tables)
   spec coded = before.words(:stack)
 
-  proved require frame_types.size == stack.frames.size,
-    every id in frame_types { layouts.shapes.has(id) }
-  claim layouts.extends(old layouts)
+  proved require tables.agree(),
+    frame_types.size == stack.frames.size,
+    every id in frame_types { tables.layouts.shapes.has(id) }
+  claim tables.grew_from(old tables)
   claim if succeeds {
     identical(result.census.before, before) and result.census.is_complete()
   }
@@ -135,9 +132,9 @@ pub fn trace_live(heap: Space, stack: Stack, frame_types: [TypeId], edit layouts
     in_hand: proof_only(references_in(before.frames, coded)),
   }
 
-  prove tracer.is_sound(:stack, layouts.known())
+  prove tracer.is_sound(:stack, tables.known())
   for depth, frame in stack.frames {
-    invariant layouts.extends(old layouts) and tracer.is_sound(:stack, layouts.known())
+    invariant tables.grew_from(old tables) and tracer.is_sound(:stack, tables.known())
     invariant tracer.in_hand == references_in(before.frames[depth..], coded)
 
     run = Run {
@@ -149,7 +146,7 @@ pub fn trace_live(heap: Space, stack: Stack, frame_types: [TypeId], edit layouts
 
     prove tracer.in_hand
       == run.span().references(coded) + references_in(before.frames[depth + 1..], coded)
-    tracer.scan_frame(run, stack.words, heap, edit layouts) catch e {
+    tracer.scan_frame(run, stack.words, heap, edit tables) catch e {
       if e.area == :heap { fail e.in_heap(heap) }
       fail BadWord {
         place: :stack(depth, e.at - frame.start),
@@ -159,10 +156,10 @@ pub fn trace_live(heap: Space, stack: Stack, frame_types: [TypeId], edit layouts
     }
   }
 
-  proof turns_to_heap(tracer, layouts.known())
-  tracer.scan_heap(heap, edit layouts) catch e { fail e.in_heap(heap) }
+  proof turns_to_heap(tracer, tables.known())
+  tracer.scan_heap(heap, edit tables) catch e { fail e.in_heap(heap) }
 
-  proof is_finished(tracer, layouts.known())
+  proof is_finished(tracer, tables.known())
   Traced { marks: tracer.marks, census: tracer.census }
 }
 
@@ -170,75 +167,74 @@ fn FaultAt.in_heap(self, heap: Space) -> BadWord {
   BadWord { place: :heap(heap.base + u64(@at)), word: heap.words[@at], fault: @fault }
 }
 
-inline fn Tracer.scan_frame(edit self, frame: Run, stack: [u64], heap: Space, edit layouts: Layouts)
+inline fn Tracer.scan_frame(edit self, frame: Run, stack: [u64], heap: Space, edit tables: Tables)
     fails FaultAt {
   spec coded = (old self).words(:stack)
   spec references = frame.span().references(coded)
 
-  proved require @is_scanning(:stack, stack, heap, layouts), @holds(frame, coded, layouts)
-  claim layouts.extends(old layouts)
+  proved require @is_scanning(:stack, stack, heap, tables), @holds(frame, coded, tables)
+  claim tables.grew_from(old tables)
   claim if fails FaultAt(e) { e.is_fair_to(old @census.before, :stack) }
   claim if succeeds {
-    @is_sound(:stack, layouts.known())
+    @is_sound(:stack, tables.known())
       and @has_handled(old self, :stack, references)
       and @stack_runs.size == 0
   }
 
-  @put_off(:stack, frame, layouts)
-  while @take_run(:stack, layouts) is some(run) {
-    invariant layouts.extends(old layouts)
-      and @is_sound(:stack, layouts.known())
+  @put_off(:stack, frame, tables)
+  while @take_run(:stack, tables) is some(run) {
+    invariant tables.grew_from(old tables)
+      and @is_sound(:stack, tables.known())
       and @has_handled(old self, :stack, references)
 
-    @scan_run(run, :stack, stack, heap, edit layouts)
+    @scan_run(run, :stack, stack, heap, edit tables)
   }
 }
 
-fn Tracer.scan_heap(edit self, heap: Space, edit layouts: Layouts) fails FaultAt {
-  proved require @is_scanning(:heap, heap.words, heap, layouts)
-  claim layouts.extends(old layouts)
+fn Tracer.scan_heap(edit self, heap: Space, edit tables: Tables) fails FaultAt {
+  proved require @is_scanning(:heap, heap.words, heap, tables)
+  claim tables.grew_from(old tables)
   claim if fails FaultAt(e) { e.is_fair_to(old @census.before, :heap) }
   claim if succeeds {
-    @is_sound(:heap, layouts.known()) and @has_handled(old self, :heap, []) and @heap_runs.size == 0
+    @is_sound(:heap, tables.known()) and @has_handled(old self, :heap, []) and @heap_runs.size == 0
   }
 
   var batch = List<Run>()
-  while @take_run(:heap, layouts) is some(run) {
-    invariant layouts.extends(old layouts)
-      and @is_sound(:heap, layouts.known())
+  while @take_run(:heap, tables) is some(run) {
+    invariant tables.grew_from(old tables)
+      and @is_sound(:heap, tables.known())
       and @has_handled(old self, :heap, [])
 
-    @scan_run(run, :heap, heap.words, heap, edit layouts)
+    @scan_run(run, :heap, heap.words, heap, edit tables)
     if @heap_runs.size < 2 { continue }
 
-    @take_batch(edit batch, layouts)
+    @take_batch(edit batch, tables)
     for waiting in batch { heap.words.prefetch(waiting.at) }
-    @scan_batch(batch, heap, edit layouts)
+    @scan_batch(batch, heap, edit tables)
   }
 }
 
-inline fn Tracer.scan_batch(edit self, batch: [Run], heap: Space, edit layouts: Layouts)
+inline fn Tracer.scan_batch(edit self, batch: [Run], heap: Space, edit tables: Tables)
     fails FaultAt {
   spec coded = (old self).words(:heap)
 
-  proved require @is_scanning(:heap, heap.words, heap, layouts),
-    are_laid_out(batch, layouts.known())
+  proved require @is_scanning(:heap, heap.words, heap, tables), are_laid_out(batch, tables.known())
   proved require references_in_runs(batch, coded).is_prefix_of(@in_hand)
-  claim layouts.extends(old layouts)
+  claim tables.grew_from(old tables)
   claim if fails FaultAt(e) { e.is_fair_to(old @census.before, :heap) }
   claim if succeeds {
-    @is_sound(:heap, layouts.known())
+    @is_sound(:heap, tables.known())
       and @has_handled(old self, :heap, references_in_runs(batch, coded))
   }
 
   spec rest = @in_hand[references_in_runs(batch, coded).size..]
   for done, run in batch {
-    invariant layouts.extends(old layouts)
-      and @is_sound(:heap, layouts.known())
+    invariant tables.grew_from(old tables)
+      and @is_sound(:heap, tables.known())
       and @continues(old self, :heap)
     invariant @in_hand == references_in_runs(batch[done..], coded) + rest
 
-    @scan_run(run, :heap, heap.words, heap, edit layouts)
+    @scan_run(run, :heap, heap.words, heap, edit tables)
   }
 }
 
@@ -249,44 +245,44 @@ inline fn Tracer.scan_run(
   area: Area,
   words: [u64],
   heap: Space,
-  edit layouts: Layouts,
+  edit tables: Tables,
 ) fails FaultAt {
   spec coded = (old self).words(area)
 
-  proved require @is_scanning(area, words, heap, layouts), @holds(run, coded, layouts)
-  claim layouts.extends(old layouts)
+  proved require @is_scanning(area, words, heap, tables), @holds(run, coded, tables)
+  claim tables.grew_from(old tables)
   claim if fails FaultAt(e) { e.is_fair_to(old @census.before, area) }
   claim if succeeds {
-    @is_sound(area, layouts.known()) and @has_handled(old self, area, run.span().references(coded))
+    @is_sound(area, tables.known()) and @has_handled(old self, area, run.span().references(coded))
   }
 
   spec rest = @in_hand[run.span().references(coded).size..]
-  layout = layouts.get_or_panic(run.item)
+  layout = tables.layouts.get_or_panic(run.item)
   count = min(run.count, items_per_turn)
   if count < run.count {
     later = Run { ..run, at: run.at + count * layout.size, count: run.count - count }
     spec now = run.shape.references_in_each(count, coded, run.at)
     proof splits_items(run.shape, count, run.count, coded, run.at)
     @in_hand = proof_only(later.span().references(coded) + now + rest)
-    proof moves_pending(old self, self, area, layouts.known())
-    @put_off(area, later, layouts)
+    proof moves_pending(old self, self, area, tables.known())
+    @put_off(area, later, tables)
   }
 
   for index in 0..count {
-    invariant layouts.extends(old layouts)
-      and @is_sound(area, layouts.known())
+    invariant tables.grew_from(old tables)
+      and @is_sound(area, tables.known())
       and @continues(old self, area)
     invariant @in_hand
       == run.shape.references_in_each(count - index, coded, run.at + index * layout.size) + rest
 
     at = run.at + index * layout.size
     proof splits_items(run.shape, 1, count - index, coded, at)
-    proof layout_is_kept((old layouts).known(), layouts.known(), layout, run.shape)
+    proof layout_is_kept((old tables).known(), tables.known(), layout, run.shape)
     prove @in_hand
       == run.shape.references(coded, at)
         + run.shape.references_in_each(count - index - 1, coded, at + layout.size)
         + rest
-    @scan_value(layout, run.shape, at, area, words, heap, edit layouts)
+    @scan_value(layout, run.shape, at, area, words, heap, edit tables)
   }
 }
 
@@ -299,33 +295,33 @@ inline fn Tracer.scan_value(
   area: Area,
   words: [u64],
   heap: Space,
-  edit layouts: Layouts,
+  edit tables: Tables,
 ) fails FaultAt {
   spec coded = (old self).words(area)
 
-  proved require @is_scanning(area, words, heap, layouts), layouts.known().is_layout(layout, shape)
+  proved require @is_scanning(area, words, heap, tables), tables.known().is_layout(layout, shape)
   proved require shape.references(coded, at).is_prefix_of(@in_hand)
-  claim layouts.extends(old layouts)
+  claim tables.grew_from(old tables)
   claim if fails FaultAt(e) { e.is_fair_to(old @census.before, area) }
   claim if succeeds {
-    @is_sound(area, layouts.known()) and @has_handled(old self, area, shape.references(coded, at))
+    @is_sound(area, tables.known()) and @has_handled(old self, area, shape.references(coded, at))
   }
 
   spec rest = @in_hand[shape.references(coded, at).size..]
   spec pieces = pieces_of(shape)
   proof pieces_cover(shape, coded, at)
   for index in 0..layout.step_count {
-    invariant layouts.extends(old layouts)
-      and @is_sound(area, layouts.known())
+    invariant tables.grew_from(old tables)
+      and @is_sound(area, tables.known())
       and @continues(old self, area)
     invariant @in_hand == references_in_pieces(pieces[index..], coded, at) + rest
 
-    step = layouts.steps[layout.first_step + index]
+    step = tables.layouts.steps[layout.first_step + index]
     spec piece = Span { ..pieces[index], at: at + step.offset }
-    proof layout_is_kept((old layouts).known(), layouts.known(), layout, shape)
+    proof layout_is_kept((old tables).known(), tables.known(), layout, shape)
     proof first_piece(pieces[index..], coded, at)
-    prove layouts.known().is_step(step, pieces[index])
-    @take_step(step.action, proof_only(piece), at + step.offset, area, words, heap, edit layouts)
+    prove tables.known().is_step(step, pieces[index])
+    @take_step(step.action, proof_only(piece), at + step.offset, area, words, heap, edit tables)
   }
 }
 
@@ -337,37 +333,37 @@ inline fn Tracer.take_step(
   area: Area,
   words: [u64],
   heap: Space,
-  edit layouts: Layouts,
+  edit tables: Tables,
 ) fails FaultAt {
   spec coded = (old self).words(area)
 
-  proved require @is_scanning(area, words, heap, layouts),
+  proved require @is_scanning(area, words, heap, tables),
     piece.at == at,
-    layouts.known().is_action(action, piece.shape, piece.count)
+    tables.known().is_action(action, piece.shape, piece.count)
   proved require piece.references(coded).is_prefix_of(@in_hand)
-  claim layouts.extends(old layouts)
+  claim tables.grew_from(old tables)
   claim if fails FaultAt(e) { e.is_fair_to(old @census.before, area) }
   claim if succeeds {
-    @is_sound(area, layouts.known()) and @has_handled(old self, area, piece.references(coded))
+    @is_sound(area, tables.known()) and @has_handled(old self, area, piece.references(coded))
   }
 
   match action {
-    :reference(target) => @follow(area, at, words[at], target, 1, heap, edit layouts)
-    :array(item) => @follow(area, at, words[at], item, words[at + 1], heap, edit layouts)
+    :reference(target) => @follow(area, at, words[at], target, 1, heap, edit tables)
+    :array(item) => @follow(area, at, words[at], item, words[at + 1], heap, edit tables)
     :closure => if words[at + 1] != null {
-      captured = layouts.callee(words[at])?.captured
+      captured = tables.codes.get(words[at])?.captured
         else fail FaultAt { area, at, fault: :no_such_code }
-      @follow(area, at + 1, words[at + 1], captured, 1, heap, edit layouts)
+      @follow(area, at + 1, words[at + 1], captured, 1, heap, edit tables)
     }
     :in_place(item, count) =>
-      @put_off(area, Run { at, item, count, shape: proof_only(piece.shape) }, layouts)
+      @put_off(area, Run { at, item, count, shape: proof_only(piece.shape) }, tables)
     :variant(first_case, case_count) => {
       if words[at] >= case_count { fail FaultAt { area, at, fault: :no_such_case } }
-      held = layouts.cases[first_case + Int(words[at])]
-      run = Run { at: at + 1, item: held, count: 1, shape: proof_only(layouts.shape(held)) }
+      held = tables.layouts.cases[first_case + Int(words[at])]
+      run = Run { at: at + 1, item: held, count: 1, shape: proof_only(tables.known().shape(held)) }
       proof one_value(run.shape, coded, at + 1)
       proof pieces_cover(run.shape, coded, at + 1)
-      if layouts.get_or_panic(held).step_count > 0 { @put_off(area, run, layouts) }
+      if tables.layouts.get_or_panic(held).step_count > 0 { @put_off(area, run, tables) }
     }
   }
 }
@@ -381,41 +377,47 @@ inline fn Tracer.follow(
   item: TypeId,
   count: u64,
   heap: Space,
-  edit layouts: Layouts,
+  edit tables: Tables,
 ) fails FaultAt {
   spec reference = Reference {
     at,
-    item: (old layouts).types.terms.get(item) else Term { form: :unknown },
+    item: (old tables).types.terms.get(item) else Term { form: :unknown },
     count,
   }
 
-  proved require @is_sound(area, layouts.known()),
+  proved require tables.agree(),
+    @is_sound(area, tables.known()),
     heap == @census.before.heap,
-    layouts.codes.meanings == @census.before.codes,
+    tables.codes.meanings == @census.before.codes,
     @words(area).get(at) == address
-  proved require item < layouts.types.terms.size,
+  proved require item < tables.types.terms.size,
     address == null or [reference].is_prefix_of(@in_hand)
-  claim layouts.extends(old layouts)
+  claim tables.grew_from(old tables)
   claim if fails FaultAt(e) { e.is_fair_to(old @census.before, area) }
   claim if succeeds {
-    @is_sound(area, layouts.known())
+    @is_sound(area, tables.known())
       and @has_handled(old self, area, if address == null { [] } else { [reference] })
   }
 
   if address == null { return }
 
   // An empty array needs no layout, and one that's too large would be tried afresh each time.
-  layout: Layout? = if count == 0 { none } else { layouts.get_or_work_out(item) }
+  layout: Layout? = if count == 0 {
+    none
+  } else {
+    tables.layouts.get_or_work_out(item, edit tables.types)
+  }
+
   size = size_of_run(layout, count) else fail FaultAt { area, at, fault: :dangling }
   target = heap.position(address, size) else fail FaultAt { area, at, fault: :dangling }
 
-  spec object = Span { at: target, shape: layouts.shape(item), count }
-  proof stays_sound(self, area, (old layouts).known(), layouts.known())
+  spec object = Span { at: target, shape: tables.known().shape(item), count }
+  proof stays_sound(self, area, (old tables).known(), tables.known())
   prove @marks.is_valid()
     and @marks.heap_size == heap.words.size
     and @marks.extents == @census.extents()
-    and @agreement.describes(@census, layouts.known())
-    and are_laid_out(@heap_runs, layouts.known())
+    and @agreement.describes(@census, tables.known())
+    and are_laid_out(@heap_runs, tables.known())
   prove count == 0 or (@census.before.leads_to(area, reference, object) and object.size() == size)
   prove @census.before.target(area, reference) == target
   @in_hand = proof_only(@in_hand[1..])
@@ -428,7 +430,7 @@ inline fn Tracer.follow(
   sighting: Sighting = if size == 0 { :again } else { @marks.add_object(target, size) }
   match sighting {
     :first => {
-      @agreement.add_object(View { at: target, item, count: Size(count) }, layouts, @census)
+      @agreement.add_object(View { at: target, item, count: Size(count) }, tables, @census)
       @census = proof_only(@census.with_object(object))
       if layout is some(known) and known.step_count > 0 {
         @heap_runs.push(Run {
@@ -441,12 +443,12 @@ inline fn Tracer.follow(
         proof each_is_empty(object.shape, count, @words(:heap), target)
       }
 
-      proof follows_to_new(old self, self, area, reference, object, layouts.known())
+      proof follows_to_new(old self, self, area, reference, object, tables.known())
     }
     :again => {
       if size > 0 {
         view = View { at: target, item, count: Size(count) }
-        agrees = @agreement.admits(view, heap.words, layouts, @census) catch e {
+        agrees = @agreement.admits(view, heap.words, tables, @census) catch e {
           match e {
             NoSuchCase(bad) => fail FaultAt { area: :heap, at: bad.at, fault: :no_such_case }
             NoSuchCode(bad) => fail FaultAt { area: :heap, at: bad.at, fault: :no_such_code }
@@ -454,37 +456,37 @@ inline fn Tracer.follow(
         }
 
         if not agrees {
-          proof finds_conflict(old self, area, reference, object, layouts.known())
+          proof finds_conflict(old self, area, reference, object, tables.known())
           fail FaultAt { area, at, fault: :conflicting }
         }
       }
 
-      proof follows_to_known(old self, self, area, reference, layouts.known())
+      proof follows_to_known(old self, self, area, reference, tables.known())
     }
     :overlaps => fail FaultAt { area, at, fault: :overlapping }
   }
 }
 
-// The next three move runs between the hand and the queues. They only take `layouts` for claims.
-inline fn Tracer.put_off(edit self, area: Area, run: Run, _layouts: Layouts) {
+// The next three move runs between the hand and the queues. They only take `tables` for claims.
+inline fn Tracer.put_off(edit self, area: Area, run: Run, _tables: Tables) {
   spec references = run.span().references((old self).words(area))
 
-  proved require @is_sound(area, _layouts.known()), @holds(run, @words(area), _layouts)
-  claim @is_sound(area, _layouts.known()) and @has_handled(old self, area, references)
+  proved require @is_sound(area, _tables.known()), @holds(run, @words(area), _tables)
+  claim @is_sound(area, _tables.known()) and @has_handled(old self, area, references)
 
   @runs(area).push(run)
   @in_hand = proof_only(@in_hand[references.size..])
-  proof moves_pending(old self, self, area, _layouts.known())
+  proof moves_pending(old self, self, area, _tables.known())
 }
 
-inline fn Tracer.take_run(edit self, area: Area, _layouts: Layouts) -> Run? {
+inline fn Tracer.take_run(edit self, area: Area, _tables: Tables) -> Run? {
   spec words = (old self).words(area)
 
-  proved require @is_sound(area, _layouts.known())
-  claim @is_sound(area, _layouts.known()) and @continues(old self, area)
+  proved require @is_sound(area, _tables.known())
+  claim @is_sound(area, _tables.known()) and @continues(old self, area)
   claim if result is some(run) {
     @in_hand == run.span().references(words) + old @in_hand
-      and _layouts.shapes.get(run.item) == run.shape
+      and _tables.layouts.shapes.get(run.item) == run.shape
   } else {
     @in_hand == old @in_hand and @runs(area).size == 0
   }
@@ -492,23 +494,23 @@ inline fn Tracer.take_run(edit self, area: Area, _layouts: Layouts) -> Run? {
   run = try @runs(area).pop()
   @in_hand = proof_only(run.span().references(words) + @in_hand)
   prove identical((old self).runs(area), @runs(area) + [run])
-  proof moves_pending(old self, self, area, _layouts.known())
+  proof moves_pending(old self, self, area, _tables.known())
   run
 }
 
-inline fn Tracer.take_batch(edit self, edit batch: List<Run>, _layouts: Layouts) {
+inline fn Tracer.take_batch(edit self, edit batch: List<Run>, _tables: Tables) {
   spec words = (old self).words(:heap)
 
-  proved require @is_sound(:heap, _layouts.known())
-  claim @is_sound(:heap, _layouts.known()) and @continues(old self, :heap)
+  proved require @is_sound(:heap, _tables.known())
+  claim @is_sound(:heap, _tables.known()) and @continues(old self, :heap)
   claim @in_hand == references_in_runs(batch, words) + old @in_hand
-    and are_laid_out(batch, _layouts.known())
+    and are_laid_out(batch, _tables.known())
 
   batch.clear()
   batch.extend(@heap_runs.last_items(runs_per_batch))
   @heap_runs.truncate(@heap_runs.size - batch.size)
   @in_hand = proof_only(references_in_runs(batch, words) + @in_hand)
-  proof moves_pending(old self, self, :heap, _layouts.known())
+  proof moves_pending(old self, self, :heap, _tables.known())
 }
 
 // Returns none if that's more than any memory has. An array's count is whatever the program wrote.

@@ -1,10 +1,11 @@
 // Notes which parts of its types' layouts an object uses, so that other types may differ in the
 // rest.
 import ./known { Known }
-import ./layouts { Action, Layout, Layouts, Step }
+import ./layouts { Action, Layout, Step }
 import ./shape { Words }
 import ./space { null }
 import ./sparse_set { SparseSet }
+import ./tables { Tables }
 import ./walk { NoSuchCase, NoSuchCode, View }
 
 pub type Usage {
@@ -94,59 +95,59 @@ pub fn Usage.new() -> Usage {
 }
 
 // Reads the object at a view. This doesn't recurse, since a type can be as deep as the stack.
-pub fn Usage.add(edit self, view: View, words: [u64], layouts: Layouts)
+pub fn Usage.add(edit self, view: View, words: [u64], tables: Tables)
     fails NoSuchCase | NoSuchCode {
-  spec coded = layouts.with_codes(words)
+  spec coded = tables.with_codes(words)
 
-  proved require @is_complete(coded, layouts.known())
+  proved require @is_complete(coded, tables.known())
   claim if fails NoSuchCode(bad) { coded.lacks_code(bad.at) }
-  claim if succeeds { @is_complete(coded, layouts.known()) and @extends(old self) }
+  claim if succeeds { @is_complete(coded, tables.known()) and @extends(old self) }
   claim if succeeds { @has_taken(view.at, view.step().action) }
 
   var waiting = List<Step>()
   @put_off(view.step(), edit waiting)
   while waiting.pop() is some(step) {
-    invariant @awaits(waiting, coded, layouts.known()) and @extends(old self)
+    invariant @awaits(waiting, coded, tables.known()) and @extends(old self)
     invariant @has_taken(view.at, view.step().action)
 
-    @take_step(step, edit waiting, words, layouts)
+    @take_step(step, edit waiting, words, tables)
   }
 }
 
-fn Usage.take_step(edit self, step: Step, edit waiting: List<Step>, words: [u64], layouts: Layouts)
+fn Usage.take_step(edit self, step: Step, edit waiting: List<Step>, words: [u64], tables: Tables)
     fails NoSuchCase | NoSuchCode {
-  spec coded = layouts.with_codes(words)
+  spec coded = tables.with_codes(words)
 
   claim if fails NoSuchCode(bad) { coded.lacks_code(bad.at) }
   claim @has_put_off(old self, old waiting, waiting)
   claim if succeeds {
-    @goes_on_from(step.offset, step.action, coded, layouts.known())
+    @goes_on_from(step.offset, step.action, coded, tables.known())
   }
 
   at = step.offset
   match step.action {
     :reference(_) | :array(_) => panic("a reference is noted along with its value")
-    :closure => if words[at + 1] != null and layouts.callee(words[at]) is none {
+    :closure => if words[at + 1] != null and tables.codes.get(words[at]) is none {
       fail NoSuchCode { at }
     }
-    :in_place(item, count) => @open(View { at, item, count }, edit waiting, words, layouts)
+    :in_place(item, count) => @open(View { at, item, count }, edit waiting, words, tables)
     :variant(first_case, case_count) => {
       if words[at] >= case_count { fail NoSuchCase { at } }
       case = first_case + Int(words[at])
       @cases.add(case)
-      @put_off(View { at: at + 1, item: layouts.cases[case], count: 1 }.step(), edit waiting)
+      @put_off(View { at: at + 1, item: tables.layouts.cases[case], count: 1 }.step(), edit waiting)
     }
   }
 }
 
 // Notes the references in a view's first value, and puts off the rest of the view.
-fn Usage.open(edit self, view: View, edit waiting: List<Step>, words: [u64], layouts: Layouts) {
-  spec coded = layouts.with_codes(words)
+fn Usage.open(edit self, view: View, edit waiting: List<Step>, words: [u64], tables: Tables) {
+  spec coded = tables.with_codes(words)
 
   claim @has_put_off(old self, old waiting, waiting)
-  claim @goes_on_from(view.at, view.step().action, coded, layouts.known())
+  claim @goes_on_from(view.at, view.step().action, coded, tables.known())
 
-  layout = layouts.get_or_panic(view.item)
+  layout = tables.layouts.get_or_panic(view.item)
   if layout.step_count == 0 or view.count == 0 { return }
 
   if view.count > 1 {
@@ -158,7 +159,7 @@ fn Usage.open(edit self, view: View, edit waiting: List<Step>, words: [u64], lay
   for index in reverse layout.first_step..end {
     invariant @has_put_off(old self, old waiting, waiting) and @extends(before)
 
-    step = layouts.steps[index]
+    step = tables.layouts.steps[index]
     at = view.at + step.offset
     if step.action is :reference(_) | :array(_) {
       if words[at] != null { @steps.add(index) }

@@ -44,9 +44,10 @@ spec fn Instances.is_entered(
   }
 }
 
-pub spec fn Instances.fit(self, stack: Stack, program: Program, layouts: Layouts) -> Bool {
-  @agree_with(program, layouts.types.terms)
-    and @are_of(stack.frames, program, layouts.codes.meanings, layouts.types.terms)
+pub spec fn Instances.fit(self, stack: Stack, program: Program, tables: Tables) -> Bool {
+  tables.agree()
+    and @agree_with(program, tables.types.terms)
+    and @are_of(stack.frames, program, tables.codes.meanings, tables.types.terms)
 }
 
 // There may be new instances, but no others have changed.

@@ -4,8 +4,8 @@ part of lookalikes
 spec data Setting { usage: Usage, words: Words, known: Known }
 spec data Position { at: Int }
 
-spec fn Lookalikes.setting(self, words: [u64], layouts: Layouts) -> Setting {
-  Setting { usage: @usage, words: layouts.with_codes(words), known: layouts.known() }
+spec fn Lookalikes.setting(self, words: [u64], tables: Tables) -> Setting {
+  Setting { usage: @usage, words: tables.with_codes(words), known: tables.known() }
 }
 
 spec fn Setting.is_complete(self) -> Bool { @usage.is_complete(@words, @known) }

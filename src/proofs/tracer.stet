@@ -48,9 +48,10 @@ spec fn Tracer.is_sound(self, scanning: Area, known: Known) -> Bool {
 }
 
 // `words`, `heap` and the codes are those that the census is of.
-spec fn Tracer.is_scanning(self, area: Area, words: [u64], heap: Space, layouts: Layouts) -> Bool {
-  @is_sound(area, layouts.known())
-    and layouts.with_codes(words) == @words(area)
+spec fn Tracer.is_scanning(self, area: Area, words: [u64], heap: Space, tables: Tables) -> Bool {
+  tables.agree()
+    and @is_sound(area, tables.known())
+    and tables.with_codes(words) == @words(area)
     and heap == @census.before.heap
 }
 
@@ -65,8 +66,9 @@ spec fn Tracer.continues(self, earlier: Tracer, area: Area) -> Bool {
 }
 
 // The run is laid out, and its references are first in hand.
-spec fn Tracer.holds(self, run: Run, words: Words, layouts: Layouts) -> Bool {
-  layouts.shapes.get(run.item) == run.shape and run.span().references(words).is_prefix_of(@in_hand)
+spec fn Tracer.holds(self, run: Run, words: Words, tables: Tables) -> Bool {
+  tables.layouts.shapes.get(run.item) == run.shape
+    and run.span().references(words).is_prefix_of(@in_hand)
 }
 
 proof fn turns_to_heap(tracer: Tracer, known: Known) {
