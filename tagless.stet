@@ -9,6 +9,7 @@ import ./src/codes { Meaning, meaning_of }
 import ./src/description { Definitions }
 import ./src/instances { Instances, capture_as_described }
 import ./src/layouts
+import ./src/offsets { Offsets }
 import ./src/program { CallSite, Program, Signature }
 import ./src/report
 import ./src/shape { Shape }
@@ -49,6 +50,7 @@ pub type Memory {
   stack: Stack,
   program: Program,
   tables: Tables,
+  offsets: Offsets,
   instances: Instances,
   collections: Int = 0,
   objects_allocated: Int = 0,
@@ -122,6 +124,7 @@ pub fn Memory.new(definitions: [Definition], capacity: Size) -> Memory fails Bad
     stack: Stack {},
     program: Program.new(),
     tables: Tables.new(Definitions.new(definitions)),
+    offsets: Offsets.new(),
     instances: Instances.new(),
   }
 }
@@ -164,7 +167,7 @@ pub fn Memory.size_of(edit self, described: Type) -> Size fails BadDescription |
 pub fn Memory.offset_of(edit self, described: Type, path: [Str]) -> Size
     fails BadDescription | NoLayout {
   id = @id_of(described)
-  @tables.layouts.offset_of(id, path, edit @tables.types)
+  @offsets.find(id, path, edit @tables)
 }
 
 fn Memory.id_of(edit self, described: Type) -> TypeId fails BadDescription {

@@ -20,9 +20,6 @@ pub type Action =
   | in_place(TypeId, Size)  // This many values are stored here, and have steps of their own.
   | variant(Size, Size)     // Where its cases begin in `Layouts.cases`, and how many there are.
 
-// A record's field, or the contents of a variant's case.
-data Slot { offset: Size, item: TypeId }
-
 pub type NoLayout = unresolved | too_large | no_member(Text)
 
 NoLayout is Shown {
@@ -35,14 +32,13 @@ NoLayout is Shown {
   }
 }
 
+// Each method that takes a type table has to be given the same one. Working a layout out may add to
+// it, since that unfolds the type's names.
 pub type Layouts {
   remembered: List<Layout?>,  // This is indexed by TypeId.
   pub readonly count: Size,
   pub readonly steps: List<Step>,
   pub readonly cases: List<TypeId>,
-
-  // The members of each type that an offset has been asked in. Collecting doesn't need their names.
-  slots: Map<TypeId, Map<Text, Slot>>,
 
   // What each remembered layout stands for.
   pub readonly shapes: ProofOnly<SpecMap<TypeId, Shape>>,
@@ -67,7 +63,6 @@ pub fn Layouts.new() -> Layouts {
     count: 0,
     steps: [],
     cases: [],
-    slots: Map(),
     shapes: proof_only(SpecMap<TypeId, Shape>()),
   }
 }
@@ -116,44 +111,6 @@ pub fn Layouts.size_of(edit self, id: TypeId, edit types: TypeTable) -> Size fai
 
   if not types.is_resolved(id) { fail :unresolved }
   @get_or_work_out(id, edit types)?.size else fail :too_large
-}
-
-// Returns where a field, or a case's contents, begins. Each name in the path goes one level in.
-pub fn Layouts.offset_of(edit self, id: TypeId, path: [Str], edit types: TypeTable) -> Size
-    fails NoLayout {
-  proved require @known(types).is_right()
-  claim @known(types).grew_from((old self).known(old types))
-
-  _ = @size_of(id, edit types)
-  var current = id, offset: Size = 0
-  for name in path {
-    invariant @known(types).grew_from((old self).known(old types))
-
-    body = types.unfold(current)
-    if not @slots.has(body) { @slots[body] = @slots_of(body, types) }
-    slot = @slots[body].get(name) else fail :no_member(name)
-    offset += slot.offset
-    current = slot.item
-  }
-
-  offset
-}
-
-// The type has been laid out.
-fn Layouts.slots_of(self, id: TypeId, types: TypeTable) -> Map<Text, Slot> {
-  match types.node(id) {
-    :record(fields) => {
-      var slots = Map<Text, Slot>(), offset: Size = 0
-      for (name, item) in fields {
-        slots[name] = Slot { offset, item }
-        offset += @get_or_panic(item).size
-      }
-
-      slots
-    }
-    :variant(cases) => Map.of(cases, ((name, item)) => (name, Slot { offset: 1, item }))
-    else => Map()
-  }
 }
 
 // This doesn't recurse, since a generic function that calls itself can nest a type as deeply as its

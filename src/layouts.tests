@@ -8,12 +8,6 @@ fn size(written: Type) -> Int {
   tables.layouts.size_of(id, edit tables.types)
 }
 
-fn offset(written: Type, path: [Str]) -> Int {
-  var tables = sample_tables()
-  id = id_of(edit tables, written)
-  tables.layouts.offset_of(id, path, edit tables.types)
-}
-
 test "a type takes the words of its parts, and no more" {
   expect size(vec3()) == 3
   expect size(:record([])) == 0
@@ -26,13 +20,6 @@ test "a type takes the words of its parts, and no more" {
 test "a variant takes its case number and its largest case" {
   expect size(option(vec3())) == 4 and size(:variant([])) == 1
   expect size(:variant([("a", vec3()), ("b", :repeat(5, :number)), ("c", :number)])) == 6
-}
-
-test "a path of names leads to a member" {
-  expect offset(vec3(), []) == 0 and offset(vec3(), ["z"]) == 2
-  expect offset(pair(vec3(), option(cell(vec3()))), ["second", "some", "tail"]) == 7
-  expect offset(vec3(), ["w"]) fails :no_member("w")
-  expect offset(list(vec3()), ["head"]) fails :no_member("head")
 }
 
 test "a type with an unknown part has no layout" {
