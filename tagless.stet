@@ -7,6 +7,7 @@ pub module
 import ./src/census { Census, Snapshot, copies_census, references_are_live }
 import ./src/codes { Meaning, meaning_of }
 import ./src/description { Definitions }
+import ./src/faults
 import ./src/instances { Instances, capture_as_described }
 import ./src/layouts
 import ./src/offsets { Offsets }
@@ -34,9 +35,9 @@ pub type Report = report.Report
 pub type UnresolvedRoot = instances.UnresolvedRoot
 pub type WrongFrameSize = instances.WrongFrameSize
 pub type UnresolvedCode = instances.UnresolvedCode
-pub type BadWord = tracer.BadWord
-pub type Place = tracer.Place
-pub type Fault = tracer.Fault
+pub type BadWord = faults.BadWord
+pub type Place = faults.Place
+pub type Fault = faults.Fault
 
 // The address of nothing. A reference may hold it, and so may an array of no items.
 pub const null: Address = space.null
@@ -398,7 +399,7 @@ pub fn Memory.collect(edit self) -> ignorable Report
   }
 
   // A bad word is reported where it is.
-  claim if fails BadWord(bad) { tracer.word_at(bad.place, @heap, @stack) == bad.word }
+  claim if fails BadWord(bad) { faults.word_at(bad.place, @heap, @stack) == bad.word }
 
   // A conflict is only reported if there is one.
   claim if fails BadWord(bad) and bad.fault == :conflicting { @is_ill_typed() }

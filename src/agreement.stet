@@ -2,11 +2,12 @@
 // is kept beside the heap while it's traced, and each other type is compared with that one.
 import ./census { Census }
 import ./extent { Extent }
+import ./faults { FaultAt }
 import ./first_items { FirstItems }
 import ./known { Known }
 import ./lookalikes { Lookalikes }
 import ./tables { Tables }
-import ./walk { NoSuchCase, NoSuchCode, View, Walk }
+import ./walk { View, Walk }
 
 // An object of up to this many words is as quick to read as its types' layouts are to compare.
 const small_size = 16
@@ -66,7 +67,7 @@ pub inline fn Agreement.admits(
   words: [u64],
   tables: Tables,
   census: ProofOnly<Census>,
-) -> Bool fails NoSuchCase | NoSuchCode {
+) -> Bool fails FaultAt {
   spec known = tables.known()
   spec span = view.span(known)
 
@@ -76,7 +77,7 @@ pub inline fn Agreement.admits(
   proved require known.shapes.has(view.item),
     span.size() > 0,
     census.extents().has(Extent { at: span.at, size: span.size() })
-  claim if fails NoSuchCode(bad) { tables.with_codes(words).lacks_code(bad.at) }
+  claim if fails FaultAt(e) { e.is_in_object(tables.with_codes(words)) }
   claim if succeeds and result { @describes(census, known) and census.has_twin(span) }
   claim if succeeds and not result { census.has_rival(span) }
 
@@ -110,14 +111,14 @@ fn Agreement.compare_large(
   words: [u64],
   tables: Tables,
   _census: ProofOnly<Census>,
-) -> Bool fails NoSuchCase | NoSuchCode {
+) -> Bool fails FaultAt {
   spec known = tables.known()
   spec coded = tables.with_codes(words)
   spec references = first.span(known).references(coded)
 
   proved require tables.agree(), @describes(_census, known), coded == _census.before.words(:heap)
   proved require known.shapes.has(first.item), known.shapes.has(view.item)
-  claim if fails NoSuchCode(bad) { coded.lacks_code(bad.at) }
+  claim if fails FaultAt(e) { e.is_in_object(coded) }
   claim if succeeds {
     @describes(_census, known) and result == (view.span(known).references(coded) == references)
   }
@@ -130,13 +131,13 @@ fn Agreement.compare_large(
 }
 
 fn have_same_references(one: View, other: View, words: [u64], tables: Tables) -> Bool
-    fails NoSuchCase | NoSuchCode {
+    fails FaultAt {
   spec coded = tables.with_codes(words)
   spec are_same =
     one.span(tables.known()).references(coded) == other.span(tables.known()).references(coded)
 
   proved require tables.agree()
-  claim if fails NoSuchCode(bad) { coded.lacks_code(bad.at) }
+  claim if fails FaultAt(e) { e.is_in_object(coded) }
   claim if succeeds { result == are_same }
 
   var left = Walk.new(one), right = Walk.new(other)

@@ -5,13 +5,14 @@
 // differ in their wrappers, or in parts that the object doesn't use.
 part proofs/lookalikes
 
+import ./faults { FaultAt }
 import ./known { Known, steps_cover }
 import ./layouts { Layout, Step }
 import ./pieces { each_is_empty, one_value }
 import ./shape { Reference, Words, splits_items }
 import ./tables { Tables }
 import ./usage { Usage }
-import ./walk { NoSuchCase, NoSuchCode, View }
+import ./walk { View }
 
 pub type Lookalikes {
   views: List<View>,  // The object has been read at each of these.
@@ -32,12 +33,11 @@ pub spec fn Lookalikes.have(self, references: [Reference], words: Words, known: 
   }
 }
 
-pub fn Lookalikes.new(first: View, words: [u64], tables: Tables) -> Lookalikes
-    fails NoSuchCase | NoSuchCode {
+pub fn Lookalikes.new(first: View, words: [u64], tables: Tables) -> Lookalikes fails FaultAt {
   spec references = first.span(tables.known()).references(tables.with_codes(words))
 
   proved require tables.layouts.shapes.has(first.item)
-  claim if fails NoSuchCode(bad) { tables.with_codes(words).lacks_code(bad.at) }
+  claim if fails FaultAt(e) { e.is_in_object(tables.with_codes(words)) }
   claim if succeeds {
     result.have(references, tables.with_codes(words), tables.known())
   }
@@ -47,13 +47,12 @@ pub fn Lookalikes.new(first: View, words: [u64], tables: Tables) -> Lookalikes
   lookalikes
 }
 
-pub fn Lookalikes.add(edit self, view: View, words: [u64], tables: Tables)
-    fails NoSuchCase | NoSuchCode {
+pub fn Lookalikes.add(edit self, view: View, words: [u64], tables: Tables) fails FaultAt {
   spec coded = tables.with_codes(words)
   spec references = view.span(tables.known()).references(coded)
 
   proved require tables.layouts.shapes.has(view.item), @have(references, coded, tables.known())
-  claim if fails NoSuchCode(bad) { coded.lacks_code(bad.at) }
+  claim if fails FaultAt(e) { e.is_in_object(coded) }
   claim if succeeds { @have(references, coded, tables.known()) }
 
   @usage.add(view, words, tables)

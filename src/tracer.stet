@@ -6,6 +6,7 @@ import ./agreement { Agreement, still_describes }
 import ./census { Census, Snapshot, reaches_from_frame, reaches_further, references_in }
 import ./codes { meaning_of }
 import ./extent { Extent }
+import ./faults { BadWord, FaultAt, word_at }
 import ./known { Known, layout_is_kept }
 import ./layouts { Action, Layout }
 import ./marks { Marks, Sighting }
@@ -18,7 +19,7 @@ import ./stack { Stack }
 import ./tables { Tables }
 import ./term { Term }
 import ./type_table { TypeId }
-import ./walk { NoSuchCase, NoSuchCode, View }
+import ./walk { View }
 import ./well_typed { is_well_typed }
 
 // A long array is scanned this many items at a time, so that all it refers to isn't waiting at
@@ -28,43 +29,8 @@ const items_per_turn = 64
 // This many runs are fetched from memory together, so that their cache misses overlap.
 const runs_per_batch = 32
 
-// A word can't be what its type says, so the program or its description has a bug.
-pub data BadWord { place: Place, word: u64, fault: Fault }
-
-// A place on the stack is a frame's depth and an offset in it.
-pub type Place = stack(Size, Size) | heap(Address)
-
-pub table Fault | meaning: Str {
-  dangling      | "isn't the address of an object of its type"
-  overlapping   | "refers to an object that overlaps another"
-  no_such_case  | "isn't one of its variant's cases"
-  conflicting   | "refers to an object that's also held at a type that disagrees"
-  no_such_code  | "isn't the code of a closure"
-}
-
-BadWord is Shown {
-  fn text(self) -> Text {
-    place = match @place {
-      :stack(depth, offset) => "offset {offset} of the frame at depth {depth}"
-      :heap(address) => "address {address}"
-    }
-
-    "the word {@word} at {place} {@fault.meaning}"
-  }
-}
-
-pub spec fn word_at(place: Place, heap: Space, stack: Stack) -> u64? {
-  match place {
-    :stack(depth, offset) => stack.words.get((try stack.frames.get(depth)).start + offset)
-    :heap(address) => heap.words.get(address - heap.base)
-  }
-}
-
 // Values of one type that lie side by side, and haven't been scanned yet.
 type Run { at: Size, item: TypeId, count: Size, shape: ProofOnly<Shape> }
-
-// A fault at a position in an area's words.
-type FaultAt { area: Area, at: Size, fault: Fault }
 
 type Tracer {
   marks: Marks,
@@ -163,10 +129,6 @@ pub fn trace_live(heap: Space, stack: Stack, frame_types: [TypeId], edit tables:
   Traced { marks: tracer.marks, census: tracer.census }
 }
 
-fn FaultAt.in_heap(self, heap: Space) -> BadWord {
-  BadWord { place: :heap(heap.base + u64(@at)), word: heap.words[@at], fault: @fault }
-}
-
 inline fn Tracer.scan_frame(edit self, frame: Run, stack: [u64], heap: Space, edit tables: Tables)
     fails FaultAt {
   spec coded = (old self).words(:stack)
@@ -174,7 +136,7 @@ inline fn Tracer.scan_frame(edit self, frame: Run, stack: [u64], heap: Space, ed
 
   proved require @is_scanning(:stack, stack, heap, tables), @holds(frame, coded, tables)
   claim tables.grew_from(old tables)
-  claim if fails FaultAt(e) { e.is_fair_to(old @census.before, :stack) }
+  claim if fails FaultAt(e) { is_fair(e, old @census.before, :stack) }
   claim if succeeds {
     @is_sound(:stack, tables.known())
       and @has_handled(old self, :stack, references)
@@ -194,7 +156,7 @@ inline fn Tracer.scan_frame(edit self, frame: Run, stack: [u64], heap: Space, ed
 fn Tracer.scan_heap(edit self, heap: Space, edit tables: Tables) fails FaultAt {
   proved require @is_scanning(:heap, heap.words, heap, tables)
   claim tables.grew_from(old tables)
-  claim if fails FaultAt(e) { e.is_fair_to(old @census.before, :heap) }
+  claim if fails FaultAt(e) { is_fair(e, old @census.before, :heap) }
   claim if succeeds {
     @is_sound(:heap, tables.known()) and @has_handled(old self, :heap, []) and @heap_runs.size == 0
   }
@@ -221,7 +183,7 @@ inline fn Tracer.scan_batch(edit self, batch: [Run], heap: Space, edit tables: T
   proved require @is_scanning(:heap, heap.words, heap, tables), are_laid_out(batch, tables.known())
   proved require references_in_runs(batch, coded).is_prefix_of(@in_hand)
   claim tables.grew_from(old tables)
-  claim if fails FaultAt(e) { e.is_fair_to(old @census.before, :heap) }
+  claim if fails FaultAt(e) { is_fair(e, old @census.before, :heap) }
   claim if succeeds {
     @is_sound(:heap, tables.known())
       and @has_handled(old self, :heap, references_in_runs(batch, coded))
@@ -251,7 +213,7 @@ inline fn Tracer.scan_run(
 
   proved require @is_scanning(area, words, heap, tables), @holds(run, coded, tables)
   claim tables.grew_from(old tables)
-  claim if fails FaultAt(e) { e.is_fair_to(old @census.before, area) }
+  claim if fails FaultAt(e) { is_fair(e, old @census.before, area) }
   claim if succeeds {
     @is_sound(area, tables.known()) and @has_handled(old self, area, run.span().references(coded))
   }
@@ -302,7 +264,7 @@ inline fn Tracer.scan_value(
   proved require @is_scanning(area, words, heap, tables), tables.known().is_layout(layout, shape)
   proved require shape.references(coded, at).is_prefix_of(@in_hand)
   claim tables.grew_from(old tables)
-  claim if fails FaultAt(e) { e.is_fair_to(old @census.before, area) }
+  claim if fails FaultAt(e) { is_fair(e, old @census.before, area) }
   claim if succeeds {
     @is_sound(area, tables.known()) and @has_handled(old self, area, shape.references(coded, at))
   }
@@ -342,7 +304,7 @@ inline fn Tracer.take_step(
     tables.known().is_action(action, piece.shape, piece.count)
   proved require piece.references(coded).is_prefix_of(@in_hand)
   claim tables.grew_from(old tables)
-  claim if fails FaultAt(e) { e.is_fair_to(old @census.before, area) }
+  claim if fails FaultAt(e) { is_fair(e, old @census.before, area) }
   claim if succeeds {
     @is_sound(area, tables.known()) and @has_handled(old self, area, piece.references(coded))
   }
@@ -393,7 +355,7 @@ inline fn Tracer.follow(
   proved require item < tables.types.terms.size,
     address == null or [reference].is_prefix_of(@in_hand)
   claim tables.grew_from(old tables)
-  claim if fails FaultAt(e) { e.is_fair_to(old @census.before, area) }
+  claim if fails FaultAt(e) { is_fair(e, old @census.before, area) }
   claim if succeeds {
     @is_sound(area, tables.known())
       and @has_handled(old self, area, if address == null { [] } else { [reference] })
@@ -448,13 +410,7 @@ inline fn Tracer.follow(
     :again => {
       if size > 0 {
         view = View { at: target, item, count: Size(count) }
-        agrees = @agreement.admits(view, heap.words, tables, @census) catch e {
-          match e {
-            NoSuchCase(bad) => fail FaultAt { area: :heap, at: bad.at, fault: :no_such_case }
-            NoSuchCode(bad) => fail FaultAt { area: :heap, at: bad.at, fault: :no_such_code }
-          }
-        }
-
+        agrees = @agreement.admits(view, heap.words, tables, @census)
         if not agrees {
           proof finds_conflict(old self, area, reference, object, tables.known())
           fail FaultAt { area, at, fault: :conflicting }

@@ -1,12 +1,13 @@
 // Notes which parts of its types' layouts an object uses, so that other types may differ in the
 // rest.
+import ./faults { FaultAt }
 import ./known { Known }
 import ./layouts { Action, Layout, Step }
 import ./shape { Words }
 import ./space { null }
 import ./sparse_set { SparseSet }
 import ./tables { Tables }
-import ./walk { NoSuchCase, NoSuchCode, View }
+import ./walk { View }
 
 pub type Usage {
   // These are the positions in `Layouts.steps` of references that aren't always null.
@@ -95,12 +96,11 @@ pub fn Usage.new() -> Usage {
 }
 
 // Reads the object at a view. This doesn't recurse, since a type can be as deep as the stack.
-pub fn Usage.add(edit self, view: View, words: [u64], tables: Tables)
-    fails NoSuchCase | NoSuchCode {
+pub fn Usage.add(edit self, view: View, words: [u64], tables: Tables) fails FaultAt {
   spec coded = tables.with_codes(words)
 
   proved require @is_complete(coded, tables.known())
-  claim if fails NoSuchCode(bad) { coded.lacks_code(bad.at) }
+  claim if fails FaultAt(e) { e.is_in_object(coded) }
   claim if succeeds { @is_complete(coded, tables.known()) and @extends(old self) }
   claim if succeeds { @has_taken(view.at, view.step().action) }
 
@@ -115,10 +115,10 @@ pub fn Usage.add(edit self, view: View, words: [u64], tables: Tables)
 }
 
 fn Usage.take_step(edit self, step: Step, edit waiting: List<Step>, words: [u64], tables: Tables)
-    fails NoSuchCase | NoSuchCode {
+    fails FaultAt {
   spec coded = tables.with_codes(words)
 
-  claim if fails NoSuchCode(bad) { coded.lacks_code(bad.at) }
+  claim if fails FaultAt(e) { e.is_in_object(coded) }
   claim @has_put_off(old self, old waiting, waiting)
   claim if succeeds {
     @goes_on_from(step.offset, step.action, coded, tables.known())
@@ -128,11 +128,11 @@ fn Usage.take_step(edit self, step: Step, edit waiting: List<Step>, words: [u64]
   match step.action {
     :reference(_) | :array(_) => panic("a reference is noted along with its value")
     :closure => if words[at + 1] != null and tables.codes.get(words[at]) is none {
-      fail NoSuchCode { at }
+      fail FaultAt { area: :heap, at, fault: :no_such_code }
     }
     :in_place(item, count) => @open(View { at, item, count }, edit waiting, words, tables)
     :variant(first_case, case_count) => {
-      if words[at] >= case_count { fail NoSuchCase { at } }
+      if words[at] >= case_count { fail FaultAt { area: :heap, at, fault: :no_such_case } }
       case = first_case + Int(words[at])
       @cases.add(case)
       @put_off(View { at: at + 1, item: tables.layouts.cases[case], count: 1 }.step(), edit waiting)

@@ -1,5 +1,6 @@
 // Lists an object's references under one type, in order and without following them, so that two
 // types' lists can be compared. It doesn't recurse, since a type can be as deep as the stack.
+import ./faults { FaultAt }
 import ./known { Known, steps_cover }
 import ./layouts { Step }
 import ./pieces { each_is_empty, one_value }
@@ -14,9 +15,6 @@ pub data View { at: Size, item: TypeId, count: Size }
 
 // The word at `at` is an address other than null, where `count` values of `item` should be.
 pub data Link { at: Size, item: TermId, count: u64 }
-
-pub data NoSuchCase { at: Size }
-pub data NoSuchCode { at: Size }
 
 // The last step is the next, and their offsets are from the start of the words.
 pub type Walk { steps: List<Step> }
@@ -44,10 +42,10 @@ spec fn last_to_first(steps: [Step], words: Words, known: Known) -> [Reference] 
 
 pub fn Walk.new(view: View) -> Walk { Walk { steps: [view.step()] } }
 
-pub fn Walk.next(edit self, words: [u64], tables: Tables) -> Link? fails NoSuchCase | NoSuchCode {
+pub fn Walk.next(edit self, words: [u64], tables: Tables) -> Link? fails FaultAt {
   spec references = (old self).remaining(words, tables)
 
-  claim if fails NoSuchCode(bad) { tables.with_codes(words).lacks_code(bad.at) }
+  claim if fails FaultAt(e) { e.is_in_object(tables.with_codes(words)) }
   claim if succeeds and result is none { references.size == 0 }
   claim if succeeds and result is some(link) {
     references.size > 0
@@ -65,12 +63,13 @@ pub fn Walk.next(edit self, words: [u64], tables: Tables) -> Link? fails NoSuchC
         return Link { at, item: tables.types.term_id(item), count }
       }
       :closure => if words[at + 1] != null {
-        item = tables.codes.get(words[at])?.captured else fail NoSuchCode { at }
+        item = tables.codes.get(words[at])?.captured
+          else fail FaultAt { area: :heap, at, fault: :no_such_code }
         return Link { at: at + 1, item: tables.types.term_id(item), count: 1 }
       }
       :in_place(item, count) => @open(View { at, item, count }, words, tables)
       :variant(first_case, case_count) => {
-        if words[at] >= case_count { fail NoSuchCase { at } }
+        if words[at] >= case_count { fail FaultAt { area: :heap, at, fault: :no_such_case } }
         held = tables.layouts.cases[first_case + Int(words[at])]
         proof one_value(tables.known().shape(held), tables.with_codes(words), at + 1)
         @open(View { at: at + 1, item: held, count: 1 }, words, tables)

@@ -15,7 +15,11 @@ test "references are listed in order, without nulls or those of other cases" {
   view = View { at: 1, item, count: 2 }
   expect links_in(edit tables, view, [9, 1, 9, 9, 5, 0, 9, null, 6])
     == [Link { at: 2, item: vector, count: 1 }, Link { at: 3, item: vector, count: 5 }]
-  expect links_in(edit tables, view, [9, 1, 9, 9, 5, 2, 9, null, 6]) fails NoSuchCase { at: 5 }
+  expect links_in(edit tables, view, [9, 1, 9, 9, 5, 2, 9, null, 6]) fails FaultAt {
+    area: :heap,
+    at: 5,
+    fault: :no_such_case,
+  }
 }
 
 test "a very deep value is walked without running out of stack" {

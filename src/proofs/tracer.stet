@@ -250,10 +250,10 @@ proof fn can_reach_target(census: Census, area: Area, reference: Reference, obje
 }
 
 // A conflict is only reported of a heap that has one, and a bad code of a word that's no code.
-spec fn FaultAt.is_fair_to(self, before: Snapshot, scanning: Area) -> Bool {
-  (@area == scanning or @area == :heap)
-    and (@fault != :conflicting or not is_well_typed(before))
-    and (@fault != :no_such_code or before.words(@area).lacks_code(@at))
+spec fn is_fair(found: FaultAt, before: Snapshot, scanning: Area) -> Bool {
+  (found.area == scanning or found.area == :heap)
+    and (found.fault != :conflicting or not is_well_typed(before))
+    and (found.fault != :no_such_code or before.words(found.area).lacks_code(found.at))
 }
 
 proof fn finds_conflict(
