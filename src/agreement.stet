@@ -34,8 +34,7 @@ pub spec fn Agreement.describes(self, census: Census, known: Known) -> Bool {
       known.shapes.has(view.item) and census.has_twin(view.span(known))
     })
     and every first, lookalikes in @lookalikes {
-      known.shapes.has(first.item)
-        and lookalikes.have(first.span(known).references(words), words, known)
+      known.shapes.has(first.item) and lookalikes.agree_with(first, words, known)
     }
 }
 
@@ -117,14 +116,14 @@ fn Agreement.compare_large(
   spec references = first.span(known).references(coded)
 
   proved require tables.agree(), @describes(_census, known), coded == _census.before.words(:heap)
-  proved require known.shapes.has(first.item), known.shapes.has(view.item)
+  proved require known.shapes.has(first.item), known.shapes.has(view.item), view.at == first.at
   claim if fails FaultAt(e) { e.is_in_object(coded) }
   claim if succeeds {
     @describes(_census, known) and result == (view.span(known).references(coded) == references)
   }
 
   edit lookalikes = @lookalikes.get_or_insert_by(first, () => Lookalikes.new(first, words, tables))
-  if lookalikes.include(view, size, words, tables, proof_only(references)) { return true }
+  if lookalikes.include(view, size, words, tables, proof_only(first)) { return true }
   if not have_same_references(first, view, words, tables) { return false }
   lookalikes.add(view, words, tables)
   true

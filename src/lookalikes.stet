@@ -9,8 +9,9 @@ import ./faults { FaultAt }
 import ./known { Known, steps_cover }
 import ./layouts { Layout, Step }
 import ./pieces { each_is_empty, one_value }
-import ./shape { Reference, Words, splits_items }
+import ./shape { Words, splits_items }
 import ./tables { Tables }
+import ./type_table { TypeId }
 import ./usage { Usage }
 import ./walk { View }
 
@@ -19,28 +20,26 @@ pub type Lookalikes {
   usage: Usage,
 }
 
-// A part of a type that the object has been read at, and the same part of a new type. A reference
-// that isn't used is null wherever the object has that part.
-data Pair { seen: Step, new: Step, is_used: Bool = true }
+// A part of a type that the object has been read at, and the same part of a new type.
+data Pair { seen: Step, new: Step }
 
-// Each of the views has just these references.
-pub spec fn Lookalikes.have(self, references: [Reference], words: Words, known: Known) -> Bool {
+// Each of the views has the same place and references as this one.
+pub spec fn Lookalikes.agree_with(self, other: View, words: Words, known: Known) -> Bool {
   opaque
   @usage.is_complete(words, known) and every view in @views {
     known.shapes.has(view.item)
-      and view.span(known).references(words) == references
+      and view.at == other.at
+      and view.span(known).references(words) == other.span(known).references(words)
       and @usage.has_taken(view.at, view.step().action)
   }
 }
 
 pub fn Lookalikes.new(first: View, words: [u64], tables: Tables) -> Lookalikes fails FaultAt {
-  spec references = first.span(tables.known()).references(tables.with_codes(words))
+  spec coded = tables.with_codes(words)
 
-  proved require tables.layouts.shapes.has(first.item)
-  claim if fails FaultAt(e) { e.is_in_object(tables.with_codes(words)) }
-  claim if succeeds {
-    result.have(references, tables.with_codes(words), tables.known())
-  }
+  proved require tables.agree(), tables.layouts.shapes.has(first.item)
+  claim if fails FaultAt(e) { e.is_in_object(coded) }
+  claim if succeeds { result.agree_with(first, coded, tables.known()) }
 
   var lookalikes = Lookalikes { views: [], usage: Usage.new() }
   lookalikes.add(first, words, tables)
@@ -49,11 +48,12 @@ pub fn Lookalikes.new(first: View, words: [u64], tables: Tables) -> Lookalikes f
 
 pub fn Lookalikes.add(edit self, view: View, words: [u64], tables: Tables) fails FaultAt {
   spec coded = tables.with_codes(words)
-  spec references = view.span(tables.known()).references(coded)
 
-  proved require tables.layouts.shapes.has(view.item), @have(references, coded, tables.known())
+  proved require tables.agree(),
+    tables.layouts.shapes.has(view.item),
+    @agree_with(view, coded, tables.known())
   claim if fails FaultAt(e) { e.is_in_object(coded) }
-  claim if succeeds { @have(references, coded, tables.known()) }
+  claim if succeeds { @agree_with(view, coded, tables.known()) }
 
   @usage.add(view, words, tables)
   @views.push(view)
@@ -67,17 +67,23 @@ pub fn Lookalikes.include(
   effort: Int,
   words: [u64],
   tables: Tables,
-  references: ProofOnly<List<Reference>>,
+  first: ProofOnly<View>,
 ) -> Bool {
   spec coded = tables.with_codes(words)
+  spec known = tables.known()
 
-  proved require @have(references, coded, tables.known())
-  claim if result { view.span(tables.known()).references(coded) == references }
+  proved require tables.agree(), @agree_with(first, coded, known), view.at == first.at
+  claim if result {
+    view.span(known).references(coded) == first.span(known).references(coded)
+  }
 
   var steps_left = effort
   for seen in reverse @views {
-    whole = Pair { seen: seen.step(), new: view.step() }
-    if @are_alike(whole, edit steps_left, words, tables) { return true }
+    whole = Pair { seen: in_place(seen.item, seen.count), new: in_place(view.item, view.count) }
+    if @are_alike(whole, edit steps_left, words, tables) {
+      prove @setting(words, tables).agrees_at(whole, Position { at: view.at }.at)
+      return true
+    }
 
     if steps_left < 0 { break }
   }
@@ -101,17 +107,24 @@ fn Lookalikes.are_alike(
   while waiting.pop() is some(pair) {
     invariant if setting.all_agree(waiting) { setting.agrees(whole) }
 
-    parts = @parts_of(pair, words, tables)
-    steps_left -= 1 + (parts?.size else 0)
+    steps_left -= 1
+    parts = @parts_of(pair, edit steps_left, words, tables) else return false
     if steps_left < 0 { return false }
-    waiting.extend(parts else return false)
+    waiting.extend(parts)
   }
 
   true
 }
 
 // Returns the smaller pairs that have to agree for this one to, or none if it may not even then.
-fn Lookalikes.parts_of(self, pair: Pair, _words: [u64], tables: Tables) -> List<Pair>? {
+// Those that the object doesn't use are left out, though each still costs a step.
+fn Lookalikes.parts_of(
+  self,
+  pair: Pair,
+  edit steps_left: Int,
+  _words: [u64],
+  tables: Tables,
+) -> List<Pair>? {
   spec setting = @setting(_words, tables)
 
   proved require setting.is_complete()
@@ -121,9 +134,12 @@ fn Lookalikes.parts_of(self, pair: Pair, _words: [u64], tables: Tables) -> List<
   if pair.seen.offset != pair.new.offset { return none }
 
   match (pair.seen.action, pair.new.action) {
-    (:reference(seen), :reference(new)) | (:array(seen), :array(new)) => {
-      if pair.is_used and tables.types.term_id(seen) != tables.types.term_id(new) { return none }
+    (:reference(seen), :reference(new)) | (:array(seen), :array(new)) => if tables.types.term_id(
+      seen
+    ) == tables.types.term_id(new) {
       []
+    } else {
+      none
     }
     (:in_place(seen, count), :in_place(new, new_count)) if count == new_count => {
       (one, other) = (tables.layouts.get_or_panic(seen), tables.layouts.get_or_panic(new))
@@ -132,25 +148,14 @@ fn Lookalikes.parts_of(self, pair: Pair, _words: [u64], tables: Tables) -> List<
       // A size only matters if it says where the next item is.
       if count > 1 and one.size != other.size { return none }
 
-      parts = List.filled_by(one.step_count, at => Pair {
-        seen: tables.layouts.steps[one.first_step + at],
-        new: tables.layouts.steps[other.first_step + at],
-        is_used: @usage.steps.has(one.first_step + at),
-      })
-
+      steps_left -= one.step_count
+      parts = @used_steps(one, other, tables)
       proof items_agree(setting, pair, Items { seen, new, one, other, parts }, count)
       parts
     }
     (:variant(seen, count), :variant(new, new_count)) if count == new_count => {
-      // A case that no value is in may hold anything, so it's only paired with itself.
-      parts = List.filled_by(count, case => Pair {
-        seen: case_step(seen + case, tables),
-        new: case_step(
-          if @usage.cases.has(seen + case) { new + case } else { seen + case },
-          tables,
-        ),
-      })
-
+      steps_left -= count
+      parts = @used_cases(seen, new, count, tables)
       proof cases_agree(setting, pair, parts)
       parts
     }
@@ -158,6 +163,51 @@ fn Lookalikes.parts_of(self, pair: Pair, _words: [u64], tables: Tables) -> List<
   }
 }
 
-fn case_step(case: Size, tables: Tables) -> Step {
-  Step { offset: 0, action: :in_place(tables.layouts.cases[case], 1) }
+// Pairs two layouts' steps, apart from references that are null wherever the object has them.
+fn Lookalikes.used_steps(self, seen: Layout, new: Layout, tables: Tables) -> List<Pair> {
+  claim are_steps_paired(seen, new, seen.step_count, result, @usage, tables.known())
+
+  var pairs = List<Pair>()
+  for at in 0..seen.step_count {
+    invariant are_steps_paired(seen, new, at, pairs, @usage, tables.known())
+
+    pair = Pair {
+      seen: tables.layouts.steps[seen.first_step + at],
+      new: tables.layouts.steps[new.first_step + at],
+    }
+
+    if not pair.only_differs_in_target() or @usage.steps.has(seen.first_step + at) {
+      pairs.push(pair)
+    }
+  }
+
+  pairs
+}
+
+// Pairs two variants' cases, apart from those that none of the object's values is in.
+fn Lookalikes.used_cases(self, seen: Size, new: Size, count: Size, tables: Tables) -> List<Pair> {
+  claim are_cases_paired(seen, new, count, result, @usage, tables.known())
+
+  var pairs = List<Pair>()
+  for case in 0..count {
+    invariant are_cases_paired(seen, new, case, pairs, @usage, tables.known())
+
+    if @usage.cases.has(seen + case) {
+      pairs.push(Pair {
+        seen: in_place(tables.layouts.cases[seen + case], 1),
+        new: in_place(tables.layouts.cases[new + case], 1),
+      })
+    }
+  }
+
+  pairs
+}
+
+fn Pair.only_differs_in_target(self) -> Bool {
+  @seen.offset == @new.offset
+    and (@seen.action, @new.action) is (:reference(_), :reference(_)) | (:array(_), :array(_))
+}
+
+fn in_place(item: TypeId, count: Size) -> Step {
+  Step { offset: 0, action: :in_place(item, count) }
 }

@@ -8,11 +8,13 @@ spec fn Lookalikes.setting(self, words: [u64], tables: Tables) -> Setting {
   Setting { usage: @usage, words: tables.with_codes(words), known: tables.known() }
 }
 
-spec fn Setting.is_complete(self) -> Bool { @usage.is_complete(@words, @known) }
+spec fn Setting.is_complete(self) -> Bool {
+  @known.is_right() and @usage.is_complete(@words, @known)
+}
 
 // The new references are those that were seen, provided that the object has the seen step there.
 spec fn Setting.agrees_at(self, pair: Pair, at: Int) -> Bool {
-  if @usage.allows(pair.seen, pair.is_used, @words, at) {
+  if @usage.allows(pair.seen, true, @words, at) {
     @known.references(pair.new, @words, at) == @known.references(pair.seen, @words, at)
   }
 }
@@ -26,12 +28,39 @@ spec fn Setting.all_agree(self, pairs: [Pair]) -> Bool {
   every pair in pairs { @agrees(pair) }
 }
 
-// These are the two layouts' steps, side by side.
-spec fn Setting.are_paired(self, one: Layout, other: Layout, parts: [Pair]) -> Bool {
-  parts.size == one.step_count and parts.size == other.step_count and every at, part in parts {
-    @known.steps.get(one.first_step + at) == part.seen
-      and @known.steps.get(other.first_step + at) == part.new
-      and part.is_used == @usage.steps.has(one.first_step + at)
+// Each of the layouts' first `count` steps is among the pairs, or is a reference that isn't used.
+spec fn are_steps_paired(
+  one: Layout,
+  other: Layout,
+  count: Int,
+  pairs: [Pair],
+  usage: Usage,
+  known: Known,
+) -> Bool {
+  every at in 0..count {
+    known.steps.get(one.first_step + at) is some(seen)
+      and known.steps.get(other.first_step + at) is some(new)
+      and (pairs.has(Pair { seen, new })
+        or (Pair { seen, new }.only_differs_in_target()
+          and not usage.steps.has(one.first_step + at)))
+  }
+}
+
+// Each of the variants' first `count` cases is among the pairs, or isn't used.
+spec fn are_cases_paired(
+  one: Int,
+  other: Int,
+  count: Int,
+  pairs: [Pair],
+  usage: Usage,
+  known: Known,
+) -> Bool {
+  every case in 0..count {
+    if usage.cases.has(one + case) {
+      known.cases.get(one + case) is some(seen)
+        and known.cases.get(other + case) is some(new)
+        and pairs.has(Pair { seen: in_place(seen, 1), new: in_place(new, 1) })
+    }
   }
 }
 
@@ -43,7 +72,9 @@ proof fn steps_match(
   count: Int,
   at: Int,
 ) {
-  require setting.are_paired(one, other, parts), setting.all_agree(parts), count <= parts.size
+  require are_steps_paired(one, other, count, parts, setting.usage, setting.known),
+    setting.all_agree(parts),
+    count <= one.step_count
   require setting.usage.allows_value(one, setting.words, at, setting.known)
   claim setting.known.references_in_steps(one, count, setting.words, at)
     == setting.known.references_in_steps(other, count, setting.words, at)
@@ -58,7 +89,8 @@ spec fn Setting.has_items(self, items: Items) -> Bool {
   @known.layout(items.seen) == items.one
     and @known.has_layout(items.seen, items.one)
     and @known.has_layout(items.new, items.other)
-    and @are_paired(items.one, items.other, items.parts)
+    and items.one.step_count == items.other.step_count
+    and are_steps_paired(items.one, items.other, items.one.step_count, items.parts, @usage, @known)
 }
 
 proof fn items_match(setting: Setting, items: Items, count: Size, at: Int) {
@@ -73,12 +105,12 @@ proof fn items_match(setting: Setting, items: Items, count: Size, at: Int) {
 
   decreases count
 
-  if items.parts.size == 0 {
+  if items.one.step_count == 0 {
     // Neither type has any references.
     each_is_empty(seen, count, words, at)
     each_is_empty(new, count, words, at)
   } else if count > 0 {
-    steps_match(setting, items.one, items.other, items.parts, items.parts.size, at)
+    steps_match(setting, items.one, items.other, items.parts, items.one.step_count, at)
     steps_cover(known, items.one, seen, words, at)
     steps_cover(known, items.other, new, words, at)
     one_value(seen, words, at)
@@ -113,15 +145,7 @@ proof fn cases_agree(setting: Setting, pair: Pair, parts: [Pair]) {
   require pair.seen.action is :variant(seen, count)
     and pair.new.action is :variant(new, new_count)
     and count == new_count
-    and parts.size == count
-    and every case, part in parts {
-      part.seen.offset == 0
-        and part.new.offset == 0
-        and part.seen.action is :in_place(one, 1)
-        and known.cases.get(seen + case) == one
-        and part.new.action is :in_place(other, 1)
-        and if setting.usage.cases.has(seen + case) { known.cases.get(new + case) == other }
-    }
+    and are_cases_paired(seen, new, count, parts, setting.usage, known)
 
   claim if setting.all_agree(parts) { setting.agrees(pair) }
 
@@ -129,8 +153,8 @@ proof fn cases_agree(setting: Setting, pair: Pair, parts: [Pair]) {
     prove every position: Position { setting.agrees_at(pair, position.at) } by {
       at = position.at + pair.seen.offset
       if setting.usage.has_taken(at, pair.seen.action) {
-        if parts.get(setting.words.get(at) else 0) is some(part)
-            and part.seen.action is :in_place(one, _) {
+        if pair.seen.action is :variant(seen, _)
+            and known.cases.get(seen + (setting.words.get(at) else 0)) is some(one) {
           one_value(known.shape(one), setting.words, at + 1)
         }
       }
