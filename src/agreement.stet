@@ -1,5 +1,13 @@
 // Checks that an object's types agree. Objects are bare, so the type that each was first reached by
 // is kept beside the heap while it's traced, and each other type is compared with that one.
+//
+// Four files share the job:
+// - This one decides whether an object has to be read for a new type. If so, it walks the object at
+//   both types, and compares their references.
+// - walk.stet is the only one that reads the object's words.
+// - usage.stet walks a large object, and notes which references and cases of its layouts it uses.
+// - lookalikes.stet spares a large object from being read again, if a new type's layout only
+//   differs from one that it has been read at in the parts that it doesn't use.
 import ./census { Census }
 import ./extent { Extent }
 import ./faults { FaultAt }
@@ -7,7 +15,8 @@ import ./first_items { FirstItems }
 import ./known { Known }
 import ./lookalikes { Lookalikes }
 import ./tables { Tables }
-import ./walk { View, Walk }
+import ./view { View }
+import ./walk { Walk }
 
 // An object of up to this many words is as quick to read as its types' layouts are to compare.
 const small_size = 16
@@ -139,12 +148,12 @@ fn have_same_references(one: View, other: View, words: [u64], tables: Tables) ->
   claim if fails FaultAt(e) { e.is_in_object(coded) }
   claim if succeeds { result == are_same }
 
-  var left = Walk.new(one), right = Walk.new(other)
+  var left = Walk.new(one, words, tables), right = Walk.new(other, words, tables)
   loop {
     invariant are_same == (left.remaining(words, tables) == right.remaining(words, tables))
 
-    link = left.next(words, tables)
-    if link != right.next(words, tables) { return false }
+    link = left.next_link(words, tables)
+    if link != right.next_link(words, tables) { return false }
     if link is none { return true }
   }
 }

@@ -1,7 +1,7 @@
 // When a remembered layout is right, for claims.
 import ./description { Definitions }
 import ./layouts { Action, Layout, Step }
-import ./pieces { pieces_cover, pieces_of, references_in_pieces }
+import ./pieces { first_piece, pieces_cover, pieces_of, references_in_pieces }
 import ./shape { Reference, Shape, Span, Words, references_in_closure }
 import ./space { null }
 import ./term { Term }
@@ -110,42 +110,45 @@ pub spec fn Known.references(self, step: Step, words: Words, start: Int) -> [Ref
   }
 }
 
-// Those that a layout's first `count` steps lead to.
+// Those that a layout's steps lead to, from the one at `index` on.
 pub spec fn Known.references_in_steps(
   self,
   layout: Layout,
-  count: Int,
+  index: Int,
   words: Words,
   at: Int,
 ) -> [Reference] {
-  if count <= 0 { return [] }
-  last = @steps.get(layout.first_step + count - 1) else return []
-  @references_in_steps(layout, count - 1, words, at) + @references(last, words, at)
+  decreases max(layout.step_count - index, 0)
+
+  if index >= layout.step_count { return [] }
+  step = @steps.get(layout.first_step + index) else return []
+  @references(step, words, at) + @references_in_steps(layout, index + 1, words, at)
 }
 
 pub proof fn steps_cover(known: Known, layout: Layout, shape: Shape, words: Words, at: Int) {
   require known.is_layout(layout, shape)
-  claim known.references_in_steps(layout, layout.step_count, words, at)
-    == shape.references(words, at)
+  claim known.references_in_steps(layout, 0, words, at) == shape.references(words, at)
 
-  first_steps_cover(known, layout, shape, layout.step_count, words, at)
+  last_steps_cover(known, layout, shape, 0, words, at)
   pieces_cover(shape, words, at)
 }
 
-proof fn first_steps_cover(
+proof fn last_steps_cover(
   known: Known,
   layout: Layout,
   shape: Shape,
-  count: Int,
+  index: Int,
   words: Words,
   at: Int,
 ) {
-  require known.is_layout(layout, shape), 0 <= count <= layout.step_count
-  claim known.references_in_steps(layout, count, words, at)
-    == references_in_pieces(pieces_of(shape)[..count], words, at)
+  decreases layout.step_count - index
+  require known.is_layout(layout, shape), 0 <= index <= layout.step_count
+  claim known.references_in_steps(layout, index, words, at)
+    == references_in_pieces(pieces_of(shape)[index..], words, at)
 
-  if count > 0 {
-    first_steps_cover(known, layout, shape, count - 1, words, at)
+  if index < layout.step_count {
+    last_steps_cover(known, layout, shape, index + 1, words, at)
+    first_piece(pieces_of(shape)[index..], words, at)
   }
 }
 

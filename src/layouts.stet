@@ -11,6 +11,7 @@ pub const max_copied_steps = 8
 // The steps lead to every reference in a value. A type that has only numbers has no steps.
 pub data Layout { size: Size, first_step: Size, step_count: Size }
 
+// The offset is from the start of one value.
 pub data Step { offset: Size, action: Action }
 
 pub type Action =
@@ -280,7 +281,7 @@ fn Layouts.steps_for_fields(
   steps
 }
 
-fn Layouts.steps_of(self, layout: Layout) -> [Step] {
+pub inline fn Layouts.steps_of(self, layout: Layout) -> [Step] {
   @steps[layout.first_step..layout.first_step + layout.step_count]
 }
 

@@ -13,7 +13,8 @@ import ./shape { Words, splits_items }
 import ./tables { Tables }
 import ./type_table { TypeId }
 import ./usage { Usage }
-import ./walk { View }
+import ./view { View }
+import ./walk { has_cursor, has_entered, has_opened }
 
 pub type Lookalikes {
   views: List<View>,  // The object has been read at each of these.
@@ -30,7 +31,7 @@ pub spec fn Lookalikes.agree_with(self, other: View, words: Words, known: Known)
     known.shapes.has(view.item)
       and view.at == other.at
       and view.span(known).references(words) == other.span(known).references(words)
-      and @usage.has_taken(view.at, view.step().action)
+      and @usage.has_read(view, known)
   }
 }
 

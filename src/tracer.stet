@@ -19,7 +19,7 @@ import ./stack { Stack }
 import ./tables { Tables }
 import ./term { Term }
 import ./type_table { TypeId }
-import ./walk { View }
+import ./view { View }
 import ./well_typed { is_well_typed }
 
 // A long array is scanned this many items at a time, so that all it refers to isn't waiting at

@@ -1,119 +1,162 @@
-// Lists an object's references under one type, in order and without following them, so that two
-// types' lists can be compared. It doesn't recurse, since a type can be as deep as the stack.
+// Reads one object at one type, a step of its layouts at a time, without following its references.
+// It doesn't recurse, since a type can be as deep as the stack.
+part proofs/walk
+
 import ./faults { FaultAt }
 import ./known { Known, steps_cover }
-import ./layouts { Step }
+import ./layouts { Action, Layout }
 import ./pieces { each_is_empty, one_value }
-import ./shape { Reference, Span, Words, splits_items }
+import ./shape { Reference, Words, splits_items }
 import ./space { null }
 import ./tables { Tables }
 import ./term_table { TermId }
 import ./type_table { TypeId }
-
-// `count` values of the type `item`, from the position `at`.
-pub data View { at: Size, item: TypeId, count: Size }
+import ./view { View }
 
 // The word at `at` is an address other than null, where `count` values of `item` should be.
 pub data Link { at: Size, item: TermId, count: u64 }
 
-// The last step is the next, and their offsets are from the start of the words.
-pub type Walk { steps: List<Step> }
+// What the object has at one step.
+pub type Finding =
+  | reference(Size, Link)  // The step is at this position in `Layouts.steps`. It may be an array.
+  | closure(Link)
+  | case(Size)  // The value is in the case at this position in `Layouts.cases`.
+  | nothing
 
-pub fn View.step(self) -> Step { Step { offset: @at, action: :in_place(@item, @count) } }
+// The steps of a view that are left: its first value's from `index` on, and all of the others'.
+pub data Cursor { view: View, index: Size }
 
-pub spec fn View.span(self, known: Known) -> Span {
-  Span { at: @at, shape: known.shape(@item), count: @count }
+// The last cursor is the next.
+pub type Walk { pub readonly waiting: List<Cursor> }
+
+pub inline fn Walk.new(view: View, words: [u64], tables: Tables) -> Walk {
+  proved require tables.agree()
+  claim result.remaining(words, tables)
+    == view.span(tables.known()).references(tables.with_codes(words))
+  claim has_opened(result.waiting, view.at, view.item, view.count, tables.known())
+
+  var walk = Walk { waiting: [] }
+  walk.open(view, words, tables)
+  walk
 }
 
-pub spec fn Link.stands_for(self, reference: Reference, tables: Tables) -> Bool {
-  @at == reference.at
-    and @count == reference.count
-    and tables.types.term_table.terms.get(@item) == reference.item
-}
-
-pub spec fn Walk.remaining(self, words: [u64], tables: Tables) -> [Reference] {
-  last_to_first(@steps, tables.with_codes(words), tables.known())
-}
-
-spec fn last_to_first(steps: [Step], words: Words, known: Known) -> [Reference] {
-  last = steps.last() else return []
-  known.references(last, words, 0) + last_to_first(steps[..steps.size - 1], words, known)
-}
-
-pub fn Walk.new(view: View) -> Walk { Walk { steps: [view.step()] } }
-
-pub fn Walk.next(edit self, words: [u64], tables: Tables) -> Link? fails FaultAt {
+// Returns the object's next reference other than null.
+pub fn Walk.next_link(edit self, words: [u64], tables: Tables) -> Link? fails FaultAt {
   spec references = (old self).remaining(words, tables)
 
+  proved require tables.agree()
   claim if fails FaultAt(e) { e.is_in_object(tables.with_codes(words)) }
   claim if succeeds and result is none { references.size == 0 }
   claim if succeeds and result is some(link) {
-    references.size > 0
-      and link.stands_for(references[0], tables)
-      and @remaining(words, tables) == references[1..]
+    link.begins(references, @remaining(words, tables), tables)
   }
 
-  while @steps.pop() is some(step) {
+  while @take_step(words, tables) is some(finding) {
     invariant @remaining(words, tables) == references
 
-    at = step.offset
-    match step.action {
-      :reference(item) | :array(item) => if words[at] != null {
-        count = if step.action is :array(_) { words[at + 1] } else { 1 }
-        return Link { at, item: tables.types.term_id(item), count }
-      }
-      :closure => if words[at + 1] != null {
-        item = tables.codes.get(words[at])?.captured
-          else fail FaultAt { area: :heap, at, fault: :no_such_code }
-        return Link { at: at + 1, item: tables.types.term_id(item), count: 1 }
-      }
-      :in_place(item, count) => @open(View { at, item, count }, words, tables)
-      :variant(first_case, case_count) => {
-        if words[at] >= case_count { fail FaultAt { area: :heap, at, fault: :no_such_case } }
-        held = tables.layouts.cases[first_case + Int(words[at])]
-        proof one_value(tables.known().shape(held), tables.with_codes(words), at + 1)
-        @open(View { at: at + 1, item: held, count: 1 }, words, tables)
-      }
-    }
+    if finding is :reference(_, link) | :closure(link) { return link }
   }
 
   none
 }
 
-// Makes the steps of a view's first value the next ones, with one more for its other values. It
-// only takes `words` for claims.
-fn Walk.open(edit self, view: View, _words: [u64], tables: Tables) {
-  spec coded = tables.with_codes(_words)
-  spec span = view.span(tables.known())
-  spec all = span.references(coded) + (old self).remaining(_words, tables)
+// Returns none once every step has been taken.
+pub inline fn Walk.take_step(edit self, words: [u64], tables: Tables) -> Finding? fails FaultAt {
+  spec coded = tables.with_codes(words)
+  spec references = (old self).remaining(words, tables)
 
-  claim @remaining(_words, tables) == all
+  proved require tables.agree()
+  claim if fails FaultAt(e) { e.is_in_object(coded) }
+  claim if succeeds and result is none { (old @waiting).size == 0 and @waiting.size == 0 }
+
+  // The references are found in order, and none is left out.
+  claim if succeeds and result is some(finding) {
+    if finding is :reference(_, link) | :closure(link) {
+      link.begins(references, @remaining(words, tables), tables)
+    } else {
+      @remaining(words, tables) == references
+    }
+  }
+
+  // Nor is any step left out.
+  claim if succeeds and result is some(finding) {
+    (old @waiting).last() is some(taken)
+      and (old @waiting)[..(old @waiting).size - 1].is_prefix_of(@waiting)
+      and taken.goes_on_to(@waiting, coded, tables.known())
+      and taken.finds(finding, coded, tables.known())
+  }
+
+  cursor = try @waiting.pop()
+  layout = tables.layouts.get_or_panic(cursor.view.item)
+  step = tables.layouts.steps_of(layout)[cursor.index]
+  @move_on(cursor, layout, words, tables)
+
+  at = cursor.view.at + step.offset
+  match step.action {
+    :reference(item) | :array(item) => {
+      if words[at] == null { return :nothing }
+      count = if step.action is :array(_) { words[at + 1] } else { 1 }
+      :reference(layout.first_step + cursor.index, Link {
+        at,
+        item: tables.types.term_id(item),
+        count,
+      })
+    }
+    :closure => {
+      if words[at + 1] == null { return :nothing }
+      item = tables.codes.get(words[at])?.captured
+        else fail FaultAt { area: :heap, at, fault: :no_such_code }
+      :closure(Link { at: at + 1, item: tables.types.term_id(item), count: 1 })
+    }
+    :in_place(item, count) => {
+      @open(View { at, item, count }, words, tables)
+      :nothing
+    }
+    :variant(first_case, case_count) => {
+      if words[at] >= case_count { fail FaultAt { area: :heap, at, fault: :no_such_case } }
+      case = first_case + Int(words[at])
+      held = tables.layouts.cases[case]
+      proof one_value(tables.known().shape(held), coded, at + 1)
+      @open(View { at: at + 1, item: held, count: 1 }, words, tables)
+      :case(case)
+    }
+  }
+}
+
+// Makes a view's steps the next ones. This and `move_on` only take `words` for claims.
+inline fn Walk.open(edit self, view: View, _words: [u64], tables: Tables) {
+  spec coded = tables.with_codes(_words)
+
+  proved require tables.agree()
+  claim @remaining(_words, tables)
+    == view.span(tables.known()).references(coded) + (old self).remaining(_words, tables)
+  claim (old @waiting).is_prefix_of(@waiting)
+    and has_opened(@waiting, view.at, view.item, view.count, tables.known())
 
   layout = tables.layouts.get_or_panic(view.item)
-  if layout.step_count == 0 or view.count == 0 {
-    prove if view.count > 0 { span.references(coded).size == 0 } by {
-      each_is_empty(span.shape, span.count, coded, span.at)
-    }
+  proof begins_view(tables.known(), view, layout, coded)
+  if view.count > 0 and layout.step_count > 0 { @waiting.push(Cursor { view, index: 0 }) }
+}
 
-    return
-  }
+// Puts back what comes after a cursor's first step.
+inline fn Walk.move_on(edit self, cursor: Cursor, layout: Layout, _words: [u64], _tables: Tables) {
+  spec coded = _tables.with_codes(_words)
+  spec known = _tables.known()
 
-  proof splits_items(span.shape, 1, span.count, coded, span.at)
-  proof one_value(span.shape, coded, span.at)
-  proof steps_cover(tables.known(), layout, span.shape, coded, span.at)
-  if view.count > 1 {
-    @steps.push(View { ..view, at: view.at + layout.size, count: view.count - 1 }.step())
-  }
+  proved require known.layout(cursor.view.item) == layout,
+    known.has_layout(cursor.view.item, layout),
+    cursor.index < layout.step_count
+  claim @remaining(_words, _tables)
+    == references_from(cursor.view, cursor.index + 1, coded, known)
+      + (old self).remaining(_words, _tables)
+  claim (old @waiting).is_prefix_of(@waiting) and cursor.has_next(@waiting, layout)
 
-  for index in reverse 0..layout.step_count {
-    invariant tables.known().references_in_steps(layout, index, coded, view.at)
-        + @remaining(_words, tables)
-      == all
-
-    step = tables.layouts.steps[layout.first_step + index]
-    moved = Step { ..step, offset: view.at + step.offset }
-    prove tables.known().references(moved, coded, 0)
-      == tables.known().references(step, coded, view.at)
-    @steps.push(moved)
+  view = cursor.view
+  if cursor.index + 1 < layout.step_count {
+    @waiting.push(Cursor { view, index: cursor.index + 1 })
+  } else if view.count > 1 {
+    rest = View { ..view, at: view.at + layout.size, count: view.count - 1 }
+    proof begins_view(known, rest, layout, coded)
+    @waiting.push(Cursor { view: rest, index: 0 })
   }
 }

@@ -2,8 +2,8 @@ import ./samples { id_of, option, pair, sample_tables, t, vec3 }
 
 fn links_in(edit tables: Tables, view: View, words: [u64]) -> List<Link> {
   _ = tables.layouts.get_or_work_out(view.item, edit tables.types)
-  var walk = Walk.new(view), links = List<Link>()
-  while walk.next(words, tables) is some(link) { links.push(link) }
+  var walk = Walk.new(view, words, tables), links = List<Link>()
+  while walk.next_link(words, tables) is some(link) { links.push(link) }
   links
 }
 

@@ -12,9 +12,17 @@ spec fn Setting.is_complete(self) -> Bool {
   @known.is_right() and @usage.is_complete(@words, @known)
 }
 
+// The object has been read at this step, in a value that begins at `at`.
+spec fn Setting.has_step(self, step: Step, at: Int) -> Bool {
+  has_entered(@usage.reached, step.action, at + step.offset, @words, @known)
+    and if step.action is :variant(first_case, _) {
+      @usage.cases.has(first_case + (@words.get(at + step.offset) else 0))
+    }
+}
+
 // The new references are those that were seen, provided that the object has the seen step there.
 spec fn Setting.agrees_at(self, pair: Pair, at: Int) -> Bool {
-  if @usage.allows(pair.seen, true, @words, at) {
+  if @has_step(pair.seen, at) {
     @known.references(pair.new, @words, at) == @known.references(pair.seen, @words, at)
   }
 }
@@ -64,24 +72,6 @@ spec fn are_cases_paired(
   }
 }
 
-proof fn steps_match(
-  setting: Setting,
-  one: Layout,
-  other: Layout,
-  parts: [Pair],
-  count: Int,
-  at: Int,
-) {
-  require are_steps_paired(one, other, count, parts, setting.usage, setting.known),
-    setting.all_agree(parts),
-    count <= one.step_count
-  require setting.usage.allows_value(one, setting.words, at, setting.known)
-  claim setting.known.references_in_steps(one, count, setting.words, at)
-    == setting.known.references_in_steps(other, count, setting.words, at)
-
-  if count > 0 { steps_match(setting, one, other, parts, count - 1, at) }
-}
-
 // Two types that are held in place, and their layouts' steps.
 spec data Items { seen: Size, new: Size, one: Layout, other: Layout, parts: List<Pair> }
 
@@ -93,13 +83,37 @@ spec fn Setting.has_items(self, items: Items) -> Bool {
     and are_steps_paired(items.one, items.other, items.one.step_count, items.parts, @usage, @known)
 }
 
+// A value that has been read from one of its steps has been read to its end.
+proof fn steps_match(setting: Setting, items: Items, count: Size, index: Int, at: Int) {
+  (words, known, reached) = (setting.words, setting.known, setting.usage.reached)
+
+  require setting.is_complete(), setting.has_items(items), setting.all_agree(items.parts)
+  require 0 <= index < items.one.step_count, has_cursor(reached, at, items.seen, count, index)
+
+  claim known.references_in_steps(items.one, index, words, at)
+    == known.references_in_steps(items.other, index, words, at)
+  claim count <= 1 or has_cursor(reached, at + items.one.size, items.seen, count - 1, 0)
+
+  decreases items.one.step_count - index
+
+  pair = Pair {
+    seen: known.steps[items.one.first_step + index],
+    new: known.steps[items.other.first_step + index],
+  }
+
+  prove setting.has_step(pair.seen, at)
+  prove if items.parts.has(pair) { setting.agrees_at(pair, Position { at }.at) }
+  prove known.references(pair.seen, words, at) == known.references(pair.new, words, at)
+  if index + 1 < items.one.step_count { steps_match(setting, items, count, index + 1, at) }
+}
+
 proof fn items_match(setting: Setting, items: Items, count: Size, at: Int) {
   (words, known) = (setting.words, setting.known)
   (seen, new) = (known.shape(items.seen), known.shape(items.new))
 
   require setting.is_complete(), setting.has_items(items), setting.all_agree(items.parts)
   require count <= 1 or items.one.size == items.other.size
-  require setting.usage.has_taken(at, :in_place(items.seen, count))
+  require has_opened(setting.usage.reached, at, items.seen, count, known)
 
   claim seen.references_in_each(count, words, at) == new.references_in_each(count, words, at)
 
@@ -110,7 +124,7 @@ proof fn items_match(setting: Setting, items: Items, count: Size, at: Int) {
     each_is_empty(seen, count, words, at)
     each_is_empty(new, count, words, at)
   } else if count > 0 {
-    steps_match(setting, items.one, items.other, items.parts, items.one.step_count, at)
+    steps_match(setting, items, count, 0, at)
     steps_cover(known, items.one, seen, words, at)
     steps_cover(known, items.other, new, words, at)
     one_value(seen, words, at)
@@ -133,7 +147,7 @@ proof fn items_agree(setting: Setting, pair: Pair, items: Items, count: Size) {
   if setting.all_agree(items.parts) {
     prove every position: Position { setting.agrees_at(pair, position.at) } by {
       at = position.at + pair.seen.offset
-      if setting.usage.has_taken(at, pair.seen.action) { items_match(setting, items, count, at) }
+      if setting.has_step(pair.seen, position.at) { items_match(setting, items, count, at) }
     }
   }
 }
@@ -152,7 +166,7 @@ proof fn cases_agree(setting: Setting, pair: Pair, parts: [Pair]) {
   if setting.all_agree(parts) {
     prove every position: Position { setting.agrees_at(pair, position.at) } by {
       at = position.at + pair.seen.offset
-      if setting.usage.has_taken(at, pair.seen.action) {
+      if setting.has_step(pair.seen, position.at) {
         if pair.seen.action is :variant(seen, _)
             and known.cases.get(seen + (setting.words.get(at) else 0)) is some(one) {
           one_value(known.shape(one), setting.words, at + 1)
