@@ -26,17 +26,16 @@ import ./well_typed { is_well_typed }
 // once.
 const items_per_turn = 64
 
-// This many runs are fetched from memory together, so that their cache misses overlap.
-const runs_per_batch = 32
-
-// Values of one type that lie side by side, and haven't been scanned yet.
-type Run { at: Size, item: TypeId, count: Size, shape: ProofOnly<Shape> }
+// This many views are fetched from memory together, so that their cache misses overlap.
+const views_per_batch = 32
 
 type Tracer {
   marks: Marks,
   agreement: Agreement,
-  stack_runs: List<Run> = [],
-  heap_runs: List<Run> = [],
+
+  // These are waiting to be scanned.
+  stack_views: List<View> = [],
+  heap_views: List<View> = [],
 
   // What has been found so far, and the references that are being scanned, in order.
   census: ProofOnly<Census>,
@@ -103,16 +102,11 @@ pub fn trace_live(heap: Space, stack: Stack, frame_types: [TypeId], edit tables:
     invariant tables.grew_from(old tables) and tracer.is_sound(:stack, tables.known())
     invariant tracer.in_hand == references_in(before.frames[depth..], coded)
 
-    run = Run {
-      at: frame.start,
-      item: frame_types[depth],
-      count: 1,
-      shape: proof_only(before.frames[depth].shape),
-    }
-
+    view = View { at: frame.start, item: frame_types[depth], count: 1 }
     prove tracer.in_hand
-      == run.span().references(coded) + references_in(before.frames[depth + 1..], coded)
-    tracer.scan_frame(run, stack.words, heap, edit tables) catch e {
+      == view.span(tables.known()).references(coded)
+        + references_in(before.frames[depth + 1..], coded)
+    tracer.scan_frame(view, stack.words, heap, edit tables) catch e {
       if e.area == :heap { fail e.in_heap(heap) }
       fail BadWord {
         place: :stack(depth, e.at - frame.start),
@@ -129,10 +123,10 @@ pub fn trace_live(heap: Space, stack: Stack, frame_types: [TypeId], edit tables:
   Traced { marks: tracer.marks, census: tracer.census }
 }
 
-inline fn Tracer.scan_frame(edit self, frame: Run, stack: [u64], heap: Space, edit tables: Tables)
+inline fn Tracer.scan_frame(edit self, frame: View, stack: [u64], heap: Space, edit tables: Tables)
     fails FaultAt {
   spec coded = (old self).words(:stack)
-  spec references = frame.span().references(coded)
+  spec references = frame.span((old tables).known()).references(coded)
 
   proved require @is_scanning(:stack, stack, heap, tables), @holds(frame, coded, tables)
   claim tables.grew_from(old tables)
@@ -140,16 +134,16 @@ inline fn Tracer.scan_frame(edit self, frame: Run, stack: [u64], heap: Space, ed
   claim if succeeds {
     @is_sound(:stack, tables.known())
       and @has_handled(old self, :stack, references)
-      and @stack_runs.size == 0
+      and @stack_views.size == 0
   }
 
   @put_off(:stack, frame, tables)
-  while @take_run(:stack, tables) is some(run) {
+  while @take_view(:stack, tables) is some(view) {
     invariant tables.grew_from(old tables)
       and @is_sound(:stack, tables.known())
       and @has_handled(old self, :stack, references)
 
-    @scan_run(run, :stack, stack, heap, edit tables)
+    @scan_view(view, :stack, stack, heap, edit tables)
   }
 }
 
@@ -158,17 +152,17 @@ fn Tracer.scan_heap(edit self, heap: Space, edit tables: Tables) fails FaultAt {
   claim tables.grew_from(old tables)
   claim if fails FaultAt(e) { is_fair(e, old @census.before, :heap) }
   claim if succeeds {
-    @is_sound(:heap, tables.known()) and @has_handled(old self, :heap, []) and @heap_runs.size == 0
+    @is_sound(:heap, tables.known()) and @has_handled(old self, :heap, []) and @heap_views.size == 0
   }
 
-  var batch = List<Run>()
-  while @take_run(:heap, tables) is some(run) {
+  var batch = List<View>()
+  while @take_view(:heap, tables) is some(view) {
     invariant tables.grew_from(old tables)
       and @is_sound(:heap, tables.known())
       and @has_handled(old self, :heap, [])
 
-    @scan_run(run, :heap, heap.words, heap, edit tables)
-    if @heap_runs.size < 2 { continue }
+    @scan_view(view, :heap, heap.words, heap, edit tables)
+    if @heap_views.size < 2 { continue }
 
     @take_batch(edit batch, tables)
     for waiting in batch { heap.words.prefetch(waiting.at) }
@@ -176,56 +170,60 @@ fn Tracer.scan_heap(edit self, heap: Space, edit tables: Tables) fails FaultAt {
   }
 }
 
-inline fn Tracer.scan_batch(edit self, batch: [Run], heap: Space, edit tables: Tables)
+inline fn Tracer.scan_batch(edit self, batch: [View], heap: Space, edit tables: Tables)
     fails FaultAt {
   spec coded = (old self).words(:heap)
+  spec known = (old tables).known()
 
   proved require @is_scanning(:heap, heap.words, heap, tables), are_laid_out(batch, tables.known())
-  proved require references_in_runs(batch, coded).is_prefix_of(@in_hand)
+  proved require references_in_views(batch, coded, known).is_prefix_of(@in_hand)
   claim tables.grew_from(old tables)
   claim if fails FaultAt(e) { is_fair(e, old @census.before, :heap) }
   claim if succeeds {
     @is_sound(:heap, tables.known())
-      and @has_handled(old self, :heap, references_in_runs(batch, coded))
+      and @has_handled(old self, :heap, references_in_views(batch, coded, known))
   }
 
-  spec rest = @in_hand[references_in_runs(batch, coded).size..]
-  for done, run in batch {
+  spec rest = @in_hand[references_in_views(batch, coded, known).size..]
+  for done, view in batch {
     invariant tables.grew_from(old tables)
       and @is_sound(:heap, tables.known())
       and @continues(old self, :heap)
-    invariant @in_hand == references_in_runs(batch[done..], coded) + rest
+    invariant @in_hand == references_in_views(batch[done..], coded, known) + rest
 
-    @scan_run(run, :heap, heap.words, heap, edit tables)
+    @scan_view(view, :heap, heap.words, heap, edit tables)
   }
 }
 
-// Follows the references in a run. `words` are those of the area that it's in.
-inline fn Tracer.scan_run(
+// Follows the references in a view. `words` are those of the area that it's in.
+inline fn Tracer.scan_view(
   edit self,
-  run: Run,
+  view: View,
   area: Area,
   words: [u64],
   heap: Space,
   edit tables: Tables,
 ) fails FaultAt {
   spec coded = (old self).words(area)
+  spec known = (old tables).known()
+  spec shape = known.shape(view.item)
 
-  proved require @is_scanning(area, words, heap, tables), @holds(run, coded, tables)
+  proved require @is_scanning(area, words, heap, tables), @holds(view, coded, tables)
   claim tables.grew_from(old tables)
   claim if fails FaultAt(e) { is_fair(e, old @census.before, area) }
   claim if succeeds {
-    @is_sound(area, tables.known()) and @has_handled(old self, area, run.span().references(coded))
+    @is_sound(area, tables.known())
+      and @has_handled(old self, area, view.span(known).references(coded))
   }
 
-  spec rest = @in_hand[run.span().references(coded).size..]
-  layout = tables.layouts.get_or_panic(run.item)
-  count = min(run.count, items_per_turn)
-  if count < run.count {
-    later = Run { ..run, at: run.at + count * layout.size, count: run.count - count }
-    spec now = run.shape.references_in_each(count, coded, run.at)
-    proof splits_items(run.shape, count, run.count, coded, run.at)
-    @in_hand = proof_only(later.span().references(coded) + now + rest)
+  spec rest = @in_hand[view.span(known).references(coded).size..]
+  layout = tables.layouts.get_or_panic(view.item)
+  count = min(view.count, items_per_turn)
+  if count < view.count {
+    later = View { ..view, at: view.at + count * layout.size, count: view.count - count }
+    spec now = shape.references_in_each(count, coded, view.at)
+    proof splits_items(shape, count, view.count, coded, view.at)
+    @in_hand = proof_only(later.span(known).references(coded) + now + rest)
     proof moves_pending(old self, self, area, tables.known())
     @put_off(area, later, tables)
   }
@@ -235,16 +233,16 @@ inline fn Tracer.scan_run(
       and @is_sound(area, tables.known())
       and @continues(old self, area)
     invariant @in_hand
-      == run.shape.references_in_each(count - index, coded, run.at + index * layout.size) + rest
+      == shape.references_in_each(count - index, coded, view.at + index * layout.size) + rest
 
-    at = run.at + index * layout.size
-    proof splits_items(run.shape, 1, count - index, coded, at)
-    proof layout_is_kept((old tables).known(), tables.known(), layout, run.shape)
+    at = view.at + index * layout.size
+    proof splits_items(shape, 1, count - index, coded, at)
+    proof layout_is_kept(known, tables.known(), layout, shape)
     prove @in_hand
-      == run.shape.references(coded, at)
-        + run.shape.references_in_each(count - index - 1, coded, at + layout.size)
+      == shape.references(coded, at)
+        + shape.references_in_each(count - index - 1, coded, at + layout.size)
         + rest
-    @scan_value(layout, run.shape, at, area, words, heap, edit tables)
+    @scan_value(layout, proof_only(shape), at, area, words, heap, edit tables)
   }
 }
 
@@ -317,15 +315,14 @@ inline fn Tracer.take_step(
         else fail FaultAt { area, at, fault: :no_such_code }
       @follow(area, at + 1, words[at + 1], captured, 1, heap, edit tables)
     }
-    :in_place(item, count) =>
-      @put_off(area, Run { at, item, count, shape: proof_only(piece.shape) }, tables)
+    :in_place(item, count) => @put_off(area, View { at, item, count }, tables)
     :variant(first_case, case_count) => {
       if words[at] >= case_count { fail FaultAt { area, at, fault: :no_such_case } }
       held = tables.layouts.cases[first_case + Int(words[at])]
-      run = Run { at: at + 1, item: held, count: 1, shape: proof_only(tables.known().shape(held)) }
-      proof one_value(run.shape, coded, at + 1)
-      proof pieces_cover(run.shape, coded, at + 1)
-      if tables.layouts.get_or_panic(held).step_count > 0 { @put_off(area, run, tables) }
+      view = View { at: at + 1, item: held, count: 1 }
+      proof one_value(tables.known().shape(held), coded, at + 1)
+      proof pieces_cover(tables.known().shape(held), coded, at + 1)
+      if tables.layouts.get_or_panic(held).step_count > 0 { @put_off(area, view, tables) }
     }
   }
 }
@@ -370,7 +367,7 @@ inline fn Tracer.follow(
     tables.layouts.get_or_work_out(item, edit tables.types)
   }
 
-  size = size_of_run(layout, count) else fail FaultAt { area, at, fault: :dangling }
+  size = size_of_values(layout, count) else fail FaultAt { area, at, fault: :dangling }
   target = heap.position(address, size) else fail FaultAt { area, at, fault: :dangling }
 
   spec object = Span { at: target, shape: tables.known().shape(item), count }
@@ -379,7 +376,7 @@ inline fn Tracer.follow(
     and @marks.heap_size == heap.words.size
     and @marks.extents == @census.extents()
     and @agreement.describes(@census, tables.known())
-    and are_laid_out(@heap_runs, tables.known())
+    and are_laid_out(@heap_views, tables.known())
   prove count == 0 or (@census.before.leads_to(area, reference, object) and object.size() == size)
   prove @census.before.target(area, reference) == target
   @in_hand = proof_only(@in_hand[1..])
@@ -392,15 +389,11 @@ inline fn Tracer.follow(
   sighting: Sighting = if size == 0 { :again } else { @marks.add_object(target, size) }
   match sighting {
     :first => {
-      @agreement.add_object(View { at: target, item, count: Size(count) }, tables, @census)
+      view = View { at: target, item, count: Size(count) }
+      @agreement.add_object(view, tables, @census)
       @census = proof_only(@census.with_object(object))
       if layout is some(known) and known.step_count > 0 {
-        @heap_runs.push(Run {
-          at: target,
-          item,
-          count: Size(count),
-          shape: proof_only(object.shape),
-        })
+        @heap_views.push(view)
       } else {
         proof each_is_empty(object.shape, count, @words(:heap), target)
       }
@@ -423,58 +416,58 @@ inline fn Tracer.follow(
   }
 }
 
-// The next three move runs between the hand and the queues. They only take `tables` for claims.
-inline fn Tracer.put_off(edit self, area: Area, run: Run, _tables: Tables) {
-  spec references = run.span().references((old self).words(area))
+// The next three move views between the hand and the queues. They only take `tables` for claims.
+inline fn Tracer.put_off(edit self, area: Area, view: View, _tables: Tables) {
+  spec references = view.span(_tables.known()).references((old self).words(area))
 
-  proved require @is_sound(area, _tables.known()), @holds(run, @words(area), _tables)
+  proved require @is_sound(area, _tables.known()), @holds(view, @words(area), _tables)
   claim @is_sound(area, _tables.known()) and @has_handled(old self, area, references)
 
-  @runs(area).push(run)
+  @views(area).push(view)
   @in_hand = proof_only(@in_hand[references.size..])
   proof moves_pending(old self, self, area, _tables.known())
 }
 
-inline fn Tracer.take_run(edit self, area: Area, _tables: Tables) -> Run? {
+inline fn Tracer.take_view(edit self, area: Area, _tables: Tables) -> View? {
   spec words = (old self).words(area)
 
   proved require @is_sound(area, _tables.known())
   claim @is_sound(area, _tables.known()) and @continues(old self, area)
-  claim if result is some(run) {
-    @in_hand == run.span().references(words) + old @in_hand
-      and _tables.layouts.shapes.get(run.item) == run.shape
+  claim if result is some(view) {
+    @in_hand == view.span(_tables.known()).references(words) + old @in_hand
+      and _tables.layouts.shapes.has(view.item)
   } else {
-    @in_hand == old @in_hand and @runs(area).size == 0
+    @in_hand == old @in_hand and @views(area).size == 0
   }
 
-  run = try @runs(area).pop()
-  @in_hand = proof_only(run.span().references(words) + @in_hand)
-  prove identical((old self).runs(area), @runs(area) + [run])
+  view = try @views(area).pop()
+  @in_hand = proof_only(view.span(_tables.known()).references(words) + @in_hand)
+  prove identical((old self).views(area), @views(area) + [view])
   proof moves_pending(old self, self, area, _tables.known())
-  run
+  view
 }
 
-inline fn Tracer.take_batch(edit self, edit batch: List<Run>, _tables: Tables) {
+inline fn Tracer.take_batch(edit self, edit batch: List<View>, _tables: Tables) {
   spec words = (old self).words(:heap)
 
   proved require @is_sound(:heap, _tables.known())
   claim @is_sound(:heap, _tables.known()) and @continues(old self, :heap)
-  claim @in_hand == references_in_runs(batch, words) + old @in_hand
+  claim @in_hand == references_in_views(batch, words, _tables.known()) + old @in_hand
     and are_laid_out(batch, _tables.known())
 
   batch.clear()
-  batch.extend(@heap_runs.last_items(runs_per_batch))
-  @heap_runs.truncate(@heap_runs.size - batch.size)
-  @in_hand = proof_only(references_in_runs(batch, words) + @in_hand)
+  batch.extend(@heap_views.last_items(views_per_batch))
+  @heap_views.truncate(@heap_views.size - batch.size)
+  @in_hand = proof_only(references_in_views(batch, words, _tables.known()) + @in_hand)
   proof moves_pending(old self, self, :heap, _tables.known())
 }
 
 // Returns none if that's more than any memory has. An array's count is whatever the program wrote.
-inline fn size_of_run(item: Layout?, count: u64) -> Size? {
+inline fn size_of_values(item: Layout?, count: u64) -> Size? {
   if count == 0 { return 0 }
   Size.of(try count.checked_mul(u64((try item).size)))
 }
 
-inline fn Tracer.runs(self, area: Area) -> edit List<Run> {
-  if area == :stack { @stack_runs } else { @heap_runs }
+inline fn Tracer.views(self, area: Area) -> edit List<View> {
+  if area == :stack { @stack_views } else { @heap_views }
 }

@@ -1,21 +1,23 @@
 // Why the tracer finds all that's live, and nothing else.
 part of tracer
 
-spec fn Run.span(self) -> Span { Span { at: @at, shape: @shape, count: @count } }
-
 spec fn Tracer.words(self, area: Area) -> Words { @census.before.words(area) }
 
-spec fn references_in_runs(runs: [Run], words: Words) -> [Reference] {
-  runs.flat_map(run => run.span().references(words))
+spec fn references_in_views(views: [View], words: Words, known: Known) -> [Reference] {
+  views.flat_map(view => view.span(known).references(words))
 }
 
-spec fn are_laid_out(runs: [Run], known: Known) -> Bool {
-  every run in runs { known.shapes.get(run.item) == run.shape }
+spec fn are_laid_out(views: [View], known: Known) -> Bool {
+  every view in views { known.shapes.has(view.item) }
 }
 
 // The references of an area that haven't been followed yet, while `scanning` is being scanned.
-spec fn Tracer.pending(self, area: Area, scanning: Area) -> [Reference] {
-  waiting = references_in_runs(if area == :stack { @stack_runs } else { @heap_runs }, @words(area))
+spec fn Tracer.pending(self, area: Area, scanning: Area, known: Known) -> [Reference] {
+  waiting = references_in_views(
+    if area == :stack { @stack_views } else { @heap_views },
+    @words(area),
+    known,
+  )
   if area == scanning { @in_hand + waiting } else { waiting }
 }
 
@@ -40,11 +42,11 @@ spec fn Tracer.is_sound(self, scanning: Area, known: Known) -> Bool {
     and @marks.extents == @census.extents()
     and @agreement.describes(@census, known)
     and identical(known.definitions, @census.before.definitions)
-    and are_laid_out(@stack_runs, known)
-    and are_laid_out(@heap_runs, known)
+    and are_laid_out(@stack_views, known)
+    and are_laid_out(@heap_views, known)
     and (every object in @census.objects { @census.before.can_reach(object) })
-    and accounts_for(@census, :stack, @marks.on_stack, @pending(:stack, scanning))
-    and accounts_for(@census, :heap, @marks.in_heap, @pending(:heap, scanning))
+    and accounts_for(@census, :stack, @marks.on_stack, @pending(:stack, scanning, known))
+    and accounts_for(@census, :heap, @marks.in_heap, @pending(:heap, scanning, known))
 }
 
 // `words`, `heap` and the codes are those that the census is of.
@@ -62,13 +64,13 @@ spec fn Tracer.has_handled(self, earlier: Tracer, area: Area, references: [Refer
 
 spec fn Tracer.continues(self, earlier: Tracer, area: Area) -> Bool {
   identical(@census.before, earlier.census.before)
-    and (area == :stack or @stack_runs.size == earlier.stack_runs.size)
+    and (area == :stack or @stack_views.size == earlier.stack_views.size)
 }
 
-// The run is laid out, and its references are first in hand.
-spec fn Tracer.holds(self, run: Run, words: Words, tables: Tables) -> Bool {
-  tables.layouts.shapes.get(run.item) == run.shape
-    and run.span().references(words).is_prefix_of(@in_hand)
+// The view is laid out, and its references are first in hand.
+spec fn Tracer.holds(self, view: View, words: Words, tables: Tables) -> Bool {
+  tables.layouts.shapes.has(view.item)
+    and view.span(tables.known()).references(words).is_prefix_of(@in_hand)
 }
 
 proof fn turns_to_heap(tracer: Tracer, known: Known) {
@@ -79,8 +81,8 @@ proof fn turns_to_heap(tracer: Tracer, known: Known) {
 proof fn is_finished(tracer: Tracer, known: Known) {
   require tracer.is_sound(:heap, known),
     tracer.in_hand.size == 0,
-    tracer.stack_runs.size == 0,
-    tracer.heap_runs.size == 0
+    tracer.stack_views.size == 0,
+    tracer.heap_views.size == 0
   claim tracer.census.is_complete()
   claim tracer.census.are_references(:stack, tracer.marks.on_stack)
     and tracer.census.are_references(:heap, tracer.marks.in_heap)
@@ -116,16 +118,22 @@ proof fn moves_pending(earlier: Tracer, later: Tracer, area: Area, known: Known)
     identical(later.agreement, earlier.agreement),
     identical(later.census, earlier.census)
   require if area == :stack {
-    identical(later.heap_runs, earlier.heap_runs) and are_laid_out(later.stack_runs, known)
+    identical(later.heap_views, earlier.heap_views) and are_laid_out(later.stack_views, known)
   } else {
-    identical(later.stack_runs, earlier.stack_runs) and are_laid_out(later.heap_runs, known)
+    identical(later.stack_views, earlier.stack_views) and are_laid_out(later.heap_views, known)
   }
 
-  require is_permutation(earlier.pending(area, area), later.pending(area, area))
+  require is_permutation(earlier.pending(area, area, known), later.pending(area, area, known))
   claim later.is_sound(area, known)
 
   marked = if area == :stack { earlier.marks.on_stack } else { earlier.marks.in_heap }
-  same_pending(earlier.census, area, marked, earlier.pending(area, area), later.pending(area, area))
+  same_pending(
+    earlier.census,
+    area,
+    marked,
+    earlier.pending(area, area, known),
+    later.pending(area, area, known),
+  )
 }
 
 // A new object's references are pending.
@@ -159,7 +167,7 @@ proof fn accounts_for_first(
 // The first reference in hand has been marked, and is no longer in hand.
 spec fn Tracer.has_followed(self, earlier: Tracer, area: Area, reference: Reference) -> Bool {
   earlier.in_hand == [reference] + @in_hand
-    and identical(@stack_runs, earlier.stack_runs)
+    and identical(@stack_views, earlier.stack_views)
     and @marks.is_valid()
     and @marks.heap_size == earlier.marks.heap_size
     and @marks.on_stack
@@ -189,11 +197,11 @@ proof fn follows_to_known(
   require identical(later.census, earlier.census),
     later.marks.extents == earlier.marks.extents,
     later.agreement.describes(later.census, known),
-    identical(later.heap_runs, earlier.heap_runs)
+    identical(later.heap_views, earlier.heap_views)
   claim later.is_sound(area, known)
 
   marked = if area == :stack { earlier.marks.on_stack } else { earlier.marks.in_heap }
-  accounts_for_first(earlier.census, area, marked, reference, later.pending(area, area))
+  accounts_for_first(earlier.census, area, marked, reference, later.pending(area, area, known))
 }
 
 proof fn follows_to_new(
@@ -211,9 +219,9 @@ proof fn follows_to_new(
   require identical(later.census, earlier.census.with_object(object))
   require later.marks.extents
     == earlier.marks.extents + [Extent { at: object.at, size: object.size() }]
-  require references_in_runs(later.heap_runs, words)
-    == references_in_runs(earlier.heap_runs, words) + object.references(words)
-  require are_laid_out(later.heap_runs, known), later.agreement.describes(later.census, known)
+  require references_in_views(later.heap_views, words, known)
+    == references_in_views(earlier.heap_views, words, known) + object.references(words)
+  require are_laid_out(later.heap_views, known), later.agreement.describes(later.census, known)
 
   claim later.is_sound(area, known)
 
@@ -221,15 +229,27 @@ proof fn follows_to_new(
   prove later.marks.extents == later.census.extents()
   can_reach_target(census, area, reference, object)
   prove later.census.keeps(area, reference)
-  accounts_for_object(census, object, :stack, earlier.marks.on_stack, earlier.pending(:stack, area))
-  accounts_for_object(census, object, :heap, earlier.marks.in_heap, earlier.pending(:heap, area))
+  accounts_for_object(
+    census,
+    object,
+    :stack,
+    earlier.marks.on_stack,
+    earlier.pending(:stack, area, known),
+  )
+  accounts_for_object(
+    census,
+    object,
+    :heap,
+    earlier.marks.in_heap,
+    earlier.pending(:heap, area, known),
+  )
 
   // The reference stops being pending in its own area, and the new object's join the heap's.
   if area == :stack {
-    prove earlier.pending(:stack, area) == [reference] + later.pending(:stack, area)
+    prove earlier.pending(:stack, area, known) == [reference] + later.pending(:stack, area, known)
   } else {
-    prove earlier.pending(:heap, area) + object.references(words)
-      == [reference] + later.pending(:heap, area)
+    prove earlier.pending(:heap, area, known) + object.references(words)
+      == [reference] + later.pending(:heap, area, known)
   }
 }
 
