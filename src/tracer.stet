@@ -9,7 +9,7 @@ import ./extent { Extent }
 import ./faults { BadWord, FaultAt, word_at }
 import ./known { Known, layout_is_kept }
 import ./layouts { Action, Layout }
-import ./marks { Marks, Sighting }
+import ./marks { Marks }
 import ./pieces {
   each_is_empty, first_piece, one_value, pieces_cover, pieces_of, references_in_pieces,
 }
@@ -360,60 +360,90 @@ inline fn Tracer.follow(
 
   if address == null { return }
 
-  // An empty array needs no layout, and one that's too large would be tried afresh each time.
-  layout: Layout? = if count == 0 {
-    none
-  } else {
-    tables.layouts.get_or_work_out(item, edit tables.types)
+  size = size_of_values(item, count, edit tables) else fail FaultAt { area, at, fault: :dangling }
+  target = heap.position(address, size) else fail FaultAt { area, at, fault: :dangling }
+  proof stays_sound(self, area, (old tables).known(), tables.known())
+
+  // An object of no words has nothing to mark, compare or scan.
+  if size > 0 {
+    @keep(area, at, View { at: target, item, count: Size(count) }, size, heap, tables)
   }
 
-  size = size_of_values(layout, count) else fail FaultAt { area, at, fault: :dangling }
-  target = heap.position(address, size) else fail FaultAt { area, at, fault: :dangling }
+  @mark_reference(area, at, tables)
+}
 
-  spec object = Span { at: target, shape: tables.known().shape(item), count }
-  proof stays_sound(self, area, (old tables).known(), tables.known())
-  prove @marks.is_valid()
-    and @marks.heap_size == heap.words.size
-    and @marks.extents == @census.extents()
-    and @agreement.describes(@census, tables.known())
-    and are_laid_out(@heap_views, tables.known())
-  prove count == 0 or (@census.before.leads_to(area, reference, object) and object.size() == size)
-  prove @census.before.target(area, reference) == target
-  @in_hand = proof_only(@in_hand[1..])
+// Returns none if that's more than any memory has. An array's count is whatever the program wrote.
+inline fn size_of_values(item: TypeId, count: u64, edit tables: Tables) -> Size? {
+  proved require tables.agree()
+  claim tables.grew_from(old tables)
+  claim if result is some(size) {
+    if count == 0 {
+      size == 0
+    } else {
+      tables.known().layout(item) is some(layout)
+        and tables.known().has_layout(item, layout)
+        and size == count * tables.known().shape(item).size()
+    }
+  }
+
+  // An empty array needs no layout, and one that's too large would be tried afresh each time.
+  if count == 0 { return 0 }
+  layout = try tables.layouts.get_or_work_out(item, edit tables.types)
+  Size.of(try count.checked_mul(u64(layout.size)))
+}
+
+// Keeps the object that the reference at `at` leads to. If it's kept already, its types have to
+// agree.
+inline fn Tracer.keep(
+  edit self,
+  area: Area,
+  at: Size,
+  object: View,
+  size: Size,
+  heap: Space,
+  tables: Tables,
+) fails FaultAt {
+  spec known = tables.known()
+  spec span = object.span(known)
+
+  proved require tables.agree(),
+    @is_sound(area, known),
+    tables.with_codes(heap.words) == @words(:heap)
+  proved require known.shapes.has(object.item), @is_led_to(area, span)
+  proved require size == span.size(), 0 < size <= heap.words.size - object.at
+  claim if fails FaultAt(e) { is_fair(e, old @census.before, area) }
+  claim if succeeds {
+    @is_sound(area, known) and @has_handled(old self, area, []) and @census.has_twin(span)
+  }
+
+  match @marks.add_object(object.at, size) {
+    :first => {
+      @agreement.add_object(object, tables, @census)
+      if tables.layouts.get_or_panic(object.item).step_count > 0 { @heap_views.push(object) }
+      @census = proof_only(@census.with_object(span))
+      proof keeps_new(old self, self, area, object, known)
+    }
+    :again => if not @agreement.admits(object, heap.words, tables, @census) {
+      proof finds_conflict(old self, area, span, known)
+      fail FaultAt { area, at, fault: :conflicting }
+    }
+    :overlaps => fail FaultAt { area, at, fault: :overlapping }
+  }
+}
+
+// Marks the first reference in hand, whose object has been kept. It only takes `tables` for claims.
+inline fn Tracer.mark_reference(edit self, area: Area, at: Size, _tables: Tables) {
+  proved require @is_sound(area, _tables.known())
+  proved require @in_hand.first() is some(first) and first.at == at and @census.keeps(area, first)
+  claim @is_sound(area, _tables.known()) and @has_handled(old self, area, (old @in_hand)[..1])
+
   match area {
     :stack => @marks.add_stack_reference(at)
     :heap => @marks.add_heap_reference(at)
   }
 
-  // An object of no words has nothing to mark or scan, like one that has been seen.
-  sighting: Sighting = if size == 0 { :again } else { @marks.add_object(target, size) }
-  match sighting {
-    :first => {
-      view = View { at: target, item, count: Size(count) }
-      @agreement.add_object(view, tables, @census)
-      @census = proof_only(@census.with_object(object))
-      if layout is some(known) and known.step_count > 0 {
-        @heap_views.push(view)
-      } else {
-        proof each_is_empty(object.shape, count, @words(:heap), target)
-      }
-
-      proof follows_to_new(old self, self, area, reference, object, tables.known())
-    }
-    :again => {
-      if size > 0 {
-        view = View { at: target, item, count: Size(count) }
-        agrees = @agreement.admits(view, heap.words, tables, @census)
-        if not agrees {
-          proof finds_conflict(old self, area, reference, object, tables.known())
-          fail FaultAt { area, at, fault: :conflicting }
-        }
-      }
-
-      proof follows_to_known(old self, self, area, reference, tables.known())
-    }
-    :overlaps => fail FaultAt { area, at, fault: :overlapping }
-  }
+  @in_hand = proof_only(@in_hand[1..])
+  proof marks_first(old self, self, area, _tables.known())
 }
 
 // The next three move views between the hand and the queues. They only take `tables` for claims.
@@ -460,12 +490,6 @@ inline fn Tracer.take_batch(edit self, edit batch: List<View>, _tables: Tables) 
   @heap_views.truncate(@heap_views.size - batch.size)
   @in_hand = proof_only(references_in_views(batch, words, _tables.known()) + @in_hand)
   proof moves_pending(old self, self, :heap, _tables.known())
-}
-
-// Returns none if that's more than any memory has. An array's count is whatever the program wrote.
-inline fn size_of_values(item: Layout?, count: u64) -> Size? {
-  if count == 0 { return 0 }
-  Size.of(try count.checked_mul(u64((try item).size)))
 }
 
 inline fn Tracer.views(self, area: Area) -> edit List<View> {

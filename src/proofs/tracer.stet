@@ -164,93 +164,85 @@ proof fn accounts_for_first(
   claim accounts_for(census, area, marked + [first.at], rest)
 }
 
-// The first reference in hand has been marked, and is no longer in hand.
-spec fn Tracer.has_followed(self, earlier: Tracer, area: Area, reference: Reference) -> Bool {
-  earlier.in_hand == [reference] + @in_hand
-    and identical(@stack_views, earlier.stack_views)
-    and @marks.is_valid()
-    and @marks.heap_size == earlier.marks.heap_size
-    and @marks.on_stack
-      == (if area == :stack {
-        earlier.marks.on_stack + [reference.at]
-      } else {
-        earlier.marks.on_stack
-      })
-    and @marks.in_heap
-      == (if area == :heap {
-        earlier.marks.in_heap + [reference.at]
-      } else {
-        earlier.marks.in_heap
-      })
+// The first reference in hand leads to the object.
+spec fn Tracer.is_led_to(self, area: Area, object: Span) -> Bool {
+  @in_hand.first() is some(reference) and @census.before.leads_to(area, reference, object)
 }
 
-proof fn follows_to_known(
-  earlier: Tracer,
-  later: Tracer,
-  area: Area,
-  reference: Reference,
-  known: Known,
-) {
+// The first reference in hand has been marked, and is no longer in hand.
+proof fn marks_first(earlier: Tracer, later: Tracer, area: Area, known: Known) {
   require earlier.is_sound(area, known),
-    later.has_followed(earlier, area, reference),
-    earlier.census.keeps(area, reference)
-  require identical(later.census, earlier.census),
-    later.marks.extents == earlier.marks.extents,
-    later.agreement.describes(later.census, known),
-    identical(later.heap_views, earlier.heap_views)
+    earlier.in_hand.size > 0,
+    earlier.census.keeps(area, earlier.in_hand[0])
+  require identical(later, Tracer {
+    ..earlier,
+    marks: later.marks,
+    in_hand: proof_only(earlier.in_hand[1..]),
+  })
+
+  require later.marks.is_valid(), later.marks.has_same_objects(earlier.marks)
+  require if area == :stack {
+    later.marks.on_stack == earlier.marks.on_stack + [earlier.in_hand[0].at]
+      and later.marks.in_heap == earlier.marks.in_heap
+  } else {
+    later.marks.in_heap == earlier.marks.in_heap + [earlier.in_hand[0].at]
+      and later.marks.on_stack == earlier.marks.on_stack
+  }
+
   claim later.is_sound(area, known)
 
   marked = if area == :stack { earlier.marks.on_stack } else { earlier.marks.in_heap }
-  accounts_for_first(earlier.census, area, marked, reference, later.pending(area, area, known))
+  prove earlier.pending(area, area, known)
+    == [earlier.in_hand[0]] + later.pending(area, area, known)
+  accounts_for_first(
+    earlier.census,
+    area,
+    marked,
+    earlier.in_hand[0],
+    later.pending(area, area, known),
+  )
 }
 
-proof fn follows_to_new(
-  earlier: Tracer,
-  later: Tracer,
-  area: Area,
-  reference: Reference,
-  object: Span,
-  known: Known,
-) {
-  words = earlier.words(:heap)
+// A new object has been marked and counted, and is waiting to be scanned if it has any steps.
+proof fn keeps_new(earlier: Tracer, later: Tracer, area: Area, object: View, known: Known) {
+  (words, span) = (earlier.words(:heap), object.span(known))
 
-  require earlier.is_sound(area, known), later.has_followed(earlier, area, reference)
-  require earlier.census.before.leads_to(area, reference, object), 0 <= object.at <= words.bare.size
-  require identical(later.census, earlier.census.with_object(object))
-  require later.marks.extents
-    == earlier.marks.extents + [Extent { at: object.at, size: object.size() }]
-  require references_in_views(later.heap_views, words, known)
-    == references_in_views(earlier.heap_views, words, known) + object.references(words)
-  require are_laid_out(later.heap_views, known), later.agreement.describes(later.census, known)
+  require earlier.is_sound(area, known), earlier.is_led_to(area, span)
+  require identical(later.census, earlier.census.with_object(span)),
+    later.agreement.describes(later.census, known)
+  require later.marks.is_valid(),
+    later.marks.has_same_references(earlier.marks),
+    later.marks.heap_size == earlier.marks.heap_size,
+    later.marks.extents == earlier.marks.extents + [Extent { at: span.at, size: span.size() }]
+  require later.in_hand == earlier.in_hand, later.stack_views == earlier.stack_views
+  require known.layout(object.item) is some(layout)
+    and known.has_layout(object.item, layout)
+    and later.heap_views
+      == if layout.step_count > 0 { earlier.heap_views + [object] } else { earlier.heap_views }
 
-  claim later.is_sound(area, known)
+  claim later.is_sound(area, known) and later.census.has_twin(span)
 
   census = earlier.census
+  if pieces_of(span.shape).size == 0 { each_is_empty(span.shape, span.count, words, span.at) }
   prove later.marks.extents == later.census.extents()
-  can_reach_target(census, area, reference, object)
-  prove later.census.keeps(area, reference)
+  can_reach_target(census, area, earlier.in_hand[0], span)
   accounts_for_object(
     census,
-    object,
+    span,
     :stack,
     earlier.marks.on_stack,
     earlier.pending(:stack, area, known),
   )
   accounts_for_object(
     census,
-    object,
+    span,
     :heap,
     earlier.marks.in_heap,
     earlier.pending(:heap, area, known),
   )
-
-  // The reference stops being pending in its own area, and the new object's join the heap's.
-  if area == :stack {
-    prove earlier.pending(:stack, area, known) == [reference] + later.pending(:stack, area, known)
-  } else {
-    prove earlier.pending(:heap, area, known) + object.references(words)
-      == [reference] + later.pending(:heap, area, known)
-  }
+  prove later.pending(:heap, area, known)
+    == earlier.pending(:heap, area, known) + span.references(words)
+  prove later.pending(:stack, area, known) == earlier.pending(:stack, area, known)
 }
 
 proof fn can_reach_target(census: Census, area: Area, reference: Reference, object: Span) {
@@ -276,21 +268,10 @@ spec fn is_fair(found: FaultAt, before: Snapshot, scanning: Area) -> Bool {
     and (found.fault != :no_such_code or before.words(found.area).lacks_code(found.at))
 }
 
-proof fn finds_conflict(
-  tracer: Tracer,
-  area: Area,
-  reference: Reference,
-  object: Span,
-  known: Known,
-) {
-  census = tracer.census
+proof fn finds_conflict(tracer: Tracer, area: Area, object: Span, known: Known) {
+  require tracer.is_sound(area, known), tracer.is_led_to(area, object)
+  require object.size() > 0, tracer.census.has_rival(object)
+  claim not is_well_typed(tracer.census.before)
 
-  require tracer.is_sound(area, known), [reference].is_prefix_of(tracer.in_hand)
-  require census.before.leads_to(area, reference, object),
-    object.size() > 0,
-    census.has_rival(object)
-
-  claim not is_well_typed(census.before)
-
-  can_reach_target(census, area, reference, object)
+  can_reach_target(tracer.census, area, tracer.in_hand[0], object)
 }
