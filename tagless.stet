@@ -300,8 +300,8 @@ pub fn Memory.tail_call(edit self, call: Call, locals: [u64]) -> ignorable Size 
 
   // The frame is the callee's, with the arguments that it would have had on top of the old one.
   claim wanted is some(meaning)
-    and @stack.frames[result].entry.function(@program, @codes()) == meaning.function
-    and frame_arguments(@program, @codes(), @stack.frames, result) == meaning.arguments
+    and @stack.frames[result].entry.function(@program, @codes()) == meaning.target.function
+    and frame_arguments(@program, @codes(), @stack.frames, result) == meaning.target.arguments
 
   entry = @instances.tail_entry(call, @stack, @program, edit @tables)
   @stack.pop()
@@ -345,7 +345,7 @@ spec fn Memory.codes(self) -> [Meaning] { @tables.codes.meanings }
 
 // Returns none if the word is no code.
 pub fn Memory.function_of(self, word: u64) -> Function? {
-  claim result == meaning_of(word, @codes())?.function
+  claim result == meaning_of(word, @codes())?.target.function
 
   @tables.codes.get(word)?.instance.function
 }

@@ -13,8 +13,9 @@ pub data Instance { function: Function, arguments: List<TypeId> }
 
 pub data Callee { instance: Frozen<Instance>, captured: TypeId }
 
-// The same, for claims.
-pub spec data Meaning { function: Function, arguments: List<Term>, captured: Term }
+// These two are what an Instance and a Callee stand for, for claims.
+pub spec data Target { function: Function, arguments: List<Term> }
+pub spec data Meaning { target: Target, captured: Term }
 
 // This tells codes apart. It has no names of fields or cases.
 type Key { function: Function, arguments: List<TermId> }
@@ -29,21 +30,19 @@ pub type Codes {
 
   // No function has two codes for the same arguments.
   claim every at, meaning in @meanings {
-    every earlier in 0..at { not @meanings[earlier].is_same_call(meaning) }
+    every earlier in 0..at { @meanings[earlier].target != meaning.target }
   }
 
-pub spec fn Meaning.is_same_call(self, other: Meaning) -> Bool {
-  @function == other.function and @arguments == other.arguments
+pub spec fn Meaning.is_resolved(self) -> Bool {
+  @captured.is_resolved() and every argument in @target.arguments { argument.is_resolved() }
 }
 
-pub spec fn Meaning.is_resolved(self) -> Bool {
-  @captured.is_resolved() and every argument in @arguments { argument.is_resolved() }
+pub spec fn Instance.stands_for(self, target: Target, terms: [Term]) -> Bool {
+  @function == target.function and stand_for(@arguments, target.arguments, terms)
 }
 
 pub spec fn Callee.stands_for(self, meaning: Meaning, terms: [Term]) -> Bool {
-  @instance.function == meaning.function
-    and stand_for(@instance.arguments, meaning.arguments, terms)
-    and terms.get(@captured) == meaning.captured
+  @instance.stands_for(meaning.target, terms) and terms.get(@captured) == meaning.captured
 }
 
 pub spec fn Codes.agree_with(self, types: TypeTable) -> Bool {
@@ -51,8 +50,8 @@ pub spec fn Codes.agree_with(self, types: TypeTable) -> Bool {
   every at, entry in @callees.entry_list() {
     @meanings.get(at) is some(meaning)
       and entry.value.stands_for(meaning, types.terms)
-      and entry.key.function == meaning.function
-      and stand_for(entry.key.arguments, meaning.arguments, types.term_table.terms)
+      and entry.key.function == meaning.target.function
+      and stand_for(entry.key.arguments, meaning.target.arguments, types.term_table.terms)
   }
 }
 
@@ -92,7 +91,7 @@ pub fn Codes.intern(
   types: TypeTable,
 ) -> Code {
   proved require @agree_with(types), callee.stands_for(meaning, types.terms)
-  proved require every given in @meanings { not given.is_same_call(meaning) or given == meaning }
+  proved require every given in @meanings { given.target != meaning.target or given == meaning }
   claim @agree_with(types) and meaning_of(result, @meanings) == meaning
   claim @meanings
     == if (old @meanings).has(meaning) { old @meanings } else { old @meanings + [meaning] }

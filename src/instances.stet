@@ -3,9 +3,9 @@
 // call's are worked out as it's made.
 part proofs/instances
 
-import ./codes { Callee, Code, Instance, Meaning, meaning_of }
+import ./codes { Callee, Code, Instance, Meaning, Target, meaning_of }
 import ./program { Call, Function, Program, inherits_nothing }
-import ./stack { Entry, Frame, Stack, Target, frame_arguments, frame_term, meaning_of_call }
+import ./stack { Entry, Frame, Stack, frame_arguments, frame_term, meaning_of_call }
 import ./tables { Tables }
 import ./term { Term }
 import ./type_table { TypeId, TypeTable, stand_for, terms_of }
@@ -114,7 +114,7 @@ pub proof fn still_agree(
 
 pub spec fn capture_as_described(codes: [Meaning], program: Program) -> Bool {
   every code in codes {
-    program.captured_by(code.function, code.arguments) == code.captured
+    program.captured_by(code.target.function, code.target.arguments) == code.captured
   }
 }
 
@@ -232,11 +232,7 @@ pub fn Instances.code_for(
   }
 
   meaning: ProofOnly<Meaning> = proof_only(
-    Meaning {
-      function: instance.function,
-      arguments: @arguments(id, tables.types.terms),
-      captured: tables.types.terms[captured],
-    }
+    Meaning { target: @target(id, tables.types.terms), captured: tables.types.terms[captured] }
   )
 
   tables.codes.intern(Callee { instance, captured }, meaning, tables.types)
@@ -262,10 +258,7 @@ pub fn Instances.tail_entry(
     tables.codes.meanings,
     tables.types.terms,
   )
-  claim result is :tail_call(_, target)
-    and wanted is some(meaning)
-    and target.function == meaning.function
-    and target.arguments == meaning.arguments
+  claim result is :tail_call(_, target) and wanted?.target == target
 
   below = @newest(stack, program, edit tables)
   id = @entered(:call(call), below, program, edit tables)

@@ -1,7 +1,7 @@
 // The simulated stack. A frame has its locals' bare words and the call or code that it was entered
 // by. A call stands for a return address. A frame doesn't have its type arguments, unless a tail
 // call made it.
-import ./codes { Code, Instance, Meaning, meaning_of }
+import ./codes { Code, Instance, Meaning, Target, meaning_of }
 import ./description { Definitions }
 import ./program { Call, Function, Program }
 import ./shape { Shape }
@@ -12,9 +12,6 @@ pub type Entry =
   | code(Code)
   // The frame that a tail call took its arguments from has gone, so this keeps what it entered.
   | tail_call(Frozen<Instance>, ProofOnly<Target>)
-
-// What an instance stands for, for claims.
-pub spec data Target { function: Function, arguments: List<Term> }
 
 pub data Frame { entry: Entry, start: Size }
 
@@ -69,7 +66,7 @@ pub spec fn frame_term(program: Program, codes: [Meaning], frames: [Frame], dept
 pub spec fn Entry.function(self, program: Program, codes: [Meaning]) -> Function? {
   match self {
     :call(call) => program.callee_of(call)
-    :code(code) => meaning_of(code, codes)?.function
+    :code(code) => meaning_of(code, codes)?.target.function
     :tail_call(_, target) => target.function
   }
 }
@@ -86,7 +83,7 @@ pub spec fn frame_arguments(
   match frame.entry {
     :call(call) =>
       program.arguments_of(call, frame_arguments(program, codes, frames, depth - 1)) else []
-    :code(code) => meaning_of(code, codes)?.arguments else []
+    :code(code) => meaning_of(code, codes)?.target.arguments else []
     :tail_call(_, target) => target.arguments
   }
 }
@@ -101,5 +98,8 @@ pub spec fn meaning_of_call(
   function = try program.callee_of(call)
   arguments =
     try program.arguments_of(call, frame_arguments(program, codes, frames, frames.size - 1))
-  Meaning { function, arguments, captured: try program.captured_by(function, arguments) }
+  Meaning {
+    target: Target { function, arguments },
+    captured: try program.captured_by(function, arguments),
+  }
 }

@@ -20,9 +20,7 @@ pub spec fn Instances.are_of(
 
 // A tail call's instance has the function and the arguments that the claims take it to have.
 pub spec fn is_faithful(entry: Entry, terms: [Term]) -> Bool {
-  if entry is :tail_call(instance, target) {
-    instance.function == target.function and stand_for(instance.arguments, target.arguments, terms)
-  }
+  if entry is :tail_call(instance, target) { instance.stands_for(target, terms) }
 }
 
 spec fn Instances.is_entered(
@@ -36,10 +34,7 @@ spec fn Instances.is_entered(
 ) -> Bool {
   match entry {
     :call(call) => @is_callee(call, below, id, program, terms)
-    :code(code) => id < @frame_types.size
-      and meaning_of(code, codes) is some(meaning)
-      and meaning.function == @frame_types.entry_list()[id].key.function
-      and meaning.arguments == @arguments(id, terms)
+    :code(code) => id < @frame_types.size and meaning_of(code, codes)?.target == @target(id, terms)
     :tail_call(_, target) => id < @frame_types.size and target == @target(id, terms)
   }
 }
