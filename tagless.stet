@@ -4,18 +4,19 @@
 
 pub module
 
+import ./src/call_stack { CallStack }
 import ./src/census { Census, Snapshot, copies_census, references_are_live }
-import ./src/codes { Meaning, meaning_of }
+import ./src/codes { Meaning, capture_as_described, meaning_of }
 import ./src/description { Definitions }
 import ./src/faults
-import ./src/instances { Instances, capture_as_described }
 import ./src/layouts
 import ./src/offsets { Offsets }
 import ./src/program { CallSite, Program, Signature }
 import ./src/report
+import ./src/roots
 import ./src/shape { Shape }
 import ./src/space { Space }
-import ./src/stack { Stack, frame_arguments, frame_term, meaning_of_call }
+import ./src/stack { frame_arguments, frame_term, meaning_of_call }
 import ./src/tables { Tables }
 import ./src/term { term_of }
 import ./src/tracer
@@ -32,9 +33,9 @@ pub type Call = program.Call
 pub type Code = codes.Code
 pub type Address = space.Address
 pub type Report = report.Report
-pub type UnresolvedRoot = instances.UnresolvedRoot
-pub type WrongFrameSize = instances.WrongFrameSize
-pub type UnresolvedCode = instances.UnresolvedCode
+pub type UnresolvedRoot = roots.UnresolvedRoot
+pub type WrongFrameSize = roots.WrongFrameSize
+pub type UnresolvedCode = codes.UnresolvedCode
 pub type BadWord = faults.BadWord
 pub type Place = faults.Place
 pub type Fault = faults.Fault
@@ -48,26 +49,21 @@ pub type Memory {
   heap: Space,
   // The memory of the space before this one, for the next collection to copy into.
   spare: List<u64>,
-  stack: Stack,
+  calls: CallStack,
   program: Program,
   tables: Tables,
   offsets: Offsets,
-  instances: Instances,
   collections: Int = 0,
   objects_allocated: Int = 0,
 }
   // The heap never outgrows its capacity.
   claim @heap.words.size <= @capacity
 
-  // No word is in two frames.
-  claim @stack.is_in_order()
-
   // A remembered layout or code is that of the type that it was remembered for.
   claim @tables.agree()
 
   // A frame's remembered type is the one that would be worked out afresh.
-  claim @instances.agree_with(@program, @tables.types.terms)
-  claim @instances.are_of(@stack.frames, @program, @tables.codes.meanings, @tables.types.terms)
+  claim @calls.fits(@program, @tables)
 
   // What a code captures is its function's captured type, with the code's arguments.
   claim capture_as_described(@tables.codes.meanings, @program)
@@ -89,7 +85,7 @@ pub type Memory {
     make_room,
     words_at,
     locals,
-  ] { identical(@stack, old @stack) }
+  ] { identical(@calls.stack, old @calls.stack) }
 
   // What has been described keeps its meaning.
   claim every method except [words_at, locals] {
@@ -122,11 +118,10 @@ pub fn Memory.new(definitions: [Definition], capacity: Size) -> Memory fails Bad
     capacity,
     heap: Space {},
     spare: [],
-    stack: Stack {},
+    calls: CallStack.new(),
     program: Program.new(),
     tables: Tables.new(Definitions.new(definitions)),
     offsets: Offsets.new(),
-    instances: Instances.new(),
   }
 }
 
@@ -235,24 +230,21 @@ pub fn Memory.store(edit self, object: Address, offset: Size, word: u64) {
   @words_at(object, offset + 1)[offset] = word
 }
 
-pub fn Memory.frame_count(self) -> Size { @stack.frames.size }
+pub fn Memory.frame_count(self) -> Size { @calls.stack.frames.size }
 
 // Whether the newest frame is that of the call's caller, if it has one.
 pub fn Memory.can_enter(self, call: Call) -> Bool {
   claim result
     == if @program.site(call).caller is some(caller) {
-      @stack.frames.last() is some(newest) and newest.entry.function(@program, @codes()) == caller
+      @calls.stack.frames.last() is some(newest)
+        and newest.entry.function(@program, @codes()) == caller
     } else {
       true
     }
 
   caller = @program.site(call).caller else return true
-  newest = @stack.frames.last() else return false
-  caller == match newest.entry {
-    :call(entered) => @program.site(entered).callee
-    :code(code) => @function_of(code) else panic("a frame is only entered by a code")
-    :tail_call(instance, _) => instance.function
-  }
+  @frame_count() > 0
+    and @calls.stack.function_at(@frame_count() - 1, @program, @tables.codes) == caller
 }
 
 // Pushes a frame with these words as its locals, and returns its depth, which is 0 for the oldest.
@@ -260,13 +252,13 @@ pub fn Memory.can_enter(self, call: Call) -> Bool {
 pub fn Memory.enter(edit self, call: Call, locals: [u64]) -> ignorable Size {
   require @can_enter(call)
   claim result == (old self).frame_count() and @frame_count() == result + 1
-  claim @locals(result) == locals and @stack.frames[result].entry == :call(call)
+  claim @locals(result) == locals and @calls.stack.frames[result].entry == :call(call)
   claim every depth in 0..result {
     @locals(depth) == (old self).locals(depth)
-      and @stack.frames[depth] == (old @stack).frames[depth]
+      and @calls.stack.frames[depth] == (old @calls.stack).frames[depth]
   }
 
-  @stack.push(:call(call), locals)
+  @calls.enter(:call(call), locals)
   @frame_count() - 1
 }
 
@@ -275,37 +267,35 @@ pub fn Memory.enter(edit self, call: Call, locals: [u64]) -> ignorable Size {
 pub fn Memory.enter_code(edit self, code: Code, locals: [u64]) -> ignorable Size {
   require @function_of(code) is not none
   claim result == (old self).frame_count() and @frame_count() == result + 1
-  claim @locals(result) == locals and @stack.frames[result].entry == :code(code)
+  claim @locals(result) == locals and @calls.stack.frames[result].entry == :code(code)
   claim every depth in 0..result {
     @locals(depth) == (old self).locals(depth)
-      and @stack.frames[depth] == (old @stack).frames[depth]
+      and @calls.stack.frames[depth] == (old @calls.stack).frames[depth]
   }
 
-  @stack.push(:code(code), locals)
+  @calls.enter(:code(code), locals)
   @frame_count() - 1
 }
 
 // Makes a call whose frame takes the place of the newest, and returns its depth. The callee has the
 // type arguments that `enter` would give it. This never collects.
 pub fn Memory.tail_call(edit self, call: Call, locals: [u64]) -> ignorable Size {
-  spec wanted = meaning_of_call(call, old @program, (old self).codes(), old @stack.frames)
+  spec wanted = meaning_of_call(call, old @program, (old self).codes(), old @calls.stack.frames)
 
   require @frame_count() > 0, @can_enter(call)
   claim @frame_count() == (old self).frame_count() and result == @frame_count() - 1
   claim @locals(result) == locals
   claim every depth in 0..result {
     @locals(depth) == (old self).locals(depth)
-      and @stack.frames[depth] == (old @stack).frames[depth]
+      and @calls.stack.frames[depth] == (old @calls.stack).frames[depth]
   }
 
   // The frame is the callee's, with the arguments that it would have had on top of the old one.
   claim wanted is some(meaning)
-    and @stack.frames[result].entry.function(@program, @codes()) == meaning.target.function
-    and frame_arguments(@program, @codes(), @stack.frames, result) == meaning.target.arguments
+    and @calls.stack.frames[result].entry.function(@program, @codes()) == meaning.target.function
+    and frame_arguments(@program, @codes(), @calls.stack.frames, result) == meaning.target.arguments
 
-  entry = @instances.tail_entry(call, @stack, @program, edit @tables)
-  @stack.pop()
-  @stack.push(entry, locals)
+  @calls.tail_call(call, locals, @program, edit @tables)
   @frame_count() - 1
 }
 
@@ -314,18 +304,17 @@ pub fn Memory.leave(edit self) {
   claim @frame_count() == (old self).frame_count() - 1
   claim every depth in 0..@frame_count() {
     @locals(depth) == (old self).locals(depth)
-      and @stack.frames[depth] == (old @stack).frames[depth]
+      and @calls.stack.frames[depth] == (old @calls.stack).frames[depth]
   }
 
-  @stack.pop()
-  @instances.keep_frames(@stack.frames.size)
+  @calls.leave()
 }
 
 // Returns the word that stands for the call's callee, with the type arguments that the call would
 // give it now. The same function with the same arguments always has the same code.
 pub fn Memory.code_for(edit self, call: Call) -> Code fails UnresolvedCode {
   spec given = (old self).codes()
-  spec wanted = meaning_of_call(call, old @program, given, old @stack.frames)
+  spec wanted = meaning_of_call(call, old @program, given, old @calls.stack.frames)
 
   require @can_enter(call)
   claim wanted is some(meaning) and fails == not meaning.is_resolved()
@@ -337,7 +326,8 @@ pub fn Memory.code_for(edit self, call: Call) -> Code fails UnresolvedCode {
       and @codes() == if given.has(meaning) { given } else { given + [meaning] }
   }
 
-  @instances.code_for(call, @stack, @program, edit @tables)
+  callee = @calls.callee(call, @program, edit @tables)
+  @tables.codes.code_for(callee, @program, edit @tables.types)
 }
 
 // What each code stands for, from the first.
@@ -369,7 +359,7 @@ pub fn Memory.captured_size(edit self, code: Code) -> Size fails NoLayout {
 pub fn Memory.locals(self, depth: Size) -> edit [u64] {
   require depth < @frame_count()
 
-  @stack.locals(depth)
+  @calls.locals(depth)
 }
 
 // Copies whatever the stack leads to into a new space, and drops the rest. Every word moves, so
@@ -389,17 +379,17 @@ pub fn Memory.collect(edit self) -> ignorable Report
     any census: Census {
       @is_collection_of(old self, census)
         and is_well_typed(census.before)
-        and loses_nothing(census, @heap, @stack.words)
+        and loses_nothing(census, @heap, @calls.stack.words)
     }
   }
 
   // A collection that stops has moved nothing.
   claim if fails {
-    identical(@heap, old @heap) and identical(@stack, old @stack)
+    identical(@heap, old @heap) and identical(@calls.stack, old @calls.stack)
   }
 
   // A bad word is reported where it is.
-  claim if fails BadWord(bad) { faults.word_at(bad.place, @heap, @stack) == bad.word }
+  claim if fails BadWord(bad) { faults.word_at(bad.place, @heap, @calls.stack) == bad.word }
 
   // A conflict is only reported if there is one.
   claim if fails BadWord(bad) and bad.fault == :conflicting { @is_ill_typed() }
@@ -410,12 +400,13 @@ pub fn Memory.collect(edit self) -> ignorable Report
   // An unresolved root stops it, and a root is only reported if it's unresolved.
   claim if succeeds {
     every depth in 0..@frame_count() {
-      frame_term(@program, @codes(), @stack.frames, depth) is some(term) and term.is_resolved()
+      frame_term(@program, @codes(), @calls.stack.frames, depth) is some(term)
+        and term.is_resolved()
     }
   }
 
   claim if fails UnresolvedRoot(root) {
-    frame_term(@program, @codes(), @stack.frames, root.depth) is some(term)
+    frame_term(@program, @codes(), @calls.stack.frames, root.depth) is some(term)
       and not term.is_resolved()
   }
 
@@ -428,19 +419,18 @@ pub fn Memory.collect(edit self) -> ignorable Report
     every address: Address { not ((old self).has(address, 1) and @has(address, 1)) }
   }
 
-  @instances.trim(@stack, @program, @tables)
-  frame_types = @instances.resolve(@stack, @program, edit @tables)
-  prove @has_snapshot(tracer.snapshot(@heap, @stack, frame_types, @tables))
-  traced = tracer.trace_live(@heap, @stack, frame_types, edit @tables)
+  frame_types = roots.frame_types(edit @calls, @program, edit @tables)
+  prove @has_snapshot(tracer.snapshot(@heap, @calls.stack, frame_types, @tables))
+  traced = tracer.trace_live(@heap, @calls.stack, frame_types, edit @tables)
   proof references_are_live(traced.census)
   spec (marks, census) = (traced.marks, traced.census)
   objects_copied = traced.marks.objects
-  survivors = traced.marks.evacuate(@heap, edit @stack.words, @spare.take())
-  proof copies_census(census, marks, survivors, @stack.words)
+  survivors = traced.marks.evacuate(@heap, edit @calls.words(), @spare.take())
+  proof copies_census(census, marks, survivors, @calls.stack.words)
   @spare = replace(edit @heap, survivors).words
   @collections += 1
   proof complete_is_well_typed(census)
-  proof copy_loses_nothing(census, @heap, @stack.words)
+  proof copy_loses_nothing(census, @heap, @calls.stack.words)
   Report {
     frames: @frame_count(),
     objects_copied,
@@ -458,12 +448,12 @@ spec fn Memory.has_snapshot(self, snapshot: Snapshot) -> Bool {
   identical(snapshot.definitions, @tables.types.definitions)
     and snapshot.codes == @codes()
     and snapshot.heap == @heap
-    and snapshot.stack == @stack.words
-    and snapshot.frames.size == @stack.frames.size
+    and snapshot.stack == @calls.stack.words
+    and snapshot.frames.size == @calls.stack.frames.size
     and every depth, frame in snapshot.frames {
-      frame.at == @stack.frames[depth].start
+      frame.at == @calls.stack.frames[depth].start
         and frame.count == 1
-        and @stack.has_shape(depth, frame.shape, @program, @codes(), snapshot.definitions)
+        and @calls.stack.has_shape(depth, frame.shape, @program, @codes(), snapshot.definitions)
     }
 }
 
@@ -476,8 +466,8 @@ spec fn Memory.is_collection_of(self, earlier: Memory, census: Census) -> Bool {
   opaque
   earlier.has_snapshot(census.before)
     and census.is_complete()
-    and census.is_copied_to(@heap, @stack.words)
-    and @stack.frames == earlier.stack.frames
+    and census.is_copied_to(@heap, @calls.stack.words)
+    and @calls.stack.frames == earlier.calls.stack.frames
 }
 
 // The report's numbers are right for a collection of the earlier memory that made this one. Its
@@ -501,7 +491,7 @@ pub fn Memory.make_room(edit self, size: Size) -> ignorable Report?
     any census: Census {
       @is_collection_of(old self, census)
         and is_well_typed(census.before)
-        and loses_nothing(census, @heap, @stack.words)
+        and loses_nothing(census, @heap, @calls.stack.words)
     }
   }
 
@@ -519,7 +509,7 @@ pub fn Memory.make_room(edit self, size: Size) -> ignorable Report?
   claim if succeeds and result is none { (old self).free() >= size }
 
   claim if fails and not fails Full(_) {
-    identical(@heap, old @heap) and identical(@stack, old @stack)
+    identical(@heap, old @heap) and identical(@calls.stack, old @calls.stack)
   }
 
   claim if fails BadWord(bad) and bad.fault == :conflicting { @is_ill_typed() }

@@ -1,7 +1,7 @@
 // The simulated stack. A frame has its locals' bare words and the call or code that it was entered
 // by. A call stands for a return address. A frame doesn't have its type arguments, unless a tail
 // call made it.
-import ./codes { Code, Instance, Meaning, Target, meaning_of }
+import ./codes { Code, Codes, Instance, Meaning, Target, meaning_of, meaning_of_target }
 import ./description { Definitions }
 import ./program { Call, Function, Program }
 import ./shape { Shape }
@@ -32,6 +32,15 @@ pub fn Stack.pop(edit self) {
 pub fn Stack.locals(self, depth: Size) -> edit [u64] {
   end = @frames.get(depth + 1)?.start else @words.size
   @words[@frames[depth].start..end]
+}
+
+pub inline fn Stack.function_at(self, depth: Size, program: Program, codes: Codes) -> Function {
+  match @frames[depth].entry {
+    :call(call) => program.site(call).callee
+    :code(code) =>
+      codes.get(code)?.instance.function else panic("a frame is only entered by a code")
+    :tail_call(instance, _) => instance.function
+  }
 }
 
 pub spec fn Stack.is_in_order(self) -> Bool {
@@ -71,6 +80,11 @@ pub spec fn Entry.function(self, program: Program, codes: [Meaning]) -> Function
   }
 }
 
+// A tail call's instance has the function and the arguments that the claims take it to have.
+pub spec fn Entry.is_faithful(self, terms: [Term]) -> Bool {
+  if self is :tail_call(instance, target) { instance.stands_for(target, terms) }
+}
+
 pub spec fn frame_arguments(
   program: Program,
   codes: [Meaning],
@@ -98,8 +112,5 @@ pub spec fn meaning_of_call(
   function = try program.callee_of(call)
   arguments =
     try program.arguments_of(call, frame_arguments(program, codes, frames, frames.size - 1))
-  Meaning {
-    target: Target { function, arguments },
-    captured: try program.captured_by(function, arguments),
-  }
+  meaning_of_target(Target { function, arguments }, program)
 }
