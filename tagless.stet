@@ -253,10 +253,7 @@ pub fn Memory.enter(edit self, call: Call, locals: [u64]) -> ignorable Size {
   require @can_enter(call)
   claim result == (old self).frame_count() and @frame_count() == result + 1
   claim @locals(result) == locals and @calls.stack.frames[result].entry == :call(call)
-  claim every depth in 0..result {
-    @locals(depth) == (old self).locals(depth)
-      and @calls.stack.frames[depth] == (old @calls.stack).frames[depth]
-  }
+  claim @keeps_oldest_frames(old self, result)
 
   @calls.enter(:call(call), locals)
   @frame_count() - 1
@@ -268,10 +265,7 @@ pub fn Memory.enter_code(edit self, code: Code, locals: [u64]) -> ignorable Size
   require @function_of(code) is not none
   claim result == (old self).frame_count() and @frame_count() == result + 1
   claim @locals(result) == locals and @calls.stack.frames[result].entry == :code(code)
-  claim every depth in 0..result {
-    @locals(depth) == (old self).locals(depth)
-      and @calls.stack.frames[depth] == (old @calls.stack).frames[depth]
-  }
+  claim @keeps_oldest_frames(old self, result)
 
   @calls.enter(:code(code), locals)
   @frame_count() - 1
@@ -285,10 +279,7 @@ pub fn Memory.tail_call(edit self, call: Call, locals: [u64]) -> ignorable Size 
   require @frame_count() > 0, @can_enter(call)
   claim @frame_count() == (old self).frame_count() and result == @frame_count() - 1
   claim @locals(result) == locals
-  claim every depth in 0..result {
-    @locals(depth) == (old self).locals(depth)
-      and @calls.stack.frames[depth] == (old @calls.stack).frames[depth]
-  }
+  claim @keeps_oldest_frames(old self, result)
 
   // The frame is the callee's, with the arguments that it would have had on top of the old one.
   claim wanted is some(meaning)
@@ -302,12 +293,17 @@ pub fn Memory.tail_call(edit self, call: Call, locals: [u64]) -> ignorable Size 
 pub fn Memory.leave(edit self) {
   require @frame_count() > 0
   claim @frame_count() == (old self).frame_count() - 1
-  claim every depth in 0..@frame_count() {
-    @locals(depth) == (old self).locals(depth)
-      and @calls.stack.frames[depth] == (old @calls.stack).frames[depth]
-  }
+  claim @keeps_oldest_frames(old self, @frame_count())
 
   @calls.leave()
+}
+
+// The oldest `count` frames have the same entries and locals as in the earlier memory.
+spec fn Memory.keeps_oldest_frames(self, earlier: Memory, count: Size) -> Bool {
+  count <= @frame_count() and count <= earlier.frame_count() and every depth in 0..count {
+    @locals(depth) == earlier.locals(depth)
+      and @calls.stack.frames[depth] == earlier.calls.stack.frames[depth]
+  }
 }
 
 // Returns the word that stands for the call's callee, with the type arguments that the call would
@@ -366,27 +362,8 @@ pub fn Memory.locals(self, depth: Size) -> edit [u64] {
 // read the addresses that you need from the locals again.
 pub fn Memory.collect(edit self) -> ignorable Report
     fails UnresolvedRoot | WrongFrameSize | BadWord {
-  // It keeps what the frames lead to and nothing else, copies each object once, and changes no
-  // number. Here each object is taken at one type that it's reached by.
-  claim if succeeds {
-    any census: Census {
-      @is_collection_of(old self, census) and result.objects_copied == census.objects.size
-    }
-  }
-
-  // The heap was well typed, and all that could be reached reads the same, however it's reached.
-  claim if succeeds {
-    any census: Census {
-      @is_collection_of(old self, census)
-        and is_well_typed(census.before)
-        and loses_nothing(census, @heap, @calls.stack.words)
-    }
-  }
-
-  // A collection that stops has moved nothing.
-  claim if fails {
-    identical(@heap, old @heap) and identical(@calls.stack, old @calls.stack)
-  }
+  claim if succeeds { @is_collection_of(old self, result) }
+  claim if fails { @has_moved_nothing_since(old self) }
 
   // A bad word is reported where it is.
   claim if fails BadWord(bad) { faults.word_at(bad.place, @heap, @calls.stack) == bad.word }
@@ -412,7 +389,6 @@ pub fn Memory.collect(edit self) -> ignorable Report
 
   // A collection that stops isn't counted.
   claim @collections == old @collections + Int(succeeds)
-  claim if succeeds { @is_counted_in(old self, result) }
 
   // No word's address from before is still in the heap.
   claim if succeeds {
@@ -461,24 +437,35 @@ spec fn Memory.is_ill_typed(self) -> Bool {
   any snapshot: Snapshot { @has_snapshot(snapshot) and not is_well_typed(snapshot) }
 }
 
-// The census is of the earlier memory, and this memory is what comes of copying it.
-spec fn Memory.is_collection_of(self, earlier: Memory, census: Census) -> Bool {
-  opaque
-  earlier.has_snapshot(census.before)
-    and census.is_complete()
-    and census.is_copied_to(@heap, @calls.stack.words)
-    and @calls.stack.frames == earlier.calls.stack.frames
+spec fn Memory.has_moved_nothing_since(self, earlier: Memory) -> Bool {
+  identical(@heap, earlier.heap) and identical(@calls.stack, earlier.calls.stack)
 }
 
-// The report's numbers are right for a collection of the earlier memory that made this one. Its
-// count of objects takes a census, and so is claimed apart.
-spec fn Memory.is_counted_in(self, earlier: Memory, made: Report) -> Bool {
-  made.words_copied == @used()
+// This memory is what comes of collecting the earlier one, and the report is true of that.
+spec fn Memory.is_collection_of(self, earlier: Memory, made: Report) -> Bool {
+  opaque
+  (any census: Census {
+    @is_copy_of(earlier, census) and made.objects_copied == census.objects.size
+  })
+    and made.words_copied == @used()
     and made.words_copied + made.words_freed == earlier.used()
     and made.collections == @collections
     and made.objects_allocated == @objects_allocated
     and made.frames == @frame_count()
     and made.layouts_remembered == @tables.layouts.count
+}
+
+// The census lists what the earlier memory's frames lead to and nothing else. Each of those objects
+// has been copied once, and no number has changed. A census takes each object at one of its types,
+// but the heap was well typed, so all that could be reached reads the same at any of them.
+spec fn Memory.is_copy_of(self, earlier: Memory, census: Census) -> Bool {
+  opaque
+  earlier.has_snapshot(census.before)
+    and census.is_complete()
+    and census.is_copied_to(@heap, @calls.stack.words)
+    and @calls.stack.frames == earlier.calls.stack.frames
+    and is_well_typed(census.before)
+    and loses_nothing(census, @heap, @calls.stack.words)
 }
 
 // Collects if fewer than `size` words are free, and then returns the report. Call this before you
@@ -487,19 +474,11 @@ spec fn Memory.is_counted_in(self, earlier: Memory, made: Report) -> Bool {
 pub fn Memory.make_room(edit self, size: Size) -> ignorable Report?
     fails Full | UnresolvedRoot | WrongFrameSize | BadWord {
   claim if succeeds { @free() >= size }
-  claim if fails Full(_) or (succeeds and result is not none) {
-    any census: Census {
-      @is_collection_of(old self, census)
-        and is_well_typed(census.before)
-        and loses_nothing(census, @heap, @calls.stack.words)
-    }
-  }
+  claim if succeeds and result is some(made) { @is_collection_of(old self, made) }
 
-  // Its report is as true as collect's, and it's only full if that collection left too little room.
-  claim if succeeds and result is some(made) {
-    @is_counted_in(old self, made) and any census: Census {
-      @is_collection_of(old self, census) and made.objects_copied == census.objects.size
-    }
+  // It's only full if a collection left too little room.
+  claim if fails Full(_) {
+    any made: Report { @is_collection_of(old self, made) }
   }
 
   claim if fails Full(full) {
@@ -508,10 +487,7 @@ pub fn Memory.make_room(edit self, size: Size) -> ignorable Report?
 
   claim if succeeds and result is none { (old self).free() >= size }
 
-  claim if fails and not fails Full(_) {
-    identical(@heap, old @heap) and identical(@calls.stack, old @calls.stack)
-  }
-
+  claim if fails and not fails Full(_) { @has_moved_nothing_since(old self) }
   claim if fails BadWord(bad) and bad.fault == :conflicting { @is_ill_typed() }
   claim @collections == old @collections + Int(fails Full(_) or (succeeds and result is not none))
   claim if (old self).free() >= size { succeeds and result is none and identical(self, old self) }
