@@ -163,8 +163,8 @@ inline fn CallStack.forget_if_too_large(edit self, program: Program, tables: Tab
   proved require @fits(program, tables)
   claim @fits(program, tables) and identical(@stack, old @stack)
 
-  room = spare_room + program.sites.size + tables.types.size() + 2 * @stack.frames.size
-  if max(@instances.size(), @instances.callee_count()) > room {
+  excess = max(@instances.size(), @instances.callee_count()) - spare_room
+  if excess > 0 and excess > program.sites.size + tables.types.size() + 2 * @stack.frames.size {
     @instances = Instances.new()
     @on_stack = []
   }

@@ -107,7 +107,7 @@ pub inline fn Codes.get(self, word: u64) -> read Callee? {
 }
 
 // Returns an instance's code, unless it or what it captures has an unknown part.
-pub fn Codes.code_for(
+pub inline fn Codes.code_for(
   edit self,
   take instance: Frozen<Instance>,
   program: Program,

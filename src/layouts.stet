@@ -281,7 +281,7 @@ fn Layouts.steps_for_fields(
   steps
 }
 
-pub inline fn Layouts.steps_of(self, layout: Layout) -> [Step] {
+fn Layouts.steps_of(self, layout: Layout) -> [Step] {
   @steps[layout.first_step..layout.first_step + layout.step_count]
 }
 

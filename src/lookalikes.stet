@@ -14,7 +14,7 @@ import ./tables { Tables }
 import ./type_table { TypeId }
 import ./usage { Usage }
 import ./view { View }
-import ./walk { has_cursor, has_entered, has_opened }
+import ./walk { Cursor, has_cursor, has_entered, has_opened }
 
 pub type Lookalikes {
   views: List<View>,  // The object has been read at each of these.
@@ -119,7 +119,7 @@ fn Lookalikes.are_alike(
 
 // Returns the smaller pairs that have to agree for this one to, or none if it may not even then.
 // Those that the object doesn't use are left out, though each still costs a step.
-fn Lookalikes.parts_of(
+inline fn Lookalikes.parts_of(
   self,
   pair: Pair,
   edit steps_left: Int,
@@ -169,6 +169,7 @@ fn Lookalikes.used_steps(self, seen: Layout, new: Layout, tables: Tables) -> Lis
   claim are_steps_paired(seen, new, seen.step_count, result, @usage, tables.known())
 
   var pairs = List<Pair>()
+  pairs.reserve(seen.step_count)
   for at in 0..seen.step_count {
     invariant are_steps_paired(seen, new, at, pairs, @usage, tables.known())
 
@@ -190,6 +191,7 @@ fn Lookalikes.used_cases(self, seen: Size, new: Size, count: Size, tables: Table
   claim are_cases_paired(seen, new, count, result, @usage, tables.known())
 
   var pairs = List<Pair>()
+  pairs.reserve(count)
   for case in 0..count {
     invariant are_cases_paired(seen, new, case, pairs, @usage, tables.known())
 

@@ -67,11 +67,18 @@ pub spec fn Usage.has_noted(self, position: Int, step: Step, words: Words, at: I
 
 // The cursor's step has been noted, and whatever comes straight after it has been reached.
 pub spec fn Usage.has_taken(self, cursor: Cursor, words: Words, known: Known) -> Bool {
-  opaque
   cursor.goes_on_to(@reached, words, known)
     and known.layout(cursor.view.item) is some(layout)
     and known.steps.get(layout.first_step + cursor.index) is some(step)
     and @has_noted(layout.first_step + cursor.index, step, words, cursor.view.at)
+}
+
+// The same, after any nulls.
+pub spec fn Usage.has_passed(self, cursor: Cursor, words: Words, known: Known) -> Bool {
+  opaque
+  any taken: Cursor {
+    cursor.skips_to(taken, words, known) and @has_taken(taken, words, known)
+  }
 }
 
 pub spec fn Usage.is_complete(self, words: Words, known: Known) -> Bool {
@@ -79,7 +86,7 @@ pub spec fn Usage.is_complete(self, words: Words, known: Known) -> Bool {
 }
 
 spec fn Usage.awaits(self, waiting: [Cursor], words: Words, known: Known) -> Bool {
-  every cursor in @reached { waiting.has(cursor) or @has_taken(cursor, words, known) }
+  every cursor in @reached { waiting.has(cursor) or @has_passed(cursor, words, known) }
 }
 
 pub spec fn Usage.extends(self, earlier: Usage) -> Bool {
@@ -88,7 +95,7 @@ pub spec fn Usage.extends(self, earlier: Usage) -> Bool {
     and @cases.includes(earlier.cases)
 }
 
-pub proof fn stays_taken(
+pub proof fn stays_passed(
   usage: Usage,
   known: Known,
   later: Usage,
@@ -96,10 +103,10 @@ pub proof fn stays_taken(
   cursor: Cursor,
   words: Words,
 ) {
-  about usage.has_taken(cursor, words, known), later.has_taken(cursor, words, later_known)
+  about usage.has_passed(cursor, words, known), later.has_passed(cursor, words, later_known)
 
-  require usage.has_taken(cursor, words, known)
+  require usage.has_passed(cursor, words, known)
   require later.extends(usage), later_known.extends(known)
 
-  claim later.has_taken(cursor, words, later_known)
+  claim later.has_passed(cursor, words, later_known)
 }

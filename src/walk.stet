@@ -4,7 +4,7 @@ part proofs/walk
 
 import ./faults { FaultAt }
 import ./known { Known, steps_cover }
-import ./layouts { Action, Layout }
+import ./layouts { Action, Layout, Step }
 import ./pieces { each_is_empty, one_value }
 import ./shape { Reference, Words, splits_items }
 import ./space { null }
@@ -78,17 +78,21 @@ pub inline fn Walk.take_step(edit self, words: [u64], tables: Tables) -> Finding
     }
   }
 
-  // Nor is any step left out.
+  // Nor is any step left out, unless it's a null.
   claim if succeeds and result is some(finding) {
-    (old @waiting).last() is some(taken)
+    (old @waiting).last() is some(next)
       and (old @waiting)[..(old @waiting).size - 1].is_prefix_of(@waiting)
-      and taken.goes_on_to(@waiting, coded, tables.known())
-      and taken.finds(finding, coded, tables.known())
+      and any taken: Cursor {
+        next.skips_to(taken, coded, tables.known())
+          and taken.goes_on_to(@waiting, coded, tables.known())
+          and taken.finds(finding, coded, tables.known())
+      }
   }
 
-  cursor = try @waiting.pop()
-  layout = tables.layouts.get_or_panic(cursor.view.item)
-  step = tables.layouts.steps_of(layout)[cursor.index]
+  next = copy try @waiting.last()
+  layout = tables.layouts.get_or_panic(next.view.item)
+  cursor = next.past_nulls(layout, words, tables)
+  step = tables.layouts.steps[layout.first_step + cursor.index]
   @move_on(cursor, layout, words, tables)
 
   at = cursor.view.at + step.offset
@@ -123,6 +127,34 @@ pub inline fn Walk.take_step(edit self, words: [u64], tables: Tables) -> Finding
   }
 }
 
+// A wide record may be mostly nulls, and this is much quicker than taking each as a step. It stops
+// at the value's last step, whatever that is.
+inline fn Cursor.past_nulls(self, layout: Layout, words: [u64], tables: Tables) -> Cursor {
+  spec coded = tables.with_codes(words)
+  spec known = tables.known()
+
+  proved require known.layout(@view.item) == layout
+  claim @skips_to(result, coded, known)
+  claim references_from(@view, result.index, coded, known)
+    == references_from(@view, @index, coded, known)
+
+  var index = @index
+  while is_null(tables.layouts.steps[layout.first_step + index], @view.at, words)
+      and index + 1 < layout.step_count {
+    invariant @skips_to(Cursor { ..self, index }, coded, known)
+    invariant references_from(@view, index, coded, known)
+      == references_from(@view, @index, coded, known)
+
+    index += 1
+  }
+
+  Cursor { ..self, index }
+}
+
+inline fn is_null(step: Step, at: Size, words: [u64]) -> Bool {
+  step.action is :reference(_) | :array(_) and words[at + step.offset] == null
+}
+
 // Makes a view's steps the next ones. This and `move_on` only take `words` for claims.
 inline fn Walk.open(edit self, view: View, _words: [u64], tables: Tables) {
   spec coded = tables.with_codes(_words)
@@ -138,25 +170,29 @@ inline fn Walk.open(edit self, view: View, _words: [u64], tables: Tables) {
   if view.count > 0 and layout.step_count > 0 { @waiting.push(Cursor { view, index: 0 }) }
 }
 
-// Puts back what comes after a cursor's first step.
-inline fn Walk.move_on(edit self, cursor: Cursor, layout: Layout, _words: [u64], _tables: Tables) {
+// Moves the last cursor to just after `taken`, which is further along in the same value.
+inline fn Walk.move_on(edit self, taken: Cursor, layout: Layout, _words: [u64], _tables: Tables) {
   spec coded = _tables.with_codes(_words)
   spec known = _tables.known()
+  spec others = (old @waiting)[..(old @waiting).size - 1]
 
-  proved require known.layout(cursor.view.item) == layout,
-    known.has_layout(cursor.view.item, layout),
-    cursor.index < layout.step_count
+  require taken.index < layout.step_count
+  proved require @waiting.last()?.view == taken.view,
+    known.layout(taken.view.item) == layout,
+    known.has_layout(taken.view.item, layout)
   claim @remaining(_words, _tables)
-    == references_from(cursor.view, cursor.index + 1, coded, known)
-      + (old self).remaining(_words, _tables)
-  claim (old @waiting).is_prefix_of(@waiting) and cursor.has_next(@waiting, layout)
+    == references_from(taken.view, taken.index + 1, coded, known)
+      + last_to_first(others, coded, known)
+  claim others.is_prefix_of(@waiting) and taken.has_next(@waiting, layout)
 
-  view = cursor.view
-  if cursor.index + 1 < layout.step_count {
-    @waiting.push(Cursor { view, index: cursor.index + 1 })
+  view = taken.view
+  if taken.index + 1 < layout.step_count {
+    @waiting[@waiting.size - 1].index = taken.index + 1
   } else if view.count > 1 {
     rest = View { ..view, at: view.at + layout.size, count: view.count - 1 }
     proof begins_view(known, rest, layout, coded)
-    @waiting.push(Cursor { view: rest, index: 0 })
+    @waiting[@waiting.size - 1] = Cursor { view: rest, index: 0 }
+  } else {
+    @waiting.pop()
   }
 }

@@ -83,28 +83,41 @@ spec fn Setting.has_items(self, items: Items) -> Bool {
     and are_steps_paired(items.one, items.other, items.one.step_count, items.parts, @usage, @known)
 }
 
-// A value that has been read from one of its steps has been read to its end.
-proof fn steps_match(setting: Setting, items: Items, count: Size, index: Int, at: Int) {
-  (words, known, reached) = (setting.words, setting.known, setting.usage.reached)
+// From this cursor on, the value has the same references at both types, and the next value has been
+// reached.
+spec fn Setting.matches_from(self, items: Items, cursor: Cursor) -> Bool {
+  view = cursor.view
+  @known.references_in_steps(items.one, cursor.index, @words, view.at)
+      == @known.references_in_steps(items.other, cursor.index, @words, view.at)
+    and (view.count <= 1
+      or has_cursor(@usage.reached, view.at + items.one.size, items.seen, view.count - 1, 0))
+}
+
+proof fn steps_match(setting: Setting, items: Items, cursor: Cursor) {
+  (words, known) = (setting.words, setting.known)
 
   require setting.is_complete(), setting.has_items(items), setting.all_agree(items.parts)
-  require 0 <= index < items.one.step_count, has_cursor(reached, at, items.seen, count, index)
+  require cursor.view.item == items.seen, setting.usage.has_passed(cursor, words, known)
 
-  claim known.references_in_steps(items.one, index, words, at)
-    == known.references_in_steps(items.other, index, words, at)
-  claim count <= 1 or has_cursor(reached, at + items.one.size, items.seen, count - 1, 0)
+  claim setting.matches_from(items, cursor)
 
-  decreases items.one.step_count - index
+  decreases items.one.step_count - cursor.index
 
+  at = cursor.view.at
+  prove cursor.index < items.one.step_count
   pair = Pair {
-    seen: known.steps[items.one.first_step + index],
-    new: known.steps[items.other.first_step + index],
+    seen: known.steps[items.one.first_step + cursor.index],
+    new: known.steps[items.other.first_step + cursor.index],
   }
 
   prove setting.has_step(pair.seen, at)
   prove if items.parts.has(pair) { setting.agrees_at(pair, Position { at }.at) }
   prove known.references(pair.seen, words, at) == known.references(pair.new, words, at)
-  if index + 1 < items.one.step_count { steps_match(setting, items, count, index + 1, at) }
+  if cursor.index + 1 < items.one.step_count {
+    next = Cursor { ..cursor, index: cursor.index + 1 }
+    prove setting.usage.has_passed(next, words, known)
+    steps_match(setting, items, next)
+  }
 }
 
 proof fn items_match(setting: Setting, items: Items, count: Size, at: Int) {
@@ -124,7 +137,15 @@ proof fn items_match(setting: Setting, items: Items, count: Size, at: Int) {
     each_is_empty(seen, count, words, at)
     each_is_empty(new, count, words, at)
   } else if count > 0 {
-    steps_match(setting, items, count, 0, at)
+    if setting.usage.reached.first_where(
+      it => it.view.at == at
+        and it.view.item == items.seen
+        and it.view.count == count
+        and it.index == 0
+    ) is some(cursor) {
+      steps_match(setting, items, cursor)
+    }
+
     steps_cover(known, items.one, seen, words, at)
     steps_cover(known, items.other, new, words, at)
     one_value(seen, words, at)

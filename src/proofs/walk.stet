@@ -82,6 +82,18 @@ pub spec fn has_entered(
   }
 }
 
+// Only references that are null lie between this cursor and the later one.
+pub spec fn Cursor.skips_to(self, later: Cursor, words: Words, known: Known) -> Bool {
+  later.view == @view
+    and @index <= later.index
+    and known.layout(@view.item) is some(layout)
+    and every position in layout.first_step + @index..layout.first_step + later.index {
+      known.steps.get(position) is some(step)
+        and step.action is :reference(_) | :array(_)
+        and words.get(@view.at + step.offset) == null
+    }
+}
+
 // One of the cursors is at the view's next step, if it has one.
 pub spec fn Cursor.has_next(self, cursors: [Cursor], layout: Layout) -> Bool {
   if @index + 1 < layout.step_count {
@@ -94,6 +106,7 @@ pub spec fn Cursor.has_next(self, cursors: [Cursor], layout: Layout) -> Bool {
 // The cursors have all that comes straight after this one's step.
 pub spec fn Cursor.goes_on_to(self, cursors: [Cursor], words: Words, known: Known) -> Bool {
   known.layout(@view.item) is some(layout)
+    and @index < layout.step_count
     and known.steps.get(layout.first_step + @index) is some(step)
     and @has_next(cursors, layout)
     and has_entered(cursors, step.action, @view.at + step.offset, words, known)
