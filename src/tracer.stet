@@ -362,7 +362,10 @@ inline fn Tracer.follow(
 
   size = size_of_values(item, count, edit tables) else fail FaultAt { area, at, fault: :dangling }
   target = heap.position(address, size) else fail FaultAt { area, at, fault: :dangling }
+
+  spec object = Span { at: target, shape: tables.known().shape(item), count }
   proof stays_sound(self, area, (old tables).known(), tables.known())
+  prove count == 0 or (@census.before.leads_to(area, reference, object) and object.size() == size)
 
   // An object of no words has nothing to mark, compare or scan.
   if size > 0 {

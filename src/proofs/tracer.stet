@@ -96,6 +96,18 @@ proof fn stays_sound(tracer: Tracer, area: Area, earlier: Known, later: Known) {
   claim tracer.is_sound(area, later)
 
   still_describes(tracer.agreement, tracer.census, earlier, later)
+  same_references(tracer.stack_views, tracer.words(:stack), earlier, later)
+  same_references(tracer.heap_views, tracer.words(:heap), earlier, later)
+}
+
+// New layouts don't change what the waiting views refer to.
+proof fn same_references(views: [View], words: Words, earlier: Known, later: Known) {
+  require are_laid_out(views, earlier), later.extends(earlier)
+  claim references_in_views(views, words, later) == references_in_views(views, words, earlier)
+
+  if views.size > 0 {
+    same_references(views[..views.size - 1], words, earlier, later)
+  }
 }
 
 proof fn same_pending(
