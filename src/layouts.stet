@@ -134,15 +134,10 @@ fn Layouts.work_out(edit self, id: TypeId, edit types: TypeTable) -> Layout? {
     parts = parts_in_place(next, edit types)
     missing = parts.filter(part => @get(part) is none)
     if missing.is_empty() {
-      prove every part in parts { @shapes.has(part) }
       shape: ProofOnly<Shape> = proof_only(
         Shape { term: types.terms[next], parts: parts.map(part => @known(types).shape(part)) }
       )
       prove @known(types).are_shapes(parts, shape.parts)
-      prove every part in parts {
-        @get(part) is some(layout) and @known(types).has_layout(part, layout)
-      }
-
       layout = try @combine(next, parts, shape, types)
       @remember(next, layout, shape, types)
     } else {

@@ -81,11 +81,7 @@ pub fn Lookalikes.include(
   var steps_left = effort
   for seen in reverse @views {
     whole = Pair { seen: in_place(seen.item, seen.count), new: in_place(view.item, view.count) }
-    if @are_alike(whole, edit steps_left, words, tables) {
-      prove @setting(words, tables).agrees_at(whole, Position { at: view.at }.at)
-      return true
-    }
-
+    if @are_alike(whole, edit steps_left, words, tables) { return true }
     if steps_left < 0 { break }
   }
 
@@ -171,8 +167,6 @@ fn Lookalikes.used_steps(self, seen: Layout, new: Layout, tables: Tables) -> Lis
   var pairs = List<Pair>()
   pairs.reserve(seen.step_count)
   for at in 0..seen.step_count {
-    invariant are_steps_paired(seen, new, at, pairs, @usage, tables.known())
-
     pair = Pair {
       seen: tables.layouts.steps[seen.first_step + at],
       new: tables.layouts.steps[new.first_step + at],

@@ -427,7 +427,6 @@ inline fn Tracer.keep(
       proof keeps_new(old self, self, area, object, known)
     }
     :again => if not @agreement.admits(object, heap.words, tables, @census) {
-      proof finds_conflict(old self, area, span, known)
       fail FaultAt { area, at, fault: :conflicting }
     }
     :overlaps => fail FaultAt { area, at, fault: :overlapping }

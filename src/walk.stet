@@ -141,7 +141,6 @@ inline fn Cursor.past_nulls(self, layout: Layout, words: [u64], tables: Tables) 
   var index = @index
   while is_null(tables.layouts.steps[layout.first_step + index], @view.at, words)
       and index + 1 < layout.step_count {
-    invariant @skips_to(Cursor { ..self, index }, coded, known)
     invariant references_from(@view, index, coded, known)
       == references_from(@view, @index, coded, known)
 

@@ -104,19 +104,14 @@ proof fn steps_match(setting: Setting, items: Items, cursor: Cursor) {
   decreases items.one.step_count - cursor.index
 
   at = cursor.view.at
-  prove cursor.index < items.one.step_count
   pair = Pair {
     seen: known.steps[items.one.first_step + cursor.index],
     new: known.steps[items.other.first_step + cursor.index],
   }
 
   prove setting.has_step(pair.seen, at)
-  prove if items.parts.has(pair) { setting.agrees_at(pair, Position { at }.at) }
-  prove known.references(pair.seen, words, at) == known.references(pair.new, words, at)
   if cursor.index + 1 < items.one.step_count {
-    next = Cursor { ..cursor, index: cursor.index + 1 }
-    prove setting.usage.has_passed(next, words, known)
-    steps_match(setting, items, next)
+    steps_match(setting, items, Cursor { ..cursor, index: cursor.index + 1 })
   }
 }
 
@@ -135,7 +130,7 @@ proof fn items_match(setting: Setting, items: Items, count: Size, at: Int) {
   if items.one.step_count == 0 {
     // Neither type has any references.
     each_is_empty(seen, count, words, at)
-    each_is_empty(new, count, words, at)
+    each_is_empty(new, count, words, at)  // It has as many steps as the other.
   } else if count > 0 {
     if setting.usage.reached.first_where(
       it => it.view.at == at

@@ -97,6 +97,8 @@ proof fn stays_sound(tracer: Tracer, area: Area, earlier: Known, later: Known) {
 
   still_describes(tracer.agreement, tracer.census, earlier, later)
   same_references(tracer.stack_views, tracer.words(:stack), earlier, later)
+
+  // The same goes for the heap.
   same_references(tracer.heap_views, tracer.words(:heap), earlier, later)
 }
 
@@ -204,8 +206,6 @@ proof fn marks_first(earlier: Tracer, later: Tracer, area: Area, known: Known) {
   claim later.is_sound(area, known)
 
   marked = if area == :stack { earlier.marks.on_stack } else { earlier.marks.in_heap }
-  prove earlier.pending(area, area, known)
-    == [earlier.in_hand[0]] + later.pending(area, area, known)
   accounts_for_first(
     earlier.census,
     area,
@@ -236,7 +236,6 @@ proof fn keeps_new(earlier: Tracer, later: Tracer, area: Area, object: View, kno
 
   census = earlier.census
   if pieces_of(span.shape).size == 0 { each_is_empty(span.shape, span.count, words, span.at) }
-  prove later.marks.extents == later.census.extents()
   can_reach_target(census, area, earlier.in_hand[0], span)
   accounts_for_object(
     census,
@@ -245,6 +244,8 @@ proof fn keeps_new(earlier: Tracer, later: Tracer, area: Area, object: View, kno
     earlier.marks.on_stack,
     earlier.pending(:stack, area, known),
   )
+
+  // The new object's references join those that are pending in the heap.
   accounts_for_object(
     census,
     span,
@@ -254,7 +255,6 @@ proof fn keeps_new(earlier: Tracer, later: Tracer, area: Area, object: View, kno
   )
   prove later.pending(:heap, area, known)
     == earlier.pending(:heap, area, known) + span.references(words)
-  prove later.pending(:stack, area, known) == earlier.pending(:stack, area, known)
 }
 
 proof fn can_reach_target(census: Census, area: Area, reference: Reference, object: Span) {
@@ -278,12 +278,4 @@ spec fn is_fair(found: FaultAt, before: Snapshot, scanning: Area) -> Bool {
   (found.area == scanning or found.area == :heap)
     and (found.fault != :conflicting or not is_well_typed(before))
     and (found.fault != :no_such_code or before.words(found.area).lacks_code(found.at))
-}
-
-proof fn finds_conflict(tracer: Tracer, area: Area, object: Span, known: Known) {
-  require tracer.is_sound(area, known), tracer.is_led_to(area, object)
-  require object.size() > 0, tracer.census.has_rival(object)
-  claim not is_well_typed(tracer.census.before)
-
-  can_reach_target(tracer.census, area, tracer.in_hand[0], object)
 }

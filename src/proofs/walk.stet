@@ -44,7 +44,6 @@ proof fn begins_view(known: Known, view: View, layout: Layout, words: Words) {
     each_is_empty(span.shape, span.count, words, span.at)
   } else if view.count > 0 {
     splits_items(span.shape, 1, span.count, words, span.at)
-    one_value(span.shape, words, span.at)
     steps_cover(known, layout, span.shape, words, span.at)
   }
 }
