@@ -2,10 +2,10 @@
 // through this module, so what's remembered about them stays right, and stays small.
 part proofs/call_stack
 
-import ./codes { Instance, Meaning }
+import ./codes { Instance, Meaning, Target }
 import ./instances { InstanceId, Instances }
 import ./program { Call, Program }
-import ./stack { Entry, Frame, Stack, frame_arguments, frame_term, meaning_of_call }
+import ./stack { Entry, Stack, frame_arguments, frame_term, meaning_of_call }
 import ./tables { Tables }
 import ./term { Term }
 import ./type_table { TypeId }
@@ -56,14 +56,12 @@ pub fn CallStack.tail_call(
     and @stack.frames[..depth] == (old @stack).frames[..depth]
     and @stack.frames[depth].start == (old @stack).frames[depth].start
     and @stack.words == (old @stack).words[..@stack.frames[depth].start] + locals
-  claim @stack.frames[depth].entry is :tail_call(_, target) and wanted?.target == target
+  claim @stack.frames[depth].entry is :tail_call(_, entered) and wanted?.target == entered
 
   id = @callee_id(call, program, edit tables)
+  target: ProofOnly<Target> = proof_only(@instances.target(id, tables.types.terms))
   @stack.pop()
-  @stack.push(
-    :tail_call(@instances.get(id), proof_only(@instances.target(id, tables.types.terms))),
-    locals,
-  )
+  @stack.push(:tail_call(@instances.get(id), target), locals)
   @on_stack[@stack.frames.size - 1] = id
 }
 
@@ -101,6 +99,7 @@ pub inline fn CallStack.frame_type(
   @instances.frame_type(id)
 }
 
+// This works out every frame, since the newest one's arguments may come from any of them.
 inline fn CallStack.callee_id(
   edit self,
   call: Call,

@@ -319,10 +319,11 @@ inline fn Tracer.take_step(
     :variant(first_case, case_count) => {
       if words[at] >= case_count { fail FaultAt { area, at, fault: :no_such_case } }
       held = tables.layouts.cases[first_case + Int(words[at])]
-      view = View { at: at + 1, item: held, count: 1 }
       proof one_value(tables.known().shape(held), coded, at + 1)
       proof pieces_cover(tables.known().shape(held), coded, at + 1)
-      if tables.layouts.get_or_panic(held).step_count > 0 { @put_off(area, view, tables) }
+      if tables.layouts.get_or_panic(held).step_count > 0 {
+        @put_off(area, View { at: at + 1, item: held, count: 1 }, tables)
+      }
     }
   }
 }

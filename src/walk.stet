@@ -16,12 +16,9 @@ import ./view { View }
 // The word at `at` is an address other than null, where `count` values of `item` should be.
 pub data Link { at: Size, item: TermId, count: u64 }
 
-// What the object has at one step.
-pub type Finding =
-  | reference(Size, Link)  // The step is at this position in `Layouts.steps`. It may be an array.
-  | closure(Link)
-  | case(Size)  // The value is in the case at this position in `Layouts.cases`.
-  | nothing
+// What the object has at one step. A reference, which may be an array's, comes with its step's
+// position in `Layouts.steps`, and a case is a position in `Layouts.cases`.
+pub type Finding = reference(Size, Link) | closure(Link) | case(Size) | nothing
 
 // The steps of a view that are left: its first value's from `index` on, and all of the others'.
 pub data Cursor { view: View, index: Size }
@@ -100,11 +97,8 @@ pub inline fn Walk.take_step(edit self, words: [u64], tables: Tables) -> Finding
     :reference(item) | :array(item) => {
       if words[at] == null { return :nothing }
       count = if step.action is :array(_) { words[at + 1] } else { 1 }
-      :reference(layout.first_step + cursor.index, Link {
-        at,
-        item: tables.types.term_id(item),
-        count,
-      })
+      link = Link { at, item: tables.types.term_id(item), count }
+      :reference(layout.first_step + cursor.index, link)
     }
     :closure => {
       if words[at + 1] == null { return :nothing }

@@ -1,5 +1,5 @@
 import tagless {
-  BadWord, Call, Code, Fault, Function, Memory, NoLayout, Type, UnresolvedCode, UnresolvedRoot,
+  BadWord, Call, Code, Function, Memory, NoLayout, Type, UnresolvedCode, UnresolvedRoot,
   WrongFrameSize, null,
 }
 import ../src/samples { option, pair, samples, t, vec3 }
