@@ -368,12 +368,15 @@ inline fn Tracer.follow(
   proof stays_sound(self, area, (old tables).known(), tables.known())
   prove count == 0 or (@census.before.leads_to(area, reference, object) and object.size() == size)
 
+  // Marking the reference after its object makes a shuffled heap take a fifth longer.
+  @mark_reference(area, at, tables)
+
   // An object of no words has nothing to mark, compare or scan.
   if size > 0 {
     @keep(area, at, View { at: target, item, count: Size(count) }, size, heap, tables)
   }
 
-  @mark_reference(area, at, tables)
+  @finish_reference(area, tables)
 }
 
 // Returns none if that's more than any memory has. An array's count is whatever the program wrote.
@@ -420,6 +423,8 @@ inline fn Tracer.keep(
     @is_sound(area, known) and @has_handled(old self, area, []) and @census.has_twin(span)
   }
 
+  claim @marks.has_same_references(old @marks)
+
   match @marks.add_object(object.at, size) {
     :first => {
       @agreement.add_object(object, tables, @census)
@@ -434,19 +439,41 @@ inline fn Tracer.keep(
   }
 }
 
-// Marks the first reference in hand, whose object has been kept. It only takes `tables` for claims.
+// These two are for the first reference in hand, and only take `tables` for claims.
 inline fn Tracer.mark_reference(edit self, area: Area, at: Size, _tables: Tables) {
-  proved require @is_sound(area, _tables.known())
-  proved require @in_hand.first() is some(first) and first.at == at and @census.keeps(area, first)
-  claim @is_sound(area, _tables.known()) and @has_handled(old self, area, (old @in_hand)[..1])
+  proved require @is_sound(area, _tables.known()), @in_hand.first()?.at == at
+  claim @is_sound(area, _tables.known()) and @has_handled(old self, area, [])
+  claim @marked(area).has(at) and identical(@census, old @census)
 
   match area {
     :stack => @marks.add_stack_reference(at)
     :heap => @marks.add_heap_reference(at)
   }
 
+  proof accounts_for_mark(
+    @census,
+    area,
+    (old self).marked(area),
+    @pending(area, area, _tables.known()),
+  )
+}
+
+// This only keeps the proof's account, and does nothing at run time.
+inline fn Tracer.finish_reference(edit self, area: Area, _tables: Tables) {
+  proved require @is_sound(area, _tables.known())
+  proved require @in_hand.first() is some(first)
+    and @marked(area).has(first.at)
+    and @census.keeps(area, first)
+  claim @is_sound(area, _tables.known()) and @has_handled(old self, area, (old @in_hand)[..1])
+
   @in_hand = proof_only(@in_hand[1..])
-  proof marks_first(old self, self, area, _tables.known())
+  proof accounts_for_first(
+    @census,
+    area,
+    @marked(area),
+    (old @in_hand)[0],
+    @pending(area, area, _tables.known()),
+  )
 }
 
 // The next three move views between the hand and the queues. They only take `tables` for claims.

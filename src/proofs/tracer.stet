@@ -3,6 +3,10 @@ part of tracer
 
 spec fn Tracer.words(self, area: Area) -> Words { @census.before.words(area) }
 
+spec fn Tracer.marked(self, area: Area) -> [Int] {
+  if area == :stack { @marks.on_stack } else { @marks.in_heap }
+}
+
 spec fn references_in_views(views: [View], words: Words, known: Known) -> [Reference] {
   views.flat_map(view => view.span(known).references(words))
 }
@@ -140,7 +144,7 @@ proof fn moves_pending(earlier: Tracer, later: Tracer, area: Area, known: Known)
   require is_permutation(earlier.pending(area, area, known), later.pending(area, area, known))
   claim later.is_sound(area, known)
 
-  marked = if area == :stack { earlier.marks.on_stack } else { earlier.marks.in_heap }
+  marked = earlier.marked(area)
   same_pending(
     earlier.census,
     area,
@@ -174,45 +178,20 @@ proof fn accounts_for_first(
   first: Reference,
   rest: [Reference],
 ) {
-  require accounts_for(census, area, marked, [first] + rest), census.keeps(area, first)
-  claim accounts_for(census, area, marked + [first.at], rest)
+  require accounts_for(census, area, marked, [first] + rest)
+  require marked.has(first.at), census.keeps(area, first)
+  claim accounts_for(census, area, marked, rest)
+}
+
+// A reference may be marked while it's still pending.
+proof fn accounts_for_mark(census: Census, area: Area, marked: [Int], pending: [Reference]) {
+  require accounts_for(census, area, marked, pending), pending.size > 0
+  claim accounts_for(census, area, marked + [pending[0].at], pending)
 }
 
 // The first reference in hand leads to the object.
 spec fn Tracer.is_led_to(self, area: Area, object: Span) -> Bool {
   @in_hand.first() is some(reference) and @census.before.leads_to(area, reference, object)
-}
-
-// The first reference in hand has been marked, and is no longer in hand.
-proof fn marks_first(earlier: Tracer, later: Tracer, area: Area, known: Known) {
-  require earlier.is_sound(area, known),
-    earlier.in_hand.size > 0,
-    earlier.census.keeps(area, earlier.in_hand[0])
-  require identical(later, Tracer {
-    ..earlier,
-    marks: later.marks,
-    in_hand: proof_only(earlier.in_hand[1..]),
-  })
-
-  require later.marks.is_valid(), later.marks.has_same_objects(earlier.marks)
-  require if area == :stack {
-    later.marks.on_stack == earlier.marks.on_stack + [earlier.in_hand[0].at]
-      and later.marks.in_heap == earlier.marks.in_heap
-  } else {
-    later.marks.in_heap == earlier.marks.in_heap + [earlier.in_hand[0].at]
-      and later.marks.on_stack == earlier.marks.on_stack
-  }
-
-  claim later.is_sound(area, known)
-
-  marked = if area == :stack { earlier.marks.on_stack } else { earlier.marks.in_heap }
-  accounts_for_first(
-    earlier.census,
-    area,
-    marked,
-    earlier.in_hand[0],
-    later.pending(area, area, known),
-  )
 }
 
 // A new object has been marked and counted, and is waiting to be scanned if it has any steps.
