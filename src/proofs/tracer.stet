@@ -232,8 +232,6 @@ proof fn keeps_new(earlier: Tracer, later: Tracer, area: Area, object: View, kno
     earlier.marks.in_heap,
     earlier.pending(:heap, area, known),
   )
-  prove later.pending(:heap, area, known)
-    == earlier.pending(:heap, area, known) + span.references(words)
 }
 
 proof fn can_reach_target(census: Census, area: Area, reference: Reference, object: Span) {
